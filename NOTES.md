@@ -1,0 +1,24 @@
+# Notes
+
+## Open questions
+SPEC.md is a short brief. These are the readings that were chosen, for the owner to confirm.
+
+- **What is soundness a share of?** The drilled length, as in the usual Rock Quality Designation,
+  and not the recovered length. So core that was lost lowers the score.
+- **Does a piece of exactly the chosen length count?** No, since the spec says "above". To count
+  pieces of 100 mm or more, as some standards do, choose 99.
+- **Where do cracks go in the sum?** The spec classifies cracks, but adds up only rock, rubble, gaps
+  and markers. A crack is empty space, so it counts as a gap, and isn't recovered core.
+- **Is every tray end a handling break?** Yes, unless rubble or a marker block lies between the two
+  pieces. So a natural fracture that falls just at a tray's end is rejoined too.
+- **What does the scanner write?** The spec gives no file format and no thresholds. The formats are
+  this program's own, and the default thresholds haven't been tried on a real scanner.
+
+## Rules that must always hold
+1. Rock, rubble, gaps and markers add up to the scanned length, in whole millimeters.
+2. The fast scan finds just what a plain scan, a millimeter at a time, would find.
+3. Marking a break as handling damage never lowers the soundness score.
+4. Recovery beyond the drilled length is flagged, and never trimmed.
+5. Only rock is sound. Rejoining two pieces never counts what lies between them.
+6. Core is never given a depth by guesswork. If the log and the scans disagree about the marker
+   blocks, there's no report.
