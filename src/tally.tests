@@ -1,0 +1,34 @@
+// Returns the number of pieces, and the length in those above 100 mm.
+fn pieces_and_sound(steps: [Step]) -> (Int, Int) {
+  var tally = Tally(100)
+  for step in steps { tally.add(step) }
+  (tally.pieces, tally.sound())
+}
+
+test "a piece is sound only if it's above the chosen length" {
+  expect pieces_and_sound([]) == (0, 0)
+  expect pieces_and_sound([:rock(100)]) == (1, 0)
+  expect pieces_and_sound([:rock(101), :gap(1), :rock(60), :rubble(9), :rock(200)]) == (3, 301)
+}
+
+test "pieces are rejoined across a tray's end, without the empty space" {
+  expect pieces_and_sound([:rock(60), :tray_end, :rock(60)]) == (1, 120)
+  expect pieces_and_sound([:rock(60), :gap(30), :tray_end, :gap(5), :rock(60)]) == (1, 120)
+  expect pieces_and_sound([:rock(40), :tray_end, :rock(40), :tray_end, :rock(40)]) == (1, 120)
+}
+
+test "rubble on either side of a tray's end keeps the pieces apart" {
+  expect pieces_and_sound([:rock(60), :rubble(1), :tray_end, :rock(60)]) == (2, 0)
+  expect pieces_and_sound([:rock(60), :tray_end, :rubble(1), :rock(60)]) == (2, 0)
+}
+
+test "a note rejoins pieces, even across rubble, which stays unsound" {
+  expect pieces_and_sound([:rock(60), :handling_note, :gap(2), :rock(60)]) == (1, 120)
+  expect pieces_and_sound([:rock(60), :rubble(8), :handling_note, :rock(60)]) == (1, 120)
+}
+
+test "a note or a tray's end mends only its own break" {
+  mend: Step = each(Step.handling_note, Step.tray_end)
+  expect pieces_and_sound([:rock(60), mend, :gap(2), :rock(60), :gap(2), :rock(60)]) == (2, 120)
+  expect pieces_and_sound([mend, :gap(2), :rock(60), :gap(2), :rock(60), mend]) == (2, 0)
+}
