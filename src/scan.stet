@@ -49,7 +49,7 @@ pub fn kind_at(scan: Scan, position: Size, thresholds: Thresholds) -> Kind {
 
 // Returns the tray's spans in order. No span is empty, and neighbors are of different kinds.
 pub simd fn find_spans(scan: Scan, thresholds: Thresholds) -> List<Span> {
-  tested claim result.sum(span => span.length) == scan.size / 2
+  claim result.sum(span => span.length) == scan.size / 2
 
   var spans = List<Span>()
   length = scan.size / 2
@@ -59,6 +59,8 @@ pub simd fn find_spans(scan: Scan, thresholds: Thresholds) -> List<Span> {
   var codes = [classify(scan[0], scan[1], thresholds); 1 + batch_size]
   var span_start: Size = 0
   for batch_start in 0..length by batch_size {
+    invariant spans.sum(span => span.length) == span_start
+
     count = min(batch_size, length - batch_start)
     readings = scan[2 * batch_start..2 * (batch_start + count)]
     for i in 0..count {
@@ -70,8 +72,12 @@ pub simd fn find_spans(scan: Scan, thresholds: Thresholds) -> List<Span> {
     codes[1 + count..1 + count.round_up(lanes)].fill(last)
 
     for at in 0..count by lanes {
+      invariant spans.sum(span => span.length) == span_start
+
       var changes = masks.bitmask_x64(k => codes[at + k] != codes[at + k + 1])
       while changes != 0 {
+        invariant spans.sum(span => span.length) == span_start
+
         offset = at + masks.first_set_bit(changes)
         span_end = batch_start + offset
         spans.push(Span { kind: Kind.all[codes[offset]], length: span_end - span_start })
