@@ -3,18 +3,20 @@
 //   start 12.000        the depth in meters at which the first tray begins
 //   tray tray-01.scan   the next tray's file, which the lines below it are about
 //   marker 13.500       the depth that's written on the tray's next marker block
+//   handling 412        a break made in handling, in millimeters from the tray's start
 
 pub type Meters = Decimal(3)
 pub type Depth = Meters where it >= 0
 
-pub data Tray { file: Text, marker_depths: List<Depth> = [] }
+pub data Tray { file: Text, marker_depths: List<Depth> = [], handling_notes: List<Size> = [] }
 
 // Each depth in a log that was parsed is greater than the one before.
 pub data CoreLog { start: Depth? = none, trays: List<Tray> = [] }
 
 pub table Problem | message: Str {
-  unknown_word    | "expected start, tray or marker"
+  unknown_word    | "expected start, tray, marker or handling"
   bad_depth       | "expected a depth in meters, to the millimeter, such as 13.500"
+  bad_position    | "expected whole millimeters from the start of the tray, such as 412"
   not_deeper      | "each depth must be greater than the one before"
   late_start      | "start can only come once, before the first tray"
   no_tray_yet     | "expected a tray line before this one"
@@ -57,6 +59,12 @@ fn Parser.read_line(edit self, line: Str) {
       depth = @read_depth(value)
       edit tray = @log.trays.last() else fail Problem.no_tray_yet
       tray.marker_depths.push(depth)
+    }
+    "handling" => {
+      number = value.to_int() else fail Problem.bad_position
+      position = Size.of(number) else fail Problem.bad_position
+      edit tray = @log.trays.last() else fail Problem.no_tray_yet
+      tray.handling_notes.push(position)
     }
     else => fail Problem.unknown_word
   }

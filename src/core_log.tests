@@ -30,3 +30,10 @@ test "a line that's unknown or out of place is refused" {
   expect parse("tray") fails BadLine { number: 1, problem: :no_file }
   expect parse("tray a\ntray b\ntray a") fails BadLine { number: 3, problem: :repeated_tray }
 }
+
+test "a handling note is a whole number of millimeters along a tray" {
+  expect parse("tray a\nhandling 9\nhandling 0").trays[0].handling_notes == [9, 0]
+  expect parse("handling 9") fails BadLine { number: 1, problem: :no_tray_yet }
+  position = each("", "-1", "1.5", "9 mm", "99999999999999999999")
+  expect parse("tray a\nhandling {position}") fails BadLine { number: 2, problem: :bad_position }
+}

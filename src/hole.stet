@@ -1,10 +1,18 @@
 // Follows the core down a hole, tray by tray, and divides it into intervals at the marker blocks.
 import ./core_log { Depth, Tray }
 import ./interval { Interval }
+import ./notes
 import ./scan { Scan, Span, Thresholds, find_spans }
 import ./tally { Tally }
 
-pub data Settings { sound_above: Size = 100, thresholds: Thresholds = Thresholds {} }
+pub data Settings {
+  sound_above: Size = 100,
+  note_tolerance: Size = 5,
+  thresholds: Thresholds = Thresholds {},
+}
+
+// A handling note with no break near it.
+pub data StrayNote { file: Text, position: Size }
 
 // A tray's scan and its log disagree. `found` has the millimeter at which each block begins.
 pub data MarkerMismatch { logged: Size, found: List<Size> }
@@ -15,6 +23,7 @@ pub data Lengths { rock: Size, rubble: Size, gaps: Size, markers: Size }
 pub type Hole {
   pub readonly settings: Settings,
   pub readonly scanned: Size = 0,
+  pub readonly stray_notes: List<StrayNote> = [],
   markers: Size = 0,
   finished: List<Interval> = [],
   top: Depth?,  // where the interval that's being tallied began
@@ -47,11 +56,18 @@ pub fn Hole.add_tray(edit self, tray: Tray, scan: Scan) {
     fail MarkerMismatch { logged: tray.marker_depths.size, found }
   }
 
-  var markers_passed = 0
+  noted = @place_notes(tray, scan)
+  var span_end = 0, markers_passed = 0, notes_passed = 0
   for index, span in spans {
     invariant @scanned == old @scanned
     invariant accounted_for(@finished, @tally, @markers)
       == @scanned + spans[..index].sum(each => each.length)
+
+    span_end += span.length
+    while noted.get(notes_passed) is some(position) and position < span_end {
+      @tally.add(:handling_note)
+      notes_passed += 1
+    }
 
     match span.kind {
       :rock => @tally.add(:rock(span.length))
@@ -70,6 +86,20 @@ pub fn Hole.add_tray(edit self, tray: Tray, scan: Scan) {
 
   @tally.add(:tray_end)
   @scanned += scan.size / 2
+}
+
+// Returns a position inside each of the tray's noted breaks, in order, and records any stray notes.
+fn Hole.place_notes(edit self, tray: Tray, scan: Scan) -> List<Size> {
+  var positions = List<Size>()
+  for note in tray.handling_notes {
+    match notes.nearest_break(scan, @settings.thresholds, note, @settings.note_tolerance) {
+      some(position) => positions.push(position)
+      none => @stray_notes.push(StrayNote { file: tray.file, position: note })
+    }
+  }
+
+  positions.sort()
+  positions
 }
 
 fn marker_positions(spans: [Span]) -> List<Size> {

@@ -37,3 +37,22 @@ test "a tray with more or fewer blocks than its log has is refused" {
   expect hole.add([(:rock, 7)], [1.0]) fails MarkerMismatch { logged: 1, found: [] }
   expect hole.scanned == 0
 }
+
+test "notes may be repeated or out of order, and never rejoin across a marker block" {
+  scan = scan_of([
+    (:rock, 60),
+    (:crack, 1),
+    (:rock, 60),
+    (:rubble, 4),
+    (:rock, 60),
+    (:gap, 2),
+    (:marker, 20),
+    (:gap, 2),
+    (:rock, 60),
+  ])
+  var hole = Hole(0.0, Settings {})
+  handling_notes: List<Size> = [208, 122, 30, 60, 186, 60]
+  hole.add_tray(Tray { file: "a", marker_depths: [1.0], handling_notes }, scan)
+  expect hole.intervals().map(each => each.sound) == [180, 0]
+  expect hole.stray_notes == [StrayNote { file: "a", position: 30 }]
+}

@@ -21,6 +21,7 @@ const defaults = Settings {}
 data Options {
   folder: cli.File,  // holds log.txt and the scans that it names
   sound_above: Size = defaults.sound_above,  // a longer piece is sound
+  note_tolerance: Size = defaults.note_tolerance,  // how far a handling note may miss its break
   rubble_height: u8 = defaults.thresholds.rubble_height,  // anything lower is a gap
   rock_height: u8 = defaults.thresholds.rock_height,  // anything lower is rubble
   rock_brightness: u8 = defaults.thresholds.rock_brightness,  // darker rock is a crack
@@ -28,7 +29,9 @@ data Options {
   marker_brightness: u8 = defaults.thresholds.marker_brightness,  // and at least this bright
 } where rubble_height <= rock_height, "--rubble-height is above --rock-height"
 
-Options is cli.Cli { folder as "FOLDER", sound_above as "--sound-above MM" }
+Options is cli.Cli {
+  folder as "FOLDER", sound_above as "--sound-above MM", note_tolerance as "--note-tolerance MM"
+}
 
 fn Options.settings(self) -> Settings {
   thresholds = Thresholds {
@@ -39,7 +42,7 @@ fn Options.settings(self) -> Settings {
     marker_brightness: @marker_brightness,
   }
 
-  Settings { sound_above: @sound_above, thresholds }
+  Settings { sound_above: @sound_above, note_tolerance: @note_tolerance, thresholds }
 }
 
 type BadInput { message: Text }

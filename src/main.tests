@@ -89,6 +89,19 @@ test "the options change what's found" with scenarios {
   })
 }
 
+test "a handling note rejoins a break, and one that misses is flagged" with scenarios {
+  with_hole(two_trays.replace("tray b", "handling 148\ntray b"), () => {
+    rejoined = run_command("hole")
+    expect rejoined.exit_code == 0
+    expect line_of(rejoined, 1) == "1 10.000 10.300 300 200 66.7 0 1 200 66.7"
+
+    missed = run_command("hole --note-tolerance 1")
+    expect missed.exit_code == 1
+    expect line_of(missed, 1) == "1 10.000 10.300 300 200 66.7 0 2 150 50.0"
+    expect line_of(missed, 7) == "STRAY NOTE: a has no break within 1 mm of 148 mm"
+  })
+}
+
 test "bad input gets a message and no report" with scenarios {
   with_hole("tray a", () => {
     expect run_command("none") == refusal("none/log.txt: no such file or folder")

@@ -1,4 +1,5 @@
 // Lays out what was found in a hole, as a table by depth.
+import printf
 import unicode
 import ./core_log { Depth }
 import ./hole { Hole }
@@ -26,7 +27,13 @@ pub fn make(hole: Hole) -> Report {
   text.add("\nSound rock is in pieces above {hole.settings.sound_above} mm.\n")
   text.add("Scanned {hole.scanned} mm = {lengths.rock} rock + {lengths.rubble} rubble")
   text.add(" + {lengths.gaps} gaps + {lengths.markers} markers\n")
-  Report { text, has_flags: intervals.any(each => each.flag() is not none) }
+  for note in hole.stray_notes {
+    text.add("STRAY NOTE: {printf.replace_control_chars(note.file)} has no break")
+    text.add(" within {hole.settings.note_tolerance} mm of {note.position} mm\n")
+  }
+
+  has_flags = intervals.any(each => each.flag() is not none) or not hole.stray_notes.is_empty()
+  Report { text, has_flags }
 }
 
 // Adds up the intervals whose depths are known, which follow one another without a break.

@@ -1,0 +1,24 @@
+// Finds the break that a handling note is about. Notes are measured by hand, and a crack may be
+// only a millimeter wide, so a note is allowed to miss by a little.
+import ./scan { Scan, Thresholds, kind_at }
+
+// Returns the millimeter of crack, gap or rubble that's nearest to the note, and no further from it
+// than the tolerance. A tie goes to the shallower one. Other notes play no part, so adding a note
+// can't take a break away from another.
+pub fn nearest_break(scan: Scan, thresholds: Thresholds, note: Size, tolerance: Size) -> Size? {
+  claim if result is some(at) {
+    (at - note).abs() <= tolerance and at < scan.size / 2 and is_break(scan, at, thresholds)
+  }
+
+  var nearest: Size? = none
+  for at in max(note - tolerance, 0)..min(note + tolerance + 1, scan.size / 2) {
+    if nearest is some(best) and (best - note).abs() <= (at - note).abs() { break }
+    if is_break(scan, at, thresholds) { nearest = at }
+  }
+
+  nearest
+}
+
+fn is_break(scan: Scan, position: Size, thresholds: Thresholds) -> Bool {
+  kind_at(scan, position, thresholds) is :crack | :gap | :rubble
+}

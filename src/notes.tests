@@ -1,0 +1,33 @@
+import ./samples { scan_of }
+
+// The breaks are at 20, 26 to 28, and 60.
+fn break_for(note: Size, tolerance: Size = 5) -> Size? {
+  scan = scan_of([
+    (:rock, 20),
+    (:crack, 1),
+    (:rock, 5),
+    (:rubble, 3),
+    (:rock, 11),
+    (:marker, 20),
+    (:gap, 1),
+  ])
+  nearest_break(scan, Thresholds {}, note, tolerance)
+}
+
+test "a note goes to the nearest break, or to the shallower of two" {
+  expect break_for(20) == 20 and break_for(27) == 27
+  expect break_for(22) == 20 and break_for(23) == 20 and break_for(24) == 26
+}
+
+test "a note may miss by the tolerance, and no more" {
+  expect break_for(15) == 20 and break_for(14) is none
+  expect break_for(33) == 28 and break_for(34) is none
+  expect break_for(20, tolerance: 0) == 20 and break_for(21, tolerance: 0) is none
+}
+
+test "a marker block isn't a break" { expect break_for(50) is none }
+
+test "a note may be at either end of the tray, or far beyond it" {
+  expect break_for(0) is none and break_for(65) == 60 and break_for(1 << 56) is none
+  expect break_for(1 << 56, tolerance: 1 << 56) == 60
+}
