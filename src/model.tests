@@ -1,0 +1,142 @@
+// Compares whole holes with a slow model, which looks at one millimeter at a time and shares no
+// logic with the program.
+import random
+import ./core_log
+import ./hole { Hole, Settings }
+import ./samples { scan_of }
+import ./scan { Kind }
+
+// One millimeter of a tray.
+data Cell { kind: Kind, tray: Int, is_noted: Bool = false }
+
+data Layout { kinds: List<Kind>, notes: List<Int> }
+data Totals { rock: Int, rubble: Int, gaps: Int, pieces: Int, sound: Int }
+
+type Small = Int where 0 <= it <= 8
+
+// Short trays of short spans, so that notes, tray ends and blocks often fall close together.
+fn random_trays(seed: u32) -> List<Layout> {
+  common: List<Kind> = [:rock, :rock, :rock, :rock, :crack, :gap, :gap, :rubble, :marker]
+  var rng = random.new(seed), trays = List<Layout>()
+  for _ in 0..=rng.below(5) {
+    var kinds = List<Kind>(), notes = List<Int>()
+    for _ in 0..rng.below(12) {
+      kinds.grow_by(1 + rng.below(5), common[rng.below(common.size)])
+    }
+
+    for _ in 0..rng.below(4) { notes.push(rng.below(kinds.size + 3)) }
+    trays.push(Layout { kinds, notes })
+  }
+
+  trays
+}
+
+fn run_program(trays: [Layout], settings: Settings) -> Hole {
+  var text = "start 0\n", depth = 0
+  for index, tray in trays {
+    text.add("tray {index}\n")
+    for note in tray.notes { text.add("handling {note}\n") }
+    for at, kind in tray.kinds {
+      if kind is :marker and tray.kinds.get(at - 1) != :marker {
+        depth += 1
+        text.add("marker {depth}\n")
+      }
+    }
+  }
+
+  log = core_log.parse(text)
+  var hole = Hole(log.start, settings)
+  for index, tray in log.trays {
+    hole.add_tray(tray, scan_of(trays[index].kinds.map(kind => (kind, 1))))
+  }
+
+  hole
+}
+
+fn model_break(kinds: [Kind], note: Int, tolerance: Int) -> Int? {
+  for distance in 0..=tolerance {
+    for at in [note - distance, note + distance] {
+      if kinds.get(at) is some(:crack | :gap | :rubble) { return at }
+    }
+  }
+
+  none
+}
+
+// Returns the cells of each interval, without the marker blocks.
+fn model_intervals(trays: [Layout], tolerance: Int) -> List<List<Cell>> {
+  var intervals: List<List<Cell>> = [[]]
+  for index, tray in trays {
+    noted = tray.notes.filter_map(note => model_break(tray.kinds, note, tolerance))
+    for at, kind in tray.kinds {
+      if kind is not :marker {
+        intervals[intervals.size - 1].push(Cell { kind, tray: index, is_noted: noted.has(at) })
+      } else if tray.kinds.get(at - 1) != :marker {
+        intervals.push([])
+      }
+    }
+  }
+
+  intervals
+}
+
+// Whether two millimeters of rock, with no other rock between them, are of one piece.
+fn is_one_piece(cells: [Cell], first: Int, second: Int) -> Bool {
+  between = cells[first + 1..second]
+  if between.is_empty() or between.any(cell => cell.is_noted) { return true }
+  cells[first].tray != cells[second].tray and between.all(cell => cell.kind != :rubble)
+}
+
+fn model_totals(cells: [Cell], sound_above: Int) -> Totals {
+  var pieces = List<Int>(), previous: Int? = none
+  for at, cell in cells {
+    if cell.kind is not :rock { continue }
+    if not (previous is some(before) and is_one_piece(cells, before, at)) { pieces.push(0) }
+    pieces[pieces.size - 1] += 1
+    previous = at
+  }
+
+  Totals {
+    rock: cells.count(cell => cell.kind is :rock),
+    rubble: cells.count(cell => cell.kind is :rubble),
+    gaps: cells.count(cell => cell.kind is :gap | :crack),
+    pieces: pieces.size,
+    sound: pieces.filter(piece => piece > sound_above).sum(),
+  }
+}
+
+test "a hole matches the model" (seed: u32, sound_above: Small, note_tolerance: Small) {
+  trays = random_trays(seed)
+  hole = run_program(trays, Settings { sound_above, note_tolerance })
+  found = hole.intervals().map(each => Totals {
+    rock: each.rock,
+    rubble: each.rubble,
+    gaps: each.gaps,
+    pieces: each.pieces,
+    sound: each.sound,
+  })
+
+  expect found
+    == model_intervals(trays, note_tolerance).map(cells => model_totals(cells, sound_above))
+  expect hole.lengths().markers == trays.sum(tray => tray.kinds.count(kind => kind is :marker))
+  expect hole.stray_notes.size == trays.sum(
+    tray => tray.notes.count(note => model_break(tray.kinds, note, note_tolerance) is none)
+  )
+}
+
+test "one more note changes no recovery, and lowers no interval's soundness" (
+  seed: u32,
+  sound_above: Small,
+  note_tolerance: Small,
+  place: u16,
+) {
+  settings = Settings { sound_above, note_tolerance }
+  var trays = random_trays(seed)
+  before = run_program(trays, settings).intervals()
+  edit tray = trays[Int(place) % trays.size]
+  tray.notes.push(Int(place) % (tray.kinds.size + 1))
+  for index, after in run_program(trays, settings).intervals() {
+    expect after.sound >= before[index].sound
+    expect after.recovered() == before[index].recovered()
+  }
+}
