@@ -1,0 +1,78 @@
+#!/usr/bin/env python3
+# Runs the built program, whose vector code the other tests only run a lane at a time, on large
+# holes whose answers are known.
+import os
+import random
+import subprocess
+import time
+
+GAP, RUBBLE, CRACK, ROCK, MARKER = b"\0\x14", b"\x14\x6e", b"\x2d\x0a", b"\x30\x78", b"\x46\xf0"
+
+
+def run(folder, log, scans):
+    os.mkdir(folder)
+    for name, content in [("log.txt", "\n".join(log).encode()), *scans.items()]:
+        with open(f"{folder}/{name}", "wb") as file:
+            file.write(content)
+
+    start = time.monotonic()
+    result = subprocess.run([os.environ["PROGRAM"], folder], capture_output=True, text=True)
+    print(f"{folder}: {time.monotonic() - start:.3f} s")
+    assert result.returncode == 0, result.stderr
+    return result.stdout.splitlines()
+
+
+def expect(found, expected):
+    assert found == expected, f"expected {expected}, but got {found}"
+
+
+def deep_hole():
+    """12 km, about the deepest ever drilled. Each 1.5 m has two trays, and a piece across them."""
+    first = ROCK * 400 + CRACK + ROCK * 90 + RUBBLE * 50 + ROCK * 60 + CRACK + ROCK * 30 + GAP * 9
+    second = ROCK * 30 + CRACK * 2 + ROCK * 690 + GAP * 5 + MARKER * 25
+    log, scans = ["start 0"], {}
+    for i in range(8000):
+        log += [f"tray {i}a", "handling 603", f"tray {i}b", f"marker {1.5 * (i + 1)}"]
+        scans |= {f"{i}a": first, f"{i}b": second}
+
+    lines = run("deep", log, scans)
+    expect(len(lines), 8005)
+    expect({" ".join(line.split()[3:]) for line in lines[1:8001]}, {"1500 1350 90.0 50 4 1210 80.7"})
+
+
+def noisy_tray():
+    """Random bytes, which give every reading in every lane, against a plain scan."""
+    scan = random.Random(1).randbytes(2 * 1_000_003)
+    lengths = dict.fromkeys(["rock", "rubble", "gaps", "markers"], 0)
+    log, pieces, previous = ["start 0", "tray noise"], 0, None
+    for height, brightness in zip(scan[::2], scan[1::2]):
+        if height >= 60 and brightness >= 200:
+            kind = "markers"
+        elif height >= 35:
+            kind = "rock" if brightness >= 40 else "gaps"
+        else:
+            kind = "rubble" if height >= 5 else "gaps"
+
+        lengths[kind] += 1
+        if kind != previous and kind == "markers":
+            log.append(f"marker {len(log)}")
+        pieces += kind != previous and kind == "rock"
+        previous = kind
+
+    log += ["tray end", f"marker {len(log)}"]
+    lengths["markers"] += 1
+    lines = run("noisy", log, {"noise": scan, "end": MARKER})
+    expect(lines[-1], "Scanned 1000004 mm = " + " + ".join(f"{n} {k}" for k, n in lengths.items()))
+    expect(lines[-4].split()[7], str(pieces))
+
+
+def long_tray():
+    """50 km in one file."""
+    scan = (ROCK * 199 + CRACK) * 250_000 + MARKER
+    lines = run("long", ["start 0", "tray all", "marker 50000"], {"all": scan})
+    expect(" ".join(lines[1].split()[3:]), "50000000 49750000 99.5 0 250000 49750000 99.5")
+
+
+deep_hole()
+noisy_tray()
+long_tray()
