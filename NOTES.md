@@ -22,3 +22,14 @@ SPEC.md is a short brief. These are the readings that were chosen, for the owner
 5. Only rock is sound. Rejoining two pieces never counts what lies between them.
 6. Core is never given a depth by guesswork. If the log and the scans disagree about the marker
    blocks, there's no report.
+
+## Other rules
+- A note goes to the nearest crack, gap or rubble in its own tray, and a tie goes to the shallower.
+  It covers everything between the two pieces of rock. Notes may be repeated or out of order.
+- Percentages are rounded to the nearest tenth, with halves going up. Flags go by exact millimeters.
+- A depth can't be negative, or finer than a millimeter.
+- A tray can be listed only once, and its file has to be inside the hole's folder.
+- A scan with an odd number of bytes is refused. An empty one is a tray of no length.
+- Marker blocks that touch are seen as one, so two blocks need a gap between them.
+- In the log, only a whole line can be a comment, so that a file's name may contain `#`.
+- Empty space before the first known depth or after the last gets no row, but is in the scanned sum.

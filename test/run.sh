@@ -18,6 +18,11 @@ expect_text() {
   grep -qF -- "$2" "$1" || { echo "expected '$2' in $1, but got: $(cat "$1")"; exit 1; }
 }
 
+# The example in README.md.
+here=$(dirname "$0")
+expect_exit 1 "$PROGRAM" "$here/../example"
+diff "$here/example.out" out
+
 # Three millimeters of rock, and then a marker block.
 mkdir hole
 printf '\060\170\060\170\060\170\106\360' > hole/a.scan
