@@ -59,7 +59,6 @@ pub fn Hole.add_tray(edit self, tray: Tray, scan: Scan) {
   noted = @place_notes(tray, scan)
   var span_end = 0, markers_passed = 0, notes_passed = 0
   for index, span in spans {
-    invariant @scanned == old @scanned
     invariant accounted_for(@finished, @tally, @markers)
       == @scanned + spans[..index].sum(each => each.length)
 

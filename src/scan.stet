@@ -72,8 +72,6 @@ pub simd fn find_spans(scan: Scan, thresholds: Thresholds) -> List<Span> {
     codes[1 + count..1 + count.round_up(lanes)].fill(last)
 
     for at in 0..count by lanes {
-      invariant spans.sum(span => span.length) == span_start
-
       var changes = masks.bitmask_x64(k => codes[at + k] != codes[at + k + 1])
       while changes != 0 {
         invariant spans.sum(span => span.length) == span_start

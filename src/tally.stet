@@ -72,7 +72,6 @@ pub fn notes_never_lower_soundness(steps: [(Step, Bool)], sound_above: Size) -> 
 
   var plain = Tally(sound_above), noted = Tally(sound_above)
   for (step, has_extra_note) in steps {
-    invariant plain.sound_above == sound_above and noted.sound_above == sound_above
     invariant is_no_worse(noted, plain)
 
     if has_extra_note { noted.add(:handling_note) }
