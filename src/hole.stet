@@ -1,21 +1,9 @@
-// Follows the core down a hole, tray by tray, and divides it into intervals at the marker blocks.
-import ./core_log { Depth, Tray }
+// Follows the core down a hole, a stretch at a time, and divides it into intervals at the marker
+// blocks.
+import ./core_log { Depth }
 import ./interval { Interval }
-import ./notes
-import ./scan { Scan, Span, Thresholds, find_spans }
+import ./stretch { Settings, StrayNote, Stretch }
 import ./tally { Tally }
-
-pub data Settings {
-  sound_above: Size = 100,
-  note_tolerance: Size = 5,
-  thresholds: Thresholds = Thresholds {},
-}
-
-// A handling note with no break near it.
-pub data StrayNote { file: Text, position: Size }
-
-// A tray's scan and its log disagree. `found` has the millimeter at which each block begins.
-pub data MarkerMismatch { logged: Size, found: List<Size> }
 
 // How much of each kind the trays hold, in millimeters.
 pub data Lengths { rock: Size, rubble: Size, gaps: Size, markers: Size }
@@ -29,7 +17,7 @@ pub type Hole {
   top: Depth?,  // where the interval that's being tallied began
   tally: Tally,
 }
-  claim @scanned == accounted_for(@finished, @tally, @markers)
+  tested claim @scanned == accounted_for(@finished, @tally, @markers)
 
 spec fn accounted_for(finished: [Interval], tally: Tally, markers: Int) -> Int {
   finished.sum(each => each.rock)
@@ -47,68 +35,21 @@ pub fn Hole.new(start: Depth?, settings: Settings) -> Hole {
   Hole { settings, top: start, tally: Tally(settings.sound_above) }
 }
 
-pub fn Hole.add_tray(edit self, tray: Tray, scan: Scan) {
-  claim if succeeds { @scanned == old @scanned + scan.size / 2 }
+// Adds the stretch that comes next down the hole.
+pub fn Hole.add(edit self, stretch: Stretch) {
+  tested claim @scanned == old @scanned + stretch.scanned
 
-  spans = find_spans(scan, @settings.thresholds)
-  found = marker_positions(spans)
-  if found.size != tray.marker_depths.size {
-    fail MarkerMismatch { logged: tray.marker_depths.size, found }
+  for section in stretch.sections {
+    @tally.append(section.tally)
+    @finished.push(interval_of(@tally, @top, section.bottom))
+    @top = section.bottom
+    @tally = Tally(@settings.sound_above)
   }
 
-  noted = @place_notes(tray, scan)
-  var span_end = 0, markers_passed = 0, notes_passed = 0
-  for index, span in spans {
-    invariant accounted_for(@finished, @tally, @markers)
-      == @scanned + spans[..index].sum(each => each.length)
-
-    span_end += span.length
-    while noted.get(notes_passed) is some(position) and position < span_end {
-      @tally.add(:handling_note)
-      notes_passed += 1
-    }
-
-    match span.kind {
-      :rock => @tally.add(:rock(span.length))
-      :rubble => @tally.add(:rubble(span.length))
-      :gap | :crack => @tally.add(:gap(span.length))
-      :marker => {
-        depth = tray.marker_depths[markers_passed]
-        markers_passed += 1
-        @markers += span.length
-        @finished.push(interval_of(@tally, @top, depth))
-        @top = depth
-        @tally = Tally(@settings.sound_above)
-      }
-    }
-  }
-
-  @tally.add(:tray_end)
-  @scanned += scan.size / 2
-}
-
-// Returns a position inside each of the tray's noted breaks, in order, and records any stray notes.
-fn Hole.place_notes(edit self, tray: Tray, scan: Scan) -> List<Size> {
-  var positions = List<Size>()
-  for note in tray.handling_notes {
-    match notes.nearest_break(scan, @settings.thresholds, note, @settings.note_tolerance) {
-      some(position) => positions.push(position)
-      none => @stray_notes.push(StrayNote { file: tray.file, position: note })
-    }
-  }
-
-  positions.sort()
-  positions
-}
-
-fn marker_positions(spans: [Span]) -> List<Size> {
-  var positions = List<Size>(), position: Size = 0
-  for span in spans {
-    if span.kind is :marker { positions.push(position) }
-    position += span.length
-  }
-
-  positions
+  @tally.append(stretch.rest)
+  @stray_notes.extend(stretch.stray_notes)
+  @markers += stretch.markers
+  @scanned += stretch.scanned
 }
 
 fn interval_of(tally: Tally, top: Depth?, bottom: Depth?) -> Interval {
@@ -127,7 +68,7 @@ fn interval_of(tally: Tally, top: Depth?, bottom: Depth?) -> Interval {
 pub fn Hole.intervals(self) -> List<Interval> { @finished + [interval_of(@tally, @top, none)] }
 
 pub fn Hole.lengths(self) -> Lengths {
-  claim result.rock + result.rubble + result.gaps + result.markers == @scanned
+  tested claim result.rock + result.rubble + result.gaps + result.markers == @scanned
 
   intervals = @intervals()
   Lengths {

@@ -1,14 +1,23 @@
+import ./core_log { Tray }
 import ./samples { scan_of }
-import ./scan { Kind }
+import ./scan { Kind, Scan }
+import ./stretch { MarkerMismatch }
 
-fn Hole.add(edit self, layout: [(Kind, Int)], marker_depths: List<Depth> = []) {
+// Adds a tray as a stretch of its own.
+fn Hole.add_tray(edit self, tray: Tray, scan: Scan) {
+  var stretch = Stretch(@settings)
+  stretch.add_tray(tray, scan)
+  @add(stretch)
+}
+
+fn Hole.lay(edit self, layout: [(Kind, Int)], marker_depths: List<Depth> = []) {
   @add_tray(Tray { file: "tray", marker_depths }, scan_of(layout))
 }
 
 test "marker blocks divide the core, and an interval may go on in the next tray" {
   var hole = Hole(10.0, Settings {})
-  hole.add([(:rock, 150), (:crack, 2), (:rock, 30), (:marker, 20), (:rock, 60), (:gap, 9)], [10.2])
-  hole.add([(:rock, 70), (:rubble, 40), (:marker, 25), (:rock, 5)], [10.5])
+  hole.lay([(:rock, 150), (:crack, 2), (:rock, 30), (:marker, 20), (:rock, 60), (:gap, 9)], [10.2])
+  hole.lay([(:rock, 70), (:rubble, 40), (:marker, 25), (:rock, 5)], [10.5])
   expect hole.intervals() == [
     Interval { top: 10.0, bottom: 10.2, rock: 180, gaps: 2, pieces: 2, sound: 150 },
     Interval { top: 10.2, bottom: 10.5, rock: 130, rubble: 40, gaps: 9, pieces: 1, sound: 130 },
@@ -20,21 +29,21 @@ test "marker blocks divide the core, and an interval may go on in the next tray"
 
 test "pieces aren't rejoined across a marker block at a tray's end" {
   var hole = Hole(0.0, Settings {})
-  hole.add([(:rock, 60), (:marker, 20)], [1.0])
-  hole.add([(:rock, 60), (:marker, 20)], [2.0])
+  hole.lay([(:rock, 60), (:marker, 20)], [1.0])
+  hole.lay([(:rock, 60), (:marker, 20)], [2.0])
   expect hole.intervals().map(each => each.sound) == [0, 0, 0]
 }
 
 test "two blocks with only a gap between them are an interval with no recovery" {
   var hole = Hole(none, Settings {})
-  hole.add([(:marker, 20), (:gap, 3), (:marker, 20)], [1.0, 2.0])
+  hole.lay([(:marker, 20), (:gap, 3), (:marker, 20)], [1.0, 2.0])
   expect hole.intervals()[1] == Interval { top: 1.0, bottom: 2.0, gaps: 3 }
 }
 
 test "a tray with more or fewer blocks than its log has is refused" {
   var hole = Hole(0.0, Settings {})
-  expect hole.add([(:rock, 7), (:marker, 20)]) fails MarkerMismatch { logged: 0, found: [7] }
-  expect hole.add([(:rock, 7)], [1.0]) fails MarkerMismatch { logged: 1, found: [] }
+  expect hole.lay([(:rock, 7), (:marker, 20)]) fails MarkerMismatch { logged: 0, found: [7] }
+  expect hole.lay([(:rock, 7)], [1.0]) fails MarkerMismatch { logged: 1, found: [] }
   expect hole.scanned == 0
 }
 

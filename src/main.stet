@@ -2,14 +2,19 @@
 //
 // Reads a hole's log and its trays' scans, and prints recovery and soundness by depth.
 import cli
+import cores
 import io
 import system
 import ./core_log { CoreLog, Tray }
-import ./hole { Hole, MarkerMismatch, Settings }
+import ./hole { Hole }
 import ./report
 import ./scan { Scan, Thresholds }
+import ./stretch { MarkerMismatch, Settings, Stretch }
 
 const log_name = "log.txt"
+
+// How many trays a core takes at a time.
+const trays_per_stretch = 256
 
 const exit_flagged: u8 = 1
 const exit_bad_input: u8 = 2
@@ -75,18 +80,28 @@ fn describe(mismatch: MarkerMismatch) -> Text {
   text
 }
 
-// Only one tray's scan is in memory at a time.
-fn read_hole(folder: Path, settings: Settings) -> Hole {
-  log = read_log(folder)
-  var hole = Hole(log.start, settings)
-  for tray in log.trays {
+fn read_stretch(folder: Path, trays: [Tray], settings: Settings) -> Stretch {
+  var stretch = Stretch(settings)
+  for tray in trays {
     scan = read_scan(folder, tray)
-    hole.add_tray(tray, scan) catch mismatch {
+    stretch.add_tray(tray, scan) catch mismatch {
       fail BadInput { message: "{tray.file}: {describe(mismatch)}" }
     }
   }
 
-  hole
+  stretch
+}
+
+// Each core holds one scan at a time. Of several bad trays, the shallowest is reported.
+fn read_hole(folder: Path, settings: Settings) -> Hole {
+  log = read_log(folder)
+  cores.fold(
+    log.trays.chunks(trays_per_stretch).list(),
+    :in_order,
+    Hole(log.start, settings),
+    trays => read_stretch(folder, trays, settings),
+    (edit hole, take stretch) => hole.add(stretch),
+  )
 }
 
 fn main() -> u8 {

@@ -2,9 +2,10 @@
 // logic with the program.
 import random
 import ./core_log
-import ./hole { Hole, Settings }
+import ./hole { Hole }
 import ./samples { scan_of }
 import ./scan { Kind }
+import ./stretch { Settings, Stretch }
 
 // One millimeter of a tray.
 data Cell { kind: Kind, tray: Int, is_noted: Bool = false }
@@ -31,7 +32,8 @@ fn random_trays(seed: u32) -> List<Layout> {
   trays
 }
 
-fn run_program(trays: [Layout], settings: Settings) -> Hole {
+// A stretch ends after each tray whose bit is set in `cuts`.
+fn run_program(trays: [Layout], settings: Settings, cuts: u8 = 0) -> Hole {
   var text = "start 0\n", depth = 0
   for index, tray in trays {
     text.add("tray {index}\n")
@@ -45,11 +47,13 @@ fn run_program(trays: [Layout], settings: Settings) -> Hole {
   }
 
   log = core_log.parse(text)
-  var hole = Hole(log.start, settings)
+  var hole = Hole(log.start, settings), stretch = Stretch(settings)
   for index, tray in log.trays {
-    hole.add_tray(tray, scan_of(trays[index].kinds.map(kind => (kind, 1))))
+    stretch.add_tray(tray, scan_of(trays[index].kinds.map(kind => (kind, 1))))
+    if (cuts >> index) & 1 == 1 { hole.add(replace(edit stretch, Stretch(settings))) }
   }
 
+  hole.add(stretch)
   hole
 }
 
@@ -105,9 +109,9 @@ fn model_totals(cells: [Cell], sound_above: Int) -> Totals {
   }
 }
 
-test "a hole matches the model" (seed: u32, sound_above: Small, note_tolerance: Small) {
+test "a hole matches the model" (seed: u32, sound_above: Small, note_tolerance: Small, cuts: u8) {
   trays = random_trays(seed)
-  hole = run_program(trays, Settings { sound_above, note_tolerance })
+  hole = run_program(trays, Settings { sound_above, note_tolerance }, cuts)
   found = hole.intervals().map(each => Totals {
     rock: each.rock,
     rubble: each.rubble,

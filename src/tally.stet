@@ -10,6 +10,14 @@ data Break { has_rubble: Bool = false, has_tray_end: Bool = false, is_noted: Boo
 // Rubble shows that the rock was already broken where a tray ends, unless a note says otherwise.
 fn Break.is_from_handling(self) -> Bool { @is_noted or (@has_tray_end and not @has_rubble) }
 
+fn Break.followed_by(self, next: Break) -> Break {
+  Break {
+    has_rubble: @has_rubble or next.has_rubble,
+    has_tray_end: @has_tray_end or next.has_tray_end,
+    is_noted: @is_noted or next.is_noted,
+  }
+}
+
 pub type Tally {
   pub readonly sound_above: Size,
   pub readonly rock: Size = 0,
@@ -19,8 +27,13 @@ pub type Tally {
   last_piece: Size = 0,  // The next rock may still be joined to this one.
   sound_before_last: Size = 0,
   last_break: Break = Break {},
+  first_break: Break = Break {},  // what came before the first rock, for `append`
+  first_piece: Size = 0,          // known once there's a second
 }
-  claim @sound_before_last + @last_piece <= @rock
+  tested claim @sound_before_last + @last_piece <= @rock
+  tested claim if @pieces == 0 { @last_piece == 0 }
+  tested claim if @pieces < 2 { @first_piece == 0 and @sound_before_last == 0 }
+  tested claim 0 <= @sound_between() <= @rock - @first_piece - @last_piece
 
 pub fn Tally.new(sound_above: Size) -> Tally { Tally { sound_above } }
 
@@ -32,12 +45,7 @@ pub fn Tally.add(edit self, step: Step) {
 
   match step {
     :rock(length) => {
-      if @last_piece == 0 or not @last_break.is_from_handling() {
-        @sound_before_last += sound_part(@last_piece, @sound_above)
-        @last_piece = 0
-        @pieces += 1
-      }
-
+      if @pieces == 0 or not @last_break.is_from_handling() { @begin_piece() }
       @last_piece += length
       @rock += length
       @last_break = Break {}
@@ -52,23 +60,60 @@ pub fn Tally.add(edit self, step: Step) {
   }
 }
 
+fn Tally.begin_piece(edit self) {
+  if @pieces == 0 { @first_break = @last_break }
+  if @pieces == 1 { @first_piece = @last_piece }
+  @sound_before_last += sound_part(@last_piece, @sound_above)
+  @last_piece = 0
+  @pieces += 1
+}
+
+// Has the effect of adding each of the steps that `next` was given. Only its first piece can be
+// rejoined to anything here.
+pub fn Tally.append(edit self, next: Tally) {
+  require next.sound_above == @sound_above
+
+  @rubble += next.rubble
+  @gaps += next.gaps
+  if next.pieces == 0 {
+    @last_break = @last_break.followed_by(next.last_break)
+    return
+  }
+
+  first = if next.pieces == 1 { next.last_piece } else { next.first_piece }
+  @last_break = @last_break.followed_by(next.first_break)
+  @add(:rock(first))
+  if next.pieces > 1 {
+    @begin_piece()
+    @pieces += next.pieces - 2
+    @rock += next.rock - first
+    @sound_before_last += next.sound_between()
+    @last_piece = next.last_piece
+  }
+
+  @last_break = next.last_break
+}
+
+// The sound length after the first piece and before the last.
+fn Tally.sound_between(self) -> Int { @sound_before_last - sound_part(@first_piece, @sound_above) }
+
 fn sound_part(piece: Size, sound_above: Size) -> Size {
   if piece > sound_above { piece } else { 0 }
 }
 
 // The length of rock that's in pieces longer than `sound_above`.
 pub fn Tally.sound(self) -> Size {
-  claim result <= @rock
+  tested claim result <= @rock
 
   @sound_before_last + sound_part(@last_piece, @sound_above)
 }
 
-pub fn Tally.recovered(self) -> Size { @rock + @rubble }
+pub fn Tally.length(self) -> Int { @rock + @rubble + @gaps }
 
 // States the rule about handling notes, for the prover. It tallies the same core twice, and the
 // second time adds a note before each step that's paired with true.
 pub fn notes_never_lower_soundness(steps: [(Step, Bool)], sound_above: Size) -> Bool {
-  claim result
+  tested claim result
 
   var plain = Tally(sound_above), noted = Tally(sound_above)
   for (step, has_extra_note) in steps {

@@ -32,3 +32,27 @@ test "a note or a tray's end mends only its own break" {
   expect pieces_and_sound([:rock(60), mend, :gap(2), :rock(60), :gap(2), :rock(60)]) == (2, 120)
   expect pieces_and_sound([mend, :gap(2), :rock(60), :gap(2), :rock(60), mend]) == (2, 0)
 }
+
+fn tally_of(choices: [u8], sound_above: Size) -> Tally {
+  var tally = Tally(sound_above)
+  for choice in choices { tally.add(step_of(choice)) }
+  tally
+}
+
+// Lengths are short, so that pieces fall on both sides of `sound_above`.
+fn step_of(choice: u8) -> Step {
+  length = Int(choice) / 8 % 4
+  match choice % 8 {
+    0 => :rubble(length)
+    1 | 2 => :gap(length)
+    3 => :tray_end
+    4 => :handling_note
+    else => :rock(length)
+  }
+}
+
+test "appending a tally is like adding its steps" (above: List<u8>, below: List<u8>) {
+  var tally = tally_of(above, 2)
+  tally.append(tally_of(below, 2))
+  expect tally == tally_of(above + below, 2)
+}

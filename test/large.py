@@ -9,7 +9,7 @@ import time
 GAP, RUBBLE, CRACK, ROCK, MARKER = b"\0\x14", b"\x14\x6e", b"\x2d\x0a", b"\x30\x78", b"\x46\xf0"
 
 
-def run(folder, log, scans):
+def run_program(folder, log, scans):
     os.mkdir(folder)
     for name, content in [("log.txt", "\n".join(log).encode()), *scans.items()]:
         with open(f"{folder}/{name}", "wb") as file:
@@ -18,6 +18,11 @@ def run(folder, log, scans):
     start = time.monotonic()
     result = subprocess.run([os.environ["PROGRAM"], folder], capture_output=True, text=True)
     print(f"{folder}: {time.monotonic() - start:.3f} s")
+    return result
+
+
+def run(folder, log, scans):
+    result = run_program(folder, log, scans)
     assert result.returncode == 0, result.stderr
     return result.stdout.splitlines()
 
@@ -38,6 +43,14 @@ def deep_hole():
     lines = run("deep", log, scans)
     expect(len(lines), 8005)
     expect({" ".join(line.split()[3:]) for line in lines[1:8001]}, {"1500 1350 90.0 50 4 1210 80.7"})
+
+
+def bad_trays():
+    """Several cores meet a bad tray at about the same time, and the shallowest is reported."""
+    scans = {str(i): ROCK if i < 1000 else b"odd" for i in range(3000)}
+    result = run_program("bad", [f"tray {name}" for name in scans], scans)
+    expect((result.returncode, result.stdout), (2, ""))
+    expect(result.stderr, "drillcore: 1000: an odd number of bytes, so it's incomplete\n")
 
 
 def noisy_tray():
@@ -74,5 +87,6 @@ def long_tray():
 
 
 deep_hole()
+bad_trays()
 noisy_tray()
 long_tray()
