@@ -110,10 +110,10 @@ fn main() -> u8 {
     return io.report(exit_bad_input, "drillcore: {system.unquoted_line(e.message)}")
   }
 
-  findings = report.make(hole)
-  io.with_stdout(add => add(findings.text)) catch e {
+  var has_flags = false
+  io.with_stdout(add => { has_flags = report.write(hole, add) }) catch e {
     return io.report(exit_output_lost, "drillcore: the report is incomplete: {e}")
   }
 
-  if findings.has_flags { exit_flagged } else { 0 }
+  if has_flags { exit_flagged } else { 0 }
 }
