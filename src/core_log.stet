@@ -8,10 +8,36 @@
 pub type Meters = Decimal(3)
 pub type Depth = Meters where it >= 0
 
-pub data Tray { file: Text, marker_depths: List<Depth> = [], handling_notes: List<Size> = [] }
+pub data Tray { file: Str, marker_depths: [Depth] = [], handling_notes: [Size] = [] }
 
-// Each depth in a log that was parsed is greater than the one before.
-pub data CoreLog { start: Depth? = none, trays: List<Tray> = [] }
+// Trays that follow one another. They share their lists, so that a tray needs no allocation.
+pub type Batch {
+  files: Text = "",
+  marker_depths: List<Depth> = [],
+  handling_notes: List<Size> = [],
+  starts: List<Offsets> = [],
+}
+
+// A place in each of a batch's lists.
+data Offsets { file: Size, depth: Size, note: Size }
+
+pub fn Batch.count(self) -> Size { @starts.size }
+
+fn Batch.ends(self) -> Offsets {
+  Offsets { file: @files.size, depth: @marker_depths.size, note: @handling_notes.size }
+}
+
+pub fn Batch.tray(self, index: Size) -> Tray {
+  require index < @count()
+
+  start = @starts[index]
+  end = @starts.get(index + 1) else @ends()
+  Tray {
+    file: @files[start.file..end.file],
+    marker_depths: @marker_depths[start.depth..end.depth],
+    handling_notes: @handling_notes[start.note..end.note],
+  }
+}
 
 pub table Problem | message: Str {
   unknown_word    | "expected start, tray, marker or handling"
@@ -26,48 +52,92 @@ pub table Problem | message: Str {
 
 pub data BadLine { number: Int, problem: Problem }
 
-type Parser { log: CoreLog = CoreLog {}, last_depth: Depth? = none, files: Set<Text> = Set() }
+const byte_order_mark = "\u{feff}"
+const blanks = ascii_set(" \t\r\u{c}")
 
-pub fn parse(text: Str) -> CoreLog {
-  var parser = Parser {}
-
-  // Some editors begin a file with a byte-order mark.
-  for index, line in text.trim_prefix("\u{feff}").lines() {
-    parser.read_line(line.trim()) catch problem { fail BadLine { number: index + 1, problem } }
-  }
-
-  parser.log
+// Reads a log some lines at a time, and gives out its trays in batches. Each depth that it accepts
+// is greater than the one before.
+pub type Parser {
+  batch_size: Size,
+  pub readonly start: Depth? = none,
+  line_number: Int = 0,
+  last_depth: Depth? = none,
+  files: Set<Text> = Set(),
+  filling: Batch = Batch {},  // Later lines may add to its last tray.
+  ready: Deque<Batch> = Deque(),
 }
 
-fn Parser.read_line(edit self, line: Str) {
-  word = line.words().first() else return
-  if word.starts_with("#") { return }
+pub fn Parser.new(batch_size: Size) -> Parser {
+  require batch_size > 0
 
-  value = line.trim_prefix(word).trim()
-  match word {
-    "start" => {
-      if @log.start is not none or not @log.trays.is_empty() { fail Problem.late_start }
-      @log.start = @read_depth(value)
-    }
-    "tray" => {
-      if value.is_empty() { fail Problem.no_file }
-      if @files.has(value) { fail Problem.repeated_tray }
-      @files.add(value)
-      @log.trays.push(Tray { file: value })
-    }
-    "marker" => {
-      depth = @read_depth(value)
-      edit tray = @log.trays.last() else fail Problem.no_tray_yet
-      tray.marker_depths.push(depth)
-    }
-    "handling" => {
-      number = value.to_int() else fail Problem.bad_position
-      position = Size.of(number) else fail Problem.bad_position
-      edit tray = @log.trays.last() else fail Problem.no_tray_yet
-      tray.handling_notes.push(position)
-    }
-    else => fail Problem.unknown_word
+  Parser { batch_size }
+}
+
+// The text has to end at the end of a line.
+pub fn Parser.read(edit self, text: Str) {
+  // Some editors begin a file with a byte-order mark, even if it has one already.
+  lines = if @line_number > 0 {
+    text
+  } else {
+    text.trim_prefix(byte_order_mark).trim_prefix(byte_order_mark)
   }
+
+  var at: Size = 0
+  while at < lines.size {
+    @line_number += 1
+    line_start = lines.bytes.skip(at, blanks)
+    line_end = line_start + lines.bytes[line_start..].find_or_end('\n')
+    @read_line(lines[line_start..line_end]) catch problem {
+      fail BadLine { number: @line_number, problem }
+    }
+
+    at = line_end + 1
+  }
+}
+
+// Says that the log has ended, which completes its last batch.
+pub fn Parser.finish(edit self) {
+  if @filling.count() > 0 { @end_batch() }
+}
+
+pub fn Parser.has_batch(self) -> Bool { not @ready.is_empty() }
+
+pub fn Parser.take_batch(edit self) -> Batch? { @ready.pop_front() }
+
+fn Parser.end_batch(edit self) { @ready.push_back(replace(edit @filling, Batch {})) }
+
+// The line has no blanks at its start.
+fn Parser.read_line(edit self, line: Str) {
+  if value_after("tray", line) is some(file) {
+    if file.is_empty() { fail Problem.no_file }
+    if @files.has(file) { fail Problem.repeated_tray }
+    @files.add(file)
+    if @filling.count() == @batch_size { @end_batch() }
+    @filling.starts.push(@filling.ends())
+    @filling.files.add(file)
+  } else if value_after("handling", line) is some(millimeters) {
+    number = millimeters.to_int() else fail Problem.bad_position
+    position = Size.of(number) else fail Problem.bad_position
+    if @filling.count() == 0 { fail Problem.no_tray_yet }
+    @filling.handling_notes.push(position)
+  } else if value_after("marker", line) is some(meters) {
+    depth = @read_depth(meters)
+    if @filling.count() == 0 { fail Problem.no_tray_yet }
+    @filling.marker_depths.push(depth)
+  } else if value_after("start", line) is some(meters) {
+    if @start is not none or @filling.count() > 0 { fail Problem.late_start }
+    @start = @read_depth(meters)
+  } else if not line.is_empty() and not line.starts_with("#") {
+    fail Problem.unknown_word
+  }
+}
+
+// Returns the rest of a line whose first word is this one.
+inline fn value_after(word: Str, line: Str) -> Str? {
+  from line
+
+  rest = try line.strip_prefix(word)
+  if rest.is_empty() or blanks.has(rest[0]) { rest.trim() } else { none }
 }
 
 fn Parser.read_depth(edit self, text: Str) -> Depth {

@@ -5,7 +5,7 @@ import cli
 import cores
 import io
 import system
-import ./core_log { CoreLog, Tray }
+import ./core_log { Batch, Parser, Tray }
 import ./hole { Hole }
 import ./report
 import ./scan { Scan, Thresholds }
@@ -52,11 +52,15 @@ fn Options.settings(self) -> Settings {
 
 type BadInput { message: Text }
 
-fn read_log(folder: Path) -> CoreLog {
+fn read_log(folder: Path) -> Parser {
   text = io.read_text("{folder}/{log_name}") catch e { fail BadInput { message: e.unquoted() } }
-  core_log.parse(text) catch e {
+  var parser = Parser(trays_per_stretch)
+  parser.read(text) catch e {
     fail BadInput { message: "{log_name}, line {e.number}: {e.problem.message}" }
   }
+
+  parser.finish()
+  parser
 }
 
 fn read_scan(folder: Path, tray: Tray) -> Scan {
@@ -80,9 +84,10 @@ fn describe(mismatch: MarkerMismatch) -> Text {
   text
 }
 
-fn read_stretch(folder: Path, trays: [Tray], settings: Settings) -> Stretch {
+fn read_stretch(folder: Path, batch: Batch, settings: Settings) -> Stretch {
   var stretch = Stretch(settings)
-  for tray in trays {
+  for index in 0..batch.count() {
+    tray = batch.tray(index)
     scan = read_scan(folder, tray)
     stretch.add_tray(tray, scan) catch mismatch {
       fail BadInput { message: "{tray.file}: {describe(mismatch)}" }
@@ -94,14 +99,18 @@ fn read_stretch(folder: Path, trays: [Tray], settings: Settings) -> Stretch {
 
 // Each core holds one scan at a time. Of several bad trays, the shallowest is reported.
 fn read_hole(folder: Path, settings: Settings) -> Hole {
-  log = read_log(folder)
-  cores.fold(
-    log.trays.chunks(trays_per_stretch).list(),
+  parser = read_log(folder)
+  start = parser.start
+  (whole, _) = cores.fold_stream(
+    parser,
+    Parser.take_batch,
     :in_order,
-    Hole(log.start, settings),
-    trays => read_stretch(folder, trays, settings),
+    Hole(start, settings),
+    batch => read_stretch(folder, batch, settings),
     (edit hole, take stretch) => hole.add(stretch),
   )
+
+  whole
 }
 
 fn main() -> u8 {

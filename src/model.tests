@@ -1,7 +1,7 @@
 // Compares whole holes with a slow model, which looks at one millimeter at a time and shares no
 // logic with the program.
 import random
-import ./core_log
+import ./core_log { Parser }
 import ./hole { Hole }
 import ./samples { scan_of }
 import ./scan { Kind }
@@ -46,10 +46,13 @@ fn run_program(trays: [Layout], settings: Settings, cuts: u8 = 0) -> Hole {
     }
   }
 
-  log = core_log.parse(text)
-  var hole = Hole(log.start, settings), stretch = Stretch(settings)
-  for index, tray in log.trays {
-    stretch.add_tray(tray, scan_of(trays[index].kinds.map(kind => (kind, 1))))
+  var parser = Parser(trays.size)
+  parser.read(text)
+  parser.finish()
+  batch = parser.take_batch() else panic("there's a tray")
+  var hole = Hole(parser.start, settings), stretch = Stretch(settings)
+  for index in 0..batch.count() {
+    stretch.add_tray(batch.tray(index), scan_of(trays[index].kinds.map(kind => (kind, 1))))
     if (cuts >> index) & 1 == 1 { hole.add(replace(edit stretch, Stretch(settings))) }
   }
 
