@@ -4,6 +4,7 @@
 //   tray tray-01.scan   the next tray's file, which the lines below it are about
 //   marker 13.500       the depth that's written on the tray's next marker block
 //   handling 412        a break made in handling, in millimeters from the tray's start
+import ./name_set { NameSet }
 
 pub type Meters = Decimal(3)
 pub type Depth = Meters where it >= 0
@@ -62,7 +63,7 @@ pub type Parser {
   pub readonly start: Depth? = none,
   line_number: Int = 0,
   last_depth: Depth? = none,
-  files: Set<Text> = Set(),
+  files: NameSet = NameSet(),
   filling: Batch = Batch {},  // Later lines may add to its last tray.
   ready: Deque<Batch> = Deque(),
 }
@@ -110,8 +111,7 @@ fn Parser.end_batch(edit self) { @ready.push_back(replace(edit @filling, Batch {
 fn Parser.read_line(edit self, line: Str) {
   if value_after("tray", line) is some(file) {
     if file.is_empty() { fail Problem.no_file }
-    if @files.has(file) { fail Problem.repeated_tray }
-    @files.add(file)
+    if not @files.add(file) { fail Problem.repeated_tray }
     if @filling.count() == @batch_size { @end_batch() }
     @filling.starts.push(@filling.ends())
     @filling.files.add(file)
