@@ -5,16 +5,14 @@ import cli
 import cores
 import io
 import system
-import ./core_log { Batch, Parser, Tray }
+import ./core_log { Batch, Tray }
 import ./hole { Hole }
+import ./log_stream { LogStream }
 import ./report
 import ./scan { Scan, Thresholds }
 import ./stretch { MarkerMismatch, Settings, Stretch }
 
 const log_name = "log.txt"
-
-// How many trays a core takes at a time.
-const trays_per_stretch = 256
 
 const exit_flagged: u8 = 1
 const exit_bad_input: u8 = 2
@@ -52,15 +50,11 @@ fn Options.settings(self) -> Settings {
 
 type BadInput { message: Text }
 
-fn read_log(folder: Path) -> Parser {
-  text = io.read_text("{folder}/{log_name}") catch e { fail BadInput { message: e.unquoted() } }
-  var parser = Parser(trays_per_stretch)
-  parser.read(text) catch e {
+fn read_whole_log(path: Path) -> LogStream {
+  text = io.read_text(path) catch e { fail BadInput { message: e.unquoted() } }
+  LogStream.of_text(text) catch e {
     fail BadInput { message: "{log_name}, line {e.number}: {e.problem.message}" }
   }
-
-  parser.finish()
-  parser
 }
 
 fn read_scan(folder: Path, tray: Tray) -> Scan {
@@ -98,12 +92,11 @@ fn read_stretch(folder: Path, batch: Batch, settings: Settings) -> Stretch {
 }
 
 // Each core holds one scan at a time. Of several bad trays, the shallowest is reported.
-fn read_hole(folder: Path, settings: Settings) -> Hole {
-  parser = read_log(folder)
-  start = parser.start
+fn follow_log(folder: Path, take log: LogStream, settings: Settings) -> Hole {
+  start = log.start()
   (whole, _) = cores.fold_stream(
-    parser,
-    Parser.take_batch,
+    log,
+    LogStream.next,
     :in_order,
     Hole(start, settings),
     batch => read_stretch(folder, batch, settings),
@@ -111,6 +104,37 @@ fn read_hole(folder: Path, settings: Settings) -> Hole {
   )
 
   whole
+}
+
+// Reads a long log as its trays are needed. Returns none if the log is short, has any fault or
+// changes meanwhile, and it should then be read whole.
+fn stream_hole(folder: Path, log_path: Path, settings: Settings) -> Hole? {
+  before = try (io.stat(log_path) catch _ { none })
+  if before.size <= log_stream.chunk_size { return none }
+
+  hole = follow_log(folder, LogStream.open(log_path), settings) catch e {
+    BadInput(bad_tray) = e else return none
+    if has_changed(log_path, before) { return none }
+    _ = read_whole_log(log_path)  // A fault further down the log may explain the tray's.
+    fail bad_tray
+  }
+
+  if has_changed(log_path, before) { none } else { hole }
+}
+
+fn has_changed(path: Path, before: io.Stat) -> Bool {
+  now = io.stat(path) catch _ { return true }
+  now != before
+}
+
+fn read_hole(folder: Path, settings: Settings) -> Hole {
+  log_path: Path = "{folder}/{log_name}"
+  if stream_hole(folder, log_path, settings) is some(hole) { return hole }
+
+  follow_log(folder, read_whole_log(log_path), settings) catch e {
+    BadInput(bad_tray) = e else panic("a log that was read whole has no faults left to find")
+    fail bad_tray
+  }
 }
 
 fn main() -> u8 {

@@ -1,4 +1,5 @@
 // These tests run the real main on a simulated machine.
+import sim
 import server/scenarios { CommandResult, run_command, start_command, write_file }
 import ./samples { scan_of }
 
@@ -128,5 +129,50 @@ test "a reader that goes away ends the tool with 141" with scenarios {
     process = start_command("hole")
     process.close_output()
     expect process.wait_for_exit(1m) == 141
+  })
+}
+
+// More than one read of the log, so that it's streamed.
+fn long_comment() -> Text { "# {"é".repeat(log_stream.chunk_size / 2)}\n" }
+
+test "a long log gives the same report as a short one" with scenarios {
+  before = each("start", "tray a", "tray b", "marker 10.6")
+  ending = each("\n", "")
+  with_hole(two_trays, () => {
+    expected = run_command("hole")
+    long = two_trays.replace(before, long_comment() + before).trim_end() + ending
+    write_file("hole/log.txt", "\u{feff}{long}")
+    expect run_command("hole") == expected
+  })
+}
+
+test "a fault late in a long log is reported before a bad tray's" with scenarios {
+  var log = ""
+  for number in 0..300 { log.add("tray {number}\n") }
+  log.add(long_comment() + long_comment())
+  with_hole(log, () => {
+    expect run_command("hole") == refusal("hole/0: no such file or folder")
+    write_file("hole/log.txt", log + "tray 7")
+    expect run_command("hole") == refusal("log.txt, line 303: this tray is already listed")
+    write_file("hole/log.txt", concat(["trey\n", log, [u8(255)]]))
+    expect run_command("hole") == refusal("hole/log.txt: it isn't UTF-8 text")
+  })
+}
+
+test "a long log that's rewritten during a run isn't mixed with its old self" with scenarios {
+  log = two_trays.replace("tray b", long_comment() + "tray b")
+  deeper = log.replace("10", "20")
+  operation = each(1..=20)
+  with_hole(log, () => {
+    old_report = run_command("hole")
+    (result, rewrite) = sim.pause_at_file_operation(
+      operation,
+      1m,
+      () => run_command("hole"),
+      _ => write_file("hole/log.txt", deeper),
+    )
+
+    if operation == 20 { expect rewrite is none }  // So no operation was left out.
+    expect result == old_report or result == run_command("hole")
   })
 }
