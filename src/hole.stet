@@ -2,32 +2,24 @@
 // blocks.
 import ./core_log { Depth }
 import ./interval { Interval }
+import ./interval_list { IntervalList }
 import ./stretch { Settings, StrayNote, Stretch }
 import ./tally { Tally }
 
 // How much of each kind the trays hold, in millimeters.
-pub data Lengths { rock: Size, rubble: Size, gaps: Size, markers: Size }
+pub data Lengths { rock: Size = 0, rubble: Size = 0, gaps: Size = 0, markers: Size = 0 }
 
 pub type Hole {
   pub readonly settings: Settings,
   pub readonly scanned: Size = 0,
   pub readonly stray_notes: List<StrayNote> = [],
-  markers: Size = 0,
-  finished: List<Interval> = [],
-  top: Depth?,  // where the interval that's being tallied began
+  finished: IntervalList = IntervalList(),
+  passed: Lengths = Lengths {},  // the finished intervals, and their marker blocks
+  top: Depth?,                   // where the interval that's being tallied began
   tally: Tally,
 }
-  tested claim @scanned == accounted_for(@finished, @tally, @markers)
-
-spec fn accounted_for(finished: [Interval], tally: Tally, markers: Int) -> Int {
-  finished.sum(each => each.rock)
-    + tally.rock
-    + finished.sum(each => each.rubble)
-    + tally.rubble
-    + finished.sum(each => each.gaps)
-    + tally.gaps
-    + markers
-}
+  tested claim @scanned
+    == @passed.rock + @passed.rubble + @passed.gaps + @passed.markers + @tally.length()
 
 pub fn Hole.new(start: Depth?, settings: Settings) -> Hole {
   claim result.scanned == 0
@@ -42,13 +34,14 @@ pub fn Hole.add(edit self, stretch: Stretch) {
   for section in stretch.sections {
     @tally.append(section.tally)
     @finished.push(interval_of(@tally, @top, section.bottom))
+    @passed = @passed.plus(@tally)
     @top = section.bottom
     @tally = Tally(@settings.sound_above)
   }
 
   @tally.append(stretch.rest)
   @stray_notes.extend(stretch.stray_notes)
-  @markers += stretch.markers
+  @passed.markers += stretch.markers
   @scanned += stretch.scanned
 }
 
@@ -64,17 +57,29 @@ fn interval_of(tally: Tally, top: Depth?, bottom: Depth?) -> Interval {
   }
 }
 
-// Returns the intervals from the top down. The last is whatever follows the last marker block.
-pub fn Hole.intervals(self) -> List<Interval> { @finished + [interval_of(@tally, @top, none)] }
+pub fn Hole.page_count(self) -> Size { @finished.page_count() }
+
+// The pages have the intervals from the top down. The last interval is whatever follows the last
+// marker block.
+pub fn Hole.page(self, index: Size) -> List<Interval> {
+  require index < @page_count()
+
+  var intervals = @finished.page(index)
+  if index == @page_count() - 1 { intervals.push(interval_of(@tally, @top, none)) }
+  intervals
+}
 
 pub fn Hole.lengths(self) -> Lengths {
   tested claim result.rock + result.rubble + result.gaps + result.markers == @scanned
 
-  intervals = @intervals()
+  @passed.plus(@tally)
+}
+
+fn Lengths.plus(self, tally: Tally) -> Lengths {
   Lengths {
-    rock: intervals.sum(each => each.rock),
-    rubble: intervals.sum(each => each.rubble),
-    gaps: intervals.sum(each => each.gaps),
+    rock: @rock + tally.rock,
+    rubble: @rubble + tally.rubble,
+    gaps: @gaps + tally.gaps,
     markers: @markers,
   }
 }

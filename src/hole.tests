@@ -1,5 +1,5 @@
 import ./core_log { Tray }
-import ./samples { scan_of }
+import ./samples { intervals_of, scan_of }
 import ./scan { Kind, Scan }
 import ./stretch { MarkerMismatch }
 
@@ -18,7 +18,7 @@ test "marker blocks divide the core, and an interval may go on in the next tray"
   var hole = Hole(10.0, Settings {})
   hole.lay([(:rock, 150), (:crack, 2), (:rock, 30), (:marker, 20), (:rock, 60), (:gap, 9)], [10.2])
   hole.lay([(:rock, 70), (:rubble, 40), (:marker, 25), (:rock, 5)], [10.5])
-  expect hole.intervals() == [
+  expect intervals_of(hole) == [
     Interval { top: 10.0, bottom: 10.2, rock: 180, gaps: 2, pieces: 2, sound: 150 },
     Interval { top: 10.2, bottom: 10.5, rock: 130, rubble: 40, gaps: 9, pieces: 1, sound: 130 },
     Interval { top: 10.5, bottom: none, rock: 5, pieces: 1 },
@@ -31,13 +31,13 @@ test "pieces aren't rejoined across a marker block at a tray's end" {
   var hole = Hole(0.0, Settings {})
   hole.lay([(:rock, 60), (:marker, 20)], [1.0])
   hole.lay([(:rock, 60), (:marker, 20)], [2.0])
-  expect hole.intervals().map(each => each.sound) == [0, 0, 0]
+  expect intervals_of(hole).map(each => each.sound) == [0, 0, 0]
 }
 
 test "two blocks with only a gap between them are an interval with no recovery" {
   var hole = Hole(none, Settings {})
   hole.lay([(:marker, 20), (:gap, 3), (:marker, 20)], [1.0, 2.0])
-  expect hole.intervals()[1] == Interval { top: 1.0, bottom: 2.0, gaps: 3 }
+  expect intervals_of(hole)[1] == Interval { top: 1.0, bottom: 2.0, gaps: 3 }
 }
 
 test "a tray with more or fewer blocks than its log has is refused" {
@@ -62,6 +62,6 @@ test "notes may be repeated or out of order, and never rejoin across a marker bl
   var hole = Hole(0.0, Settings {})
   handling_notes: List<Size> = [208, 122, 30, 60, 186, 60]
   hole.add_tray(Tray { file: "a", marker_depths: [1.0], handling_notes }, scan)
-  expect hole.intervals().map(each => each.sound) == [180, 0]
+  expect intervals_of(hole).map(each => each.sound) == [180, 0]
   expect hole.stray_notes == [StrayNote { file: "a", position: 30 }]
 }

@@ -3,7 +3,7 @@
 import random
 import ./core_log { Parser }
 import ./hole { Hole }
-import ./samples { scan_of }
+import ./samples { intervals_of, scan_of }
 import ./scan { Kind }
 import ./stretch { Settings, Stretch }
 
@@ -115,7 +115,7 @@ fn model_totals(cells: [Cell], sound_above: Int) -> Totals {
 test "a hole matches the model" (seed: u32, sound_above: Small, note_tolerance: Small, cuts: u8) {
   trays = random_trays(seed)
   hole = run_program(trays, Settings { sound_above, note_tolerance }, cuts)
-  found = hole.intervals().map(each => Totals {
+  found = intervals_of(hole).map(each => Totals {
     rock: each.rock,
     rubble: each.rubble,
     gaps: each.gaps,
@@ -139,10 +139,10 @@ test "one more note changes no recovery, and lowers no interval's soundness" (
 ) {
   settings = Settings { sound_above, note_tolerance }
   var trays = random_trays(seed)
-  before = run_program(trays, settings).intervals()
+  before = intervals_of(run_program(trays, settings))
   edit tray = trays[Int(place) % trays.size]
   tray.notes.push(Int(place) % (tray.kinds.size + 1))
-  for index, after in run_program(trays, settings).intervals() {
+  for index, after in intervals_of(run_program(trays, settings)) {
     expect after.sound >= before[index].sound
     expect after.recovered() == before[index].recovered()
   }

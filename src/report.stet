@@ -1,6 +1,7 @@
 // Lays out what was found in a hole, as a table by depth.
 import arrays
 import printf
+import ./core_log { Depth }
 import ./hole { Hole }
 import ./interval { Interval }
 
@@ -15,47 +16,67 @@ const places: [Size; 10] = [0, 3, 3, 0, 0, 1, 0, 0, 0, 1]
 
 const column_gap = 2
 
-// The report is passed on in pieces of about this many bytes, and is never held whole.
-const piece_size = 64 * 1024
-
 // A row's numbers, each in units of its last digit. None is printed as a question mark.
 type Cells = [Int?; 10]
 
 // Where each column ends in a line. Their cells are aligned right.
 type Layout { ends: [Size; 10] }
 
-// Passes the report to `add`, and returns whether it has any flags.
+// What has to be known about all of the rows before the first is written.
+type Summary {
+  widths: [Size; 10] = arrays.map(headings, heading => heading.size),
+  total: Interval? = none,
+  has_flags: Bool = false,
+}
+
+// Passes the report to `add` a page at a time, and returns whether it has any flags.
 pub fn write<E>(hole: Hole, add: fn([u8]) fails E) -> Bool {
-  intervals = hole.intervals().filter(each => has_row(each))
-  total = total_of(intervals)
-
-  // No row is wider than both the total and the last, unless it has a flag. Only then is it left
-  // out of the total, or can it have a percentage above 100.
-  var widths: [Size; 10] = arrays.map(headings, heading => heading.size), has_flags = false
-  if total is some(all) { widen(edit widths, cells_of(intervals.size, all)) }
-  for index, interval in intervals {
-    is_flagged = interval.flag() is not none
-    has_flags |= is_flagged
-    if is_flagged or index >= intervals.size - 2 {
-      widen(edit widths, cells_of(index + 1, interval))
-    }
-  }
-
-  layout = Layout(widths)
+  summary = summarize(hole)
+  layout = Layout(summary.widths)
   var out = List<u8>()
   layout.add_headings(edit out)
-  for index, interval in intervals {
-    layout.add_row(edit out, index + 1, interval)
-    if out.size >= piece_size {
-      add(out)
-      out.clear()
+  var number = 0
+  for page in 0..hole.page_count() {
+    for interval in hole.page(page) {
+      if not has_row(interval) { continue }
+      number += 1
+      layout.add_row(edit out, number, interval)
+    }
+
+    add(out)
+    out.clear()
+  }
+
+  if summary.total is some(total) { layout.add_total(edit out, total) }
+  add(out)
+  write_footer(hole, add)
+  summary.has_flags or not hole.stray_notes.is_empty()
+}
+
+// Apart from its number and its top, a row can be wider than the total only if it has a flag. Only
+// then is it left out of the total, or can it have a percentage above 100.
+fn summarize(hole: Hole) -> Summary {
+  var summary = Summary {}, rows = 0, deepest_top: Depth? = none
+  for page in 0..hole.page_count() {
+    for interval in hole.page(page) {
+      if not has_row(interval) { continue }
+      rows += 1
+      deepest_top = interval.top
+      if interval.drilled() is not none { add_to_total(edit summary.total, interval) }
+      if interval.flag() is not none {
+        summary.has_flags = true
+        widen(edit summary.widths, cells_of(rows, interval))
+      }
     }
   }
 
-  if total is some(all) { layout.add_total(edit out, all) }
-  add(out)
-  write_footer(hole, add)
-  has_flags or not hole.stray_notes.is_empty()
+  if summary.total is some(total) {
+    var widest = cells_of(rows, total)
+    widest[1] = deepest_top?.units
+    widen(edit summary.widths, widest)
+  }
+
+  summary
 }
 
 // The space before the first marker block and after the last is often empty.
@@ -74,17 +95,17 @@ fn write_footer<E>(hole: Hole, add: fn([u8]) fails E) {
   }
 }
 
-// Adds up the intervals whose depths are known, which follow one another without a break.
-fn total_of(intervals: [Interval]) -> Interval? {
-  known = intervals.filter(each => each.drilled() is not none)
-  Interval {
-    top: (try known.first()).top,
-    bottom: (try known.last()).bottom,
-    rock: known.sum(each => each.rock),
-    rubble: known.sum(each => each.rubble),
-    gaps: known.sum(each => each.gaps),
-    pieces: known.sum(each => each.pieces),
-    sound: known.sum(each => each.sound),
+// The total is of the intervals whose depths are known, which follow one another without a break.
+inline fn add_to_total(edit total: Interval?, next: Interval) {
+  sum = total else Interval { top: next.top, bottom: none }
+  total = Interval {
+    top: sum.top,
+    bottom: next.bottom,
+    rock: sum.rock + next.rock,
+    rubble: sum.rubble + next.rubble,
+    gaps: sum.gaps + next.gaps,
+    pieces: sum.pieces + next.pieces,
+    sound: sum.sound + next.sound,
   }
 }
 

@@ -1,8 +1,8 @@
 // Compares the report with a plain one, which makes a text for every cell and then measures them.
 import random
 import unicode
-import ./core_log { Depth, Meters, Tray }
-import ./samples { scan_of }
+import ./core_log { Meters, Tray }
+import ./samples { intervals_of, scan_of }
 import ./scan { Kind }
 import ./stretch { Settings, Stretch }
 
@@ -15,7 +15,7 @@ const heading: List<Text> = [
 
 fn plain_report(hole: Hole) -> (Text, Bool) {
   // The space before the first marker block and after the last is often empty.
-  intervals = hole.intervals().filter(each => each.drilled() is not none or each.recovered() > 0)
+  intervals = intervals_of(hole).filter(each => each.drilled() is not none or each.recovered() > 0)
   var rows: List<List<Text>> = [heading]
   for index, interval in intervals { rows.push(row("{index + 1}", interval)) }
   if plain_total(intervals) is some(total) { rows.push(row("total", total)) }
@@ -117,7 +117,7 @@ test "short reports match the plain one" (seed: u32, blocks: u8) {
   expect_plain_report(random_hole(seed, Int(blocks) % 6))
 }
 
-test "a report of several pieces matches the plain one" {
+test "a report of several pages matches the plain one" {
   expect_plain_report(random_hole(each(1, 2, 3), 1500))
 }
 

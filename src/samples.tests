@@ -1,4 +1,6 @@
-// Makes scans for the tests.
+// Makes scans for the tests, and lists what was found in them.
+import ./hole { Hole }
+import ./interval { Interval }
 import ./scan { Kind, Scan }
 
 // A height and a brightness that the default thresholds take for each kind.
@@ -19,4 +21,8 @@ pub fn scan_of(layout: [(Kind, Int)]) -> Scan {
   }
 
   bytes
+}
+
+pub fn intervals_of(hole: Hole) -> List<Interval> {
+  List.filled_by(hole.page_count(), index => hole.page(index)).flatten()
 }
