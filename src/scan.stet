@@ -2,12 +2,10 @@
 //
 // A scan has two bytes for each millimeter: the height above the tray's floor, and then the
 // brightness.
+import hint
 import masks
 
 pub type Kind = gap | rubble | crack | rock | marker
-
-// A stretch of a tray that's all of one kind, with its length in millimeters.
-pub data Span { kind: Kind, length: Size }
 
 // Each is the lowest reading that meets it.
 pub data Thresholds {
@@ -21,72 +19,151 @@ pub data Thresholds {
 // Half of a millimeter's reading means that the file was cut short.
 pub type Scan = List<u8> where it.size % 2 == 0
 
-// How many millimeters are classified at a time. Their kinds stay in the processor's first cache.
-const batch_size = 2048
-
 // How many millimeters one mask covers.
 const lanes = 64
 
-// A kind's position in Kind.all. Vectors hold these, since a loop over Kinds isn't vectorized.
-type Code = u8
+// How many millimeters are searched between checks that there's room for their spans.
+const window_size = 1024
 
-inline fn code_of(kind: Kind) -> Code { u8(Int(kind)) }
+// A kind's position in Kind.all.
+inline fn code_of(kind: Kind) -> u8 { u8(Int(kind)) }
 
-// Each `if` only chooses between values, so that a loop over this becomes vector comparisons.
-inline fn classify(height: u8, brightness: u8, thresholds: Thresholds) -> Code {
-  is_marker = (height >= thresholds.marker_height) & (brightness >= thresholds.marker_brightness)
-  tall = if brightness >= thresholds.rock_brightness { code_of(:rock) } else { code_of(:crack) }
-  low = if height >= thresholds.rubble_height { code_of(:rubble) } else { code_of(:gap) }
-  core = if height >= thresholds.rock_height { tall } else { low }
-  if is_marker { code_of(:marker) } else { core }
-}
-
-pub fn kind_at(scan: Scan, position: Size, thresholds: Thresholds) -> Kind {
+// Each `if` only chooses between values, so that there's no branch to predict.
+pub inline fn kind_at(scan: Scan, position: Size, thresholds: Thresholds) -> Kind {
   require position < scan.size / 2
 
-  Kind.all[classify(scan[2 * position], scan[2 * position + 1], thresholds)]
+  (height, brightness) = (scan[2 * position], scan[2 * position + 1])
+  is_marker = (height >= thresholds.marker_height) & (brightness >= thresholds.marker_brightness)
+  tall = code_of(:crack) + u8(brightness >= thresholds.rock_brightness)
+  low = code_of(:gap) + u8(height >= thresholds.rubble_height)
+  core = if height >= thresholds.rock_height { tall } else { low }
+  Kind.all[if is_marker { code_of(:marker) } else { core }]
 }
 
-// Returns the tray's spans in order. No span is empty, and neighbors are of different kinds.
-pub simd fn find_spans(scan: Scan, thresholds: Thresholds) -> List<Span> {
-  claim result.sum(span => span.length) == scan.size / 2
+// The kinds of 64 millimeters, with a bit for each in each mask. A marker has all three bits set.
+data Block {
+  marker: u64 = 0,
+  tall: u64 = 0,   // rock or a crack
+  solid: u64 = 0,  // rock or rubble
+}
 
-  var spans = List<Span>()
-  length = scan.size / 2
-  if length == 0 { return spans }
+inline fn classify(readings: [u8], thresholds: Thresholds) -> Block {
+  require readings.size == 2 * lanes
 
-  // codes[0] is the millimeter before the batch, so that a change at the batch's edge is seen.
-  var codes = [classify(scan[0], scan[1], thresholds); 1 + batch_size]
-  var span_start: Size = 0
-  for batch_start in 0..length by batch_size {
-    invariant spans.sum(span => span.length) == span_start
+  var heights = [u8(0); lanes], brightnesses = [u8(0); lanes]
+  for k in 0..lanes { heights[k] = readings[2 * k] }
+  for k in 0..lanes { brightnesses[k] = readings[2 * k + 1] }
 
-    count = min(batch_size, length - batch_start)
-    readings = scan[2 * batch_start..2 * (batch_start + count)]
-    for i in 0..count {
-      codes[1 + i] = classify(readings[2 * i], readings[2 * i + 1], thresholds)
-    }
+  marker = masks.bitmask_x64(k => {
+    (heights[k] >= thresholds.marker_height) & (brightnesses[k] >= thresholds.marker_brightness)
+  })
 
-    // Repeating the last kind fills a short batch's last mask, and adds no change to it.
-    last = codes[count]
-    codes[1 + count..1 + count.round_up(lanes)].fill(last)
+  tall = masks.bitmask_x64(k => heights[k] >= thresholds.rock_height)
+  raised = masks.bitmask_x64(k => heights[k] >= thresholds.rubble_height)
+  bright = masks.bitmask_x64(k => brightnesses[k] >= thresholds.rock_brightness)
+  Block { marker, tall: tall | marker, solid: (tall & bright) | (~tall & raised) | marker }
+}
 
-    for at in 0..count by lanes {
-      var changes = masks.bitmask_x64(k => codes[at + k] != codes[at + k + 1])
-      while changes != 0 {
-        invariant spans.sum(span => span.length) == span_start
+// Returns the bits that differ from the bit before them.
+inline fn flips(mask: u64, previous: u64) -> u64 { mask ^ ((mask <<% 1) | (previous >> 63)) }
 
-        offset = at + masks.first_set_bit(changes)
-        span_end = batch_start + offset
-        spans.push(Span { kind: Kind.all[codes[offset]], length: span_end - span_start })
-        span_start = span_end
-        changes = masks.clear_first_set_bit(changes)
-      }
-    }
+// A span is a run of millimeters of one kind. None is empty, and neighbors are of different kinds.
+// One Spans is used for tray after tray, so that its list is made only once.
+pub type Spans {
+  pub readonly count: Size = 0,
+  pub readonly marker_blocks: Size = 0,
+  starts: List<Size> = [],  // of each span, then the tray's end, and then spare room
+}
 
-    codes[0] = last
+pub fn Spans.new() -> Spans { Spans {} }
+
+// Returns the millimeter at which a span begins. The span after the last begins at the tray's end.
+pub inline fn Spans.start(self, index: Size) -> Size {
+  require index <= @count
+
+  @starts[index]
+}
+
+pub fn Spans.find(edit self, scan: Scan, thresholds: Thresholds) {
+  // So the spans' lengths add up to the tray's.
+  tested claim @start(0) == 0 and @start(@count) == scan.size / 2
+
+  if scan.size / 2 < lanes {
+    @find_singly(scan, thresholds)
+  } else {
+    @find_by_blocks(scan, thresholds)
   }
 
-  spans.push(Span { kind: Kind.all[codes[0]], length: length - span_start })
-  spans
+  @starts.grow_to(@count + 1, 0)
+  @starts[@count] = scan.size / 2
+}
+
+fn Spans.find_singly(edit self, scan: Scan, thresholds: Thresholds) {
+  @starts.clear()
+  @marker_blocks = 0
+  for at in 0..scan.size / 2 {
+    kind = kind_at(scan, at, thresholds)
+    if at > 0 and kind == kind_at(scan, at - 1, thresholds) { continue }
+    @starts.push(at)
+    @marker_blocks += Int(kind is :marker)
+  }
+
+  @count = @starts.size
+}
+
+simd fn Spans.find_by_blocks(edit self, scan: Scan, thresholds: Thresholds) {
+  require scan.size / 2 >= lanes
+
+  length = scan.size / 2
+  whole_blocks_end = length - length % lanes
+  var search = Search {}
+  for window_start in 0..whole_blocks_end by window_size {
+    @starts.grow_to(search.count + window_size + lanes, 0)
+    edit room = @starts[..]
+    for at in window_start..min(window_start + window_size, whole_blocks_end) by lanes {
+      search.add(classify(scan[2 * at..2 * (at + lanes)], thresholds), at, 0, edit room)
+    }
+  }
+
+  // The last block overlaps the one before.
+  if whole_blocks_end < length {
+    block = classify(scan[2 * (length - lanes)..], thresholds)
+    search.add(block, whole_blocks_end, lanes - length % lanes, edit @starts)
+  }
+
+  (@count, @marker_blocks) = (search.count, search.marker_blocks)
+}
+
+type Search {
+  count: Size = 0,
+  marker_blocks: Size = 0,
+  previous: Block = Block { marker: u64.max_value() },  // No kind is like this, so 0 is a start.
+}
+
+// Records the spans that begin in a block, past the `seen` millimeters that come before `at`.
+inline fn Search.add(edit self, block: Block, at: Size, seen: masks.Lane64, edit starts: [Size]) {
+  all_changes = flips(block.marker, @previous.marker)
+    | flips(block.tall, @previous.tall)
+    | flips(block.solid, @previous.solid)
+  var changes = all_changes >> seen
+  found = changes.count_ones()
+  edit room = starts[@count..@count + lanes]
+
+  // Few blocks have more than two changes. It's quicker to store two, even if they aren't there,
+  // than to branch on how many there are.
+  for k in 0..2 { room[k] = at + take_first_bit(edit changes) }
+  if changes != 0 {
+    hint.cold_path()
+    for k in 2..found { room[k] = at + take_first_bit(edit changes) }
+  }
+
+  @count += found
+  @marker_blocks += ((all_changes & block.marker) >> seen).count_ones()
+  @previous = block
+}
+
+inline fn take_first_bit(edit mask: u64) -> Int {
+  position = masks.first_set_bit(mask)
+  mask = masks.clear_first_set_bit(mask)
+  position
 }

@@ -1,6 +1,22 @@
 import random
 import ./samples { scan_of }
 
+data Span { kind: Kind, length: Size }
+
+// What an earlier tray left in the Spans mustn't matter.
+fn find_spans(scan: Scan, thresholds: Thresholds) -> List<Span> {
+  var found = Spans()
+  found.find(scan_of([(:gap, 1), (:marker, 40), (:crack, 2), (:rock, 30)]), Thresholds {})
+  found.find(scan, thresholds)
+  spans = List.filled_by(found.count, index => Span {
+    kind: kind_at(scan, found.start(index), thresholds),
+    length: found.start(index + 1) - found.start(index),
+  })
+
+  expect found.marker_blocks == spans.count(span => span.kind is :marker)
+  spans
+}
+
 fn plain_kind(height: u8, brightness: u8, thresholds: Thresholds) -> Kind {
   if height >= thresholds.marker_height and brightness >= thresholds.marker_brightness {
     return :marker
@@ -46,10 +62,15 @@ test "a reading at a threshold meets it, and one below doesn't" {
 
 test "an empty scan has no spans" { expect spans_of([]).is_empty() }
 
-test "a change is found on each side of a mask's edge, and of a batch's" {
+test "a change is found on each side of a mask's edge, and of a window's" {
   first = each(1, 63, 64, 65, 2047, 2048, 2049, 4096)
   last = each(1, 62, 63, 64, 2047, 2048)
   layout: List<(Kind, Int)> = [(:rock, first), (:crack, 1), (:marker, last)]
+  expect spans_of(layout) == layout
+}
+
+test "a change at every millimeter is found, in a tray of any length" (first: u8, length: u8) {
+  layout = List.filled_by(length, at => (Kind.all[(Int(first) + at) % 5], 1))
   expect spans_of(layout) == layout
 }
 
@@ -59,11 +80,11 @@ test "any readings match the plain scan" (readings: List<(u8, u8)>, thresholds: 
   expect find_spans(bytes, thresholds) == plain_spans(bytes, thresholds)
 }
 
-// Generated lists are too short to fill a batch.
+// Generated lists are too short to fill many masks.
 test "long scans match the plain scan" (seed: u32, thresholds: Thresholds) {
   var rng = random.new(seed), bytes = List<u8>()
   longest_span = 1 << rng.below(9)
-  size = 2 * rng.below(3 * batch_size)
+  size = 2 * rng.below(6144)
   while bytes.size < size {
     reading = [u8(rng.below(256)), u8(rng.below(256))]
     for _ in 0..=rng.below(longest_span) { bytes.extend(reading) }

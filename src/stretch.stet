@@ -2,7 +2,7 @@
 // can work on its own part of a hole.
 import ./core_log { Depth, Tray }
 import ./notes
-import ./scan { Scan, Span, Thresholds, find_spans }
+import ./scan { Scan, Spans, Thresholds, kind_at }
 import ./tally { Tally }
 
 pub data Settings {
@@ -27,6 +27,8 @@ pub type Stretch {
   pub readonly markers: Size = 0,
   pub readonly sections: List<Section> = [],
   pub readonly rest: Tally,  // what follows the last marker block
+  spans: Spans = Spans(),    // of the latest tray
+  noted: List<Size> = [],    // a position inside each of its noted breaks, in order
 }
   tested claim @scanned == @sections.sum(each => each.tally.length()) + @rest.length() + @markers
 
@@ -39,58 +41,57 @@ pub fn Stretch.new(settings: Settings) -> Stretch {
 pub fn Stretch.add_tray(edit self, tray: Tray, scan: Scan) {
   tested claim if succeeds { @scanned == old @scanned + scan.size / 2 }
 
-  spans = find_spans(scan, @settings.thresholds)
-  found = marker_positions(spans)
-  if found.size != tray.marker_depths.size {
-    fail MarkerMismatch { logged: tray.marker_depths.size, found }
+  thresholds = @settings.thresholds
+  @spans.find(scan, thresholds)
+  if @spans.marker_blocks != tray.marker_depths.size {
+    fail MarkerMismatch { logged: tray.marker_depths.size, found: @marker_positions(scan) }
   }
 
-  noted = @place_notes(tray, scan)
-  var span_end = 0, markers_passed = 0, notes_passed = 0
-  for span in spans {
-    span_end += span.length
-    while noted.get(notes_passed) is some(position) and position < span_end {
-      @rest.add(:handling_note)
-      notes_passed += 1
-    }
-
-    match span.kind {
-      :rock => @rest.add(:rock(span.length))
-      :rubble => @rest.add(:rubble(span.length))
-      :gap | :crack => @rest.add(:gap(span.length))
-      :marker => {
-        @sections.push(Section { tally: @rest, bottom: tray.marker_depths[markers_passed] })
-        markers_passed += 1
-        @markers += span.length
-        @rest = Tally(@settings.sound_above)
+  @place_notes(tray, scan)
+  var tally = @rest, markers_passed = 0, notes_passed = 0
+  for index in 0..@spans.count {
+    (start, end) = (@spans.start(index), @spans.start(index + 1))
+    length = end - start
+    kind = kind_at(scan, start, thresholds)
+    if kind is :rock {
+      tally.add(:rock(length))
+    } else if kind is :marker {
+      @sections.push(Section { tally, bottom: tray.marker_depths[markers_passed] })
+      markers_passed += 1
+      @markers += length
+      tally = Tally(@settings.sound_above)
+    } else {
+      while @noted.get(notes_passed) is some(position) and position < end {
+        tally.add(:handling_note)
+        notes_passed += 1
       }
+
+      // One of these adds nothing, which is quicker than a branch that can't be predicted.
+      rubble = length * Int(kind is :rubble)
+      tally.add(:rubble(rubble))
+      tally.add(:gap(length - rubble))
     }
   }
 
-  @rest.add(:tray_end)
+  tally.add(:tray_end)
+  @rest = tally
   @scanned += scan.size / 2
 }
 
-// Returns a position inside each of the tray's noted breaks, in order, and records any stray notes.
-fn Stretch.place_notes(edit self, tray: Tray, scan: Scan) -> List<Size> {
-  var positions = List<Size>()
+// Finds the tray's noted breaks, and records any stray notes.
+fn Stretch.place_notes(edit self, tray: Tray, scan: Scan) {
+  @noted.clear()
   for note in tray.handling_notes {
     match notes.nearest_break(scan, @settings.thresholds, note, @settings.note_tolerance) {
-      some(position) => positions.push(position)
+      some(position) => @noted.push(position)
       none => @stray_notes.push(StrayNote { file: tray.file, position: note })
     }
   }
 
-  positions.sort()
-  positions
+  @noted.sort()
 }
 
-fn marker_positions(spans: [Span]) -> List<Size> {
-  var positions = List<Size>(), position: Size = 0
-  for span in spans {
-    if span.kind is :marker { positions.push(position) }
-    position += span.length
-  }
-
-  positions
+fn Stretch.marker_positions(self, scan: Scan) -> List<Size> {
+  starts = List.filled_by(@spans.count, index => @spans.start(index))
+  starts.filter(start => kind_at(scan, start, @settings.thresholds) is :marker)
 }

@@ -37,7 +37,7 @@ pub type Tally {
 
 pub fn Tally.new(sound_above: Size) -> Tally { Tally { sound_above } }
 
-pub fn Tally.add(edit self, step: Step) {
+pub inline fn Tally.add(edit self, step: Step) {
   // Each length goes into its own total, once, whatever is rejoined.
   claim @rock == old @rock + if step is :rock(length) { length } else { 0 }
   claim @rubble == old @rubble + if step is :rubble(length) { length } else { 0 }
@@ -52,7 +52,7 @@ pub fn Tally.add(edit self, step: Step) {
     }
     :rubble(length) => {
       @rubble += length
-      @last_break.has_rubble = true
+      @last_break.has_rubble |= length > 0
     }
     :gap(length) => @gaps += length
     :tray_end => @last_break.has_tray_end = true
