@@ -143,8 +143,9 @@ fn main() -> u8 {
     return io.report(exit_bad_input, "drillcore: {system.unquoted_line(e.message)}")
   }
 
+  // The report prints by itself, from several cores. This catches any output that was lost.
   var has_flags = false
-  io.with_stdout(add => { has_flags = report.write(hole, add) }) catch e {
+  io.with_stdout(_ => { has_flags = report.print(hole) }) catch e {
     return io.report(exit_output_lost, "drillcore: the report is incomplete: {e}")
   }
 

@@ -1,9 +1,12 @@
 // Lays out what was found in a hole, as a table by depth.
 import arrays
+import cores
 import printf
+import system { Stdout }
 import ./core_log { Depth }
 import ./hole { Hole }
 import ./interval { Interval }
+import ./interval_list { page_size }
 
 // All but the last column, which is for a flag.
 const headings: [Str; 10] = [
@@ -27,36 +30,35 @@ type Summary {
   widths: [Size; 10] = arrays.map(headings, heading => heading.size),
   total: Interval? = none,
   has_flags: Bool = false,
+  first_number: Int,  // the first interval's, which is 0 if it gets no row
 }
 
-// Passes the report to `add` a page at a time, and returns whether it has any flags.
-pub fn write<E>(hole: Hole, add: fn([u8]) fails E) -> Bool {
+// Prints the report, and returns whether it has any flags.
+pub fn print(hole: Hole) -> Bool {
   summary = summarize(hole)
   layout = Layout(summary.widths)
-  var out = List<u8>()
-  layout.add_headings(edit out)
-  var number = 0
-  for page in 0..hole.page_count() {
-    for interval in hole.page(page) {
-      if not has_row(interval) { continue }
-      number += 1
-      layout.add_row(edit out, number, interval)
-    }
+  Stdout.write(layout.headings())
 
-    add(out)
-    out.clear()
-  }
+  // One core prints a page while another lays out the next. More gain little, and use megabytes.
+  cores.at_most(2)
+  _ = cores.fold(
+    List.filled_by(hole.page_count(), page => page),
+    :in_order,
+    0,
+    page => layout.rows(hole.page(page), summary.first_number + page * page_size),
+    (edit _unused, take rows) => Stdout.write(rows),
+  )
 
-  if summary.total is some(total) { layout.add_total(edit out, total) }
-  add(out)
-  write_footer(hole, add)
+  if summary.total is some(total) { Stdout.write(layout.total(total)) }
+  print_footer(hole)
   summary.has_flags or not hole.stray_notes.is_empty()
 }
 
 // Apart from its number and its top, a row can be wider than the total only if it has a flag. Only
 // then is it left out of the total, or can it have a percentage above 100.
 fn summarize(hole: Hole) -> Summary {
-  var summary = Summary {}, rows = 0, deepest_top: Depth? = none
+  var summary = Summary { first_number: Int(has_row(hole.page(0)[0])) }
+  var rows = 0, deepest_top: Depth? = none
   for page in 0..hole.page_count() {
     for interval in hole.page(page) {
       if not has_row(interval) { continue }
@@ -84,14 +86,14 @@ fn has_row(interval: Interval) -> Bool {
   interval.drilled() is not none or interval.recovered() > 0
 }
 
-fn write_footer<E>(hole: Hole, add: fn([u8]) fails E) {
+fn print_footer(hole: Hole) {
   lengths = hole.lengths()
-  add("\nSound rock is in pieces above {hole.settings.sound_above} mm.\n")
-  add("Scanned {hole.scanned} mm = {lengths.rock} rock + {lengths.rubble} rubble")
-  add(" + {lengths.gaps} gaps + {lengths.markers} markers\n")
+  Stdout.write("\nSound rock is in pieces above {hole.settings.sound_above} mm.\n")
+  Stdout.write("Scanned {hole.scanned} mm = {lengths.rock} rock + {lengths.rubble} rubble")
+  Stdout.write(" + {lengths.gaps} gaps + {lengths.markers} markers\n")
   for note in hole.stray_notes {
-    add("STRAY NOTE: {printf.replace_control_chars(note.file)} has no break")
-    add(" within {hole.settings.note_tolerance} mm of {note.position} mm\n")
+    Stdout.write("STRAY NOTE: {printf.replace_control_chars(note.file)} has no break")
+    Stdout.write(" within {hole.settings.note_tolerance} mm of {note.position} mm\n")
   }
 }
 
@@ -149,20 +151,32 @@ fn Layout.new(widths: [Size; 10]) -> Layout {
   Layout { ends }
 }
 
-fn Layout.add_headings(self, edit out: List<u8>) {
-  start = out.size
+fn Layout.headings(self) -> List<u8> {
+  var line = List<u8>()
   for column, heading in headings {
-    out.grow_to(start + @ends[column] - heading.size, ' ')
-    out.extend(heading)
+    line.grow_to(@ends[column] - heading.size, ' ')
+    line.extend(heading)
   }
 
-  out.extend("  flag\n")
+  line.extend("  flag\n")
+  line
 }
 
-fn Layout.add_total(self, edit out: List<u8>, total: Interval) {
-  label_end = out.size + @ends[0]
-  @add_row(edit out, 0, total)
-  out[label_end - "total".size..label_end].copy_from("total")
+fn Layout.rows(self, intervals: [Interval], first_number: Int) -> List<u8> {
+  var lines = List<u8>()
+  lines.reserve_exact(intervals.size * (@ends[9] + 1))
+  for index, interval in intervals {
+    if has_row(interval) { @add_row(edit lines, first_number + index, interval) }
+  }
+
+  lines
+}
+
+fn Layout.total(self, total: Interval) -> List<u8> {
+  var line = List<u8>()
+  @add_row(edit line, 0, total)
+  line[@ends[0] - "total".size..@ends[0]].copy_from("total")
+  line
 }
 
 fn Layout.add_row(self, edit out: List<u8>, number: Int, interval: Interval) {

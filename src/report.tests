@@ -1,10 +1,13 @@
 // Compares the report with a plain one, which makes a text for every cell and then measures them.
 import random
+import system { FakeStdout }
 import unicode
 import ./core_log { Meters, Tray }
 import ./samples { intervals_of, scan_of }
 import ./scan { Kind }
 import ./stretch { Settings, Stretch }
+
+with Stdout = FakeStdout.new()
 
 type Percent = Decimal(1)
 
@@ -83,9 +86,8 @@ fn flag_text(interval: Interval) -> Text {
 }
 
 fn expect_plain_report(hole: Hole) {
-  var bytes = List<u8>()
-  has_flags = write(hole, piece => bytes.extend(piece))
-  expect (bytes.into_text_lossy(), has_flags) == plain_report(hole)
+  has_flags = print(hole)
+  expect (Stdout.out.utf8_lossy(), has_flags) == plain_report(hole)
 }
 
 fn depth_at(millimeters: Int) -> Depth { Meters.units(millimeters) }

@@ -3,6 +3,7 @@
 # holes whose answers are known.
 import os
 import random
+import signal
 import subprocess
 import time
 
@@ -43,6 +44,21 @@ def deep_hole():
     lines = run("deep", log, scans)
     expect(len(lines), 8005)
     expect({" ".join(line.split()[3:]) for line in lines[1:8001]}, {"1500 1350 90.0 50 4 1210 80.7"})
+    expect([line.split()[0] for line in lines[1:8002]], [*map(str, range(1, 8001)), "total"])
+    lost_output("deep")
+
+
+def lost_output(folder):
+    """A long report is printed from more than one core, and its loss still sets the exit code."""
+    command = [os.environ["PROGRAM"], folder]
+    with subprocess.Popen(command, stdout=subprocess.PIPE) as process:
+        process.stdout.read(200_000)
+        process.stdout.close()
+        expect(process.wait(), -signal.SIGPIPE)  # A shell shows this as 141.
+
+    if os.path.exists("/dev/full"):
+        with open("/dev/full", "wb") as full:
+            expect(subprocess.run(command, stdout=full, stderr=subprocess.PIPE).returncode, 3)
 
 
 def bad_trays():
