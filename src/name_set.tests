@@ -13,10 +13,10 @@ test "names with the same number are told apart, and each is found again" {
   expect_plain_set((names + names).map(name => copy name.bytes))
 }
 
-test "numbered names take one entry for each hundred" {
+test "numbered names take one entry for each thousand" {
   var set = NameSet()
-  for number in 0..300 { expect set.add("tray-{number.zero_pad(4)}.scan") }
-  for number in 0..300 { expect not set.add("tray-{number.zero_pad(4)}.scan") }
+  for number in 0..3000 { expect set.add("tray-{number.zero_pad(4)}.scan") }
+  for number in 0..3000 { expect not set.add("tray-{number.zero_pad(4)}.scan") }
   expect set.families.size == 3
 }
 
@@ -26,6 +26,6 @@ test "any names match a plain set" (names: List<List<u8>>) { expect_plain_set(na
 test "names that are much alike match a plain set" (seed: u32) {
   var rng = random.new(seed)
   expect_plain_set(List.filled_by(200, _ => {
-    List.filled_by(rng.below(5), _ => "/013469:"[rng.below(8)])
+    List.filled_by(rng.below(6), _ => "/013469:"[rng.below(8)])
   }))
 }
