@@ -101,7 +101,7 @@ pub fn Parser.finish(edit self) {
   if @filling.count() > 0 { @end_batch() }
 }
 
-pub fn Parser.has_batch(self) -> Bool { not @ready.is_empty() }
+pub fn Parser.ready_batches(self) -> Size { @ready.size }
 
 pub fn Parser.take_batch(edit self) -> Batch? { @ready.pop_front() }
 

@@ -32,13 +32,16 @@ pub fn LogStream.open(path: Path) -> LogStream {
 
 pub fn LogStream.start(self) -> Depth? { @parser.start }
 
+// Whether it's known that no batch follows the next one.
+pub fn LogStream.is_last_batch(self) -> Bool { @file is none and @parser.ready_batches() <= 1 }
+
 pub fn LogStream.next(edit self) -> Batch? {
   @fill()
   @parser.take_batch()
 }
 
 fn LogStream.fill(edit self) {
-  while not @parser.has_batch() {
+  while @parser.ready_batches() == 0 {
     file = @file else return
     kept = @unparsed.size
     @unparsed.grow_by(chunk_size, 0)

@@ -93,6 +93,8 @@ fn read_stretch(folder: Path, batch: Batch, settings: Settings) -> Stretch {
 
 // Each core holds one scan at a time. Of several bad trays, the shallowest is reported.
 fn follow_log(folder: Path, take log: LogStream, settings: Settings) -> Hole {
+  if log.is_last_batch() { cores.at_most(1) }  // Threads take longer to start than a short hole.
+
   start = log.start()
   (whole, _) = cores.fold_stream(
     log,
