@@ -28,7 +28,7 @@ pub fn Hole.new(start: Depth?, settings: Settings) -> Hole {
 }
 
 // Adds the stretch that comes next down the hole.
-pub fn Hole.add(edit self, stretch: Stretch) {
+pub fn Hole.add(edit self, take stretch: Stretch) {
   tested claim @scanned == old @scanned + stretch.scanned
 
   for section in stretch.sections {
@@ -40,9 +40,9 @@ pub fn Hole.add(edit self, stretch: Stretch) {
   }
 
   @tally.append(stretch.rest)
-  @stray_notes.extend(stretch.stray_notes)
   @passed.markers += stretch.markers
   @scanned += stretch.scanned
+  @stray_notes.append(stretch.into_stray_notes())
 }
 
 fn interval_of(tally: Tally, top: Depth?, bottom: Depth?) -> Interval {

@@ -91,9 +91,14 @@ fn print_footer(hole: Hole) {
   Stdout.write("\nSound rock is in pieces above {hole.settings.sound_above} mm.\n")
   Stdout.write("Scanned {hole.scanned} mm = {lengths.rock} rock + {lengths.rubble} rubble")
   Stdout.write(" + {lengths.gaps} gaps + {lengths.markers} markers\n")
-  for note in hole.stray_notes {
-    Stdout.write("STRAY NOTE: {printf.replace_control_chars(note.file)} has no break")
-    Stdout.write(" within {hole.settings.note_tolerance} mm of {note.position} mm\n")
+  for notes in hole.stray_notes.chunks(page_size) {
+    var lines = ""
+    for note in notes {
+      lines.add("STRAY NOTE: {printf.replace_control_chars(note.file)} has no break")
+      lines.add(" within {hole.settings.note_tolerance} mm of {note.position} mm\n")
+    }
+
+    Stdout.write(lines)
   }
 }
 

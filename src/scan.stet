@@ -25,6 +25,9 @@ const lanes = 64
 // How many millimeters are searched between checks that there's room for their spans.
 const window_size = 1024
 
+// How far ahead a scan is fetched into the cache.
+const prefetch_bytes = 2048
+
 // A kind's position in Kind.all.
 inline fn code_of(kind: Kind) -> u8 { u8(Int(kind)) }
 
@@ -121,6 +124,9 @@ simd fn Spans.find_by_blocks(edit self, scan: Scan, thresholds: Thresholds) {
     @starts.grow_to(search.count + window_size + lanes, 0)
     edit room = @starts[..]
     for at in window_start..min(window_start + window_size, whole_blocks_end) by lanes {
+      // Without these, a scan too large for the cache takes over twice as long.
+      scan.prefetch(2 * at + prefetch_bytes)
+      scan.prefetch(2 * at + prefetch_bytes + 64)
       search.add(classify(scan[2 * at..2 * (at + lanes)], thresholds), at, 0, edit room)
     }
   }

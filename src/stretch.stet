@@ -78,6 +78,8 @@ pub fn Stretch.add_tray(edit self, tray: Tray, scan: Scan) {
   @scanned += scan.size / 2
 }
 
+pub fn Stretch.into_stray_notes(take self) -> List<StrayNote> { @stray_notes }
+
 // Finds the tray's noted breaks, and records any stray notes.
 fn Stretch.place_notes(edit self, tray: Tray, scan: Scan) {
   @noted.clear()
