@@ -9,6 +9,8 @@ import ./tally { Tally }
 // How much of each kind the trays hold, in millimeters.
 pub data Lengths { rock: Size = 0, rubble: Size = 0, gaps: Size = 0, markers: Size = 0 }
 
+spec fn Lengths.sum(self) -> Int { @rock + @rubble + @gaps + @markers }
+
 pub type Hole {
   pub readonly settings: Settings,
   pub readonly scanned: Size = 0,
@@ -18,8 +20,7 @@ pub type Hole {
   top: Depth?,                   // where the interval that's being tallied began
   tally: Tally,
 }
-  tested claim @scanned
-    == @passed.rock + @passed.rubble + @passed.gaps + @passed.markers + @tally.length()
+  claim @scanned == @passed.sum() + @tally.length()
 
 pub fn Hole.new(start: Depth?, settings: Settings) -> Hole {
   claim result.scanned == 0
@@ -29,9 +30,12 @@ pub fn Hole.new(start: Depth?, settings: Settings) -> Hole {
 
 // Adds the stretch that comes next down the hole.
 pub fn Hole.add(edit self, take stretch: Stretch) {
-  tested claim @scanned == old @scanned + stretch.scanned
+  claim @scanned == old @scanned + stretch.scanned
 
-  for section in stretch.sections {
+  for index, section in stretch.sections {
+    invariant @passed.sum() + @tally.length()
+      == @scanned + stretch.sections[..index].sum(each => each.tally.length())
+
     @tally.append(section.tally)
     @finished.push(interval_of(@tally, @top, section.bottom))
     @passed = @passed.plus(@tally)
@@ -70,7 +74,7 @@ pub fn Hole.page(self, index: Size) -> List<Interval> {
 }
 
 pub fn Hole.lengths(self) -> Lengths {
-  tested claim result.rock + result.rubble + result.gaps + result.markers == @scanned
+  claim result.rock + result.rubble + result.gaps + result.markers == @scanned
 
   @passed.plus(@tally)
 }

@@ -52,6 +52,7 @@ data Block {
 
 inline fn classify(readings: [u8], thresholds: Thresholds) -> Block {
   require readings.size == 2 * lanes
+  claim result.marker & ~result.tall == 0
 
   var heights = [u8(0); lanes], brightnesses = [u8(0); lanes]
   for k in 0..lanes { heights[k] = readings[2 * k] }
@@ -69,6 +70,18 @@ inline fn classify(readings: [u8], thresholds: Thresholds) -> Block {
 
 // Returns the bits that differ from the bit before them.
 inline fn flips(mask: u64, previous: u64) -> u64 { mask ^ ((mask <<% 1) | (previous >> 63)) }
+
+// Returns a bit for each millimeter whose kind isn't that of the one before.
+inline fn Block.changes(self, previous: Block) -> u64 {
+  claim if previous == before_tray and @marker & ~@tall == 0 {
+    result.count_ones() > 0 and masks.first_set_bit(result) == 0
+  } by bits
+
+  flips(@marker, previous.marker) | flips(@tall, previous.tall) | flips(@solid, previous.solid)
+}
+
+// No kind is like this, so a span begins at a tray's first millimeter.
+const before_tray = Block { marker: u64.max_value() }
 
 // A span is a run of millimeters of one kind. None is empty, and neighbors are of different kinds.
 // One Spans is used for tray after tray, so that its list is made only once.
@@ -89,7 +102,7 @@ pub inline fn Spans.start(self, index: Size) -> Size {
 
 pub fn Spans.find(edit self, scan: Scan, thresholds: Thresholds) {
   // So the spans' lengths add up to the tray's.
-  tested claim @start(0) == 0 and @start(@count) == scan.size / 2
+  claim @start(0) == 0 and @start(@count) == scan.size / 2
 
   if scan.size / 2 < lanes {
     @find_singly(scan, thresholds)
@@ -102,9 +115,13 @@ pub fn Spans.find(edit self, scan: Scan, thresholds: Thresholds) {
 }
 
 fn Spans.find_singly(edit self, scan: Scan, thresholds: Thresholds) {
+  claim if scan.size == 0 { @count == 0 } else { @count > 0 and @starts.get(0) == 0 }
+
   @starts.clear()
   @marker_blocks = 0
   for at in 0..scan.size / 2 {
+    invariant if at == 0 { @starts.is_empty() } else { @starts.get(0) == 0 }
+
     kind = kind_at(scan, at, thresholds)
     if at > 0 and kind == kind_at(scan, at - 1, thresholds) { continue }
     @starts.push(at)
@@ -116,14 +133,19 @@ fn Spans.find_singly(edit self, scan: Scan, thresholds: Thresholds) {
 
 simd fn Spans.find_by_blocks(edit self, scan: Scan, thresholds: Thresholds) {
   require scan.size / 2 >= lanes
+  claim @count > 0 and @starts.get(0) == 0
 
   length = scan.size / 2
   whole_blocks_end = length - length % lanes
   var search = Search {}
   for window_start in 0..whole_blocks_end by window_size {
+    invariant search.is_anchored(window_start, @starts)
+
     @starts.grow_to(search.count + window_size + lanes, 0)
     edit room = @starts[..]
     for at in window_start..min(window_start + window_size, whole_blocks_end) by lanes {
+      invariant search.is_anchored(at, room)
+
       // Without these, a scan too large for the cache takes over twice as long.
       scan.prefetch(2 * at + prefetch_bytes)
       scan.prefetch(2 * at + prefetch_bytes + 64)
@@ -140,24 +162,29 @@ simd fn Spans.find_by_blocks(edit self, scan: Scan, thresholds: Thresholds) {
   (@count, @marker_blocks) = (search.count, search.marker_blocks)
 }
 
-type Search {
-  count: Size = 0,
-  marker_blocks: Size = 0,
-  previous: Block = Block { marker: u64.max_value() },  // No kind is like this, so 0 is a start.
+type Search { count: Size = 0, marker_blocks: Size = 0, previous: Block = before_tray }
+
+// Once the search has left the tray's first millimeter, a span begins there.
+spec fn Search.is_anchored(self, at: Int, starts: [Size]) -> Bool {
+  if at == 0 { self == Search {} } else { @count > 0 and starts.get(0) == 0 }
 }
 
 // Records the spans that begin in a block, past the `seen` millimeters that come before `at`.
 inline fn Search.add(edit self, block: Block, at: Size, seen: masks.Lane64, edit starts: [Size]) {
-  all_changes = flips(block.marker, @previous.marker)
-    | flips(block.tall, @previous.tall)
-    | flips(block.solid, @previous.solid)
+  claim if old @count > 0 { @count > 0 and starts.get(0) == old starts.get(0) }
+  claim if old self == Search {} and at == 0 and seen == 0 and block.marker & ~block.tall == 0 {
+    @count > 0 and starts.get(0) == 0
+  }
+
+  all_changes = block.changes(@previous)
   var changes = all_changes >> seen
   found = changes.count_ones()
   edit room = starts[@count..@count + lanes]
 
   // Few blocks have more than two changes. It's quicker to store two, even if they aren't there,
   // than to branch on how many there are.
-  for k in 0..2 { room[k] = at + take_first_bit(edit changes) }
+  room[0] = at + take_first_bit(edit changes)
+  room[1] = at + take_first_bit(edit changes)
   if changes != 0 {
     hint.cold_path()
     for k in 2..found { room[k] = at + take_first_bit(edit changes) }

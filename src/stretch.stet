@@ -30,7 +30,7 @@ pub type Stretch {
   spans: Spans = Spans(),    // of the latest tray
   noted: List<Size> = [],    // a position inside each of its noted breaks, in order
 }
-  tested claim @scanned == @sections.sum(each => each.tally.length()) + @rest.length() + @markers
+  claim @scanned == @sections.sum(each => each.tally.length()) + @rest.length() + @markers
 
 pub fn Stretch.new(settings: Settings) -> Stretch {
   claim result.scanned == 0
@@ -39,7 +39,7 @@ pub fn Stretch.new(settings: Settings) -> Stretch {
 }
 
 pub fn Stretch.add_tray(edit self, tray: Tray, scan: Scan) {
-  tested claim if succeeds { @scanned == old @scanned + scan.size / 2 }
+  claim if succeeds { @scanned == old @scanned + scan.size / 2 }
 
   thresholds = @settings.thresholds
   @spans.find(scan, thresholds)
@@ -50,6 +50,9 @@ pub fn Stretch.add_tray(edit self, tray: Tray, scan: Scan) {
   @place_notes(tray, scan)
   var tally = @rest, markers_passed = 0, notes_passed = 0
   for index in 0..@spans.count {
+    invariant @sections.sum(each => each.tally.length()) + tally.length() + @markers
+      == @scanned + @spans.start(index)
+
     (start, end) = (@spans.start(index), @spans.start(index + 1))
     length = end - start
     kind = kind_at(scan, start, thresholds)
@@ -61,7 +64,10 @@ pub fn Stretch.add_tray(edit self, tray: Tray, scan: Scan) {
       @markers += length
       tally = Tally(@settings.sound_above)
     } else {
+      spec before = tally.length()
       while @noted.get(notes_passed) is some(position) and position < end {
+        invariant tally.length() == before
+
         tally.add(:handling_note)
         notes_passed += 1
       }

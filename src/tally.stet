@@ -30,10 +30,10 @@ pub type Tally {
   first_break: Break = Break {},  // what came before the first rock, for `append`
   first_piece: Size = 0,          // known once there's a second
 }
-  tested claim @sound_before_last + @last_piece <= @rock
-  tested claim if @pieces == 0 { @last_piece == 0 }
-  tested claim if @pieces < 2 { @first_piece == 0 and @sound_before_last == 0 }
-  tested claim 0 <= @sound_between() <= @rock - @first_piece - @last_piece
+  claim @sound_before_last + @last_piece <= @rock
+  claim if @pieces == 0 { @last_piece == 0 }
+  claim if @pieces < 2 { @first_piece == 0 and @rock == @last_piece }
+  claim 0 <= @sound_between() <= @rock - @first_piece - @last_piece
 
 pub fn Tally.new(sound_above: Size) -> Tally { Tally { sound_above } }
 
@@ -72,6 +72,8 @@ fn Tally.begin_piece(edit self) {
 // rejoined to anything here.
 pub fn Tally.append(edit self, next: Tally) {
   require next.sound_above == @sound_above
+  claim @rock == old @rock + next.rock
+  claim @rubble == old @rubble + next.rubble and @gaps == old @gaps + next.gaps
 
   @rubble += next.rubble
   @gaps += next.gaps
@@ -103,17 +105,36 @@ fn sound_part(piece: Size, sound_above: Size) -> Size {
 
 // The length of rock that's in pieces longer than `sound_above`.
 pub fn Tally.sound(self) -> Size {
-  tested claim result <= @rock
+  claim result <= @rock
 
   @sound_before_last + sound_part(@last_piece, @sound_above)
 }
 
 pub fn Tally.length(self) -> Int { @rock + @rubble + @gaps }
 
+// States what `append` has to do, for the prover, so that the rule about notes holds however the
+// core is divided into stretches. Appending an empty tally does nothing, and any step can be added
+// before or after appending. So, step by step, appending a tally is like adding all of its steps.
+pub fn appending_is_like_adding(above: Tally, below: Tally, step: Step) -> Bool {
+  require below.sound_above == above.sound_above
+  claim result
+
+  var added_after = appended(above, below), longer = below
+  added_after.add(step)
+  longer.add(step)
+  appended(above, Tally(above.sound_above)) == above and appended(above, longer) == added_after
+}
+
+fn appended(above: Tally, below: Tally) -> Tally {
+  var tally = above
+  tally.append(below)
+  tally
+}
+
 // States the rule about handling notes, for the prover. It tallies the same core twice, and the
 // second time adds a note before each step that's paired with true.
 pub fn notes_never_lower_soundness(steps: [(Step, Bool)], sound_above: Size) -> Bool {
-  tested claim result
+  claim result
 
   var plain = Tally(sound_above), noted = Tally(sound_above)
   for (step, has_extra_note) in steps {
