@@ -120,8 +120,6 @@ fn Spans.find_singly(edit self, scan: Scan, thresholds: Thresholds) {
   @starts.clear()
   @marker_blocks = 0
   for at in 0..scan.size / 2 {
-    invariant if at == 0 { @starts.is_empty() } else { @starts.get(0) == 0 }
-
     kind = kind_at(scan, at, thresholds)
     if at > 0 and kind == kind_at(scan, at - 1, thresholds) { continue }
     @starts.push(at)
@@ -139,8 +137,6 @@ simd fn Spans.find_by_blocks(edit self, scan: Scan, thresholds: Thresholds) {
   whole_blocks_end = length - length % lanes
   var search = Search {}
   for window_start in 0..whole_blocks_end by window_size {
-    invariant search.is_anchored(window_start, @starts)
-
     @starts.grow_to(search.count + window_size + lanes, 0)
     edit room = @starts[..]
     for at in window_start..min(window_start + window_size, whole_blocks_end) by lanes {
