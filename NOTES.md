@@ -29,6 +29,8 @@ SPEC.md is a short brief. These are the readings that were chosen, for the owner
 - Percentages are rounded to the nearest tenth, with halves going up. Flags go by exact millimeters.
 - A depth can't be negative, or finer than a millimeter.
 - A tray can be listed only once, and its file has to be inside the hole's folder.
+- Only one fault in the input is reported: the log's first, or else the shallowest tray's.
+- A report comes from one version of the log. If a long log changes during a run, it starts again.
 - A scan with an odd number of bytes is refused. An empty one is a tray of no length.
 - Marker blocks that touch are seen as one, so two blocks need a gap between them.
 - In the log, only a whole line can be a comment, so that a file's name may contain `#`.

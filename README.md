@@ -68,17 +68,37 @@ Cracks count as gaps in the report.
 - Adding handling notes anywhere in an interval's core never lowers its sound length. Finding the
   break that a note is about is only tested, apart from its being a break within the tolerance.
 - An interval's sound length is never more than its rock.
+- Joining the tallies of two runs of core gives just what one tally of both would. That's how the
+  processor's cores share a hole. Joining each run once, and in order, is only tested.
 - An interval with known depths is flagged as over-recovered exactly when its rock and rubble exceed
   the drilled length, and with the whole excess. Core with an unknown depth is always flagged.
 
-These are about the numbers as they're worked out, in runs that don't crash. Carrying them into the
-report is only tested.
+These are about the numbers as they're worked out, in runs that don't crash. Packing them for storage,
+and carrying them into the report, is only tested.
 
 ## What's only tested
 - The vector scan matches a plain one, on generated scans and, in the built program, on random bytes.
-- The intervals, pieces and sound lengths match a slow model, on generated holes.
-- Reading the log, refusing bad input, and the printed report with its percentages and total.
+- The intervals, pieces and sound lengths match a slow model, on generated holes that are divided
+  between any two trays.
+- Reading the log, and finding repeated trays, match a plain parser on generated logs.
+- The printed report, with its percentages and total, matches a plain layout on generated holes.
+- Refusing bad input, and starting again if a long log changes during a run.
 
 ## Speed
-A 12 km hole in 16,000 scans takes about 0.06 s and 13 MB. One scan is held in memory at a time, so
-a single scan of 1 GB takes about 0.8 s and 1 GB, and pure noise needs up to six times its size.
+Trays are read on all of the processor's cores, or on as many as `STET_CORES` says. These times are
+from a machine with four, and with the scans in its file cache.
+
+| Hole | Time | Memory |
+|-|-|-|
+| The example | 1 ms | 2 MB |
+| 3,000 one-meter trays | 10 ms | 3 MB |
+| 600,000 of them, or 1.2 GB | 0.5 to 0.9 s | 6 MB |
+| The same, on one core | 2 s | 4 MB |
+| The same on four, with file names that aren't numbered | 0.9 s | 70 MB |
+| One scan of 1 GB | 0.2 s | 1 GB |
+
+About nine tenths of a deep hole's time goes to opening, reading and closing its files. Each core
+holds one whole scan at a time, and pure noise needs up to five times its size. A long log is held
+whole only if the input has a fault, or if the log changes during the run.
+
+To time it yourself, make the deep hole with `python3 bench/make_hole.py tmp/deep`.
