@@ -1,5 +1,4 @@
 // Lays out what was found in a hole, as a table by depth.
-import arrays
 import cores
 import printf
 import system { Stdout }
@@ -27,7 +26,7 @@ type Layout { ends: [Size; 10] }
 
 // What has to be known about all of the rows before the first is written.
 type Summary {
-  widths: [Size; 10] = arrays.map(headings, heading => heading.size),
+  widths: [Size; 10] = [0; 10],
   total: Interval? = none,
   has_flags: Bool = false,
   first_number: Int,  // the first interval's, which is 0 if it gets no row
@@ -150,8 +149,10 @@ fn widen(edit widths: [Size; 10], cells: Cells) {
   }
 }
 
+// A column is at least as wide as its heading.
 fn Layout.new(widths: [Size; 10]) -> Layout {
   var ends = widths
+  for column, heading in headings { ends[column] = max(ends[column], heading.size) }
   for column in 1..10 { ends[column] += ends[column - 1] + column_gap }
   Layout { ends }
 }

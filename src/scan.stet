@@ -2,7 +2,6 @@
 //
 // A scan has two bytes for each millimeter: the height above the tray's floor, and then the
 // brightness.
-import hint
 import masks
 
 pub type Kind = gap | rubble | crack | rock | marker
@@ -182,7 +181,6 @@ inline fn Search.add(edit self, block: Block, at: Size, seen: masks.Lane64, edit
   room[0] = at + take_first_bit(edit changes)
   room[1] = at + take_first_bit(edit changes)
   if changes != 0 {
-    hint.cold_path()
     for k in 2..found { room[k] = at + take_first_bit(edit changes) }
   }
 
