@@ -176,3 +176,14 @@ test "a long log that's rewritten during a run isn't mixed with its old self" wi
     expect result == old_report or result == run_command("hole")
   })
 }
+
+test "a piece is rejoined across batches, whichever core finishes first" with scenarios {
+  var log = "start 0\n"
+  for number in 0..520 { log.add("tray {number}\n") }
+  with_hole("{log}tray a\nmarker 1", () => {
+    for number in 0..520 { write_file("hole/{number}", scan_of([(:rock, 1)])) }
+    simulate(only: [], () => {
+      expect line_of(run_command("hole"), 1) == "1 0.000 1.000 1000 720 72.0 0 2 670 67.0"
+    })
+  })
+}

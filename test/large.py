@@ -10,12 +10,15 @@ import time
 GAP, RUBBLE, CRACK, ROCK, MARKER = b"\0\x14", b"\x14\x6e", b"\x2d\x0a", b"\x30\x78", b"\x46\xf0"
 
 
-def run_program(folder, log, scans):
+def write_hole(folder, log, scans):
     os.mkdir(folder)
     for name, content in [("log.txt", "\n".join(log).encode()), *scans.items()]:
         with open(f"{folder}/{name}", "wb") as file:
             file.write(content)
 
+
+def run_program(folder, log, scans):
+    write_hole(folder, log, scans)
     start = time.monotonic()
     result = subprocess.run([os.environ["PROGRAM"], folder], capture_output=True, text=True)
     print(f"{folder}: {time.monotonic() - start:.3f} s")
@@ -61,6 +64,55 @@ def lost_output(folder):
             expect(subprocess.run(command, stdout=full, stderr=subprocess.PIPE).returncode, 3)
 
 
+def pieces_across_cores():
+    """Every tray ends inside an interval, so each batch does too, whatever its size.
+
+    Most trays end inside a piece, and one piece is several batches long. One interval is
+    over-recovered, on a page that's packed before it's printed.
+    """
+    # The end of a tray, the start of the next, a note on that one, and whether they're rejoined.
+    joints = [
+        (b"", b"", None, True),
+        (GAP * 7, CRACK, None, True),
+        (RUBBLE * 3, GAP, 0, True),
+        (b"", RUBBLE * 2, 1, True),
+        (RUBBLE * 3, b"", None, False),
+        (GAP, RUBBLE * 2, None, False),
+    ]
+    rng = random.Random(2)
+    log, scans, rows, depth = ["start 0", "tray 0"], [b""], [], 0
+    for number in range(1, 1501):
+        pieces, rubble = [rng.randint(30, 90)], 0
+        scans[-1] += ROCK * pieces[0]
+        for _ in range(1000 if number == 900 else rng.randint(1, 6)):
+            end, start, note, is_rejoined = rng.choice(joints[:4] if number == 900 else joints)
+            length = rng.randint(30, 90)
+            log += [f"tray {len(scans)}"] + [f"handling {note}"] * (note is not None)
+            scans[-1] += end
+            scans.append(start + ROCK * length)
+            rubble += (end + start).count(RUBBLE)
+            pieces.append(length + (pieces.pop() if is_rejoined else 0))
+
+        recovered = sum(pieces) + rubble
+        drilled = recovered - 1 if number == 700 else recovered + rng.randrange(3)
+        depth += drilled
+        scans[-1] += MARKER * 20
+        log.append(f"marker {depth // 1000}.{depth % 1000:03}")
+        rows.append([drilled, recovered, rubble, len(pieces), sum(n for n in pieces if n > 100)])
+
+    rows.append([sum(column) for column in zip(*rows)])
+    write_hole("across", log, {str(index): scan for index, scan in enumerate(scans)})
+    for cores in ["1", "2", "4"]:
+        command, env = [os.environ["PROGRAM"], "across"], {**os.environ, "STET_CORES": cores}
+        result = subprocess.run(command, env=env, capture_output=True, text=True)
+        expect((result.returncode, result.stderr), (1, ""))
+        table = [line.split() for line in result.stdout.splitlines()[1:-3]]
+        expect(len(table), len(rows))
+        for cells, row in zip(table, rows):
+            expect([int(cells[column]) for column in [3, 4, 6, 7, 8]], row)
+            expect(" ".join(cells[10:]), "OVER-RECOVERED by 1 mm" if cells[0] == "700" else "")
+
+
 def bad_trays():
     """Several cores meet a bad tray at about the same time, and the shallowest is reported."""
     scans = {str(i): ROCK if i < 1000 else b"odd" for i in range(3000)}
@@ -103,6 +155,7 @@ def long_tray():
 
 
 deep_hole()
+pieces_across_cores()
 bad_trays()
 noisy_tray()
 long_tray()
