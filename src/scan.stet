@@ -2,7 +2,10 @@
 //
 // A scan has two bytes for each millimeter: the height above the tray's floor, and then the
 // brightness.
+part proofs/scan
+
 import masks
+import ./plain_scan
 
 pub type Kind = gap | rubble | crack | rock | marker
 
@@ -33,6 +36,7 @@ inline fn code_of(kind: Kind) -> u8 { u8(Int(kind)) }
 // Each `if` only chooses between values, so that there's no branch to predict.
 pub inline fn kind_at(scan: Scan, position: Size, thresholds: Thresholds) -> Kind {
   require position < scan.size / 2
+  claim result == plain_scan.kind(scan, thresholds, position)
 
   (height, brightness) = (scan[2 * position], scan[2 * position + 1])
   is_marker = (height >= thresholds.marker_height) & (brightness >= thresholds.marker_brightness)
@@ -51,7 +55,7 @@ data Block {
 
 inline fn classify(readings: [u8], thresholds: Thresholds) -> Block {
   require readings.size == 2 * lanes
-  claim result.marker & ~result.tall == 0
+  claim result.is_at(readings, thresholds, 0)
 
   var heights = [u8(0); lanes], brightnesses = [u8(0); lanes]
   for k in 0..lanes { heights[k] = readings[2 * k] }
@@ -68,14 +72,17 @@ inline fn classify(readings: [u8], thresholds: Thresholds) -> Block {
 }
 
 // Returns the bits that differ from the bit before them.
-inline fn flips(mask: u64, previous: u64) -> u64 { mask ^ ((mask <<% 1) | (previous >> 63)) }
+inline fn flips(mask: u64, previous: u64) -> u64 {
+  claim every k in 0..64 {
+    has_bit(result, k)
+      == (has_bit(mask, k) != if k == 0 { has_bit(previous, 63) } else { has_bit(mask, k - 1) })
+  }
+
+  mask ^ ((mask <<% 1) | (previous >> 63))
+}
 
 // Returns a bit for each millimeter whose kind isn't that of the one before.
 inline fn Block.changes(self, previous: Block) -> u64 {
-  claim if previous == before_tray and @marker & ~@tall == 0 {
-    result.count_ones() > 0 and masks.first_set_bit(result) == 0
-  } by bits
-
   flips(@marker, previous.marker) | flips(@tall, previous.tall) | flips(@solid, previous.solid)
 }
 
@@ -99,9 +106,20 @@ pub inline fn Spans.start(self, index: Size) -> Size {
   @starts[index]
 }
 
+pub spec fn Spans.are_of(self, scan: [u8], thresholds: Thresholds) -> Bool {
+  length = scan.size / 2
+  @count < @starts.size
+    and @starts[..@count] == plain_scan.span_starts(scan, thresholds, length)
+    and @starts[@count] == length
+    and @marker_blocks == plain_scan.block_count(scan, thresholds, length)
+}
+
 pub fn Spans.find(edit self, scan: Scan, thresholds: Thresholds) {
   // So the spans' lengths add up to the tray's.
   claim @start(0) == 0 and @start(@count) == scan.size / 2
+
+  // It finds just what the plain scan does, whatever an earlier tray left here.
+  claim @are_of(scan, thresholds)
 
   if scan.size / 2 < lanes {
     @find_singly(scan, thresholds)
@@ -109,16 +127,22 @@ pub fn Spans.find(edit self, scan: Scan, thresholds: Thresholds) {
     @find_by_blocks(scan, thresholds)
   }
 
+  proof first_span(scan, thresholds, scan.size / 2)
   @starts.grow_to(@count + 1, 0)
   @starts[@count] = scan.size / 2
 }
 
 fn Spans.find_singly(edit self, scan: Scan, thresholds: Thresholds) {
-  claim if scan.size == 0 { @count == 0 } else { @count > 0 and @starts.get(0) == 0 }
+  claim @count == @starts.size
+    and @starts == plain_scan.span_starts(scan, thresholds, scan.size / 2)
+  claim @marker_blocks == plain_scan.block_count(scan, thresholds, scan.size / 2)
 
   @starts.clear()
   @marker_blocks = 0
   for at in 0..scan.size / 2 {
+    invariant @starts == plain_scan.span_starts(scan, thresholds, at)
+    invariant @marker_blocks == plain_scan.block_count(scan, thresholds, at)
+
     kind = kind_at(scan, at, thresholds)
     if at > 0 and kind == kind_at(scan, at - 1, thresholds) { continue }
     @starts.push(at)
@@ -130,28 +154,46 @@ fn Spans.find_singly(edit self, scan: Scan, thresholds: Thresholds) {
 
 simd fn Spans.find_by_blocks(edit self, scan: Scan, thresholds: Thresholds) {
   require scan.size / 2 >= lanes
-  claim @count > 0 and @starts.get(0) == 0
+  claim @count <= @starts.size
+  claim @starts[..@count] == plain_scan.span_starts(scan, thresholds, scan.size / 2)
+  claim @marker_blocks == plain_scan.block_count(scan, thresholds, scan.size / 2)
 
   length = scan.size / 2
   whole_blocks_end = length - length % lanes
   var search = Search {}
   for window_start in 0..whole_blocks_end by window_size {
+    invariant window_start % lanes == 0
+    invariant search.has_found(scan, thresholds, window_start, @starts)
+    invariant search.previous.leads_to(scan, thresholds, window_start)
+
     @starts.grow_to(search.count + window_size + lanes, 0)
     edit room = @starts[..]
     for at in window_start..min(window_start + window_size, whole_blocks_end) by lanes {
-      invariant search.is_anchored(at, room)
+      invariant at % lanes == 0
+      invariant search.has_found(scan, thresholds, at, room)
+      invariant search.previous.leads_to(scan, thresholds, at)
 
       // Without these, a scan too large for the cache takes over twice as long.
       scan.prefetch(2 * at + prefetch_bytes)
       scan.prefetch(2 * at + prefetch_bytes + 64)
-      search.add(classify(scan[2 * at..2 * (at + lanes)], thresholds), at, 0, edit room)
+      block = classify(scan[2 * at..2 * (at + lanes)], thresholds)
+      proof block_in_scan(scan, thresholds, block, at)
+      proof block_matches_plain(scan, thresholds, block, search.previous, at, 0)
+      search.add(block, at, 0, edit room)
+      prove search.has_found(scan, thresholds, at + lanes, room)
+      prove at + lanes <= min(window_start + window_size, whole_blocks_end)
     }
   }
+
+  prove search.has_found(scan, thresholds, whole_blocks_end, @starts)
 
   // The last block overlaps the one before.
   if whole_blocks_end < length {
     block = classify(scan[2 * (length - lanes)..], thresholds)
-    search.add(block, whole_blocks_end, lanes - length % lanes, edit @starts)
+    seen = lanes - length % lanes
+    proof block_in_scan(scan, thresholds, block, length - lanes)
+    proof block_matches_plain(scan, thresholds, block, search.previous, whole_blocks_end, seen)
+    search.add(block, whole_blocks_end, seen, edit @starts)
   }
 
   (@count, @marker_blocks) = (search.count, search.marker_blocks)
@@ -159,17 +201,13 @@ simd fn Spans.find_by_blocks(edit self, scan: Scan, thresholds: Thresholds) {
 
 type Search { count: Size = 0, marker_blocks: Size = 0, previous: Block = before_tray }
 
-// Once the search has left the tray's first millimeter, a span begins there.
-spec fn Search.is_anchored(self, at: Int, starts: [Size]) -> Bool {
-  if at == 0 { self == Search {} } else { @count > 0 and starts.get(0) == 0 }
-}
-
 // Records the spans that begin in a block, past the `seen` millimeters that come before `at`.
 inline fn Search.add(edit self, block: Block, at: Size, seen: masks.Lane64, edit starts: [Size]) {
-  claim if old @count > 0 { @count > 0 and starts.get(0) == old starts.get(0) }
-  claim if old self == Search {} and at == 0 and seen == 0 and block.marker & ~block.tall == 0 {
-    @count > 0 and starts.get(0) == 0
-  }
+  spec changed = block.changes(old @previous)
+  claim @count <= starts.size and old @count <= starts.size
+  claim starts[..@count] == (old starts)[..old @count] + positions(changed >> seen, at)
+  claim @marker_blocks == old @marker_blocks + ((changed & block.marker) >> seen).count_ones()
+  claim @previous == block
 
   all_changes = block.changes(@previous)
   var changes = all_changes >> seen
@@ -179,17 +217,27 @@ inline fn Search.add(edit self, block: Block, at: Size, seen: masks.Lane64, edit
   // Few blocks have more than two changes. It's quicker to store two, even if they aren't there,
   // than to branch on how many there are.
   room[0] = at + take_first_bit(edit changes)
+  spec after_one = changes
   room[1] = at + take_first_bit(edit changes)
+  prove positions(all_changes >> seen, at) == room[..min(found, 1)] + positions(after_one, at)
+  prove positions(all_changes >> seen, at) == room[..min(found, 2)] + positions(changes, at)
   if changes != 0 {
-    for k in 2..found { room[k] = at + take_first_bit(edit changes) }
+    for k in 2..found {
+      invariant room[..k] + positions(changes, at) == positions(all_changes >> seen, at)
+
+      room[k] = at + take_first_bit(edit changes)
+    }
   }
 
+  prove room[..found] == positions(all_changes >> seen, at)
   @count += found
   @marker_blocks += ((all_changes & block.marker) >> seen).count_ones()
   @previous = block
 }
 
 inline fn take_first_bit(edit mask: u64) -> Int {
+  claim result == masks.first_set_bit(old mask) and mask == masks.clear_first_set_bit(old mask)
+
   position = masks.first_set_bit(mask)
   mask = masks.clear_first_set_bit(mask)
   position

@@ -1,0 +1,39 @@
+// The plain scan, a millimeter at a time, which the fast one is proved to match. It's never run.
+import ./scan { Kind, Thresholds }
+
+// A millimeter is the first of these that fits.
+pub spec fn kind(scan: [u8], thresholds: Thresholds, at: Int) -> Kind {
+  opaque
+
+  (height, brightness) = (scan.get(2 * at) else 0, scan.get(2 * at + 1) else 0)
+  if height >= thresholds.marker_height and brightness >= thresholds.marker_brightness {
+    return :marker
+  }
+
+  if height < thresholds.rock_height {
+    return if height < thresholds.rubble_height { :gap } else { :rubble }
+  }
+
+  if brightness < thresholds.rock_brightness { :crack } else { :rock }
+}
+
+pub spec fn begins_span(scan: [u8], thresholds: Thresholds, at: Int) -> Bool {
+  at == 0 or kind(scan, thresholds, at) != kind(scan, thresholds, at - 1)
+}
+
+pub spec fn begins_block(scan: [u8], thresholds: Thresholds, at: Int) -> Bool {
+  kind(scan, thresholds, at) is :marker and begins_span(scan, thresholds, at)
+}
+
+// Where each span begins, in the first `end` millimeters.
+pub spec fn span_starts(scan: [u8], thresholds: Thresholds, end: Int) -> [Int] {
+  if end <= 0 { return [] }
+  earlier = span_starts(scan, thresholds, end - 1)
+  if begins_span(scan, thresholds, end - 1) { earlier + [end - 1] } else { earlier }
+}
+
+// How many marker blocks begin in the first `end` millimeters.
+pub spec fn block_count(scan: [u8], thresholds: Thresholds, end: Int) -> Int {
+  if end <= 0 { return 0 }
+  block_count(scan, thresholds, end - 1) + Int(begins_block(scan, thresholds, end - 1))
+}
