@@ -1,5 +1,6 @@
 // Finds the break that a handling note is about. Notes are measured by hand, and a crack may be
 // only a millimeter wide, so a note is allowed to miss by a little.
+import ./plain_scan
 import ./scan { Scan, Thresholds, kind_at }
 
 // Returns the millimeter of crack, gap or rubble that's nearest to the note, and no further from it
@@ -10,8 +11,28 @@ pub fn nearest_break(scan: Scan, thresholds: Thresholds, note: Size, tolerance: 
     (at - note).abs() <= tolerance and at < scan.size / 2 and is_break(scan, at, thresholds)
   }
 
+  // It finds the one break that the note is about, and misses none.
+  claim every at: Int {
+    (result == at) == plain_scan.is_about(scan, thresholds, tolerance, note, at)
+  }
+
+  claim (result is none) == plain_scan.is_stray(scan, thresholds, tolerance, note)
+
   var nearest: Size? = none
   for at in max(note - tolerance, 0)..min(note + tolerance + 1, scan.size / 2) {
+    invariant if nearest is some(best) {
+      best < at and (best - note).abs() <= tolerance and plain_scan.is_break(scan, thresholds, best)
+    }
+
+    invariant every other in max(note - tolerance, 0)..at {
+      if plain_scan.is_break(scan, thresholds, other) {
+        nearest is some(best)
+          and (other == best
+            or other < best and (other - note).abs() > (best - note).abs()
+            or other > best and (other - note).abs() >= (best - note).abs())
+      }
+    }
+
     if nearest is some(best) and (best - note).abs() <= (at - note).abs() { break }
     if is_break(scan, at, thresholds) { nearest = at }
   }

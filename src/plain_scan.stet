@@ -37,3 +37,39 @@ pub spec fn block_count(scan: [u8], thresholds: Thresholds, end: Int) -> Int {
   if end <= 0 { return 0 }
   block_count(scan, thresholds, end - 1) + Int(begins_block(scan, thresholds, end - 1))
 }
+
+pub spec fn is_break(scan: [u8], thresholds: Thresholds, at: Int) -> Bool {
+  0 <= at < scan.size / 2 and kind(scan, thresholds, at) is :crack | :gap | :rubble
+}
+
+// A note is about the nearest break within the tolerance, or the shallower of two.
+pub spec fn is_about(
+  scan: [u8],
+  thresholds: Thresholds,
+  tolerance: Int,
+  note: Int,
+  at: Int,
+) -> Bool {
+  opaque
+
+  is_break(scan, thresholds, at)
+    and (at - note).abs() <= tolerance
+    and every other in 0..scan.size / 2 {
+      if is_break(scan, thresholds, other) {
+        if other < at {
+          (other - note).abs() > (at - note).abs()
+        } else {
+          (other - note).abs() >= (at - note).abs()
+        }
+      }
+    }
+}
+
+// A stray note has no break within the tolerance.
+pub spec fn is_stray(scan: [u8], thresholds: Thresholds, tolerance: Int, note: Int) -> Bool {
+  opaque
+
+  every at in 0..scan.size / 2 {
+    not is_break(scan, thresholds, at) or (at - note).abs() > tolerance
+  }
+}
