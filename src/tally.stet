@@ -1,5 +1,8 @@
 // Adds up the core between two marker blocks, and rejoins the pieces that were broken in handling.
 // All lengths are in millimeters.
+part proofs/tally
+
+import ./plain_core { Spot, What, length_of }
 
 // What's met on the way along the core. A crack is a gap here.
 pub type Step = rock(Size) | rubble(Size) | gap(Size) | tray_end | handling_note
@@ -35,6 +38,20 @@ pub type Tally {
   claim if @pieces < 2 { @first_piece == 0 and @rock == @last_piece }
   claim 0 <= @sound_between() <= @rock - @first_piece - @last_piece
 
+// Whether this is the tally of that core.
+pub spec fn Tally.is_of(self, core: [Spot]) -> Bool { @count() == count_of(core, @sound_above) }
+
+// A tally's numbers are the plain ones, so it rejoins just the breaks that `is_one_piece` says.
+pub proof fn tally_is_plain(tally: Tally, core: [Spot]) {
+  require tally.is_of(core)
+  claim tally.rock == length_of(core, :rock)
+  claim tally.rubble == length_of(core, :rubble) and tally.gaps == length_of(core, :gap)
+  claim tally.pieces == plain_core.pieces(core).size
+  claim tally.sound() == plain_core.sound_length(core, tally.sound_above)
+
+  count_is_plain(core, tally.sound_above)
+}
+
 pub fn Tally.new(sound_above: Size) -> Tally { Tally { sound_above } }
 
 pub inline fn Tally.add(edit self, step: Step) {
@@ -42,6 +59,7 @@ pub inline fn Tally.add(edit self, step: Step) {
   claim @rock == old @rock + if step is :rock(length) { length } else { 0 }
   claim @rubble == old @rubble + if step is :rubble(length) { length } else { 0 }
   claim @gaps == old @gaps + if step is :gap(length) { length } else { 0 }
+  claim @count() == (old self).count().with_step(step)
 
   match step {
     :rock(length) => {
@@ -74,6 +92,7 @@ pub fn Tally.append(edit self, next: Tally) {
   require next.sound_above == @sound_above
   claim @rock == old @rock + next.rock
   claim @rubble == old @rubble + next.rubble and @gaps == old @gaps + next.gaps
+  claim @count() == (old self).count().with_count(next.count())
 
   @rubble += next.rubble
   @gaps += next.gaps

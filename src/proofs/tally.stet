@@ -1,0 +1,192 @@
+// Why a tally's few numbers are enough to give the plain core's pieces.
+part of tally
+
+// A tally's numbers, without their limits.
+pub spec data Count {
+  sound_above: Int,
+  rock: Int = 0,
+  rubble: Int = 0,
+  gaps: Int = 0,
+  pieces: Int = 0,
+  last_piece: Int = 0,
+  sound_before_last: Int = 0,
+  last_break: Break = Break {},
+  first_break: Break = Break {},
+  first_piece: Int = 0,
+}
+
+pub spec fn Tally.count(self) -> Count {
+  Count {
+    sound_above: @sound_above,
+    rock: @rock,
+    rubble: @rubble,
+    gaps: @gaps,
+    pieces: @pieces,
+    last_piece: @last_piece,
+    sound_before_last: @sound_before_last,
+    last_break: @last_break,
+    first_break: @first_break,
+    first_piece: @first_piece,
+  }
+}
+
+spec fn Count.sound_in(self, piece: Int) -> Int {
+  if piece > @sound_above { piece } else { 0 }
+}
+
+spec fn Count.sound(self) -> Int { @sound_before_last + @sound_in(@last_piece) }
+
+spec fn Count.with_new_piece(self) -> Count {
+  Count {
+    ..self,
+    first_break: if @pieces == 0 { @last_break } else { @first_break },
+    first_piece: if @pieces == 1 { @last_piece } else { @first_piece },
+    sound_before_last: @sound(),
+    last_piece: 0,
+    pieces: @pieces + 1,
+  }
+}
+
+pub spec fn Count.with_rock(self, length: Int, is_touching: Bool) -> Count {
+  is_rejoined = @pieces > 0 and (is_touching or @last_break.is_from_handling())
+  begun = if is_rejoined { self } else { @with_new_piece() }
+  Count {
+    ..begun,
+    rock: @rock + length,
+    last_piece: begun.last_piece + length,
+    last_break: Break {},
+  }
+}
+
+pub spec fn Count.with_break(
+  self,
+  rubble: Int,
+  gaps: Int,
+  has_tray_end: Bool,
+  is_noted: Bool,
+) -> Count {
+  Count {
+    ..self,
+    rubble: @rubble + rubble,
+    gaps: @gaps + gaps,
+    last_break: @last_break.followed_by(Break { has_rubble: rubble > 0, has_tray_end, is_noted }),
+  }
+}
+
+pub spec fn Count.with_step(self, step: Step) -> Count {
+  match step {
+    :rock(length) => @with_rock(length, false)
+    :rubble(length) => @with_break(length, 0, false, false)
+    :gap(length) => @with_break(0, length, false, false)
+    :tray_end => @with_break(0, 0, true, false)
+    :handling_note => @with_break(0, 0, false, true)
+  }
+}
+
+spec fn Count.with_spot(self, spot: Spot, is_touching: Bool) -> Count {
+  if spot.what is :rock { return @with_rock(1, is_touching) }
+  @with_break(
+    Int(spot.what is :rubble),
+    Int(spot.what is :gap),
+    spot.what is :tray_end,
+    spot.is_noted,
+  )
+}
+
+pub spec fn Count.with_count(self, next: Count) -> Count {
+  sums = Count { ..self, rubble: @rubble + next.rubble, gaps: @gaps + next.gaps }
+  if next.pieces == 0 {
+    return Count { ..sums, last_break: @last_break.followed_by(next.last_break) }
+  }
+
+  first = if next.pieces == 1 { next.last_piece } else { next.first_piece }
+  joined =
+    Count { ..sums, last_break: @last_break.followed_by(next.first_break) }.with_rock(first, false)
+  if next.pieces == 1 { return Count { ..joined, last_break: next.last_break } }
+
+  begun = joined.with_new_piece()
+  Count {
+    ..begun,
+    pieces: begun.pieces + next.pieces - 2,
+    rock: @rock + next.rock,
+    sound_before_last: begun.sound_before_last + next.sound_before_last - @sound_in(first),
+    last_piece: next.last_piece,
+    last_break: next.last_break,
+  }
+}
+
+pub spec fn ends_in_rock(core: [Spot]) -> Bool { core.last()?.what == :rock }
+
+pub spec fn count_of(core: [Spot], sound_above: Int) -> Count {
+  claim result.sound_above == sound_above
+  claim result.pieces >= 0 and result.last_piece >= 0
+  claim if result.pieces == 0 { result.last_piece == 0 and result.sound_before_last == 0 }
+  claim if result.pieces == 1 { result.sound_before_last == 0 }
+  claim if result.pieces < 2 { result.rock == result.last_piece }
+  claim if ends_in_rock(core) { result.pieces > 0 and result.last_break == Break {} }
+
+  last = core.last() else return Count { sound_above }
+  above = core[..core.size - 1]
+  count_of(above, sound_above).with_spot(last, ends_in_rock(above))
+}
+
+proof fn last_break_is_counted(core: [Spot], sound_above: Int) {
+  spec between = plain_core.last_break(core)
+  spec counted = count_of(core, sound_above).last_break
+  claim between.is_empty() == (core.is_empty() or ends_in_rock(core))
+  claim counted.is_noted == between.any(spot => spot.is_noted)
+  claim counted.has_rubble == (length_of(between, :rubble) > 0)
+  claim counted.has_tray_end == (length_of(between, :tray_end) > 0)
+
+  if core.size > 0 { last_break_is_counted(core[..core.size - 1], sound_above) }
+}
+
+proof fn count_is_plain(core: [Spot], sound_above: Int) {
+  spec count = count_of(core, sound_above)
+  spec pieces = plain_core.pieces(core)
+  claim count.rock == length_of(core, :rock)
+  claim count.rubble == length_of(core, :rubble) and count.gaps == length_of(core, :gap)
+  claim count.pieces == pieces.size and count.last_piece == (pieces.last() else 0)
+  claim count.sound() == plain_core.sound_length(core, sound_above)
+
+  if core.size > 0 {
+    count_is_plain(core[..core.size - 1], sound_above)
+    last_break_is_counted(core[..core.size - 1], sound_above)
+  }
+}
+
+pub proof fn adding_rock(core: [Spot], run: [Spot], sound_above: Int) {
+  require run.size > 0, not ends_in_rock(core), every spot in run { spot.what is :rock }
+  claim count_of(core + run, sound_above) == count_of(core, sound_above).with_rock(run.size, false)
+
+  prove (core + run)[..core.size + run.size - 1] == core + run[..run.size - 1]
+
+  if run.size > 1 { adding_rock(core, run[..run.size - 1], sound_above) }
+}
+
+pub proof fn adding_break(core: [Spot], run: [Spot], what: What, sound_above: Int) {
+  require what is not :rock, every spot in run { spot.what == what }
+  claim count_of(core + run, sound_above) == count_of(core, sound_above).with_break(
+    if what is :rubble { run.size } else { 0 },
+    if what is :gap { run.size } else { 0 },
+    what is :tray_end and run.size > 0,
+    run.any(spot => spot.is_noted),
+  )
+
+  if run.size > 0 {
+    prove (core + run)[..core.size + run.size - 1] == core + run[..run.size - 1]
+    adding_break(core, run[..run.size - 1], what, sound_above)
+  }
+}
+
+// So it makes no difference where the core is divided into stretches.
+pub proof fn adding_core(above: [Spot], below: [Spot], sound_above: Int) {
+  require not ends_in_rock(above)
+  claim count_of(above + below, sound_above)
+    == count_of(above, sound_above).with_count(count_of(below, sound_above))
+
+  if below.size > 0 {
+    prove (above + below)[..above.size + below.size - 1] == above + below[..below.size - 1]
+    adding_core(above, below[..below.size - 1], sound_above)
+  }
+}
