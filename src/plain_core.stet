@@ -1,12 +1,65 @@
 // What the report's numbers mean, a millimeter at a time. The program is proved to match this,
 // which is never run.
 import ./core_log { Depth }
+import ./plain_scan
+import ./stretch { Settings }
 
 // A crack is a gap here.
 pub spec type What = rock | rubble | gap | marker | tray_end
 
 // One millimeter of core, or a tray's end. Only the first millimeter of a marker block has a depth.
 pub spec data Spot { what: What, is_noted: Bool = false, depth: Depth? = none }
+
+// A tray's scan, and the log's `marker` and `handling` lines for it.
+pub spec data LoggedScan { scan: List<u8>, marker_depths: List<Depth>, handling_notes: List<Size> }
+
+pub spec fn LoggedScan.spot(self, settings: Settings, at: Int) -> Spot {
+  thresholds = settings.thresholds
+  what: What = match plain_scan.kind(@scan, thresholds, at) {
+    :rock => :rock
+    :rubble => :rubble
+    :gap | :crack => :gap
+    :marker => :marker
+  }
+
+  is_noted = any note in @handling_notes {
+    plain_scan.is_about(@scan, thresholds, settings.note_tolerance, note, at)
+  }
+
+  if not plain_scan.begins_block(@scan, thresholds, at) { return Spot { what, is_noted } }
+  Spot { what, is_noted, depth: @marker_depths.get(plain_scan.block_count(@scan, thresholds, at)) }
+}
+
+pub spec fn LoggedScan.millimeters(self, settings: Settings) -> [Spot] {
+  opaque
+
+  claim result.size == @scan.size / 2
+  claim every at, spot in result { spot == @spot(settings, at) }
+
+  range_list(0, @scan.size / 2).map(at => @spot(settings, at))
+}
+
+// Lays the trays end to end.
+pub spec fn laid_out(trays: [LoggedScan], settings: Settings) -> [Spot] {
+  trays.flat_map(tray => tray.millimeters(settings) + [Spot { what: :tray_end }])
+}
+
+// The depths on the marker blocks, from the top down.
+pub spec fn depths(spots: [Spot]) -> [Depth] {
+  last = spots.last() else return []
+  earlier = depths(spots[..spots.size - 1])
+  if last.depth is some(depth) { earlier + [depth] } else { earlier }
+}
+
+// Each interval's core. A marker block ends one and begins the next.
+pub spec fn cores(spots: [Spot]) -> [List<Spot>] {
+  claim result.size == depths(spots).size + 1
+
+  last = spots.last() else return [[]]
+  earlier = cores(spots[..spots.size - 1])
+  if last.depth is not none { return earlier + [[]] }
+  earlier[..earlier.size - 1] + [earlier[earlier.size - 1] + [last]]
+}
 
 pub spec fn length_of(core: [Spot], what: What) -> Int { core.count(spot => spot.what == what) }
 

@@ -114,6 +114,24 @@ pub spec fn Spans.are_of(self, scan: [u8], thresholds: Thresholds) -> Bool {
     and @marker_blocks == plain_scan.block_count(scan, thresholds, length)
 }
 
+// From `start` to `end` is one whole span.
+pub spec fn is_run(scan: [u8], thresholds: Thresholds, start: Int, end: Int) -> Bool {
+  0 <= start < end <= scan.size / 2
+    and plain_scan.begins_span(scan, thresholds, start)
+    and every at in start..end {
+      plain_scan.kind(scan, thresholds, at) == plain_scan.kind(scan, thresholds, start)
+    }
+}
+
+pub proof fn spans_are_runs(spans: Spans, scan: [u8], thresholds: Thresholds) {
+  require spans.are_of(scan, thresholds)
+  claim every index in 0..spans.count {
+    is_run(scan, thresholds, spans.start(index), spans.start(index + 1))
+  }
+
+  starts_are_runs(scan, thresholds, scan.size / 2)
+}
+
 pub fn Spans.find(edit self, scan: Scan, thresholds: Thresholds) {
   // So the spans' lengths add up to the tray's.
   claim @start(0) == 0 and @start(@count) == scan.size / 2

@@ -1,9 +1,13 @@
 // Tallies a run of trays without knowing what lies above them, so that each core of the processor
 // can work on its own part of a hole.
+part proofs/stretch
+
 import ./core_log { Depth, Tray }
 import ./notes
-import ./scan { Scan, Spans, Thresholds, kind_at }
-import ./tally { Tally }
+import ./plain_core { LoggedScan, Spot, What, cores, depths, laid_out }
+import ./plain_scan
+import ./scan { Scan, Spans, Thresholds, is_run, kind_at, spans_are_runs }
+import ./tally as tallies { Tally, ends_in_rock }
 
 pub data Settings {
   sound_above: Size = 100,
@@ -29,17 +33,51 @@ pub type Stretch {
   pub readonly rest: Tally,  // what follows the last marker block
   spans: Spans = Spans(),    // of the latest tray
   noted: List<Size> = [],    // a position inside each of its noted breaks, in order
+  pub readonly trays: ProofOnly<List<LoggedScan>> = proof_only([]),
 }
+  claim are_tallies_of(@sections, @rest, laid_out(@trays, @settings), @settings.sound_above)
+  claim @scanned == @trays.sum(tray => tray.scan.size / 2)
   claim @scanned == @sections.sum(each => each.tally.length()) + @rest.length() + @markers
+
+// Whether there's a tally for each of the plain intervals, with the depth at which it ends.
+pub spec fn are_tallies_of(
+  sections: [Section],
+  rest: Tally,
+  spots: [Spot],
+  sound_above: Size,
+) -> Bool {
+  opaque
+
+  sections.size == depths(spots).size
+    and rest.sound_above == sound_above
+    and rest.is_of(cores(spots)[sections.size])
+    and every index, section in sections {
+      section.bottom == depths(spots)[index]
+        and section.tally.sound_above == sound_above
+        and section.tally.is_of(cores(spots)[index])
+    }
+}
 
 pub fn Stretch.new(settings: Settings) -> Stretch {
   claim result.scanned == 0
+  claim result.trays.is_empty() and result.settings == settings
 
   Stretch { settings, rest: Tally(settings.sound_above) }
 }
 
+pub spec fn logged(tray: Tray, scan: [u8]) -> LoggedScan {
+  LoggedScan { scan, marker_depths: tray.marker_depths, handling_notes: tray.handling_notes }
+}
+
 pub fn Stretch.add_tray(edit self, tray: Tray, scan: Scan) {
   claim if succeeds { @scanned == old @scanned + scan.size / 2 }
+  claim if succeeds { @trays == old @trays + [logged(tray, scan)] }
+  claim @settings == old @settings
+
+  // Each block gets its own depth from the log, or else the tray is refused.
+  claim fails
+    == (plain_scan.block_count(scan, @settings.thresholds, scan.size / 2)
+      != tray.marker_depths.size)
 
   thresholds = @settings.thresholds
   @spans.find(scan, thresholds)
@@ -48,25 +86,64 @@ pub fn Stretch.add_tray(edit self, tray: Tray, scan: Scan) {
   }
 
   @place_notes(tray, scan)
+  spec above = laid_out(@trays, @settings)
+  spec spots = logged(tray, scan).millimeters(@settings)
+  proof spans_are_runs(@spans, scan, thresholds)
+  proof trays_end_in_no_rock(@trays, @settings)
   var tally = @rest, markers_passed = 0, notes_passed = 0
   for index in 0..@spans.count {
     invariant @sections.sum(each => each.tally.length()) + tally.length() + @markers
       == @scanned + @spans.start(index)
+    invariant are_tallies_of(
+      @sections,
+      tally,
+      above + spots[..@spans.start(index)],
+      @settings.sound_above,
+    )
+    invariant markers_passed == plain_scan.block_count(scan, thresholds, @spans.start(index))
+    invariant are_passed(@noted, notes_passed, @spans.start(index))
 
     (start, end) = (@spans.start(index), @spans.start(index + 1))
     length = end - start
     kind = kind_at(scan, start, thresholds)
+    spec (earlier_sections, earlier_tally) = (@sections, tally)
+    prove is_run(scan, thresholds, start, end)
+    proof blocks_in_run(scan, thresholds, start, end)
     if kind is :rock {
       tally.add(:rock(length))
+      proof rock_span(
+        logged(tray, scan),
+        @settings,
+        above,
+        start,
+        end,
+        @sections,
+        earlier_tally,
+        tally,
+      )
     } else if kind is :marker {
       @sections.push(Section { tally, bottom: tray.marker_depths[markers_passed] })
       markers_passed += 1
       @markers += length
       tally = Tally(@settings.sound_above)
+      proof marker_span(
+        logged(tray, scan),
+        @settings,
+        above,
+        start,
+        end,
+        earlier_sections,
+        @sections[@sections.size - 1],
+        tally,
+      )
     } else {
-      spec before = tally.length()
+      spec (before, first_note) = (tally.length(), notes_passed)
       while @noted.get(notes_passed) is some(position) and position < end {
         invariant tally.length() == before
+        invariant first_note <= notes_passed <= @noted.size
+        invariant every k in first_note..notes_passed { @noted[k] < end }
+        invariant tally.count()
+          == earlier_tally.count().with_break(0, 0, false, notes_passed > first_note)
 
         tally.add(:handling_note)
         notes_passed += 1
@@ -76,10 +153,33 @@ pub fn Stretch.add_tray(edit self, tray: Tray, scan: Scan) {
       rubble = length * Int(kind is :rubble)
       tally.add(:rubble(rubble))
       tally.add(:gap(length - rubble))
+      proof notes_in_span(
+        logged(tray, scan),
+        @settings,
+        @noted,
+        first_note,
+        notes_passed,
+        start,
+        end,
+      )
+      proof break_span(
+        logged(tray, scan),
+        @settings,
+        above,
+        start,
+        end,
+        @sections,
+        earlier_tally,
+        tally,
+      )
     }
   }
 
+  spec before_end = tally
   tally.add(:tray_end)
+  proof tray_ends(above + spots, @sections, before_end, tally)
+  @trays = proof_only(@trays + [logged(tray, scan)])
+  prove laid_out(@trays, @settings) == above + spots + [Spot { what: :tray_end }]
   @rest = tally
   @scanned += scan.size / 2
 }
@@ -88,8 +188,17 @@ pub fn Stretch.into_stray_notes(take self) -> List<StrayNote> { @stray_notes }
 
 // Finds the tray's noted breaks, and records any stray notes.
 fn Stretch.place_notes(edit self, tray: Tray, scan: Scan) {
+  claim are_noted(@noted, logged(tray, scan), @settings)
+  claim identical(self, Stretch { ..old self, noted: @noted, stray_notes: @stray_notes })
+
   @noted.clear()
-  for note in tray.handling_notes {
+  for index, note in tray.handling_notes {
+    invariant every at: Size {
+      @noted.has(at) == any earlier in tray.handling_notes[..index] {
+        plain_scan.is_about(scan, @settings.thresholds, @settings.note_tolerance, earlier, at)
+      }
+    }
+
     match notes.nearest_break(scan, @settings.thresholds, note, @settings.note_tolerance) {
       some(position) => @noted.push(position)
       none => @stray_notes.push(StrayNote { file: tray.file, position: note })

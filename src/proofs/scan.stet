@@ -180,3 +180,16 @@ proof fn block_in_scan(scan: [u8], thresholds: Thresholds, block: Block, at: Int
 proof fn first_span(scan: [u8], thresholds: Thresholds, end: Int) {
   claim if end > 0 { plain_scan.span_starts(scan, thresholds, end).first() == 0 }
 }
+
+proof fn starts_are_runs(scan: [u8], thresholds: Thresholds, end: Int) {
+  spec starts = plain_scan.span_starts(scan, thresholds, end)
+
+  require 0 <= end <= scan.size / 2
+
+  claim starts.is_empty() == (end == 0)
+  claim every index in 0..starts.size {
+    is_run(scan, thresholds, starts[index], starts.get(index + 1) else end)
+  }
+
+  if end > 0 { starts_are_runs(scan, thresholds, end - 1) }
+}
