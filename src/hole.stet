@@ -2,7 +2,7 @@
 // blocks.
 import ./core_log { Depth }
 import ./interval { Interval }
-import ./interval_list { IntervalList }
+import ./interval_list { IntervalList, page_size }
 import ./stretch { Settings, StrayNote, Stretch }
 import ./tally { Tally }
 
@@ -10,6 +10,12 @@ import ./tally { Tally }
 pub data Lengths { rock: Size = 0, rubble: Size = 0, gaps: Size = 0, markers: Size = 0 }
 
 spec fn Lengths.sum(self) -> Int { @rock + @rubble + @gaps + @markers }
+
+pub spec fn Lengths.are_of(self, intervals: [Interval]) -> Bool {
+  @rock == intervals.sum(each => each.rock)
+    and @rubble == intervals.sum(each => each.rubble)
+    and @gaps == intervals.sum(each => each.gaps)
+}
 
 pub type Hole {
   pub readonly settings: Settings,
@@ -21,6 +27,8 @@ pub type Hole {
   tally: Tally,
 }
   claim @scanned == @passed.sum() + @tally.length()
+  claim if @finished.all.last() is some(last) { last.bottom == @top }
+  claim @passed.are_of(@finished.all)
 
 pub fn Hole.new(start: Depth?, settings: Settings) -> Hole {
   claim result.scanned == 0
@@ -35,6 +43,8 @@ pub fn Hole.add(edit self, take stretch: Stretch) {
   for index, section in stretch.sections {
     invariant @passed.sum() + @tally.length()
       == @scanned + stretch.sections[..index].sum(each => each.tally.length())
+    invariant if @finished.all.last() is some(last) { last.bottom == @top }
+    invariant @passed.are_of(@finished.all)
 
     @tally.append(section.tally)
     @finished.push(interval_of(@tally, @top, section.bottom))
@@ -61,12 +71,18 @@ fn interval_of(tally: Tally, top: Depth?, bottom: Depth?) -> Interval {
   }
 }
 
-pub fn Hole.page_count(self) -> Size { @finished.page_count() }
+// The intervals from the top down. The last is whatever follows the last marker block.
+pub spec fn Hole.intervals(self) -> [Interval] { @finished.all + [interval_of(@tally, @top, none)] }
 
-// The pages have the intervals from the top down. The last interval is whatever follows the last
-// marker block.
+pub fn Hole.page_count(self) -> Size {
+  claim result == @intervals().size.ceil_div(page_size)
+
+  @finished.page_count()
+}
+
 pub fn Hole.page(self, index: Size) -> List<Interval> {
   require index < @page_count()
+  claim result == @intervals()[index * page_size..min((index + 1) * page_size, @intervals().size)]
 
   var intervals = @finished.page(index)
   if index == @page_count() - 1 { intervals.push(interval_of(@tally, @top, none)) }
@@ -75,6 +91,9 @@ pub fn Hole.page(self, index: Size) -> List<Interval> {
 
 pub fn Hole.lengths(self) -> Lengths {
   claim result.rock + result.rubble + result.gaps + result.markers == @scanned
+
+  // The running totals are those of the intervals, so none can be lost from one and not the other.
+  claim result.are_of(@intervals())
 
   @passed.plus(@tally)
 }

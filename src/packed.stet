@@ -1,15 +1,30 @@
 // A list of numbers that takes only as many bits for each as their range needs.
+part proofs/packed
+
+import masks
 
 pub type Natural = Int where it >= 0
 
 // Each number is stored as its excess over the lowest, in `width` bits, and may cross two words.
-pub type Packed { lowest: Natural, width: Int, words: List<u64> } where 0 <= width <= 63
+pub type Packed {
+  lowest: Natural,
+  width: Int,
+  words: List<u64>,
+  pub readonly numbers: ProofOnly<List<Natural>>,
+} where 0 <= width <= 63
+  claim every index, number in @numbers {
+    number >= @lowest and is_stored(@words, index * @width, @width, u64(number - @lowest))
+  }
 
 pub fn Packed.of<T: Any>(items: [T], number_of: fn(T) -> Natural) -> Packed {
   require not items.is_empty()
+  claim result.numbers.size == items.size
+  claim every index, item in items { result.numbers[index] == number_of(item) }
 
   var lowest: Natural = Int.max_value(), highest: Natural = 0
-  for item in items {
+  for index, item in items {
+    invariant every i in 0..index { lowest <= number_of(items[i]) <= highest }
+
     lowest = min(lowest, number_of(item))
     highest = max(highest, number_of(item))
   }
@@ -18,18 +33,53 @@ pub fn Packed.of<T: Any>(items: [T], number_of: fn(T) -> Natural) -> Packed {
 
   // Spare words at the end let every number be treated as if it crossed.
   var words = List.filled((items.size - 1) * width / 64 + 2, u64(0))
+  spec var numbers = List<Natural>()
   for index, item in items {
-    excess = u64(number_of(item) - lowest)
-    (word, shift) = (index * width / 64, index * width % 64)
-    words[word] |= excess <<% shift
-    words[word + 1] |= (excess >> 1) >> (63 - shift)
+    invariant numbers.size == index and every i in 0..index { numbers[i] == number_of(items[i]) }
+    invariant every i, number in numbers {
+      number >= lowest and is_stored(words, i * width, width, u64(number - lowest))
+    }
+
+    invariant every position in index * width..64 * words.size { not bit_at(words, position) }
+
+    next = number_of(item)
+    excess = u64(next - lowest)
+    proof width_is_enough(excess, u64(highest - lowest))
+    prove every i in 0..index { i * width + width <= index * width }
+    put_bits(edit words, index * width, excess)
+    spec numbers = numbers + [next]
   }
 
-  Packed { lowest, width, words }
+  Packed { lowest, width, words, numbers: proof_only(numbers) }
 }
 
 pub inline fn Packed.get(self, index: Size) -> Natural {
-  (word, shift) = (index * @width / 64, index * @width % 64)
-  bits = (@words[word] >> shift) | ((@words[word + 1] <<% 1) <<% (63 - shift))
-  @lowest + Int(bits & ((u64(1) << @width) - 1))
+  proved require index < @numbers.size
+  claim result == @numbers[index]
+
+  excess = get_bits(@words, index * @width, @width)
+  proof same_bits(excess, u64(@numbers[index] - @lowest))
+  @lowest + Int(excess)
+}
+
+inline fn put_bits(edit words: [u64], position: Natural, value: u64) {
+  claim position / 64 + 1 < words.size
+  claim every at in 0..64 * words.size {
+    bit_at(words, at) == (bit_at(old words, at) or has_bit(value, at - position))
+  }
+
+  (word, shift) = (position / 64, position % 64)
+  proof written_bits(words.get(word) else 0, words.get(word + 1) else 0, value, shift)
+  words[word] |= value <<% shift
+  words[word + 1] |= (value >> 1) >> (63 - shift)
+}
+
+inline fn get_bits(words: [u64], position: Natural, width: masks.Lane64) -> u64 {
+  claim is_stored(words, position, width, result)
+
+  (word, shift) = (position / 64, position % 64)
+  bits = (words[word] >> shift) | ((words[word + 1] <<% 1) <<% (63 - shift))
+  proof read_bits(words[word], words[word + 1], shift)
+  proof masked_bits(bits, width)
+  bits & ((u64(1) << width) - 1)
 }
