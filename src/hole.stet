@@ -1,10 +1,13 @@
 // Follows the core down a hole, a stretch at a time, and divides it into intervals at the marker
 // blocks.
+part proofs/hole
+
 import ./core_log { Depth }
 import ./interval { Interval }
 import ./interval_list { IntervalList, page_size }
-import ./stretch { Settings, StrayNote, Stretch }
-import ./tally { Tally }
+import ./plain_core { LoggedScan, PlainHole, Spot, cores, depths, laid_out }
+import ./stretch as stretches { Settings, StrayNote, Stretch, last_core }
+import ./tally as tallies { Tally }
 
 // How much of each kind the trays hold, in millimeters.
 pub data Lengths { rock: Size = 0, rubble: Size = 0, gaps: Size = 0, markers: Size = 0 }
@@ -25,35 +28,74 @@ pub type Hole {
   passed: Lengths = Lengths {},  // the finished intervals, and their marker blocks
   top: Depth?,                   // where the interval that's being tallied began
   tally: Tally,
+  pub readonly start: ProofOnly<Depth?>,
+  pub readonly trays: ProofOnly<List<LoggedScan>> = proof_only([]),
 }
+  claim has_followed(@finished.all, @top, @tally, @plain())
+  claim @scanned == @trays.sum(tray => tray.scan.size / 2)
   claim @scanned == @passed.sum() + @tally.length()
   claim if @finished.all.last() is some(last) { last.bottom == @top }
   claim @passed.are_of(@finished.all)
 
+pub spec fn Hole.plain(self) -> PlainHole {
+  PlainHole {
+    start: @start,
+    spots: laid_out(@trays, @settings),
+    sound_above: @settings.sound_above,
+  }
+}
+
+// A hole has just the plain intervals of its trays, however they were divided into stretches.
+pub proof fn intervals_are_plain(hole: Hole) {
+  claim hole.intervals().size == cores(hole.plain().spots).size
+  claim every index, interval in hole.intervals() { hole.plain().has_interval(index, interval) }
+
+  tallies.tally_is_plain(hole.tally, last_core(hole.plain().spots))
+}
+
 pub fn Hole.new(start: Depth?, settings: Settings) -> Hole {
   claim result.scanned == 0
+  claim result.trays.is_empty() and result.start == start and result.settings == settings
 
-  Hole { settings, top: start, tally: Tally(settings.sound_above) }
+  Hole { settings, top: start, tally: Tally(settings.sound_above), start: proof_only(start) }
 }
 
 // Adds the stretch that comes next down the hole.
 pub fn Hole.add(edit self, take stretch: Stretch) {
+  require stretch.settings == @settings
   claim @scanned == old @scanned + stretch.scanned
+  claim @trays == old @trays + stretch.trays
+  claim @start == old @start and @settings == old @settings
 
+  spec (above, below) = (@plain().spots, laid_out(stretch.trays, @settings))
+  spec plain = PlainHole { ..@plain(), spots: above + below }
+  proof stretches.trays_end_in_no_rock(@trays, @settings)
+  proof finished_intervals_stay(@finished.all, @top, @plain(), below)
   for index, section in stretch.sections {
     invariant @passed.sum() + @tally.length()
       == @scanned + stretch.sections[..index].sum(each => each.tally.length())
     invariant if @finished.all.last() is some(last) { last.bottom == @top }
     invariant @passed.are_of(@finished.all)
+    invariant @finished.all.size == depths(above).size + index
+    invariant are_first(@finished.all, @top, plain)
+    invariant @tally.sound_above == plain.sound_above and @tally.is_of(carried(above, index))
 
+    spec before = @tally
     @tally.append(section.tally)
+    proof appended_tally(above, below, index, before, section.tally, @tally)
+    proof tallies.tally_is_plain(@tally, cores(plain.spots)[@finished.all.size])
+    prove plain.has_interval(@finished.all.size, interval_of(@tally, @top, section.bottom))
     @finished.push(interval_of(@tally, @top, section.bottom))
     @passed = @passed.plus(@tally)
     @top = section.bottom
     @tally = Tally(@settings.sound_above)
   }
 
+  spec before_rest = @tally
   @tally.append(stretch.rest)
+  proof appended_tally(above, below, stretch.sections.size, before_rest, stretch.rest, @tally)
+  @trays = proof_only(@trays + stretch.trays)
+  prove laid_out(@trays, @settings) == above + below
   @passed.markers += stretch.markers
   @scanned += stretch.scanned
   @stray_notes.append(stretch.into_stray_notes())

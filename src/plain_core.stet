@@ -1,6 +1,7 @@
 // What the report's numbers mean, a millimeter at a time. The program is proved to match this,
 // which is never run.
 import ./core_log { Depth }
+import ./interval { Interval }
 import ./plain_scan
 import ./stretch { Settings }
 
@@ -95,4 +96,22 @@ pub spec fn pieces(core: [Spot]) -> [Int] {
 
 pub spec fn sound_length(core: [Spot], sound_above: Int) -> Int {
   pieces(core).sum(piece => if piece > sound_above { piece } else { 0 })
+}
+
+pub spec data PlainHole { start: Depth?, spots: List<Spot>, sound_above: Int }
+
+pub spec fn PlainHole.top(self, index: Int) -> Depth? {
+  if index == 0 { @start } else { depths(@spots).get(index - 1) }
+}
+
+// Whether that's the right interval for this place, counting from the top.
+pub spec fn PlainHole.has_interval(self, index: Int, interval: Interval) -> Bool {
+  core = cores(@spots).get(index) else return false
+  interval.top == @top(index)
+    and interval.bottom == depths(@spots).get(index)
+    and interval.rock == length_of(core, :rock)
+    and interval.rubble == length_of(core, :rubble)
+    and interval.gaps == length_of(core, :gap)
+    and interval.pieces == pieces(core).size
+    and interval.sound == sound_length(core, @sound_above)
 }

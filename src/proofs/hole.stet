@@ -1,0 +1,66 @@
+// Why stretches that were tallied apart join up into the plain intervals.
+part of hole
+
+// These are the first of the plain intervals, and `top` is the next one's.
+spec fn are_first(intervals: [Interval], top: Depth?, plain: PlainHole) -> Bool {
+  intervals.size <= depths(plain.spots).size
+    and top == plain.top(intervals.size)
+    and every index, interval in intervals { plain.has_interval(index, interval) }
+}
+
+spec fn has_followed(finished: [Interval], top: Depth?, tally: Tally, plain: PlainHole) -> Bool {
+  are_first(finished, top, plain)
+    and finished.size == depths(plain.spots).size
+    and tally.sound_above == plain.sound_above
+    and tally.is_of(last_core(plain.spots))
+}
+
+// Only the last interval above and the first below are joined.
+proof fn joined_cores(above: [Spot], below: [Spot]) {
+  spec (count, all) = (depths(above).size, cores(above + below))
+  claim depths(above + below) == depths(above) + depths(below)
+  claim all == cores(above)[..count] + [last_core(above) + cores(below)[0]] + cores(below)[1..]
+
+  if below.size > 0 {
+    prove (above + below)[..above.size + below.size - 1] == above + below[..below.size - 1]
+    joined_cores(above, below[..below.size - 1])
+  }
+}
+
+proof fn finished_intervals_stay(
+  finished: [Interval],
+  top: Depth?,
+  plain: PlainHole,
+  below: [Spot],
+) {
+  require are_first(finished, top, plain)
+  claim are_first(finished, top, PlainHole { ..plain, spots: plain.spots + below })
+
+  joined_cores(plain.spots, below)
+}
+
+// What's been tallied of an interval before the stretch's part of it is appended.
+spec fn carried(above: [Spot], index: Int) -> [Spot] {
+  if index == 0 { last_core(above) } else { [] }
+}
+
+proof fn appended_tally(
+  above: [Spot],
+  below: [Spot],
+  index: Int,
+  before: Tally,
+  next: Tally,
+  after: Tally,
+) {
+  require 0 <= index < cores(below).size, not tallies.ends_in_rock(above)
+  require before.is_of(carried(above, index)), next.is_of(cores(below)[index])
+  require next.sound_above == before.sound_above,
+    after.count() == before.count().with_count(next.count())
+  claim depths(above + below).size == depths(above).size + depths(below).size
+  claim depths(above + below).get(depths(above).size + index) == depths(below).get(index)
+  claim after.is_of(cores(above + below)[depths(above).size + index])
+
+  joined_cores(above, below)
+  stretches.last_core_ends_alike(above)
+  tallies.adding_core(carried(above, index), cores(below)[index], before.sound_above)
+}
