@@ -1,13 +1,13 @@
 // Follows the core down a hole, a stretch at a time, and divides it into intervals at the marker
 // blocks.
-part proofs/hole
+part proofs/hole, proofs/notes_rule
 
 import ./core_log { Depth }
 import ./interval { Interval }
 import ./interval_list { IntervalList, page_size }
 import ./plain_core { LoggedScan, PlainHole, Spot, cores, depths, laid_out }
 import ./stretch as stretches { Settings, StrayNote, Stretch, last_core }
-import ./tally as tallies { Tally }
+import ./tally as tallies { Tally, is_more_noted }
 
 // How much of each kind the trays hold, in millimeters.
 pub data Lengths { rock: Size = 0, rubble: Size = 0, gaps: Size = 0, markers: Size = 0 }
@@ -51,6 +51,33 @@ pub proof fn intervals_are_plain(hole: Hole) {
   claim every index, interval in hole.intervals() { hole.plain().has_interval(index, interval) }
 
   tallies.tally_is_plain(hole.tally, last_core(hole.plain().spots))
+}
+
+// Adding `handling` lines anywhere in the log lowers no interval's sound length, and changes
+// neither its depths nor its recovery.
+pub proof fn notes_never_lower_soundness(before: Hole, after: Hole, index: Size) {
+  require after.settings == before.settings, after.start == before.start
+  require after.trays.size == before.trays.size
+  require every at, tray in after.trays { tray.has_notes_of(before.trays[at]) }
+  claim after.intervals().size == before.intervals().size
+  claim if before.intervals().get(index) is some(plain) {
+    after.intervals().get(index) is some(noted)
+      and noted.sound >= plain.sound
+      and (noted.top, noted.bottom) == (plain.top, plain.bottom)
+      and (noted.rock, noted.rubble) == (plain.rock, plain.rubble)
+  }
+
+  intervals_are_plain(before)
+  intervals_are_plain(after)
+  trays_are_more_noted(after.trays, before.trays, before.settings)
+  cores_are_more_noted(after.plain().spots, before.plain().spots)
+  if index < before.intervals().size {
+    tallies.more_noted_core(
+      cores(after.plain().spots)[index],
+      cores(before.plain().spots)[index],
+      before.settings.sound_above,
+    )
+  }
 }
 
 pub fn Hole.new(start: Depth?, settings: Settings) -> Hole {

@@ -14,6 +14,13 @@ pub spec data Spot { what: What, is_noted: Bool = false, depth: Depth? = none }
 // A tray's scan, and the log's `marker` and `handling` lines for it.
 pub spec data LoggedScan { scan: List<u8>, marker_depths: List<Depth>, handling_notes: List<Size> }
 
+// The same tray, with all of the other's `handling` lines and perhaps more, in any order.
+pub spec fn LoggedScan.has_notes_of(self, other: LoggedScan) -> Bool {
+  @scan == other.scan
+    and @marker_depths == other.marker_depths
+    and every note in other.handling_notes { @handling_notes.has(note) }
+}
+
 pub spec fn LoggedScan.spot(self, settings: Settings, at: Int) -> Spot {
   thresholds = settings.thresholds
   what: What = match plain_scan.kind(@scan, thresholds, at) {
@@ -81,6 +88,7 @@ pub spec fn is_one_piece(between: [Spot]) -> Bool {
 pub spec fn pieces(core: [Spot]) -> [Int] {
   // Each millimeter of rock is in one piece, and nothing else is.
   claim result.sum() == length_of(core, :rock)
+  claim every piece in result { piece > 0 }
 
   last = core.last() else return []
   above = core[..core.size - 1]
@@ -95,6 +103,9 @@ pub spec fn pieces(core: [Spot]) -> [Int] {
 }
 
 pub spec fn sound_length(core: [Spot], sound_above: Int) -> Int {
+  // Only rock is sound.
+  claim result <= length_of(core, :rock)
+
   pieces(core).sum(piece => if piece > sound_above { piece } else { 0 })
 }
 

@@ -130,51 +130,3 @@ pub fn Tally.sound(self) -> Size {
 }
 
 pub fn Tally.length(self) -> Int { @rock + @rubble + @gaps }
-
-// States what `append` has to do, for the prover, so that the rule about notes holds however the
-// core is divided into stretches. Appending an empty tally does nothing, and any step can be added
-// before or after appending. So, step by step, appending a tally is like adding all of its steps.
-pub fn appending_is_like_adding(above: Tally, below: Tally, step: Step) -> Bool {
-  require below.sound_above == above.sound_above
-  claim result
-
-  var added_after = appended(above, below), longer = below
-  added_after.add(step)
-  longer.add(step)
-  appended(above, Tally(above.sound_above)) == above and appended(above, longer) == added_after
-}
-
-fn appended(above: Tally, below: Tally) -> Tally {
-  var tally = above
-  tally.append(below)
-  tally
-}
-
-// States the rule about handling notes, for the prover. It tallies the same core twice, and the
-// second time adds a note before each step that's paired with true.
-pub fn notes_never_lower_soundness(steps: [(Step, Bool)], sound_above: Size) -> Bool {
-  claim result
-
-  var plain = Tally(sound_above), noted = Tally(sound_above)
-  for (step, has_extra_note) in steps {
-    invariant is_no_worse(noted, plain)
-
-    if has_extra_note { noted.add(:handling_note) }
-    plain.add(step)
-    noted.add(step)
-  }
-
-  noted.sound() >= plain.sound()
-}
-
-// The noted tally's last piece reaches at least as far back as the plain one's. Any sound pieces
-// that only the plain tally has finished lie in that extra length, which is then sound by itself.
-spec fn is_no_worse(noted: Tally, plain: Tally) -> Bool {
-  extra = noted.last_piece - plain.last_piece
-  sound_extra = if extra > plain.sound_above { extra } else { 0 }
-  extra >= 0
-    and plain.sound_before_last <= noted.sound_before_last + sound_extra
-    and (noted.last_break.is_noted or not plain.last_break.is_noted)
-    and noted.last_break.has_rubble == plain.last_break.has_rubble
-    and noted.last_break.has_tray_end == plain.last_break.has_tray_end
-}

@@ -45,16 +45,23 @@ proof fn blocks_in_run(scan: [u8], thresholds: Thresholds, start: Int, end: Int)
   if end > start + 1 { blocks_in_run(scan, thresholds, start, end - 1) }
 }
 
+pub proof fn last_tray(trays: [LoggedScan], settings: Settings) {
+  spec last = trays.size - 1
+
+  require trays.size > 0
+
+  claim laid_out(trays, settings)
+    == laid_out(trays[..last], settings)
+      + trays[last].millimeters(settings)
+      + [Spot { what: :tray_end }]
+
+  prove trays == trays[..last] + [trays[last]]
+}
+
 pub proof fn trays_end_in_no_rock(trays: [LoggedScan], settings: Settings) {
   claim not ends_in_rock(laid_out(trays, settings))
 
-  if trays.last() is some(last) {
-    prove trays == trays[..trays.size - 1] + [last]
-    prove laid_out(trays, settings)
-      == laid_out(trays[..trays.size - 1], settings)
-        + last.millimeters(settings)
-        + [Spot { what: :tray_end }]
-  }
+  if trays.size > 0 { last_tray(trays, settings) }
 }
 
 pub spec fn last_core(spots: [Spot]) -> [Spot] { cores(spots)[depths(spots).size] }

@@ -190,3 +190,46 @@ pub proof fn adding_core(above: [Spot], below: [Spot], sound_above: Int) {
     adding_core(above, below[..below.size - 1], sound_above)
   }
 }
+
+// The same core, with all of the same notes and perhaps more.
+pub spec fn is_more_noted(noted: [Spot], plain: [Spot]) -> Bool {
+  noted.size == plain.size and every at, spot in plain {
+    noted[at].what == spot.what
+      and noted[at].depth == spot.depth
+      and (noted[at].is_noted or not spot.is_noted)
+  }
+}
+
+// The noted count's last piece reaches at least as far back as the plain one's. Any sound pieces
+// that only the plain count has finished lie in that extra length, which is then sound by itself.
+spec fn is_no_worse(noted: Count, plain: Count) -> Bool {
+  extra = noted.last_piece - plain.last_piece
+  extra >= 0
+    and plain.sound_before_last <= noted.sound_before_last + plain.sound_in(extra)
+    and (noted.pieces == 0) == (plain.pieces == 0)
+    and noted.rock == plain.rock
+    and noted.rubble == plain.rubble
+    and (noted.last_break.is_noted or not plain.last_break.is_noted)
+    and noted.last_break.has_rubble == plain.last_break.has_rubble
+    and noted.last_break.has_tray_end == plain.last_break.has_tray_end
+}
+
+proof fn notes_leave_it_no_worse(noted: [Spot], plain: [Spot], sound_above: Int) {
+  require is_more_noted(noted, plain), sound_above >= 0
+  claim is_no_worse(count_of(noted, sound_above), count_of(plain, sound_above))
+
+  if noted.size > 0 {
+    notes_leave_it_no_worse(noted[..noted.size - 1], plain[..plain.size - 1], sound_above)
+  }
+}
+
+pub proof fn more_noted_core(noted: [Spot], plain: [Spot], sound_above: Int) {
+  require is_more_noted(noted, plain), sound_above >= 0
+  claim plain_core.sound_length(noted, sound_above) >= plain_core.sound_length(plain, sound_above)
+  claim length_of(noted, :rock) == length_of(plain, :rock)
+  claim length_of(noted, :rubble) == length_of(plain, :rubble)
+
+  notes_leave_it_no_worse(noted, plain, sound_above)
+  count_is_plain(noted, sound_above)
+  count_is_plain(plain, sound_above)
+}
