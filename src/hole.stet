@@ -33,6 +33,8 @@ pub type Hole {
 }
   claim has_followed(@finished.all, @top, @tally, @plain())
   claim @scanned == @trays.sum(tray => tray.scan.size / 2)
+  claim @stray_notes.map(note => note.position)
+    == @trays.flat_map(tray => tray.stray_notes(@settings))
   claim @scanned == @passed.sum() + @tally.length()
   claim if @finished.all.last() is some(last) { last.bottom == @top }
   claim @passed.are_of(@finished.all)

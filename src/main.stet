@@ -140,6 +140,17 @@ fn read_hole(folder: Path, settings: Settings) -> Hole {
 }
 
 fn main() -> u8 {
+  // A flag always shows in the exit code, and a clean hole is never said to have one.
+  claim every read_hole returned hole {
+    result == exit_output_lost or result == if report.has_any_flag(hole) { exit_flagged } else { 0 }
+  }
+
+  claim if result == exit_output_lost { io.with_stdout failed _ }
+
+  // Bad input gets no report.
+  claim if read_hole failed _ { result == exit_bad_input and report.print never called }
+  claim before report.print(hole) { last read_hole returned read and identical(read, hole) }
+
   options = cli.read<Options>("drillcore") catch e { return cli.report(e) }
   hole = read_hole(options.folder.path(), options.settings()) catch e {
     return io.report(exit_bad_input, "drillcore: {system.unquoted_line(e.message)}")

@@ -52,6 +52,13 @@ pub spec fn laid_out(trays: [LoggedScan], settings: Settings) -> [Spot] {
   trays.flat_map(tray => tray.millimeters(settings) + [Spot { what: :tray_end }])
 }
 
+// Where each handling note is that has no break near it, in the log's order.
+pub spec fn LoggedScan.stray_notes(self, settings: Settings) -> [Size] {
+  @handling_notes.filter(
+    note => plain_scan.is_stray(@scan, settings.thresholds, settings.note_tolerance, note)
+  )
+}
+
 // The depths on the marker blocks, from the top down.
 pub spec fn depths(spots: [Spot]) -> [Depth] {
   last = spots.last() else return []

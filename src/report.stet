@@ -6,6 +6,7 @@ import ./core_log { Depth }
 import ./hole { Hole }
 import ./interval { Interval }
 import ./interval_list { page_size }
+import ./plain_table { is_flagged, is_total }
 
 // All but the last column, which is for a flag.
 const headings: [Str; 10] = [
@@ -32,8 +33,14 @@ type Summary {
   first_number: Int,  // the first interval's, which is 0 if it gets no row
 }
 
+pub spec fn has_any_flag(hole: Hole) -> Bool {
+  hole.intervals().any(each => is_flagged(each)) or hole.stray_notes.size > 0
+}
+
 // Prints the report, and returns whether it has any flags.
 pub fn print(hole: Hole) -> Bool {
+  claim result == has_any_flag(hole)
+
   summary = summarize(hole)
   layout = Layout(summary.widths)
   Stdout.write(layout.headings())
@@ -53,13 +60,25 @@ pub fn print(hole: Hole) -> Bool {
   summary.has_flags or not hole.stray_notes.is_empty()
 }
 
+spec fn Summary.covers(self, intervals: [Interval]) -> Bool {
+  is_total(@total, intervals) and @has_flags == intervals.any(each => is_flagged(each))
+}
+
 // Apart from its number and its top, a row can be wider than the total only if it has a flag. Only
 // then is it left out of the total, or can it have a percentage above 100.
 fn summarize(hole: Hole) -> Summary {
+  spec all = hole.intervals()
+  claim result.covers(all)
+
   var summary = Summary { first_number: Int(has_row(hole.page(0)[0])) }
   var rows = 0, deepest_top: Depth? = none
   for page in 0..hole.page_count() {
-    for interval in hole.page(page) {
+    invariant summary.covers(all[..min(page * page_size, all.size)])
+
+    for index, interval in hole.page(page) {
+      invariant summary.covers(all[..page * page_size + index])
+
+      prove all[..page * page_size + index + 1] == all[..page * page_size + index] + [interval]
       if not has_row(interval) { continue }
       rows += 1
       deepest_top = interval.top

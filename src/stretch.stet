@@ -37,6 +37,8 @@ pub type Stretch {
 }
   claim are_tallies_of(@sections, @rest, laid_out(@trays, @settings), @settings.sound_above)
   claim @scanned == @trays.sum(tray => tray.scan.size / 2)
+  claim @stray_notes.map(note => note.position)
+    == @trays.flat_map(tray => tray.stray_notes(@settings))
   claim @scanned == @sections.sum(each => each.tally.length()) + @rest.length() + @markers
 
 // Whether there's a tally for each of the plain intervals, with the depth at which it ends.
@@ -85,7 +87,7 @@ pub fn Stretch.add_tray(edit self, tray: Tray, scan: Scan) {
     fail MarkerMismatch { logged: tray.marker_depths.size, found: @marker_positions(scan) }
   }
 
-  @place_notes(tray, scan)
+  place_notes(tray, scan, @settings, edit @noted, edit @stray_notes)
   spec above = laid_out(@trays, @settings)
   spec spots = logged(tray, scan).millimeters(@settings)
   proof spans_are_runs(@spans, scan, thresholds)
@@ -187,25 +189,39 @@ pub fn Stretch.add_tray(edit self, tray: Tray, scan: Scan) {
 pub fn Stretch.into_stray_notes(take self) -> List<StrayNote> { @stray_notes }
 
 // Finds the tray's noted breaks, and records any stray notes.
-fn Stretch.place_notes(edit self, tray: Tray, scan: Scan) {
-  claim are_noted(@noted, logged(tray, scan), @settings)
-  claim identical(self, Stretch { ..old self, noted: @noted, stray_notes: @stray_notes })
+fn place_notes(
+  tray: Tray,
+  scan: Scan,
+  settings: Settings,
+  edit noted: List<Size>,
+  edit stray_notes: List<StrayNote>,
+) {
+  spec thresholds = settings.thresholds
+  spec tolerance = settings.note_tolerance
+  claim are_noted(noted, logged(tray, scan), settings)
+  claim stray_notes.map(note => note.position)
+    == (old stray_notes).map(note => note.position) + logged(tray, scan).stray_notes(settings)
 
-  @noted.clear()
+  noted.clear()
   for index, note in tray.handling_notes {
     invariant every at: Size {
-      @noted.has(at) == any earlier in tray.handling_notes[..index] {
-        plain_scan.is_about(scan, @settings.thresholds, @settings.note_tolerance, earlier, at)
+      noted.has(at) == any earlier in tray.handling_notes[..index] {
+        plain_scan.is_about(scan, thresholds, tolerance, earlier, at)
       }
     }
 
-    match notes.nearest_break(scan, @settings.thresholds, note, @settings.note_tolerance) {
-      some(position) => @noted.push(position)
-      none => @stray_notes.push(StrayNote { file: tray.file, position: note })
+    invariant stray_notes.map(each => each.position)
+      == (old stray_notes).map(each => each.position) + tray.handling_notes[..index].filter(
+        each => plain_scan.is_stray(scan, thresholds, tolerance, each)
+      )
+
+    match notes.nearest_break(scan, settings.thresholds, note, settings.note_tolerance) {
+      some(position) => noted.push(position)
+      none => stray_notes.push(StrayNote { file: tray.file, position: note })
     }
   }
 
-  @noted.sort()
+  noted.sort()
 }
 
 fn Stretch.marker_positions(self, scan: Scan) -> List<Size> {
