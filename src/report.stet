@@ -1,4 +1,6 @@
 // Lays out what was found in a hole, as a table by depth.
+part proofs/report
+
 import cores
 import printf
 import system { Stdout }
@@ -6,7 +8,7 @@ import ./core_log { Depth }
 import ./hole { Hole }
 import ./interval { Interval }
 import ./interval_list { page_size }
-import ./plain_table { is_flagged, is_total }
+import ./plain_table { digits, is_flagged, is_total, right_aligned, with_point }
 
 // All but the last column, which is for a flag.
 const headings: [Str; 10] = [
@@ -78,11 +80,16 @@ fn summarize(hole: Hole) -> Summary {
     for index, interval in hole.page(page) {
       invariant summary.covers(all[..page * page_size + index])
 
-      prove all[..page * page_size + index + 1] == all[..page * page_size + index] + [interval]
+      spec done = all[..page * page_size + index]
+      prove all[..page * page_size + index + 1] == done + [interval]
+      prove (done + [interval]).any(each => is_flagged(each))
+        == (summary.has_flags or is_flagged(interval))
+      proof left_out_of_total(summary.total, done, interval)
       if not has_row(interval) { continue }
       rows += 1
       deepest_top = interval.top
       if interval.drilled() is not none { add_to_total(edit summary.total, interval) }
+      prove is_total(summary.total, done + [interval])
       if interval.flag() is not none {
         summary.has_flags = true
         widen(edit summary.widths, cells_of(rows, interval))
@@ -135,6 +142,9 @@ inline fn add_to_total(edit total: Interval?, next: Interval) {
 }
 
 inline fn cells_of(number: Int, interval: Interval) -> Cells {
+  claim result[0] == number
+  claim every column in 1..10 { result[column] == plain_table.numbers(interval)[column - 1] }
+
   drilled = interval.drilled()
   [
     number,
@@ -153,6 +163,7 @@ inline fn cells_of(number: Int, interval: Interval) -> Cells {
 // Halves are rounded up.
 fn tenths_of_percent(length: Size, whole: Int) -> Int {
   require whole > 0  // Depths increase.
+  claim result == plain_table.share(length, whole)
 
   (1000 * length + whole / 2) / whole
 }
@@ -160,10 +171,10 @@ fn tenths_of_percent(length: Size, whole: Int) -> Int {
 fn widen(edit widths: [Size; 10], cells: Cells) {
   for column, cell in cells {
     units = cell else continue
-    var digits: Size = 1, rest = units
-    while rest >= 10 { (digits, rest) = (digits + 1, rest / 10) }
+    var count: Size = 1, rest = units
+    while rest >= 10 { (count, rest) = (count + 1, rest / 10) }
 
-    width = if places[column] == 0 { digits } else { max(digits, places[column] + 1) + 1 }
+    width = if places[column] == 0 { count } else { max(count, places[column] + 1) + 1 }
     widths[column] = max(widths[column], width)
   }
 }
@@ -188,9 +199,13 @@ fn Layout.headings(self) -> List<u8> {
 }
 
 fn Layout.rows(self, intervals: [Interval], first_number: Int) -> List<u8> {
+  claim result == plain_table.rows(intervals, first_number, @ends)
+
   var lines = List<u8>()
   lines.reserve_exact(intervals.size * (@ends[9] + 1))
   for index, interval in intervals {
+    invariant lines == plain_table.rows(intervals[..index], first_number, @ends)
+
     if has_row(interval) { @add_row(edit lines, first_number + index, interval) }
   }
 
@@ -198,6 +213,8 @@ fn Layout.rows(self, intervals: [Interval], first_number: Int) -> List<u8> {
 }
 
 fn Layout.total(self, total: Interval) -> List<u8> {
+  claim result == plain_table.row("total".bytes, total, @ends)
+
   var line = List<u8>()
   @add_row(edit line, 0, total)
   line[@ends[0] - "total".size..@ends[0]].copy_from("total")
@@ -205,13 +222,31 @@ fn Layout.total(self, total: Interval) -> List<u8> {
 }
 
 fn Layout.add_row(self, edit out: List<u8>, number: Int, interval: Interval) {
+  claim out == old out + plain_table.row(digits(number), interval, @ends)
+  claim digits(number).size <= @ends[0]
+
   start = out.size
   out.grow_by(@ends[9], ' ')
   edit line = out[start..]
   cells = cells_of(number, interval)
-  for column in 0..10 {
-    put_cell(edit line, @ends[column], cells[column], places[column])
+  put_cell(edit line[..@ends[0]], number, 0)
+  for column in 1..10 {
+    invariant @ends[column - 1] <= line.size and line.size == @ends[9]
+    invariant line[..@ends[column - 1]]
+      == right_aligned(digits(number), @ends[0]) + plain_table.cells(interval, @ends, column - 1)
+    invariant every at in @ends[column - 1]..line.size { line[at] == ' ' }
+
+    spec before = line
+    edit field = line[@ends[column - 1] + column_gap..@ends[column]]
+    put_cell(edit field, cells[column], places[column])
+    prove line[..@ends[column]]
+      == before[..@ends[column - 1]]
+        + [' ', ' ']
+        + line[@ends[column - 1] + column_gap..@ends[column]]
   }
+
+  prove out
+    == old out + right_aligned(digits(number), @ends[0]) + plain_table.cells(interval, @ends, 9)
 
   match interval.flag() {
     none => out.push('\n')
@@ -220,26 +255,47 @@ fn Layout.add_row(self, edit out: List<u8>, number: Int, interval: Interval) {
   }
 }
 
-// Writes a cell backward, from its column's end.
-inline fn put_cell(edit line: [u8], end: Size, cell: Int?, decimals: Size) {
+// Writes a cell backward, from its column's end. If the column were too narrow, this would panic
+// and not write over the cell before.
+inline fn put_cell(edit field: [u8], cell: Int?, decimals: Size) {
+  spec text = plain_table.cell(cell, decimals)
+  proved require every byte in field { byte == ' ' }
+  claim text.size <= field.size and field == right_aligned(text, field.size)
+
   units = cell else {
-    line[end - 1] = '?'
+    field[field.size - 1] = '?'
     return
   }
 
-  var rest = u64(units), at = end
+  var rest = u64(units), at: Size = field.size
   if decimals > 0 {
-    for _ in 0..decimals { put_digit(edit line, edit at, edit rest) }
+    for done in 0..decimals {
+      invariant at <= field.size and with_point(rest, decimals - done) + field[at..] == text
+      invariant every k in 0..at { field[k] == ' ' }
+
+      put_digit(edit field, edit at, edit rest)
+    }
+
     at -= 1
-    line[at] = '.'
+    field[at] = '.'
   }
 
-  put_digit(edit line, edit at, edit rest)
-  while rest > 0 { put_digit(edit line, edit at, edit rest) }
+  prove digits(rest) + field[at..] == text
+  put_digit(edit field, edit at, edit rest)
+  while rest > 0 {
+    invariant at <= field.size and (if rest > 0 { digits(rest) } else { [] }) + field[at..] == text
+    invariant every k in 0..at { field[k] == ' ' }
+
+    put_digit(edit field, edit at, edit rest)
+  }
 }
 
-inline fn put_digit(edit line: [u8], edit at: Size, edit rest: u64) {
+inline fn put_digit(edit field: [u8], edit at: Size, edit rest: u64) {
+  claim at == old at - 1 and rest == old rest / 10 and at < field.size
+  claim field[..at] == (old field)[..at]
+  claim field[at..] == digits(old rest % 10) + (old field)[at + 1..]
+
   at -= 1
-  line[at] = '0' + u8(rest % 10)
+  field[at] = '0' + u8(rest % 10)
   rest /= 10
 }
