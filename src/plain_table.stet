@@ -109,3 +109,14 @@ pub spec fn rows(intervals: [Interval], first_number: Int, ends: [Size; 10]) -> 
   if not gets_row(last) { return earlier }
   earlier + row(digits(first_number + intervals.size - 1), last, ends)
 }
+
+// Whatever was scanned and isn't in an interval is marker blocks.
+pub spec fn footer(intervals: [Interval], scanned: Int, sound_above: Int) -> [u8] {
+  rock = intervals.sum(each => each.rock)
+  rubble = intervals.sum(each => each.rubble)
+  gaps = intervals.sum(each => each.gaps)
+  markers = scanned - rock - rubble - gaps
+  "\nSound rock is in pieces above {sound_above} mm.\n".bytes
+    + "Scanned {scanned} mm = {rock} rock + {rubble} rubble".bytes
+    + " + {gaps} gaps + {markers} markers\n".bytes
+}

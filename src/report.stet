@@ -2,6 +2,7 @@
 part proofs/report
 
 import cores
+import io
 import printf
 import system { Stdout }
 import ./core_log { Depth }
@@ -43,23 +44,54 @@ pub spec fn has_any_flag(hole: Hole) -> Bool {
 pub fn print(hole: Hole) -> Bool {
   claim result == has_any_flag(hole)
 
+  // It prints this hole's rows, numbered from 1, then their total, and then the scanned sum.
+  claim print_rows.calls.size == 1 and print_total.calls.size == 1 and print_lengths.calls.size == 1
+  claim before print_rows(shown, _, first_number) {
+    identical(shown, hole) and first_number == Int(plain_table.gets_row(hole.intervals()[0]))
+  }
+
+  claim before print_total(total, _) { print_rows returned _ and is_total(total, hole.intervals()) }
+  claim before print_lengths(shown) { print_total returned _ and identical(shown, hole) }
+
   summary = summarize(hole)
   layout = Layout(summary.widths)
   Stdout.write(layout.headings())
 
+  _ = print_rows(hole, layout, summary.first_number)
+  print_total(summary.total, layout)
+  print_lengths(hole)
+  print_stray_notes(hole)
+  summary.has_flags or not hole.stray_notes.is_empty()
+}
+
+// A proof can't follow what several cores print, so this keeps a record for it, at no cost.
+type Printer { pages: ProofOnly<List<List<u8>>> = proof_only([]) }
+
+fn Printer.write(edit self, rows: [u8]) {
+  claim io.printed() == rows and @pages == old @pages + [rows]
+
+  Stdout.write(rows)
+  @pages = proof_only(@pages + [rows])
+}
+
+fn print_rows(hole: Hole, layout: Layout, first_number: Int) -> Printer {
+  // No row is lost, repeated or out of order.
+  claim result.pages.flat_map(page => page)
+    == plain_table.rows(hole.intervals(), first_number, layout.ends)
+
   // One core prints a page while another lays out the next. More gain little, and use megabytes.
   cores.at_most(2)
-  _ = cores.fold(
+  done = cores.fold(
     List.filled_by(hole.page_count(), page => page),
     :in_order,
-    0,
-    page => layout.rows(hole.page(page), summary.first_number + page * page_size),
-    (edit _unused, take rows) => Stdout.write(rows),
+    Printer {},
+    page => layout.rows(hole.page(page), first_number + page * page_size),
+    (edit printer, take rows) => printer.write(rows),
   )
 
-  if summary.total is some(total) { Stdout.write(layout.total(total)) }
-  print_footer(hole)
-  summary.has_flags or not hole.stray_notes.is_empty()
+  prove done.pages.size == hole.page_count()
+  proof pages_join(done.pages, hole.intervals(), first_number, layout.ends)
+  done
 }
 
 spec fn Summary.covers(self, intervals: [Interval]) -> Bool {
@@ -71,6 +103,7 @@ spec fn Summary.covers(self, intervals: [Interval]) -> Bool {
 fn summarize(hole: Hole) -> Summary {
   spec all = hole.intervals()
   claim result.covers(all)
+  claim result.first_number == Int(plain_table.gets_row(all[0]))
 
   var summary = Summary { first_number: Int(has_row(hole.page(0)[0])) }
   var rows = 0, deepest_top: Depth? = none
@@ -111,11 +144,24 @@ fn has_row(interval: Interval) -> Bool {
   interval.drilled() is not none or interval.recovered() > 0
 }
 
-fn print_footer(hole: Hole) {
+fn print_total(total: Interval?, layout: Layout) {
+  claim io.printed()
+    == if total is some(sum) { plain_table.row("total".bytes, sum, layout.ends) } else { [] }
+
+  if total is some(sum) { Stdout.write(layout.total(sum)) }
+}
+
+fn print_lengths(hole: Hole) {
+  claim io.printed()
+    == plain_table.footer(hole.intervals(), hole.scanned, hole.settings.sound_above)
+
   lengths = hole.lengths()
   Stdout.write("\nSound rock is in pieces above {hole.settings.sound_above} mm.\n")
   Stdout.write("Scanned {hole.scanned} mm = {lengths.rock} rock + {lengths.rubble} rubble")
   Stdout.write(" + {lengths.gaps} gaps + {lengths.markers} markers\n")
+}
+
+fn print_stray_notes(hole: Hole) {
   for notes in hole.stray_notes.chunks(page_size) {
     var lines = ""
     for note in notes {
