@@ -109,6 +109,17 @@ fn Parser.end_batch(edit self) { @ready.push_back(replace(edit @filling, Batch {
 
 // The line has no blanks at its start.
 fn Parser.read_line(edit self, line: Str) {
+  // A `handling` line adds its note to the latest tray, and changes nothing else.
+  claim if succeeds and value_after("handling", line) is some(millimeters) {
+    millimeters.to_int() is some(note)
+      and @filling.handling_notes.map(each => Int(each))
+        == (old @filling.handling_notes).map(each => Int(each)) + [note]
+      and identical(self, Parser {
+        ..old self,
+        filling: Batch { ..old @filling, handling_notes: @filling.handling_notes },
+      })
+  }
+
   if value_after("tray", line) is some(file) {
     if file.is_empty() { fail Problem.no_file }
     if not @files.add(file) { fail Problem.repeated_tray }

@@ -10,7 +10,7 @@ import ./hole { Hole }
 import ./log_stream { LogStream }
 import ./report
 import ./scan { Scan, Thresholds }
-import ./stretch { MarkerMismatch, Settings, Stretch }
+import ./stretch { MarkerMismatch, Settings, Stretch, logged }
 
 const log_name = "log.txt"
 
@@ -79,8 +79,26 @@ fn describe(mismatch: MarkerMismatch) -> Text {
 }
 
 fn read_stretch(folder: Path, batch: Batch, settings: Settings) -> Stretch {
+  // Each tray is added once, in order, with its own scan and its own lines of the log.
+  claim if succeeds {
+    result.settings == settings
+      and result.trays.size == batch.count()
+      and every index in 0..batch.count() {
+        any read_scan(_, tray) returned scan {
+          tray == batch.tray(index) and result.trays[index] == logged(tray, scan)
+        }
+      }
+  }
+
   var stretch = Stretch(settings)
   for index in 0..batch.count() {
+    invariant stretch.settings == settings and stretch.trays.size == index
+    invariant every earlier in 0..index {
+      any read_scan(_, tray) returned scan {
+        tray == batch.tray(earlier) and stretch.trays[earlier] == logged(tray, scan)
+      }
+    }
+
     tray = batch.tray(index)
     scan = read_scan(folder, tray)
     stretch.add_tray(tray, scan) catch mismatch {
@@ -93,6 +111,10 @@ fn read_stretch(folder: Path, batch: Batch, settings: Settings) -> Stretch {
 
 // Each core holds one scan at a time. Of several bad trays, the shallowest is reported.
 fn follow_log(folder: Path, take log: LogStream, settings: Settings) -> Hole {
+  claim if succeeds {
+    result.settings == settings and result.start == (old log).start()
+  }
+
   if log.is_last_batch() { cores.at_most(1) }  // Threads take longer to start than a short hole.
 
   start = log.start()
@@ -130,6 +152,8 @@ fn has_changed(path: Path, before: io.Stat) -> Bool {
 }
 
 fn read_hole(folder: Path, settings: Settings) -> Hole {
+  claim if succeeds { result.settings == settings }
+
   log_path: Path = "{folder}/{log_name}"
   if stream_hole(folder, log_path, settings) is some(hole) { return hole }
 
