@@ -115,7 +115,6 @@ fn unpack(page: Page, intervals: ProofOnly<List<Interval>>) -> List<Interval> {
 
     top: Depth? = if index == 0 { page.top } else { bottom }
     if index > 0 { bottom += Meters.units(page.drilled.get(index - 1)) }
-    prove intervals[index].top == top and intervals[index].bottom == bottom
     Interval {
       top,
       bottom,

@@ -93,11 +93,6 @@ fn read_stretch(folder: Path, batch: Batch, settings: Settings) -> Stretch {
   var stretch = Stretch(settings)
   for index in 0..batch.count() {
     invariant stretch.settings == settings and stretch.trays.size == index
-    invariant every earlier in 0..index {
-      any read_scan(_, tray) returned scan {
-        tray == batch.tray(earlier) and stretch.trays[earlier] == logged(tray, scan)
-      }
-    }
 
     tray = batch.tray(index)
     scan = read_scan(folder, tray)

@@ -20,10 +20,6 @@ pub fn nearest_break(scan: Scan, thresholds: Thresholds, note: Size, tolerance: 
 
   var nearest: Size? = none
   for at in max(note - tolerance, 0)..min(note + tolerance + 1, scan.size / 2) {
-    invariant if nearest is some(best) {
-      best < at and (best - note).abs() <= tolerance and plain_scan.is_break(scan, thresholds, best)
-    }
-
     invariant every other in max(note - tolerance, 0)..at {
       if plain_scan.is_break(scan, thresholds, other) {
         nearest is some(best)

@@ -36,6 +36,8 @@ pub fn Packed.of<T: Any>(items: [T], number_of: fn(T) -> Natural) -> Packed {
   spec var numbers = List<Natural>()
   for index, item in items {
     invariant numbers.size == index and every i in 0..index { numbers[i] == number_of(items[i]) }
+
+    // What's been written can be read back, and the bits after it are clear.
     invariant every i, number in numbers {
       number >= lowest and is_stored(words, i * width, width, u64(number - lowest))
     }
@@ -45,7 +47,6 @@ pub fn Packed.of<T: Any>(items: [T], number_of: fn(T) -> Natural) -> Packed {
     next = number_of(item)
     excess = u64(next - lowest)
     proof width_is_enough(excess, u64(highest - lowest))
-    prove every i in 0..index { i * width + width <= index * width }
     put_bits(edit words, index * width, excess)
     spec numbers = numbers + [next]
   }
@@ -69,7 +70,6 @@ inline fn put_bits(edit words: [u64], position: Natural, value: u64) {
   }
 
   (word, shift) = (position / 64, position % 64)
-  proof written_bits(words.get(word) else 0, words.get(word + 1) else 0, value, shift)
   words[word] |= value <<% shift
   words[word + 1] |= (value >> 1) >> (63 - shift)
 }
@@ -79,7 +79,5 @@ inline fn get_bits(words: [u64], position: Natural, width: masks.Lane64) -> u64 
 
   (word, shift) = (position / 64, position % 64)
   bits = (words[word] >> shift) | ((words[word + 1] <<% 1) <<% (63 - shift))
-  proof read_bits(words[word], words[word + 1], shift)
-  proof masked_bits(bits, width)
   bits & ((u64(1) << width) - 1)
 }

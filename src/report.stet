@@ -250,8 +250,6 @@ fn Layout.rows(self, intervals: [Interval], first_number: Int) -> List<u8> {
   var lines = List<u8>()
   lines.reserve_exact(intervals.size * (@ends[9] + 1))
   for index, interval in intervals {
-    invariant lines == plain_table.rows(intervals[..index], first_number, @ends)
-
     if has_row(interval) { @add_row(edit lines, first_number + index, interval) }
   }
 

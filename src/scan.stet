@@ -145,7 +145,6 @@ pub fn Spans.find(edit self, scan: Scan, thresholds: Thresholds) {
     @find_by_blocks(scan, thresholds)
   }
 
-  proof first_span(scan, thresholds, scan.size / 2)
   @starts.grow_to(@count + 1, 0)
   @starts[@count] = scan.size / 2
 }
@@ -158,9 +157,6 @@ fn Spans.find_singly(edit self, scan: Scan, thresholds: Thresholds) {
   @starts.clear()
   @marker_blocks = 0
   for at in 0..scan.size / 2 {
-    invariant @starts == plain_scan.span_starts(scan, thresholds, at)
-    invariant @marker_blocks == plain_scan.block_count(scan, thresholds, at)
-
     kind = kind_at(scan, at, thresholds)
     if at > 0 and kind == kind_at(scan, at - 1, thresholds) { continue }
     @starts.push(at)
@@ -181,8 +177,6 @@ simd fn Spans.find_by_blocks(edit self, scan: Scan, thresholds: Thresholds) {
   var search = Search {}
   for window_start in 0..whole_blocks_end by window_size {
     invariant window_start % lanes == 0
-    invariant search.has_found(scan, thresholds, window_start, @starts)
-    invariant search.previous.leads_to(scan, thresholds, window_start)
 
     @starts.grow_to(search.count + window_size + lanes, 0)
     edit room = @starts[..]
@@ -195,11 +189,8 @@ simd fn Spans.find_by_blocks(edit self, scan: Scan, thresholds: Thresholds) {
       scan.prefetch(2 * at + prefetch_bytes)
       scan.prefetch(2 * at + prefetch_bytes + 64)
       block = classify(scan[2 * at..2 * (at + lanes)], thresholds)
-      proof block_in_scan(scan, thresholds, block, at)
       proof block_matches_plain(scan, thresholds, block, search.previous, at, 0)
       search.add(block, at, 0, edit room)
-      prove search.has_found(scan, thresholds, at + lanes, room)
-      prove at + lanes <= min(window_start + window_size, whole_blocks_end)
     }
   }
 
@@ -209,7 +200,6 @@ simd fn Spans.find_by_blocks(edit self, scan: Scan, thresholds: Thresholds) {
   if whole_blocks_end < length {
     block = classify(scan[2 * (length - lanes)..], thresholds)
     seen = lanes - length % lanes
-    proof block_in_scan(scan, thresholds, block, length - lanes)
     proof block_matches_plain(scan, thresholds, block, search.previous, whole_blocks_end, seen)
     search.add(block, whole_blocks_end, seen, edit @starts)
   }

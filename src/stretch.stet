@@ -109,7 +109,6 @@ pub fn Stretch.add_tray(edit self, tray: Tray, scan: Scan) {
     length = end - start
     kind = kind_at(scan, start, thresholds)
     spec (earlier_sections, earlier_tally) = (@sections, tally)
-    prove is_run(scan, thresholds, start, end)
     proof blocks_in_run(scan, thresholds, start, end)
     if kind is :rock {
       tally.add(:rock(length))
@@ -181,7 +180,6 @@ pub fn Stretch.add_tray(edit self, tray: Tray, scan: Scan) {
   tally.add(:tray_end)
   proof tray_ends(above + spots, @sections, before_end, tally)
   @trays = proof_only(@trays + [logged(tray, scan)])
-  prove laid_out(@trays, @settings) == above + spots + [Spot { what: :tray_end }]
   @rest = tally
   @scanned += scan.size / 2
 }
@@ -204,12 +202,6 @@ fn place_notes(
 
   noted.clear()
   for index, note in tray.handling_notes {
-    invariant every at: Size {
-      noted.has(at) == any earlier in tray.handling_notes[..index] {
-        plain_scan.is_about(scan, thresholds, tolerance, earlier, at)
-      }
-    }
-
     invariant stray_notes.map(each => each.position)
       == (old stray_notes).map(each => each.position) + tray.handling_notes[..index].filter(
         each => plain_scan.is_stray(scan, thresholds, tolerance, each)

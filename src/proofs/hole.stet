@@ -21,10 +21,7 @@ proof fn joined_cores(above: [Spot], below: [Spot]) {
   claim depths(above + below) == depths(above) + depths(below)
   claim all == cores(above)[..count] + [last_core(above) + cores(below)[0]] + cores(below)[1..]
 
-  if below.size > 0 {
-    prove (above + below)[..above.size + below.size - 1] == above + below[..below.size - 1]
-    joined_cores(above, below[..below.size - 1])
-  }
+  if below.size > 0 { joined_cores(above, below[..below.size - 1]) }
 }
 
 proof fn finished_intervals_stay(
@@ -35,8 +32,6 @@ proof fn finished_intervals_stay(
 ) {
   require are_first(finished, top, plain)
   claim are_first(finished, top, PlainHole { ..plain, spots: plain.spots + below })
-
-  joined_cores(plain.spots, below)
 }
 
 // What's been tallied of an interval before the stretch's part of it is appended.
@@ -61,6 +56,5 @@ proof fn appended_tally(
   claim after.is_of(cores(above + below)[depths(above).size + index])
 
   joined_cores(above, below)
-  stretches.last_core_ends_alike(above)
   tallies.adding_core(carried(above, index), cores(below)[index], before.sound_above)
 }

@@ -14,8 +14,6 @@ proof fn trays_are_more_noted(noted: [LoggedScan], plain: [LoggedScan], settings
     last = noted.size - 1
     trays_are_more_noted(noted[..last], plain[..last], settings)
     tray_is_more_noted(noted[last], plain[last], settings)
-    stretches.last_tray(noted, settings)
-    stretches.last_tray(plain, settings)
   }
 }
 

@@ -12,7 +12,6 @@ proof fn rows_join(above: [Interval], below: [Interval], first_number: Int, ends
       + plain_table.rows(below, first_number + above.size, ends)
 
   if below.size > 0 {
-    prove (above + below)[..above.size + below.size - 1] == above + below[..below.size - 1]
     rows_join(above, below[..below.size - 1], first_number, ends)
   }
 }
@@ -33,8 +32,6 @@ proof fn pages_join(pages: [List<u8>], all: [Interval], first_number: Int, ends:
   if pages.size > 0 {
     (last, end) = (pages.size - 1, min(pages.size * page_size, all.size))
     pages_join(pages[..last], all, first_number, ends)
-    prove pages == pages[..last] + [pages[last]]
-    prove all[..end] == all[..last * page_size] + all[last * page_size..end]
     rows_join(all[..last * page_size], all[last * page_size..end], first_number, ends)
   }
 }

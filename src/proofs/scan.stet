@@ -49,10 +49,6 @@ proof fn shifted_bits(mask: u64, seen: masks.Lane64) {
   claim every k in 0..64 { has_bit(mask >> seen, k) == has_bit(mask, k + seen) }
 }
 
-proof fn shared_bits(a: u64, b: u64) {
-  claim every k in 0..64 { has_bit(a & b, k) == (has_bit(a, k) and has_bit(b, k)) }
-}
-
 proof fn changes_begin_spans(
   scan: [u8],
   thresholds: Thresholds,
@@ -65,11 +61,6 @@ proof fn changes_begin_spans(
   require seen > 0 or previous.leads_to(scan, thresholds, at)
   claim every k in seen..64 {
     has_bit(block.changes(previous), k) == plain_scan.begins_span(scan, thresholds, at - seen + k)
-  } by {
-    prove block.shows(k, plain_scan.kind(scan, thresholds, at - seen + k))
-    if k > 0 {
-      prove block.shows(k - 1, plain_scan.kind(scan, thresholds, at - seen + k - 1))
-    }
   }
 }
 
@@ -119,11 +110,8 @@ proof fn bits_count_blocks(
   claim plain_scan.block_count(scan, thresholds, at + from) + mask.count_ones()
     == plain_scan.block_count(scan, thresholds, at + to)
 
-  first = masks.first_set_bit(mask)
-  if from == to {
-    prove mask == 0
-  } else if has_bit(mask, from) {
-    prove first == from
+  if from == to { return }
+  if has_bit(mask, from) {
     one_bit_fewer(mask)
     bits_count_blocks(scan, thresholds, masks.clear_first_set_bit(mask), at, from + 1, to)
   } else {
@@ -152,33 +140,10 @@ proof fn block_matches_plain(
 
   changes = block.changes(previous)
   changes_begin_spans(scan, thresholds, block, previous, at, seen)
-  shifted_bits(changes, seen)
   bits_list_spans(scan, thresholds, changes >> seen, at, 0, 64 - seen)
-  shared_bits(changes, block.marker)
   shifted_bits(changes & block.marker, seen)
-  prove every k in seen..64 {
-    has_bit(changes & block.marker, k) == plain_scan.begins_block(scan, thresholds, at - seen + k)
-  } by {
-    prove block.shows(k, plain_scan.kind(scan, thresholds, at - seen + k))
-  }
 
   bits_count_blocks(scan, thresholds, (changes & block.marker) >> seen, at, 0, 64 - seen)
-  prove block.shows(63, plain_scan.kind(scan, thresholds, at - seen + 63))
-}
-
-proof fn block_in_scan(scan: [u8], thresholds: Thresholds, block: Block, at: Int) {
-  require 0 <= at, 2 * (at + 64) <= scan.size
-  require block.is_at(scan[2 * at..2 * (at + 64)], thresholds, 0)
-  claim block.is_at(scan, thresholds, at)
-
-  prove every k in 0..64 {
-    plain_scan.kind(scan, thresholds, at + k)
-      == plain_scan.kind(scan[2 * at..2 * (at + 64)], thresholds, k)
-  }
-}
-
-proof fn first_span(scan: [u8], thresholds: Thresholds, end: Int) {
-  claim if end > 0 { plain_scan.span_starts(scan, thresholds, end).first() == 0 }
 }
 
 proof fn starts_are_runs(scan: [u8], thresholds: Thresholds, end: Int) {

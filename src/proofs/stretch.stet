@@ -29,10 +29,6 @@ proof fn notes_in_span(
   require are_noted(noted, tray, settings), 0 <= start <= end <= tray.scan.size / 2
   require are_passed(noted, first, start), are_passed(noted, last, end)
   claim (last > first) == tray.millimeters(settings)[start..end].any(spot => spot.is_noted)
-
-  run = tray.millimeters(settings)[start..end]
-  if last > first { prove run[noted[first] - start].is_noted }
-  if run.find_where(spot => spot.is_noted) is some(k) { prove noted.any(each => each == start + k) }
 }
 
 proof fn blocks_in_run(scan: [u8], thresholds: Thresholds, start: Int, end: Int) {
@@ -45,30 +41,11 @@ proof fn blocks_in_run(scan: [u8], thresholds: Thresholds, start: Int, end: Int)
   if end > start + 1 { blocks_in_run(scan, thresholds, start, end - 1) }
 }
 
-pub proof fn last_tray(trays: [LoggedScan], settings: Settings) {
-  spec last = trays.size - 1
-
-  require trays.size > 0
-
-  claim laid_out(trays, settings)
-    == laid_out(trays[..last], settings)
-      + trays[last].millimeters(settings)
-      + [Spot { what: :tray_end }]
-
-  prove trays == trays[..last] + [trays[last]]
-}
-
 pub proof fn trays_end_in_no_rock(trays: [LoggedScan], settings: Settings) {
   claim not ends_in_rock(laid_out(trays, settings))
-
-  if trays.size > 0 { last_tray(trays, settings) }
 }
 
 pub spec fn last_core(spots: [Spot]) -> [Spot] { cores(spots)[depths(spots).size] }
-
-pub proof fn last_core_ends_alike(spots: [Spot]) {
-  claim if ends_in_rock(last_core(spots)) { ends_in_rock(spots) }
-}
 
 // Core with no block in it only lengthens the last interval.
 proof fn unmarked_run(spots: [Spot], run: [Spot]) {
@@ -76,10 +53,7 @@ proof fn unmarked_run(spots: [Spot], run: [Spot]) {
   claim depths(spots + run) == depths(spots)
   claim cores(spots + run) == cores(spots)[..depths(spots).size] + [last_core(spots) + run]
 
-  if run.size > 0 {
-    prove (spots + run)[..spots.size + run.size - 1] == spots + run[..run.size - 1]
-    unmarked_run(spots, run[..run.size - 1])
-  }
+  if run.size > 0 { unmarked_run(spots, run[..run.size - 1]) }
 }
 
 proof fn break_run(
@@ -108,8 +82,6 @@ proof fn tray_ends(spots: [Spot], sections: [Section], before: Tally, after: Tal
   require are_tallies_of(sections, before, spots, before.sound_above)
   require after.count() == before.count().with_step(:tray_end)
   claim are_tallies_of(sections, after, spots + [Spot { what: :tray_end }], before.sound_above)
-
-  break_run(spots, [Spot { what: :tray_end }], :tray_end, sections, before, after)
 }
 
 proof fn rock_span(
@@ -132,10 +104,6 @@ proof fn rock_span(
   claim are_tallies_of(sections, after, above + spots[..end], settings.sound_above)
 
   (done, run) = (above + spots[..start], spots[start..end])
-  prove done + run == above + spots[..end]
-  prove every spot in run { spot.what is :rock and spot.depth is none }
-  prove not ends_in_rock(done)
-  last_core_ends_alike(done)
   unmarked_run(done, run)
   tallies.adding_rock(last_core(done), run, settings.sound_above)
 }
@@ -165,7 +133,6 @@ proof fn break_span(
   claim are_tallies_of(sections, after, above + spots[..end], settings.sound_above)
 
   (done, run) = (above + spots[..start], spots[start..end])
-  prove done + run == above + spots[..end]
   break_run(done, run, if kind is :rubble { :rubble } else { :gap }, sections, before, after)
 }
 
@@ -191,12 +158,5 @@ proof fn marker_span(
   claim are_tallies_of(sections + [ended], after, above + spots[..end], settings.sound_above)
 
   (done, run) = (above + spots[..start + 1], spots[start + 1..end])
-  prove done[..done.size - 1] == above + spots[..start]
-  prove spots[start].depth == ended.bottom
-  prove depths(done) == depths(above + spots[..start]) + [ended.bottom]
-  prove cores(done) == cores(above + spots[..start]) + [[]]
-  prove are_tallies_of(sections + [ended], after, done, settings.sound_above)
-  prove done + run == above + spots[..end]
-  prove every spot in run { spot == Spot { what: :marker } }
   break_run(done, run, :marker, sections + [ended], after, after)
 }

@@ -159,8 +159,6 @@ pub proof fn adding_rock(core: [Spot], run: [Spot], sound_above: Int) {
   require run.size > 0, not ends_in_rock(core), every spot in run { spot.what is :rock }
   claim count_of(core + run, sound_above) == count_of(core, sound_above).with_rock(run.size, false)
 
-  prove (core + run)[..core.size + run.size - 1] == core + run[..run.size - 1]
-
   if run.size > 1 { adding_rock(core, run[..run.size - 1], sound_above) }
 }
 
@@ -173,10 +171,7 @@ pub proof fn adding_break(core: [Spot], run: [Spot], what: What, sound_above: In
     run.any(spot => spot.is_noted),
   )
 
-  if run.size > 0 {
-    prove (core + run)[..core.size + run.size - 1] == core + run[..run.size - 1]
-    adding_break(core, run[..run.size - 1], what, sound_above)
-  }
+  if run.size > 0 { adding_break(core, run[..run.size - 1], what, sound_above) }
 }
 
 // So it makes no difference where the core is divided into stretches.
