@@ -115,14 +115,11 @@ fn summarize(hole: Hole) -> Summary {
 
       spec done = all[..page * page_size + index]
       prove all[..page * page_size + index + 1] == done + [interval]
-      prove (done + [interval]).any(each => is_flagged(each))
-        == (summary.has_flags or is_flagged(interval))
-      proof left_out_of_total(summary.total, done, interval)
+      proof one_more_interval(summary, done, interval)
       if not has_row(interval) { continue }
       rows += 1
       deepest_top = interval.top
       if interval.drilled() is not none { add_to_total(edit summary.total, interval) }
-      prove is_total(summary.total, done + [interval])
       if interval.flag() is not none {
         summary.has_flags = true
         widen(edit summary.widths, cells_of(rows, interval))
@@ -175,6 +172,8 @@ fn print_stray_notes(hole: Hole) {
 
 // The total is of the intervals whose depths are known, which follow one another without a break.
 inline fn add_to_total(edit total: Interval?, next: Interval) {
+  claim total is some(after) and is_added(after, old total, next)
+
   sum = total else Interval { top: next.top, bottom: none }
   total = Interval {
     top: sum.top,

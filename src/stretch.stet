@@ -6,7 +6,7 @@ import ./core_log { Depth, Tray }
 import ./notes
 import ./plain_core { LoggedScan, Spot, What, cores, depths, laid_out }
 import ./plain_scan
-import ./scan { Scan, Spans, Thresholds, is_run, kind_at, spans_are_runs }
+import ./scan { Kind, Scan, Spans, Thresholds, is_run, kind_at, spans_are_runs }
 import ./tally as tallies { Tally, ends_in_rock }
 
 pub data Settings {
@@ -31,9 +31,9 @@ pub type Stretch {
   pub readonly markers: Size = 0,
   pub readonly sections: List<Section> = [],
   pub readonly rest: Tally,  // what follows the last marker block
-  spans: Spans = Spans(),    // of the latest tray
-  noted: List<Size> = [],    // a position inside each of its noted breaks, in order
-  pub readonly trays: ProofOnly<List<LoggedScan>> = proof_only([]),
+  spans: Spans = Spans(),  // of the latest tray
+  noted: List<Size> = [],  // a position inside each of its noted breaks, in order
+  pub readonly trays: ProofOnly<List<LoggedScan>> = proof_only([]),  // all that were added
 }
   claim are_tallies_of(@sections, @rest, laid_out(@trays, @settings), @settings.sound_above)
   claim @scanned == @trays.sum(tray => tray.scan.size / 2)
@@ -108,35 +108,18 @@ pub fn Stretch.add_tray(edit self, tray: Tray, scan: Scan) {
     (start, end) = (@spans.start(index), @spans.start(index + 1))
     length = end - start
     kind = kind_at(scan, start, thresholds)
+    spec span = PlainSpan { above, tray: logged(tray, scan), settings: @settings, start, end }
     spec (earlier_sections, earlier_tally) = (@sections, tally)
     proof blocks_in_run(scan, thresholds, start, end)
     if kind is :rock {
       tally.add(:rock(length))
-      proof rock_span(
-        logged(tray, scan),
-        @settings,
-        above,
-        start,
-        end,
-        @sections,
-        earlier_tally,
-        tally,
-      )
+      proof rock_span(span, @sections, earlier_tally, tally)
     } else if kind is :marker {
       @sections.push(Section { tally, bottom: tray.marker_depths[markers_passed] })
       markers_passed += 1
       @markers += length
       tally = Tally(@settings.sound_above)
-      proof marker_span(
-        logged(tray, scan),
-        @settings,
-        above,
-        start,
-        end,
-        earlier_sections,
-        @sections[@sections.size - 1],
-        tally,
-      )
+      proof marker_span(span, earlier_sections, @sections[@sections.size - 1], tally)
     } else {
       spec (before, first_note) = (tally.length(), notes_passed)
       while @noted.get(notes_passed) is some(position) and position < end {
@@ -154,25 +137,8 @@ pub fn Stretch.add_tray(edit self, tray: Tray, scan: Scan) {
       rubble = length * Int(kind is :rubble)
       tally.add(:rubble(rubble))
       tally.add(:gap(length - rubble))
-      proof notes_in_span(
-        logged(tray, scan),
-        @settings,
-        @noted,
-        first_note,
-        notes_passed,
-        start,
-        end,
-      )
-      proof break_span(
-        logged(tray, scan),
-        @settings,
-        above,
-        start,
-        end,
-        @sections,
-        earlier_tally,
-        tally,
-      )
+      proof notes_in_span(span, @noted, first_note, notes_passed)
+      proof break_span(span, @sections, earlier_tally, tally)
     }
   }
 

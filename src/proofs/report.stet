@@ -1,9 +1,29 @@
 // Why a report that's made a page at a time is the whole plain table.
 part of report
 
-proof fn left_out_of_total(total: Interval?, intervals: [Interval], next: Interval) {
-  require is_total(total, intervals)
-  claim if next.top is none or next.bottom is none { is_total(total, intervals + [next]) }
+proof fn one_more_interval(summary: Summary, done: [Interval], next: Interval) {
+  spec all = done + [next]
+
+  require summary.covers(done)
+
+  claim all.any(each => is_flagged(each)) == (summary.has_flags or is_flagged(next))
+  claim if next.top is none or next.bottom is none { is_total(summary.total, all) }
+  claim every total: Interval {
+    if next.top is not none and next.bottom is not none and is_added(total, summary.total, next) {
+      is_total(total, all)
+    }
+  }
+}
+
+spec fn is_added(total: Interval, before: Interval?, next: Interval) -> Bool {
+  sum = before else return total == next
+  total.top == sum.top
+    and total.bottom == next.bottom
+    and total.rock == sum.rock + next.rock
+    and total.rubble == sum.rubble + next.rubble
+    and total.gaps == sum.gaps + next.gaps
+    and total.pieces == sum.pieces + next.pieces
+    and total.sound == sum.sound + next.sound
 }
 
 proof fn rows_join(above: [Interval], below: [Interval], first_number: Int, ends: [Size; 10]) {

@@ -1,6 +1,32 @@
 // Why tallying a tray a span at a time gives the plain intervals.
 part of stretch
 
+// A span of a tray, and all that lies above that tray.
+spec data PlainSpan {
+  above: List<Spot>,
+  tray: LoggedScan,
+  settings: Settings,
+  start: Int,
+  end: Int,
+}
+
+spec fn PlainSpan.is_whole(self) -> Bool { is_run(@tray.scan, @settings.thresholds, @start, @end) }
+
+spec fn PlainSpan.kind(self) -> Kind { plain_scan.kind(@tray.scan, @settings.thresholds, @start) }
+
+spec fn PlainSpan.spots(self) -> [Spot] {
+  require @is_whole()
+
+  @tray.millimeters(@settings)[@start..@end]
+}
+
+// The core as far as this millimeter of the tray.
+spec fn PlainSpan.up_to(self, at: Int) -> [Spot] {
+  require 0 <= at <= @tray.scan.size / 2
+
+  @above + @tray.millimeters(@settings)[..at]
+}
+
 // These are the millimeters that the tray's notes are about, in order.
 spec fn are_noted(noted: [Size], tray: LoggedScan, settings: Settings) -> Bool {
   (every j in 0..noted.size {
@@ -17,18 +43,10 @@ spec fn are_passed(noted: [Size], count: Int, position: Int) -> Bool {
   0 <= count <= noted.size and every index, at in noted { (at < position) == (index < count) }
 }
 
-proof fn notes_in_span(
-  tray: LoggedScan,
-  settings: Settings,
-  noted: [Size],
-  first: Int,
-  last: Int,
-  start: Int,
-  end: Int,
-) {
-  require are_noted(noted, tray, settings), 0 <= start <= end <= tray.scan.size / 2
-  require are_passed(noted, first, start), are_passed(noted, last, end)
-  claim (last > first) == tray.millimeters(settings)[start..end].any(spot => spot.is_noted)
+proof fn notes_in_span(span: PlainSpan, noted: [Size], first: Int, last: Int) {
+  require span.is_whole(), are_noted(noted, span.tray, span.settings)
+  require are_passed(noted, first, span.start), are_passed(noted, last, span.end)
+  claim (last > first) == span.spots().any(spot => spot.is_noted)
 }
 
 proof fn blocks_in_run(scan: [u8], thresholds: Thresholds, start: Int, end: Int) {
@@ -84,79 +102,47 @@ proof fn tray_ends(spots: [Spot], sections: [Section], before: Tally, after: Tal
   claim are_tallies_of(sections, after, spots + [Spot { what: :tray_end }], before.sound_above)
 }
 
-proof fn rock_span(
-  tray: LoggedScan,
-  settings: Settings,
-  above: [Spot],
-  start: Int,
-  end: Int,
-  sections: [Section],
-  before: Tally,
-  after: Tally,
-) {
-  spec spots = tray.millimeters(settings)
+proof fn rock_span(span: PlainSpan, sections: [Section], before: Tally, after: Tally) {
+  require span.is_whole(), span.kind() is :rock, not ends_in_rock(span.above)
+  require are_tallies_of(sections, before, span.up_to(span.start), span.settings.sound_above)
+  require after.count() == before.count().with_rock(span.end - span.start, false)
+  claim are_tallies_of(sections, after, span.up_to(span.end), span.settings.sound_above)
 
-  require is_run(tray.scan, settings.thresholds, start, end), not ends_in_rock(above)
-  require plain_scan.kind(tray.scan, settings.thresholds, start) is :rock
-  require are_tallies_of(sections, before, above + spots[..start], settings.sound_above)
-  require after.count() == before.count().with_rock(end - start, false)
-
-  claim are_tallies_of(sections, after, above + spots[..end], settings.sound_above)
-
-  (done, run) = (above + spots[..start], spots[start..end])
-  unmarked_run(done, run)
-  tallies.adding_rock(last_core(done), run, settings.sound_above)
+  unmarked_run(span.up_to(span.start), span.spots())
+  tallies.adding_rock(last_core(span.up_to(span.start)), span.spots(), span.settings.sound_above)
 }
 
-proof fn break_span(
-  tray: LoggedScan,
-  settings: Settings,
-  above: [Spot],
-  start: Int,
-  end: Int,
-  sections: [Section],
-  before: Tally,
-  after: Tally,
-) {
-  spec spots = tray.millimeters(settings)
-  spec kind = plain_scan.kind(tray.scan, settings.thresholds, start)
-
-  require is_run(tray.scan, settings.thresholds, start, end), kind is :rubble | :gap | :crack
-  require are_tallies_of(sections, before, above + spots[..start], settings.sound_above)
+proof fn break_span(span: PlainSpan, sections: [Section], before: Tally, after: Tally) {
+  require span.is_whole(), span.kind() is :rubble | :gap | :crack
+  require are_tallies_of(sections, before, span.up_to(span.start), span.settings.sound_above)
   require after.count() == before.count().with_break(
-    if kind is :rubble { end - start } else { 0 },
-    if kind is :rubble { 0 } else { end - start },
+    if span.kind() is :rubble { span.end - span.start } else { 0 },
+    if span.kind() is :rubble { 0 } else { span.end - span.start },
     false,
-    spots[start..end].any(spot => spot.is_noted),
+    span.spots().any(spot => spot.is_noted),
   )
+  claim are_tallies_of(sections, after, span.up_to(span.end), span.settings.sound_above)
 
-  claim are_tallies_of(sections, after, above + spots[..end], settings.sound_above)
-
-  (done, run) = (above + spots[..start], spots[start..end])
-  break_run(done, run, if kind is :rubble { :rubble } else { :gap }, sections, before, after)
+  what = if span.kind() is :rubble { What.rubble } else { What.gap }
+  break_run(span.up_to(span.start), span.spots(), what, sections, before, after)
 }
 
-proof fn marker_span(
-  tray: LoggedScan,
-  settings: Settings,
-  above: [Spot],
-  start: Int,
-  end: Int,
-  sections: [Section],
-  ended: Section,
-  after: Tally,
-) {
-  spec spots = tray.millimeters(settings)
+proof fn marker_span(span: PlainSpan, sections: [Section], ended: Section, after: Tally) {
+  spec blocks_above = plain_scan.block_count(span.tray.scan, span.settings.thresholds, span.start)
 
-  require is_run(tray.scan, settings.thresholds, start, end)
-  require plain_scan.kind(tray.scan, settings.thresholds, start) is :marker
-  require are_tallies_of(sections, ended.tally, above + spots[..start], settings.sound_above)
-  require tray.marker_depths.get(plain_scan.block_count(tray.scan, settings.thresholds, start))
-    == ended.bottom
-  require after == Tally(settings.sound_above)
+  require span.is_whole(), span.kind() is :marker
+  require are_tallies_of(sections, ended.tally, span.up_to(span.start), span.settings.sound_above)
+  require span.tray.marker_depths.get(blocks_above) == ended.bottom
+  require after == Tally(span.settings.sound_above)
 
-  claim are_tallies_of(sections + [ended], after, above + spots[..end], settings.sound_above)
+  claim are_tallies_of(sections + [ended], after, span.up_to(span.end), span.settings.sound_above)
 
-  (done, run) = (above + spots[..start + 1], spots[start + 1..end])
-  break_run(done, run, :marker, sections + [ended], after, after)
+  break_run(
+    span.up_to(span.start + 1),
+    span.spots()[1..],
+    :marker,
+    sections + [ended],
+    after,
+    after,
+  )
 }
