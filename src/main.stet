@@ -159,6 +159,12 @@ fn read_hole(folder: Path, settings: Settings) -> Hole {
 }
 
 fn main() -> u8 {
+  // Unless the command line is refused, the hole is read, with the user's settings.
+  claim cli.read<Options> failed _ or read_hole called
+  claim before read_hole(_, settings) {
+    any cli.read<Options>(_, _, _, _, _) returned options { settings == options.settings() }
+  }
+
   // A flag always shows in the exit code, and a clean hole is never said to have one.
   claim every read_hole returned hole {
     result == exit_output_lost or result == if report.has_any_flag(hole) { exit_flagged } else { 0 }
@@ -166,7 +172,8 @@ fn main() -> u8 {
 
   claim if result == exit_output_lost { io.with_stdout failed _ }
 
-  // Bad input gets no report.
+  // Good input gets a report, and bad input gets none.
+  claim not (read_hole returned _) or result == exit_output_lost or report.print returned _
   claim if read_hole failed _ { result == exit_bad_input and report.print never called }
   claim before report.print(hole) { last read_hole returned read and identical(read, hole) }
 
