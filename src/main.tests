@@ -187,3 +187,29 @@ test "a piece is rejoined across batches, whichever core finishes first" with sc
     })
   })
 }
+
+// Half of each log would give tray a two markers.
+test "a tray isn't refused for a mix of a long log's old and new lines" with scenarios {
+  log = two_trays.replace("tray b", long_comment() + "tray b")
+  moved = two_trays.replace("marker 10.3", long_comment() + "marker 10.4")
+  operation = each(1..=20)
+  with_hole(log, () => {
+    old_report = run_command("hole")
+    (result, _) = sim.pause_at_file_operation(
+      operation,
+      1m,
+      () => run_command("hole"),
+      _ => write_file("hole/log.txt", moved),
+    )
+
+    expect result.exit_code == 0
+    expect result == old_report or result == run_command("hole")
+  })
+}
+
+test "a long log is refused for a byte that isn't UTF-8, though its trays are good" with scenarios {
+  with_hole(two_trays, () => {
+    write_file("hole/log.txt", concat([two_trays, long_comment(), "# ", [u8(255)]]))
+    expect run_command("hole") == refusal("hole/log.txt: it isn't UTF-8 text")
+  })
+}
