@@ -64,25 +64,53 @@ rubble. Only their rock counts toward the length, and nothing is rejoined across
 Cracks count as gaps in the report.
 
 ## What's proved
-- The hole's rock, rubble, gaps and markers add up to the length of its scans.
-- Adding handling notes anywhere in an interval's core never lowers its sound length. Finding the
-  break that a note is about is only tested, apart from its being a break within the tolerance.
-- An interval's sound length is never more than its rock.
-- Joining the tallies of two runs of core gives just what one tally of both would. That's how the
-  processor's cores share a hole. Joining each run once, and in order, is only tested.
-- An interval with known depths is flagged as over-recovered exactly when its rock and rubble exceed
-  the drilled length, and with the whole excess. Core with an unknown depth is always flagged.
+Three files say what the answers should be, a millimeter or a row at a time, and are never run:
+src/plain_scan.stet, src/plain_core.stet and src/plain_table.stet. The fast code is proved to match
+them, in runs that don't crash. The steps in src/proofs/ needn't be read.
 
-These are about the numbers as they're worked out, in runs that don't crash. Packing them for storage,
-and carrying them into the report, is only tested.
+- **The scan.** For any readings and thresholds, the vector scan finds just the runs and the marker
+  blocks that a plain scan does, by the table above.
+- **Depths.** Each block gets the depth of its own `marker` line. A tray's blocks and lines are
+  refused exactly when their counts differ.
+- **Notes.** A note goes to the nearest break within the tolerance, or to the shallower of two. It's
+  stray exactly when there's none.
+- **Pieces.** Breaks are rejoined just as described above. An interval's sound length is the rock in
+  its pieces above the chosen length, and so is never more than its rock. Its numbers are the same
+  wherever the trays are divided among cores, and packing them for storage changes none.
+- **A note never lowers soundness.** Adding handling notes to any of a hole's trays lowers no
+  interval's sound length, and changes neither its depths nor its recovery.
+- **The rows.** Every interval gets one row, in order, unless it has no core and an unknown depth.
+  The row has each of its numbers in full, with percentages rounded to the nearest tenth and never
+  capped. It says `OVER-RECOVERED`, with the whole excess, exactly when rock and rubble exceed the
+  drilled length, and `DEPTH UNKNOWN` exactly when a depth is unknown.
+- **The sums.** The total row adds up the intervals whose depths are known. The `Scanned` line has
+  the rock, rubble and gaps of all of the intervals, and with its markers they add up to the length
+  of the scans.
+- **The exit code.** A report exits with 1 if an interval is flagged or a note is stray, and otherwise
+  with 0, unless it couldn't be written. Input that's refused exits with 2, and gets no report.
+
+The proofs begin with a batch of up to 256 trays that has been parsed, and the bytes that were read
+for each. Of the parser, it's proved only that a `handling` line adds its number to the batch's notes
+and changes nothing else. They end with the bytes that are handed to standard output, and they trust
+Stet to keep the cores' results in order, and the compiler to make the right vector instructions.
 
 ## What's only tested
-- The vector scan matches a plain one, on generated scans and, in the built program, on random bytes.
-- The intervals, pieces and sound lengths match a slow model, on generated holes that are divided
-  between any two trays.
-- Reading the log, and finding repeated trays, match a plain parser on generated logs.
-- The printed report, with its percentages and total, matches a plain layout on generated holes.
-- Refusing bad input, and starting again if a long log changes during a run.
+- Reading the log, and finding repeated trays, match a plain parser on generated logs. That includes
+  which tray a line belongs to, and that depths increase.
+- Each of the log's batches is added to the hole once, and in order, below its `start`. In the built
+  program, pieces are rejoined across batches on one, two and four cores.
+- Each tray's file is the one that the log names, and each option sets the right number.
+- The headings, the columns' widths and the `STRAY NOTE` lines, and that nothing else is printed.
+  The whole report matches a plain layout on generated holes.
+- Which other input is refused, and with what message, and starting again if a long log changes.
+
+Tests also compare the scan and the intervals with slow models of their own, which share nothing with
+the proofs. The built program's vector code is tried on random bytes.
+
+## What's checked as it runs
+The program would crash, and not print a wrong row, if a column were too narrow for a number, if an
+interval's depths didn't increase, or if two batches were tallied with different settings. That it
+never crashes is only tested.
 
 ## Speed
 Trays are read on all of the processor's cores, or on as many as `STET_CORES` says. These times are
