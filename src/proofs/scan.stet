@@ -45,10 +45,6 @@ proof fn one_bit_fewer(mask: u64) {
   }
 }
 
-proof fn shifted_bits(mask: u64, seen: masks.Lane64) {
-  claim every k in 0..64 { has_bit(mask >> seen, k) == has_bit(mask, k + seen) }
-}
-
 proof fn changes_begin_spans(
   scan: [u8],
   thresholds: Thresholds,
@@ -141,7 +137,6 @@ proof fn block_matches_plain(
   changes = block.changes(previous)
   changes_begin_spans(scan, thresholds, block, previous, at, seen)
   bits_list_spans(scan, thresholds, changes >> seen, at, 0, 64 - seen)
-  shifted_bits(changes & block.marker, seen)
 
   bits_count_blocks(scan, thresholds, (changes & block.marker) >> seen, at, 0, 64 - seen)
 }
