@@ -213,3 +213,10 @@ test "a long log is refused for a byte that isn't UTF-8, though its trays are go
     expect run_command("hole") == refusal("hole/log.txt: it isn't UTF-8 text")
   })
 }
+
+test "a log whose lines end in CR alone isn't taken for one long comment" with scenarios {
+  with_hole("# Hole 7\n{two_trays}".replace("\n", "\r"), () => {
+    expect run_command("hole")
+      == refusal("log.txt, line 1: expected each line to end in LF or CR LF")
+  })
+}
