@@ -220,3 +220,34 @@ test "a log whose lines end in CR alone isn't taken for one long comment" with s
       == refusal("log.txt, line 1: expected each line to end in LF or CR LF")
   })
 }
+
+// All that Unicode takes to end a line, and so all that an editor may show as one.
+const line_ends: List<Text> = [
+  "\n",
+  "\r\n",
+  "\r",
+  "\u{b}",
+  "\u{c}",
+  "\u{85}",
+  "\u{2028}",
+  "\u{2029}",
+]
+
+test "no line of the log is passed over, however the one above it ends" with scenarios {
+  log = "# Hole 7\nstart 10\n#\ntray a\n\nhandling 150\n # é\nmarker 10.3\ntray b\nmarker 10.6\n"
+  (changed, ending) = (each(0..log.count("\n")), each(line_ends))
+  with_hole(log, () => {
+    expected = run_command("hole")
+    expect expected.exit_code == 0
+
+    var text = ""
+    for index, line in log.lines() {
+      text.add(line + if index == changed { ending } else { "\n" })
+    }
+
+    write_file("hole/log.txt", text)
+    result = run_command("hole")
+    is_refused = result.exit_code == 2 and result.stdout.is_empty()
+    expect result == expected or (is_refused and not ending.ends_with("\n"))
+  })
+}
