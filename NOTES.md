@@ -34,4 +34,5 @@ SPEC.md is a short brief. These are the readings that were chosen, for the owner
 - A scan with an odd number of bytes is refused. An empty one is a tray of no length.
 - Marker blocks that touch are seen as one, so two blocks need a gap between them.
 - In the log, only a whole line can be a comment, so that a file's name may contain `#`.
+- The log's lines end in LF or CR LF. A comment with any other line end inside it is refused.
 - Empty space before the first known depth or after the last gets no row, but is in the scanned sum.

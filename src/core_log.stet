@@ -49,6 +49,7 @@ pub table Problem | message: Str {
   no_tray_yet     | "expected a tray line before this one"
   no_file         | "expected the name of the tray's file"
   repeated_tray   | "this tray is already listed"
+  bad_line_end    | "expected each line to end in LF or CR LF"
 }
 
 pub data BadLine { number: Int, problem: Problem }
@@ -138,9 +139,16 @@ fn Parser.read_line(edit self, line: Str) {
   } else if value_after("start", line) is some(meters) {
     if @start is not none or @filling.count() > 0 { fail Problem.late_start }
     @start = @read_depth(meters)
-  } else if not line.is_empty() and not line.starts_with("#") {
+  } else if line.starts_with("#") {
+    // A comment mustn't hide what an editor shows as the next line.
+    if line.trim_end().chars.any(is_other_line_end) { fail Problem.bad_line_end }
+  } else if not line.is_empty() {
     fail Problem.unknown_word
   }
+}
+
+fn is_other_line_end(char: Char) -> Bool {
+  char is '\r' | '\u{b}' | '\u{c}' | '\u{85}' | '\u{2028}' | '\u{2029}'
 }
 
 // Returns the rest of a line whose first word is this one.
