@@ -251,3 +251,13 @@ test "no line of the log is passed over, however the one above it ends" with sce
     expect result == expected or (is_refused and not ending.ends_with("\n"))
   })
 }
+
+// In a Path, that character would stand for the byte 0x80.
+test "a tray's file has just the name that the log gives" with scenarios {
+  with_hole("tray \u{10fe80}", () => {
+    write_file(system.decode_file_name("hole/\u{10fe80}"), scan_of([(:rock, 7)]))
+    result = run_command("hole")
+    expect result.stderr == ""
+    expect line_of(result, 1) == "1 ? ? ? 7 ? 0 1 0 ? DEPTH UNKNOWN"
+  })
+}
