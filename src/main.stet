@@ -58,7 +58,7 @@ fn read_whole_log(path: Path) -> LogStream {
 }
 
 fn read_scan(folder: Path, tray: Tray) -> Scan {
-  path = folder.inside(tray.file)
+  path = folder.inside(system.decode_file_name(tray.file))
     else fail BadInput { message: "{tray.file}: expected a plain path inside the hole's folder" }
   bytes = io.read(path) catch e { fail BadInput { message: e.unquoted() } }
   Scan.of(bytes)
