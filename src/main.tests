@@ -261,3 +261,10 @@ test "a tray's file has just the name that the log gives" with scenarios {
     expect line_of(result, 1) == "1 ? ? ? 7 ? 0 1 0 ? DEPTH UNKNOWN"
   })
 }
+
+test "a scan isn't counted again under another name" with scenarios {
+  with_hole("start 10\ntray a\nmarker 10.3\ntray A\nmarker 10.6\n", () => {
+    scenarios.main_host().edit_disk(disk => { disk.ignores_case = true })
+    expect run_command("hole") == refusal("A: this tray is already listed, under another name")
+  })
+}

@@ -39,6 +39,14 @@ printf 'start 0\ntray a.scan\nmarker 0.002\n' > hole/log.txt
 expect_exit 1 "$PROGRAM" hole
 expect_text out 'OVER-RECOVERED by 1 mm'
 
+ln -s a.scan hole/symbolic
+ln hole/a.scan hole/hard
+for link in symbolic hard; do
+  printf 'start 0\ntray a.scan\nmarker 1\ntray %s\nmarker 2\n' "$link" > hole/log.txt
+  expect_exit 2 "$PROGRAM" hole
+  expect_text err "$link: this tray is already listed, under another name"
+done
+
 expect_exit 2 "$PROGRAM" missing
 expect_text err 'no such file or folder'
 
