@@ -1,5 +1,8 @@
 // These tests run the real main on a simulated machine.
+import file_details
+import random
 import sim
+import system { FakeDisk }
 import server/scenarios { CommandResult, run_command, start_command, write_file }
 import ./samples { scan_of }
 
@@ -267,4 +270,49 @@ test "a scan isn't counted again under another name" with scenarios {
     scenarios.main_host().edit_disk(disk => { disk.ignores_case = true })
     expect run_command("hole") == refusal("A: this tray is already listed, under another name")
   })
+}
+
+type Alias = symbolic_link | hard_link | linked_folder | other_case | copied_file
+
+// Returns another name for the bytes of a scan. Only a copy is another file.
+fn make_alias(alias: Alias, number: Int) -> Text {
+  original: Path = "hole/t{number}"
+  match alias {
+    :symbolic_link => {
+      file_details.make_symlink_below(io.Folder.open_to_edit("hole"), "alias", "t{number}")
+    }
+    :hard_link => file_details.make_hard_link(original, "hole/alias")
+    :copied_file => io.copy_file(original, "hole/alias")
+    :linked_folder => {
+      file_details.make_symlink(".", "hole/alias")
+      return "alias/t{number}"
+    }
+    :other_case => return "T{number}"
+  }
+
+  "alias"
+}
+
+// The two names may be in one batch or in two, with a damaged scan above, between or below them.
+test "no file is counted twice, and the shallowest fault is reported" (seed: u32, alias: Alias)
+    with Fs, Disk, FileInfo, FileControl = FakeDisk.new() {
+  Fs.ignores_case = alias is :other_case
+  var rng = random.new(seed)
+  count = 2 + rng.below(if rng.below(4) == 0 { 600 } else { 6 })
+  var names = List.filled_by(count, number => "t{number}")
+  (second, damaged) = (1 + rng.below(count - 1), rng.below(2 * count))
+  for number, name in names {
+    Fs.files["hole/{name}"] = if number == damaged { [1] } else { scan_of([(:rock, 1)]) }
+  }
+
+  names.insert(second, make_alias(alias, rng.below(second)))
+  Fs.files["hole/log.txt"] = names.map(name => "tray {name}").join("\n").into_bytes()
+  found = "{read_hole("hole", defaults).scanned} mm" catch e { e.message }
+  if alias is not :copied_file and second <= damaged {
+    expect found == "{names[second]}: this tray is already listed, under another name"
+  } else if damaged < count {
+    expect found == "t{damaged}: an odd number of bytes, so it's incomplete"
+  } else {
+    expect found == "{names.size} mm"
+  }
 }
