@@ -28,7 +28,8 @@ SPEC.md is a short brief. These are the readings that were chosen, for the owner
   It covers everything between the two pieces of rock. Notes may be repeated or out of order.
 - Percentages are rounded to the nearest tenth, with halves going up. Flags go by exact millimeters.
 - A depth can't be negative, or finer than a millimeter.
-- A tray can be listed only once, and its file has to be inside the hole's folder.
+- A tray's file has to be inside the hole's folder. It can be listed only once, even by a link or
+  another spelling, except that a disk that doesn't number its files is checked only by name.
 - Only one fault in the input is reported: the log's first, or else the shallowest tray's.
 - A report comes from one version of the log. If a long log changes during a run, it starts again.
 - A scan with an odd number of bytes is refused. An empty one is a tray of no length.

@@ -6,6 +6,7 @@ import cores
 import io
 import system
 import ./core_log { Batch, Tray }
+import ./file_set { FileSet }
 import ./hole { Hole }
 import ./log_stream { LogStream }
 import ./report
@@ -57,10 +58,31 @@ fn read_whole_log(path: Path) -> LogStream {
   }
 }
 
-fn read_scan(folder: Path, tray: Tray) -> Scan {
-  path = folder.inside(system.decode_file_name(tray.file))
+// `opened` is only for speed. A folder that can't be listed can't be opened.
+type ScanFolder { path: Path, opened: io.Folder? }
+
+fn ScanFolder.new(path: Path) -> ScanFolder {
+  ScanFolder { path, opened: io.Folder.open_to_read(path) catch _ { none } }
+}
+
+// Asking the open folder takes a third of the system calls, but follows no link.
+fn ScanFolder.stat(self, name: Str, path: Path) -> io.Stat {
+  if @opened is some(opened) {
+    found = opened.stat(name) catch _ { none }
+    if found is some(stat) and stat.kind is :file { return stat }
+  }
+
+  io.stat(path) else fail io.error(path, :missing)
+}
+
+// Also adds the scan's file to `files`.
+fn read_scan(folder: ScanFolder, tray: Tray, edit files: List<io.Stat>) -> Scan {
+  name = system.decode_file_name(tray.file)
+  path = folder.path.inside(name)
     else fail BadInput { message: "{tray.file}: expected a plain path inside the hole's folder" }
   bytes = io.read(path) catch e { fail BadInput { message: e.unquoted() } }
+  file = folder.stat(name, path) catch e { fail BadInput { message: e.unquoted() } }
+  files.push(file)
   Scan.of(bytes)
     else fail BadInput { message: "{tray.file}: an odd number of bytes, so it's incomplete" }
 }
@@ -78,13 +100,18 @@ fn describe(mismatch: MarkerMismatch) -> Text {
   text
 }
 
-fn read_stretch(folder: Path, batch: Batch, settings: Settings) -> Stretch {
+fn read_stretch(
+  folder: ScanFolder,
+  batch: Batch,
+  settings: Settings,
+  edit files: List<io.Stat>,
+) -> Stretch {
   // Each tray is added once, in order, with its own scan and its own lines of the log.
   claim if succeeds {
     result.settings == settings
       and result.trays.size == batch.count()
       and every index in 0..batch.count() {
-        any read_scan(_, tray) returned scan {
+        any read_scan(_, tray, _) returned scan {
           tray == batch.tray(index) and result.trays[index] == logged(tray, scan)
         }
       }
@@ -95,13 +122,44 @@ fn read_stretch(folder: Path, batch: Batch, settings: Settings) -> Stretch {
     invariant stretch.settings == settings and stretch.trays.size == index
 
     tray = batch.tray(index)
-    scan = read_scan(folder, tray)
+    scan = read_scan(folder, tray, edit files)
     stretch.add_tray(tray, scan) catch mismatch {
       fail BadInput { message: "{tray.file}: {describe(mismatch)}" }
     }
   }
 
   stretch
+}
+
+type Outcome = tallied(Stretch) | refused(BadInput)
+
+// What a core made of a batch, with the file of each tray that it opened. A fault is held back,
+// since a tray above it may yet turn out to be a repeat.
+type Reading { batch: Batch, files: List<io.Stat>, outcome: Outcome }
+
+fn read_batch(folder: Path, take batch: Batch, settings: Settings) -> Reading {
+  var files = List<io.Stat>()
+  outcome = Outcome.tallied(read_stretch(ScanFolder(folder), batch, settings, edit files)) catch e {
+    :refused(e)
+  }
+
+  Reading { batch, files, outcome }
+}
+
+type Progress { hole: Hole, files: FileSet = FileSet() }
+
+// The parser refuses a repeated name, but a file may have several, as through a link.
+fn Progress.add(edit self, take reading: Reading) {
+  for index, file in reading.files {
+    if @files.add(file) { continue }
+    name = reading.batch.tray(index).file
+    fail BadInput { message: "{name}: this tray is already listed, under another name" }
+  }
+
+  match take reading.outcome {
+    :tallied(stretch) => @hole.add(stretch)
+    :refused(fault) => fail fault
+  }
 }
 
 // Each core holds one scan at a time. Of several bad trays, the shallowest is reported.
@@ -113,16 +171,16 @@ fn follow_log(folder: Path, take log: LogStream, settings: Settings) -> Hole {
   if log.is_last_batch() { cores.at_most(1) }  // Threads take longer to start than a short hole.
 
   start = log.start()
-  (whole, _) = cores.fold_stream(
+  (done, _) = cores.fold_stream(
     log,
     LogStream.next,
     :in_order,
-    Hole(start, settings),
-    batch => read_stretch(folder, batch, settings),
-    (edit hole, take stretch) => hole.add(stretch),
+    Progress { hole: Hole(start, settings) },
+    (take batch) => read_batch(folder, batch, settings),
+    (edit progress, take reading) => progress.add(reading),
   )
 
-  whole
+  done.hole
 }
 
 // Reads a long log as its trays are needed. Returns none if the log is short, has any fault or
