@@ -316,3 +316,20 @@ test "no file is counted twice, and the shallowest fault is reported" (seed: u32
     expect found == "{names.size} mm"
   }
 }
+
+// The core was broken to fit tray a, which it fills to the end.
+test "a note at a tray's end is about the break there" with scenarios {
+  with_hole("start 0\ntray a\nhandling 64\ntray b\nmarker 1", () => {
+    // It doesn't rejoin a natural crack that's further off.
+    write_file("hole/a", scan_of([(:rock, 60), (:crack, 1), (:rock, 3)]))
+    write_file("hole/b", scan_of([(:rock, 60), (:marker, 20)]))
+    expect line_of(run_command("hole"), 1) == "1 0.000 1.000 1000 123 12.3 0 2 0 0.0"
+
+    write_file("hole/a", scan_of([(:rock, 64)]))
+    expect run_command("hole").exit_code == 0
+
+    // Chips from the break went into the next tray.
+    write_file("hole/b", scan_of([(:rubble, 2), (:rock, 60), (:marker, 20)]))
+    expect line_of(run_command("hole"), 1) == "1 0.000 1.000 1000 126 12.6 2 1 124 12.4"
+  })
+}
