@@ -147,3 +147,30 @@ test "one more note changes no recovery, and lowers no interval's soundness" (
     expect after.recovered() == before[index].recovered()
   }
 }
+
+// This doesn't ask what a break is, but only where one piece of rock stops and the next starts.
+test "a note at either broken face rejoins two pieces, whatever lies between" (
+  seed: u32,
+  note_tolerance: Small,
+  is_upper_face: Bool,
+) {
+  fillings: List<Kind> = [:crack, :gap, :rubble]
+  var rng = random.new(seed), trays: List<Layout> = [Layout { kinds: [], notes: [] }]
+  trays[0].kinds.grow_by(60, :rock)
+  for _ in 0..=rng.below(5) {
+    if rng.below(2) == 0 {
+      trays.push(Layout { kinds: [], notes: [] })
+    } else {
+      trays[trays.size - 1].kinds.grow_by(1 + rng.below(12), fillings[rng.below(3)])
+    }
+  }
+
+  if is_upper_face { trays[0].notes.push(60) }
+  edit lower = trays[trays.size - 1]
+  if not is_upper_face { lower.notes.push(max(lower.kinds.size - 1, 0)) }
+  lower.kinds.grow_by(60, :rock)
+
+  hole = run_program(trays, Settings { note_tolerance }, u8(rng.below(256)))
+  expect hole.stray_notes.is_empty()
+  expect intervals_of(hole)[0].sound == 120
+}

@@ -8,7 +8,8 @@ import ./stretch { Settings }
 // A crack is a gap here.
 pub spec type What = rock | rubble | gap | marker | tray_end
 
-// One millimeter of core, or a tray's end. Only the first millimeter of a marker block has a depth.
+// One millimeter of core, or either end of a tray. Only a marker block's first millimeter has a
+// depth.
 pub spec data Spot { what: What, is_noted: Bool = false, depth: Depth? = none }
 
 // A tray's scan, and the log's `marker` and `handling` lines for it.
@@ -21,6 +22,12 @@ pub spec fn LoggedScan.has_notes_of(self, other: LoggedScan) -> Bool {
     and every note in other.handling_notes { @handling_notes.has(note) }
 }
 
+pub spec fn LoggedScan.is_noted(self, settings: Settings, at: Int) -> Bool {
+  any note in @handling_notes {
+    plain_scan.is_about(@scan, settings.thresholds, settings.note_tolerance, note, at)
+  }
+}
+
 pub spec fn LoggedScan.spot(self, settings: Settings, at: Int) -> Spot {
   thresholds = settings.thresholds
   what: What = match plain_scan.kind(@scan, thresholds, at) {
@@ -30,10 +37,7 @@ pub spec fn LoggedScan.spot(self, settings: Settings, at: Int) -> Spot {
     :marker => :marker
   }
 
-  is_noted = any note in @handling_notes {
-    plain_scan.is_about(@scan, thresholds, settings.note_tolerance, note, at)
-  }
-
+  is_noted = @is_noted(settings, at)
   if not plain_scan.begins_block(@scan, thresholds, at) { return Spot { what, is_noted } }
   Spot { what, is_noted, depth: @marker_depths.get(plain_scan.block_count(@scan, thresholds, at)) }
 }
@@ -47,9 +51,18 @@ pub spec fn LoggedScan.millimeters(self, settings: Settings) -> [Spot] {
   range_list(0, @scan.size / 2).map(at => @spot(settings, at))
 }
 
+pub spec fn LoggedScan.end(self, settings: Settings, at: Int) -> Spot {
+  Spot { what: :tray_end, is_noted: @is_noted(settings, at) }
+}
+
+// A tray's millimeters, between its two ends.
+pub spec fn LoggedScan.spots(self, settings: Settings) -> [Spot] {
+  [@end(settings, 0)] + @millimeters(settings) + [@end(settings, @scan.size / 2)]
+}
+
 // Lays the trays end to end.
 pub spec fn laid_out(trays: [LoggedScan], settings: Settings) -> [Spot] {
-  trays.flat_map(tray => tray.millimeters(settings) + [Spot { what: :tray_end }])
+  trays.flat_map(tray => tray.spots(settings))
 }
 
 // Where each handling note is that has no break near it, in the log's order.

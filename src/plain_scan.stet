@@ -38,7 +38,9 @@ pub spec fn block_count(scan: [u8], thresholds: Thresholds, end: Int) -> Int {
   block_count(scan, thresholds, end - 1) + Int(begins_block(scan, thresholds, end - 1))
 }
 
+// The core is also broken at each end of a tray.
 pub spec fn is_break(scan: [u8], thresholds: Thresholds, at: Int) -> Bool {
+  if at == 0 or at == scan.size / 2 { return true }
   0 <= at < scan.size / 2 and kind(scan, thresholds, at) is :crack | :gap | :rubble
 }
 
@@ -54,7 +56,7 @@ pub spec fn is_about(
 
   is_break(scan, thresholds, at)
     and (at - note).abs() <= tolerance
-    and every other in 0..scan.size / 2 {
+    and every other in 0..=scan.size / 2 {
       if is_break(scan, thresholds, other) {
         if other < at {
           (other - note).abs() > (at - note).abs()
@@ -69,7 +71,7 @@ pub spec fn is_about(
 pub spec fn is_stray(scan: [u8], thresholds: Thresholds, tolerance: Int, note: Int) -> Bool {
   opaque
 
-  every at in 0..scan.size / 2 {
+  every at in 0..=scan.size / 2 {
     not is_break(scan, thresholds, at) or (at - note).abs() > tolerance
   }
 }
