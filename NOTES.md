@@ -24,8 +24,9 @@ SPEC.md is a short brief. These are the readings that were chosen, for the owner
    blocks, there's no report.
 
 ## Other rules
-- A note goes to the nearest crack, gap or rubble in its own tray, and a tie goes to the shallower.
-  It covers everything between the two pieces of rock. Notes may be repeated or out of order.
+- A note goes to the nearest crack, gap, rubble or end of its own tray, and a tie goes to the
+  shallower. It covers everything between the two pieces of rock, even in another tray. Notes may be
+  repeated or out of order.
 - Percentages are rounded to the nearest tenth, with halves going up. Flags go by exact millimeters.
 - A depth can't be negative, or finer than a millimeter.
 - A tray's file has to be inside the hole's folder. It can be listed only once, even by a link or

@@ -59,6 +59,7 @@ several rows, give each its own scan. A millimeter is the first of these that fi
 | crack | brightness below 40 | `--rock-brightness` |
 | rock | anything else | |
 
+A break is a crack, a gap, rubble or either end of a tray.
 Two pieces are rejoined if the break between them is noted, or if it's at a tray's end and has no
 rubble. Only their rock counts toward the length, and nothing is rejoined across a marker block.
 Cracks count as gaps in the report.

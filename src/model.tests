@@ -7,8 +7,8 @@ import ./samples { intervals_of, scan_of }
 import ./scan { Kind }
 import ./stretch { Settings, Stretch }
 
-// One millimeter of a tray.
-data Cell { kind: Kind, tray: Int, is_noted: Bool = false }
+// One millimeter of a tray, or with no kind, a noted end of one.
+data Cell { kind: Kind?, tray: Int, is_noted: Bool = false }
 
 data Layout { kinds: List<Kind>, notes: List<Int> }
 data Totals { rock: Int, rubble: Int, gaps: Int, pieces: Int, sound: Int }
@@ -63,6 +63,7 @@ fn run_program(trays: [Layout], settings: Settings, cuts: u8 = 0) -> Hole {
 fn model_break(kinds: [Kind], note: Int, tolerance: Int) -> Int? {
   for distance in 0..=tolerance {
     for at in [note - distance, note + distance] {
+      if at == 0 or at == kinds.size { return at }
       if kinds.get(at) is some(:crack | :gap | :rubble) { return at }
     }
   }
@@ -75,6 +76,8 @@ fn model_intervals(trays: [Layout], tolerance: Int) -> List<List<Cell>> {
   var intervals: List<List<Cell>> = [[]]
   for index, tray in trays {
     noted = tray.notes.filter_map(note => model_break(tray.kinds, note, tolerance))
+    noted_end = Cell { kind: none, tray: index, is_noted: true }
+    if noted.has(0) { intervals[intervals.size - 1].push(noted_end) }
     for at, kind in tray.kinds {
       if kind is not :marker {
         intervals[intervals.size - 1].push(Cell { kind, tray: index, is_noted: noted.has(at) })
@@ -82,6 +85,8 @@ fn model_intervals(trays: [Layout], tolerance: Int) -> List<List<Cell>> {
         intervals.push([])
       }
     }
+
+    if noted.has(tray.kinds.size) { intervals[intervals.size - 1].push(noted_end) }
   }
 
   intervals

@@ -3,12 +3,12 @@
 import ./plain_scan
 import ./scan { Scan, Thresholds, kind_at }
 
-// Returns the millimeter of crack, gap or rubble that's nearest to the note, and no further from it
-// than the tolerance. A tie goes to the shallower one. Other notes play no part, so adding a note
-// can't take a break away from another.
+// Returns the millimeter of crack, gap or rubble, or the end of the tray, that's nearest to the
+// note, and no further from it than the tolerance. A tie goes to the shallower one. Other notes
+// play no part, so adding a note can't take a break away from another.
 pub fn nearest_break(scan: Scan, thresholds: Thresholds, note: Size, tolerance: Size) -> Size? {
   claim if result is some(at) {
-    (at - note).abs() <= tolerance and at < scan.size / 2 and is_break(scan, at, thresholds)
+    (at - note).abs() <= tolerance and plain_scan.is_break(scan, thresholds, at)
   }
 
   // It finds the one break that the note is about, and misses none.
@@ -19,7 +19,7 @@ pub fn nearest_break(scan: Scan, thresholds: Thresholds, note: Size, tolerance: 
   claim (result is none) == plain_scan.is_stray(scan, thresholds, tolerance, note)
 
   var nearest: Size? = none
-  for at in max(note - tolerance, 0)..min(note + tolerance + 1, scan.size / 2) {
+  for at in max(note - tolerance, 0)..=min(note + tolerance, scan.size / 2) {
     invariant every other in max(note - tolerance, 0)..at {
       if plain_scan.is_break(scan, thresholds, other) {
         nearest is some(best)
@@ -30,12 +30,13 @@ pub fn nearest_break(scan: Scan, thresholds: Thresholds, note: Size, tolerance: 
     }
 
     if nearest is some(best) and (best - note).abs() <= (at - note).abs() { break }
-    if is_break(scan, at, thresholds) { nearest = at }
+    if at == 0 or at == scan.size / 2 or is_broken(scan, at, thresholds) { nearest = at }
   }
 
   nearest
 }
 
-fn is_break(scan: Scan, position: Size, thresholds: Thresholds) -> Bool {
-  kind_at(scan, position, thresholds) is :crack | :gap | :rubble
+// Whether the scan itself shows a break here.
+pub fn is_broken(scan: Scan, position: Size, thresholds: Thresholds) -> Bool {
+  position < scan.size / 2 and kind_at(scan, position, thresholds) is :crack | :gap | :rubble
 }

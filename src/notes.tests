@@ -1,6 +1,6 @@
 import ./samples { scan_of }
 
-// The breaks are at 20, 26 to 28, and 60.
+// The breaks are at 20, 26 to 28, and 60, and at the tray's ends, 0 and 61.
 fn break_for(note: Size, tolerance: Size = 5) -> Size? {
   scan = scan_of([
     (:rock, 20),
@@ -28,6 +28,8 @@ test "a note may miss by the tolerance, and no more" {
 test "a marker block isn't a break" { expect break_for(50) is none }
 
 test "a note may be at either end of the tray, or far beyond it" {
-  expect break_for(0) is none and break_for(65) == 60 and break_for(1 << 56) is none
-  expect break_for(1 << 56, tolerance: 1 << 56) == 60
+  expect break_for(0) == 0 and break_for(5) == 0 and break_for(6) is none
+  expect break_for(60) == 60 and break_for(65) == 61 and break_for(66) == 61
+  expect break_for(67) is none and break_for(1 << 56) is none
+  expect break_for(1 << 56, tolerance: 1 << 56) == 61
 }

@@ -32,7 +32,7 @@ pub type Stretch {
   pub readonly sections: List<Section> = [],
   pub readonly rest: Tally,  // what follows the last marker block
   spans: Spans = Spans(),  // of the latest tray
-  noted: List<Size> = [],  // a position inside each of its noted breaks, in order
+  noted: List<Size> = [],  // a position inside each of its noted spans, in order
   pub readonly trays: ProofOnly<List<LoggedScan>> = proof_only([]),  // all that were added
 }
   claim are_tallies_of(@sections, @rest, laid_out(@trays, @settings), @settings.sound_above)
@@ -87,12 +87,13 @@ pub fn Stretch.add_tray(edit self, tray: Tray, scan: Scan) {
     fail MarkerMismatch { logged: tray.marker_depths.size, found: @marker_positions(scan) }
   }
 
-  place_notes(tray, scan, @settings, edit @noted, edit @stray_notes)
-  spec above = laid_out(@trays, @settings)
+  noted_ends = place_notes(tray, scan, @settings, edit @noted, edit @stray_notes)
+  spec above = laid_out(@trays, @settings) + [logged(tray, scan).end(@settings, 0)]
   spec spots = logged(tray, scan).millimeters(@settings)
   proof spans_are_runs(@spans, scan, thresholds)
-  proof trays_end_in_no_rock(@trays, @settings)
   var tally = @rest, markers_passed = 0, notes_passed = 0
+  add_tray_end(edit tally, noted_ends.upper)
+  proof tray_ends(laid_out(@trays, @settings), noted_ends.upper, @sections, @rest, tally)
   for index in 0..@spans.count {
     invariant @sections.sum(each => each.tally.length()) + tally.length() + @markers
       == @scanned + @spans.start(index)
@@ -143,14 +144,23 @@ pub fn Stretch.add_tray(edit self, tray: Tray, scan: Scan) {
   }
 
   spec before_end = tally
-  tally.add(:tray_end)
-  proof tray_ends(above + spots, @sections, before_end, tally)
+  add_tray_end(edit tally, noted_ends.lower)
+  proof tray_ends(above + spots, noted_ends.lower, @sections, before_end, tally)
   @trays = proof_only(@trays + [logged(tray, scan)])
   @rest = tally
   @scanned += scan.size / 2
 }
 
 pub fn Stretch.into_stray_notes(take self) -> List<StrayNote> { @stray_notes }
+
+inline fn add_tray_end(edit tally: Tally, is_noted: Bool) {
+  claim tally.count() == (old tally).count().with_break(0, 0, true, is_noted)
+
+  tally.add(:tray_end)
+  if is_noted { tally.add(:handling_note) }
+}
+
+data NotedEnds { upper: Bool = false, lower: Bool = false }
 
 // Finds the tray's noted breaks, and records any stray notes.
 fn place_notes(
@@ -159,13 +169,16 @@ fn place_notes(
   settings: Settings,
   edit noted: List<Size>,
   edit stray_notes: List<StrayNote>,
-) {
+) -> NotedEnds {
   spec thresholds = settings.thresholds
   spec tolerance = settings.note_tolerance
   claim are_noted(noted, logged(tray, scan), settings)
+  claim result.upper == logged(tray, scan).is_noted(settings, 0)
+  claim result.lower == logged(tray, scan).is_noted(settings, scan.size / 2)
   claim stray_notes.map(note => note.position)
     == (old stray_notes).map(note => note.position) + logged(tray, scan).stray_notes(settings)
 
+  var ends = NotedEnds {}
   noted.clear()
   for index, note in tray.handling_notes {
     invariant stray_notes.map(each => each.position)
@@ -174,12 +187,17 @@ fn place_notes(
       )
 
     match notes.nearest_break(scan, settings.thresholds, note, settings.note_tolerance) {
-      some(position) => noted.push(position)
+      some(position) => {
+        ends.upper |= position == 0
+        ends.lower |= position == scan.size / 2
+        if notes.is_broken(scan, position, settings.thresholds) { noted.push(position) }
+      }
       none => stray_notes.push(StrayNote { file: tray.file, position: note })
     }
   }
 
   noted.sort()
+  ends
 }
 
 fn Stretch.marker_positions(self, scan: Scan) -> List<Size> {

@@ -3,7 +3,7 @@ part of hole
 
 proof fn tray_is_more_noted(noted: LoggedScan, plain: LoggedScan, settings: Settings) {
   require noted.has_notes_of(plain)
-  claim is_more_noted(noted.millimeters(settings), plain.millimeters(settings))
+  claim is_more_noted(noted.spots(settings), plain.spots(settings))
 }
 
 proof fn trays_are_more_noted(noted: [LoggedScan], plain: [LoggedScan], settings: Settings) {

@@ -27,14 +27,20 @@ spec fn PlainSpan.up_to(self, at: Int) -> [Spot] {
   @above + @tray.millimeters(@settings)[..at]
 }
 
-// These are the millimeters that the tray's notes are about, in order.
+spec fn is_in_break(tray: LoggedScan, settings: Settings, at: Int) -> Bool {
+  at < tray.scan.size / 2
+    and plain_scan.kind(tray.scan, settings.thresholds, at) is :crack | :gap | :rubble
+}
+
+// These are the broken millimeters that the tray's notes are about, in order.
 spec fn are_noted(noted: [Size], tray: LoggedScan, settings: Settings) -> Bool {
   (every j in 0..noted.size {
     every i in 0..j { noted[i] <= noted[j] }
   })
-    and (every at in noted { plain_scan.is_break(tray.scan, settings.thresholds, at) })
+    and (every at in noted { is_in_break(tray, settings, at) })
     and every at in 0..tray.scan.size / 2 {
-      noted.any(each => each == at) == tray.spot(settings, at).is_noted
+      noted.any(each => each == at)
+        == (is_in_break(tray, settings, at) and tray.is_noted(settings, at))
     }
 }
 
@@ -44,7 +50,8 @@ spec fn are_passed(noted: [Size], count: Int, position: Int) -> Bool {
 }
 
 proof fn notes_in_span(span: PlainSpan, noted: [Size], first: Int, last: Int) {
-  require span.is_whole(), are_noted(noted, span.tray, span.settings)
+  require span.is_whole(), span.kind() is :rubble | :gap | :crack
+  require are_noted(noted, span.tray, span.settings)
   require are_passed(noted, first, span.start), are_passed(noted, last, span.end)
   claim (last > first) == span.spots().any(spot => spot.is_noted)
 }
@@ -96,10 +103,21 @@ proof fn break_run(
   tallies.adding_break(last_core(spots), run, what, before.sound_above)
 }
 
-proof fn tray_ends(spots: [Spot], sections: [Section], before: Tally, after: Tally) {
+proof fn tray_ends(
+  spots: [Spot],
+  is_noted: Bool,
+  sections: [Section],
+  before: Tally,
+  after: Tally,
+) {
   require are_tallies_of(sections, before, spots, before.sound_above)
-  require after.count() == before.count().with_step(:tray_end)
-  claim are_tallies_of(sections, after, spots + [Spot { what: :tray_end }], before.sound_above)
+  require after.count() == before.count().with_break(0, 0, true, is_noted)
+  claim are_tallies_of(
+    sections,
+    after,
+    spots + [Spot { what: :tray_end, is_noted }],
+    before.sound_above,
+  )
 }
 
 proof fn rock_span(span: PlainSpan, sections: [Section], before: Tally, after: Tally) {
