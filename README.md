@@ -20,7 +20,8 @@ An interval runs from one depth marker block to the next. *Recovery* is its rock
 capped at 100%. To choose another length, run `tmp/drillcore example --sound-above 200`.
 
 The exit code is 0 for a clean report, 1 for a report with a flag, 2 for bad input, which gives no
-report, and 3 if the report couldn't be written.
+report, and 3 if the report couldn't be written. A closed pipe gives 141, and running out of memory
+gives 102.
 
 | Flag | Meaning |
 |-|-|
@@ -88,7 +89,8 @@ them, in runs that don't crash. The steps in src/proofs/ needn't be read.
   the rock, rubble and gaps of all of the intervals, and with its markers they add up to the length
   of the scans.
 - **The exit code.** A report exits with 1 if an interval is flagged or a note is stray, and otherwise
-  with 0, unless it couldn't be written. Input that's refused exits with 2, and gets no report.
+  with 0, unless it couldn't be written, which gives 3. A hole that's refused exits with 2, and gets
+  no report. That a bad command line exits with 2 is only tested.
 
 The proofs begin with a batch of up to 256 trays that has been parsed, and the bytes that were read
 for each. Of the parser, it's proved only that a `handling` line adds its number to the batch's notes

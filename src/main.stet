@@ -223,16 +223,17 @@ fn main() -> u8 {
     any cli.read<Options>(_, _, _, _, _) returned options { settings == options.settings() }
   }
 
-  // A flag always shows in the exit code, and a clean hole is never said to have one.
+  // A flag always shows in the exit code, and a clean hole is never said to have one. The codes
+  // are written out, so that a slip in a constant can't change these claims too.
   claim every read_hole returned hole {
-    result == exit_output_lost or result == if report.has_any_flag(hole) { exit_flagged } else { 0 }
+    result == 3 or result == if report.has_any_flag(hole) { 1 } else { 0 }
   }
 
-  claim if result == exit_output_lost { io.with_stdout failed _ }
+  claim (result == 3) == (io.with_stdout failed _)
 
   // Good input gets a report, and bad input gets none.
-  claim not (read_hole returned _) or result == exit_output_lost or report.print returned _
-  claim if read_hole failed _ { result == exit_bad_input and report.print never called }
+  claim not (read_hole returned _) or result == 3 or report.print returned _
+  claim if read_hole failed _ { result == 2 and report.print never called }
   claim before report.print(hole) { last read_hole returned read and identical(read, hole) }
 
   options = cli.read<Options>("drillcore") catch e { return cli.report(e) }
