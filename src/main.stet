@@ -77,6 +77,9 @@ fn ScanFolder.stat(self, name: Str, path: Path) -> io.Stat {
 
 // Also adds the scan's file to `files`.
 fn read_scan(folder: ScanFolder, tray: Tray, edit files: List<io.Stat>) -> Scan {
+  // The scan is all that was read, and no more.
+  claim if succeeds { last io.read returned contents and result == contents }
+
   name = system.decode_file_name(tray.file)
   path = folder.path.inside(name)
     else fail BadInput { message: "{tray.file}: expected a plain path inside the hole's folder" }
@@ -138,6 +141,12 @@ type Outcome = tallied(Stretch) | refused(BadInput)
 type Reading { batch: Batch, files: List<io.Stat>, outcome: Outcome }
 
 fn read_batch(folder: Path, take batch: Batch, settings: Settings) -> Reading {
+  // It passes on the batch's stretch, and hides no fault.
+  claim (result.outcome is :refused(_)) == (read_stretch failed _)
+  claim if result.outcome is :tallied(stretch) {
+    last read_stretch returned read and identical(read, stretch)
+  }
+
   var files = List<io.Stat>()
   outcome = Outcome.tallied(read_stretch(ScanFolder(folder), batch, settings, edit files)) catch e {
     :refused(e)
@@ -150,6 +159,13 @@ type Progress { hole: Hole, files: FileSet = FileSet() }
 
 // The parser refuses a repeated name, but a file may have several, as through a link.
 fn Progress.add(edit self, take reading: Reading) {
+  // All of the batch's trays reach the hole, or else the hole is refused.
+  claim if succeeds {
+    (old reading).outcome is :tallied(stretch) and @hole.trays == old @hole.trays + stretch.trays
+  }
+
+  claim @hole.start == old @hole.start and @hole.settings == old @hole.settings
+
   for index, file in reading.files {
     if @files.add(file) { continue }
     name = reading.batch.tray(index).file
