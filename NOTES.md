@@ -11,6 +11,14 @@ SPEC.md is a short brief. These are the readings that were chosen, for the owner
   and markers. A crack is empty space, so it counts as a gap, and isn't recovered core.
 - **Is every tray end a handling break?** Yes, unless rubble or a marker block lies between the two
   pieces. So a natural fracture that falls just at a tray's end is rejoined too.
+- **Is there a limit to what a rejoined break may span?** No. Pieces are rejoined across a whole
+  empty tray, or a scan of no bytes, and one note rejoins them across 700 mm of rubble, all with no
+  flag. The alternative is a longest break, which the owner would have to choose.
+- **Should missing trays be noticed?** They aren't. A scan that the log doesn't list is ignored, one
+  that's cut short at an even byte only lowers the recovery, and a log with no trays gets an empty
+  report and exit code 0. The alternative is to flag unlisted scans, and refuse empty logs and scans.
+- **Is a copy of a scan another tray?** Yes, since only a second name for the same file is refused.
+  The alternative is to flag scans that have the same bytes.
 - **What does the scanner write?** The spec gives no file format and no thresholds. The formats are
   this program's own, and the default thresholds haven't been tried on a real scanner.
 

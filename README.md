@@ -60,18 +60,17 @@ several rows, give each its own scan. A millimeter is the first of these that fi
 | crack | brightness below 40 | `--rock-brightness` |
 | rock | anything else | |
 
-A break is a crack, a gap, rubble or either end of a tray.
-Two pieces are rejoined if the break between them is noted, or if it's at a tray's end and has no
-rubble. Only their rock counts toward the length, and nothing is rejoined across a marker block.
-Cracks count as gaps in the report.
+A break is a crack, a gap, rubble or either end of a tray. Two pieces are rejoined if the break
+between them is noted, or if it's at a tray's end and has no rubble. Only their rock counts toward
+the length, and nothing is rejoined across a marker block. Cracks count as gaps in the report.
 
 ## What's proved
 Three files say what the answers should be, a millimeter or a row at a time, and are never run:
 src/plain_scan.stet, src/plain_core.stet and src/plain_table.stet. The fast code is proved to match
 them, in runs that don't crash. The steps in src/proofs/ needn't be read.
 
-- **The scan.** For any readings and thresholds, the vector scan finds just the runs and the marker
-  blocks that a plain scan does, by the table above.
+- **The scan.** For any readings, and any thresholds that the command accepts, the vector scan finds
+  just the runs and the marker blocks that a plain scan does, by the table above.
 - **Depths.** Each block gets the depth of its own `marker` line. A tray's blocks and lines are
   refused exactly when their counts differ.
 - **Notes.** A note goes to the nearest break within the tolerance, or to the shallower of two. It's
@@ -102,10 +101,12 @@ Stet to keep the cores' results in order, and the compiler to make the right vec
   which tray a line belongs to, and that depths increase.
 - Each of the log's batches is added to the hole once, and in order, below its `start`. In the built
   program, pieces are rejoined across batches on one, two and four cores.
-- Each tray's file is the one that the log names, and each option sets the right number.
+- Each tray's file is the one that the log names, and no file is counted twice under two names.
+- A comment hides no line of the log, and each option sets the right number.
 - The headings, the columns' widths and the `STRAY NOTE` lines, and that nothing else is printed.
   The whole report matches a plain layout on generated holes.
-- Which other input is refused, and with what message, and starting again if a long log changes.
+- That good input isn't refused, which other input is and with what message, and starting again if a
+  long log changes.
 
 Tests also compare the scan and the intervals with slow models of their own, which share nothing with
 the proofs. The built program's vector code is tried on random bytes.
@@ -123,12 +124,12 @@ from a machine with four, and with the scans in its file cache.
 |-|-|-|
 | The example | 1 ms | 2 MB |
 | 3,000 one-meter trays | 10 ms | 3 MB |
-| 600,000 of them, or 1.2 GB | 0.5 to 0.9 s | 6 MB |
-| The same, on one core | 2 s | 4 MB |
-| The same on four, with file names that aren't numbered | 0.9 s | 70 MB |
+| 600,000 of them, or 1.2 GB | 0.9 s | 7 MB |
+| The same, on one core | 2.6 s | 5 MB |
+| The same on four, with file names that aren't numbered | about 1 s | 70 MB |
 | One scan of 1 GB | 0.2 s | 1 GB |
 
-About nine tenths of a deep hole's time goes to opening, reading and closing its files. Each core
+About nine tenths of a deep hole's time goes to finding, reading and closing its files. Each core
 holds one whole scan at a time, and pure noise needs up to five times its size. A long log is held
 whole only if the input has a fault, or if the log changes during the run.
 
