@@ -126,7 +126,7 @@ from a machine with four, and with the scans in its file cache.
 | 3,000 one-meter trays | 10 ms | 3 MB |
 | 600,000 of them, or 1.2 GB | 0.9 s | 7 MB |
 | The same, on one core | 2.6 s | 5 MB |
-| The same on four, with file names that aren't numbered | about 1 s | 70 MB |
+| The same on four, with file names that aren't numbered | 1.1 s | 60 MB |
 | One scan of 1 GB | 0.2 s | 1 GB |
 
 About nine tenths of a deep hole's time goes to finding, reading and closing its files. Each core
