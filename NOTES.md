@@ -1,26 +1,7 @@
 # Notes
 
 ## Open questions
-SPEC.md is a short brief. These are the readings that were chosen, for the owner to confirm.
-
-- **What is soundness a share of?** The drilled length, as in the usual Rock Quality Designation,
-  and not the recovered length. So core that was lost lowers the score.
-- **Does a piece of exactly the chosen length count?** No, since the spec says "above". To count
-  pieces of 100 mm or more, as some standards do, choose 99.
-- **Where do cracks go in the sum?** The spec classifies cracks, but adds up only rock, rubble, gaps
-  and markers. A crack is empty space, so it counts as a gap, and isn't recovered core.
-- **Is every tray end a handling break?** Yes, unless rubble or a marker block lies between the two
-  pieces. So a natural fracture that falls just at a tray's end is rejoined too.
-- **Is there a limit to what a rejoined break may span?** No. Pieces are rejoined across a whole
-  empty tray, or a scan of no bytes, and one note rejoins them across 700 mm of rubble, all with no
-  flag. The alternative is a longest break, which the owner would have to choose.
-- **Should missing trays be noticed?** They aren't. A scan that the log doesn't list is ignored, one
-  that's cut short at an even byte only lowers the recovery, and a log with no trays gets an empty
-  report and exit code 0. The alternative is to flag unlisted scans, and refuse empty logs and scans.
-- **Is a copy of a scan another tray?** Yes, since only a second name for the same file is refused.
-  The alternative is to flag scans that have the same bytes.
-- **What does the scanner write?** The spec gives no file format and no thresholds. The formats are
-  this program's own, and the default thresholds haven't been tried on a real scanner.
+None.
 
 ## Rules that must always hold
 1. Rock, rubble, gaps and markers add up to the scanned length, in whole millimeters.
@@ -29,9 +10,27 @@ SPEC.md is a short brief. These are the readings that were chosen, for the owner
 4. Recovery beyond the drilled length is flagged, and never trimmed.
 5. Only rock is sound. Rejoining two pieces never counts what lies between them.
 6. Core is never given a depth by guesswork. If the log and the scans disagree about the marker
-   blocks, there's no report.
+   blocks, there's no report and no list.
+7. The list and the report agree. In every interval, the rows add up to the report's recovered,
+   rubble and sound millimeters, and show as many pieces.
+8. Marking a break as natural never raises the soundness score. Neither kind of note changes
+   recovery or any depth.
 
 ## Other rules
+- Soundness is a share of the drilled length, as in the usual Rock Quality Designation. So core that
+  was lost lowers the score.
+- A piece of exactly the chosen length isn't sound. To count pieces of 100 mm or more, choose 99.
+- A crack is empty space, so it counts as a gap, and isn't recovered core.
+- Every tray end is a handling break, unless rubble or a marker block lies between the two pieces,
+  or the break has a natural note.
+- A break with a natural note is never rejoined, even if it has a handling note too. The two are
+  said to disagree only if the break has rock above and below it in one interval.
+- A rejoined break has no longest span. It may cross a whole empty tray, or with a note, any rubble.
+- The log alone says which trays there are. A scan that it doesn't list is ignored, one that's cut
+  short at an even byte only lowers the recovery, and a log with no trays gets exit code 0 and an
+  empty report, or just the list's heading.
+- A copy of a scan is another tray.
+- The formats are this program's own, and the default thresholds haven't been tried on a real scanner.
 - A note goes to the nearest crack, gap, rubble or end of its own tray, and a tie goes to the
   shallower. It covers everything between the two pieces of rock, even in another tray. Notes may be
   repeated or out of order.
@@ -40,9 +39,13 @@ SPEC.md is a short brief. These are the readings that were chosen, for the owner
 - A tray's file has to be inside the hole's folder. It can be listed only once, even by a link or
   another spelling, except that a disk that doesn't number its files is checked only by name.
 - Only one fault in the input is reported: the log's first, or else the shallowest tray's.
-- A report comes from one version of the log. If a long log changes during a run, it starts again.
+- A report or a list comes from one version of the log. If a long log changes during a run, it starts again.
 - A scan with an odd number of bytes is refused. An empty one is a tray of no length.
 - Marker blocks that touch are seen as one, so two blocks need a gap between them.
 - In the log, only a whole line can be a comment, so that a file's name may contain `#`.
 - The log's lines end in LF or CR LF. A comment with any other line end inside it is refused.
 - Empty space before the first known depth or after the last gets no row, but is in the scanned sum.
+- The list gives a tray's name byte for byte. STRAY NOTE and NOTES DISAGREE lines replace its control
+  characters.
+- With `--pieces`, those lines are written after the list. If standard error can't take them, the
+  exit code is still 1.
