@@ -4,18 +4,20 @@
 //   tray tray-01.scan   the next tray's file, which the lines below it are about
 //   marker 13.500       the depth that's written on the tray's next marker block
 //   handling 412        a break made in handling, in millimeters from the tray's start
+//   natural 980         a break that was there in the ground, measured in the same way
 import ./name_set { NameSet }
+import ./notes { Cause, Note }
 
 pub type Meters = Decimal(3)
 pub type Depth = Meters where it >= 0
 
-pub data Tray { file: Str, marker_depths: [Depth] = [], handling_notes: [Size] = [] }
+pub data Tray { file: Str, marker_depths: [Depth] = [], notes: [Note] = [] }
 
 // Trays that follow one another. They share their lists, so that a tray needs no allocation.
 pub type Batch {
   files: Text = "",
   marker_depths: List<Depth> = [],
-  handling_notes: List<Size> = [],
+  notes: List<Note> = [],
   starts: List<Offsets> = [],
 }
 
@@ -25,7 +27,7 @@ data Offsets { file: Size, depth: Size, note: Size }
 pub fn Batch.count(self) -> Size { @starts.size }
 
 fn Batch.ends(self) -> Offsets {
-  Offsets { file: @files.size, depth: @marker_depths.size, note: @handling_notes.size }
+  Offsets { file: @files.size, depth: @marker_depths.size, note: @notes.size }
 }
 
 pub fn Batch.tray(self, index: Size) -> Tray {
@@ -36,12 +38,12 @@ pub fn Batch.tray(self, index: Size) -> Tray {
   Tray {
     file: @files[start.file..end.file],
     marker_depths: @marker_depths[start.depth..end.depth],
-    handling_notes: @handling_notes[start.note..end.note],
+    notes: @notes[start.note..end.note],
   }
 }
 
 pub table Problem | message: Str {
-  unknown_word    | "expected start, tray, marker or handling"
+  unknown_word    | "expected start, tray, marker, handling or natural"
   bad_depth       | "expected a depth in meters, to the millimeter, such as 13.500"
   bad_position    | "expected whole millimeters from the start of the tray, such as 412"
   not_deeper      | "each depth must be greater than the one before"
@@ -110,15 +112,13 @@ fn Parser.end_batch(edit self) { @ready.push_back(replace(edit @filling, Batch {
 
 // The line has no blanks at its start.
 fn Parser.read_line(edit self, line: Str) {
-  // A `handling` line adds its note to the latest tray, and changes nothing else.
+  // A `handling` or `natural` line adds its note to the latest tray, and changes nothing else.
   claim if succeeds and value_after("handling", line) is some(millimeters) {
-    millimeters.to_int() is some(note)
-      and @filling.handling_notes.map(each => Int(each))
-        == (old @filling.handling_notes).map(each => Int(each)) + [note]
-      and identical(self, Parser {
-        ..old self,
-        filling: Batch { ..old @filling, handling_notes: @filling.handling_notes },
-      })
+    @has_added_note(old self, :handling, millimeters)
+  }
+
+  claim if succeeds and value_after("natural", line) is some(millimeters) {
+    @has_added_note(old self, :natural, millimeters)
   }
 
   if value_after("tray", line) is some(file) {
@@ -128,10 +128,9 @@ fn Parser.read_line(edit self, line: Str) {
     @filling.starts.push(@filling.ends())
     @filling.files.add(file)
   } else if value_after("handling", line) is some(millimeters) {
-    number = millimeters.to_int() else fail Problem.bad_position
-    position = Size.of(number) else fail Problem.bad_position
-    if @filling.count() == 0 { fail Problem.no_tray_yet }
-    @filling.handling_notes.push(position)
+    @read_note(:handling, millimeters)
+  } else if value_after("natural", line) is some(millimeters) {
+    @read_note(:natural, millimeters)
   } else if value_after("marker", line) is some(meters) {
     depth = @read_depth(meters)
     if @filling.count() == 0 { fail Problem.no_tray_yet }
@@ -145,6 +144,24 @@ fn Parser.read_line(edit self, line: Str) {
   } else if not line.is_empty() {
     fail Problem.unknown_word
   }
+}
+
+spec fn Parser.has_added_note(self, before: Parser, cause: Cause, millimeters: Str) -> Bool {
+  @filling.notes.last() is some(note)
+    and note.cause() == cause
+    and millimeters.to_int() == note.position()
+    and @filling.notes == before.filling.notes + [note]
+    and identical(self, Parser {
+      ..before,
+      filling: Batch { ..before.filling, notes: @filling.notes },
+    })
+}
+
+inline fn Parser.read_note(edit self, cause: Cause, millimeters: Str) {
+  number = millimeters.to_int() else fail Problem.bad_position
+  position = Size.of(number) else fail Problem.bad_position
+  if @filling.count() == 0 { fail Problem.no_tray_yet }
+  @filling.notes.push(Note(cause, position))
 }
 
 fn is_other_line_end(char: Char) -> Bool {

@@ -1,6 +1,6 @@
 import random
 
-data PlainTray { file: Text, marker_depths: List<Depth> = [], handling_notes: List<Size> = [] }
+data PlainTray { file: Text, marker_depths: List<Depth> = [], notes: List<(Cause, Size)> = [] }
 data CoreLog { start: Depth? = none, trays: List<PlainTray> = [] }
 
 fn parse(text: Str) -> CoreLog { parse_pieces([text], 2) }
@@ -20,8 +20,9 @@ fn parse_pieces(pieces: [Text], batch_size: Size) -> CoreLog {
 fn take_trays(edit parser: Parser, edit trays: List<PlainTray>) {
   while parser.take_batch() is some(batch) {
     for index in 0..batch.count() {
-      Tray { file, marker_depths, handling_notes } = batch.tray(index)
-      trays.push(PlainTray { file, marker_depths, handling_notes })
+      tray = batch.tray(index)
+      notes = tray.notes.map(note => (note.cause(), note.position()))
+      trays.push(PlainTray { file: tray.file, marker_depths: tray.marker_depths, notes })
     }
   }
 }
@@ -59,11 +60,14 @@ test "a line that's unknown or out of place is refused" {
   expect parse("tray a\ntray b\ntray a") fails BadLine { number: 3, problem: :repeated_tray }
 }
 
-test "a handling note is a whole number of millimeters along a tray" {
-  expect parse("tray a\nhandling 9\nhandling 0").trays[0].handling_notes == [9, 0]
-  expect parse("handling 9") fails BadLine { number: 1, problem: :no_tray_yet }
+test "a note is a whole number of millimeters along a tray" {
+  cause = each(Cause.all)
+  word = cause.name
+  expect parse("tray a\n{word} 9\n{word} 0").trays[0].notes == [(cause, 9), (cause, 0)]
+  expect parse("tray a\n{word} {1 << 56}").trays[0].notes == [(cause, 1 << 56)]
+  expect parse("{word} 9") fails BadLine { number: 1, problem: :no_tray_yet }
   position = each("", "-1", "1.5", "9 mm", "99999999999999999999")
-  expect parse("tray a\nhandling {position}") fails BadLine { number: 2, problem: :bad_position }
+  expect parse("tray a\n{word} {position}") fails BadLine { number: 2, problem: :bad_position }
 }
 
 // The plain parser, which takes the whole log at once.
@@ -100,11 +104,11 @@ fn PlainParser.read_line(edit self, line: Str) {
       edit tray = @log.trays.last() else fail Problem.no_tray_yet
       tray.marker_depths.push(depth)
     }
-    "handling" => {
+    "handling" | "natural" => {
       number = value.to_int() else fail Problem.bad_position
       position = Size.of(number) else fail Problem.bad_position
       edit tray = @log.trays.last() else fail Problem.no_tray_yet
-      tray.handling_notes.push(position)
+      tray.notes.push((if word == "natural" { :natural } else { :handling }, position))
     }
     else => fail Problem.unknown_word
   }
@@ -125,11 +129,20 @@ fn random_line(edit rng: random.Rng, index: Int) -> Text {
   (word, value) = match if index == 0 { 2 * rng.below(2) } else { 2 + rng.below(38) } {
     0 => ("start", "{index}.5")
     1..=19 => ("tray", "{pick(edit rng, ["t", "é ", "#", "0"])}{rng.below(200)}")
-    20..=27 => ("handling", "{rng.below(1000)}")
+    20..=27 => (pick(edit rng, ["handling", "natural"]), "{rng.below(1000)}")
     28..=35 => ("marker", "{index}.{rng.below(1000)}")
     36 | 37 => (pick(edit rng, ["", "#", "#tray"]), "")
     else => (
-      pick(edit rng, ["start", "tray", "marker", "handling", "trays", "\u{feff}tray", "\u{b}"]),
+      pick(edit rng, [
+        "start",
+        "tray",
+        "marker",
+        "handling",
+        "natural",
+        "trays",
+        "\u{feff}tray",
+        "\u{b}",
+      ]),
       pick(edit rng, ["", "1", "+7", "-0", "-1", "1e3", "0.0001", "1 2", "\u{b}1", "a\rb"]),
     )
   }

@@ -5,6 +5,7 @@ part proofs/hole, proofs/notes_rule
 import ./core_log { Depth }
 import ./interval { Interval }
 import ./interval_list { IntervalList, page_size }
+import ./notes { Cause }
 import ./plain_core { LoggedScan, PlainHole, Spot, cores, depths, laid_out }
 import ./stretch as stretches { Settings, StrayNote, Stretch, last_core }
 import ./tally as tallies { Tally, is_more_noted }
@@ -57,29 +58,36 @@ pub proof fn intervals_are_plain(hole: Hole) {
 
 // Adding `handling` lines anywhere in the log lowers no interval's sound length, and changes
 // neither its depths nor its recovery.
-pub proof fn notes_never_lower_soundness(before: Hole, after: Hole, index: Size) {
-  require after.settings == before.settings, after.start == before.start
-  require after.trays.size == before.trays.size
-  require every at, tray in after.trays { tray.has_notes_of(before.trays[at]) }
-  claim after.intervals().size == before.intervals().size
-  claim if before.intervals().get(index) is some(plain) {
-    after.intervals().get(index) is some(noted)
-      and noted.sound >= plain.sound
-      and (noted.top, noted.bottom) == (plain.top, plain.bottom)
-      and (noted.rock, noted.rubble) == (plain.rock, plain.rubble)
-  }
+pub proof fn handling_never_lowers_soundness(before: Hole, after: Hole, index: Size) {
+  require after.adds_notes_to(before, :handling)
+  claim is_as_sound(after.intervals(), before.intervals(), index)
 
-  intervals_are_plain(before)
-  intervals_are_plain(after)
-  trays_are_more_noted(after.trays, before.trays, before.settings)
-  cores_are_more_noted(after.plain().spots, before.plain().spots)
-  if index < before.intervals().size {
-    tallies.more_noted_core(
-      cores(after.plain().spots)[index],
-      cores(before.plain().spots)[index],
-      before.settings.sound_above,
-    )
-  }
+  hole_is_more_noted(before, after, index)
+}
+
+// Adding `natural` lines raises none, and changes neither its depths nor its recovery.
+pub proof fn natural_never_raises_soundness(before: Hole, after: Hole, index: Size) {
+  require after.adds_notes_to(before, :natural)
+  claim is_as_sound(before.intervals(), after.intervals(), index)
+
+  hole_is_more_noted(after, before, index)
+}
+
+pub spec fn Hole.adds_notes_to(self, other: Hole, cause: Cause) -> Bool {
+  @settings == other.settings
+    and @start == other.start
+    and @trays.size == other.trays.size
+    and every at, tray in @trays { tray.adds_notes_to(other.trays[at], cause) }
+}
+
+// The interval at `index` is at least as sound as the other's, with the same depths and recovery.
+pub spec fn is_as_sound(intervals: [Interval], others: [Interval], index: Size) -> Bool {
+  if intervals.size != others.size { return false }
+  other = others.get(index) else return true
+  interval = intervals[index]
+  interval.sound >= other.sound
+    and (interval.top, interval.bottom) == (other.top, other.bottom)
+    and (interval.rock, interval.rubble) == (other.rock, other.rubble)
 }
 
 pub fn Hole.new(start: Depth?, settings: Settings) -> Hole {

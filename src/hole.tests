@@ -1,4 +1,5 @@
 import ./core_log { Tray }
+import ./notes { Note }
 import ./samples { intervals_of, scan_of }
 import ./scan { Kind, Scan }
 import ./stretch { MarkerMismatch }
@@ -60,8 +61,8 @@ test "notes may be repeated or out of order, and never rejoin across a marker bl
     (:rock, 60),
   ])
   var hole = Hole(0.0, Settings {})
-  handling_notes: List<Size> = [208, 122, 30, 60, 186, 60]
-  hole.add_tray(Tray { file: "a", marker_depths: [1.0], handling_notes }, scan)
+  notes = [208, 122, 30, 60, 186, 60].map(position => Note(:handling, position))
+  hole.add_tray(Tray { file: "a", marker_depths: [1.0], notes }, scan)
   expect intervals_of(hole).map(each => each.sound) == [180, 0]
   expect hole.stray_notes == [StrayNote { file: "a", position: 30 }]
 }

@@ -25,7 +25,7 @@ const defaults = Settings {}
 data Options {
   folder: cli.File,  // holds log.txt and the scans that it names
   sound_above: Size = defaults.sound_above,  // a longer piece is sound
-  note_tolerance: Size = defaults.note_tolerance,  // how far a handling note may miss its break
+  note_tolerance: Size = defaults.note_tolerance,  // how far a note may miss its break
   rubble_height: u8 = defaults.thresholds.rubble_height,  // anything lower is a gap
   rock_height: u8 = defaults.thresholds.rock_height,  // anything lower is rubble
   rock_brightness: u8 = defaults.thresholds.rock_brightness,  // darker rock is a crack

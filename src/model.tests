@@ -3,14 +3,15 @@
 import random
 import ./core_log { Parser }
 import ./hole { Hole }
+import ./notes { Cause }
 import ./samples { intervals_of, scan_of }
 import ./scan { Kind }
 import ./stretch { Settings, Stretch }
 
-// One millimeter of a tray, or with no kind, a noted end of one.
-data Cell { kind: Kind?, tray: Int, is_noted: Bool = false }
+// One millimeter of a tray, or with no kind, an end of one.
+data Cell { kind: Kind?, tray: Int, at: Int, is_handling: Bool, is_natural: Bool }
 
-data Layout { kinds: List<Kind>, notes: List<Int> }
+data Layout { kinds: List<Kind>, notes: List<(Cause, Int)> }
 data Totals { rock: Int, rubble: Int, gaps: Int, pieces: Int, sound: Int }
 
 type Small = Int where 0 <= it <= 8
@@ -20,12 +21,16 @@ fn random_trays(seed: u32) -> List<Layout> {
   common: List<Kind> = [:rock, :rock, :rock, :rock, :crack, :gap, :gap, :rubble, :marker]
   var rng = random.new(seed), trays = List<Layout>()
   for _ in 0..=rng.below(5) {
-    var kinds = List<Kind>(), notes = List<Int>()
+    var kinds = List<Kind>(), notes = List<(Cause, Int)>()
     for _ in 0..rng.below(12) {
       kinds.grow_by(1 + rng.below(5), common[rng.below(common.size)])
     }
 
-    for _ in 0..rng.below(4) { notes.push(rng.below(kinds.size + 3)) }
+    for cause in Cause.all {
+      for _ in 0..rng.below(4) { notes.push((cause, rng.below(kinds.size + 3))) }
+    }
+
+    rng.shuffle(edit notes)
     trays.push(Layout { kinds, notes })
   }
 
@@ -37,7 +42,7 @@ fn run_program(trays: [Layout], settings: Settings, cuts: u8 = 0) -> Hole {
   var text = "start 0\n", depth = 0
   for index, tray in trays {
     text.add("tray {index}\n")
-    for note in tray.notes { text.add("handling {note}\n") }
+    for (cause, at) in tray.notes { text.add("{cause.name} {at}\n") }
     for at, kind in tray.kinds {
       if kind is :marker and tray.kinds.get(at - 1) != :marker {
         depth += 1
@@ -71,22 +76,31 @@ fn model_break(kinds: [Kind], note: Int, tolerance: Int) -> Int? {
   none
 }
 
+fn model_cell(kind: Kind?, tray: Int, at: Int, noted: [(Cause, Int?)]) -> Cell {
+  Cell {
+    kind,
+    tray,
+    at,
+    is_handling: noted.has((:handling, at)),
+    is_natural: noted.has((:natural, at)),
+  }
+}
+
 // Returns the cells of each interval, without the marker blocks.
 fn model_intervals(trays: [Layout], tolerance: Int) -> List<List<Cell>> {
   var intervals: List<List<Cell>> = [[]]
   for index, tray in trays {
-    noted = tray.notes.filter_map(note => model_break(tray.kinds, note, tolerance))
-    noted_end = Cell { kind: none, tray: index, is_noted: true }
-    if noted.has(0) { intervals[intervals.size - 1].push(noted_end) }
+    noted = tray.notes.map(((cause, at)) => (cause, model_break(tray.kinds, at, tolerance)))
+    intervals[intervals.size - 1].push(model_cell(none, index, 0, noted))
     for at, kind in tray.kinds {
       if kind is not :marker {
-        intervals[intervals.size - 1].push(Cell { kind, tray: index, is_noted: noted.has(at) })
+        intervals[intervals.size - 1].push(model_cell(kind, index, at, noted))
       } else if tray.kinds.get(at - 1) != :marker {
         intervals.push([])
       }
     }
 
-    if noted.has(tray.kinds.size) { intervals[intervals.size - 1].push(noted_end) }
+    intervals[intervals.size - 1].push(model_cell(none, index, tray.kinds.size, noted))
   }
 
   intervals
@@ -95,7 +109,8 @@ fn model_intervals(trays: [Layout], tolerance: Int) -> List<List<Cell>> {
 // Whether two millimeters of rock, with no other rock between them, are of one piece.
 fn is_one_piece(cells: [Cell], first: Int, second: Int) -> Bool {
   between = cells[first + 1..second]
-  if between.is_empty() or between.any(cell => cell.is_noted) { return true }
+  if between.any(cell => cell.is_natural) { return false }
+  if between.is_empty() or between.any(cell => cell.is_handling) { return true }
   cells[first].tray != cells[second].tray and between.all(cell => cell.kind != :rubble)
 }
 
@@ -131,33 +146,40 @@ test "a hole matches the model" (seed: u32, sound_above: Small, note_tolerance: 
   expect found
     == model_intervals(trays, note_tolerance).map(cells => model_totals(cells, sound_above))
   expect hole.lengths().markers == trays.sum(tray => tray.kinds.count(kind => kind is :marker))
-  expect hole.stray_notes.size == trays.sum(
-    tray => tray.notes.count(note => model_break(tray.kinds, note, note_tolerance) is none)
-  )
+  expect hole.stray_notes.map(note => Int(note.position)) == trays.flat_map(tray => {
+    tray.notes.map(note => note.1).filter(at => model_break(tray.kinds, at, note_tolerance) is none)
+  })
 }
 
-test "one more note changes no recovery, and lowers no interval's soundness" (
+test "one more note changes no recovery or depth, and moves soundness only its own way" (
   seed: u32,
   sound_above: Small,
   note_tolerance: Small,
   place: u16,
+  cause: Cause,
 ) {
   settings = Settings { sound_above, note_tolerance }
   var trays = random_trays(seed)
   before = intervals_of(run_program(trays, settings))
   edit tray = trays[Int(place) % trays.size]
-  tray.notes.push(Int(place) % (tray.kinds.size + 1))
+  tray.notes.push((cause, Int(place) % (tray.kinds.size + 1)))
   for index, after in intervals_of(run_program(trays, settings)) {
-    expect after.sound >= before[index].sound
+    match cause {
+      :handling => expect after.sound >= before[index].sound
+      :natural => expect after.sound <= before[index].sound
+    }
+
+    expect (after.top, after.bottom) == (before[index].top, before[index].bottom)
     expect after.recovered() == before[index].recovered()
   }
 }
 
 // This doesn't ask what a break is, but only where one piece of rock stops and the next starts.
-test "a note at either broken face rejoins two pieces, whatever lies between" (
+test "a note at either broken face rejoins or parts two pieces, whatever lies between" (
   seed: u32,
   note_tolerance: Small,
   is_upper_face: Bool,
+  cause: Cause,
 ) {
   fillings: List<Kind> = [:crack, :gap, :rubble]
   var rng = random.new(seed), trays: List<Layout> = [Layout { kinds: [], notes: [] }]
@@ -170,12 +192,12 @@ test "a note at either broken face rejoins two pieces, whatever lies between" (
     }
   }
 
-  if is_upper_face { trays[0].notes.push(60) }
+  if is_upper_face { trays[0].notes.push((cause, 60)) }
   edit lower = trays[trays.size - 1]
-  if not is_upper_face { lower.notes.push(max(lower.kinds.size - 1, 0)) }
+  if not is_upper_face { lower.notes.push((cause, max(lower.kinds.size - 1, 0))) }
   lower.kinds.grow_by(60, :rock)
 
   hole = run_program(trays, Settings { note_tolerance }, u8(rng.below(256)))
   expect hole.stray_notes.is_empty()
-  expect intervals_of(hole)[0].sound == 120
+  expect intervals_of(hole)[0].sound == if cause is :handling { 120 } else { 0 }
 }

@@ -1,7 +1,37 @@
-// Finds the break that a handling note is about. Notes are measured by hand, and a crack may be
-// only a millimeter wide, so a note is allowed to miss by a little.
+// The geologist's notes, and the break that each is about. Notes are measured by hand, and a crack
+// may be only a millimeter wide, so a note is allowed to miss by a little.
 import ./plain_scan
 import ./scan { Scan, Thresholds, kind_at }
+
+pub type Cause = handling | natural
+
+// A `handling` or `natural` line. Its cause is the lowest bit, so that a note takes only one word.
+pub type Note { code: NoteCode }
+
+type NoteCode = Int where 0 <= it <= (1 << 57) + 1
+
+pub fn Note.new(cause: Cause, position: Size) -> Note {
+  claim result.cause() == cause and result.position() == position
+
+  Note { code: 2 * position + Int(cause is :natural) }
+}
+
+pub fn Note.cause(self) -> Cause {
+  if @code % 2 == 1 { :natural } else { :handling }
+}
+
+pub fn Note.position(self) -> Size { @code / 2 }
+
+// Which kinds of note a break has.
+pub data Noted { handling: Bool = false, natural: Bool = false }
+
+pub fn Noted.of(cause: Cause) -> Noted {
+  Noted { handling: cause is :handling, natural: cause is :natural }
+}
+
+pub fn Noted.plus(self, other: Noted) -> Noted {
+  Noted { handling: @handling or other.handling, natural: @natural or other.natural }
+}
 
 // Returns the millimeter of crack, gap or rubble, or the end of the tray, that's nearest to the
 // note, and no further from it than the tolerance. A tie goes to the shallower one. Other notes

@@ -2,6 +2,7 @@
 // which is never run.
 import ./core_log { Depth }
 import ./interval { Interval }
+import ./notes { Cause, Note, Noted }
 import ./plain_scan
 import ./stretch { Settings }
 
@@ -10,22 +11,34 @@ pub spec type What = rock | rubble | gap | marker | tray_end
 
 // One millimeter of core, or either end of a tray. Only a marker block's first millimeter has a
 // depth.
-pub spec data Spot { what: What, is_noted: Bool = false, depth: Depth? = none }
+pub spec data Spot { what: What, noted: Noted = Noted {}, depth: Depth? = none }
 
-// A tray's scan, and the log's `marker` and `handling` lines for it.
-pub spec data LoggedScan { scan: List<u8>, marker_depths: List<Depth>, handling_notes: List<Size> }
+// A tray's scan, and the log's `marker`, `handling` and `natural` lines for it.
+pub spec data LoggedScan { scan: List<u8>, marker_depths: List<Depth>, notes: List<Note> }
 
-// The same tray, with all of the other's `handling` lines and perhaps more, in any order.
-pub spec fn LoggedScan.has_notes_of(self, other: LoggedScan) -> Bool {
+// The same tray, with all of the other's notes in any order, and perhaps more of this cause.
+pub spec fn LoggedScan.adds_notes_to(self, other: LoggedScan, cause: Cause) -> Bool {
   @scan == other.scan
     and @marker_depths == other.marker_depths
-    and every note in other.handling_notes { @handling_notes.has(note) }
+    and (every note in other.notes { @notes.has(note) })
+    and every note in @notes { note.cause() == cause or other.notes.has(note) }
 }
 
-pub spec fn LoggedScan.is_noted(self, settings: Settings, at: Int) -> Bool {
-  any note in @handling_notes {
-    plain_scan.is_about(@scan, settings.thresholds, settings.note_tolerance, note, at)
+pub spec fn LoggedScan.is_noted(self, settings: Settings, cause: Cause, at: Int) -> Bool {
+  any note in @notes {
+    note.cause() == cause
+      and plain_scan.is_about(
+        @scan,
+        settings.thresholds,
+        settings.note_tolerance,
+        note.position(),
+        at,
+      )
   }
+}
+
+pub spec fn LoggedScan.noted(self, settings: Settings, at: Int) -> Noted {
+  Noted { handling: @is_noted(settings, :handling, at), natural: @is_noted(settings, :natural, at) }
 }
 
 pub spec fn LoggedScan.spot(self, settings: Settings, at: Int) -> Spot {
@@ -37,9 +50,9 @@ pub spec fn LoggedScan.spot(self, settings: Settings, at: Int) -> Spot {
     :marker => :marker
   }
 
-  is_noted = @is_noted(settings, at)
-  if not plain_scan.begins_block(@scan, thresholds, at) { return Spot { what, is_noted } }
-  Spot { what, is_noted, depth: @marker_depths.get(plain_scan.block_count(@scan, thresholds, at)) }
+  noted = @noted(settings, at)
+  if not plain_scan.begins_block(@scan, thresholds, at) { return Spot { what, noted } }
+  Spot { what, noted, depth: @marker_depths.get(plain_scan.block_count(@scan, thresholds, at)) }
 }
 
 pub spec fn LoggedScan.millimeters(self, settings: Settings) -> [Spot] {
@@ -52,7 +65,7 @@ pub spec fn LoggedScan.millimeters(self, settings: Settings) -> [Spot] {
 }
 
 pub spec fn LoggedScan.end(self, settings: Settings, at: Int) -> Spot {
-  Spot { what: :tray_end, is_noted: @is_noted(settings, at) }
+  Spot { what: :tray_end, noted: @noted(settings, at) }
 }
 
 // A tray's millimeters, between its two ends.
@@ -65,11 +78,11 @@ pub spec fn laid_out(trays: [LoggedScan], settings: Settings) -> [Spot] {
   trays.flat_map(tray => tray.spots(settings))
 }
 
-// Where each handling note is that has no break near it, in the log's order.
+// Where each note is that has no break near it, in the log's order.
 pub spec fn LoggedScan.stray_notes(self, settings: Settings) -> [Size] {
-  @handling_notes.filter(
-    note => plain_scan.is_stray(@scan, settings.thresholds, settings.note_tolerance, note)
-  )
+  @notes
+    .map(note => note.position())
+    .filter(note => plain_scan.is_stray(@scan, settings.thresholds, settings.note_tolerance, note))
 }
 
 // The depths on the marker blocks, from the top down.
@@ -97,10 +110,18 @@ pub spec fn last_break(core: [Spot]) -> [Spot] {
   if last.what is :rock { [] } else { last_break(core[..core.size - 1]) + [last] }
 }
 
+pub spec fn notes_on(spots: [Spot]) -> Noted {
+  Noted {
+    handling: spots.any(spot => spot.noted.handling),
+    natural: spots.any(spot => spot.noted.natural),
+  }
+}
+
 // Whether two millimeters of rock are of one piece, given what lies between them.
 pub spec fn is_one_piece(between: [Spot]) -> Bool {
+  if notes_on(between).natural { return false }
   between.is_empty()
-    or between.any(spot => spot.is_noted)
+    or notes_on(between).handling
     or (length_of(between, :tray_end) > 0 and length_of(between, :rubble) == 0)
 }
 

@@ -3,6 +3,7 @@ import random
 import system { FakeStdout }
 import unicode
 import ./core_log { Meters, Tray }
+import ./notes { Note }
 import ./samples { intervals_of, scan_of }
 import ./scan { Kind }
 import ./stretch { Settings, Stretch }
@@ -107,8 +108,8 @@ fn random_hole(seed: u32, blocks: Size) -> Hole {
       marker_depths.push(depth_at(depth))
     }
 
-    handling_notes: List<Size> = if rng.below(20) == 0 { [3] } else { [] }
-    stretch.add_tray(Tray { file: "a\tb", marker_depths, handling_notes }, scan_of(layout))
+    notes: List<Note> = if rng.below(20) == 0 { [Note(:handling, 3)] } else { [] }
+    stretch.add_tray(Tray { file: "a\tb", marker_depths, notes }, scan_of(layout))
   }
 
   hole.add(stretch)

@@ -3,8 +3,8 @@
 part proofs/stretch
 
 import ./core_log { Depth, Tray }
-import ./notes
-import ./plain_core { LoggedScan, Spot, What, cores, depths, laid_out }
+import ./notes { Cause, Note, Noted }
+import ./plain_core { LoggedScan, Spot, What, cores, depths, laid_out, notes_on }
 import ./plain_scan
 import ./scan { Kind, Scan, Spans, Thresholds, is_run, kind_at, spans_are_runs }
 import ./tally as tallies { Tally, ends_in_rock }
@@ -15,7 +15,7 @@ pub data Settings {
   thresholds: Thresholds = Thresholds {},
 }
 
-// A handling note with no break near it.
+// A note with no break near it.
 pub data StrayNote { file: Text, position: Size }
 
 // A tray's scan and its log disagree. `found` has the millimeter at which each block begins.
@@ -32,7 +32,7 @@ pub type Stretch {
   pub readonly sections: List<Section> = [],
   pub readonly rest: Tally,  // what follows the last marker block
   spans: Spans = Spans(),  // of the latest tray
-  noted: List<Size> = [],  // a position inside each of its noted spans, in order
+  noted: List<Note> = [],  // its notes, each moved into the span that it's about, in order
   pub readonly trays: ProofOnly<List<LoggedScan>> = proof_only([]),  // all that were added
 }
   claim are_tallies_of(@sections, @rest, laid_out(@trays, @settings), @settings.sound_above)
@@ -68,7 +68,7 @@ pub fn Stretch.new(settings: Settings) -> Stretch {
 }
 
 pub spec fn logged(tray: Tray, scan: [u8]) -> LoggedScan {
-  LoggedScan { scan, marker_depths: tray.marker_depths, handling_notes: tray.handling_notes }
+  LoggedScan { scan, marker_depths: tray.marker_depths, notes: tray.notes }
 }
 
 pub fn Stretch.add_tray(edit self, tray: Tray, scan: Scan) {
@@ -122,17 +122,8 @@ pub fn Stretch.add_tray(edit self, tray: Tray, scan: Scan) {
       tally = Tally(@settings.sound_above)
       proof marker_span(span, earlier_sections, @sections[@sections.size - 1], tally)
     } else {
-      spec (before, first_note) = (tally.length(), notes_passed)
-      while @noted.get(notes_passed) is some(position) and position < end {
-        invariant tally.length() == before
-        invariant first_note <= notes_passed <= @noted.size
-        invariant every k in first_note..notes_passed { @noted[k] < end }
-        invariant tally.count()
-          == earlier_tally.count().with_break(0, 0, false, notes_passed > first_note)
-
-        tally.add(:handling_note)
-        notes_passed += 1
-      }
+      spec first_note = notes_passed
+      tally.add(:notes(pass_notes(@noted, end, edit notes_passed)))
 
       // One of these adds nothing, which is quicker than a branch that can't be predicted.
       rubble = length * Int(kind is :rubble)
@@ -153,50 +144,71 @@ pub fn Stretch.add_tray(edit self, tray: Tray, scan: Scan) {
 
 pub fn Stretch.into_stray_notes(take self) -> List<StrayNote> { @stray_notes }
 
-inline fn add_tray_end(edit tally: Tally, is_noted: Bool) {
-  claim tally.count() == (old tally).count().with_break(0, 0, true, is_noted)
+inline fn add_tray_end(edit tally: Tally, noted: Noted) {
+  claim tally.count() == (old tally).count().with_break(0, 0, true, noted)
 
   tally.add(:tray_end)
-  if is_noted { tally.add(:handling_note) }
+  tally.add(:notes(noted))
 }
 
-data NotedEnds { upper: Bool = false, lower: Bool = false }
+// Moves past the notes that come before `end`, and returns which kinds they were.
+inline fn pass_notes(placed: [Note], end: Size, edit passed: Int) -> Noted {
+  proved require are_in_order(placed), 0 <= passed <= placed.size
+  proved require every index in 0..passed { placed[index].position() < end }
+  claim are_passed(placed, passed, end) and result == causes(placed, old passed, passed)
+
+  var noted = Noted {}
+  while placed.get(passed) is some(note) and note.position() < end {
+    invariant old passed <= passed <= placed.size
+    invariant every index in 0..passed { placed[index].position() < end }
+    invariant noted == causes(placed, old passed, passed)
+
+    noted = noted.plus(Noted.of(note.cause()))
+    passed += 1
+  }
+
+  noted
+}
+
+data NotedEnds { upper: Noted = Noted {}, lower: Noted = Noted {} }
 
 // Finds the tray's noted breaks, and records any stray notes.
 fn place_notes(
   tray: Tray,
   scan: Scan,
   settings: Settings,
-  edit noted: List<Size>,
+  edit noted: List<Note>,
   edit stray_notes: List<StrayNote>,
 ) -> NotedEnds {
   spec thresholds = settings.thresholds
   spec tolerance = settings.note_tolerance
   claim are_noted(noted, logged(tray, scan), settings)
-  claim result.upper == logged(tray, scan).is_noted(settings, 0)
-  claim result.lower == logged(tray, scan).is_noted(settings, scan.size / 2)
+  claim result.upper == logged(tray, scan).noted(settings, 0)
+  claim result.lower == logged(tray, scan).noted(settings, scan.size / 2)
   claim stray_notes.map(note => note.position)
     == (old stray_notes).map(note => note.position) + logged(tray, scan).stray_notes(settings)
 
   var ends = NotedEnds {}
   noted.clear()
-  for index, note in tray.handling_notes {
+  for index, note in tray.notes {
     invariant stray_notes.map(each => each.position)
-      == (old stray_notes).map(each => each.position) + tray.handling_notes[..index].filter(
-        each => plain_scan.is_stray(scan, thresholds, tolerance, each)
-      )
+      == (old stray_notes).map(each => each.position)
+        + tray.notes[..index]
+          .map(each => each.position())
+          .filter(each => plain_scan.is_stray(scan, thresholds, tolerance, each))
 
-    match notes.nearest_break(scan, settings.thresholds, note, settings.note_tolerance) {
-      some(position) => {
-        ends.upper |= position == 0
-        ends.lower |= position == scan.size / 2
-        if notes.is_broken(scan, position, settings.thresholds) { noted.push(position) }
+    cause = note.cause()
+    match notes.nearest_break(scan, settings.thresholds, note.position(), settings.note_tolerance) {
+      some(at) => {
+        if at == 0 { ends.upper = ends.upper.plus(Noted.of(cause)) }
+        if at == scan.size / 2 { ends.lower = ends.lower.plus(Noted.of(cause)) }
+        if notes.is_broken(scan, at, settings.thresholds) { noted.push(Note(cause, at)) }
       }
-      none => stray_notes.push(StrayNote { file: tray.file, position: note })
+      none => stray_notes.push(StrayNote { file: tray.file, position: note.position() })
     }
   }
 
-  noted.sort()
+  noted.sort_by(note => note.position())
   ends
 }
 

@@ -2,22 +2,26 @@
 // All lengths are in millimeters.
 part proofs/tally
 
-import ./plain_core { Spot, What, length_of }
+import ./notes { Noted }
+import ./plain_core { Spot, What, length_of, notes_on }
 
 // What's met on the way along the core. A crack is a gap here.
-pub type Step = rock(Size) | rubble(Size) | gap(Size) | tray_end | handling_note
+pub type Step = rock(Size) | rubble(Size) | gap(Size) | tray_end | notes(Noted)
 
 // What has been met since the last rock.
-data Break { has_rubble: Bool = false, has_tray_end: Bool = false, is_noted: Bool = false }
+data Break { has_rubble: Bool = false, has_tray_end: Bool = false, noted: Noted = Noted {} }
 
 // Rubble shows that the rock was already broken where a tray ends, unless a note says otherwise.
-fn Break.is_from_handling(self) -> Bool { @is_noted or (@has_tray_end and not @has_rubble) }
+// A natural note outranks all else.
+fn Break.is_from_handling(self) -> Bool {
+  not @noted.natural and (@noted.handling or (@has_tray_end and not @has_rubble))
+}
 
 fn Break.followed_by(self, next: Break) -> Break {
   Break {
     has_rubble: @has_rubble or next.has_rubble,
     has_tray_end: @has_tray_end or next.has_tray_end,
-    is_noted: @is_noted or next.is_noted,
+    noted: @noted.plus(next.noted),
   }
 }
 
@@ -74,7 +78,7 @@ pub inline fn Tally.add(edit self, step: Step) {
     }
     :gap(length) => @gaps += length
     :tray_end => @last_break.has_tray_end = true
-    :handling_note => @last_break.is_noted = true
+    :notes(noted) => @last_break.noted = @last_break.noted.plus(noted)
   }
 }
 

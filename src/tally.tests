@@ -1,3 +1,6 @@
+const handling_note = Step.notes(Noted.of(:handling))
+const natural_note = Step.notes(Noted.of(:natural))
+
 // Returns the number of pieces, and the length in those above 100 mm.
 fn pieces_and_sound(steps: [Step]) -> (Int, Int) {
   var tally = Tally(100)
@@ -23,14 +26,20 @@ test "rubble on either side of a tray's end keeps the pieces apart" {
 }
 
 test "a note rejoins pieces, even across rubble, which stays unsound" {
-  expect pieces_and_sound([:rock(60), :handling_note, :gap(2), :rock(60)]) == (1, 120)
-  expect pieces_and_sound([:rock(60), :rubble(8), :handling_note, :rock(60)]) == (1, 120)
+  expect pieces_and_sound([:rock(60), handling_note, :gap(2), :rock(60)]) == (1, 120)
+  expect pieces_and_sound([:rock(60), :rubble(8), handling_note, :rock(60)]) == (1, 120)
 }
 
 test "a note or a tray's end mends only its own break" {
-  mend: Step = each(Step.handling_note, Step.tray_end)
+  mend: Step = each(handling_note, Step.tray_end)
   expect pieces_and_sound([:rock(60), mend, :gap(2), :rock(60), :gap(2), :rock(60)]) == (2, 120)
   expect pieces_and_sound([mend, :gap(2), :rock(60), :gap(2), :rock(60), mend]) == (2, 0)
+}
+
+test "a natural note keeps its own break open, whatever else would mend it" {
+  mend: Step = each(handling_note, Step.tray_end)
+  expect pieces_and_sound([:rock(60), natural_note, mend, :rock(60)]) == (2, 0)
+  expect pieces_and_sound([:rock(60), mend, natural_note, :rock(60), mend, :rock(60)]) == (2, 120)
 }
 
 fn tally_of(choices: [u8], sound_above: Size) -> Tally {
@@ -46,7 +55,7 @@ fn step_of(choice: u8) -> Step {
     0 => :rubble(length)
     1 | 2 => :gap(length)
     3 => :tray_end
-    4 => :handling_note
+    4 => if length == 0 { natural_note } else { handling_note }
     else => :rock(length)
   }
 }

@@ -1,13 +1,19 @@
-// Why more notes never lower a sound length: they only mark more spots, and so rejoin more pieces.
+// Why more handling notes, or fewer natural ones, never lower a sound length: they can only rejoin
+// more pieces.
 part of hole
 
+spec fn rejoins_as_much(noted: LoggedScan, plain: LoggedScan) -> Bool {
+  noted.adds_notes_to(plain, :handling) or plain.adds_notes_to(noted, :natural)
+}
+
 proof fn tray_is_more_noted(noted: LoggedScan, plain: LoggedScan, settings: Settings) {
-  require noted.has_notes_of(plain)
+  require rejoins_as_much(noted, plain)
   claim is_more_noted(noted.spots(settings), plain.spots(settings))
 }
 
 proof fn trays_are_more_noted(noted: [LoggedScan], plain: [LoggedScan], settings: Settings) {
-  require noted.size == plain.size, every index, tray in noted { tray.has_notes_of(plain[index]) }
+  require noted.size == plain.size,
+    every index, tray in noted { rejoins_as_much(tray, plain[index]) }
   claim is_more_noted(laid_out(noted, settings), laid_out(plain, settings))
 
   if noted.size > 0 {
@@ -26,5 +32,24 @@ proof fn cores_are_more_noted(noted: [Spot], plain: [Spot]) {
 
   if noted.size > 0 {
     cores_are_more_noted(noted[..noted.size - 1], plain[..plain.size - 1])
+  }
+}
+
+proof fn hole_is_more_noted(before: Hole, after: Hole, index: Size) {
+  require after.settings == before.settings, after.start == before.start
+  require after.trays.size == before.trays.size
+  require every at, tray in after.trays { rejoins_as_much(tray, before.trays[at]) }
+  claim is_as_sound(after.intervals(), before.intervals(), index)
+
+  intervals_are_plain(before)
+  intervals_are_plain(after)
+  trays_are_more_noted(after.trays, before.trays, before.settings)
+  cores_are_more_noted(after.plain().spots, before.plain().spots)
+  if index < before.intervals().size {
+    tallies.more_noted_core(
+      cores(after.plain().spots)[index],
+      cores(before.plain().spots)[index],
+      before.settings.sound_above,
+    )
   }
 }

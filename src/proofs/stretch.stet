@@ -33,27 +33,46 @@ spec fn is_in_break(tray: LoggedScan, settings: Settings, at: Int) -> Bool {
 }
 
 // These are the broken millimeters that the tray's notes are about, in order.
-spec fn are_noted(noted: [Size], tray: LoggedScan, settings: Settings) -> Bool {
-  (every j in 0..noted.size {
-    every i in 0..j { noted[i] <= noted[j] }
-  })
-    and (every at in noted { is_in_break(tray, settings, at) })
-    and every at in 0..tray.scan.size / 2 {
-      noted.any(each => each == at)
-        == (is_in_break(tray, settings, at) and tray.is_noted(settings, at))
-    }
+spec fn are_noted(noted: [Note], tray: LoggedScan, settings: Settings) -> Bool {
+  are_in_order(noted)
+    and (every note in noted { is_in_break(tray, settings, note.position()) })
+    and are_all_placed(noted, tray, settings, :handling)
+    and are_all_placed(noted, tray, settings, :natural)
+}
+
+spec fn are_all_placed(noted: [Note], tray: LoggedScan, settings: Settings, cause: Cause) -> Bool {
+  every at in 0..tray.scan.size / 2 {
+    noted.any(each => each.cause() == cause and each.position() == at)
+      == (is_in_break(tray, settings, at) and tray.is_noted(settings, cause, at))
+  }
+}
+
+spec fn are_in_order(noted: [Note]) -> Bool {
+  every j in 0..noted.size {
+    every i in 0..j { noted[i].position() <= noted[j].position() }
+  }
 }
 
 // Just the first `count` of the notes come before `position`.
-spec fn are_passed(noted: [Size], count: Int, position: Int) -> Bool {
-  0 <= count <= noted.size and every index, at in noted { (at < position) == (index < count) }
+spec fn are_passed(noted: [Note], count: Int, position: Int) -> Bool {
+  0 <= count <= noted.size
+    and every index, note in noted { (note.position() < position) == (index < count) }
 }
 
-proof fn notes_in_span(span: PlainSpan, noted: [Size], first: Int, last: Int) {
+spec fn causes(noted: [Note], first: Int, last: Int) -> Noted {
+  require 0 <= first, last <= noted.size
+
+  Noted {
+    handling: any index in first..last { noted[index].cause() is :handling },
+    natural: any index in first..last { noted[index].cause() is :natural },
+  }
+}
+
+proof fn notes_in_span(span: PlainSpan, noted: [Note], first: Int, last: Int) {
   require span.is_whole(), span.kind() is :rubble | :gap | :crack
   require are_noted(noted, span.tray, span.settings)
   require are_passed(noted, first, span.start), are_passed(noted, last, span.end)
-  claim (last > first) == span.spots().any(spot => spot.is_noted)
+  claim causes(noted, first, last) == notes_on(span.spots())
 }
 
 proof fn blocks_in_run(scan: [u8], thresholds: Thresholds, start: Int, end: Int) {
@@ -95,7 +114,7 @@ proof fn break_run(
     if what is :rubble { run.size } else { 0 },
     if what is :gap { run.size } else { 0 },
     what is :tray_end and run.size > 0,
-    run.any(spot => spot.is_noted),
+    notes_on(run),
   )
   claim are_tallies_of(sections, after, spots + run, before.sound_above)
 
@@ -103,19 +122,13 @@ proof fn break_run(
   tallies.adding_break(last_core(spots), run, what, before.sound_above)
 }
 
-proof fn tray_ends(
-  spots: [Spot],
-  is_noted: Bool,
-  sections: [Section],
-  before: Tally,
-  after: Tally,
-) {
+proof fn tray_ends(spots: [Spot], noted: Noted, sections: [Section], before: Tally, after: Tally) {
   require are_tallies_of(sections, before, spots, before.sound_above)
-  require after.count() == before.count().with_break(0, 0, true, is_noted)
+  require after.count() == before.count().with_break(0, 0, true, noted)
   claim are_tallies_of(
     sections,
     after,
-    spots + [Spot { what: :tray_end, is_noted }],
+    spots + [Spot { what: :tray_end, noted }],
     before.sound_above,
   )
 }
@@ -137,7 +150,7 @@ proof fn break_span(span: PlainSpan, sections: [Section], before: Tally, after: 
     if span.kind() is :rubble { span.end - span.start } else { 0 },
     if span.kind() is :rubble { 0 } else { span.end - span.start },
     false,
-    span.spots().any(spot => spot.is_noted),
+    notes_on(span.spots()),
   )
   claim are_tallies_of(sections, after, span.up_to(span.end), span.settings.sound_above)
 

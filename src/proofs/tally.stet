@@ -63,34 +63,29 @@ pub spec fn Count.with_break(
   rubble: Int,
   gaps: Int,
   has_tray_end: Bool,
-  is_noted: Bool,
+  noted: Noted,
 ) -> Count {
   Count {
     ..self,
     rubble: @rubble + rubble,
     gaps: @gaps + gaps,
-    last_break: @last_break.followed_by(Break { has_rubble: rubble > 0, has_tray_end, is_noted }),
+    last_break: @last_break.followed_by(Break { has_rubble: rubble > 0, has_tray_end, noted }),
   }
 }
 
 pub spec fn Count.with_step(self, step: Step) -> Count {
   match step {
     :rock(length) => @with_rock(length, false)
-    :rubble(length) => @with_break(length, 0, false, false)
-    :gap(length) => @with_break(0, length, false, false)
-    :tray_end => @with_break(0, 0, true, false)
-    :handling_note => @with_break(0, 0, false, true)
+    :rubble(length) => @with_break(length, 0, false, Noted {})
+    :gap(length) => @with_break(0, length, false, Noted {})
+    :tray_end => @with_break(0, 0, true, Noted {})
+    :notes(noted) => @with_break(0, 0, false, noted)
   }
 }
 
 spec fn Count.with_spot(self, spot: Spot, is_touching: Bool) -> Count {
   if spot.what is :rock { return @with_rock(1, is_touching) }
-  @with_break(
-    Int(spot.what is :rubble),
-    Int(spot.what is :gap),
-    spot.what is :tray_end,
-    spot.is_noted,
-  )
+  @with_break(Int(spot.what is :rubble), Int(spot.what is :gap), spot.what is :tray_end, spot.noted)
 }
 
 pub spec fn Count.with_count(self, next: Count) -> Count {
@@ -134,7 +129,7 @@ proof fn last_break_is_counted(core: [Spot], sound_above: Int) {
   spec between = plain_core.last_break(core)
   spec counted = count_of(core, sound_above).last_break
   claim between.is_empty() == (core.is_empty() or ends_in_rock(core))
-  claim counted.is_noted == between.any(spot => spot.is_noted)
+  claim counted.noted == notes_on(between)
   claim counted.has_rubble == (length_of(between, :rubble) > 0)
   claim counted.has_tray_end == (length_of(between, :tray_end) > 0)
 
@@ -168,7 +163,7 @@ pub proof fn adding_break(core: [Spot], run: [Spot], what: What, sound_above: In
     if what is :rubble { run.size } else { 0 },
     if what is :gap { run.size } else { 0 },
     what is :tray_end and run.size > 0,
-    run.any(spot => spot.is_noted),
+    notes_on(run),
   )
 
   if run.size > 0 { adding_break(core, run[..run.size - 1], what, sound_above) }
@@ -186,13 +181,17 @@ pub proof fn adding_core(above: [Spot], below: [Spot], sound_above: Int) {
   }
 }
 
-// The same core, with all of the same notes and perhaps more.
+// The same core, perhaps with more handling notes, and perhaps with fewer natural ones.
 pub spec fn is_more_noted(noted: [Spot], plain: [Spot]) -> Bool {
   noted.size == plain.size and every at, spot in plain {
     noted[at].what == spot.what
       and noted[at].depth == spot.depth
-      and (noted[at].is_noted or not spot.is_noted)
+      and rejoins_as_much(noted[at].noted, spot.noted)
   }
+}
+
+spec fn rejoins_as_much(noted: Noted, plain: Noted) -> Bool {
+  (noted.handling or not plain.handling) and (plain.natural or not noted.natural)
 }
 
 // The noted count's last piece reaches at least as far back as the plain one's. Any sound pieces
@@ -204,7 +203,7 @@ spec fn is_no_worse(noted: Count, plain: Count) -> Bool {
     and (noted.pieces == 0) == (plain.pieces == 0)
     and noted.rock == plain.rock
     and noted.rubble == plain.rubble
-    and (noted.last_break.is_noted or not plain.last_break.is_noted)
+    and rejoins_as_much(noted.last_break.noted, plain.last_break.noted)
     and noted.last_break.has_rubble == plain.last_break.has_rubble
     and noted.last_break.has_tray_end == plain.last_break.has_tray_end
 }
