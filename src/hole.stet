@@ -7,7 +7,7 @@ import ./interval { Interval }
 import ./interval_list { IntervalList, page_size }
 import ./notes { Cause }
 import ./plain_core { LoggedScan, PlainHole, Spot, cores, depths, laid_out }
-import ./stretch as stretches { Settings, StrayNote, Stretch, last_core }
+import ./stretch as stretches { Settings, Place, Stretch, last_core }
 import ./tally as tallies { Tally, is_more_noted }
 
 // How much of each kind the trays hold, in millimeters.
@@ -24,7 +24,9 @@ pub spec fn Lengths.are_of(self, intervals: [Interval]) -> Bool {
 pub type Hole {
   pub readonly settings: Settings,
   pub readonly scanned: Size = 0,
-  pub readonly stray_notes: List<StrayNote> = [],
+  pub readonly stray_notes: List<Place> = [],
+  // the rock below each break with both kinds of note
+  pub readonly disagreements: List<Place> = [],
   finished: IntervalList = IntervalList(),
   passed: Lengths = Lengths {},  // the finished intervals, and their marker blocks
   top: Depth?,                   // where the interval that's being tallied began
@@ -108,6 +110,7 @@ pub fn Hole.add(edit self, take stretch: Stretch) {
   spec plain = PlainHole { ..@plain(), spots: above + below }
   proof stretches.trays_end_in_no_rock(@trays, @settings)
   proof finished_intervals_stay(@finished.all, @top, @plain(), below)
+  @disagreements.append(stretch.disagreements_below(@tally))
   for index, section in stretch.sections {
     invariant @passed.sum() + @tally.length()
       == @scanned + stretch.sections[..index].sum(each => each.tally.length())

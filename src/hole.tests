@@ -64,5 +64,17 @@ test "notes may be repeated or out of order, and never rejoin across a marker bl
   notes = [208, 122, 30, 60, 186, 60].map(position => Note(:handling, position))
   hole.add_tray(Tray { file: "a", marker_depths: [1.0], notes }, scan)
   expect intervals_of(hole).map(each => each.sound) == [180, 0]
-  expect hole.stray_notes == [StrayNote { file: "a", position: 30 }]
+  expect hole.stray_notes == [Place { file: "a", position: 30 }]
+}
+
+test "notes disagree about a break that crosses several stretches, but not a marker block" {
+  var hole = Hole(0.0, Settings {})
+  (handling, natural) = (Note(:handling, 0), Note(:natural, 0))
+  hole.lay([(:rock, 60)])
+  hole.add_tray(Tray { file: "b", notes: [handling] }, scan_of([(:gap, 9)]))
+  hole.add_tray(Tray { file: "c", notes: [natural, natural] }, scan_of([]))
+  hole.add_tray(Tray { file: "d" }, scan_of([(:rubble, 3), (:rock, 60)]))
+  blocked = Tray { file: "e", marker_depths: [1.0], notes: [handling, natural] }
+  hole.add_tray(blocked, scan_of([(:marker, 20), (:rock, 60)]))
+  expect hole.disagreements == [Place { file: "d", position: 3 }]
 }

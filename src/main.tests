@@ -333,3 +333,16 @@ test "a note at a tray's end is about the break there" with scenarios {
     expect line_of(run_command("hole"), 1) == "1 0.000 1.000 1000 126 12.6 2 1 124 12.4"
   })
 }
+
+test "a natural note opens a tray's end, and a handling note there is flagged" with scenarios {
+  log = two_trays + "natural 9\n"
+  with_hole(log, () => {
+    opened = run_command("hole")
+    expect opened.exit_code == 0
+    expect line_of(opened, 2) == "2 10.300 10.600 300 170 56.7 40 2 0 0.0"
+
+    write_file("hole/log.txt", log.replace("tray b", "handling 282\ntray b"))
+    flagged = opened.stdout + "NOTES DISAGREE: the break above 9 mm in b\n"
+    expect run_command("hole") == CommandResult { exit_code: 1, stdout: flagged }
+  })
+}

@@ -6,7 +6,7 @@ import ./hole { Hole }
 import ./notes { Cause }
 import ./samples { intervals_of, scan_of }
 import ./scan { Kind }
-import ./stretch { Settings, Stretch }
+import ./stretch { Place, Settings, Stretch }
 
 // One millimeter of a tray, or with no kind, an end of one.
 data Cell { kind: Kind?, tray: Int, at: Int, is_handling: Bool, is_natural: Bool }
@@ -132,6 +132,24 @@ fn model_totals(cells: [Cell], sound_above: Int) -> Totals {
   }
 }
 
+// What lies between a cell and the rock above it, or none if there's no rock above.
+fn break_above(cells: [Cell], at: Int) -> [Cell]? {
+  cells[(try cells[..at].find_last_where(cell => cell.kind is :rock)) + 1..at]
+}
+
+fn model_disagreements(cells: [Cell]) -> List<Place> {
+  var places = List<Place>()
+  for at, cell in cells {
+    if cell.kind is not :rock { continue }
+    between = break_above(cells, at) else continue
+    if between.any(each => each.is_handling) and between.any(each => each.is_natural) {
+      places.push(Place { file: "{cell.tray}", position: cell.at })
+    }
+  }
+
+  places
+}
+
 test "a hole matches the model" (seed: u32, sound_above: Small, note_tolerance: Small, cuts: u8) {
   trays = random_trays(seed)
   hole = run_program(trays, Settings { sound_above, note_tolerance }, cuts)
@@ -145,6 +163,8 @@ test "a hole matches the model" (seed: u32, sound_above: Small, note_tolerance: 
 
   expect found
     == model_intervals(trays, note_tolerance).map(cells => model_totals(cells, sound_above))
+  expect hole.disagreements
+    == model_intervals(trays, note_tolerance).flat_map(cells => model_disagreements(cells))
   expect hole.lengths().markers == trays.sum(tray => tray.kinds.count(kind => kind is :marker))
   expect hole.stray_notes.map(note => Int(note.position)) == trays.flat_map(tray => {
     tray.notes.map(note => note.1).filter(at => model_break(tray.kinds, at, note_tolerance) is none)

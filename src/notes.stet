@@ -33,6 +33,8 @@ pub fn Noted.plus(self, other: Noted) -> Noted {
   Noted { handling: @handling or other.handling, natural: @natural or other.natural }
 }
 
+pub fn Noted.has_both(self) -> Bool { @natural and @handling }
+
 // Returns the millimeter of crack, gap or rubble, or the end of the tray, that's nearest to the
 // note, and no further from it than the tolerance. A tie goes to the shallower one. Other notes
 // play no part, so adding a note can't take a break away from another.

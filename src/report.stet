@@ -37,7 +37,9 @@ type Summary {
 }
 
 pub spec fn has_any_flag(hole: Hole) -> Bool {
-  hole.intervals().any(each => is_flagged(each)) or hole.stray_notes.size > 0
+  hole.intervals().any(each => is_flagged(each))
+    or hole.stray_notes.size > 0
+    or hole.disagreements.size > 0
 }
 
 // Prints the report, and returns whether it has any flags.
@@ -60,8 +62,8 @@ pub fn print(hole: Hole) -> Bool {
   _ = print_rows(hole, layout, summary.first_number)
   print_total(summary.total, layout)
   print_lengths(hole)
-  print_stray_notes(hole)
-  summary.has_flags or not hole.stray_notes.is_empty()
+  write_note_flags(hole, lines => Stdout.write(lines))
+  summary.has_flags or has_note_flags(hole)
 }
 
 // A proof can't follow what several cores print, so this keeps a record for it, at no cost.
@@ -158,7 +160,10 @@ fn print_lengths(hole: Hole) {
   Stdout.write(" + {lengths.gaps} gaps + {lengths.markers} markers\n")
 }
 
-fn print_stray_notes(hole: Hole) {
+fn has_note_flags(hole: Hole) -> Bool { hole.stray_notes.size > 0 or hole.disagreements.size > 0 }
+
+// Passes the STRAY NOTE and NOTES DISAGREE lines to `write`, a page at a time.
+fn write_note_flags(hole: Hole, write: fn(Str)) {
   for notes in hole.stray_notes.chunks(page_size) {
     var lines = ""
     for note in notes {
@@ -166,7 +171,17 @@ fn print_stray_notes(hole: Hole) {
       lines.add(" within {hole.settings.note_tolerance} mm of {note.position} mm\n")
     }
 
-    Stdout.write(lines)
+    write(lines)
+  }
+
+  for rocks in hole.disagreements.chunks(page_size) {
+    var lines = ""
+    for rock in rocks {
+      lines.add("NOTES DISAGREE: the break above {rock.position} mm")
+      lines.add(" in {printf.replace_control_chars(rock.file)}\n")
+    }
+
+    write(lines)
   }
 }
 

@@ -35,7 +35,14 @@ fn plain_report(hole: Hole) -> (Text, Bool) {
     text.add(" within {hole.settings.note_tolerance} mm of {note.position} mm\n")
   }
 
-  has_flags = intervals.any(each => each.flag() is not none) or not hole.stray_notes.is_empty()
+  for rock in hole.disagreements {
+    file = printf.replace_control_chars(rock.file)
+    text.add("NOTES DISAGREE: the break above {rock.position} mm in {file}\n")
+  }
+
+  has_flags = intervals.any(each => each.flag() is not none)
+    or not hole.stray_notes.is_empty()
+    or not hole.disagreements.is_empty()
   (text, has_flags)
 }
 
@@ -108,7 +115,12 @@ fn random_hole(seed: u32, blocks: Size) -> Hole {
       marker_depths.push(depth_at(depth))
     }
 
-    notes: List<Note> = if rng.below(20) == 0 { [Note(:handling, 3)] } else { [] }
+    notes: List<Note> = if rng.below(20) == 0 {
+      [Note(:handling, 3), Note(:natural, rng.below(12))]
+    } else {
+      []
+    }
+
     stretch.add_tray(Tray { file: "a\tb", marker_depths, notes }, scan_of(layout))
   }
 

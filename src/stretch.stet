@@ -15,8 +15,8 @@ pub data Settings {
   thresholds: Thresholds = Thresholds {},
 }
 
-// A note with no break near it.
-pub data StrayNote { file: Text, position: Size }
+// A millimeter of a tray.
+pub data Place { file: Text, position: Size }
 
 // A tray's scan and its log disagree. `found` has the millimeter at which each block begins.
 pub data MarkerMismatch { logged: Size, found: List<Size> }
@@ -27,7 +27,10 @@ pub data Section { tally: Tally, bottom: Depth }
 pub type Stretch {
   pub readonly settings: Settings,
   pub readonly scanned: Size = 0,
-  pub readonly stray_notes: List<StrayNote> = [],
+  pub readonly stray_notes: List<Place> = [],
+  // the rock below each break with both kinds of note
+  pub readonly disagreements: List<Place> = [],
+  pub readonly first_rock: Place? = none,  // The break above it may begin in another stretch.
   pub readonly markers: Size = 0,
   pub readonly sections: List<Section> = [],
   pub readonly rest: Tally,  // what follows the last marker block
@@ -113,6 +116,11 @@ pub fn Stretch.add_tray(edit self, tray: Tray, scan: Scan) {
     spec (earlier_sections, earlier_tally) = (@sections, tally)
     proof blocks_in_run(scan, thresholds, start, end)
     if kind is :rock {
+      if @first_rock is none { @first_rock = Place { file: tray.file, position: start } }
+      if tally.notes_disagree() {
+        @disagreements.push(Place { file: tray.file, position: start })
+      }
+
       tally.add(:rock(length))
       proof rock_span(span, @sections, earlier_tally, tally)
     } else if kind is :marker {
@@ -142,7 +150,14 @@ pub fn Stretch.add_tray(edit self, tray: Tray, scan: Scan) {
   @scanned += scan.size / 2
 }
 
-pub fn Stretch.into_stray_notes(take self) -> List<StrayNote> { @stray_notes }
+// Its disagreements, with any at the break between it and the core above, which has this tally.
+pub fn Stretch.disagreements_below(self, above: Tally) -> List<Place> {
+  first = @sections.first()?.tally else @rest
+  if not above.notes_disagree_above(first) { return @disagreements }
+  [@first_rock else panic("its first tally has a piece")] + @disagreements
+}
+
+pub fn Stretch.into_stray_notes(take self) -> List<Place> { @stray_notes }
 
 inline fn add_tray_end(edit tally: Tally, noted: Noted) {
   claim tally.count() == (old tally).count().with_break(0, 0, true, noted)
@@ -178,7 +193,7 @@ fn place_notes(
   scan: Scan,
   settings: Settings,
   edit noted: List<Note>,
-  edit stray_notes: List<StrayNote>,
+  edit stray_notes: List<Place>,
 ) -> NotedEnds {
   spec thresholds = settings.thresholds
   spec tolerance = settings.note_tolerance
@@ -204,7 +219,7 @@ fn place_notes(
         if at == scan.size / 2 { ends.lower = ends.lower.plus(Noted.of(cause)) }
         if notes.is_broken(scan, at, settings.thresholds) { noted.push(Note(cause, at)) }
       }
-      none => stray_notes.push(StrayNote { file: tray.file, position: note.position() })
+      none => stray_notes.push(Place { file: tray.file, position: note.position() })
     }
   }
 

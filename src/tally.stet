@@ -119,6 +119,14 @@ pub fn Tally.append(edit self, next: Tally) {
   @last_break = next.last_break
 }
 
+// Whether the next rock would lie below a break that has both kinds of note.
+pub fn Tally.notes_disagree(self) -> Bool { @last_break.noted.has_both() and @pieces > 0 }
+
+// Whether the first rock of `next` would, if it were appended.
+pub fn Tally.notes_disagree_above(self, next: Tally) -> Bool {
+  @pieces > 0 and next.pieces > 0 and @last_break.noted.plus(next.first_break.noted).has_both()
+}
+
 // The sound length after the first piece and before the last.
 fn Tally.sound_between(self) -> Int { @sound_before_last - sound_part(@first_piece, @sound_above) }
 
