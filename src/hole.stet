@@ -7,6 +7,7 @@ import ./interval { Interval }
 import ./interval_list { IntervalList, page_size }
 import ./notes { Cause }
 import ./plain_core { LoggedScan, PlainHole, Spot, cores, depths, laid_out }
+import ./run_list { RunList }
 import ./stretch as stretches { Settings, Place, Stretch, last_core }
 import ./tally as tallies { Tally, is_more_noted }
 
@@ -27,6 +28,8 @@ pub type Hole {
   pub readonly stray_notes: List<Place> = [],
   // the rock below each break with both kinds of note
   pub readonly disagreements: List<Place> = [],
+  pub readonly runs: RunList = RunList(),  // if the settings keep them
+  pub readonly files: Text = "",           // the names of those runs' trays, each ending in LF
   finished: IntervalList = IntervalList(),
   passed: Lengths = Lengths {},  // the finished intervals, and their marker blocks
   top: Depth?,                   // where the interval that's being tallied began
@@ -138,6 +141,8 @@ pub fn Hole.add(edit self, take stretch: Stretch) {
   prove laid_out(@trays, @settings) == above + below
   @passed.markers += stretch.markers
   @scanned += stretch.scanned
+  @runs.append(stretch.runs)
+  @files.add(stretch.files)
   @stray_notes.append(stretch.into_stray_notes())
 }
 

@@ -1,5 +1,6 @@
 import ./core_log { Tray }
-import ./notes { Note }
+import ./notes { Note, Noted }
+import ./run_list { Run }
 import ./samples { intervals_of, scan_of }
 import ./scan { Kind, Scan }
 import ./stretch { MarkerMismatch }
@@ -77,4 +78,20 @@ test "notes disagree about a break that crosses several stretches, but not a mar
   blocked = Tray { file: "e", marker_depths: [1.0], notes: [handling, natural] }
   hole.add_tray(blocked, scan_of([(:marker, 20), (:rock, 60)]))
   expect hole.disagreements == [Place { file: "d", position: 3 }]
+}
+
+test "a hole keeps its runs and their notes, but only if it's asked to" {
+  keeps_runs = each(false, true)
+  var hole = Hole(0.0, Settings { keeps_runs })
+  notes = [Note(:natural, 62), Note(:handling, 58)]
+  hole.add_tray(Tray { file: "a", notes }, scan_of([(:rock, 60), (:crack, 2)]))
+  runs: List<Run> = [
+    Run { what: :tray_end },
+    Run { what: :rock, length: 60 },
+    Run { what: :gap, length: 2, noted: Noted.of(:handling) },
+    Run { what: :tray_end, noted: Noted.of(:natural) },
+  ]
+  kept = List.filled_by(hole.runs.count(), index => hole.runs.get(index))
+  expect kept == if keeps_runs { runs } else { [] }
+  expect hole.files == if keeps_runs { "a\n" } else { "" }
 }

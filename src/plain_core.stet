@@ -4,10 +4,8 @@ import ./core_log { Depth }
 import ./interval { Interval }
 import ./notes { Cause, Note, Noted }
 import ./plain_scan
+import ./run_list { What }
 import ./stretch { Settings }
-
-// A crack is a gap here.
-pub spec type What = rock | rubble | gap | marker | tray_end
 
 // One millimeter of core, or either end of a tray. Only a marker block's first millimeter has a
 // depth.

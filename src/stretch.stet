@@ -4,8 +4,9 @@ part proofs/stretch
 
 import ./core_log { Depth, Tray }
 import ./notes { Cause, Note, Noted }
-import ./plain_core { LoggedScan, Spot, What, cores, depths, laid_out, notes_on }
+import ./plain_core { LoggedScan, Spot, cores, depths, laid_out, notes_on }
 import ./plain_scan
+import ./run_list { Run, RunList, What }
 import ./scan { Kind, Scan, Spans, Thresholds, is_run, kind_at, spans_are_runs }
 import ./tally as tallies { Tally, ends_in_rock }
 
@@ -13,6 +14,7 @@ pub data Settings {
   sound_above: Size = 100,
   note_tolerance: Size = 5,
   thresholds: Thresholds = Thresholds {},
+  keeps_runs: Bool = false,  // Only the list needs them.
 }
 
 // A millimeter of a tray.
@@ -34,6 +36,8 @@ pub type Stretch {
   pub readonly markers: Size = 0,
   pub readonly sections: List<Section> = [],
   pub readonly rest: Tally,  // what follows the last marker block
+  pub readonly runs: RunList = RunList(),  // if the settings keep them
+  pub readonly files: Text = "",  // the names of those runs' trays, each ending in LF
   spans: Spans = Spans(),  // of the latest tray
   noted: List<Note> = [],  // its notes, each moved into the span that it's about, in order
   pub readonly trays: ProofOnly<List<LoggedScan>> = proof_only([]),  // all that were added
@@ -145,9 +149,40 @@ pub fn Stretch.add_tray(edit self, tray: Tray, scan: Scan) {
   spec before_end = tally
   add_tray_end(edit tally, noted_ends.lower)
   proof tray_ends(above + spots, noted_ends.lower, @sections, before_end, tally)
+  if @settings.keeps_runs {
+    add_runs(edit @runs, scan, thresholds, @spans, @noted, noted_ends)
+    @files.add("{tray.file}\n")
+  }
+
   @trays = proof_only(@trays + [logged(tray, scan)])
   @rest = tally
   @scanned += scan.size / 2
+}
+
+fn add_runs(
+  edit runs: RunList,
+  scan: Scan,
+  thresholds: Thresholds,
+  spans: Spans,
+  noted: [Note],
+  ends: NotedEnds,
+) {
+  var notes_passed = 0
+  runs.push(Run { what: :tray_end, noted: ends.upper })
+  for index in 0..spans.count {
+    (start, end) = (spans.start(index), spans.start(index + 1))
+    what = what_is(kind_at(scan, start, thresholds))
+    runs.push(Run { what, length: end - start, noted: pass_notes(noted, end, edit notes_passed) })
+  }
+
+  runs.push(Run { what: :tray_end, noted: ends.lower })
+}
+
+table what_is(kind: Kind) -> What {
+  :rock          => :rock
+  :rubble        => :rubble
+  :gap or :crack => :gap
+  :marker        => :marker
 }
 
 // Its disagreements, with any at the break between it and the core above, which has this tally.

@@ -3,7 +3,8 @@
 part proofs/tally
 
 import ./notes { Noted }
-import ./plain_core { Spot, What, length_of, notes_on }
+import ./plain_core { Spot, length_of, notes_on }
+import ./run_list { What }
 
 // What's met on the way along the core. A crack is a gap here.
 pub type Step = rock(Size) | rubble(Size) | gap(Size) | tray_end | notes(Noted)
