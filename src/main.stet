@@ -1,6 +1,7 @@
 // drillcore FOLDER [OPTIONS]
 //
-// Reads a hole's log and its trays' scans, and prints recovery and soundness by depth.
+// Reads a hole's log and its trays' scans, and prints recovery and soundness by depth, or a list of
+// the pieces.
 import cli
 import cores
 import io
@@ -9,6 +10,7 @@ import ./core_log { Batch, Tray }
 import ./file_set { FileSet }
 import ./hole { Hole }
 import ./log_stream { LogStream }
+import ./piece_list
 import ./report
 import ./scan { Scan, Thresholds }
 import ./stretch { MarkerMismatch, Settings, Stretch, logged }
@@ -24,6 +26,7 @@ const defaults = Settings {}
 // Reports the recovery and soundness of drill core by depth, from scans of its trays.
 data Options {
   folder: cli.File,  // holds log.txt and the scans that it names
+  pieces: Bool,  // list each run of rock or rubble as CSV, in place of the report
   sound_above: Size = defaults.sound_above,  // a longer piece is sound
   note_tolerance: Size = defaults.note_tolerance,  // how far a note may miss its break
   rubble_height: u8 = defaults.thresholds.rubble_height,  // anything lower is a gap
@@ -46,7 +49,12 @@ fn Options.settings(self) -> Settings {
     marker_brightness: @marker_brightness,
   }
 
-  Settings { sound_above: @sound_above, note_tolerance: @note_tolerance, thresholds }
+  Settings {
+    sound_above: @sound_above,
+    note_tolerance: @note_tolerance,
+    thresholds,
+    keeps_runs: @pieces,
+  }
 }
 
 type BadInput { message: Text }
@@ -247,20 +255,33 @@ fn main() -> u8 {
 
   claim (result == 3) == (io.with_stdout failed _)
 
-  // Good input gets a report, and bad input gets none.
-  claim not (read_hole returned _) or result == 3 or report.print returned _
-  claim if read_hole failed _ { result == 2 and report.print never called }
+  // Good input gets the report or the list, whichever was asked for, and bad input gets neither.
+  claim not (read_hole returned _)
+    or result == 3
+    or report.print returned _
+    or piece_list.print returned _
+  claim if read_hole failed _ {
+    result == 2 and report.print never called and piece_list.print never called
+  }
+
   claim before report.print(hole) { last read_hole returned read and identical(read, hole) }
+  claim before piece_list.print(hole) { last read_hole returned read and identical(read, hole) }
+  claim every cli.read<Options>(_, _, _, _, _) returned options {
+    if options.pieces { report.print never called } else { piece_list.print never called }
+  }
 
   options = cli.read<Options>("drillcore") catch e { return cli.report(e) }
   hole = read_hole(options.folder.path(), options.settings()) catch e {
     return io.report(exit_bad_input, "drillcore: {system.unquoted_line(e.message)}")
   }
 
-  // The report prints by itself, from several cores. This catches any output that was lost.
+  // Each prints by itself, the report from several cores. This catches any output that was lost.
   var has_flags = false
-  io.with_stdout(_ => { has_flags = report.print(hole) }) catch e {
-    return io.report(exit_output_lost, "drillcore: the report is incomplete: {e}")
+  io.with_stdout(_ => {
+    has_flags = if options.pieces { piece_list.print(hole) } else { report.print(hole) }
+  }) catch e {
+    output = if options.pieces { "list" } else { "report" }
+    return io.report(exit_output_lost, "drillcore: the {output} is incomplete: {e}")
   }
 
   if has_flags { exit_flagged } else { 0 }

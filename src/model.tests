@@ -1,9 +1,11 @@
 // Compares whole holes with a slow model, which looks at one millimeter at a time and shares no
 // logic with the program.
 import random
-import ./core_log { Parser }
+import system { FakeStdout }
+import ./core_log { Meters, Parser }
 import ./hole { Hole }
 import ./notes { Cause }
+import ./piece_list
 import ./samples { intervals_of, scan_of }
 import ./scan { Kind }
 import ./stretch { Place, Settings, Stretch }
@@ -13,6 +15,11 @@ data Cell { kind: Kind?, tray: Int, at: Int, is_handling: Bool, is_natural: Bool
 
 data Layout { kinds: List<Kind>, notes: List<(Cause, Int)> }
 data Totals { rock: Int, rubble: Int, gaps: Int, pieces: Int, sound: Int }
+
+// `step` is how many millimeters were drilled for each marker block.
+data Drilling { has_start: Bool = true, step: Int = 1000 }
+
+fn meters(millimeters: Int) -> Text { Meters.units(millimeters).text() }
 
 type Small = Int where 0 <= it <= 8
 
@@ -38,15 +45,20 @@ fn random_trays(seed: u32) -> List<Layout> {
 }
 
 // A stretch ends after each tray whose bit is set in `cuts`.
-fn run_program(trays: [Layout], settings: Settings, cuts: u8 = 0) -> Hole {
-  var text = "start 0\n", depth = 0
+fn run_program(
+  trays: [Layout],
+  settings: Settings,
+  cuts: u8 = 0,
+  drilling: Drilling = Drilling {},
+) -> Hole {
+  var text: Text = if drilling.has_start { "start 0\n" } else { "" }, depth = 0
   for index, tray in trays {
     text.add("tray {index}\n")
     for (cause, at) in tray.notes { text.add("{cause.name} {at}\n") }
     for at, kind in tray.kinds {
       if kind is :marker and tray.kinds.get(at - 1) != :marker {
-        depth += 1
-        text.add("marker {depth}\n")
+        depth += drilling.step
+        text.add("marker {meters(depth)}\n")
       }
     }
   }
@@ -220,4 +232,127 @@ test "a note at either broken face rejoins or parts two pieces, whatever lies be
   hole = run_program(trays, Settings { note_tolerance }, u8(rng.below(256)))
   expect hole.stray_notes.is_empty()
   expect intervals_of(hole)[0].sound == if cause is :handling { 120 } else { 0 }
+}
+
+// The number of each cell's piece, or 0 if it isn't rock.
+fn model_piece_numbers(cells: [Cell]) -> List<Int> {
+  var numbers = List.filled(cells.size, 0), count = 0, previous: Int? = none
+  for at, cell in cells {
+    if cell.kind is not :rock { continue }
+    if not (previous is some(before) and is_one_piece(cells, before, at)) { count += 1 }
+    numbers[at] = count
+    previous = at
+  }
+
+  numbers
+}
+
+// The five fields from `piece` to `break_mm`, for the run that begins at this cell.
+fn model_rock_fields(cells: [Cell], at: Int, sound_above: Int) -> Text {
+  if cells[at].kind is :rubble { return ",,,," }
+  numbers = model_piece_numbers(cells)
+  length = numbers.count(number => number == numbers[at])
+  piece = "{numbers[at]},{length},{if length > sound_above { "yes" } else { "no" }}"
+  between = break_above(cells, at) else return "{piece},,"
+  word = if between.any(cell => cell.is_natural) {
+    "natural"
+  } else if between.any(cell => cell.is_handling) {
+    "handling"
+  } else if numbers[..at].has(numbers[at]) {
+    "tray-end"
+  } else {
+    "fracture"
+  }
+
+  "{piece},{word},{between.count(cell => cell.kind is not none)}"
+}
+
+fn model_recovered(cells: [Cell]) -> Int { cells.count(cell => cell.kind is :rock | :rubble) }
+
+fn model_rows(
+  cells: [Cell],
+  number: Int,
+  top: Int?,
+  drilled: Int?,
+  sound_above: Int,
+) -> List<Text> {
+  lost = drilled.map(length => length - model_recovered(cells))
+  flag: Text = match lost {
+    none => "DEPTH UNKNOWN"
+    some(length) => if length < 0 { "OVER-RECOVERED by {-length} mm" } else { "" }
+  }
+
+  var rows = List<Text>()
+  for at, cell in cells {
+    if cell.kind is not :rock | :rubble or (at > 0 and cells[at - 1].kind == cell.kind) { continue }
+    length = cells[at..].find_where(other => other.kind != cell.kind) else (cells.size - at)
+    least = top.map(depth => depth + model_recovered(cells[..at]))
+    most: Int? = if least is some(depth) and lost is some(more) {
+      depth + max(more, 0)
+    } else {
+      none
+    }
+
+    depths = [least, most].map(depth => depth.map(meters) else "").join(",")
+    run = "{cell.tray},{cell.at},{cell.at + length},{cell.kind?.name else ""}"
+    rows.push("{number},{run},{depths},{model_rock_fields(cells, at, sound_above)},{flag}")
+  }
+
+  rows
+}
+
+fn model_list(trays: [Layout], settings: Settings, drilling: Drilling) -> List<Text> {
+  intervals = model_intervals(trays, settings.note_tolerance)
+  var rows = List<Text>(), number = 0
+  for index, cells in intervals {
+    top: Int? = if index > 0 or drilling.has_start { index * drilling.step } else { none }
+    drilled: Int? = if top is none or index == intervals.size - 1 { none } else { drilling.step }
+    if drilled is not none or model_recovered(cells) > 0 { number += 1 }
+    rows.append(model_rows(cells, number, top, drilled, settings.sound_above))
+  }
+
+  rows
+}
+
+with Stdout = FakeStdout.new()
+
+// The lines of the list, below its heading.
+fn list_of(hole: Hole) -> List<Text> {
+  printed = Stdout.out.size
+  _ = piece_list.print(hole)
+  Stdout.out[printed..].utf8_lossy().lines()[1..].map(line => "{line}")
+}
+
+test "the list matches the model" (
+  seed: u32,
+  sound_above: Small,
+  note_tolerance: Small,
+  cuts: u8,
+  has_start: Bool,
+) {
+  trays = random_trays(seed)
+  settings = Settings { sound_above, note_tolerance, keeps_runs: true }
+  drilling = Drilling { has_start, step: 1 + Int(seed) % 30 }
+  expect list_of(run_program(trays, settings, cuts, drilling))
+    == model_list(trays, settings, drilling)
+}
+
+// README.md says to correct a break in this way.
+test "a natural note at a row's from_mm opens the break above it, and no other" (seed: u32) {
+  settings = Settings { keeps_runs: true }
+  var trays = random_trays(seed)
+  before = list_of(run_program(trays, settings))
+  var breaks = before.map(row => field(row, 10))
+  chosen = breaks.find_where(word => word is "tray-end" | "handling") else return
+  breaks[chosen] = "natural"
+  trays[number_in(before[chosen], 1)].notes.push((:natural, number_in(before[chosen], 2)))
+  after = list_of(run_program(trays, settings))
+  expect after.map(row => field(row, 10)) == breaks
+  expect number_in(after[chosen], 7) == number_in(before[chosen], 7) + 1
+}
+
+fn field(row: Str, column: Size) -> Text { row.split(',').list()[column] }
+
+fn number_in(row: Str, column: Size) -> Int {
+  field(row, column).to_int() else panic("it's a number")
 }

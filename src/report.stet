@@ -107,7 +107,7 @@ fn summarize(hole: Hole) -> Summary {
   claim result.covers(all)
   claim result.first_number == Int(plain_table.gets_row(all[0]))
 
-  var summary = Summary { first_number: Int(has_row(hole.page(0)[0])) }
+  var summary = Summary { first_number: number_of_first(hole) }
   var rows = 0, deepest_top: Depth? = none
   for page in 0..hole.page_count() {
     invariant summary.covers(all[..min(page * page_size, all.size)])
@@ -138,6 +138,9 @@ fn summarize(hole: Hole) -> Summary {
   summary
 }
 
+// The first interval's number is 0 if it gets no row.
+pub fn number_of_first(hole: Hole) -> Int { Int(has_row(hole.page(0)[0])) }
+
 // The space before the first marker block and after the last is often empty.
 fn has_row(interval: Interval) -> Bool {
   interval.drilled() is not none or interval.recovered() > 0
@@ -160,10 +163,12 @@ fn print_lengths(hole: Hole) {
   Stdout.write(" + {lengths.gaps} gaps + {lengths.markers} markers\n")
 }
 
-fn has_note_flags(hole: Hole) -> Bool { hole.stray_notes.size > 0 or hole.disagreements.size > 0 }
+pub fn has_note_flags(hole: Hole) -> Bool {
+  hole.stray_notes.size > 0 or hole.disagreements.size > 0
+}
 
 // Passes the STRAY NOTE and NOTES DISAGREE lines to `write`, a page at a time.
-fn write_note_flags(hole: Hole, write: fn(Str)) {
+pub fn write_note_flags(hole: Hole, write: fn(Str)) {
   for notes in hole.stray_notes.chunks(page_size) {
     var lines = ""
     for note in notes {

@@ -4,7 +4,7 @@ part proofs/tally
 
 import ./notes { Noted }
 import ./plain_core { Spot, length_of, notes_on }
-import ./run_list { What }
+import ./run_list { Run, What }
 
 // What's met on the way along the core. A crack is a gap here.
 pub type Step = rock(Size) | rubble(Size) | gap(Size) | tray_end | notes(Noted)
@@ -32,7 +32,7 @@ pub type Tally {
   pub readonly rubble: Size = 0,
   pub readonly gaps: Size = 0,
   pub readonly pieces: Size = 0,
-  last_piece: Size = 0,  // The next rock may still be joined to this one.
+  pub readonly last_piece: Size = 0,  // The next rock may still be joined to this one.
   sound_before_last: Size = 0,
   last_break: Break = Break {},
   first_break: Break = Break {},  // what came before the first rock, for `append`
@@ -68,7 +68,7 @@ pub inline fn Tally.add(edit self, step: Step) {
 
   match step {
     :rock(length) => {
-      if @pieces == 0 or not @last_break.is_from_handling() { @begin_piece() }
+      if not @rejoins_next() { @begin_piece() }
       @last_piece += length
       @rock += length
       @last_break = Break {}
@@ -82,6 +82,24 @@ pub inline fn Tally.add(edit self, step: Step) {
     :notes(noted) => @last_break.noted = @last_break.noted.plus(noted)
   }
 }
+
+pub fn Tally.add_run(edit self, run: Run) {
+  match run.what {
+    :rock => @add(:rock(run.length))
+    :rubble => @add(:rubble(run.length))
+    :gap => @add(:gap(run.length))
+    :tray_end => @add(:tray_end)
+    :marker => panic("a marker block ends a tally")
+  }
+
+  @add(:notes(run.noted))
+}
+
+// Whether the next rock would be part of the last piece.
+pub fn Tally.rejoins_next(self) -> Bool { @pieces > 0 and @last_break.is_from_handling() }
+
+// The notes since the last rock.
+pub fn Tally.last_notes(self) -> Noted { @last_break.noted }
 
 fn Tally.begin_piece(edit self) {
   if @pieces == 0 { @first_break = @last_break }
