@@ -5,6 +5,7 @@ import sim
 import system { FakeDisk }
 import server/scenarios { CommandResult, run_command, start_command, write_file }
 import ./samples { scan_of }
+import ./scan { Kind }
 
 const two_trays = "start 10\ntray a\nmarker 10.3\ntray b\nmarker 10.6\n"
 
@@ -344,5 +345,262 @@ test "a natural note opens a tray's end, and a handling note there is flagged" w
     write_file("hole/log.txt", log.replace("tray b", "handling 282\ntray b"))
     flagged = opened.stdout + "NOTES DISAGREE: the break above 9 mm in b\n"
     expect run_command("hole") == CommandResult { exit_code: 1, stdout: flagged }
+  })
+}
+
+// The owner's cases have scans of printable bytes, and thresholds to suit.
+table printable_reading(kind: Kind) -> Str {
+  :gap    => "  "
+  :rubble => "!!"
+  :crack  => "##"
+  :rock   => "RR"
+  :marker => "zz"
+}
+
+fn printable_scan(layout: [(Kind, Int)]) -> Text {
+  layout.map(((kind, length)) => printable_reading(kind).repeat(length)).join("")
+}
+
+fn run_printable(options: Str) -> CommandResult {
+  run_command("hole --rubble-height 33 --marker-brightness 120 {options}".trim())
+}
+
+fn listing(rows: Str, exit_code: u8 = 0, stderr: Str = "") -> CommandResult {
+  heading = "interval,tray,from_mm,to_mm,kind,min_depth_m,max_depth_m,"
+    + "piece,piece_mm,sound,break_above,break_mm,flag\n"
+  CommandResult { exit_code, stdout: heading + rows, stderr }
+}
+
+test "the list shows a break rejoined at a tray's end, and a natural note opens it" with scenarios {
+  log = "start 12.000\ntray a.scan\nhandling 161\ntray b.scan\nmarker 12.400\nmarker 12.601\n"
+  rows = """
+    1,a.scan,0,120,rock,12.000,12.045,1,120,yes,,,
+    1,a.scan,122,162,rock,12.120,12.165,2,105,yes,fracture,2,
+    1,a.scan,165,230,rock,12.160,12.205,2,105,yes,handling,3,
+    1,a.scan,230,250,rubble,12.225,12.270,,,,,,
+    1,a.scan,250,310,rock,12.245,12.290,3,110,yes,fracture,20,
+    1,b.scan,4,54,rock,12.305,12.350,3,110,yes,tray-end,14,
+    2,b.scan,59,159,rock,12.400,12.400,1,100,no,,,
+    2,b.scan,160,261,rock,12.500,12.500,2,101,yes,fracture,1,
+
+    """
+  corrected = """
+    interval   top_m  bottom_m  drilled_mm  recovered_mm  recovery_%  rubble_mm  pieces  sound_mm  soundness_%  flag
+           1  12.000    12.400         400           355        88.8         20       4       225         56.3
+           2  12.400    12.601         201           201       100.0          0       2       101         50.2
+       total  12.000    12.601         601           556        92.5         20       6       326         54.2
+
+    Sound rock is in pieces above 100 mm.
+    Scanned 586 mm = 536 rock + 20 rubble + 20 gaps + 10 markers
+
+    """
+  with_hole(log, () => {
+    write_file("hole/a.scan", printable_scan([
+      (:rock, 120),
+      (:crack, 2),
+      (:rock, 40),
+      (:gap, 3),
+      (:rock, 65),
+      (:rubble, 20),
+      (:rock, 60),
+      (:gap, 10),
+    ]))
+    write_file("hole/b.scan", printable_scan([
+      (:gap, 4),
+      (:rock, 50),
+      (:marker, 5),
+      (:rock, 100),
+      (:crack, 1),
+      (:rock, 101),
+      (:marker, 5),
+    ]))
+    expect run_printable("--pieces") == listing(rows)
+    write_file("hole/log.txt", log.replace("tray b", "natural 310\ntray b"))
+    expect run_printable("") == CommandResult { stdout: corrected }
+  })
+}
+
+test "strays and disagreements follow the report, but stay out of the list" with scenarios {
+  log = """
+    start 5.000
+    tray a.scan
+    natural 30
+    handling 60
+    natural 61
+    natural 60
+    handling 124
+    handling 90
+    tray b.scan
+    natural 14
+    tray c.scan
+    marker 5.250
+    natural 0
+    handling 41
+    natural 41
+    """
+  summary = """
+    interval  top_m  bottom_m  drilled_mm  recovered_mm  recovery_%  rubble_mm  pieces  sound_mm  soundness_%  flag
+           1  5.000     5.250         250           230        92.0          0       4         0          0.0
+       total  5.000     5.250         250           230        92.0          0       4         0          0.0
+
+    Sound rock is in pieces above 100 mm.
+    Scanned 258 mm = 230 rock + 0 rubble + 23 gaps + 5 markers
+
+    """
+  flags = """
+    STRAY NOTE: a.scan has no break within 5 mm of 30 mm
+    STRAY NOTE: a.scan has no break within 5 mm of 90 mm
+    NOTES DISAGREE: the break above 61 mm in a.scan
+    NOTES DISAGREE: the break above 12 mm in b.scan
+
+    """
+  rows = """
+    1,a.scan,0,60,rock,5.000,5.020,1,60,no,,,
+    1,a.scan,61,121,rock,5.060,5.080,2,60,no,natural,1,
+    1,b.scan,12,82,rock,5.120,5.140,3,70,no,natural,20,
+    1,c.scan,0,40,rock,5.190,5.210,4,40,no,natural,0,
+
+    """
+  with_hole(log, () => {
+    write_file("hole/a.scan", printable_scan([(:rock, 60), (:crack, 1), (:rock, 60), (:gap, 8)]))
+    write_file("hole/b.scan", printable_scan([(:gap, 12), (:rock, 70)]))
+    write_file("hole/c.scan", printable_scan([(:rock, 40), (:gap, 2), (:marker, 5)]))
+    expect run_printable("") == CommandResult { exit_code: 1, stdout: summary + flags }
+    expect run_printable("--pieces") == listing(rows, 1, flags)
+  })
+}
+
+test "the list quotes names, shows flags, and leaves unknown depths empty" with scenarios {
+  log = """
+    tray box 1, "top".scan
+    marker 1.000
+    marker 1.040
+    marker 1.100
+    tray box 2.scan
+    marker 1.110
+    """
+  rows = """
+    1,"box 1, ""top"".scan",0,10,rock,,,1,10,no,,,DEPTH UNKNOWN
+    2,"box 1, ""top"".scan",13,43,rock,1.000,1.000,1,30,yes,,,OVER-RECOVERED by 10 mm
+    2,"box 1, ""top"".scan",44,59,rock,1.030,1.030,2,15,no,fracture,1,OVER-RECOVERED by 10 mm
+    2,"box 1, ""top"".scan",61,66,rock,1.045,1.045,3,5,no,fracture,2,OVER-RECOVERED by 10 mm
+    4,"box 1, ""top"".scan",78,86,rubble,1.100,1.100,,,,,,OVER-RECOVERED by 2 mm
+    4,box 2.scan,0,4,rubble,1.108,1.108,,,,,,OVER-RECOVERED by 2 mm
+    5,box 2.scan,7,14,rock,1.110,,1,7,no,,,DEPTH UNKNOWN
+    5,box 2.scan,14,16,rubble,1.117,,,,,,,DEPTH UNKNOWN
+
+    """
+  with_hole(log, () => {
+    write_file("hole/box 1, \"top\".scan", printable_scan([
+      (:rock, 10),
+      (:marker, 3),
+      (:rock, 30),
+      (:crack, 1),
+      (:rock, 15),
+      (:crack, 2),
+      (:rock, 5),
+      (:marker, 3),
+      (:gap, 6),
+      (:marker, 3),
+      (:rubble, 8),
+    ]))
+    write_file("hole/box 2.scan", printable_scan([
+      (:rubble, 4),
+      (:marker, 3),
+      (:rock, 7),
+      (:rubble, 2),
+    ]))
+    expect run_printable("--pieces --sound-above 15") == listing(rows, 1)
+  })
+}
+
+test "a listed piece goes on past empty trays and noted rubble" with scenarios {
+  log = """
+    tray a.scan
+    marker 0.000
+    tray b.scan
+    tray c.scan
+    tray d.scan
+    handling 30
+    tray e.scan
+    handling 33
+    tray f.scan
+    marker 1.000
+    """
+  rows = """
+    1,a.scan,9,49,rock,0.000,0.850,1,105,yes,,,
+    1,d.scan,0,30,rock,0.040,0.890,1,105,yes,tray-end,210,
+    1,e.scan,0,20,rock,0.070,0.920,1,105,yes,handling,0,
+    1,e.scan,20,45,rubble,0.090,0.940,,,,,,
+    1,e.scan,46,51,rubble,0.115,0.965,,,,,,
+    1,e.scan,51,66,rock,0.120,0.970,1,105,yes,handling,31,
+    1,e.scan,66,69,rubble,0.135,0.985,,,,,,
+    1,f.scan,0,12,rock,0.138,0.988,2,12,no,fracture,3,
+
+    """
+  with_hole(log, () => {
+    write_file("hole/a.scan", printable_scan([(:gap, 5), (:marker, 4), (:rock, 40), (:gap, 10)]))
+    write_file("hole/b.scan", printable_scan([(:gap, 200)]))
+    write_file("hole/c.scan", printable_scan([]))
+    write_file("hole/d.scan", printable_scan([(:rock, 30)]))
+    write_file("hole/e.scan", printable_scan([
+      (:rock, 20),
+      (:rubble, 25),
+      (:gap, 1),
+      (:rubble, 5),
+      (:rock, 15),
+      (:rubble, 3),
+    ]))
+    write_file("hole/f.scan", printable_scan([(:rock, 12), (:marker, 4)]))
+    expect run_printable("--pieces") == listing(rows)
+  })
+}
+
+test "a natural note covers its whole break, even from an empty tray" with scenarios {
+  log = """
+    start 0.000
+    tray a.scan
+    tray b.scan
+    natural 25
+    tray c.scan
+    natural 63
+    tray d.scan
+    marker 0.223
+    """
+  rows = """
+    1,a.scan,0,60,rock,0.000,0.000,1,60,no,,,
+    1,c.scan,0,60,rock,0.060,0.060,2,60,no,natural,50,
+    1,c.scan,61,65,rock,0.120,0.120,3,4,no,fracture,1,
+    1,d.scan,0,99,rock,0.124,0.124,4,99,no,natural,0,
+
+    """
+  with_hole(log, () => {
+    write_file("hole/a.scan", printable_scan([(:rock, 60)]))
+    write_file("hole/b.scan", printable_scan([(:gap, 50)]))
+    write_file("hole/c.scan", printable_scan([(:rock, 60), (:crack, 1), (:rock, 4)]))
+    write_file("hole/d.scan", printable_scan([(:rock, 99), (:marker, 4)]))
+    expect run_printable("--pieces") == listing(rows)
+  })
+}
+
+test "a bad tray below a good one gives no list" with scenarios {
+  log = "start 0.000\ntray a.scan\nmarker 0.120\ntray b.scan\nmarker 0.200\nnatural 0\n"
+  with_hole(log, () => {
+    write_file("hole/a.scan", printable_scan([(:rock, 120), (:marker, 4)]))
+    write_file("hole/b.scan", printable_scan([(:rock, 50)]))
+    expect run_printable("--pieces")
+      == refusal("b.scan: the log has 1 marker, but the scan shows 0")
+  })
+}
+
+test "a hole with no trays gets only the list's heading" with scenarios {
+  with_hole("", () => { expect run_command("hole --pieces") == listing("") })
+}
+
+test "core is listed below the greatest depth" with scenarios {
+  with_hole("start 9223372036854775.807\ntray a", () => {
+    write_file("hole/a", scan_of([(:rock, 200), (:rubble, 1)]))
+    expect line_of(run_command("hole --pieces"), 2)
+      == "1,a,200,201,rubble,9223372036854776.007,,,,,,,DEPTH UNKNOWN"
   })
 }
