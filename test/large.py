@@ -1,6 +1,7 @@
 #!/usr/bin/env python3
 # Runs the built program, whose vector code the other tests only run a lane at a time, on large
 # holes whose answers are known.
+import csv
 import os
 import random
 import signal
@@ -35,6 +36,36 @@ def expect(found, expected):
     assert found == expected, f"expected {expected}, but got {found}"
 
 
+def run_again(*args, cores="4"):
+    command, env = [os.environ["PROGRAM"], *args], {**os.environ, "STET_CORES": cores}
+    return subprocess.run(command, env=env, capture_output=True, text=True)
+
+
+def expect_list_agrees(folder):
+    """In every interval, the list's rows add up to the report's numbers, and have its flag."""
+    report, listing = run_again(folder), run_again(folder, "--pieces")
+    expect(listing.returncode, report.returncode)
+    intervals = {}
+    for row in csv.DictReader(listing.stdout.splitlines()):
+        intervals.setdefault(row["interval"], []).append(row)
+
+    def length(rows):
+        return sum(int(row["to_mm"]) - int(row["from_mm"]) for row in rows)
+
+    for line in report.stdout.split("\n\n")[0].splitlines()[1:-1]:
+        cells = line.split()
+        rows = intervals.pop(cells[0], [])
+        sums = [
+            length(rows),
+            length(row for row in rows if row["kind"] == "rubble"),
+            len({row["piece"] for row in rows} - {""}),
+            length(row for row in rows if row["sound"] == "yes"),
+        ]
+        expect(sums, [int(cells[column]) for column in [4, 6, 7, 8]])
+        expect([row["flag"] for row in rows], [" ".join(cells[10:])] * len(rows))
+    expect(intervals, {})
+
+
 def deep_hole():
     """12 km, about the deepest ever drilled. Each 1.5 m has two trays, and a piece across them."""
     first = ROCK * 400 + CRACK + ROCK * 90 + RUBBLE * 50 + ROCK * 60 + CRACK + ROCK * 30 + GAP * 9
@@ -49,11 +80,13 @@ def deep_hole():
     expect({" ".join(line.split()[3:]) for line in lines[1:8001]}, {"1500 1350 90.0 50 4 1210 80.7"})
     expect([line.split()[0] for line in lines[1:8002]], [*map(str, range(1, 8001)), "total"])
     lost_output("deep")
+    lost_output("deep", "--pieces")
+    expect_list_agrees("deep")
 
 
-def lost_output(folder):
+def lost_output(*args):
     """A long report is printed from more than one core, and its loss still sets the exit code."""
-    command = [os.environ["PROGRAM"], folder]
+    command = [os.environ["PROGRAM"], *args]
     with subprocess.Popen(command, stdout=subprocess.PIPE) as process:
         process.stdout.read(200_000)
         process.stdout.close()
@@ -111,6 +144,22 @@ def pieces_across_cores():
         for cells, row in zip(table, rows):
             expect([int(cells[column]) for column in [3, 4, 6, 7, 8]], row)
             expect(" ".join(cells[10:]), "OVER-RECOVERED by 1 mm" if cells[0] == "700" else "")
+    expect_list_agrees("across")
+
+
+def disagreements_across_cores():
+    """Each break has a note of one kind in the tray above, and of the other in the tray below."""
+    log, scans = ["start 0"], {str(i): GAP * (i % 7) + ROCK * 60 for i in range(3000)}
+    for name, scan in scans.items():
+        log += [f"tray {name}", "natural 0", f"handling {len(scan) // 2}"]
+    write_hole("disagree", log + ["tray end", "marker 180"], scans | {"end": MARKER})
+    lines = [f"NOTES DISAGREE: the break above {i % 7} mm in {i}" for i in range(1, 3000)]
+    for cores in ["1", "2", "4"]:
+        report = run_again("disagree", cores=cores)
+        expect((report.returncode, report.stdout.splitlines()[6:]), (1, lines))
+        expect(report.stdout.splitlines()[1].split()[7:9], ["3000", "0"])
+        expect(run_again("disagree", "--pieces", cores=cores).stderr.splitlines(), lines)
+    expect_list_agrees("disagree")
 
 
 def bad_trays():
@@ -119,6 +168,8 @@ def bad_trays():
     result = run_program("bad", [f"tray {name}" for name in scans], scans)
     expect((result.returncode, result.stdout), (2, ""))
     expect(result.stderr, "drillcore: 1000: an odd number of bytes, so it's incomplete\n")
+    listing = run_again("bad", "--pieces")
+    expect((listing.returncode, listing.stdout, listing.stderr), (2, "", result.stderr))
 
 
 def noisy_tray():
@@ -145,6 +196,7 @@ def noisy_tray():
     lines = run("noisy", log, {"noise": scan, "end": MARKER})
     expect(lines[-1], "Scanned 1000004 mm = " + " + ".join(f"{n} {k}" for k, n in lengths.items()))
     expect(lines[-4].split()[7], str(pieces))
+    expect_list_agrees("noisy")
 
 
 def long_tray():
@@ -156,6 +208,7 @@ def long_tray():
 
 deep_hole()
 pieces_across_cores()
+disagreements_across_cores()
 bad_trays()
 noisy_tray()
 long_tray()
