@@ -8,6 +8,8 @@ pub type Cause = handling | natural
 // A `handling` or `natural` line. Its cause is the lowest bit, so that a note takes only one word.
 pub type Note { code: NoteCode }
 
+pub Note is Ordered  // by position first
+
 type NoteCode = Int where 0 <= it <= (1 << 57) + 1
 
 pub fn Note.new(cause: Cause, position: Size) -> Note {

@@ -258,7 +258,7 @@ fn place_notes(
     }
   }
 
-  noted.sort_by(note => note.position())
+  noted.sort()
   ends
 }
 
