@@ -5,13 +5,14 @@ import ./hole { Hole }
 import ./interval { Interval }
 import ./interval_list { page_size }
 import ./piece_csv { BreakAbove, BreakKind, Printer, Rock, Row }
+import ./plain_table { is_flagged }
 import ./report
 import ./run_list { Run, RunList }
 import ./tally { Tally }
 
 // Prints the list, and returns whether the hole has any flags.
 pub fn print(hole: Hole) -> Bool {
-  proved require hole.settings.keeps_runs
+  require hole.settings.keeps_runs
   claim result == report.has_any_flag(hole)
 
   var printer = Printer(hole.files)
@@ -37,10 +38,17 @@ fn Cursor.pass(edit self, run: Run) {
 
 // Returns whether any interval has a flag.
 fn add_rows(hole: Hole, edit printer: Printer) -> Bool {
+  spec all = hole.intervals()
+  claim result == all.any(each => is_flagged(each))
+
   first_number = report.number_of_first(hole)
   var cursor = Cursor {}, has_flags = false
   for page in 0..hole.page_count() {
+    invariant has_flags == all[..min(page * page_size, all.size)].any(each => is_flagged(each))
+
     for index, interval in hole.page(page) {
+      invariant has_flags == all[..page * page_size + index].any(each => is_flagged(each))
+
       add_interval(
         hole,
         first_number + page * page_size + index,

@@ -167,9 +167,14 @@ fn add_runs(
   noted: [Note],
   ends: NotedEnds,
 ) {
+  proved require spans.are_of(scan, thresholds), are_in_order(noted)
+
+  proof spans_are_runs(spans, scan, thresholds)
   var notes_passed = 0
   runs.push(Run { what: :tray_end, noted: ends.upper })
   for index in 0..spans.count {
+    invariant are_passed(noted, notes_passed, spans.start(index))
+
     (start, end) = (spans.start(index), spans.start(index + 1))
     what = what_is(kind_at(scan, start, thresholds))
     runs.push(Run { what, length: end - start, noted: pass_notes(noted, end, edit notes_passed) })
@@ -246,6 +251,20 @@ fn place_notes(
         + tray.notes[..index]
           .map(each => each.position())
           .filter(each => plain_scan.is_stray(scan, thresholds, tolerance, each))
+
+    invariant every each in noted { is_in_break(logged(tray, scan), settings, each.position()) }
+    invariant are_all_placed(
+      noted,
+      LoggedScan { ..logged(tray, scan), notes: tray.notes[..index] },
+      settings,
+      :handling,
+    )
+    invariant are_all_placed(
+      noted,
+      LoggedScan { ..logged(tray, scan), notes: tray.notes[..index] },
+      settings,
+      :natural,
+    )
 
     cause = note.cause()
     match notes.nearest_break(scan, settings.thresholds, note.position(), settings.note_tolerance) {
