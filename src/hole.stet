@@ -41,6 +41,7 @@ pub type Hole {
   claim @scanned == @trays.sum(tray => tray.scan.size / 2)
   claim @stray_notes.map(note => note.position)
     == @trays.flat_map(tray => tray.stray_notes(@settings))
+  claim @disagreements.map(place => Int(place.position)) == plain_core.disagreements(@plain().spots)
   claim @scanned == @passed.sum() + @tally.length()
   claim if @finished.all.last() is some(last) { last.bottom == @top }
   claim @passed.are_of(@finished.all)
@@ -113,7 +114,7 @@ pub fn Hole.add(edit self, take stretch: Stretch) {
   spec plain = PlainHole { ..@plain(), spots: above + below }
   proof stretches.trays_end_in_no_rock(@trays, @settings)
   proof finished_intervals_stay(@finished.all, @top, @plain(), below)
-  @disagreements.append(stretch.disagreements_below(@tally))
+  @disagreements.append(stretch.disagreements_below(@tally, proof_only(above)))
   for index, section in stretch.sections {
     invariant @passed.sum() + @tally.length()
       == @scanned + stretch.sections[..index].sum(each => each.tally.length())

@@ -7,9 +7,9 @@ import ./plain_scan
 import ./run_list { What }
 import ./stretch { Settings }
 
-// One millimeter of core, or either end of a tray. Only a marker block's first millimeter has a
-// depth.
-pub spec data Spot { what: What, noted: Noted = Noted {}, depth: Depth? = none }
+// One millimeter of core, or either end of a tray, `at` so far from the tray's start. Only a marker
+// block's first millimeter has a depth.
+pub spec data Spot { what: What, at: Int, noted: Noted = Noted {}, depth: Depth? = none }
 
 // A tray's scan, and the log's `marker`, `handling` and `natural` lines for it.
 pub spec data LoggedScan { scan: List<u8>, marker_depths: List<Depth>, notes: List<Note> }
@@ -49,8 +49,8 @@ pub spec fn LoggedScan.spot(self, settings: Settings, at: Int) -> Spot {
   }
 
   noted = @noted(settings, at)
-  if not plain_scan.begins_block(@scan, thresholds, at) { return Spot { what, noted } }
-  Spot { what, noted, depth: @marker_depths.get(plain_scan.block_count(@scan, thresholds, at)) }
+  if not plain_scan.begins_block(@scan, thresholds, at) { return Spot { what, at, noted } }
+  Spot { what, at, noted, depth: @marker_depths.get(plain_scan.block_count(@scan, thresholds, at)) }
 }
 
 pub spec fn LoggedScan.millimeters(self, settings: Settings) -> [Spot] {
@@ -63,7 +63,7 @@ pub spec fn LoggedScan.millimeters(self, settings: Settings) -> [Spot] {
 }
 
 pub spec fn LoggedScan.end(self, settings: Settings, at: Int) -> Spot {
-  Spot { what: :tray_end, noted: @noted(settings, at) }
+  Spot { what: :tray_end, at, noted: @noted(settings, at) }
 }
 
 // A tray's millimeters, between its two ends.
@@ -121,6 +121,22 @@ pub spec fn is_one_piece(between: [Spot]) -> Bool {
   between.is_empty()
     or notes_on(between).handling
     or (length_of(between, :tray_end) > 0 and length_of(between, :rubble) == 0)
+}
+
+// Whether the core ends in a break that has rock above it, and both kinds of note.
+pub spec fn notes_disagree(core: [Spot]) -> Bool {
+  opaque
+
+  noted = notes_on(last_break(core))
+  length_of(core, :rock) > 0 and noted.handling and noted.natural
+}
+
+// Where in its tray the rock below each such break begins, from the top down.
+pub spec fn disagreements(spots: [Spot]) -> [Int] {
+  last = spots.last() else return []
+  above = spots[..spots.size - 1]
+  is_below_one = last.what is :rock and notes_disagree(cores(above)[depths(above).size])
+  if is_below_one { disagreements(above) + [last.at] } else { disagreements(above) }
 }
 
 // The length of each piece, from the top down.

@@ -1,6 +1,6 @@
 // Tallies a run of trays without knowing what lies above them, so that each core of the processor
 // can work on its own part of a hole.
-part proofs/stretch
+part proofs/disagreements, proofs/stretch
 
 import ./core_log { Depth, Tray }
 import ./notes { Cause, Note, Noted }
@@ -43,6 +43,7 @@ pub type Stretch {
   pub readonly trays: ProofOnly<List<LoggedScan>> = proof_only([]),  // all that were added
 }
   claim are_tallies_of(@sections, @rest, laid_out(@trays, @settings), @settings.sound_above)
+  claim are_places_of(@disagreements, @first_rock, laid_out(@trays, @settings))
   claim @scanned == @trays.sum(tray => tray.scan.size / 2)
   claim @stray_notes.map(note => note.position)
     == @trays.flat_map(tray => tray.stray_notes(@settings))
@@ -100,7 +101,13 @@ pub fn Stretch.add_tray(edit self, tray: Tray, scan: Scan) {
   proof spans_are_runs(@spans, scan, thresholds)
   var tally = @rest, markers_passed = 0, notes_passed = 0
   add_tray_end(edit tally, noted_ends.upper)
-  proof tray_ends(laid_out(@trays, @settings), noted_ends.upper, @sections, @rest, tally)
+  proof tray_ends(
+    laid_out(@trays, @settings),
+    logged(tray, scan).end(@settings, 0),
+    @sections,
+    @rest,
+    tally,
+  )
   for index in 0..@spans.count {
     invariant @sections.sum(each => each.tally.length()) + tally.length() + @markers
       == @scanned + @spans.start(index)
@@ -110,6 +117,7 @@ pub fn Stretch.add_tray(edit self, tray: Tray, scan: Scan) {
       above + spots[..@spans.start(index)],
       @settings.sound_above,
     )
+    invariant are_places_of(@disagreements, @first_rock, above + spots[..@spans.start(index)])
     invariant markers_passed == plain_scan.block_count(scan, thresholds, @spans.start(index))
     invariant are_passed(@noted, notes_passed, @spans.start(index))
 
@@ -119,6 +127,7 @@ pub fn Stretch.add_tray(edit self, tray: Tray, scan: Scan) {
     spec span = PlainSpan { above, tray: logged(tray, scan), settings: @settings, start, end }
     spec (earlier_sections, earlier_tally) = (@sections, tally)
     proof blocks_in_run(scan, thresholds, start, end)
+    proof span_places(span, @sections, tally)
     if kind is :rock {
       if @first_rock is none { @first_rock = Place { file: tray.file, position: start } }
       if tally.notes_disagree() {
@@ -148,7 +157,13 @@ pub fn Stretch.add_tray(edit self, tray: Tray, scan: Scan) {
 
   spec before_end = tally
   add_tray_end(edit tally, noted_ends.lower)
-  proof tray_ends(above + spots, noted_ends.lower, @sections, before_end, tally)
+  proof tray_ends(
+    above + spots,
+    logged(tray, scan).end(@settings, scan.size / 2),
+    @sections,
+    before_end,
+    tally,
+  )
   if @settings.keeps_runs {
     add_runs(edit @runs, scan, thresholds, @spans, @noted, noted_ends)
     @files.add("{tray.file}\n")
@@ -191,7 +206,19 @@ table what_is(kind: Kind) -> What {
 }
 
 // Its disagreements, with any at the break between it and the core above, which has this tally.
-pub fn Stretch.disagreements_below(self, above: Tally) -> List<Place> {
+pub fn Stretch.disagreements_below(
+  self,
+  above: Tally,
+  spots: ProofOnly<List<Spot>>,
+) -> List<Place> {
+  spec below = laid_out(@trays, @settings)
+  proved require above.sound_above == @settings.sound_above
+  proved require above.is_of(last_core(spots)), not ends_in_rock(spots)
+  claim plain_core.disagreements(spots) + result.map(place => Int(place.position))
+    == plain_core.disagreements(spots + below)
+
+  proof trays_are_marked_well(@trays, @settings)
+  proof joined_disagreements(spots, below, above.sound_above)
   first = @sections.first()?.tally else @rest
   if not above.notes_disagree_above(first) { return @disagreements }
   [@first_rock else panic("its first tally has a piece")] + @disagreements

@@ -15,15 +15,6 @@ spec fn has_followed(finished: [Interval], top: Depth?, tally: Tally, plain: Pla
     and tally.is_of(last_core(plain.spots))
 }
 
-// Only the last interval above and the first below are joined.
-proof fn joined_cores(above: [Spot], below: [Spot]) {
-  spec (count, all) = (depths(above).size, cores(above + below))
-  claim depths(above + below) == depths(above) + depths(below)
-  claim all == cores(above)[..count] + [last_core(above) + cores(below)[0]] + cores(below)[1..]
-
-  if below.size > 0 { joined_cores(above, below[..below.size - 1]) }
-}
-
 proof fn finished_intervals_stay(
   finished: [Interval],
   top: Depth?,
@@ -55,6 +46,6 @@ proof fn appended_tally(
   claim depths(above + below).get(depths(above).size + index) == depths(below).get(index)
   claim after.is_of(cores(above + below)[depths(above).size + index])
 
-  joined_cores(above, below)
+  stretches.joined_cores(above, below)
   tallies.adding_core(carried(above, index), cores(below)[index], before.sound_above)
 }

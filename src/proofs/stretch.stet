@@ -91,6 +91,15 @@ pub proof fn trays_end_in_no_rock(trays: [LoggedScan], settings: Settings) {
 
 pub spec fn last_core(spots: [Spot]) -> [Spot] { cores(spots)[depths(spots).size] }
 
+// Only the last interval above and the first below are joined.
+pub proof fn joined_cores(above: [Spot], below: [Spot]) {
+  spec (count, all) = (depths(above).size, cores(above + below))
+  claim depths(above + below) == depths(above) + depths(below)
+  claim all == cores(above)[..count] + [last_core(above) + cores(below)[0]] + cores(below)[1..]
+
+  if below.size > 0 { joined_cores(above, below[..below.size - 1]) }
+}
+
 // Core with no block in it only lengthens the last interval.
 proof fn unmarked_run(spots: [Spot], run: [Spot]) {
   require every spot in run { spot.depth is none }
@@ -122,15 +131,13 @@ proof fn break_run(
   tallies.adding_break(last_core(spots), run, what, before.sound_above)
 }
 
-proof fn tray_ends(spots: [Spot], noted: Noted, sections: [Section], before: Tally, after: Tally) {
+proof fn tray_ends(spots: [Spot], end: Spot, sections: [Section], before: Tally, after: Tally) {
   require are_tallies_of(sections, before, spots, before.sound_above)
-  require after.count() == before.count().with_break(0, 0, true, noted)
-  claim are_tallies_of(
-    sections,
-    after,
-    spots + [Spot { what: :tray_end, noted }],
-    before.sound_above,
-  )
+  require end.what is :tray_end, end.depth is none
+  require after.count() == before.count().with_break(0, 0, true, end.noted)
+  claim are_tallies_of(sections, after, spots + [end], before.sound_above)
+  claim plain_core.disagreements(spots + [end]) == plain_core.disagreements(spots)
+  claim first_rock_in(spots + [end]) == first_rock_in(spots)
 }
 
 proof fn rock_span(span: PlainSpan, sections: [Section], before: Tally, after: Tally) {

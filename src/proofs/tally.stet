@@ -150,6 +150,19 @@ proof fn count_is_plain(core: [Spot], sound_above: Int) {
   }
 }
 
+pub spec fn Count.notes_disagree(self) -> Bool { @pieces > 0 and @last_break.noted.has_both() }
+
+pub spec fn Count.notes_disagree_above(self, next: Count) -> Bool {
+  @pieces > 0 and next.pieces > 0 and @last_break.noted.plus(next.first_break.noted).has_both()
+}
+
+pub proof fn disagreement_is_counted(core: [Spot], sound_above: Int) {
+  claim plain_core.notes_disagree(core) == count_of(core, sound_above).notes_disagree()
+
+  count_is_plain(core, sound_above)
+  last_break_is_counted(core, sound_above)
+}
+
 pub proof fn adding_rock(core: [Spot], run: [Spot], sound_above: Int) {
   require run.size > 0, not ends_in_rock(core), every spot in run { spot.what is :rock }
   claim count_of(core + run, sound_above) == count_of(core, sound_above).with_rock(run.size, false)

@@ -1,0 +1,154 @@
+// Why a stretch's tallies are enough to find each break whose notes disagree.
+part of stretch
+
+// Where in its tray the first rock is.
+pub spec fn first_rock_in(spots: [Spot]) -> Int? {
+  last = spots.last() else return none
+  earlier = first_rock_in(spots[..spots.size - 1])
+  if earlier is none and last.what is :rock { last.at } else { earlier }
+}
+
+pub spec fn are_places_of(found: [Place], first_rock: Place?, spots: [Spot]) -> Bool {
+  opaque
+
+  found.map(place => Int(place.position)) == plain_core.disagreements(spots)
+    and if first_rock is some(place) {
+      first_rock_in(spots) == place.position
+    } else {
+      first_rock_in(spots) is none
+    }
+}
+
+proof fn no_rock_no_places(spots: [Spot], run: [Spot]) {
+  require every spot in run { spot.what is not :rock }
+  claim plain_core.disagreements(spots + run) == plain_core.disagreements(spots)
+  claim first_rock_in(spots + run) == first_rock_in(spots)
+
+  if run.size > 0 { no_rock_no_places(spots, run[..run.size - 1]) }
+}
+
+// Only the first millimeter of a run of rock has a break above it.
+proof fn rock_places(spots: [Spot], run: [Spot]) {
+  require run.size > 0, every spot in run { spot.what is :rock and spot.depth is none }
+  claim plain_core.disagreements(spots + run)
+    == plain_core.disagreements(spots)
+      + if plain_core.notes_disagree(last_core(spots)) { [run[0].at] } else { [] }
+  claim first_rock_in(spots + run) == (first_rock_in(spots) else run[0].at)
+
+  prove (spots + run)[..spots.size + run.size - 1] == spots + run[..run.size - 1]
+
+  if run.size > 1 {
+    rock_places(spots, run[..run.size - 1])
+    prove ends_in_rock(last_core(spots + run[..run.size - 1]))
+  }
+}
+
+proof fn span_places(span: PlainSpan, sections: [Section], tally: Tally) {
+  spec (before, after) = (span.up_to(span.start), span.up_to(span.end))
+  spec is_rock = span.kind() is :rock
+
+  require span.is_whole()
+  require are_tallies_of(sections, tally, span.up_to(span.start), span.settings.sound_above)
+
+  claim plain_core.disagreements(after)
+    == plain_core.disagreements(before)
+      + if is_rock and tally.notes_disagree() { [span.start] } else { [] }
+  claim first_rock_in(after)
+    == if is_rock and first_rock_in(before) is none { span.start } else { first_rock_in(before) }
+
+  prove after == before + span.spots()
+  if is_rock {
+    rock_places(before, span.spots())
+    tallies.disagreement_is_counted(last_core(before), span.settings.sound_above)
+  } else {
+    no_rock_no_places(before, span.spots())
+  }
+}
+
+// The disagreement, if any, about the break where two stretches meet.
+spec fn at_join(above: [Spot], below: [Spot], sound_above: Int) -> [Int] {
+  opaque
+
+  upper = tallies.count_of(last_core(above), sound_above)
+  lower = tallies.count_of(cores(below)[0], sound_above)
+  if upper.notes_disagree_above(lower) { [first_rock_in(below) else 0] } else { [] }
+}
+
+proof fn joined_disagreements(above: [Spot], below: [Spot], sound_above: Int) {
+  require not ends_in_rock(above), are_marked_well(below)
+  claim plain_core.disagreements(above + below)
+    == plain_core.disagreements(above)
+      + at_join(above, below, sound_above)
+      + plain_core.disagreements(below)
+
+  if below.size > 0 {
+    earlier = below[..below.size - 1]
+    prove (above + below)[..above.size + below.size - 1] == above + earlier
+    joined_disagreements(above, earlier, sound_above)
+    one_more_below(above, below, sound_above)
+  }
+}
+
+proof fn one_more_below(above: [Spot], below: [Spot], sound_above: Int) {
+  require below.size > 0, not ends_in_rock(above), are_marked_well(below)
+
+  spec earlier = below[..below.size - 1]
+  spec last = below[below.size - 1]
+  spec alone = plain_core.notes_disagree(last_core(earlier))
+  spec joined = plain_core.notes_disagree(last_core(above + earlier))
+  claim if last.what is :rock and joined != alone {
+    joined
+      and at_join(above, earlier, sound_above).is_empty()
+      and plain_core.disagreements(earlier).is_empty()
+      and at_join(above, below, sound_above) == [last.at]
+  } else {
+    at_join(above, below, sound_above) == at_join(above, earlier, sound_above)
+  }
+
+  joined_last_break(above, earlier, sound_above)
+  first_rock_is_counted(earlier, sound_above)
+  prove cores(below)[0]
+    == if depths(below).is_empty() { cores(earlier)[0] + [last] } else { cores(earlier)[0] }
+}
+
+proof fn first_rock_is_counted(spots: [Spot], sound_above: Int) {
+  spec pieces = tallies.count_of(cores(spots)[0], sound_above).pieces
+  claim if pieces > 0 { first_rock_in(spots) is not none }
+  claim if depths(spots).is_empty() and pieces == 0 {
+    first_rock_in(spots) is none and plain_core.disagreements(spots).is_empty()
+  }
+
+  if spots.size > 0 { first_rock_is_counted(spots[..spots.size - 1], sound_above) }
+}
+
+// No rock has a depth written on it.
+spec fn are_marked_well(spots: [Spot]) -> Bool {
+  every spot in spots { spot.what is not :rock or spot.depth is none }
+}
+
+proof fn trays_are_marked_well(trays: [LoggedScan], settings: Settings) {
+  claim are_marked_well(laid_out(trays, settings))
+
+  if trays.size > 0 { trays_are_marked_well(trays[..trays.size - 1], settings) }
+}
+
+proof fn joined_last_break(above: [Spot], below: [Spot], sound_above: Int) {
+  spec upper = tallies.count_of(last_core(above), sound_above)
+  spec lower = tallies.count_of(cores(below)[0], sound_above)
+
+  require not ends_in_rock(above)
+
+  claim if depths(below).is_empty() and lower.pieces == 0 {
+    not plain_core.notes_disagree(last_core(below))
+      and plain_core.notes_disagree(last_core(above + below))
+        == upper.notes_disagree_above(lower.with_rock(1, false))
+  } else {
+    plain_core.notes_disagree(last_core(above + below))
+      == plain_core.notes_disagree(last_core(below))
+  }
+
+  joined_cores(above, below)
+  tallies.adding_core(last_core(above), cores(below)[0], sound_above)
+  tallies.disagreement_is_counted(last_core(below), sound_above)
+  tallies.disagreement_is_counted(last_core(above + below), sound_above)
+}
