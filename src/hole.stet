@@ -38,6 +38,7 @@ pub type Hole {
   pub readonly trays: ProofOnly<List<LoggedScan>> = proof_only([]),
 }
   claim has_followed(@finished.all, @top, @tally, @plain())
+  claim if @settings.keeps_runs { stretches.are_runs_of(@runs.all, @plain().spots) }
   claim @scanned == @trays.sum(tray => tray.scan.size / 2)
   claim @stray_notes.map(note => note.position)
     == @trays.flat_map(tray => tray.stray_notes(@settings))
@@ -142,6 +143,7 @@ pub fn Hole.add(edit self, take stretch: Stretch) {
   prove laid_out(@trays, @settings) == above + below
   @passed.markers += stretch.markers
   @scanned += stretch.scanned
+  proof stretches.joined_runs(@runs.all, above, stretch.runs.all, below)
   @runs.append(stretch.runs)
   @files.add(stretch.files)
   @stray_notes.append(stretch.into_stray_notes())

@@ -1,6 +1,6 @@
 // Tallies a run of trays without knowing what lies above them, so that each core of the processor
 // can work on its own part of a hole.
-part proofs/disagreements, proofs/stretch
+part proofs/disagreements, proofs/runs, proofs/stretch
 
 import ./core_log { Depth, Tray }
 import ./notes { Cause, Note, Noted }
@@ -44,6 +44,7 @@ pub type Stretch {
 }
   claim are_tallies_of(@sections, @rest, laid_out(@trays, @settings), @settings.sound_above)
   claim are_places_of(@disagreements, @first_rock, laid_out(@trays, @settings))
+  claim if @settings.keeps_runs { are_runs_of(@runs.all, laid_out(@trays, @settings)) }
   claim @scanned == @trays.sum(tray => tray.scan.size / 2)
   claim @stray_notes.map(note => note.position)
     == @trays.flat_map(tray => tray.stray_notes(@settings))
@@ -165,7 +166,16 @@ pub fn Stretch.add_tray(edit self, tray: Tray, scan: Scan) {
     tally,
   )
   if @settings.keeps_runs {
-    add_runs(edit @runs, scan, thresholds, @spans, @noted, noted_ends)
+    add_runs(
+      edit @runs,
+      proof_only(logged(tray, scan)),
+      scan,
+      @settings,
+      @spans,
+      @noted,
+      noted_ends,
+      proof_only(laid_out(@trays, @settings)),
+    )
     @files.add("{tray.file}\n")
   }
 
@@ -174,28 +184,46 @@ pub fn Stretch.add_tray(edit self, tray: Tray, scan: Scan) {
   @scanned += scan.size / 2
 }
 
+// `above` is the core that `runs` has so far.
 fn add_runs(
   edit runs: RunList,
+  tray: ProofOnly<LoggedScan>,
   scan: Scan,
-  thresholds: Thresholds,
+  settings: Settings,
   spans: Spans,
   noted: [Note],
   ends: NotedEnds,
+  above: ProofOnly<List<Spot>>,
 ) {
-  proved require spans.are_of(scan, thresholds), are_in_order(noted)
+  proved require tray.scan == scan, has_each_depth(tray, settings)
+  proved require spans.are_of(scan, settings.thresholds)
+  proved require are_noted(noted, tray, settings), are_runs_of(runs.all, above)
+  proved require ends.upper == tray.noted(settings, 0),
+    ends.lower == tray.noted(settings, scan.size / 2)
+  claim are_runs_of(runs.all, above + tray.spots(settings))
 
-  proof spans_are_runs(spans, scan, thresholds)
+  spec (begun, spots) = (above + [tray.end(settings, 0)], tray.millimeters(settings))
+  (upper, lower) =
+    (Run { what: :tray_end, noted: ends.upper }, Run { what: :tray_end, noted: ends.lower })
+  proof spans_are_runs(spans, scan, settings.thresholds)
+  proof one_more_run(runs.all, above, upper, [tray.end(settings, 0)])
+  runs.push(upper)
   var notes_passed = 0
-  runs.push(Run { what: :tray_end, noted: ends.upper })
   for index in 0..spans.count {
     invariant are_passed(noted, notes_passed, spans.start(index))
+    invariant are_runs_of(runs.all, begun + spots[..spans.start(index)])
 
     (start, end) = (spans.start(index), spans.start(index + 1))
-    what = what_is(kind_at(scan, start, thresholds))
-    runs.push(Run { what, length: end - start, noted: pass_notes(noted, end, edit notes_passed) })
+    spec first_note = notes_passed
+    spec span = PlainSpan { above: begun, tray, settings, start, end }
+    what = what_is(kind_at(scan, start, settings.thresholds))
+    run = Run { what, length: end - start, noted: pass_notes(noted, end, edit notes_passed) }
+    proof span_is_run(span, runs.all, run, noted, first_note, notes_passed)
+    runs.push(run)
   }
 
-  runs.push(Run { what: :tray_end, noted: ends.lower })
+  proof one_more_run(runs.all, begun + spots, lower, [tray.end(settings, scan.size / 2)])
+  runs.push(lower)
 }
 
 table what_is(kind: Kind) -> What {

@@ -84,6 +84,8 @@ pub inline fn Tally.add(edit self, step: Step) {
 }
 
 pub fn Tally.add_run(edit self, run: Run) {
+  claim @count() == (old self).count().with_run(run)
+
   match run.what {
     :rock => @add(:rock(run.length))
     :rubble => @add(:rubble(run.length))

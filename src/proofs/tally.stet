@@ -83,6 +83,19 @@ pub spec fn Count.with_step(self, step: Step) -> Count {
   }
 }
 
+pub spec fn Count.with_run(self, run: Run) -> Count {
+  if run.what is :rock {
+    return @with_rock(run.length, false).with_break(0, 0, false, run.noted)
+  }
+
+  @with_break(
+    if run.what is :rubble { run.length } else { 0 },
+    if run.what is :gap { run.length } else { 0 },
+    run.what is :tray_end,
+    run.noted,
+  )
+}
+
 spec fn Count.with_spot(self, spot: Spot, is_touching: Bool) -> Count {
   if spot.what is :rock { return @with_rock(1, is_touching) }
   @with_break(Int(spot.what is :rubble), Int(spot.what is :gap), spot.what is :tray_end, spot.noted)
