@@ -1,22 +1,31 @@
 // Lists each run of rock or rubble in a hole, with the piece that it's part of. It rejoins pieces
 // by a Tally, as the report does.
+part proofs/piece_list
+
 import unix { Stderr }
-import ./hole { Hole }
+import ./hole as holes { Hole }
 import ./interval { Interval }
 import ./interval_list { page_size }
 import ./piece_csv { BreakAbove, BreakKind, Printer, Rock, Row }
+import ./plain_core
+import ./plain_list { rock_in }
 import ./plain_table { is_flagged }
 import ./report
 import ./run_list { Run, RunList }
-import ./tally { Tally }
+import ./stretch { counts_of }
+import ./tally as tallies { Count, Tally }
 
 // Prints the list, and returns whether the hole has any flags.
 pub fn print(hole: Hole) -> Bool {
   require hole.settings.keeps_runs
   claim result == report.has_any_flag(hole)
 
+  // It lists this hole once.
+  claim add_rows.calls.size == 1
+  claim before add_rows(listed, _) { identical(listed, hole) }
+
   var printer = Printer(hole.files)
-  has_flags = add_rows(hole, edit printer)
+  has_flags = add_rows(hole, edit printer).has_flags
   printer.flush()
 
   // If this fails there's nowhere to say so, and the exit code shows the flags anyway.
@@ -24,8 +33,8 @@ pub fn print(hole: Hole) -> Bool {
   has_flags or report.has_note_flags(hole)
 }
 
-// How far the list has come: the next run, and where in the trays it begins.
-data Cursor { run: Size = 0, tray_ends: Size = 0, position: Size = 0 }
+// How far the list has come: how many of each it has passed, and how far along the tray it is.
+data Cursor { interval: Size = 0, run: Size = 0, tray_ends: Size = 0, position: Size = 0 }
 
 fn Cursor.pass(edit self, run: Run) {
   @run += 1
@@ -36,31 +45,43 @@ fn Cursor.pass(edit self, run: Run) {
   }
 }
 
-// Returns whether any interval has a flag.
-fn add_rows(hole: Hole, edit printer: Printer) -> Bool {
+// `rows` has those of each interval in turn.
+data Listed { has_flags: Bool, rows: ProofOnly<List<List<Row>>> }
+
+fn add_rows(hole: Hole, edit printer: Printer) -> Listed {
   spec all = hole.intervals()
-  claim result == all.any(each => is_flagged(each))
+  spec sound_above = hole.settings.sound_above
+  proved require hole.settings.keeps_runs
+  claim result.has_flags == all.any(each => is_flagged(each))
+
+  // The list and the report agree about every interval, and the list has no other rows.
+  claim printer.rows == old printer.rows + result.rows.flat_map(rows => rows)
+  claim result.rows.size == all.size and every index, rows in result.rows {
+    plain_list.are_rows_of(rows, Int(plain_table.gets_row(all[0])) + index, all[index], sound_above)
+  }
 
   first_number = report.number_of_first(hole)
   var cursor = Cursor {}, has_flags = false
+  spec var listed = List<List<Row>>()
   for page in 0..hole.page_count() {
-    invariant has_flags == all[..min(page * page_size, all.size)].any(each => is_flagged(each))
+    invariant listed.size == min(page * page_size, all.size)
+    invariant has_flags == all[..listed.size].any(each => is_flagged(each))
+    invariant printer.rows == old printer.rows + listed.flat_map(rows => rows)
+    invariant has_listed(hole, listed, first_number, cursor)
 
     for index, interval in hole.page(page) {
-      invariant has_flags == all[..page * page_size + index].any(each => is_flagged(each))
+      invariant listed.size == page * page_size + index
+      invariant has_flags == all[..listed.size].any(each => is_flagged(each))
+      invariant printer.rows == old printer.rows + listed.flat_map(rows => rows)
+      invariant has_listed(hole, listed, first_number, cursor)
 
-      add_interval(
-        hole,
-        first_number + page * page_size + index,
-        interval,
-        edit cursor,
-        edit printer,
-      )
+      rows = add_interval(hole, first_number + cursor.interval, interval, edit cursor, edit printer)
+      spec listed = listed + [rows]
       has_flags |= interval.flag() is not none
     }
   }
 
-  has_flags
+  Listed { has_flags, rows: proof_only(listed) }
 }
 
 // Moves the cursor from the interval's top to just past its marker block.
@@ -70,15 +91,34 @@ fn add_interval(
   interval: Interval,
   edit cursor: Cursor,
   edit printer: Printer,
-) {
-  var tally = Tally(hole.settings.sound_above), piece_length: Size = 0, break_length: Size = 0
-  while cursor.run < hole.runs.count() {
-    (at, run) = (cursor, hole.runs.get(cursor.run))
-    cursor.pass(run)
-    if run.what is :marker { return }
+) -> ProofOnly<List<Row>> {
+  proved require hole.settings.keeps_runs, hole.intervals().get(cursor.interval) == interval
+  proved require begins_interval(hole, cursor.run, cursor.interval)
+  claim cursor.interval == old cursor.interval + 1
+    and begins_interval(hole, cursor.run, cursor.interval)
+  claim printer.rows == old printer.rows + result
+  claim plain_list.are_rows_of(result, number, interval, hole.settings.sound_above)
 
+  var tally = Tally(hole.settings.sound_above), piece_length: Size = 0, break_length: Size = 0
+  spec var rows = List<Row>()
+  while cursor.run < hole.runs.count() {
+    invariant cursor.interval == old cursor.interval
+      and tally.sound_above == hole.settings.sound_above
+    invariant has_counted(hole.runs.all, cursor.run, cursor.interval, tally.count())
+    invariant piece_length == final_length(tally.count(), hole.runs.all, cursor.run)
+    invariant printer.rows == old printer.rows + rows
+      and plain_list.are_placed(rows, number, interval)
+    invariant add_up_to(rows, tally.count(), piece_length)
+    invariant show_pieces_of(rows, tally.count(), piece_length)
+
+    (start, run) = (cursor.position, hole.runs.get(cursor.run))
+    if run.what is :marker { break }
+
+    proof counted_one_more(hole.runs.all, cursor.run, cursor.interval, tally.count())
+    spec earlier_length = piece_length
     above = tally
     tally.add_run(run)
+    cursor.pass(run)
     var rock: Rock? = none
     if run.what is :rock {
       if tally.pieces > above.pieces { piece_length = whole_piece(tally, hole.runs, cursor.run) }
@@ -94,23 +134,44 @@ fn add_interval(
     if run.what is not :rock | :rubble { continue }
 
     (min_depth, max_depth) = depth_range(interval, above.rock + above.rubble)
-    printer.add(Row {
+    row = Row {
       interval: number,
-      tray: at.tray_ends / 2,
-      start: at.position,
+      tray: cursor.tray_ends / 2,
+      start,
       end: cursor.position,
       min_depth,
       max_depth,
       rock,
       flag: interval.flag(),
-    })
+    }
+
+    printer.add(row)
+    proof one_more_row(rows, row, run, above.count(), earlier_length, piece_length)
+    proof one_more_placed(rows, row, number, interval)
+    spec rows = rows + [row]
   }
+
+  proof tally_is_the_reports(hole, cursor.run, cursor.interval, tally)
+  if cursor.run < hole.runs.count() {
+    proof counted_one_more(hole.runs.all, cursor.run, cursor.interval, tally.count())
+    cursor.pass(hole.runs.get(cursor.run))
+  }
+
+  cursor.interval += 1
+  proof_only(rows)
 }
 
 // The length that a tally's last piece will have, once the runs from `start` on have been added.
 fn whole_piece(tally: Tally, runs: RunList, start: Size) -> Size {
+  require tally.pieces > 0
+  claim result == final_length(tally.count(), runs.all, start)
+
   var ahead = tally
   for index in start..runs.count() {
+    invariant ahead.pieces > 0
+    invariant final_length(ahead.count(), runs.all, index)
+      == final_length(tally.count(), runs.all, start)
+
     run = runs.get(index)
     if run.what is :marker or (run.what is :rock and not ahead.rejoins_next()) { break }
     ahead.add_run(run)
