@@ -102,8 +102,7 @@ fn add_interval(
   var tally = Tally(hole.settings.sound_above), piece_length: Size = 0, break_length: Size = 0
   spec var rows = List<Row>()
   while cursor.run < hole.runs.count() {
-    invariant cursor.interval == old cursor.interval
-      and tally.sound_above == hole.settings.sound_above
+    // This ties the list's tally to the report's.
     invariant has_counted(hole.runs.all, cursor.run, cursor.interval, tally.count())
     invariant piece_length == final_length(tally.count(), hole.runs.all, cursor.run)
     invariant printer.rows == old printer.rows + rows
@@ -114,7 +113,6 @@ fn add_interval(
     (start, run) = (cursor.position, hole.runs.get(cursor.run))
     if run.what is :marker { break }
 
-    proof counted_one_more(hole.runs.all, cursor.run, cursor.interval, tally.count())
     spec earlier_length = piece_length
     above = tally
     tally.add_run(run)
@@ -147,15 +145,11 @@ fn add_interval(
 
     printer.add(row)
     proof one_more_row(rows, row, run, above.count(), earlier_length, piece_length)
-    proof one_more_placed(rows, row, number, interval)
     spec rows = rows + [row]
   }
 
   proof tally_is_the_reports(hole, cursor.run, cursor.interval, tally)
-  if cursor.run < hole.runs.count() {
-    proof counted_one_more(hole.runs.all, cursor.run, cursor.interval, tally.count())
-    cursor.pass(hole.runs.get(cursor.run))
-  }
+  if cursor.run < hole.runs.count() { cursor.pass(hole.runs.get(cursor.run)) }
 
   cursor.interval += 1
   proof_only(rows)
@@ -168,7 +162,6 @@ fn whole_piece(tally: Tally, runs: RunList, start: Size) -> Size {
 
   var ahead = tally
   for index in start..runs.count() {
-    invariant ahead.pieces > 0
     invariant final_length(ahead.count(), runs.all, index)
       == final_length(tally.count(), runs.all, start)
 

@@ -269,10 +269,6 @@ inline fn pass_notes(placed: [Note], end: Size, edit passed: Int) -> Noted {
 
   var noted = Noted {}
   while placed.get(passed) is some(note) and note.position() < end {
-    invariant old passed <= passed <= placed.size
-    invariant every index in 0..passed { placed[index].position() < end }
-    invariant noted == causes(placed, old passed, passed)
-
     noted = noted.plus(Noted.of(note.cause()))
     passed += 1
   }
@@ -290,8 +286,6 @@ fn place_notes(
   edit noted: List<Note>,
   edit stray_notes: List<Place>,
 ) -> NotedEnds {
-  spec thresholds = settings.thresholds
-  spec tolerance = settings.note_tolerance
   claim are_noted(noted, logged(tray, scan), settings)
   claim result.upper == logged(tray, scan).noted(settings, 0)
   claim result.lower == logged(tray, scan).noted(settings, scan.size / 2)
@@ -301,12 +295,6 @@ fn place_notes(
   var ends = NotedEnds {}
   noted.clear()
   for index, note in tray.notes {
-    invariant stray_notes.map(each => each.position)
-      == (old stray_notes).map(each => each.position)
-        + tray.notes[..index]
-          .map(each => each.position())
-          .filter(each => plain_scan.is_stray(scan, thresholds, tolerance, each))
-
     invariant every each in noted { is_in_break(logged(tray, scan), settings, each.position()) }
     invariant are_all_placed(
       noted,

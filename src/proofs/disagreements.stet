@@ -35,12 +35,7 @@ proof fn rock_places(spots: [Spot], run: [Spot]) {
       + if plain_core.notes_disagree(last_core(spots)) { [run[0].at] } else { [] }
   claim first_rock_in(spots + run) == (first_rock_in(spots) else run[0].at)
 
-  prove (spots + run)[..spots.size + run.size - 1] == spots + run[..run.size - 1]
-
-  if run.size > 1 {
-    rock_places(spots, run[..run.size - 1])
-    prove ends_in_rock(last_core(spots + run[..run.size - 1]))
-  }
+  if run.size > 1 { rock_places(spots, run[..run.size - 1]) }
 }
 
 proof fn span_places(span: PlainSpan, sections: [Section], tally: Tally) {
@@ -83,7 +78,6 @@ proof fn joined_disagreements(above: [Spot], below: [Spot], sound_above: Int) {
 
   if below.size > 0 {
     earlier = below[..below.size - 1]
-    prove (above + below)[..above.size + below.size - 1] == above + earlier
     joined_disagreements(above, earlier, sound_above)
     one_more_below(above, below, sound_above)
   }

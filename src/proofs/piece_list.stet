@@ -29,24 +29,12 @@ spec fn has_listed(hole: Hole, listed: [List<Row>], first_number: Int, cursor: C
     }
 }
 
-proof fn counted_one_more(runs: [Run], end: Int, index: Int, count: Count) {
-  require has_counted(runs, end, index, count), 0 <= end < runs.size
-  claim if runs[end].what is :marker {
-    has_counted(runs, end + 1, index + 1, Count { sound_above: count.sound_above })
-  } else {
-    has_counted(runs, end + 1, index, count.with_run(runs[end]))
-  }
-
-  prove runs[..end + 1][..end] == runs[..end]
-}
-
 proof fn finished_counts_stay(runs: [Run], end: Int, index: Int, count: Count) {
   require has_counted(runs, end, index, count), 0 <= end < runs.size, runs[end].what is :marker
   claim counts_of(runs, count.sound_above).size > index + 1
   claim counts_of(runs, count.sound_above).get(index) == count
 
   if end < runs.size - 1 {
-    prove runs[..runs.size - 1][..end] == runs[..end]
     finished_counts_stay(runs[..runs.size - 1], end, index, count)
   }
 }
@@ -136,10 +124,4 @@ proof fn one_more_row(
     rock_in(rows + [row], piece)
       == rock_in(rows, piece) + if row.rock?.piece == piece { run.length } else { 0 }
   }
-}
-
-proof fn one_more_placed(rows: [Row], row: Row, number: Int, interval: Interval) {
-  require plain_list.are_placed(rows, number, interval), row.interval == number
-  require plain_list.has_depths(row, interval, plain_list.recovered(rows))
-  claim plain_list.are_placed(rows + [row], number, interval)
 }

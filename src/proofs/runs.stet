@@ -31,8 +31,6 @@ pub spec fn are_runs_of(runs: [Run], spots: [Spot]) -> Bool {
 proof fn one_more_run(runs: [Run], above: [Spot], run: Run, spots: [Spot]) {
   require are_runs_of(runs, above), is_run_of(run, spots, ends_in_rock(above))
   claim are_runs_of(runs + [run], above + spots)
-
-  prove (above + spots)[..above.size] == above and (above + spots)[above.size..] == spots
 }
 
 spec fn has_each_depth(tray: LoggedScan, settings: Settings) -> Bool {
@@ -79,9 +77,6 @@ pub proof fn joined_runs(upper: [Run], above: [Spot], lower: [Run], below: [Spot
   if are_runs_of(upper, above) and are_runs_of(lower, below) and lower.last() is some(last) {
     (earlier, split) = (lower[..lower.size - 1], below.size - spot_count(last))
     joined_runs(upper, above, earlier, below[..split])
-    one_more_run(upper + earlier, above + below[..split], last, below[split..])
-    prove above + below[..split] + below[split..] == above + below
-    prove upper + earlier + [last] == upper + lower
   }
 }
 
@@ -102,7 +97,6 @@ pub proof fn runs_are_counted(runs: [Run], spots: [Spot], sound_above: Int) {
   if runs.last() is some(last) {
     (earlier, split) = (runs[..runs.size - 1], spots.size - spot_count(last))
     runs_are_counted(earlier, spots[..split], sound_above)
-    prove spots[..split] + spots[split..] == spots
     if last.what is :marker {
       counted_marker(
         counts_of(earlier, sound_above),
@@ -163,9 +157,6 @@ proof fn counted_marker(
   require are_counts_of(counts, above, sound_above)
   require is_run_of(run, spots, ends_in_rock(above)), run.what is :marker
   claim are_counts_of(counts + [tallies.count_of([], sound_above)], above + spots, sound_above)
-
-  prove cores(above + [spots[0]]) == cores(above) + [[]]
-  prove above + [spots[0]] + spots[1..] == above + spots
 
   unmarked_run(above + [spots[0]], spots[1..])
   tallies.adding_break([], spots[1..], :marker, sound_above)
