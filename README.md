@@ -27,7 +27,8 @@ gives 102.
 |-|-|
 | `OVER-RECOVERED` | More core came up than was drilled. |
 | `DEPTH UNKNOWN` | There's core after the last block, or before the first with no `start`. It's left out of the total row. |
-| `STRAY NOTE` | A handling note has no break near it, and changed nothing. |
+| `STRAY NOTE` | A note has no break near it, and changed nothing. |
+| `NOTES DISAGREE` | A break between two runs of rock has both kinds of note. It stays open. |
 
 ## Input
 A hole is a folder, with a scan for each tray and a log.txt:
@@ -48,6 +49,7 @@ A hole is a folder, with a scan for each tray and a log.txt:
 | `tray FILE` | The next tray down the hole. The lines below it are about this tray. |
 | `marker METERS` | The depth on the tray's next marker block. Every block needs one, and depths must increase. |
 | `handling MM` | A break made in handling, measured from the tray's start. It may miss by 5 mm (`--note-tolerance`). |
+| `natural MM` | A break that was there in the ground, measured in the same way. It's never rejoined. |
 
 A scan has no header, and two bytes for each millimeter: height, and then brightness. If a tray has
 several rows, give each its own scan. A millimeter is the first of these that fits:
@@ -61,13 +63,47 @@ several rows, give each its own scan. A millimeter is the first of these that fi
 | rock | anything else | |
 
 A break is a crack, a gap, rubble or either end of a tray. Two pieces are rejoined if the break
-between them is noted, or if it's at a tray's end and has no rubble. Only their rock counts toward
-the length, and nothing is rejoined across a marker block. Cracks count as gaps in the report.
+between them has a handling note, or if it's at a tray's end and has no rubble, but never if it has a
+natural note. Only their rock counts toward the length, and nothing is rejoined across a marker
+block. Cracks count as gaps in the report.
+
+## Checking a score against the trays
+`--pieces` prints CSV in place of the report, with a row for each unbroken run of rock or rubble in a
+tray, from the top down. The options and exit codes are the same. `STRAY NOTE` and `NOTES DISAGREE`
+lines go to standard error, and bad input gives no list at all.
+
+| Column | Gives |
+|-|-|
+| `interval`, `flag` | The interval's number and flag in the report. |
+| `tray`, `from_mm`, `to_mm` | Where the run lies, measured from the tray's start. |
+| `kind` | `rock` or `rubble`. For rubble, `piece` to `break_mm` are empty. |
+| `min_depth_m` | The shallowest that the run can begin: the interval's top, plus its core above the run. Empty if the top is unknown. |
+| `max_depth_m` | That, plus the interval's lost core. Empty if either of its depths is unknown. |
+| `piece`, `piece_mm`, `sound` | The piece's number in its interval, all of its rock, and whether it's sound. Rejoined runs share these. |
+| `break_above` | `natural` or `handling` if it's so noted, `tray-end` if it was rejoined without a note, or else `fracture`. |
+| `break_mm` | The cracks, gaps and rubble between this rock and the rock above. Both `break_` fields are empty for an interval's first rock. |
+
+To find a wrongly rejoined break, list those that were rejoined without a note, with the row above:
+
+    tmp/drillcore example --pieces | grep -B1 ,tray-end,
+
+    1,tray-1.scan,922,986,rock,12.902,12.996,6,182,yes,fracture,9,
+    1,tray-2.scan,4,122,rock,12.966,13.060,6,182,yes,tray-end,18,
+
+Piece 6 is the last 64 mm of rock in tray 1 and the first 118 mm in tray 2. Look at those two faces,
+above all if `break_mm` is large. If it's a real fracture, add a `natural` line with the lower row's
+`from_mm`, under that row's tray:
+
+    tray tray-2.scan
+      natural 4
+
+The row now says `natural`, the 64 mm is no longer sound, and interval 1 falls from 79.1% to 74.8%.
+If a wrongly rejoined row says `handling`, change that break's `handling` lines to `natural` instead.
 
 ## What's proved
-Three files say what the answers should be, a millimeter or a row at a time, and are never run:
-src/plain_scan.stet, src/plain_core.stet and src/plain_table.stet. The fast code is proved to match
-them, in runs that don't crash. The steps in src/proofs/ needn't be read.
+Four files say what the answers should be, a millimeter or a row at a time, and are never run:
+src/plain_scan.stet, src/plain_core.stet, src/plain_table.stet and src/plain_list.stet. The fast code
+is proved to match them, in runs that don't crash. The steps in src/proofs/ needn't be read.
 
 - **The scan.** For any readings, and any thresholds that the command accepts, the vector scan finds
   just the runs and the marker blocks that a plain scan does, by the table above.
@@ -78,8 +114,11 @@ them, in runs that don't crash. The steps in src/proofs/ needn't be read.
 - **Pieces.** Breaks are rejoined just as described above. An interval's sound length is the rock in
   its pieces above the chosen length, and so is never more than its rock. Its numbers are the same
   wherever the trays are divided among cores, and packing them for storage changes none.
-- **A note never lowers soundness.** Adding handling notes to any of a hole's trays lowers no
-  interval's sound length, and changes neither its depths nor its recovery.
+- **A note moves soundness only its own way.** Adding handling notes to any of a hole's trays lowers
+  no interval's sound length, and adding natural notes raises none. Neither changes an interval's
+  depths or its recovery.
+- **Disagreements.** Each break between two runs of rock in one interval that has both kinds of note
+  is found once, from the top down, with the millimeter at which the rock below begins. No other is.
 - **The rows.** Every interval gets one row, in order, unless it has no core and an unknown depth.
   The row has each of its numbers in full, with percentages rounded to the nearest tenth and never
   capped. It says `OVER-RECOVERED`, with the whole excess, exactly when rock and rubble exceed the
@@ -87,14 +126,19 @@ them, in runs that don't crash. The steps in src/proofs/ needn't be read.
 - **The sums.** The total row adds up the intervals whose depths are known. The `Scanned` line has
   the rock, rubble and gaps of all of the intervals, and with its markers they add up to the length
   of the scans.
-- **The exit code.** A report exits with 1 if an interval is flagged or a note is stray, and otherwise
-  with 0, unless it couldn't be written, which gives 3. A hole that's refused exits with 2, and gets
-  no report. That a bad command line exits with 2 is only tested.
+- **The list agrees with the report.** Each interval's rows have its number, add up to its recovered,
+  rubble and sound millimeters, and show just the pieces from 1 to its count. There are no other rows.
+  `piece_mm` is the sum of that piece's rows, and it's sound just if that's above the chosen length.
+  Both depths are as the table above says.
+- **The exit code.** A report or a list exits with 1 if an interval is flagged, a note is stray or
+  notes disagree, and otherwise with 0, unless it couldn't be written, which gives 3. A hole that's
+  refused exits with 2, and gets neither. That a bad command line exits with 2 is only tested.
 
 The proofs begin with a batch of up to 256 trays that has been parsed, and the bytes that were read
-for each. Of the parser, it's proved only that a `handling` line adds its number to the batch's notes
-and changes nothing else. They end with the bytes that are handed to standard output, and they trust
-Stet to keep the cores' results in order, and the compiler to make the right vector instructions.
+for each. Of the parser, it's proved only that a `handling` or `natural` line adds a note of that kind
+and number to the batch, and changes nothing else. They end with the report's bytes as they're handed
+to standard output, and with the list's rows before they're written as CSV. They trust Stet to keep
+the cores' results in order, and the compiler to make the right vector instructions.
 
 ## What's only tested
 - Reading the log, and finding repeated trays, match a plain parser on generated logs. That includes
@@ -103,8 +147,12 @@ Stet to keep the cores' results in order, and the compiler to make the right vec
   program, pieces are rejoined across batches on one, two and four cores.
 - Each tray's file is the one that the log names, and no file is counted twice under two names.
 - A comment hides no line of the log, and each option sets the right number.
-- The headings, the columns' widths and the `STRAY NOTE` lines, and that nothing else is printed.
-  The whole report matches a plain layout on generated holes.
+- The headings, the columns' widths, the `STRAY NOTE` and `NOTES DISAGREE` lines and the trays that
+  they name, and that nothing else is printed. The whole report matches a plain layout on generated
+  holes.
+- That each row of the list is one run, in its place and with the right piece. Also its `tray`,
+  `from_mm`, `break_above`, `break_mm` and `flag`, and writing it all as CSV. The whole list matches a
+  slow model on generated holes.
 - That good input isn't refused, which other input is and with what message, and starting again if a
   long log changes.
 
@@ -128,9 +176,11 @@ from a machine with four, and with the scans in its file cache.
 | The same, on one core | 2.6 s | 5 MB |
 | The same on four, with file names that aren't numbered | 1.1 s | 60 MB |
 | One scan of 1 GB | 0.2 s | 1 GB |
+| The list of the 600,000 trays, which is 316 MB | 1.2 s | 35 MB |
 
 About nine tenths of a deep hole's time goes to finding, reading and closing its files. Each core
 holds one whole scan at a time, and pure noise needs up to five times its size. A long log is held
-whole only if the input has a fault, or if the log changes during the run.
+whole only if the input has a fault, or if the log changes during the run. The list waits until the
+whole hole has been read, and so holds each tray's name and about two bytes for each run.
 
 To time it yourself, make the deep hole with `python3 bench/make_hole.py tmp/deep`.

@@ -23,6 +23,14 @@ here=$(dirname "$0")
 expect_exit 1 "$PROGRAM" "$here/../example"
 diff "$here/example.out" out
 
+# Its way to find a wrongly rejoined break, and correct it.
+cp -R "$here/../example" corrected
+expect_exit 1 "$PROGRAM" corrected --pieces
+expect_text out '1,tray-2.scan,4,122,rock,12.966,13.060,6,182,yes,tray-end,18,'
+awk '{ print } /tray-2/ { print "natural 4" }' "$here/../example/log.txt" > corrected/log.txt
+expect_exit 1 "$PROGRAM" corrected
+expect_text out '1122         74.8'
+
 # Three millimeters of rock, and then a marker block.
 mkdir hole
 printf '\060\170\060\170\060\170\106\360' > hole/a.scan
