@@ -1,7 +1,11 @@
 # Notes
 
 ## Open questions
-None.
+- **Should a noted speck still count as rock?** The ticket for `--max-speck` calls it a real crack,
+  and a crack is a gap. But then a handling note would lower soundness, against rule 3 and SPEC.md,
+  and any note would lower recovery and move depths, against rule 8. Those rules were kept: the speck
+  is a break, as the ticket says, but its millimeters stay rock, and go with the rock above it. So
+  beside a natural note, the upper piece is longer than without the option, by the speck's length.
 
 ## Rules that must always hold
 1. Rock, rubble, gaps and markers add up to the scanned length, in whole millimeters.
@@ -15,12 +19,18 @@ None.
    rubble and sound millimeters, and show as many pieces.
 8. Marking a break as natural never raises the soundness score. Neither kind of note changes
    recovery or any depth.
+9. A speck that has no note never ends a piece, and nothing but a speck is newly read as rock.
+   Without `--max-speck`, or with 0, there are no specks.
 
 ## Other rules
 - Soundness is a share of the drilled length, as in the usual Rock Quality Designation. So core that
   was lost lowers the score.
 - A piece of exactly the chosen length isn't sound. To count pieces of 100 mm or more, choose 99.
-- A crack is empty space, so it counts as a gap, and isn't recovered core.
+- A crack is empty space, so it counts as a gap, and isn't recovered core, unless it's a speck.
+- A speck is a whole crack, at most `--max-speck` long, with rock directly on both sides of it in the
+  same tray. One millimeter of rock is enough, and may lie between two specks.
+- A noted speck is a break of no length at its lower edge, whichever of its millimeters has the note.
+  Its notes can disagree, as any break's can.
 - Every tray end is a handling break, unless rubble or a marker block lies between the two pieces,
   or the break has a natural note.
 - A break with a natural note is never rejoined, even if it has a handling note too. The two are
@@ -31,7 +41,7 @@ None.
   empty report, or just the list's heading.
 - A copy of a scan is another tray.
 - The formats are this program's own, and the default thresholds haven't been tried on a real scanner.
-- A note goes to the nearest crack, gap, rubble or end of its own tray, and a tie goes to the
+- A note goes to the nearest crack, speck, gap, rubble or end of its own tray, and a tie goes to the
   shallower. It covers everything between the two pieces of rock, even in another tray. Notes may be
   repeated or out of order.
 - Percentages are rounded to the nearest tenth, with halves going up. Flags go by exact millimeters.
