@@ -95,3 +95,35 @@ test "a hole keeps its runs and their notes, but only if it's asked to" {
   expect kept == if keeps_runs { runs } else { [] }
   expect hole.files == if keeps_runs { "a\n" } else { "" }
 }
+
+// The first interval of a tray in which a speck is at most 2 mm long.
+fn speckled(layout: [(Kind, Int)], notes: List<Note> = []) -> Interval {
+  var hole = Hole(none, Settings { max_speck: 2 })
+  hole.add_tray(Tray { file: "a", notes }, scan_of(layout))
+  intervals_of(hole)[0]
+}
+
+test "only a short crack with rock on both sides is a speck" {
+  rock = (Kind.rock, 60)
+  expect speckled([rock, (:crack, 2), (:rock, 1), (:crack, 1), rock])
+    == Interval { top: none, bottom: none, rock: 124, pieces: 1, sound: 124 }
+  expect speckled([rock, (:crack, 3), rock]).rock == 120
+  expect speckled([(:crack, 1), rock, (:crack, 1)]).rock == 60
+
+  other = (each(Kind.gap, Kind.rubble), 1)
+  expect speckled([rock, other, rock]).rock == 120
+  expect speckled([rock, other, (:crack, 1), rock, (:crack, 1), other, rock]).rock == 180
+}
+
+// Without its speck, this piece would be 99 mm long, and not sound.
+test "a handling note on a speck changes no number" {
+  layout: List<(Kind, Int)> = [(:rock, 50), (:crack, 2), (:rock, 49)]
+  expect speckled(layout).sound == 101
+  expect speckled(layout, [Note(:handling, each(45..=56))]) == speckled(layout)
+}
+
+test "a natural note on a speck parts the rock below it, and changes no recovery" {
+  layout: List<(Kind, Int)> = [(:rock, 120), (:crack, 2), (:rock, 100)]
+  expect speckled(layout, [Note(:natural, each(115..=126))])
+    == Interval { top: none, bottom: none, rock: 222, pieces: 2, sound: 122 }
+}

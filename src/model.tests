@@ -10,7 +10,7 @@ import ./samples { intervals_of, scan_of }
 import ./scan { Kind }
 import ./stretch { Place, Settings, Stretch }
 
-// One millimeter of a tray, or with no kind, an end of one.
+// One millimeter of a tray. With no kind, it's an end of one, or the break below a noted speck.
 data Cell { kind: Kind?, tray: Int, at: Int, is_handling: Bool, is_natural: Bool }
 
 data Layout { kinds: List<Kind>, notes: List<(Cause, Int)> }
@@ -23,12 +23,14 @@ fn meters(millimeters: Int) -> Text { Meters.units(millimeters).text() }
 
 type Small = Int where 0 <= it <= 8
 
-// Short trays of short spans, so that notes, tray ends and blocks often fall close together.
+// Short trays of short spans, so that notes, tray ends and blocks often fall close together. Some
+// are speckled, with many cracks.
 fn random_trays(seed: u32) -> List<Layout> {
-  common: List<Kind> = [:rock, :rock, :rock, :rock, :crack, :gap, :gap, :rubble, :marker]
+  mixed: List<Kind> = [:rock, :rock, :rock, :rock, :crack, :gap, :gap, :rubble, :marker]
   var rng = random.new(seed), trays = List<Layout>()
   for _ in 0..=rng.below(5) {
-    var kinds = List<Kind>(), notes = List<(Cause, Int)>()
+    var kinds = List<Kind>(), notes = List<(Cause, Int)>(), common = copy mixed
+    for _ in 0..8 * rng.below(2) { common.extend([:rock, :crack]) }
     for _ in 0..rng.below(12) {
       kinds.grow_by(1 + rng.below(5), common[rng.below(common.size)])
     }
@@ -43,6 +45,9 @@ fn random_trays(seed: u32) -> List<Layout> {
 
   trays
 }
+
+// Each hole is tried with no specks, and with some.
+fn any_max_speck(seed: u32) -> Size { each(0, 1 + Int(seed) % 7) }
 
 // A stretch ends after each tray whose bit is set in `cuts`.
 fn run_program(
@@ -98,14 +103,36 @@ fn model_cell(kind: Kind?, tray: Int, at: Int, noted: [(Cause, Int?)]) -> Cell {
   }
 }
 
+// Where the speck that has this millimeter ends, if it's in one.
+fn model_speck_end(kinds: [Kind], at: Int, max_speck: Int) -> Int? {
+  if kinds.get(at) != :crack { return none }
+  above = try kinds[..at].find_last_where(kind => kind is not :crack)
+  below = at + try kinds[at..].find_where(kind => kind is not :crack)
+  is_speck = kinds[above] is :rock and kinds[below] is :rock and below - above - 1 <= max_speck
+  if is_speck { below } else { none }
+}
+
 // Returns the cells of each interval, without the marker blocks.
-fn model_intervals(trays: [Layout], tolerance: Int) -> List<List<Cell>> {
+fn model_intervals(trays: [Layout], settings: Settings) -> List<List<Cell>> {
   var intervals: List<List<Cell>> = [[]]
   for index, tray in trays {
-    noted = tray.notes.map(((cause, at)) => (cause, model_break(tray.kinds, at, tolerance)))
+    noted = tray.notes.map(((cause, at)) => {
+      (cause, model_break(tray.kinds, at, settings.note_tolerance))
+    })
+
+    below_specks = noted.map(((cause, at)) => {
+      (cause, model_speck_end(tray.kinds, at else 0, settings.max_speck))
+    })
+
     intervals[intervals.size - 1].push(model_cell(none, index, 0, noted))
     for at, kind in tray.kinds {
-      if kind is not :marker {
+      if below_specks.any(note => note.1 == at) {
+        intervals[intervals.size - 1].push(model_cell(none, index, at, below_specks))
+      }
+
+      if model_speck_end(tray.kinds, at, settings.max_speck) is not none {
+        intervals[intervals.size - 1].push(model_cell(:rock, index, at, []))
+      } else if kind is not :marker {
         intervals[intervals.size - 1].push(model_cell(kind, index, at, noted))
       } else if tray.kinds.get(at - 1) != :marker {
         intervals.push([])
@@ -164,7 +191,8 @@ fn model_disagreements(cells: [Cell]) -> List<Place> {
 
 test "a hole matches the model" (seed: u32, sound_above: Small, note_tolerance: Small, cuts: u8) {
   trays = random_trays(seed)
-  hole = run_program(trays, Settings { sound_above, note_tolerance }, cuts)
+  settings = Settings { sound_above, note_tolerance, max_speck: any_max_speck(seed) }
+  hole = run_program(trays, settings, cuts)
   found = intervals_of(hole).map(each => Totals {
     rock: each.rock,
     rubble: each.rubble,
@@ -173,10 +201,9 @@ test "a hole matches the model" (seed: u32, sound_above: Small, note_tolerance: 
     sound: each.sound,
   })
 
-  expect found
-    == model_intervals(trays, note_tolerance).map(cells => model_totals(cells, sound_above))
+  expect found == model_intervals(trays, settings).map(cells => model_totals(cells, sound_above))
   expect hole.disagreements
-    == model_intervals(trays, note_tolerance).flat_map(cells => model_disagreements(cells))
+    == model_intervals(trays, settings).flat_map(cells => model_disagreements(cells))
   expect hole.lengths().markers == trays.sum(tray => tray.kinds.count(kind => kind is :marker))
   expect hole.stray_notes.map(note => Int(note.position)) == trays.flat_map(tray => {
     tray.notes.map(note => note.1).filter(at => model_break(tray.kinds, at, note_tolerance) is none)
@@ -190,7 +217,7 @@ test "one more note changes no recovery or depth, and moves soundness only its o
   place: u16,
   cause: Cause,
 ) {
-  settings = Settings { sound_above, note_tolerance }
+  settings = Settings { sound_above, note_tolerance, max_speck: any_max_speck(seed) }
   var trays = random_trays(seed)
   before = intervals_of(run_program(trays, settings))
   edit tray = trays[Int(place) % trays.size]
@@ -203,6 +230,23 @@ test "one more note changes no recovery or depth, and moves soundness only its o
 
     expect (after.top, after.bottom) == (before[index].top, before[index].bottom)
     expect after.recovered() == before[index].recovered()
+  }
+}
+
+test "reading more specks only turns gaps into rock, and lowers no soundness" (
+  seed: u32,
+  sound_above: Small,
+  fewer: Small,
+  extra: Small,
+) {
+  trays = random_trays(seed)
+  before = run_program(trays, Settings { sound_above, max_speck: fewer })
+  after = run_program(trays, Settings { sound_above, max_speck: fewer + extra })
+  expect after.stray_notes == before.stray_notes and after.disagreements == before.disagreements
+  for index, more in intervals_of(after) {
+    less = intervals_of(before)[index]
+    expect more.rock + more.gaps == less.rock + less.gaps and more.rubble == less.rubble
+    expect more.rock >= less.rock and more.sound >= less.sound and more.pieces <= less.pieces
   }
 }
 
@@ -302,7 +346,7 @@ fn model_rows(
 }
 
 fn model_list(trays: [Layout], settings: Settings, drilling: Drilling) -> List<Text> {
-  intervals = model_intervals(trays, settings.note_tolerance)
+  intervals = model_intervals(trays, settings)
   var rows = List<Text>(), number = 0
   for index, cells in intervals {
     top: Int? = if index > 0 or drilling.has_start { index * drilling.step } else { none }
@@ -331,7 +375,13 @@ test "the list matches the model" (
   has_start: Bool,
 ) {
   trays = random_trays(seed)
-  settings = Settings { sound_above, note_tolerance, keeps_runs: true }
+  settings = Settings {
+    sound_above,
+    note_tolerance,
+    max_speck: any_max_speck(seed),
+    keeps_runs: true,
+  }
+
   drilling = Drilling { has_start, step: 1 + Int(seed) % 30 }
   expect list_of(run_program(trays, settings, cuts, drilling))
     == model_list(trays, settings, drilling)
@@ -339,7 +389,7 @@ test "the list matches the model" (
 
 // README.md says to correct a break in this way.
 test "a natural note at a row's from_mm opens the break above it, and no other" (seed: u32) {
-  settings = Settings { keeps_runs: true }
+  settings = Settings { max_speck: any_max_speck(seed), keeps_runs: true }
   var trays = random_trays(seed)
   before = list_of(run_program(trays, settings))
   var breaks = before.map(row => field(row, 10))

@@ -5,7 +5,8 @@ import ./packed { Natural, Packed }
 // A crack is a gap here.
 pub type What = rock | rubble | gap | marker | tray_end
 
-// A span of a tray, or either end of one, which has no length.
+// A span of a tray, or either end of one, which has no length. Rock has notes if it ends in a noted
+// speck, and they're about the break below it.
 pub data Run { what: What, length: Size = 0, noted: Noted = Noted {} }
 
 fn Run.code(self) -> Natural {

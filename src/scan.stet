@@ -89,8 +89,8 @@ inline fn Block.changes(self, previous: Block) -> u64 {
 // No kind is like this, so a span begins at a tray's first millimeter.
 const before_tray = Block { marker: u64.max_value() }
 
-// A span is a run of millimeters of one kind. None is empty, and neighbors are of different kinds.
-// One Spans is used for tray after tray, so that its list is made only once.
+// A span is a run of millimeters of one kind. None is empty, and as they're found, neighbors are of
+// different kinds. One Spans is used for tray after tray, so that its list is made only once.
 pub type Spans {
   pub readonly count: Size = 0,
   pub readonly marker_blocks: Size = 0,
@@ -104,6 +104,21 @@ pub inline fn Spans.start(self, index: Size) -> Size {
   require index <= @count
 
   @starts[index]
+}
+
+// Spans are merged in place, by moving up the starts that stay, and then dropping the rest.
+pub inline fn Spans.set_start(edit self, index: Size, position: Size) {
+  require index < @count
+
+  @starts[index] = position
+}
+
+// The last span that's kept goes on to the tray's end.
+pub fn Spans.keep_first(edit self, count: Size) {
+  require count <= @count
+
+  @starts[count] = @starts[@count]
+  @count = count
 }
 
 pub spec fn Spans.are_of(self, scan: [u8], thresholds: Thresholds) -> Bool {

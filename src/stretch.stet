@@ -13,6 +13,7 @@ import ./tally as tallies { Tally, ends_in_rock }
 pub data Settings {
   sound_above: Size = 100,
   note_tolerance: Size = 5,
+  max_speck: Size = 0,
   thresholds: Thresholds = Thresholds {},
   keeps_runs: Bool = false,  // Only the list needs them.
 }
@@ -97,6 +98,7 @@ pub fn Stretch.add_tray(edit self, tray: Tray, scan: Scan) {
   }
 
   noted_ends = place_notes(tray, scan, @settings, edit @noted, edit @stray_notes)
+  if @settings.max_speck > 0 { absorb_specks(edit @spans, scan, @settings, @noted) }
   spec above = laid_out(@trays, @settings) + [logged(tray, scan).end(@settings, 0)]
   spec spots = logged(tray, scan).millimeters(@settings)
   proof spans_are_runs(@spans, scan, thresholds)
@@ -136,6 +138,7 @@ pub fn Stretch.add_tray(edit self, tray: Tray, scan: Scan) {
       }
 
       tally.add(:rock(length))
+      tally.add(:notes(pass_notes(@noted, end, edit notes_passed)))  // of a speck at its end
       proof rock_span(span, @sections, earlier_tally, tally)
     } else if kind is :marker {
       @sections.push(Section { tally, bottom: tray.marker_depths[markers_passed] })
@@ -182,6 +185,36 @@ pub fn Stretch.add_tray(edit self, tray: Tray, scan: Scan) {
   @trays = proof_only(@trays + [logged(tray, scan)])
   @rest = tally
   @scanned += scan.size / 2
+}
+
+// Makes each speck part of the span of rock above it. That span goes on through the rock below,
+// unless the speck has a note. So a note adds a break, but never changes how much rock there is.
+fn absorb_specks(edit spans: Spans, scan: Scan, settings: Settings, noted: [Note]) {
+  var kept: Size = 0, notes_passed = 0, goes_on = false
+  for index in 0..spans.count {
+    (start, end) = (spans.start(index), spans.start(index + 1))
+    has_note = pass_notes(noted, end, edit notes_passed) != Noted {}
+    if is_speck(scan, settings, start, end) {
+      goes_on = not has_note
+    } else if goes_on {
+      goes_on = false
+    } else {
+      spans.set_start(kept, start)
+      kept += 1
+    }
+  }
+
+  spans.keep_first(kept)
+}
+
+// Whether the span from `start` to `end` is a speck.
+inline fn is_speck(scan: Scan, settings: Settings, start: Size, end: Size) -> Bool {
+  end - start <= settings.max_speck
+    and start > 0
+    and end < scan.size / 2
+    and kind_at(scan, start, settings.thresholds) is :crack
+    and kind_at(scan, start - 1, settings.thresholds) is :rock
+    and kind_at(scan, end, settings.thresholds) is :rock
 }
 
 // `above` is the core that `runs` has so far.
