@@ -29,6 +29,7 @@ data Options {
   pieces: Bool,  // list each run of rock or rubble as CSV, in place of the report
   sound_above: Size = defaults.sound_above,  // a longer piece is sound
   note_tolerance: Size = defaults.note_tolerance,  // how far a note may miss its break
+  max_speck: Size = defaults.max_speck,  // a crack up to this long, inside rock, is read as rock
   rubble_height: u8 = defaults.thresholds.rubble_height,  // anything lower is a gap
   rock_height: u8 = defaults.thresholds.rock_height,  // anything lower is rubble
   rock_brightness: u8 = defaults.thresholds.rock_brightness,  // darker rock is a crack
@@ -37,7 +38,10 @@ data Options {
 } where rubble_height <= rock_height, "--rubble-height is above --rock-height"
 
 Options is cli.Cli {
-  folder as "FOLDER", sound_above as "--sound-above MM", note_tolerance as "--note-tolerance MM"
+  folder as "FOLDER",
+  sound_above as "--sound-above MM",
+  note_tolerance as "--note-tolerance MM",
+  max_speck as "--max-speck MM"
 }
 
 fn Options.settings(self) -> Settings {
@@ -52,6 +56,7 @@ fn Options.settings(self) -> Settings {
   Settings {
     sound_above: @sound_above,
     note_tolerance: @note_tolerance,
+    max_speck: @max_speck,
     thresholds,
     keeps_runs: @pieces,
   }

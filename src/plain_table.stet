@@ -111,12 +111,14 @@ pub spec fn rows(intervals: [Interval], first_number: Int, ends: [Size; 10]) -> 
 }
 
 // Whatever was scanned and isn't in an interval is marker blocks.
-pub spec fn footer(intervals: [Interval], scanned: Int, sound_above: Int) -> [u8] {
+pub spec fn footer(intervals: [Interval], scanned: Int, sound_above: Int, max_speck: Int) -> [u8] {
   rock = intervals.sum(each => each.rock)
   rubble = intervals.sum(each => each.rubble)
   gaps = intervals.sum(each => each.gaps)
   markers = scanned - rock - rubble - gaps
+  specks = "Dark specks of up to {max_speck} mm are read as rock.\n".bytes
   "\nSound rock is in pieces above {sound_above} mm.\n".bytes
+    + (if max_speck > 0 { specks } else { [] })
     + "Scanned {scanned} mm = {rock} rock + {rubble} rubble".bytes
     + " + {gaps} gaps + {markers} markers\n".bytes
 }

@@ -154,11 +154,19 @@ fn print_total(total: Interval?, layout: Layout) {
 }
 
 fn print_lengths(hole: Hole) {
-  claim io.printed()
-    == plain_table.footer(hole.intervals(), hole.scanned, hole.settings.sound_above)
+  claim io.printed() == plain_table.footer(
+    hole.intervals(),
+    hole.scanned,
+    hole.settings.sound_above,
+    hole.settings.max_speck,
+  )
 
   lengths = hole.lengths()
   Stdout.write("\nSound rock is in pieces above {hole.settings.sound_above} mm.\n")
+  if hole.settings.max_speck > 0 {
+    Stdout.write("Dark specks of up to {hole.settings.max_speck} mm are read as rock.\n")
+  }
+
   Stdout.write("Scanned {hole.scanned} mm = {lengths.rock} rock + {lengths.rubble} rubble")
   Stdout.write(" + {lengths.gaps} gaps + {lengths.markers} markers\n")
 }
