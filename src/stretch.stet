@@ -98,7 +98,8 @@ pub fn Stretch.add_tray(edit self, tray: Tray, scan: Scan) {
   }
 
   noted_ends = place_notes(tray, scan, @settings, edit @noted, edit @stray_notes)
-  if @settings.max_speck > 0 { absorb_specks(edit @spans, scan, @settings, @noted) }
+  reads_specks = @settings.max_speck > 0
+  if reads_specks { absorb_specks(edit @spans, scan, @settings, @noted) }
   spec above = laid_out(@trays, @settings) + [logged(tray, scan).end(@settings, 0)]
   spec spots = logged(tray, scan).millimeters(@settings)
   proof spans_are_runs(@spans, scan, thresholds)
@@ -138,7 +139,12 @@ pub fn Stretch.add_tray(edit self, tray: Tray, scan: Scan) {
       }
 
       tally.add(:rock(length))
-      tally.add(:notes(pass_notes(@noted, end, edit notes_passed)))  // of a speck at its end
+
+      // Rock has notes only if it ends in a speck.
+      if reads_specks {
+        tally.add(:notes(pass_notes(@noted, end, edit notes_passed)))
+      }
+
       proof rock_span(span, @sections, earlier_tally, tally)
     } else if kind is :marker {
       @sections.push(Section { tally, bottom: tray.marker_depths[markers_passed] })

@@ -41,9 +41,9 @@ def run_again(*args, cores="4"):
     return subprocess.run(command, env=env, capture_output=True, text=True)
 
 
-def expect_list_agrees(folder):
+def expect_list_agrees(folder, *options):
     """In every interval, the list's rows add up to the report's numbers, and have its flag."""
-    report, listing = run_again(folder), run_again(folder, "--pieces")
+    report, listing = run_again(folder, *options), run_again(folder, "--pieces", *options)
     expect(listing.returncode, report.returncode)
     intervals = {}
     for row in csv.DictReader(listing.stdout.splitlines()):
@@ -162,6 +162,38 @@ def disagreements_across_cores():
     expect_list_agrees("disagree")
 
 
+def speckled_hole():
+    """With --max-speck, darkening one millimeter of rock in a hundred changes no row."""
+    rng = random.Random(3)
+    log, noted_log, clean, speckled = ["start 0"], ["start 0"], {}, {}
+    for i in range(3000):
+        tray = []
+        for _ in range(5):
+            tray += [ROCK] * rng.randint(20, 300) + rng.choice([[CRACK] * 3, [GAP], [RUBBLE] * 9])
+        clean[str(i)] = b"".join(tray) + MARKER
+        lines = [f"tray {i}", f"marker {2 * (i + 1)}"]
+        log += lines
+        noted_log += lines
+        for at in rng.sample(range(1, len(tray)), len(tray) // 100):
+            if tray[at - 1 : at + 2] == [ROCK] * 3:
+                tray[at] = CRACK
+                noted_log += [f"handling {at}"] * rng.randrange(2)
+        speckled[str(i)] = b"".join(tray) + MARKER
+
+    write_hole("clean", log, clean)
+    write_hole("speckled", log, speckled)
+    write_hole("noted", noted_log, speckled)
+    line = "Dark specks of up to 2 mm are read as rock.\n"
+    report = run_again("clean").stdout.replace("Scanned", line + "Scanned")
+    for folder in ["speckled", "noted"]:
+        for cores in ["1", "4"]:
+            result = run_again(folder, "--max-speck", "2", cores=cores)
+            expect((result.returncode, result.stdout), (0, report))
+    listing = run_again("speckled", "--pieces", "--max-speck", "2")
+    expect(listing.stdout, run_again("clean", "--pieces").stdout)
+    expect_list_agrees("noted", "--max-speck", "2")
+
+
 def bad_trays():
     """Several cores meet a bad tray at about the same time, and the shallowest is reported."""
     scans = {str(i): ROCK if i < 1000 else b"odd" for i in range(3000)}
@@ -197,6 +229,7 @@ def noisy_tray():
     expect(lines[-1], "Scanned 1000004 mm = " + " + ".join(f"{n} {k}" for k, n in lengths.items()))
     expect(lines[-4].split()[7], str(pieces))
     expect_list_agrees("noisy")
+    expect_list_agrees("noisy", "--max-speck", "2")
 
 
 def long_tray():
@@ -205,10 +238,15 @@ def long_tray():
     lines = run("long", ["start 0", "tray all", "marker 50000"], {"all": scan})
     expect(" ".join(lines[1].split()[3:]), "50000000 49750000 99.5 0 250000 49750000 99.5")
 
+    # The last crack touches the marker block, so it's no speck.
+    row = run_again("long", "--max-speck", "1").stdout.splitlines()[1]
+    expect(" ".join(row.split()[3:]), "50000000 49999999 100.0 0 1 49999999 100.0")
+
 
 deep_hole()
 pieces_across_cores()
 disagreements_across_cores()
+speckled_hole()
 bad_trays()
 noisy_tray()
 long_tray()
