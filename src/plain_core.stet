@@ -8,7 +8,8 @@ import ./run_list { What }
 import ./stretch { Settings }
 
 // One millimeter of core, or either end of a tray, `at` so far from the tray's start. Only a marker
-// block's first millimeter has a depth.
+// block's first millimeter has a depth. Rock has notes only at the end of a noted speck, and
+// they're about a break of no length just below it.
 pub spec data Spot { what: What, at: Int, noted: Noted = Noted {}, depth: Depth? = none }
 
 // A tray's scan, and the log's `marker`, `handling` and `natural` lines for it.
@@ -39,13 +40,39 @@ pub spec fn LoggedScan.noted(self, settings: Settings, at: Int) -> Noted {
   Noted { handling: @is_noted(settings, :handling, at), natural: @is_noted(settings, :natural, at) }
 }
 
+// A speck is read as rock, whatever notes it has.
+pub spec fn LoggedScan.is_rock(self, settings: Settings, at: Int) -> Bool {
+  plain_scan.kind(@scan, settings.thresholds, at) is :rock
+    or plain_scan.is_in_speck(@scan, settings.thresholds, settings.max_speck, at)
+}
+
+pub spec fn LoggedScan.ends_noted_speck(self, settings: Settings, cause: Cause, end: Int) -> Bool {
+  opaque
+
+  any start in 0..end {
+    plain_scan.is_speck(@scan, settings.thresholds, settings.max_speck, start, end)
+      and any at in start..end { @is_noted(settings, cause, at) }
+  }
+}
+
+// The notes on the speck that ends here, if one does.
+pub spec fn LoggedScan.speck_notes(self, settings: Settings, end: Int) -> Noted {
+  Noted {
+    handling: @ends_noted_speck(settings, :handling, end),
+    natural: @ends_noted_speck(settings, :natural, end),
+  }
+}
+
 pub spec fn LoggedScan.spot(self, settings: Settings, at: Int) -> Spot {
+  if @is_rock(settings, at) {
+    return Spot { what: :rock, at, noted: @speck_notes(settings, at + 1) }
+  }
+
   thresholds = settings.thresholds
   what: What = match plain_scan.kind(@scan, thresholds, at) {
-    :rock => :rock
     :rubble => :rubble
-    :gap | :crack => :gap
     :marker => :marker
+    else => :gap
   }
 
   noted = @noted(settings, at)
@@ -102,10 +129,11 @@ pub spec fn cores(spots: [Spot]) -> [List<Spot>] {
 
 pub spec fn length_of(core: [Spot], what: What) -> Int { core.count(spot => spot.what == what) }
 
-// All that follows the last rock.
+// All that follows the last rock, and any notes on a speck at its end.
 pub spec fn last_break(core: [Spot]) -> [Spot] {
   last = core.last() else return []
-  if last.what is :rock { [] } else { last_break(core[..core.size - 1]) + [last] }
+  if last.what is not :rock { return last_break(core[..core.size - 1]) + [last] }
+  if last.noted == Noted {} { [] } else { [last] }
 }
 
 pub spec fn notes_on(spots: [Spot]) -> Noted {

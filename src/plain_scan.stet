@@ -38,6 +38,31 @@ pub spec fn block_count(scan: [u8], thresholds: Thresholds, end: Int) -> Int {
   block_count(scan, thresholds, end - 1) + Int(begins_block(scan, thresholds, end - 1))
 }
 
+// A speck is a whole crack, at most `max_speck` long, with rock directly on both sides of it.
+pub spec fn is_speck(
+  scan: [u8],
+  thresholds: Thresholds,
+  max_speck: Int,
+  start: Int,
+  end: Int,
+) -> Bool {
+  opaque
+
+  0 < start < end < scan.size / 2
+    and end - start <= max_speck
+    and kind(scan, thresholds, start - 1) is :rock
+    and kind(scan, thresholds, end) is :rock
+    and every at in start..end { kind(scan, thresholds, at) is :crack }
+}
+
+pub spec fn is_in_speck(scan: [u8], thresholds: Thresholds, max_speck: Int, at: Int) -> Bool {
+  opaque
+
+  any start in 0..=at {
+    any end in at + 1..scan.size / 2 { is_speck(scan, thresholds, max_speck, start, end) }
+  }
+}
+
 // The core is also broken at each end of a tray.
 pub spec fn is_break(scan: [u8], thresholds: Thresholds, at: Int) -> Bool {
   if at == 0 or at == scan.size / 2 { return true }

@@ -106,6 +106,9 @@ pub inline fn Spans.start(self, index: Size) -> Size {
   @starts[index]
 }
 
+// Where each span begins, and then the tray's end.
+pub spec fn Spans.bounds(self) -> [Size] { @starts.first_items(@count + 1) }
+
 // Spans are merged in place, by moving up the starts that stay, and then dropping the rest.
 pub inline fn Spans.set_start(edit self, index: Size, position: Size) {
   require index < @count

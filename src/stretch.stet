@@ -1,6 +1,6 @@
 // Tallies a run of trays without knowing what lies above them, so that each core of the processor
 // can work on its own part of a hole.
-part proofs/disagreements, proofs/runs, proofs/stretch
+part proofs/disagreements, proofs/runs, proofs/specks, proofs/stretch
 
 import ./core_log { Depth, Tray }
 import ./notes { Cause, Note, Noted }
@@ -99,10 +99,13 @@ pub fn Stretch.add_tray(edit self, tray: Tray, scan: Scan) {
 
   noted_ends = place_notes(tray, scan, @settings, edit @noted, edit @stray_notes)
   reads_specks = @settings.max_speck > 0
-  if reads_specks { absorb_specks(edit @spans, scan, @settings, @noted) }
+  proof spans_without_specks(@spans, logged(tray, scan), @settings)
+  if reads_specks {
+    absorb_specks(edit @spans, proof_only(logged(tray, scan)), scan, @settings, @noted)
+  }
+
   spec above = laid_out(@trays, @settings) + [logged(tray, scan).end(@settings, 0)]
   spec spots = logged(tray, scan).millimeters(@settings)
-  proof spans_are_runs(@spans, scan, thresholds)
   var tally = @rest, markers_passed = 0, notes_passed = 0
   add_tray_end(edit tally, noted_ends.upper)
   proof tray_ends(
@@ -130,7 +133,8 @@ pub fn Stretch.add_tray(edit self, tray: Tray, scan: Scan) {
     kind = kind_at(scan, start, thresholds)
     spec span = PlainSpan { above, tray: logged(tray, scan), settings: @settings, start, end }
     spec (earlier_sections, earlier_tally) = (@sections, tally)
-    proof blocks_in_run(scan, thresholds, start, end)
+    spec first_note = notes_passed
+    proof blocks_in_span(span)
     proof span_places(span, @sections, tally)
     if kind is :rock {
       if @first_rock is none { @first_rock = Place { file: tray.file, position: start } }
@@ -145,6 +149,8 @@ pub fn Stretch.add_tray(edit self, tray: Tray, scan: Scan) {
         tally.add(:notes(pass_notes(@noted, end, edit notes_passed)))
       }
 
+      proof rock_without_specks(span, @noted, first_note)
+      proof notes_in_rock_span(span, @noted, first_note, notes_passed)
       proof rock_span(span, @sections, earlier_tally, tally)
     } else if kind is :marker {
       @sections.push(Section { tally, bottom: tray.marker_depths[markers_passed] })
@@ -153,7 +159,6 @@ pub fn Stretch.add_tray(edit self, tray: Tray, scan: Scan) {
       tally = Tally(@settings.sound_above)
       proof marker_span(span, earlier_sections, @sections[@sections.size - 1], tally)
     } else {
-      spec first_note = notes_passed
       tally.add(:notes(pass_notes(@noted, end, edit notes_passed)))
 
       // One of these adds nothing, which is quicker than a branch that can't be predicted.
@@ -195,16 +200,50 @@ pub fn Stretch.add_tray(edit self, tray: Tray, scan: Scan) {
 
 // Makes each speck part of the span of rock above it. That span goes on through the rock below,
 // unless the speck has a note. So a note adds a break, but never changes how much rock there is.
-fn absorb_specks(edit spans: Spans, scan: Scan, settings: Settings, noted: [Note]) {
+fn absorb_specks(
+  edit spans: Spans,
+  tray: ProofOnly<LoggedScan>,
+  scan: Scan,
+  settings: Settings,
+  noted: [Note],
+) {
+  proved require tray.scan == scan, spans.are_of(scan, settings.thresholds)
+  proved require are_noted(noted, tray, settings)
+  claim are_read(spans, tray, settings)
+
+  spec found = spans.bounds()
+  proof spans_are_runs(spans, scan, settings.thresholds)
+  prove found.size == spans.count + 1 and found[0] == 0 and found[spans.count] == scan.size / 2
+  prove every index in 1..found.size {
+    is_found(scan, settings.thresholds, found[index - 1], found[index])
+  }
+
   var kept: Size = 0, notes_passed = 0, goes_on = false
   for index in 0..spans.count {
+    invariant spans.count == found.size - 1 and spans.bounds().size == found.size
+    invariant kept <= index and (kept == 0) == (index == 0) and spans.bounds()[0] == 0
+    invariant every at in index..found.size { spans.bounds()[at] == found[at] }
+    invariant are_passed(noted, notes_passed, found[index])
+    invariant are_read_runs(spans.bounds()[..kept], tray, settings)
+    invariant kept == 0 or begins_run(tray, settings, spans.bounds()[kept - 1], found[index])
+    invariant goes_on == goes_on_at(tray, settings, found[index])
+
     (start, end) = (spans.start(index), spans.start(index + 1))
+    prove start == found[index] and end == found[index + 1]
+    prove is_found(scan, settings.thresholds, start, end)
+    spec first_note = notes_passed
     has_note = pass_notes(noted, end, edit notes_passed) != Noted {}
     if is_speck(scan, settings, start, end) {
+      proof passed_notes(noted, first_note, notes_passed, start, end)
+      proof notes_in_speck(tray, settings, noted, :handling, start, end)
+      proof notes_in_speck(tray, settings, noted, :natural, start, end)
+      proof speck_joins_run(tray, settings, spans.bounds()[kept - 1], start, end)
       goes_on = not has_note
     } else if goes_on {
+      proof rock_joins_run(tray, settings, spans.bounds()[kept - 1], start, end)
       goes_on = false
     } else {
+      proof span_begins_run(tray, settings, start, end)
       spans.set_start(kept, start)
       kept += 1
     }
@@ -215,6 +254,9 @@ fn absorb_specks(edit spans: Spans, scan: Scan, settings: Settings, noted: [Note
 
 // Whether the span from `start` to `end` is a speck.
 inline fn is_speck(scan: Scan, settings: Settings, start: Size, end: Size) -> Bool {
+  proved require is_run(scan, settings.thresholds, start, end)
+  claim result == plain_scan.is_speck(scan, settings.thresholds, settings.max_speck, start, end)
+
   end - start <= settings.max_speck
     and start > 0
     and end < scan.size / 2
@@ -235,7 +277,7 @@ fn add_runs(
   above: ProofOnly<List<Spot>>,
 ) {
   proved require tray.scan == scan, has_each_depth(tray, settings)
-  proved require spans.are_of(scan, settings.thresholds)
+  proved require are_read(spans, tray, settings)
   proved require are_noted(noted, tray, settings), are_runs_of(runs.all, above)
   proved require ends.upper == tray.noted(settings, 0),
     ends.lower == tray.noted(settings, scan.size / 2)
@@ -244,7 +286,6 @@ fn add_runs(
   spec (begun, spots) = (above + [tray.end(settings, 0)], tray.millimeters(settings))
   (upper, lower) =
     (Run { what: :tray_end, noted: ends.upper }, Run { what: :tray_end, noted: ends.lower })
-  proof spans_are_runs(spans, scan, settings.thresholds)
   proof one_more_run(runs.all, above, upper, [tray.end(settings, 0)])
   runs.push(upper)
   var notes_passed = 0

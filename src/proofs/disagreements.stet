@@ -28,21 +28,21 @@ proof fn no_rock_no_places(spots: [Spot], run: [Spot]) {
 }
 
 // Only the first millimeter of a run of rock has a break above it.
-proof fn rock_places(spots: [Spot], run: [Spot]) {
-  require run.size > 0, every spot in run { spot.what is :rock and spot.depth is none }
+proof fn rock_places(spots: [Spot], run: [Spot], noted: Noted) {
+  require tallies.is_unbroken_rock(run, noted)
   claim plain_core.disagreements(spots + run)
     == plain_core.disagreements(spots)
       + if plain_core.notes_disagree(last_core(spots)) { [run[0].at] } else { [] }
   claim first_rock_in(spots + run) == (first_rock_in(spots) else run[0].at)
 
-  if run.size > 1 { rock_places(spots, run[..run.size - 1]) }
+  if run.size > 1 { rock_places(spots, run[..run.size - 1], Noted {}) }
 }
 
 proof fn span_places(span: PlainSpan, sections: [Section], tally: Tally) {
   spec (before, after) = (span.up_to(span.start), span.up_to(span.end))
   spec is_rock = span.kind() is :rock
 
-  require span.is_whole()
+  require span.is_whole(), not ends_in_rock(span.above)
   require are_tallies_of(sections, tally, span.up_to(span.start), span.settings.sound_above)
 
   claim plain_core.disagreements(after)
@@ -53,7 +53,8 @@ proof fn span_places(span: PlainSpan, sections: [Section], tally: Tally) {
 
   prove after == before + span.spots()
   if is_rock {
-    rock_places(before, span.spots())
+    rock_spots(span)
+    rock_places(before, span.spots(), span.tray.speck_notes(span.settings, span.end))
     tallies.disagreement_is_counted(last_core(before), span.settings.sound_above)
   } else {
     no_rock_no_places(before, span.spots())

@@ -13,7 +13,7 @@ spec fn is_run_of(run: Run, spots: [Spot], follows_rock: Bool) -> Bool {
   }
 
   spots.size > 0 and spots.size == spot_count(run) and is_alike and match run.what {
-    :rock => not follows_rock and run.noted == Noted {}
+    :rock => not follows_rock and tallies.is_unbroken_rock(spots, run.noted)
     :marker => notes_on(spots[1..]) == Noted {}
     else => run.noted == notes_on(spots)
   }
@@ -57,6 +57,11 @@ proof fn span_is_run(span: PlainSpan, runs: [Run], run: Run, noted: [Note], firs
   claim are_runs_of(runs + [run], span.up_to(span.end))
 
   if span.kind() is :rubble | :gap | :crack { notes_in_span(span, noted, first, last) }
+  if span.kind() is :rock {
+    notes_in_rock_span(span, noted, first, last)
+    rock_spots(span)
+  }
+
   blocks_only_grow(
     span.tray.scan,
     span.settings.thresholds,
@@ -141,7 +146,7 @@ proof fn counted_run(
 
   unmarked_run(above, spots)
   if run.what is :rock {
-    tallies.adding_rock(last_core(above), spots, sound_above)
+    tallies.adding_rock(last_core(above), spots, run.noted, sound_above)
   } else {
     tallies.adding_break(last_core(above), spots, run.what, sound_above)
   }

@@ -10,7 +10,7 @@ spec data PlainSpan {
   end: Int,
 }
 
-spec fn PlainSpan.is_whole(self) -> Bool { is_run(@tray.scan, @settings.thresholds, @start, @end) }
+spec fn PlainSpan.is_whole(self) -> Bool { is_read_run(@tray, @settings, @start, @end) }
 
 spec fn PlainSpan.kind(self) -> Kind { plain_scan.kind(@tray.scan, @settings.thresholds, @start) }
 
@@ -76,13 +76,23 @@ proof fn notes_in_span(span: PlainSpan, noted: [Note], first: Int, last: Int) {
 }
 
 proof fn blocks_in_run(scan: [u8], thresholds: Thresholds, start: Int, end: Int) {
-  require is_run(scan, thresholds, start, end)
+  require 0 <= start < end
+  require every at in start + 1..end { not plain_scan.begins_block(scan, thresholds, at) }
   decreases end - start
   claim plain_scan.block_count(scan, thresholds, end)
     == plain_scan.block_count(scan, thresholds, start)
-      + Int(plain_scan.kind(scan, thresholds, start) is :marker)
+      + Int(plain_scan.begins_block(scan, thresholds, start))
 
   if end > start + 1 { blocks_in_run(scan, thresholds, start, end - 1) }
+}
+
+proof fn blocks_in_span(span: PlainSpan) {
+  require span.is_whole()
+  claim plain_scan.block_count(span.tray.scan, span.settings.thresholds, span.end)
+    == plain_scan.block_count(span.tray.scan, span.settings.thresholds, span.start)
+      + Int(span.kind() is :marker)
+
+  blocks_in_run(span.tray.scan, span.settings.thresholds, span.start, span.end)
 }
 
 pub proof fn trays_end_in_no_rock(trays: [LoggedScan], settings: Settings) {
@@ -143,11 +153,19 @@ proof fn tray_ends(spots: [Spot], end: Spot, sections: [Section], before: Tally,
 proof fn rock_span(span: PlainSpan, sections: [Section], before: Tally, after: Tally) {
   require span.is_whole(), span.kind() is :rock, not ends_in_rock(span.above)
   require are_tallies_of(sections, before, span.up_to(span.start), span.settings.sound_above)
-  require after.count() == before.count().with_rock(span.end - span.start, false)
+  require after.count() == before.count()
+    .with_rock(span.end - span.start, false)
+    .with_break(0, 0, false, span.tray.speck_notes(span.settings, span.end))
   claim are_tallies_of(sections, after, span.up_to(span.end), span.settings.sound_above)
 
+  rock_spots(span)
   unmarked_run(span.up_to(span.start), span.spots())
-  tallies.adding_rock(last_core(span.up_to(span.start)), span.spots(), span.settings.sound_above)
+  tallies.adding_rock(
+    last_core(span.up_to(span.start)),
+    span.spots(),
+    span.tray.speck_notes(span.settings, span.end),
+    span.settings.sound_above,
+  )
 }
 
 proof fn break_span(span: PlainSpan, sections: [Section], before: Tally, after: Tally) {

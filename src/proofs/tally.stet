@@ -97,7 +97,10 @@ pub spec fn Count.with_run(self, run: Run) -> Count {
 }
 
 spec fn Count.with_spot(self, spot: Spot, is_touching: Bool) -> Count {
-  if spot.what is :rock { return @with_rock(1, is_touching) }
+  if spot.what is :rock {
+    return @with_rock(1, is_touching).with_break(0, 0, false, spot.noted)
+  }
+
   @with_break(Int(spot.what is :rubble), Int(spot.what is :gap), spot.what is :tray_end, spot.noted)
 }
 
@@ -123,7 +126,19 @@ pub spec fn Count.with_count(self, next: Count) -> Count {
   }
 }
 
-pub spec fn ends_in_rock(core: [Spot]) -> Bool { core.last()?.what == :rock }
+// With no break below it, as there is below a noted speck.
+pub spec fn ends_in_rock(core: [Spot]) -> Bool {
+  core.last() is some(last) and last.what is :rock and last.noted == Noted {}
+}
+
+// Rock with no break inside it, and these notes at its end.
+pub spec fn is_unbroken_rock(run: [Spot], noted: Noted) -> Bool {
+  run.size > 0 and every at, spot in run {
+    spot.what is :rock
+      and spot.depth is none
+      and spot.noted == if at == run.size - 1 { noted } else { Noted {} }
+  }
+}
 
 pub spec fn count_of(core: [Spot], sound_above: Int) -> Count {
   claim result.sound_above == sound_above
@@ -176,11 +191,14 @@ pub proof fn disagreement_is_counted(core: [Spot], sound_above: Int) {
   last_break_is_counted(core, sound_above)
 }
 
-pub proof fn adding_rock(core: [Spot], run: [Spot], sound_above: Int) {
-  require run.size > 0, not ends_in_rock(core), every spot in run { spot.what is :rock }
-  claim count_of(core + run, sound_above) == count_of(core, sound_above).with_rock(run.size, false)
+pub proof fn adding_rock(core: [Spot], run: [Spot], noted: Noted, sound_above: Int) {
+  require not ends_in_rock(core), is_unbroken_rock(run, noted)
+  claim count_of(core + run, sound_above)
+    == count_of(core, sound_above).with_rock(run.size, false).with_break(0, 0, false, noted)
 
-  if run.size > 1 { adding_rock(core, run[..run.size - 1], sound_above) }
+  if run.size > 1 {
+    adding_rock(core, run[..run.size - 1], Noted {}, sound_above)
+  }
 }
 
 pub proof fn adding_break(core: [Spot], run: [Spot], what: What, sound_above: Int) {

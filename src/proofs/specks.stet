@@ -1,0 +1,180 @@
+// Why spans that have absorbed their specks are the plain core's runs.
+part of stretch
+
+// The millimeter above is rock, and there's no break below it.
+spec fn touches_rock(tray: LoggedScan, settings: Settings, at: Int) -> Bool {
+  at > 0 and tray.is_rock(settings, at - 1) and tray.speck_notes(settings, at) == Noted {}
+}
+
+// From `start` to `end` is the beginning of a run: unbroken rock with its specks, or another span.
+spec fn begins_run(tray: LoggedScan, settings: Settings, start: Int, end: Int) -> Bool {
+  opaque
+
+  if plain_scan.kind(tray.scan, settings.thresholds, start) is not :rock {
+    return is_run(tray.scan, settings.thresholds, start, end)
+      and every at in start..end { not tray.is_rock(settings, at) }
+  }
+
+  0 <= start < end <= tray.scan.size / 2
+    and not touches_rock(tray, settings, start)
+    and (every at in start..end { tray.is_rock(settings, at) })
+    and every at in start + 1..end { tray.speck_notes(settings, at) == Noted {} }
+}
+
+spec fn is_read_run(tray: LoggedScan, settings: Settings, start: Int, end: Int) -> Bool {
+  0 <= start < end <= tray.scan.size / 2
+    and begins_run(tray, settings, start, end)
+    and (plain_scan.kind(tray.scan, settings.thresholds, start) is not :rock
+      or not plain_scan.is_in_speck(tray.scan, settings.thresholds, settings.max_speck, end))
+}
+
+spec fn are_read_runs(bounds: [Size], tray: LoggedScan, settings: Settings) -> Bool {
+  every index in 1..bounds.size {
+    is_read_run(tray, settings, bounds[index - 1], bounds[index])
+  }
+}
+
+// The spans are the tray's runs, from end to end.
+spec fn are_read(spans: Spans, tray: LoggedScan, settings: Settings) -> Bool {
+  spans.bounds().size == spans.count + 1
+    and spans.bounds()[0] == 0
+    and spans.bounds()[spans.count] == tray.scan.size / 2
+    and are_read_runs(spans.bounds(), tray, settings)
+}
+
+proof fn spans_without_specks(spans: Spans, tray: LoggedScan, settings: Settings) {
+  require spans.are_of(tray.scan, settings.thresholds)
+  claim if settings.max_speck == 0 { are_read(spans, tray, settings) }
+
+  spans_are_runs(spans, tray.scan, settings.thresholds)
+}
+
+// A span as it was found, which the next of another kind ends.
+spec fn is_found(scan: [u8], thresholds: Thresholds, start: Int, end: Int) -> Bool {
+  is_run(scan, thresholds, start, end)
+    and (end == scan.size / 2 or plain_scan.begins_span(scan, thresholds, end))
+}
+
+// The rock that begins here is one with the rock above.
+spec fn goes_on_at(tray: LoggedScan, settings: Settings, at: Int) -> Bool {
+  at < tray.scan.size / 2
+    and plain_scan.kind(tray.scan, settings.thresholds, at) is :rock
+    and touches_rock(tray, settings, at)
+}
+
+proof fn speck_joins_run(tray: LoggedScan, settings: Settings, first: Int, start: Int, end: Int) {
+  require begins_run(tray, settings, first, start)
+  require plain_scan.is_speck(tray.scan, settings.thresholds, settings.max_speck, start, end)
+  claim begins_run(tray, settings, first, end)
+  claim goes_on_at(tray, settings, end) == (tray.speck_notes(settings, end) == Noted {})
+
+  prove every at in start..end { tray.is_rock(settings, at) }
+  prove every at in start..end { tray.speck_notes(settings, at) == Noted {} }
+}
+
+proof fn rock_joins_run(tray: LoggedScan, settings: Settings, first: Int, start: Int, end: Int) {
+  require begins_run(tray, settings, first, start), goes_on_at(tray, settings, start)
+  require is_found(tray.scan, settings.thresholds, start, end)
+  claim begins_run(tray, settings, first, end) and not goes_on_at(tray, settings, end)
+
+  prove every at in start..end { tray.speck_notes(settings, at) == Noted {} }
+}
+
+// No part of a span is a speck, unless all of it is.
+proof fn specks_are_spans(
+  scan: [u8],
+  thresholds: Thresholds,
+  max_speck: Int,
+  start: Int,
+  end: Int,
+) {
+  require is_found(scan, thresholds, start, end)
+  claim every top: Int, bottom: Int {
+    if plain_scan.is_speck(scan, thresholds, max_speck, top, bottom)
+        and top < end
+        and start < bottom {
+      top == start and bottom == end
+    }
+  }
+}
+
+proof fn span_begins_run(tray: LoggedScan, settings: Settings, start: Int, end: Int) {
+  require is_found(tray.scan, settings.thresholds, start, end),
+    not goes_on_at(tray, settings, start)
+  require not plain_scan.is_speck(tray.scan, settings.thresholds, settings.max_speck, start, end)
+  claim not plain_scan.is_in_speck(tray.scan, settings.thresholds, settings.max_speck, start)
+  claim begins_run(tray, settings, start, end) and not goes_on_at(tray, settings, end)
+
+  specks_are_spans(tray.scan, settings.thresholds, settings.max_speck, start, end)
+  prove every at in start..end {
+    not plain_scan.is_in_speck(tray.scan, settings.thresholds, settings.max_speck, at)
+  }
+
+  prove every at in start + 1..end { tray.speck_notes(settings, at) == Noted {} }
+}
+
+// Whether any millimeter from `start` to `end` has a note of this cause.
+spec fn has_note_in(noted: [Note], cause: Cause, start: Int, end: Int) -> Bool {
+  any note in noted { note.cause() == cause and start <= note.position() < end }
+}
+
+proof fn passed_notes(noted: [Note], first: Int, last: Int, start: Int, end: Int) {
+  require are_passed(noted, first, start), are_passed(noted, last, end)
+  claim causes(noted, first, last).handling == has_note_in(noted, :handling, start, end)
+  claim causes(noted, first, last).natural == has_note_in(noted, :natural, start, end)
+}
+
+proof fn notes_in_speck(
+  tray: LoggedScan,
+  settings: Settings,
+  noted: [Note],
+  cause: Cause,
+  start: Int,
+  end: Int,
+) {
+  require are_all_placed(noted, tray, settings, cause)
+  require plain_scan.is_speck(tray.scan, settings.thresholds, settings.max_speck, start, end)
+  claim has_note_in(noted, cause, start, end) == tray.ends_noted_speck(settings, cause, end)
+
+  specks_are_spans(tray.scan, settings.thresholds, settings.max_speck, start, end)
+  prove every note in noted {
+    if note.cause() == cause and start <= note.position() < end {
+      tray.is_noted(settings, cause, note.position())
+    }
+  }
+
+  prove has_note_in(noted, cause, start, end)
+    == any at in start..end { tray.is_noted(settings, cause, at) }
+}
+
+// All of the notes in a run of rock are on a speck at its end.
+proof fn notes_in_rock(span: PlainSpan, noted: [Note], cause: Cause) {
+  require span.is_whole(), span.kind() is :rock, are_noted(noted, span.tray, span.settings)
+  claim has_note_in(noted, cause, span.start, span.end)
+    == span.tray.ends_noted_speck(span.settings, cause, span.end)
+
+  prove are_all_placed(noted, span.tray, span.settings, cause) by { cases cause }
+}
+
+proof fn notes_in_rock_span(span: PlainSpan, noted: [Note], first: Int, last: Int) {
+  require span.is_whole(), span.kind() is :rock, are_noted(noted, span.tray, span.settings)
+  require are_passed(noted, first, span.start), are_passed(noted, last, span.end)
+  claim causes(noted, first, last) == span.tray.speck_notes(span.settings, span.end)
+
+  passed_notes(noted, first, last, span.start, span.end)
+  notes_in_rock(span, noted, :handling)
+  notes_in_rock(span, noted, :natural)
+}
+
+proof fn rock_without_specks(span: PlainSpan, noted: [Note], first: Int) {
+  require span.is_whole(), span.kind() is :rock, are_noted(noted, span.tray, span.settings)
+  require are_passed(noted, first, span.start)
+  claim if span.settings.max_speck == 0 { are_passed(noted, first, span.end) }
+}
+
+// What the plain core has for a run of rock.
+proof fn rock_spots(span: PlainSpan) {
+  require span.is_whole(), span.kind() is :rock, not ends_in_rock(span.above)
+  claim tallies.is_unbroken_rock(span.spots(), span.tray.speck_notes(span.settings, span.end))
+  claim not ends_in_rock(span.up_to(span.start))
+}
