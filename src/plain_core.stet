@@ -1,5 +1,7 @@
 // What the report's numbers mean, a millimeter at a time. The program is proved to match this,
 // which is never run.
+part proofs/plain_core
+
 import ./core_log { Depth }
 import ./interval { Interval }
 import ./notes { Cause, Note, Noted }
@@ -208,4 +210,47 @@ pub spec fn PlainHole.has_interval(self, index: Int, interval: Interval) -> Bool
     and interval.gaps == length_of(core, :gap)
     and interval.pieces == pieces(core).size
     and interval.sound == sound_length(core, @sound_above)
+}
+
+// Nothing but a speck is newly read as rock, and all else is read as it is with no specks.
+pub proof fn only_specks_become_rock(tray: LoggedScan, settings: Settings, at: Size) {
+  spec (scan, thresholds) = (tray.scan, settings.thresholds)
+  spec (spot, plain) =
+    (tray.spot(settings, at), tray.spot(Settings { ..settings, max_speck: 0 }, at))
+  claim (plain.what is :rock) == (plain_scan.kind(scan, thresholds, at) is :rock)
+  claim if plain.what is :rock { plain.noted == Noted {} }
+  claim if plain_scan.is_in_speck(scan, thresholds, settings.max_speck, at) {
+    spot.what is :rock and plain_scan.kind(scan, thresholds, at) is :crack
+  } else {
+    spot == plain
+  }
+}
+
+// The rock below a speck is of the same piece as the rock above it, whatever lies `above` that,
+// unless the speck has a natural note. Then it begins the next piece.
+pub proof fn only_natural_notes_part_specks(
+  above: [Spot],
+  tray: LoggedScan,
+  settings: Settings,
+  start: Int,
+  end: Int,
+) {
+  spec spots = tray.millimeters(settings)
+
+  require plain_scan.is_speck(tray.scan, settings.thresholds, settings.max_speck, start, end)
+
+  claim pieces(above + spots[..end + 1]).size
+    == pieces(above + spots[..start]).size
+      + Int(any at in start..end { tray.is_noted(settings, :natural, at) })
+
+  prove every at in start - 1..=end { tray.is_rock(settings, at) }
+  prove every at in start..end { tray.speck_notes(settings, at) == Noted {} }
+  prove every other in 0..end {
+    if plain_scan.is_speck(tray.scan, settings.thresholds, settings.max_speck, other, end) {
+      other == start
+    }
+  }
+
+  unbroken_rock(above, spots, start, end)
+  one_more_rock(above, spots, end)
 }
