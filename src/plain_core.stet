@@ -243,8 +243,6 @@ pub proof fn only_natural_notes_part_specks(
     == pieces(above + spots[..start]).size
       + Int(any at in start..end { tray.is_noted(settings, :natural, at) })
 
-  prove every at in start - 1..=end { tray.is_rock(settings, at) }
-  prove every at in start..end { tray.speck_notes(settings, at) == Noted {} }
   prove every other in 0..end {
     if plain_scan.is_speck(tray.scan, settings.thresholds, settings.max_speck, other, end) {
       other == start

@@ -53,7 +53,6 @@ proof fn span_places(span: PlainSpan, sections: [Section], tally: Tally) {
 
   prove after == before + span.spots()
   if is_rock {
-    rock_spots(span)
     rock_places(before, span.spots(), span.tray.speck_notes(span.settings, span.end))
     tallies.disagreement_is_counted(last_core(before), span.settings.sound_above)
   } else {

@@ -5,8 +5,6 @@ proof fn one_more_rock(above: [Spot], spots: [Spot], at: Int) {
   require 0 < at < spots.size, spots[at - 1].what is :rock, spots[at].what is :rock
   claim pieces(above + spots[..at + 1]).size
     == pieces(above + spots[..at]).size + Int(spots[at - 1].noted.natural)
-
-  prove above + spots[..at + 1] == (above + spots[..at]) + [spots[at]]
 }
 
 proof fn unbroken_rock(above: [Spot], spots: [Spot], start: Int, end: Int) {
@@ -17,6 +15,6 @@ proof fn unbroken_rock(above: [Spot], spots: [Spot], start: Int, end: Int) {
 
   if end > start {
     unbroken_rock(above, spots, start, end - 1)
-    one_more_rock(above, spots, end - 1)
+    one_more_rock(above, spots, end - 1)  // The last millimeter adds no piece either.
   }
 }

@@ -67,35 +67,12 @@ proof fn speck_joins_run(tray: LoggedScan, settings: Settings, first: Int, start
   require plain_scan.is_speck(tray.scan, settings.thresholds, settings.max_speck, start, end)
   claim begins_run(tray, settings, first, end)
   claim goes_on_at(tray, settings, end) == (tray.speck_notes(settings, end) == Noted {})
-
-  prove every at in start..end { tray.is_rock(settings, at) }
-  prove every at in start..end { tray.speck_notes(settings, at) == Noted {} }
 }
 
 proof fn rock_joins_run(tray: LoggedScan, settings: Settings, first: Int, start: Int, end: Int) {
   require begins_run(tray, settings, first, start), goes_on_at(tray, settings, start)
   require is_found(tray.scan, settings.thresholds, start, end)
   claim begins_run(tray, settings, first, end) and not goes_on_at(tray, settings, end)
-
-  prove every at in start..end { tray.speck_notes(settings, at) == Noted {} }
-}
-
-// No part of a span is a speck, unless all of it is.
-proof fn specks_are_spans(
-  scan: [u8],
-  thresholds: Thresholds,
-  max_speck: Int,
-  start: Int,
-  end: Int,
-) {
-  require is_found(scan, thresholds, start, end)
-  claim every top: Int, bottom: Int {
-    if plain_scan.is_speck(scan, thresholds, max_speck, top, bottom)
-        and top < end
-        and start < bottom {
-      top == start and bottom == end
-    }
-  }
 }
 
 proof fn span_begins_run(tray: LoggedScan, settings: Settings, start: Int, end: Int) {
@@ -104,13 +81,6 @@ proof fn span_begins_run(tray: LoggedScan, settings: Settings, start: Int, end: 
   require not plain_scan.is_speck(tray.scan, settings.thresholds, settings.max_speck, start, end)
   claim not plain_scan.is_in_speck(tray.scan, settings.thresholds, settings.max_speck, start)
   claim begins_run(tray, settings, start, end) and not goes_on_at(tray, settings, end)
-
-  specks_are_spans(tray.scan, settings.thresholds, settings.max_speck, start, end)
-  prove every at in start..end {
-    not plain_scan.is_in_speck(tray.scan, settings.thresholds, settings.max_speck, at)
-  }
-
-  prove every at in start + 1..end { tray.speck_notes(settings, at) == Noted {} }
 }
 
 // Whether any millimeter from `start` to `end` has a note of this cause.
@@ -136,15 +106,11 @@ proof fn notes_in_speck(
   require plain_scan.is_speck(tray.scan, settings.thresholds, settings.max_speck, start, end)
   claim has_note_in(noted, cause, start, end) == tray.ends_noted_speck(settings, cause, end)
 
-  specks_are_spans(tray.scan, settings.thresholds, settings.max_speck, start, end)
   prove every note in noted {
     if note.cause() == cause and start <= note.position() < end {
       tray.is_noted(settings, cause, note.position())
     }
   }
-
-  prove has_note_in(noted, cause, start, end)
-    == any at in start..end { tray.is_noted(settings, cause, at) }
 }
 
 // All of the notes in a run of rock are on a speck at its end.
@@ -152,8 +118,6 @@ proof fn notes_in_rock(span: PlainSpan, noted: [Note], cause: Cause) {
   require span.is_whole(), span.kind() is :rock, are_noted(noted, span.tray, span.settings)
   claim has_note_in(noted, cause, span.start, span.end)
     == span.tray.ends_noted_speck(span.settings, cause, span.end)
-
-  prove are_all_placed(noted, span.tray, span.settings, cause) by { cases cause }
 }
 
 proof fn notes_in_rock_span(span: PlainSpan, noted: [Note], first: Int, last: Int) {
@@ -161,7 +125,7 @@ proof fn notes_in_rock_span(span: PlainSpan, noted: [Note], first: Int, last: In
   require are_passed(noted, first, span.start), are_passed(noted, last, span.end)
   claim causes(noted, first, last) == span.tray.speck_notes(span.settings, span.end)
 
-  passed_notes(noted, first, last, span.start, span.end)
+  // Both causes are placed alike.
   notes_in_rock(span, noted, :handling)
   notes_in_rock(span, noted, :natural)
 }
