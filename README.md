@@ -67,6 +67,32 @@ between them has a handling note, or if it's at a tray's end and has no rubble, 
 natural note. Only their rock counts toward the length, and nothing is rejoined across a marker
 block. Cracks count as gaps in the report.
 
+## Speckled rock
+One dark millimeter is a crack, and ends a piece, so rock with dark grains scores as broken ground.
+To read them as rock, give the longest that a grain can be:
+
+    tmp/drillcore example --max-speck 2
+
+A *speck* is a whole crack, at most that long, with rock directly on both sides of it in the same
+tray. A crack that touches a gap, rubble, a marker block or a tray's end is never one. A speck counts
+as rock in recovery, in its piece's length and in the `Scanned` line, and in the list it's one row
+with the rock on both sides. The default is 0, which finds none. Above 0, the report says so:
+
+    Dark specks of up to 2 mm are read as rock.
+
+**A scan can't tell a hairline fracture from a speck,** so a real fracture that's this thin is read
+as rock too, and soundness comes out too high. Mark each one with a `natural` line under its tray.
+To see where the cracks are, run `--pieces` without `--max-speck`. If the one at 840 mm is real:
+
+    tray tray-1.scan
+      natural 840
+
+The 71 mm below it is no longer sound, and interval 1 falls from 89.9% to 85.1%.
+
+A note goes to a speck as it does to any crack, and makes it a break: `natural` leaves it open, and
+`handling` rejoins it. No note changes recovery, so the speck still counts as rock, at the end of the
+row above it. The row below has a `break_mm` of 0.
+
 ## Checking a score against the trays
 `--pieces` prints CSV in place of the report, with a row for each unbroken run of rock or rubble in a
 tray, from the top down. The options and exit codes are the same. `STRAY NOTE` and `NOTES DISAGREE`
@@ -111,6 +137,9 @@ is proved to match them, in runs that don't crash. The steps in src/proofs/ need
   refused exactly when their counts differ.
 - **Notes.** A note goes to the nearest break within the tolerance, or to the shallower of two. It's
   stray exactly when there's none.
+- **Specks.** Each speck is read as rock, and all else as it is without `--max-speck`. With 0 there
+  are none. A speck ends a piece exactly when it has a natural note. The rules below hold for any
+  `--max-speck`, and the report has its `Dark specks` line exactly when that's above 0.
 - **Pieces.** Breaks are rejoined just as described above. An interval's sound length is the rock in
   its pieces above the chosen length, and so is never more than its rock. Its numbers are the same
   wherever the trays are divided among cores, and packing them for storage changes none.
@@ -152,7 +181,8 @@ the cores' results in order, and the compiler to make the right vector instructi
   holes.
 - That each row of the list is one run, in its place and with the right piece. Also its `tray`,
   `from_mm`, `break_above`, `break_mm` and `flag`, and writing it all as CSV. The whole list matches a
-  slow model on generated holes.
+  slow model on generated holes, with specks and without.
+- That raising `--max-speck` lowers no interval's soundness.
 - That good input isn't refused, which other input is and with what message, and starting again if a
   long log changes.
 
@@ -182,5 +212,8 @@ About nine tenths of a deep hole's time goes to finding, reading and closing its
 holds one whole scan at a time, and pure noise needs up to five times its size. A long log is held
 whole only if the input has a fault, or if the log changes during the run. The list waits until the
 whole hole has been read, and so holds each tray's name and about two bytes for each run.
+
+`--max-speck` takes no more memory, and no measurable time on the deep hole. Pure noise takes about
+twice as long with it.
 
 To time it yourself, make the deep hole with `python3 bench/make_hole.py tmp/deep`.

@@ -31,6 +31,13 @@ awk '{ print } /tray-2/ { print "natural 4" }' "$here/../example/log.txt" > corr
 expect_exit 1 "$PROGRAM" corrected
 expect_text out '1122         74.8'
 
+# Its way to mark a hairline fracture in speckled rock.
+expect_exit 1 "$PROGRAM" "$here/../example" --max-speck 2
+expect_text out '1348         89.9'
+awk '{ print } /tray-1/ { print "natural 840" }' "$here/../example/log.txt" > corrected/log.txt
+expect_exit 1 "$PROGRAM" corrected --max-speck 2
+expect_text out '1277         85.1'
+
 # Three millimeters of rock, and then a marker block.
 mkdir hole
 printf '\060\170\060\170\060\170\106\360' > hole/a.scan
