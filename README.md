@@ -127,27 +127,30 @@ The row now says `natural`, the 64 mm is no longer sound, and interval 1 falls f
 If a wrongly rejoined row says `handling`, change that break's `handling` lines to `natural` instead.
 
 ## What's proved
-Four files say what the answers should be, a millimeter or a row at a time, and are never run:
-src/plain_scan.stet, src/plain_core.stet, src/plain_table.stet and src/plain_list.stet. The fast code
-is proved to match them, in runs that don't crash. The steps in src/proofs/ needn't be read.
+These rules are proved for the trays, lines and settings that the program has read, in runs that
+don't crash. **Reading them is only tested:** that the log and the options are understood rightly,
+and that every tray in the log is counted once, in order. Nothing can show that the input is
+complete, and a scan that's cut short or left out of the log can raise soundness with no flag.
 
 - **The scan.** For any readings, and any thresholds that the command accepts, the vector scan finds
   just the runs and the marker blocks that a plain scan does, by the table above.
-- **Depths.** Each block gets the depth of its own `marker` line. A tray's blocks and lines are
-  refused exactly when their counts differ.
-- **Notes.** A note goes to the nearest break within the tolerance, or to the shallower of two. It's
-  stray exactly when there's none.
-- **Specks.** Each speck is read as rock, and all else as it is without `--max-speck`. With 0 there
-  are none. A speck ends a piece exactly when it has a natural note. The rules below hold for any
-  `--max-speck`, and the report has its `Dark specks` line exactly when that's above 0.
+- **Depths.** Each block gets the depth of its own `marker` line. A tray with more or fewer blocks
+  than `marker` lines is refused.
+- **Notes.** A note goes to the nearest break or speck in its tray, within the tolerance, or to the
+  shallower of two. It's stray exactly when there's none.
+- **Specks.** Each speck is read as rock, even one with a note, and all else is read as it is without
+  `--max-speck`. With 0 there are none. A speck ends a piece exactly when it has a natural note. The
+  report has its `Dark specks` line exactly when `--max-speck` is above 0. The other rules hold for
+  any `--max-speck`.
 - **Pieces.** Breaks are rejoined just as described above. An interval's sound length is the rock in
-  its pieces above the chosen length, and so is never more than its rock. Its numbers are the same
-  wherever the trays are divided among cores, and packing them for storage changes none.
+  its pieces above the chosen length, and so is never more than its rock. Its numbers don't
+  depend on how the trays are shared among the processor's cores.
 - **A note moves soundness only its own way.** Adding handling notes to any of a hole's trays lowers
   no interval's sound length, and adding natural notes raises none. Neither changes an interval's
   depths or its recovery.
-- **Disagreements.** Each break between two runs of rock in one interval that has both kinds of note
-  is found once, from the top down, with the millimeter at which the rock below begins. No other is.
+- **Disagreements.** Notes disagree exactly when a break has both kinds, and has rock above and below
+  it in one interval. Each such break is found once, from the top down, with the millimeter at which
+  the rock below begins.
 - **The rows.** Every interval gets one row, in order, unless it has no core and an unknown depth.
   The row has each of its numbers in full, with percentages rounded to the nearest tenth and never
   capped. It says `OVER-RECOVERED`, with the whole excess, exactly when rock and rubble exceed the
@@ -156,18 +159,24 @@ is proved to match them, in runs that don't crash. The steps in src/proofs/ need
   the rock, rubble and gaps of all of the intervals, and with its markers they add up to the length
   of the scans.
 - **The list agrees with the report.** Each interval's rows have its number, add up to its recovered,
-  rubble and sound millimeters, and show just the pieces from 1 to its count. There are no other rows.
-  `piece_mm` is the sum of that piece's rows, and it's sound just if that's above the chosen length.
-  Both depths are as the table above says.
-- **The exit code.** A report or a list exits with 1 if an interval is flagged, a note is stray or
-  notes disagree, and otherwise with 0, unless it couldn't be written, which gives 3. A hole that's
-  refused exits with 2, and gets neither. That a bad command line exits with 2 is only tested.
+  rubble and sound millimeters, and show as many pieces, numbered from 1. There are no other rows.
+  `piece_mm` is the sum of that piece's rows, and the piece is sound exactly when that's above the
+  chosen length. A row's two depths are right for the rows listed above it. That each row is the
+  right run of core, in the right order and piece, is only tested.
+- **The exit code.** It's 1 if an interval is flagged, a note is stray or notes disagree, and
+  otherwise 0. It's 3 instead if the output couldn't be written. A hole that's refused gets 2, and no
+  report or list. The codes for a bad command line and a closed pipe are only tested.
 
-The proofs begin with a batch of up to 256 trays that has been parsed, and the bytes that were read
-for each. Of the parser, it's proved only that a `handling` or `natural` line adds a note of that kind
-and number to the batch, and changes nothing else. They end with the report's bytes as they're handed
-to standard output, and with the list's rows before they're written as CSV. They trust Stet to keep
-the cores' results in order, and the compiler to make the right vector instructions.
+To check the rules themselves, read src/plain_scan.stet, src/plain_core.stet, src/plain_table.stet
+and src/plain_list.stet. They say what the answers should be, a millimeter or a row at a time, and the
+fast code is proved to match them. The steps in src/proofs/ needn't be read.
+
+The proofs begin with a batch of up to 256 trays from the log, and the bytes that were read for each.
+Of reading the log, it's proved only that a `handling` or `natural` line adds a note of that kind and
+number, and changes nothing else. The proofs end with the report's bytes as they're handed to
+standard output, and with the list's rows before they're written as CSV. They trust Stet to keep the
+cores' results in order and to notice a failed write, and the compiler to make the right vector
+instructions.
 
 ## What's only tested
 - Reading the log, and finding repeated trays, match a plain parser on generated logs. That includes
