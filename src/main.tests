@@ -570,6 +570,13 @@ test "a natural note covers its whole break, even from an empty tray" with scena
   rows = """
     1,a.scan,0,60,rock,0.000,0.000,1,60,no,,,
     1,c.scan,0,60,rock,0.060,0.060,2,60,no,natural,50,
+    1,c.scan,61,65,rock,0.120,0.120,3,103,yes,natural,1,
+    1,d.scan,0,99,rock,0.124,0.124,3,103,yes,tray-end,0,
+
+    """
+  nearer_the_end = """
+    1,a.scan,0,60,rock,0.000,0.000,1,60,no,,,
+    1,c.scan,0,60,rock,0.060,0.060,2,60,no,natural,50,
     1,c.scan,61,65,rock,0.120,0.120,3,4,no,fracture,1,
     1,d.scan,0,99,rock,0.124,0.124,4,99,no,natural,0,
 
@@ -580,6 +587,10 @@ test "a natural note covers its whole break, even from an empty tray" with scena
     write_file("hole/c.scan", printable_scan([(:rock, 60), (:crack, 1), (:rock, 4)]))
     write_file("hole/d.scan", printable_scan([(:rock, 99), (:marker, 4)]))
     expect run_printable("--pieces") == listing(rows)
+
+    // 63 is midway between the crack and the tray's end.
+    write_file("hole/log.txt", log.replace("natural 63", "natural 64"))
+    expect run_printable("--pieces") == listing(nearer_the_end)
   })
 }
 
@@ -817,5 +828,133 @@ test "a noted speck is a break in the list, and ends the row above it" with scen
     ]))
     expect run_printable("--pieces --max-speck 2")
       == listing(rows, 1, "NOTES DISAGREE: the break above 165 mm in a.scan\n")
+  })
+}
+
+test "a natural note at a row's from_mm needs no tolerance" with scenarios {
+  expected = """
+    interval  top_m  bottom_m  drilled_mm  recovered_mm  recovery_%  rubble_mm  pieces  sound_mm  soundness_%  flag
+           1  0.000     0.200         200           180        90.0          0       2         0          0.0
+       total  0.000     0.200         200           180        90.0          0       2         0          0.0
+
+    Sound rock is in pieces above 100 mm.
+    Scanned 187 mm = 180 rock + 0 rubble + 4 gaps + 3 markers
+
+    """
+  with_hole("start 0.000\ntray a\ntray b\nmarker 0.200\nnatural 4\n", () => {
+    write_file("hole/a", printable_scan([(:rock, 90)]))
+    write_file("hole/b", printable_scan([(:gap, 4), (:rock, 90), (:marker, 3)]))
+    expect run_printable("--note-tolerance 0") == CommandResult { stdout: expected }
+  })
+}
+
+test "a note may miss by as much below a break as above it" with scenarios {
+  rejoined = """
+    interval  top_m  bottom_m  drilled_mm  recovered_mm  recovery_%  rubble_mm  pieces  sound_mm  soundness_%  flag
+           1  0.000     0.200         200           180        90.0          0       1       180         90.0
+           2  0.200     0.400         200           180        90.0          0       1       180         90.0
+       total  0.000     0.400         400           360        90.0          0       2       360         90.0
+
+    Sound rock is in pieces above 100 mm.
+    Scanned 374 mm = 360 rock + 0 rubble + 8 gaps + 6 markers
+
+    """
+  missed = """
+    interval  top_m  bottom_m  drilled_mm  recovered_mm  recovery_%  rubble_mm  pieces  sound_mm  soundness_%  flag
+           1  0.000     0.200         200           180        90.0          0       2         0          0.0
+       total  0.000     0.200         200           180        90.0          0       2         0          0.0
+
+    Sound rock is in pieces above 100 mm.
+    Scanned 187 mm = 180 rock + 0 rubble + 4 gaps + 3 markers
+    STRAY NOTE: a has no break within 5 mm of 84 mm
+    STRAY NOTE: a has no break within 5 mm of 100 mm
+
+    """
+  log = "start 0.000\ntray a\nmarker 0.200\n"
+  with_hole(log + "handling 99\ntray b\nmarker 0.400\nhandling 85\n", () => {
+    scan = printable_scan([(:rock, 90), (:gap, 4), (:rock, 90), (:marker, 3)])
+    write_file("hole/a", scan)
+    write_file("hole/b", scan)
+    expect run_printable("") == CommandResult { stdout: rejoined }
+    write_file("hole/log.txt", log + "handling 84\nhandling 100\n")
+    expect run_printable("") == CommandResult { exit_code: 1, stdout: missed }
+  })
+}
+
+test "a note midway between two gaps goes to the shallower" with scenarios {
+  log = "start 0.000\ntray a\nmarker 0.200\nhandling 102\ntray b\nmarker 0.400\nhandling 103\n"
+  rows = """
+    1,a,0,95,rock,0.000,0.049,1,101,yes,,,
+    1,a,99,105,rock,0.095,0.144,1,101,yes,handling,4,
+    1,a,109,159,rock,0.101,0.150,2,50,no,fracture,4,
+    2,b,0,95,rock,0.200,0.249,1,95,no,,,
+    2,b,99,105,rock,0.295,0.344,2,56,no,fracture,4,
+    2,b,109,159,rock,0.301,0.350,2,56,no,handling,4,
+
+    """
+  with_hole(log, () => {
+    scan =
+      printable_scan([(:rock, 95), (:gap, 4), (:rock, 6), (:gap, 4), (:rock, 50), (:marker, 3)])
+    write_file("hole/a", scan)
+    write_file("hole/b", scan)
+    expect run_printable("--pieces") == listing(rows)
+  })
+}
+
+test "with no tolerance, a note may be on a break's lower face, but not past it" with scenarios {
+  rows = """
+    1,a,0,60,rock,0.000,0.009,1,61,no,,,
+    1,a,60,70,rubble,0.060,0.069,,,,,,
+    1,a,70,71,rock,0.070,0.079,1,61,no,handling,10,
+    1,a,72,132,rock,0.071,0.080,2,60,no,fracture,1,
+    1,a,134,194,rock,0.131,0.140,3,60,no,fracture,2,
+
+    """
+  with_hole("start 0.000\ntray a\nmarker 0.200\nhandling 70\nhandling 135\n", () => {
+    write_file("hole/a", printable_scan([
+      (:rock, 60),
+      (:rubble, 10),
+      (:rock, 1),
+      (:crack, 1),
+      (:rock, 60),
+      (:gap, 2),
+      (:rock, 60),
+      (:marker, 3),
+    ]))
+    expect run_printable("--pieces --note-tolerance 0")
+      == listing(rows, 1, "STRAY NOTE: a has no break within 0 mm of 135 mm\n")
+  })
+}
+
+test "a note on a speck's lower face parts it, and the speck can make a piece sound"
+    with scenarios {
+  rows = """
+    1,a,0,101,rock,0.000,0.000,1,101,yes,,,
+    1,a,101,200,rock,0.101,0.101,2,99,no,natural,0,
+
+    """
+  with_hole("start 0.000\ntray a\nmarker 0.200\nnatural 101\n", () => {
+    write_file("hole/a", printable_scan([(:rock, 99), (:crack, 2), (:rock, 99), (:marker, 3)]))
+    expect run_printable("--pieces --note-tolerance 0 --max-speck 2") == listing(rows)
+  })
+}
+
+test "with a wide tolerance, a distant tie still goes to the shallower" with scenarios {
+  rows = """
+    1,a,0,80,rock,0.000,0.010,1,170,yes,,,
+    1,a,81,171,rock,0.080,0.090,1,170,yes,handling,1,
+    1,a,172,242,rock,0.170,0.180,2,70,no,fracture,1,
+
+    """
+  with_hole("start 0.000\ntray a\nmarker 0.250\nhandling 126\nhandling 5000\n", () => {
+    write_file("hole/a", printable_scan([
+      (:rock, 80),
+      (:crack, 1),
+      (:rock, 90),
+      (:crack, 1),
+      (:rock, 70),
+      (:marker, 3),
+    ]))
+    expect run_printable("--pieces --note-tolerance 999999999") == listing(rows)
   })
 }
