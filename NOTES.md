@@ -21,6 +21,8 @@
    recovery or any depth.
 9. A speck that has no note never ends a piece, and nothing but a speck is newly read as rock.
    Without `--max-speck`, or with 0, there are no specks.
+10. A note goes to the nearest break, measured alike from above and from below, and is stray only if
+    none is within the tolerance.
 
 ## Other rules
 - Soundness is a share of the drilled length, as in the usual Rock Quality Designation. So core that

@@ -82,15 +82,17 @@ fn run_program(
   hole
 }
 
+// Returns the upper face of the break that a note is about.
 fn model_break(kinds: [Kind], note: Int, tolerance: Int) -> Int? {
-  for distance in 0..=tolerance {
-    for at in [note - distance, note + distance] {
-      if at == 0 or at == kinds.size { return at }
-      if kinds.get(at) is some(:crack | :gap | :rubble) { return at }
-    }
+  var faces: List<(Int, Int)> = [(0, 0), (kinds.size, kinds.size)], at = 0
+  for run in kinds.chunks_by(kind => kind) {
+    if run[0] is :crack | :gap | :rubble { faces.push((at, at + run.size)) }
+    at += run.size
   }
 
-  none
+  (miss, nearest) =
+    try faces.map(((upper, lower)) => ((note - note.clamp(upper, lower)).abs(), upper)).min()
+  if miss <= tolerance { nearest } else { none }
 }
 
 fn model_cell(kind: Kind?, tray: Int, at: Int, noted: [(Cause, Int?)]) -> Cell {
@@ -270,7 +272,7 @@ test "a note at either broken face rejoins or parts two pieces, whatever lies be
 
   if is_upper_face { trays[0].notes.push((cause, 60)) }
   edit lower = trays[trays.size - 1]
-  if not is_upper_face { lower.notes.push((cause, max(lower.kinds.size - 1, 0))) }
+  if not is_upper_face { lower.notes.push((cause, lower.kinds.size)) }
   lower.kinds.grow_by(60, :rock)
 
   hole = run_program(trays, Settings { note_tolerance }, u8(rng.below(256)))
@@ -388,8 +390,11 @@ test "the list matches the model" (
 }
 
 // README.md says to correct a break in this way.
-test "a natural note at a row's from_mm opens the break above it, and no other" (seed: u32) {
-  settings = Settings { max_speck: any_max_speck(seed), keeps_runs: true }
+test "a natural note at a row's from_mm opens the break above it, and no other" (
+  seed: u32,
+  note_tolerance: Small,
+) {
+  settings = Settings { note_tolerance, max_speck: any_max_speck(seed), keeps_runs: true }
   var trays = random_trays(seed)
   before = list_of(run_program(trays, settings))
   var breaks = before.map(row => field(row, 10))

@@ -42,7 +42,8 @@ pub fn Noted.has_both(self) -> Bool { @natural and @handling }
 // play no part, so adding a note can't take a break away from another.
 pub fn nearest_break(scan: Scan, thresholds: Thresholds, note: Size, tolerance: Size) -> Size? {
   claim if result is some(at) {
-    (at - note).abs() <= tolerance and plain_scan.is_break(scan, thresholds, at)
+    plain_scan.miss(scan, thresholds, note, at) <= tolerance
+      and plain_scan.is_break(scan, thresholds, at)
   }
 
   // It finds the one break that the note is about, and misses none.

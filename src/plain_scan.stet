@@ -63,10 +63,23 @@ pub spec fn is_in_speck(scan: [u8], thresholds: Thresholds, max_speck: Int, at: 
   }
 }
 
+pub spec fn is_broken(scan: [u8], thresholds: Thresholds, at: Int) -> Bool {
+  0 <= at < scan.size / 2 and kind(scan, thresholds, at) is :crack | :gap | :rubble
+}
+
 // The core is also broken at each end of a tray.
 pub spec fn is_break(scan: [u8], thresholds: Thresholds, at: Int) -> Bool {
-  if at == 0 or at == scan.size / 2 { return true }
-  0 <= at < scan.size / 2 and kind(scan, thresholds, at) is :crack | :gap | :rubble
+  at == 0 or at == scan.size / 2 or is_broken(scan, thresholds, at)
+}
+
+// A note on or between two faces misses by 0, and any other by its distance to the nearer face.
+pub spec fn miss_between(note: Int, upper: Int, lower: Int) -> Int {
+  if upper <= note <= lower { 0 } else { min((note - upper).abs(), (note - lower).abs()) }
+}
+
+// A broken millimeter has a face on each side, but a tray's end has no length.
+pub spec fn miss(scan: [u8], thresholds: Thresholds, note: Int, at: Int) -> Int {
+  miss_between(note, at, at + Int(is_broken(scan, thresholds, at)))
 }
 
 // A note is about the nearest break within the tolerance, or the shallower of two.
@@ -79,17 +92,16 @@ pub spec fn is_about(
 ) -> Bool {
   opaque
 
-  is_break(scan, thresholds, at)
-    and (at - note).abs() <= tolerance
-    and every other in 0..=scan.size / 2 {
-      if is_break(scan, thresholds, other) {
-        if other < at {
-          (other - note).abs() > (at - note).abs()
-        } else {
-          (other - note).abs() >= (at - note).abs()
-        }
+  distance = miss(scan, thresholds, note, at)
+  is_break(scan, thresholds, at) and distance <= tolerance and every other in 0..=scan.size / 2 {
+    if is_break(scan, thresholds, other) {
+      if other < at {
+        miss(scan, thresholds, note, other) > distance
+      } else {
+        miss(scan, thresholds, note, other) >= distance
       }
     }
+  }
 }
 
 // A stray note has no break within the tolerance.
@@ -97,6 +109,32 @@ pub spec fn is_stray(scan: [u8], thresholds: Thresholds, tolerance: Int, note: I
   opaque
 
   every at in 0..=scan.size / 2 {
-    not is_break(scan, thresholds, at) or (at - note).abs() > tolerance
+    not is_break(scan, thresholds, at) or miss(scan, thresholds, note, at) > tolerance
   }
+}
+
+// A note that's near enough to either face of a whole crack, gap or run of rubble isn't stray, and
+// goes to no break that's further off.
+pub proof fn both_faces_count(
+  scan: [u8],
+  thresholds: Thresholds,
+  tolerance: Int,
+  note: Int,
+  upper: Int,
+  lower: Int,
+) {
+  spec distance = miss_between(note, upper, lower)
+
+  require upper < lower, every at in upper..lower { is_broken(scan, thresholds, at) }
+  require distance <= tolerance
+
+  claim not is_stray(scan, thresholds, tolerance, note)
+  claim every at: Int {
+    if is_about(scan, thresholds, tolerance, note, at) {
+      miss(scan, thresholds, note, at) <= distance
+    }
+  }
+
+  spec nearest = max(upper, min(note, lower - 1))
+  prove is_broken(scan, thresholds, nearest) and miss(scan, thresholds, note, nearest) == distance
 }
