@@ -43,8 +43,7 @@
   empty report, or just the list's heading.
 - A copy of a scan is another tray.
 - The formats are this program's own, and the default thresholds haven't been tried on a real scanner.
-- A note goes to the nearest crack, speck, gap, rubble or end of its own tray, and a tie goes to the
-  shallower. It covers everything between the two pieces of rock, even in another tray. Notes may be
+- A note covers everything between the two pieces of rock, even in another tray. Notes may be
   repeated or out of order.
 - Percentages are rounded to the nearest tenth, with halves going up. Flags go by exact millimeters.
 - A depth can't be negative, or finer than a millimeter.

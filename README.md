@@ -67,6 +67,10 @@ between them has a handling note, or if it's at a tray's end and has no rubble, 
 natural note. Only their rock counts toward the length, and nothing is rejoined across a marker
 block. Cracks count as gaps in the report.
 
+A note goes to the nearest break in its tray, or to the shallower of two. A break that runs from 90 to
+94 mm has faces at 90 and 94. A note on or between them misses by 0, and any other by its distance to
+the nearer face, so 85 and 99 both miss by 5. A tray's ends are at 0 and at its length.
+
 ## Speckled rock
 One dark millimeter is a crack, and ends a piece, so rock with dark grains scores as broken ground.
 To read them as rock, give the longest that a grain can be:

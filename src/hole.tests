@@ -83,12 +83,13 @@ test "notes disagree about a break that crosses several stretches, but not a mar
 test "a hole keeps its runs and their notes, but only if it's asked to" {
   keeps_runs = each(false, true)
   var hole = Hole(0.0, Settings { keeps_runs })
-  notes = [Note(:natural, 62), Note(:handling, 58)]
-  hole.add_tray(Tray { file: "a", notes }, scan_of([(:rock, 60), (:crack, 2)]))
+  notes = [Note(:natural, 63), Note(:handling, 58)]
+  hole.add_tray(Tray { file: "a", notes }, scan_of([(:rock, 60), (:crack, 2), (:rock, 1)]))
   runs: List<Run> = [
     Run { what: :tray_end },
     Run { what: :rock, length: 60 },
     Run { what: :gap, length: 2, noted: Noted.of(:handling) },
+    Run { what: :rock, length: 1 },
     Run { what: :tray_end, noted: Noted.of(:natural) },
   ]
   kept = List.filled_by(hole.runs.count(), index => hole.runs.get(index))

@@ -53,19 +53,30 @@ pub fn nearest_break(scan: Scan, thresholds: Thresholds, note: Size, tolerance: 
 
   claim (result is none) == plain_scan.is_stray(scan, thresholds, tolerance, note)
 
-  var nearest: Size? = none
-  for at in max(note - tolerance, 0)..=min(note + tolerance, scan.size / 2) {
-    invariant every other in max(note - tolerance, 0)..at {
+  first = max(note - tolerance - 1, 0)
+  var nearest: Size? = none, least_miss = tolerance + 1
+  for at in first..=min(note + tolerance, scan.size / 2) {
+    invariant least_miss
+      == if nearest is some(best) {
+        plain_scan.miss(scan, thresholds, note, best)
+      } else {
+        tolerance + 1
+      }
+
+    invariant if nearest is some(best) { best < at }
+    invariant every other in first..at {
       if plain_scan.is_break(scan, thresholds, other) {
-        nearest is some(best)
-          and (other == best
-            or other < best and (other - note).abs() > (best - note).abs()
-            or other > best and (other - note).abs() >= (best - note).abs())
+        plain_scan.miss(scan, thresholds, note, other)
+          >= least_miss + Int(nearest is some(best) and other < best)
       }
     }
 
-    if nearest is some(best) and (best - note).abs() <= (at - note).abs() { break }
-    if at == 0 or at == scan.size / 2 or is_broken(scan, at, thresholds) { nearest = at }
+    if least_miss <= max(at - note, 0) { break }
+    lower_face = at + Int(is_broken(scan, at, thresholds))
+    miss = max(max(at - note, note - lower_face), 0)
+    if (at == 0 or at == scan.size / 2 or lower_face > at) and miss < least_miss {
+      (nearest, least_miss) = (at, miss)
+    }
   }
 
   nearest
