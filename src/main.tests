@@ -294,6 +294,10 @@ fn make_alias(alias: Alias, number: Int) -> Text {
   "alias"
 }
 
+fn length_or_fault() -> Text {
+  "{read_hole("hole", defaults).scanned} mm" catch e { e.message }
+}
+
 // The two names may be in one batch or in two, with a damaged scan above, between or below them.
 test "no file is counted twice, and the shallowest fault is reported" (seed: u32, alias: Alias)
     with Fs, Disk, FileInfo, FileControl = FakeDisk.new() {
@@ -308,7 +312,7 @@ test "no file is counted twice, and the shallowest fault is reported" (seed: u32
 
   names.insert(second, make_alias(alias, rng.below(second)))
   Fs.files["hole/log.txt"] = names.map(name => "tray {name}").join("\n").into_bytes()
-  found = "{read_hole("hole", defaults).scanned} mm" catch e { e.message }
+  found = length_or_fault()
   if alias is not :copied_file and second <= damaged {
     expect found == "{names[second]}: this tray is already listed, under another name"
   } else if damaged < count {
@@ -316,6 +320,44 @@ test "no file is counted twice, and the shallowest fault is reported" (seed: u32
   } else {
     expect found == "{names.size} mm"
   }
+}
+
+// Replaces two scans with copies, as a sync tool does. The second copy gets the inode that the
+// first scan had, as it does on ext4.
+fn replace_scans(first: Path, second: Path) {
+  io.copy_file(first, "hole/copy")
+  file_details.make_hard_link(first, "hole/freed")
+  io.rename("hole/copy", first)
+  reused = io.open_to_write("hole/freed")
+  reused.resize(0)
+  reused.add(io.read(second))
+  io.rename("hole/freed", second)
+}
+
+// Replaces the scans just before a run's nth file operation, and returns false if it has fewer.
+fn expect_despite_replacing(first: Path, second: Path, operation: Int, expected: Str) -> Bool {
+  (exit_code, replaced) = sim.pause_at_file_operation(
+    operation,
+    1m,
+    () => sim.process(() => {
+      expect length_or_fault() == expected
+      0
+    }),
+    _ => replace_scans(first, second) catch e { panic("{e}") },
+  )
+
+  expect exit_code == 0
+  replaced is not none
+}
+
+test "a good hole isn't refused because its scans are replaced during the run"
+    with Fs, Disk, FileInfo, FileControl = FakeDisk.new() {
+  Fs.files["hole/log.txt"] = "tray a\ntray b\n{each("", long_comment())}".into_bytes()
+  Fs.files["hole/a"] = scan_of([(:rock, 1)])
+  Fs.files["hole/b"] = scan_of([(:rock, 2)])
+  operation = each(1..=40)
+  were_replaced = expect_despite_replacing("hole/a", "hole/b", operation, "3 mm")
+  if operation == 40 { expect not were_replaced }  // So no operation was left out.
 }
 
 // The core was broken to fit tray a, which it fills to the end.
