@@ -23,6 +23,8 @@
    Without `--max-speck`, or with 0, there are no specks.
 10. A note goes to the nearest break, measured alike from above and from below, and is stray only if
     none is within the tolerance.
+11. A tray is called a repeat only if the log really lists its file twice, however many scans are
+    replaced during the run.
 
 ## Other rules
 - Soundness is a share of the drilled length, as in the usual Rock Quality Designation. So core that

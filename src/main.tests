@@ -360,6 +360,40 @@ test "a good hole isn't refused because its scans are replaced during the run"
   if operation == 40 { expect not were_replaced }  // So no operation was left out.
 }
 
+// Any two other scans are replaced, at any moment, so a false repeat may come before a real one.
+test "a tray is a repeat just if its file is listed twice, whichever scans are replaced" (
+  seed: u32,
+  alias: Alias,
+  is_long: Bool,
+) with Fs, Disk, FileInfo, FileControl = FakeDisk.new() {
+  Fs.ignores_case = alias is :other_case
+  var rng = random.new(seed)
+  count = 3 + rng.below(if rng.below(16) == 0 { 400 } else { 4 })
+  var names = List.filled_by(count, number => "t{number}")
+  for name in names { Fs.files["hole/{name}"] = scan_of([(:rock, 1)]) }
+
+  original = rng.below(count)
+  var others = names.filter(name => name != "t{original}")
+  rng.shuffle(edit others)
+  second_name = make_alias(alias, original)
+  names.insert(original + 1 + rng.below(count - original), second_name)
+  log = names.map(name => "tray {name}\n").join("") + if is_long { long_comment() } else { "" }
+  Fs.files["hole/log.txt"] = log.into_bytes()
+
+  expected = if alias is :copied_file {
+    "{names.size} mm"
+  } else {
+    "{second_name}: this tray is already listed, under another name"
+  }
+
+  _ = expect_despite_replacing(
+    "hole/{others[0]}",
+    "hole/{others[1]}",
+    1 + rng.below(4 * count + 10),
+    expected,
+  )
+}
+
 // The core was broken to fit tray a, which it fills to the end.
 test "a note at a tray's end is about the break there" with scenarios {
   with_hole("start 0\ntray a\nhandling 64\ntray b\nmarker 1", () => {

@@ -4,6 +4,7 @@
 import csv
 import os
 import random
+import shutil
 import signal
 import subprocess
 import time
@@ -204,6 +205,33 @@ def bad_trays():
     expect((listing.returncode, listing.stdout, listing.stderr), (2, "", result.stderr))
 
 
+def replaced_scans():
+    """A sync tool keeps replacing scans with copies, and a disk such as ext4 reuses their inodes."""
+    rng, names = random.Random(4), [str(i) for i in range(6000)]
+    log = ["start 0", "tray first", *(f"tray {name}" for name in names), "tray end", "marker 600"]
+    write_hole("synced", log, dict.fromkeys(names, ROCK * 90) | {"first": ROCK, "end": MARKER})
+
+    def run_while_syncing():
+        command, pipe = [os.environ["PROGRAM"], "synced"], subprocess.PIPE
+        with subprocess.Popen(command, stdout=pipe, stderr=pipe, text=True) as process:
+            while process.poll() is None:
+                path = f"synced/{rng.choice(names)}"
+                shutil.copy2(path, "synced/copy")
+                os.rename("synced/copy", path)
+            return (process.returncode, *process.communicate())
+
+    report = run_again("synced").stdout
+    for _ in range(20):
+        expect(run_while_syncing(), (0, report, ""))
+
+    os.link("synced/first", "synced/again")
+    with open("synced/log.txt", "a") as file:
+        file.write("\ntray again")
+    refusal = "drillcore: again: this tray is already listed, under another name\n"
+    for _ in range(20):
+        expect(run_while_syncing(), (2, "", refusal))
+
+
 def noisy_tray():
     """Random bytes, which give every reading in every lane, against a plain scan."""
     scan = random.Random(1).randbytes(2 * 1_000_003)
@@ -248,5 +276,6 @@ pieces_across_cores()
 disagreements_across_cores()
 speckled_hole()
 bad_trays()
+replaced_scans()
 noisy_tray()
 long_tray()
