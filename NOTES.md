@@ -50,7 +50,8 @@
 - Percentages are rounded to the nearest tenth, with halves going up. Flags go by exact millimeters.
 - A depth can't be negative, or finer than a millimeter.
 - A tray's file has to be inside the hole's folder. It can be listed only once, even by a link or
-  another spelling, except that a disk that doesn't number its files is checked only by name.
+  another spelling, except that a disk that doesn't number its files is checked only by name. A file
+  that's replaced between the readings of its two names is by then a copy, and counts again.
 - Only one fault in the input is reported: the log's first, or else the shallowest tray's.
 - A report or a list comes from one version of the log. If a long log changes during a run, it starts again.
 - A scan with an odd number of bytes is refused. An empty one is a tray of no length.

@@ -187,7 +187,8 @@ instructions.
   which tray a line belongs to, and that depths increase.
 - Each of the log's batches is added to the hole once, and in order, below its `start`. In the built
   program, pieces are rejoined across batches on one, two and four cores.
-- Each tray's file is the one that the log names, and no file is counted twice under two names.
+- Each tray's file is the one that the log names, and no file is counted twice under two names. A
+  scan that's replaced with a copy during the run, as by a sync tool, isn't taken for a repeat.
 - A comment hides no line of the log, and each option sets the right number.
 - The headings, the columns' widths, the `STRAY NOTE` and `NOTES DISAGREE` lines and the trays that
   they name, and that nothing else is printed. The whole report matches a plain layout on generated
@@ -222,9 +223,12 @@ from a machine with four, and with the scans in its file cache.
 | The list of the 600,000 trays, which is 316 MB | 1.2 s | 35 MB |
 
 About nine tenths of a deep hole's time goes to finding, reading and closing its files. Each core
-holds one whole scan at a time, and pure noise needs up to five times its size. A long log is held
-whole only if the input has a fault, or if the log changes during the run. The list waits until the
-whole hole has been read, and so holds each tray's name and about two bytes for each run.
+holds one whole scan at a time, and pure noise needs up to five times its size. The list waits until
+the whole hole has been read, and so holds each tray's name and about two bytes for each run.
+
+A long log is held whole only if the input has a fault, if the log changes during the run, or if two
+trays seem to share a file. To see whether they really do, the hole is read again with each file's
+name kept. That takes about as long again, and 90 MB on the deep hole.
 
 `--max-speck` takes no more memory, and no measurable time on the deep hole. Pure noise takes about
 twice as long with it.

@@ -1,13 +1,55 @@
-// A set of files, which knows each one whatever name it's reached by.
+// Sets of files, which know each one whatever name it's reached by.
 import io
 
-// Files that were made together tend to have inodes close together, so 64 share an entry.
-pub type FileSet { groups: Map<(Int, Int), u64> = Map() }
+// How often two names are compared, if one keeps being replaced, before that's called a fault.
+const max_comparisons = 100
+
+// Keeps each file's path, since a file that's replaced or removed leaves its inode to another.
+pub type FileSet { paths: Map<(Int, Int), List<Path>> = Map() }
 
 pub fn FileSet.new() -> FileSet { FileSet {} }
 
 // Returns false if the file was there already.
-pub fn FileSet.add(edit self, file: io.Stat) -> Bool {
+pub fn FileSet.add(edit self, path: Path, file: io.Stat) -> Bool {
+  // An inode that was seen before is never enough.
+  claim if succeeds { result == not (is_one_file returned true) }
+
+  if file.inode == 0 { return true }  // This disk doesn't number its files.
+
+  edit others = @paths.get_or_insert((file.device, file.inode), [])
+  for other in others {
+    if is_one_file(other, path) { return false }
+  }
+
+  others.reserve_exact(1)  // There's seldom a second.
+  others.push(path)
+  true
+}
+
+// Whether two paths lead to one file at one moment. The first is held open, so that its inode can't
+// pass to the second meanwhile.
+fn is_one_file(first: Path, second: Path) -> Bool {
+  for _ in 0..max_comparisons {
+    held = io.open(first) catch io.Error { reason: :missing, .. } { return false }
+    if leads_to(second, held) { return true }
+    if leads_to(first, held) { return false }
+  }
+
+  fail io.error(first, :changed)
+}
+
+fn leads_to(path: Path, file: io.File) -> Bool {
+  io.stat(path) is some(found) and found.is_same_file(file.stat())
+}
+
+// Far smaller than a FileSet, but it can only show that a file is new. Files that were made
+// together tend to have inodes close together, so 64 share an entry.
+pub type InodeSet { groups: Map<(Int, Int), u64> = Map() }
+
+pub fn InodeSet.new() -> InodeSet { InodeSet {} }
+
+// Returns false if the file's inode was there already.
+pub fn InodeSet.add(edit self, file: io.Stat) -> Bool {
   if file.inode == 0 { return true }  // This disk doesn't number its files.
 
   edit group = @groups.get_or_insert((file.device, file.inode >> 6), 0)

@@ -7,7 +7,7 @@ import cores
 import io
 import system
 import ./core_log { Batch, Tray }
-import ./file_set { FileSet }
+import ./file_set { FileSet, InodeSet }
 import ./hole { Hole }
 import ./log_stream { LogStream }
 import ./piece_list
@@ -88,14 +88,18 @@ fn ScanFolder.stat(self, name: Str, path: Path) -> io.Stat {
   io.stat(path) else fail io.error(path, :missing)
 }
 
+fn path_of(folder: Path, tray: Tray) -> Path {
+  folder.inside(system.decode_file_name(tray.file))
+    else fail BadInput { message: "{tray.file}: expected a plain path inside the hole's folder" }
+}
+
 // Also adds the scan's file to `files`.
 fn read_scan(folder: ScanFolder, tray: Tray, edit files: List<io.Stat>) -> Scan {
   // The scan is all that was read, and no more.
   claim if succeeds { last io.read returned contents and result == contents }
 
   name = system.decode_file_name(tray.file)
-  path = folder.path.inside(name)
-    else fail BadInput { message: "{tray.file}: expected a plain path inside the hole's folder" }
+  path = path_of(folder.path, tray)
   bytes = io.read(path) catch e { fail BadInput { message: e.unquoted() } }
   file = folder.stat(name, path) catch e { fail BadInput { message: e.unquoted() } }
   files.push(file)
@@ -168,10 +172,27 @@ fn read_batch(folder: Path, take batch: Batch, settings: Settings) -> Reading {
   Reading { batch, files, outcome }
 }
 
-type Progress { hole: Hole, files: FileSet = FileSet() }
-
 // The parser refuses a repeated name, but a file may have several, as through a link.
-fn Progress.add(edit self, take reading: Reading) {
+type Seen = files(FileSet) | inodes(InodeSet)
+
+// A tray has an inode that was seen before. Only a FileSet can tell whether it's a repeat.
+type PossibleRepeat {}
+
+fn Seen.add(edit self, folder: Path, tray: Tray, file: io.Stat) {
+  match edit self {
+    :inodes(inodes) => if not inodes.add(file) { fail PossibleRepeat {} }
+    :files(files) => {
+      path = path_of(folder, tray)
+      is_new = files.add(path, file) catch e { fail BadInput { message: e.unquoted() } }
+      if is_new { return }
+      fail BadInput { message: "{tray.file}: this tray is already listed, under another name" }
+    }
+  }
+}
+
+type Progress { hole: Hole, seen: Seen }
+
+fn Progress.add(edit self, folder: Path, take reading: Reading) {
   // All of the batch's trays reach the hole, or else the hole is refused.
   claim if succeeds {
     (old reading).outcome is :tallied(stretch) and @hole.trays == old @hole.trays + stretch.trays
@@ -179,11 +200,7 @@ fn Progress.add(edit self, take reading: Reading) {
 
   claim @hole.start == old @hole.start and @hole.settings == old @hole.settings
 
-  for index, file in reading.files {
-    if @files.add(file) { continue }
-    name = reading.batch.tray(index).file
-    fail BadInput { message: "{name}: this tray is already listed, under another name" }
-  }
+  for index, file in reading.files { @seen.add(folder, reading.batch.tray(index), file) }
 
   match take reading.outcome {
     :tallied(stretch) => @hole.add(stretch)
@@ -192,7 +209,7 @@ fn Progress.add(edit self, take reading: Reading) {
 }
 
 // Each core holds one scan at a time. Of several bad trays, the shallowest is reported.
-fn follow_log(folder: Path, take log: LogStream, settings: Settings) -> Hole {
+fn follow_log(folder: Path, take log: LogStream, take seen: Seen, settings: Settings) -> Hole {
   claim if succeeds {
     result.settings == settings and result.start == (old log).start()
   }
@@ -204,21 +221,21 @@ fn follow_log(folder: Path, take log: LogStream, settings: Settings) -> Hole {
     log,
     LogStream.next,
     :in_order,
-    Progress { hole: Hole(start, settings) },
+    Progress { hole: Hole(start, settings), seen },
     (take batch) => read_batch(folder, batch, settings),
-    (edit progress, take reading) => progress.add(reading),
+    (edit progress, take reading) => progress.add(folder, reading),
   )
 
   done.hole
 }
 
-// Reads a long log as its trays are needed. Returns none if the log is short, has any fault or
-// changes meanwhile, and it should then be read whole.
+// Reads a long log as its trays are needed. Returns none if the log is short, has any fault,
+// changes meanwhile or may list a file twice, and it should then be read whole.
 fn stream_hole(folder: Path, log_path: Path, settings: Settings) -> Hole? {
   before = try (io.stat(log_path) catch _ { none })
   if before.size <= log_stream.chunk_size { return none }
 
-  hole = follow_log(folder, LogStream.open(log_path), settings) catch e {
+  hole = follow_log(folder, LogStream.open(log_path), :inodes(InodeSet()), settings) catch e {
     BadInput(bad_tray) = e else return none
     if has_changed(log_path, before) { return none }
     _ = read_whole_log(log_path)  // A fault further down the log may explain the tray's.
@@ -239,8 +256,8 @@ fn read_hole(folder: Path, settings: Settings) -> Hole {
   log_path: Path = "{folder}/{log_name}"
   if stream_hole(folder, log_path, settings) is some(hole) { return hole }
 
-  follow_log(folder, read_whole_log(log_path), settings) catch e {
-    BadInput(bad_tray) = e else panic("a log that was read whole has no faults left to find")
+  follow_log(folder, read_whole_log(log_path), :files(FileSet()), settings) catch e {
+    BadInput(bad_tray) = e else panic("with a whole log and a FileSet, only a tray can fail")
     fail bad_tray
   }
 }
