@@ -98,6 +98,18 @@ def lost_output(*args):
             expect(subprocess.run(command, stdout=full, stderr=subprocess.PIPE).returncode, 3)
 
 
+def lost_long_list():
+    """Its 80 MB is more than the runtime lets a program lose without noticing."""
+    name = "n" * 250
+    write_hole("rows", [f"tray {name}"], {name: (ROCK + GAP) * 270_000})
+    if os.path.exists("/dev/full"):
+        with open("/dev/full", "wb") as full:
+            command = [os.environ["PROGRAM"], "rows", "--pieces"]
+            result = subprocess.run(command, stdout=full, stderr=subprocess.PIPE, text=True)
+        message = 'drillcore: the list is incomplete: "standard output": the disk is full\n'
+        expect((result.returncode, result.stderr), (3, message))
+
+
 def pieces_across_cores():
     """Every tray ends inside an interval, so each batch does too, whatever its size.
 
@@ -272,6 +284,7 @@ def long_tray():
 
 
 deep_hole()
+lost_long_list()
 pieces_across_cores()
 disagreements_across_cores()
 speckled_hole()
