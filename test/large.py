@@ -98,16 +98,42 @@ def lost_output(*args):
             expect(subprocess.run(command, stdout=full, stderr=subprocess.PIPE).returncode, 3)
 
 
-def lost_long_list():
-    """Its 80 MB is more than the runtime lets a program lose without noticing."""
-    name = "n" * 250
-    write_hole("rows", [f"tray {name}"], {name: (ROCK + GAP) * 270_000})
+def lost_long_output():
+    """Each part that can be long is lost from its start, and partway.
+
+    Each is about 80 MB, which is more than the runtime lets a program lose without noticing.
+    """
+    name, count = "n" * 250, 280_000
+    tray = f"tray {name}"
+    write_hole("runs", [tray, "natural 999999"], {name: (ROCK + GAP) * count})
+    markers = [f"marker {i}" for i in range(3 * count)]
+    write_hole("blocks", [tray, *markers], {name: (MARKER + GAP) * len(markers)})
+    write_hole("strays", [tray] + ["natural 99"] * count, {name: ROCK})
+    notes = [f"{cause} {2 * i + 1}" for i in range(count) for cause in ["handling", "natural"]]
+    write_hole("both", [tray, *notes], {name: (ROCK + GAP) * count})
+
+    def run_into(sink, *args):
+        command = ["sh", "-c", sink, os.environ["PROGRAM"], *args]
+        result = subprocess.run(command, capture_output=True, text=True)
+        return result.returncode, result.stderr
+
+    sinks = {
+        '"$0" "$@" >&-': "the system reported an error",
+        'ulimit -f 2000; "$0" "$@" > out': "it's too large",
+    }
     if os.path.exists("/dev/full"):
-        with open("/dev/full", "wb") as full:
-            command = [os.environ["PROGRAM"], "rows", "--pieces"]
-            result = subprocess.run(command, stdout=full, stderr=subprocess.PIPE, text=True)
-        message = 'drillcore: the list is incomplete: "standard output": the disk is full\n'
-        expect((result.returncode, result.stderr), (3, message))
+        sinks['"$0" "$@" > /dev/full'] = "the disk is full"
+        expect(run_into('"$0" "$@" 2> /dev/full', "strays", "--pieces"), (1, ""))
+
+    stray = f"STRAY NOTE: {name} has no break within 5 mm of 999999 mm\n"
+    for sink, reason in sinks.items():
+        lost = f'is incomplete: "standard output": {reason}\n'
+        for folder in ["blocks", "strays", "both"]:
+            expect(run_into(sink, folder), (3, f"drillcore: the report {lost}"))
+        expect(run_into(sink, "runs", "--pieces"), (3, f"{stray}drillcore: the list {lost}"))
+
+    for args in [["blocks"], ["strays"], ["both"], ["runs", "--pieces"]]:
+        lost_output(*args)
 
 
 def pieces_across_cores():
@@ -284,7 +310,7 @@ def long_tray():
 
 
 deep_hole()
-lost_long_list()
+lost_long_output()
 pieces_across_cores()
 disagreements_across_cores()
 speckled_hole()
