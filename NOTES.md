@@ -61,5 +61,5 @@
 - Empty space before the first known depth or after the last gets no row, but is in the scanned sum.
 - The list gives a tray's name byte for byte. STRAY NOTE and NOTES DISAGREE lines replace its control
   characters.
-- With `--pieces`, those lines are written after the list. If standard error can't take them, the
-  exit code is still 1.
+- With `--pieces`, those lines are written after the list, even if it couldn't be written. If
+  standard error can't take them, the exit code is still 1.

@@ -20,8 +20,8 @@ An interval runs from one depth marker block to the next. *Recovery* is its rock
 capped at 100%. To choose another length, run `tmp/drillcore example --sound-above 200`.
 
 The exit code is 0 for a clean report, 1 for a report with a flag, 2 for bad input, which gives no
-report, and 3 if the report couldn't be written. A closed pipe gives 141, and running out of memory
-gives 102.
+report, and 3 if the report couldn't be written, however long it is. A closed pipe gives 141, and
+running out of memory gives 102.
 
 | Flag | Meaning |
 |-|-|
@@ -168,8 +168,9 @@ complete, and a scan that's cut short or left out of the log can raise soundness
   chosen length. A row's two depths are right for the rows listed above it. That each row is the
   right run of core, in the right order and piece, is only tested.
 - **The exit code.** It's 1 if an interval is flagged, a note is stray or notes disagree, and
-  otherwise 0. It's 3 instead if the output couldn't be written. A hole that's refused gets 2, and no
-  report or list. The codes for a bad command line and a closed pipe are only tested.
+  otherwise 0, unless the program finds that output was lost. A hole that's refused gets 2, and no
+  report or list. That all lost output is found, and gives 3, is only tested. So are the codes for a
+  bad command line and a closed pipe.
 
 To check the rules themselves, read src/plain_scan.stet, src/plain_core.stet, src/plain_table.stet
 and src/plain_list.stet. They say what the answers should be, a millimeter or a row at a time, and the
@@ -179,8 +180,7 @@ The proofs begin with a batch of up to 256 trays from the log, and the bytes tha
 Of reading the log, it's proved only that a `handling` or `natural` line adds a note of that kind and
 number, and changes nothing else. The proofs end with the report's bytes as they're handed to
 standard output, and with the list's rows before they're written as CSV. They trust Stet to keep the
-cores' results in order and to notice a failed write, and the compiler to make the right vector
-instructions.
+cores' results in order, and the compiler to make the right vector instructions.
 
 ## What's only tested
 - Reading the log, and finding repeated trays, match a plain parser on generated logs. That includes
@@ -196,6 +196,8 @@ instructions.
 - That each row of the list is one run, in its place and with the right piece. Also its `tray`,
   `from_mm`, `break_above`, `break_mm` and `flag`, and writing it all as CSV. The whole list matches a
   slow model on generated holes, with specks and without.
+- That a report or a list that can't be written gives exit code 3, and 141 for a closed pipe. The
+  built program is tried with about 80 MB of each kind of line.
 - That raising `--max-speck` lowers no interval's soundness.
 - That good input isn't refused, which other input is and with what message, and starting again if a
   long log changes.

@@ -1,6 +1,6 @@
 // Writes the rows of the list as CSV. All lengths and depths are in millimeters until then.
-import system { Stdout }
 import ./interval { Flag }
+import ./long_output { LongOutput }
 
 const headings: [Str; 13] = [
   "interval", "tray", "from_mm", "to_mm", "kind", "min_depth_m", "max_depth_m", "piece", "piece_mm",
@@ -38,6 +38,7 @@ pub type Printer {
   trays_reached: Size = 0,
   tray_field: Text = "",
   lines: Text,
+  output: LongOutput = LongOutput(),
   pub readonly rows: ProofOnly<List<Row>> = proof_only([]),  // all that were added
 }
 
@@ -64,7 +65,7 @@ pub fn Printer.add(edit self, row: Row) {
 }
 
 pub fn Printer.flush(edit self) {
-  Stdout.write(@lines)
+  @output.write(@lines)
   @lines.clear()
 }
 

@@ -2,10 +2,12 @@
 // by a Tally, as the report does.
 part proofs/piece_list
 
+import system { Stdout }
 import unix { Stderr }
 import ./hole as holes { Hole }
 import ./interval { Interval }
 import ./interval_list { page_size }
+import ./long_output { LongOutput }
 import ./piece_csv { BreakAbove, BreakKind, Printer, Rock, Row }
 import ./plain_core
 import ./plain_list { rock_in }
@@ -18,19 +20,33 @@ import ./tally as tallies { Count, Tally }
 // Prints the list, and returns whether the hole has any flags.
 pub fn print(hole: Hole) -> Bool {
   require hole.settings.keeps_runs
-  claim result == report.has_any_flag(hole)
+  claim if succeeds { result == report.has_any_flag(hole) }
+
+  // It fails only if output was lost, and nothing is written unchecked.
+  claim fails == (LongOutput.write failed _)
+  claim never uses Stdout except [LongOutput.write]
 
   // It lists this hole once.
   claim add_rows.calls.size == 1
   claim before add_rows(listed, _) { identical(listed, hole) }
 
   var printer = Printer(hole.files)
-  has_flags = add_rows(hole, edit printer).has_flags
-  printer.flush()
+  has_flags = {
+    listed = add_rows(hole, edit printer)
+    printer.flush()
+    listed.has_flags
+  } catch lost {
+    print_note_flags(hole)
+    fail lost
+  }
 
-  // If this fails there's nowhere to say so, and the exit code shows the flags anyway.
-  report.write_note_flags(hole, lines => { _ = Stderr.write(lines) })
+  print_note_flags(hole)
   has_flags or report.has_note_flags(hole)
+}
+
+// If this fails there's nowhere to say so, and the exit code shows the flags anyway.
+fn print_note_flags(hole: Hole) {
+  report.write_note_flags(hole, lines => { _ = Stderr.write(lines) })
 }
 
 // How far the list has come: how many of each it has passed, and how far along the tray it is.
@@ -52,12 +68,22 @@ fn add_rows(hole: Hole, edit printer: Printer) -> Listed {
   spec all = hole.intervals()
   spec sound_above = hole.settings.sound_above
   proved require hole.settings.keeps_runs
-  claim result.has_flags == all.any(each => is_flagged(each))
+  claim if succeeds { result.has_flags == all.any(each => is_flagged(each)) }
 
   // The list and the report agree about every interval, and the list has no other rows.
-  claim printer.rows == old printer.rows + result.rows.flat_map(rows => rows)
-  claim result.rows.size == all.size and every index, rows in result.rows {
-    plain_list.are_rows_of(rows, Int(plain_table.gets_row(all[0])) + index, all[index], sound_above)
+  claim if succeeds {
+    printer.rows == old printer.rows + result.rows.flat_map(rows => rows)
+  }
+
+  claim if succeeds {
+    result.rows.size == all.size and every index, rows in result.rows {
+      plain_list.are_rows_of(
+        rows,
+        Int(plain_table.gets_row(all[0])) + index,
+        all[index],
+        sound_above,
+      )
+    }
   }
 
   first_number = report.number_of_first(hole)
@@ -94,10 +120,15 @@ fn add_interval(
 ) -> ProofOnly<List<Row>> {
   proved require hole.settings.keeps_runs, hole.intervals().get(cursor.interval) == interval
   proved require begins_interval(hole, cursor.run, cursor.interval)
-  claim cursor.interval == old cursor.interval + 1
-    and begins_interval(hole, cursor.run, cursor.interval)
-  claim printer.rows == old printer.rows + result
-  claim plain_list.are_rows_of(result, number, interval, hole.settings.sound_above)
+  claim if succeeds {
+    cursor.interval == old cursor.interval + 1
+      and begins_interval(hole, cursor.run, cursor.interval)
+  }
+
+  claim if succeeds { printer.rows == old printer.rows + result }
+  claim if succeeds {
+    plain_list.are_rows_of(result, number, interval, hole.settings.sound_above)
+  }
 
   var tally = Tally(hole.settings.sound_above), piece_length: Size = 0, break_length: Size = 0
   spec var rows = List<Row>()

@@ -9,6 +9,7 @@ import ./core_log { Depth }
 import ./hole { Hole }
 import ./interval { Interval }
 import ./interval_list { page_size }
+import ./long_output { LongOutput }
 import ./plain_table { digits, is_flagged, is_total, right_aligned, with_point }
 
 // All but the last column, which is for a flag.
@@ -44,10 +45,16 @@ pub spec fn has_any_flag(hole: Hole) -> Bool {
 
 // Prints the report, and returns whether it has any flags.
 pub fn print(hole: Hole) -> Bool {
-  claim result == has_any_flag(hole)
+  claim if succeeds { result == has_any_flag(hole) }
+
+  // Nothing that can be long is written unchecked.
+  claim never uses Stdout except [LongOutput.write, print_headings, print_total, print_lengths]
 
   // It prints this hole's rows, numbered from 1, then their total, and then the scanned sum.
-  claim print_rows.calls.size == 1 and print_total.calls.size == 1 and print_lengths.calls.size == 1
+  claim if succeeds {
+    print_rows.calls.size == 1 and print_total.calls.size == 1 and print_lengths.calls.size == 1
+  }
+
   claim before print_rows(shown, _, first_number) {
     identical(shown, hole) and first_number == Int(plain_table.gets_row(hole.intervals()[0]))
   }
@@ -57,29 +64,37 @@ pub fn print(hole: Hole) -> Bool {
 
   summary = summarize(hole)
   layout = Layout(summary.widths)
-  Stdout.write(layout.headings())
-
+  print_headings(layout)
   _ = print_rows(hole, layout, summary.first_number)
   print_total(summary.total, layout)
   print_lengths(hole)
-  write_note_flags(hole, lines => Stdout.write(lines))
+  var output = LongOutput()
+  write_note_flags(hole, lines => output.write(lines))
   summary.has_flags or has_note_flags(hole)
 }
 
-// A proof can't follow what several cores print, so this keeps a record for it, at no cost.
-type Printer { pages: ProofOnly<List<List<u8>>> = proof_only([]) }
+fn print_headings(layout: Layout) { Stdout.write(layout.headings()) }
+
+// A proof can't follow what several cores print, so `pages` keeps a record for it, at no cost.
+type Printer {
+  output: LongOutput = LongOutput(),
+  pages: ProofOnly<List<List<u8>>> = proof_only([]),
+}
 
 fn Printer.write(edit self, rows: [u8]) {
-  claim io.printed() == rows and @pages == old @pages + [rows]
+  claim io.printed() == rows
+  claim if succeeds { @pages == old @pages + [rows] }
 
-  Stdout.write(rows)
+  @output.write(rows)
   @pages = proof_only(@pages + [rows])
 }
 
 fn print_rows(hole: Hole, layout: Layout, first_number: Int) -> Printer {
   // No row is lost, repeated or out of order.
-  claim result.pages.flat_map(page => page)
-    == plain_table.rows(hole.intervals(), first_number, layout.ends)
+  claim if succeeds {
+    result.pages.flat_map(page => page)
+      == plain_table.rows(hole.intervals(), first_number, layout.ends)
+  }
 
   // One core prints a page while another lays out the next. More gain little, and use megabytes.
   cores.at_most(2)
@@ -176,7 +191,7 @@ pub fn has_note_flags(hole: Hole) -> Bool {
 }
 
 // Passes the STRAY NOTE and NOTES DISAGREE lines to `write`, a page at a time.
-pub fn write_note_flags(hole: Hole, write: fn(Str)) {
+pub fn write_note_flags<E>(hole: Hole, write: fn(Str) fails E) {
   for notes in hole.stray_notes.chunks(page_size) {
     var lines = ""
     for note in notes {
