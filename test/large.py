@@ -309,6 +309,23 @@ def long_tray():
     expect(" ".join(row.split()[3:]), "50000000 49999999 100.0 0 1 49999999 100.0")
 
 
+def run_with_wide_tolerance(folder):
+    """It may take a little longer than with the default, and the machine may be busy."""
+    start = time.monotonic()
+    run_again(folder)
+    limit = 2 + 10 * (time.monotonic() - start)
+    command = [os.environ["PROGRAM"], folder, "--note-tolerance", "999999999"]
+    return subprocess.run(command, capture_output=True, text=True, timeout=limit)
+
+
+def notes_on_cracks():
+    notes = [f"handling {199 + 1000 * i}" for i in range(10_000)]
+    scan = (ROCK * 199 + CRACK) * 50_000 + MARKER
+    write_hole("cracked", ["start 0", "tray all", "marker 10000", *notes], {"all": scan})
+    result = run_with_wide_tolerance("cracked")
+    expect((result.returncode, result.stdout), (0, run_again("cracked").stdout))
+
+
 deep_hole()
 lost_long_output()
 pieces_across_cores()
@@ -318,3 +335,4 @@ bad_trays()
 replaced_scans()
 noisy_tray()
 long_tray()
+notes_on_cracks()
