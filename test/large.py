@@ -326,6 +326,29 @@ def notes_on_cracks():
     expect((result.returncode, result.stdout), (0, run_again("cracked").stdout))
 
 
+def notes_anywhere():
+    """A wide tolerance stays quick however far the notes are from a break, and in any order."""
+    rng, length, count = random.Random(5), 4_000_000, 50_000
+    fillings = {
+        "solid": ROCK * 40,
+        "empty": GAP * 40,
+        "blocked": ROCK * 39 + MARKER,
+        "shattered": (ROCK + RUBBLE) * 20,
+    }
+    positions = {
+        "down": range(0, length, length // count),
+        "up": range(length, 0, -length // count),
+        "shuffled": [rng.randrange(2 * length) for _ in range(count)],
+        "midway": [length // 2] * count,
+    }
+    for name, filling in fillings.items():
+        scan = filling * (length // 40) + ROCK + MARKER
+        log = ["start 0", "tray all", *(f"marker {5000 + i}" for i in range(scan.count(MARKER)))]
+        for order, notes in positions.items():
+            write_hole(f"{name}-{order}", log + [f"natural {at}" for at in notes], {"all": scan})
+            expect(run_with_wide_tolerance(f"{name}-{order}").returncode, 0)
+
+
 deep_hole()
 lost_long_output()
 pieces_across_cores()
@@ -336,3 +359,4 @@ replaced_scans()
 noisy_tray()
 long_tray()
 notes_on_cracks()
+notes_anywhere()
