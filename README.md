@@ -235,4 +235,7 @@ name kept. That takes about as long again, and 90 MB on the deep hole.
 `--max-speck` takes no more memory, and no measurable time on the deep hole. Pure noise takes about
 twice as long with it.
 
+However wide `--note-tolerance` is, the search for breaks covers a tray at most twice. A 20 MB scan
+with 10,000 notes takes 0.05 s or less.
+
 To time it yourself, make the deep hole with `python3 bench/make_hole.py tmp/deep`.

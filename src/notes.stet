@@ -37,49 +37,93 @@ pub fn Noted.plus(self, other: Noted) -> Noted {
 
 pub fn Noted.has_both(self) -> Bool { @natural and @handling }
 
-// Returns the millimeter of crack, gap or rubble, or the end of the tray, that's nearest to the
-// note, and no further from it than the tolerance. A tie goes to the shallower one. Other notes
-// play no part, so adding a note can't take a break away from another.
-pub fn nearest_break(scan: Scan, thresholds: Thresholds, note: Size, tolerance: Size) -> Size? {
-  claim if result is some(at) {
-    plain_scan.miss(scan, thresholds, note, at) <= tolerance
-      and plain_scan.is_break(scan, thresholds, at)
+// Returns each note's break: the millimeter of crack, gap or rubble, or the end of the tray, that's
+// nearest to it and within the tolerance. A tie goes to the shallower one. Other notes don't change
+// the answer, so adding a note can't take a break away from another.
+pub fn nearest_breaks(
+  scan: Scan,
+  thresholds: Thresholds,
+  notes: [Note],
+  tolerance: Size,
+) -> List<Size?> {
+  claim result.size == notes.size and every index, found in result {
+    is_break_for(found, scan, thresholds, notes[index].position(), tolerance)
   }
 
-  // It finds the one break that the note is about, and misses none.
-  claim every at: Int {
-    (result == at) == plain_scan.is_about(scan, thresholds, tolerance, note, at)
-  }
+  // From the top down, no stretch of rock is searched more than twice, whatever the tolerance.
+  var order = List.filled_by(notes.size, index => index)
+  order.sort_by_int(index => notes[index].position())
 
-  claim (result is none) == plain_scan.is_stray(scan, thresholds, tolerance, note)
-
-  first = max(note - tolerance - 1, 0)
-  var nearest: Size? = none, least_miss = tolerance + 1
-  for at in first..=min(note + tolerance, scan.size / 2) {
-    invariant least_miss
-      == if nearest is some(best) {
-        plain_scan.miss(scan, thresholds, note, best)
-      } else {
-        tolerance + 1
-      }
-
-    invariant if nearest is some(best) { best < at }
-    invariant every other in first..at {
-      if plain_scan.is_break(scan, thresholds, other) {
-        plain_scan.miss(scan, thresholds, note, other)
-          >= least_miss + Int(nearest is some(best) and other < best)
-      }
+  var breaks: List<Size?> = List.filled(notes.size, none), searched = Unbroken {}
+  for done, index in order {
+    invariant searched.is_in(scan, thresholds) and breaks.size == notes.size
+    invariant every earlier in order[..done] {
+      is_break_for(breaks[earlier], scan, thresholds, notes[earlier].position(), tolerance)
     }
 
-    if least_miss <= max(at - note, 0) { break }
-    lower_face = at + Int(is_broken(scan, at, thresholds))
-    miss = max(max(at - note, note - lower_face), 0)
-    if (at == 0 or at == scan.size / 2 or lower_face > at) and miss < least_miss {
-      (nearest, least_miss) = (at, miss)
-    }
+    breaks[index] =
+      nearest_break(scan, thresholds, notes[index].position(), tolerance, edit searched)
   }
 
-  nearest
+  breaks
+}
+
+// It's the one break that the note is about, and is none only if the note is stray.
+pub spec fn is_break_for(
+  found: Size?,
+  scan: [u8],
+  thresholds: Thresholds,
+  note: Int,
+  tolerance: Int,
+) -> Bool {
+  (found is none) == plain_scan.is_stray(scan, thresholds, tolerance, note)
+    and (if found is some(at) {
+      plain_scan.miss(scan, thresholds, note, at) <= tolerance
+        and plain_scan.is_break(scan, thresholds, at)
+    })
+    and every at: Int {
+      (found == at) == plain_scan.is_about(scan, thresholds, tolerance, note, at)
+    }
+}
+
+// A part of a tray that has no crack, gap or rubble.
+data Unbroken { start: Size = 0, end: Size = 0 }
+
+spec fn Unbroken.is_in(self, scan: [u8], thresholds: Thresholds) -> Bool {
+  @start <= @end <= scan.size / 2
+    and every at in @start..@end { not plain_scan.is_broken(scan, thresholds, at) }
+}
+
+// Goes on from an earlier note's search, if that came as far as this note.
+fn nearest_break(
+  scan: Scan,
+  thresholds: Thresholds,
+  note: Size,
+  tolerance: Size,
+  edit searched: Unbroken,
+) -> Size? {
+  proved require searched.is_in(scan, thresholds)
+  claim searched.is_in(scan, thresholds)
+  claim is_break_for(result, scan, thresholds, note, tolerance)
+
+  length = scan.size / 2
+  here = min(note, length)
+  if not searched.start <= here <= searched.end { searched = Unbroken { start: here, end: here } }
+
+  // Each stops at a break's face, at the tray's end, or just beyond the tolerance.
+  var start = searched.start, end = searched.end
+  while start > 0 and note - start <= tolerance and not is_broken(scan, start - 1, thresholds) {
+    start -= 1
+  }
+
+  while end < length and end - note <= tolerance and not is_broken(scan, end, thresholds) {
+    end += 1
+  }
+
+  searched = Unbroken { start, end }
+  (miss_above, miss_below) = (note - start, (end - note).abs())
+  if min(miss_above, miss_below) > tolerance { return none }
+  if miss_above <= miss_below { max(start - 1, 0) } else { end }
 }
 
 // Whether the scan itself shows a break here.

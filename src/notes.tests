@@ -11,7 +11,7 @@ fn break_for(note: Size, tolerance: Size = 5) -> Size? {
     (:marker, 20),
     (:gap, 1),
   ])
-  nearest_break(scan, Thresholds {}, note, tolerance)
+  nearest_breaks(scan, Thresholds {}, [Note(:handling, note)], tolerance)[0]
 }
 
 test "a note goes to the nearest break, or to the shallower of two" {

@@ -372,6 +372,7 @@ fn place_notes(
   claim stray_notes.map(note => note.position)
     == (old stray_notes).map(note => note.position) + logged(tray, scan).stray_notes(settings)
 
+  breaks = notes.nearest_breaks(scan, settings.thresholds, tray.notes, settings.note_tolerance)
   var ends = NotedEnds {}
   noted.clear()
   for index, note in tray.notes {
@@ -390,7 +391,7 @@ fn place_notes(
     )
 
     cause = note.cause()
-    match notes.nearest_break(scan, settings.thresholds, note.position(), settings.note_tolerance) {
+    match breaks[index] {
       some(at) => {
         if at == 0 { ends.upper = ends.upper.plus(Noted.of(cause)) }
         if at == scan.size / 2 { ends.lower = ends.lower.plus(Noted.of(cause)) }
