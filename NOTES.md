@@ -40,9 +40,11 @@
 - A break with a natural note is never rejoined, even if it has a handling note too. The two are
   said to disagree only if the break has rock above and below it in one interval.
 - A rejoined break has no longest span. It may cross a whole empty tray, or with a note, any rubble.
-- The log alone says which trays there are. A scan that it doesn't list is ignored, one that's cut
-  short at an even byte only lowers the recovery, and a log with no trays gets exit code 0 and an
-  empty report, or just the list's heading.
+- The log alone says which trays there are. A scan that it doesn't list is ignored, and a log with no
+  trays gets exit code 0 and an empty report, or just the list's heading.
+- The input can't show that a scan was cut short at an even byte, unless it loses a whole marker
+  block. It's read as a shorter tray, and the cut is rejoined as any tray's end is. That can lower
+  recovery, raise or lower soundness, and hide OVER-RECOVERED, all with no flag.
 - A copy of a scan is another tray.
 - The formats are this program's own, and the default thresholds haven't been tried on a real scanner.
 - A note covers everything between the two pieces of rock, even in another tray. Notes may be

@@ -1034,3 +1034,16 @@ test "with a wide tolerance, a distant tie still goes to the shallower" with sce
     expect run_printable("--pieces --note-tolerance 999999999") == listing(rows)
   })
 }
+
+test "a scan that's cut short is a shorter tray, and can raise soundness" with scenarios {
+  with_hole("start 0\ntray a\ntray b\nmarker 0.200\n", () => {
+    whole = scan_of([(:rock, 90), (:rubble, 10)])
+    write_file("hole/a", whole)
+    write_file("hole/b", scan_of([(:rock, 90), (:marker, 3)]))
+    expect line_of(run_command("hole"), 1) == "1 0.000 0.200 200 190 95.0 10 2 0 0.0"
+
+    write_file("hole/a", whole[..180])
+    cut = run_command("hole")
+    expect cut.exit_code == 0 and line_of(cut, 1) == "1 0.000 0.200 200 180 90.0 0 1 180 90.0"
+  })
+}
