@@ -1,11 +1,7 @@
 # Notes
 
 ## Open questions
-- **Should a noted speck still count as rock?** The ticket for `--max-speck` calls it a real crack,
-  and a crack is a gap. But then a handling note would lower soundness, against rule 3 and SPEC.md,
-  and any note would lower recovery and move depths, against rule 8. Those rules were kept: the speck
-  is a break, as the ticket says, but its millimeters stay rock, and go with the rock above it. So
-  beside a natural note, the upper piece is longer than without the option, by the speck's length.
+None.
 
 ## Rules that must always hold
 1. Rock, rubble, gaps and markers add up to the scanned length, in whole millimeters.

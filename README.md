@@ -95,7 +95,8 @@ The 71 mm below it is no longer sound, and interval 1 falls from 89.9% to 85.1%.
 
 A note goes to a speck as it does to any crack, and makes it a break: `natural` leaves it open, and
 `handling` rejoins it. No note changes recovery, so the speck still counts as rock, at the end of the
-row above it. The row below has a `break_mm` of 0.
+row above it. The row below has a `break_mm` of 0. **That can make the upper piece sound:** 99 mm of
+rock above a 2 mm speck with a natural note is a piece of 101 mm.
 
 ## Checking a score against the trays
 `--pieces` prints CSV in place of the report, with a row for each unbroken run of rock or rubble in a
@@ -141,7 +142,8 @@ complete, and a scan that's cut short or left out of the log can raise soundness
 - **Depths.** Each block gets the depth of its own `marker` line. A tray with more or fewer blocks
   than `marker` lines is refused.
 - **Notes.** A note goes to the nearest break or speck in its tray, within the tolerance, or to the
-  shallower of two. It's stray exactly when there's none.
+  shallower of two, measured to the nearer face from above and from below alike. It's stray exactly
+  when there's none.
 - **Specks.** Each speck is read as rock, even one with a note, and all else is read as it is without
   `--max-speck`. With 0 there are none. A speck ends a piece exactly when it has a natural note. The
   report has its `Dark specks` line exactly when `--max-speck` is above 0. The other rules hold for
