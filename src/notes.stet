@@ -57,6 +57,8 @@ pub fn nearest_breaks(
   var breaks: List<Size?> = List.filled(notes.size, none), searched = Unbroken {}
   for done, index in order {
     invariant searched.is_in(scan, thresholds) and breaks.size == notes.size
+
+    // Each answer is stored in its own note's place, so they end up in the log's order.
     invariant every earlier in order[..done] {
       is_break_for(breaks[earlier], scan, thresholds, notes[earlier].position(), tolerance)
     }

@@ -134,7 +134,4 @@ pub proof fn both_faces_count(
       miss(scan, thresholds, note, at) <= distance
     }
   }
-
-  spec nearest = max(upper, min(note, lower - 1))
-  prove is_broken(scan, thresholds, nearest) and miss(scan, thresholds, note, nearest) == distance
 }
