@@ -133,9 +133,10 @@ If a wrongly rejoined row says `handling`, change that break's `handling` lines 
 
 ## What's proved
 These rules are proved for the trays, lines and settings that the program has read, in runs that
-don't crash. **Reading them is only tested:** that the log and the options are understood rightly,
-and that every tray in the log is counted once, in order. Nothing can show that the input is
-complete, and a scan that's cut short or left out of the log can raise soundness with no flag.
+don't crash or lose their output. **Reading them is only tested:** that the log and the options are
+understood rightly, and that every tray in the log is counted once, in order. Nothing can show that
+the input is complete, and a scan that's cut short or left out of the log can raise soundness with no
+flag.
 
 - **The scan.** For any readings, and any thresholds that the command accepts, the vector scan finds
   just the runs and the marker blocks that a plain scan does, by the table above.
