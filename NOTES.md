@@ -50,6 +50,8 @@ None.
 - A tray's file has to be inside the hole's folder. It can be listed only once, even by a link or
   another spelling, except that a disk that doesn't number its files is checked only by name. A file
   that's replaced between the readings of its two names is by then a copy, and counts again.
+- If two trays seem to share a file, and the upper scan is replaced during each of 100 tries to
+  compare them, the hole is refused because that scan keeps changing.
 - Only one fault in the input is reported: the log's first, or else the shallowest tray's.
 - A report or a list comes from one version of the log. If a long log changes during a run, it starts again.
 - A scan with an odd number of bytes is refused. An empty one is a tray of no length.
