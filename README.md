@@ -131,12 +131,27 @@ above all if `break_mm` is large. If it's a real fracture, add a `natural` line 
 The row now says `natural`, the 64 mm is no longer sound, and interval 1 falls from 79.1% to 74.8%.
 If a wrongly rejoined row says `handling`, change that break's `handling` lines to `natural` instead.
 
+## Limits
+A scan gives only heights and brightnesses, and the program believes the log. So each of these can
+give a wrong score, and **none of them is flagged**:
+
+- A speck can take a note that was meant for a nearby break, since a note goes to whichever is nearer.
+- A dull part of a marker block is read as rock, and lengthens any piece that touches it.
+- A bright grain can be read as a block, and so hide a missed one. The grain then gets that block's
+  depth.
+- Rock that's dark all through is read as a crack, and so as lost core.
+- Any file of an even length passes as a scan.
+- A scan that's cut short at an even byte is read as a shorter tray, unless it loses a whole marker
+  block, and the cut is rejoined as any tray's end is. That can lower recovery, raise or lower
+  soundness, and hide `OVER-RECOVERED`.
+- A scan that the log leaves out is ignored, which can raise soundness too.
+
+The formats are this program's own, and the default thresholds haven't been tried on a real scanner.
+
 ## What's proved
 These rules are proved for the trays, lines and settings that the program has read, in runs that
 don't crash or lose their output. **Reading them is only tested:** that the log and the options are
-understood rightly, and that every tray in the log is counted once, in order. Nothing can show that
-the input is complete, and a scan that's cut short or left out of the log can raise soundness with no
-flag.
+understood rightly, and that every tray in the log is counted once, in order.
 
 - **The scan.** For any readings, and any thresholds that the command accepts, the vector scan finds
   just the runs and the marker blocks that a plain scan does, by the table above.
