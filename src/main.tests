@@ -5,7 +5,6 @@ import sim
 import system { FakeDisk }
 import server/scenarios { CommandResult, run_command, start_command, write_file }
 import ./samples { scan_of }
-import ./scan { Kind }
 
 const two_trays = "start 10\ntray a\nmarker 10.3\ntray b\nmarker 10.6\n"
 
@@ -91,6 +90,19 @@ test "the options change what's found" with scenarios {
     expect run_command("hole --marker-brightness 241") == missed
     expect run_command("hole --rubble-height 36").exit_code == 2
     expect run_command("hole --sound-above -1").exit_code == 2
+  })
+}
+
+// The owner's cases have such scans. A space is 32, ! is 33, # is 35, R is 82 and z is 122.
+test "printable bytes are read as the usual ones are, given thresholds to suit" with scenarios {
+  output = each("", " --pieces")
+  with_hole("start 0\ntray a\nmarker 1\n", () => {
+    write_file("hole/a", scan_of([(:gap, 1), (:rubble, 2), (:crack, 4), (:rock, 8), (:marker, 1)]))
+    usual = run_command("hole{output}")
+    expect usual.exit_code == 0
+
+    write_file("hole/a", "  !!!!########RRRRRRRRRRRRRRRRzz")
+    expect run_command("hole{output} --rubble-height 33 --marker-brightness 120") == usual
   })
 }
 
@@ -424,23 +436,6 @@ test "a natural note opens a tray's end, and a handling note there is flagged" w
   })
 }
 
-// The owner's cases have scans of printable bytes, and thresholds to suit.
-table printable_reading(kind: Kind) -> Str {
-  :gap    => "  "
-  :rubble => "!!"
-  :crack  => "##"
-  :rock   => "RR"
-  :marker => "zz"
-}
-
-fn printable_scan(layout: [(Kind, Int)]) -> Text {
-  layout.map(((kind, length)) => printable_reading(kind).repeat(length)).join("")
-}
-
-fn run_printable(options: Str) -> CommandResult {
-  run_command("hole --rubble-height 33 --marker-brightness 120 {options}".trim())
-}
-
 fn listing(rows: Str, exit_code: u8 = 0, stderr: Str = "") -> CommandResult {
   heading = "interval,tray,from_mm,to_mm,kind,min_depth_m,max_depth_m,"
     + "piece,piece_mm,sound,break_above,break_mm,flag\n"
@@ -471,7 +466,7 @@ test "the list shows a break rejoined at a tray's end, and a natural note opens 
 
     """
   with_hole(log, () => {
-    write_file("hole/a.scan", printable_scan([
+    write_file("hole/a.scan", scan_of([
       (:rock, 120),
       (:crack, 2),
       (:rock, 40),
@@ -481,7 +476,7 @@ test "the list shows a break rejoined at a tray's end, and a natural note opens 
       (:rock, 60),
       (:gap, 10),
     ]))
-    write_file("hole/b.scan", printable_scan([
+    write_file("hole/b.scan", scan_of([
       (:gap, 4),
       (:rock, 50),
       (:marker, 5),
@@ -490,9 +485,9 @@ test "the list shows a break rejoined at a tray's end, and a natural note opens 
       (:rock, 101),
       (:marker, 5),
     ]))
-    expect run_printable("--pieces") == listing(rows)
+    expect run_command("hole --pieces") == listing(rows)
     write_file("hole/log.txt", log.replace("tray b", "natural 310\ntray b"))
-    expect run_printable("") == CommandResult { stdout: corrected }
+    expect run_command("hole") == CommandResult { stdout: corrected }
   })
 }
 
@@ -538,11 +533,11 @@ test "strays and disagreements follow the report, but stay out of the list" with
 
     """
   with_hole(log, () => {
-    write_file("hole/a.scan", printable_scan([(:rock, 60), (:crack, 1), (:rock, 60), (:gap, 8)]))
-    write_file("hole/b.scan", printable_scan([(:gap, 12), (:rock, 70)]))
-    write_file("hole/c.scan", printable_scan([(:rock, 40), (:gap, 2), (:marker, 5)]))
-    expect run_printable("") == CommandResult { exit_code: 1, stdout: summary + flags }
-    expect run_printable("--pieces") == listing(rows, 1, flags)
+    write_file("hole/a.scan", scan_of([(:rock, 60), (:crack, 1), (:rock, 60), (:gap, 8)]))
+    write_file("hole/b.scan", scan_of([(:gap, 12), (:rock, 70)]))
+    write_file("hole/c.scan", scan_of([(:rock, 40), (:gap, 2), (:marker, 5)]))
+    expect run_command("hole") == CommandResult { exit_code: 1, stdout: summary + flags }
+    expect run_command("hole --pieces") == listing(rows, 1, flags)
   })
 }
 
@@ -567,7 +562,7 @@ test "the list quotes names, shows flags, and leaves unknown depths empty" with 
 
     """
   with_hole(log, () => {
-    write_file("hole/box 1, \"top\".scan", printable_scan([
+    write_file("hole/box 1, \"top\".scan", scan_of([
       (:rock, 10),
       (:marker, 3),
       (:rock, 30),
@@ -580,13 +575,8 @@ test "the list quotes names, shows flags, and leaves unknown depths empty" with 
       (:marker, 3),
       (:rubble, 8),
     ]))
-    write_file("hole/box 2.scan", printable_scan([
-      (:rubble, 4),
-      (:marker, 3),
-      (:rock, 7),
-      (:rubble, 2),
-    ]))
-    expect run_printable("--pieces --sound-above 15") == listing(rows, 1)
+    write_file("hole/box 2.scan", scan_of([(:rubble, 4), (:marker, 3), (:rock, 7), (:rubble, 2)]))
+    expect run_command("hole --pieces --sound-above 15") == listing(rows, 1)
   })
 }
 
@@ -615,11 +605,11 @@ test "a listed piece goes on past empty trays and noted rubble" with scenarios {
 
     """
   with_hole(log, () => {
-    write_file("hole/a.scan", printable_scan([(:gap, 5), (:marker, 4), (:rock, 40), (:gap, 10)]))
-    write_file("hole/b.scan", printable_scan([(:gap, 200)]))
-    write_file("hole/c.scan", printable_scan([]))
-    write_file("hole/d.scan", printable_scan([(:rock, 30)]))
-    write_file("hole/e.scan", printable_scan([
+    write_file("hole/a.scan", scan_of([(:gap, 5), (:marker, 4), (:rock, 40), (:gap, 10)]))
+    write_file("hole/b.scan", scan_of([(:gap, 200)]))
+    write_file("hole/c.scan", scan_of([]))
+    write_file("hole/d.scan", scan_of([(:rock, 30)]))
+    write_file("hole/e.scan", scan_of([
       (:rock, 20),
       (:rubble, 25),
       (:gap, 1),
@@ -627,8 +617,8 @@ test "a listed piece goes on past empty trays and noted rubble" with scenarios {
       (:rock, 15),
       (:rubble, 3),
     ]))
-    write_file("hole/f.scan", printable_scan([(:rock, 12), (:marker, 4)]))
-    expect run_printable("--pieces") == listing(rows)
+    write_file("hole/f.scan", scan_of([(:rock, 12), (:marker, 4)]))
+    expect run_command("hole --pieces") == listing(rows)
   })
 }
 
@@ -658,24 +648,24 @@ test "a natural note covers its whole break, even from an empty tray" with scena
 
     """
   with_hole(log, () => {
-    write_file("hole/a.scan", printable_scan([(:rock, 60)]))
-    write_file("hole/b.scan", printable_scan([(:gap, 50)]))
-    write_file("hole/c.scan", printable_scan([(:rock, 60), (:crack, 1), (:rock, 4)]))
-    write_file("hole/d.scan", printable_scan([(:rock, 99), (:marker, 4)]))
-    expect run_printable("--pieces") == listing(rows)
+    write_file("hole/a.scan", scan_of([(:rock, 60)]))
+    write_file("hole/b.scan", scan_of([(:gap, 50)]))
+    write_file("hole/c.scan", scan_of([(:rock, 60), (:crack, 1), (:rock, 4)]))
+    write_file("hole/d.scan", scan_of([(:rock, 99), (:marker, 4)]))
+    expect run_command("hole --pieces") == listing(rows)
 
     // 63 is midway between the crack and the tray's end.
     write_file("hole/log.txt", log.replace("natural 63", "natural 64"))
-    expect run_printable("--pieces") == listing(nearer_the_end)
+    expect run_command("hole --pieces") == listing(nearer_the_end)
   })
 }
 
 test "a bad tray below a good one gives no list" with scenarios {
   log = "start 0.000\ntray a.scan\nmarker 0.120\ntray b.scan\nmarker 0.200\nnatural 0\n"
   with_hole(log, () => {
-    write_file("hole/a.scan", printable_scan([(:rock, 120), (:marker, 4)]))
-    write_file("hole/b.scan", printable_scan([(:rock, 50)]))
-    expect run_printable("--pieces")
+    write_file("hole/a.scan", scan_of([(:rock, 120), (:marker, 4)]))
+    write_file("hole/b.scan", scan_of([(:rock, 50)]))
+    expect run_command("hole --pieces")
       == refusal("b.scan: the log has 1 marker, but the scan shows 0")
   })
 }
@@ -718,7 +708,7 @@ test "--max-speck reads short cracks as rock, and 0 reads none" with scenarios {
 
     """
   with_hole("start 10.000\ntray a.scan\nmarker 10.300\n", () => {
-    write_file("hole/a.scan", printable_scan([
+    write_file("hole/a.scan", scan_of([
       (:rock, 60),
       (:crack, 1),
       (:rock, 60),
@@ -729,10 +719,10 @@ test "--max-speck reads short cracks as rock, and 0 reads none" with scenarios {
       (:gap, 4),
       (:marker, 3),
     ]))
-    expect run_printable("--max-speck 2") == CommandResult { stdout: speckled }
-    expect run_printable("--max-speck 2 --pieces") == listing(rows)
-    expect run_printable("--max-speck 0") == CommandResult { stdout: cracked }
-    expect run_printable("") == CommandResult { stdout: cracked }
+    expect run_command("hole --max-speck 2") == CommandResult { stdout: speckled }
+    expect run_command("hole --max-speck 2 --pieces") == listing(rows)
+    expect run_command("hole --max-speck 0") == CommandResult { stdout: cracked }
+    expect run_command("hole") == CommandResult { stdout: cracked }
   })
 }
 
@@ -768,7 +758,7 @@ test "a crack that touches anything but rock is no speck" with scenarios {
 
     """
   with_hole("start 0.000\ntray a.scan\nmarker 0.100\ntray b.scan\nmarker 0.150\n", () => {
-    write_file("hole/a.scan", printable_scan([
+    write_file("hole/a.scan", scan_of([
       (:rock, 20),
       (:gap, 1),
       (:rock, 20),
@@ -787,8 +777,8 @@ test "a crack that touches anything but rock is no speck" with scenarios {
       (:rock, 10),
       (:crack, 1),
     ]))
-    write_file("hole/b.scan", printable_scan([(:crack, 1), (:rock, 15), (:marker, 3)]))
-    expect run_printable("--pieces --max-speck 2") == listing(rows)
+    write_file("hole/b.scan", scan_of([(:crack, 1), (:rock, 15), (:marker, 3)]))
+    expect run_command("hole --pieces --max-speck 2") == listing(rows)
   })
 }
 
@@ -804,7 +794,7 @@ test "specks count in a piece's length, even with one millimeter between them" w
 
     """
   with_hole("start 0.000\ntray a.scan\nmarker 0.210\n", () => {
-    write_file("hole/a.scan", printable_scan([
+    write_file("hole/a.scan", scan_of([
       (:rock, 63),
       (:crack, 2),
       (:rock, 1),
@@ -817,7 +807,7 @@ test "specks count in a piece's length, even with one millimeter between them" w
       (:gap, 2),
       (:marker, 3),
     ]))
-    expect run_printable("--max-speck 2") == CommandResult { stdout: expected }
+    expect run_command("hole --max-speck 2") == CommandResult { stdout: expected }
   })
 }
 
@@ -831,7 +821,7 @@ test "notes on longer cracks work as before in speckled rock" with scenarios {
     """
   log = "start 5.000\ntray a.scan\nhandling 62\ntray b.scan\nmarker 5.250\nnatural 23\n"
   with_hole(log, () => {
-    write_file("hole/a.scan", printable_scan([
+    write_file("hole/a.scan", scan_of([
       (:rock, 30),
       (:crack, 1),
       (:rock, 30),
@@ -841,7 +831,7 @@ test "notes on longer cracks work as before in speckled rock" with scenarios {
       (:rock, 20),
       (:gap, 2),
     ]))
-    write_file("hole/b.scan", printable_scan([
+    write_file("hole/b.scan", scan_of([
       (:gap, 1),
       (:rock, 10),
       (:crack, 1),
@@ -852,7 +842,7 @@ test "notes on longer cracks work as before in speckled rock" with scenarios {
       (:rock, 55),
       (:marker, 3),
     ]))
-    expect run_printable("--pieces --max-speck 1") == listing(rows)
+    expect run_command("hole --pieces --max-speck 1") == listing(rows)
   })
 }
 
@@ -868,7 +858,7 @@ test "specks can make an interval over-recovered" with scenarios {
 
     """
   with_hole("start 0.000\ntray a.scan\nmarker 0.100\n", () => {
-    write_file("hole/a.scan", printable_scan([
+    write_file("hole/a.scan", scan_of([
       (:rock, 40),
       (:crack, 1),
       (:rock, 40),
@@ -876,7 +866,7 @@ test "specks can make an interval over-recovered" with scenarios {
       (:rock, 20),
       (:marker, 3),
     ]))
-    expect run_printable("--max-speck 1") == CommandResult { exit_code: 1, stdout: expected }
+    expect run_command("hole --max-speck 1") == CommandResult { exit_code: 1, stdout: expected }
   })
 }
 
@@ -890,7 +880,7 @@ test "a noted speck is a break in the list, and ends the row above it" with scen
 
     """
   with_hole(log, () => {
-    write_file("hole/a.scan", printable_scan([
+    write_file("hole/a.scan", scan_of([
       (:rock, 50),
       (:crack, 2),
       (:rock, 49),
@@ -902,7 +892,7 @@ test "a noted speck is a break in the list, and ends the row above it" with scen
       (:rock, 30),
       (:marker, 3),
     ]))
-    expect run_printable("--pieces --max-speck 2")
+    expect run_command("hole --pieces --max-speck 2")
       == listing(rows, 1, "NOTES DISAGREE: the break above 165 mm in a.scan\n")
   })
 }
@@ -918,9 +908,9 @@ test "a natural note at a row's from_mm needs no tolerance" with scenarios {
 
     """
   with_hole("start 0.000\ntray a\ntray b\nmarker 0.200\nnatural 4\n", () => {
-    write_file("hole/a", printable_scan([(:rock, 90)]))
-    write_file("hole/b", printable_scan([(:gap, 4), (:rock, 90), (:marker, 3)]))
-    expect run_printable("--note-tolerance 0") == CommandResult { stdout: expected }
+    write_file("hole/a", scan_of([(:rock, 90)]))
+    write_file("hole/b", scan_of([(:gap, 4), (:rock, 90), (:marker, 3)]))
+    expect run_command("hole --note-tolerance 0") == CommandResult { stdout: expected }
   })
 }
 
@@ -948,12 +938,12 @@ test "a note may miss by as much below a break as above it" with scenarios {
     """
   log = "start 0.000\ntray a\nmarker 0.200\n"
   with_hole(log + "handling 99\ntray b\nmarker 0.400\nhandling 85\n", () => {
-    scan = printable_scan([(:rock, 90), (:gap, 4), (:rock, 90), (:marker, 3)])
+    scan = scan_of([(:rock, 90), (:gap, 4), (:rock, 90), (:marker, 3)])
     write_file("hole/a", scan)
     write_file("hole/b", scan)
-    expect run_printable("") == CommandResult { stdout: rejoined }
+    expect run_command("hole") == CommandResult { stdout: rejoined }
     write_file("hole/log.txt", log + "handling 84\nhandling 100\n")
-    expect run_printable("") == CommandResult { exit_code: 1, stdout: missed }
+    expect run_command("hole") == CommandResult { exit_code: 1, stdout: missed }
   })
 }
 
@@ -969,11 +959,10 @@ test "a note midway between two gaps goes to the shallower" with scenarios {
 
     """
   with_hole(log, () => {
-    scan =
-      printable_scan([(:rock, 95), (:gap, 4), (:rock, 6), (:gap, 4), (:rock, 50), (:marker, 3)])
+    scan = scan_of([(:rock, 95), (:gap, 4), (:rock, 6), (:gap, 4), (:rock, 50), (:marker, 3)])
     write_file("hole/a", scan)
     write_file("hole/b", scan)
-    expect run_printable("--pieces") == listing(rows)
+    expect run_command("hole --pieces") == listing(rows)
   })
 }
 
@@ -987,7 +976,7 @@ test "with no tolerance, a note may be on a break's lower face, but not past it"
 
     """
   with_hole("start 0.000\ntray a\nmarker 0.200\nhandling 70\nhandling 135\n", () => {
-    write_file("hole/a", printable_scan([
+    write_file("hole/a", scan_of([
       (:rock, 60),
       (:rubble, 10),
       (:rock, 1),
@@ -997,7 +986,7 @@ test "with no tolerance, a note may be on a break's lower face, but not past it"
       (:rock, 60),
       (:marker, 3),
     ]))
-    expect run_printable("--pieces --note-tolerance 0")
+    expect run_command("hole --pieces --note-tolerance 0")
       == listing(rows, 1, "STRAY NOTE: a has no break within 0 mm of 135 mm\n")
   })
 }
@@ -1010,8 +999,8 @@ test "a note on a speck's lower face parts it, and the speck can make a piece so
 
     """
   with_hole("start 0.000\ntray a\nmarker 0.200\nnatural 101\n", () => {
-    write_file("hole/a", printable_scan([(:rock, 99), (:crack, 2), (:rock, 99), (:marker, 3)]))
-    expect run_printable("--pieces --note-tolerance 0 --max-speck 2") == listing(rows)
+    write_file("hole/a", scan_of([(:rock, 99), (:crack, 2), (:rock, 99), (:marker, 3)]))
+    expect run_command("hole --pieces --note-tolerance 0 --max-speck 2") == listing(rows)
   })
 }
 
@@ -1023,7 +1012,7 @@ test "with a wide tolerance, a distant tie still goes to the shallower" with sce
 
     """
   with_hole("start 0.000\ntray a\nmarker 0.250\nhandling 126\nhandling 5000\n", () => {
-    write_file("hole/a", printable_scan([
+    write_file("hole/a", scan_of([
       (:rock, 80),
       (:crack, 1),
       (:rock, 90),
@@ -1031,7 +1020,7 @@ test "with a wide tolerance, a distant tie still goes to the shallower" with sce
       (:rock, 70),
       (:marker, 3),
     ]))
-    expect run_printable("--pieces --note-tolerance 999999999") == listing(rows)
+    expect run_command("hole --pieces --note-tolerance 999999999") == listing(rows)
   })
 }
 
