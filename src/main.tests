@@ -6,22 +6,20 @@ import system { FakeDisk }
 import server/scenarios { CommandResult, run_command, start_command, write_file }
 import ./samples { scan_of }
 
-const two_trays = "start 10\ntray a\nmarker 10.3\ntray b\nmarker 10.6\n"
-
-// Runs a scene on a machine whose folder `hole` has this log, and the scans a and b.
-fn with_hole(log: Str, scene: fn()) {
+// Runs a scene on a machine whose folder `hole` has this log, and just these scans.
+fn with_hole(log: Str, scans: [(Str, [u8])], scene: fn()) {
   scenarios.run(main, autostart: false, files: [("hole/log.txt", log)], () => {
-    write_file("hole/a", scan_of([
-      (:rock, 150),
-      (:crack, 2),
-      (:rock, 50),
-      (:marker, 20),
-      (:rock, 60),
-    ]))
-    write_file("hole/b", scan_of([(:gap, 9), (:rock, 70), (:rubble, 40), (:marker, 25), (:gap, 5)]))
+    for (name, scan) in scans { write_file("hole/{name}", scan) }
     scene()
   })
 }
+
+// An ordinary hole, for the tests that vary only its log or the options.
+const two_trays = "start 10\ntray a\nmarker 10.3\ntray b\nmarker 10.6\n"
+const scan_a = scan_of([(:rock, 150), (:crack, 2), (:rock, 50), (:marker, 20), (:rock, 60)])
+const scan_b = scan_of([(:gap, 9), (:rock, 70), (:rubble, 40), (:marker, 25), (:gap, 5)])
+
+fn with_two_scans(log: Str, scene: fn()) { with_hole(log, [("a", scan_a), ("b", scan_b)], scene) }
 
 // Returns a line of the report, with single spaces between its cells.
 fn line_of(result: CommandResult, index: Size) -> Text {
@@ -43,13 +41,13 @@ test "a whole report" with scenarios {
     Scanned 431 mm = 330 rock + 40 rubble + 16 gaps + 45 markers
 
     """
-  with_hole(two_trays, () => {
+  with_two_scans(two_trays, () => {
     expect run_command("hole") == CommandResult { stdout: expected }
   })
 }
 
 test "excess recovery is flagged and shown in full, even if the total hides it" with scenarios {
-  with_hole(two_trays.replace("10.3", "10.1"), () => {
+  with_two_scans(two_trays.replace("10.3", "10.1"), () => {
     result = run_command("hole")
     expect result.exit_code == 1
     expect line_of(result, 1)
@@ -59,15 +57,15 @@ test "excess recovery is flagged and shown in full, even if the total hides it" 
 }
 
 test "an excess too small to show in the percentage is flagged" with scenarios {
-  with_hole("start 0\ntray a\nmarker 3", () => {
-    write_file("hole/a", scan_of([(:rubble, 3001), (:marker, 1)]))
+  a = scan_of([(:rubble, 3001), (:marker, 1)])
+  with_hole("start 0\ntray a\nmarker 3", [("a", a)], () => {
     expect line_of(run_command("hole"), 1)
       == "1 0.000 3.000 3000 3001 100.0 3001 0 0 0.0 OVER-RECOVERED by 1 mm"
   })
 }
 
 test "core with no depth is flagged, and left out of the total" with scenarios {
-  with_hole("tray a\nmarker 10.3", () => {
+  with_hole("tray a\nmarker 10.3", [("a", scan_a)], () => {
     result = run_command("hole")
     expect result.exit_code == 1
     expect line_of(result, 1) == "1 ? 10.300 ? 200 ? 0 2 150 ? DEPTH UNKNOWN"
@@ -79,7 +77,7 @@ test "core with no depth is flagged, and left out of the total" with scenarios {
 fn total_with(option: Str) -> Text { line_of(run_command("hole {option}"), 3) }
 
 test "the options change what's found" with scenarios {
-  with_hole(two_trays, () => {
+  with_two_scans(two_trays, () => {
     expect total_with("--sound-above 49") == "total 10.000 10.600 600 370 61.7 40 3 330 55.0"
     expect total_with("--rubble-height 21") == "total 10.000 10.600 600 330 55.0 0 3 280 46.7"
     expect total_with("--rock-height 20") == "total 10.000 10.600 600 370 61.7 0 3 320 53.3"
@@ -96,8 +94,8 @@ test "the options change what's found" with scenarios {
 // The owner's cases have such scans. A space is 32, ! is 33, # is 35, R is 82 and z is 122.
 test "printable bytes are read as the usual ones are, given thresholds to suit" with scenarios {
   output = each("", " --pieces")
-  with_hole("start 0\ntray a\nmarker 1\n", () => {
-    write_file("hole/a", scan_of([(:gap, 1), (:rubble, 2), (:crack, 4), (:rock, 8), (:marker, 1)]))
+  a = scan_of([(:gap, 1), (:rubble, 2), (:crack, 4), (:rock, 8), (:marker, 1)])
+  with_hole("start 0\ntray a\nmarker 1\n", [("a", a)], () => {
     usual = run_command("hole{output}")
     expect usual.exit_code == 0
 
@@ -107,7 +105,7 @@ test "printable bytes are read as the usual ones are, given thresholds to suit" 
 }
 
 test "a handling note rejoins a break, and one that misses is flagged" with scenarios {
-  with_hole(two_trays.replace("tray b", "handling 148\ntray b"), () => {
+  with_two_scans(two_trays.replace("tray b", "handling 148\ntray b"), () => {
     rejoined = run_command("hole")
     expect rejoined.exit_code == 0
     expect line_of(rejoined, 1) == "1 10.000 10.300 300 200 66.7 0 1 200 66.7"
@@ -120,7 +118,7 @@ test "a handling note rejoins a break, and one that misses is flagged" with scen
 }
 
 test "bad input gets a message and no report" with scenarios {
-  with_hole("tray a", () => {
+  with_hole("tray a", [("a", scan_a)], () => {
     expect run_command("none") == refusal("none/log.txt: no such file or folder")
     expect run_command("hole")
       == refusal("a: the log has 0 markers, but the scan shows 1, at 202 mm")
@@ -141,7 +139,7 @@ test "a long list of unexpected blocks is cut short" {
 }
 
 test "a reader that goes away ends the tool with 141" with scenarios {
-  with_hole(two_trays, () => {
+  with_two_scans(two_trays, () => {
     process = start_command("hole")
     process.close_output()
     expect process.wait_for_exit(1m) == 141
@@ -154,7 +152,7 @@ fn long_comment() -> Text { "# {"é".repeat(log_stream.chunk_size / 2)}\n" }
 test "a long log gives the same report as a short one" with scenarios {
   before = each("start", "tray a", "tray b", "marker 10.6")
   ending = each("\n", "")
-  with_hole(two_trays, () => {
+  with_two_scans(two_trays, () => {
     expected = run_command("hole")
     long = two_trays.replace(before, long_comment() + before).trim_end() + ending
     write_file("hole/log.txt", "\u{feff}{long}")
@@ -166,7 +164,7 @@ test "a fault late in a long log is reported before a bad tray's" with scenarios
   var log = ""
   for number in 0..300 { log.add("tray {number}\n") }
   log.add(long_comment() + long_comment())
-  with_hole(log, () => {
+  with_hole(log, [], () => {
     expect run_command("hole") == refusal("hole/0: no such file or folder")
     write_file("hole/log.txt", log + "tray 7")
     expect run_command("hole") == refusal("log.txt, line 303: this tray is already listed")
@@ -179,7 +177,7 @@ test "a long log that's rewritten during a run isn't mixed with its old self" wi
   log = two_trays.replace("tray b", long_comment() + "tray b")
   deeper = log.replace("10", "20")
   operation = each(1..=20)
-  with_hole(log, () => {
+  with_two_scans(log, () => {
     old_report = run_command("hole")
     (result, rewrite) = sim.pause_at_file_operation(
       operation,
@@ -196,7 +194,7 @@ test "a long log that's rewritten during a run isn't mixed with its old self" wi
 test "a piece is rejoined across batches, whichever core finishes first" with scenarios {
   var log = "start 0\n"
   for number in 0..520 { log.add("tray {number}\n") }
-  with_hole("{log}tray a\nmarker 1", () => {
+  with_hole("{log}tray a\nmarker 1", [("a", scan_a)], () => {
     for number in 0..520 { write_file("hole/{number}", scan_of([(:rock, 1)])) }
     simulate(only: [], () => {
       expect line_of(run_command("hole"), 1) == "1 0.000 1.000 1000 720 72.0 0 2 670 67.0"
@@ -209,7 +207,7 @@ test "a tray isn't refused for a mix of a long log's old and new lines" with sce
   log = two_trays.replace("tray b", long_comment() + "tray b")
   moved = two_trays.replace("marker 10.3", long_comment() + "marker 10.4")
   operation = each(1..=20)
-  with_hole(log, () => {
+  with_two_scans(log, () => {
     old_report = run_command("hole")
     (result, _) = sim.pause_at_file_operation(
       operation,
@@ -224,14 +222,14 @@ test "a tray isn't refused for a mix of a long log's old and new lines" with sce
 }
 
 test "a long log is refused for a byte that isn't UTF-8, though its trays are good" with scenarios {
-  with_hole(two_trays, () => {
+  with_two_scans(two_trays, () => {
     write_file("hole/log.txt", concat([two_trays, long_comment(), "# ", [u8(255)]]))
     expect run_command("hole") == refusal("hole/log.txt: it isn't UTF-8 text")
   })
 }
 
 test "a log whose lines end in CR alone isn't taken for one long comment" with scenarios {
-  with_hole("# Hole 7\n{two_trays}".replace("\n", "\r"), () => {
+  with_two_scans("# Hole 7\n{two_trays}".replace("\n", "\r"), () => {
     expect run_command("hole")
       == refusal("log.txt, line 1: expected each line to end in LF or CR LF")
   })
@@ -252,7 +250,7 @@ const line_ends: List<Text> = [
 test "no line of the log is passed over, however the one above it ends" with scenarios {
   log = "# Hole 7\nstart 10\n#\ntray a\n\nhandling 150\n # é\nmarker 10.3\ntray b\nmarker 10.6\n"
   (changed, ending) = (each(0..log.count("\n")), each(line_ends))
-  with_hole(log, () => {
+  with_two_scans(log, () => {
     expected = run_command("hole")
     expect expected.exit_code == 0
 
@@ -270,7 +268,7 @@ test "no line of the log is passed over, however the one above it ends" with sce
 
 // In a Path, that character would stand for the byte 0x80.
 test "a tray's file has just the name that the log gives" with scenarios {
-  with_hole("tray \u{10fe80}", () => {
+  with_hole("tray \u{10fe80}", [], () => {
     write_file(system.decode_file_name("hole/\u{10fe80}"), scan_of([(:rock, 7)]))
     result = run_command("hole")
     expect result.stderr == ""
@@ -279,7 +277,7 @@ test "a tray's file has just the name that the log gives" with scenarios {
 }
 
 test "a scan isn't counted again under another name" with scenarios {
-  with_hole("start 10\ntray a\nmarker 10.3\ntray A\nmarker 10.6\n", () => {
+  with_hole("start 10\ntray a\nmarker 10.3\ntray A\nmarker 10.6\n", [("a", scan_a)], () => {
     scenarios.main_host().edit_disk(disk => { disk.ignores_case = true })
     expect run_command("hole") == refusal("A: this tray is already listed, under another name")
   })
@@ -408,10 +406,10 @@ test "a tray is a repeat just if its file is listed twice, whichever scans are r
 
 // The core was broken to fit tray a, which it fills to the end.
 test "a note at a tray's end is about the break there" with scenarios {
-  with_hole("start 0\ntray a\nhandling 64\ntray b\nmarker 1", () => {
+  a = scan_of([(:rock, 60), (:crack, 1), (:rock, 3)])
+  b = scan_of([(:rock, 60), (:marker, 20)])
+  with_hole("start 0\ntray a\nhandling 64\ntray b\nmarker 1", [("a", a), ("b", b)], () => {
     // It doesn't rejoin a natural crack that's further off.
-    write_file("hole/a", scan_of([(:rock, 60), (:crack, 1), (:rock, 3)]))
-    write_file("hole/b", scan_of([(:rock, 60), (:marker, 20)]))
     expect line_of(run_command("hole"), 1) == "1 0.000 1.000 1000 123 12.3 0 2 0 0.0"
 
     write_file("hole/a", scan_of([(:rock, 64)]))
@@ -425,7 +423,7 @@ test "a note at a tray's end is about the break there" with scenarios {
 
 test "a natural note opens a tray's end, and a handling note there is flagged" with scenarios {
   log = two_trays + "natural 9\n"
-  with_hole(log, () => {
+  with_two_scans(log, () => {
     opened = run_command("hole")
     expect opened.exit_code == 0
     expect line_of(opened, 2) == "2 10.300 10.600 300 170 56.7 40 2 0 0.0"
@@ -465,26 +463,26 @@ test "the list shows a break rejoined at a tray's end, and a natural note opens 
     Scanned 586 mm = 536 rock + 20 rubble + 20 gaps + 10 markers
 
     """
-  with_hole(log, () => {
-    write_file("hole/a.scan", scan_of([
-      (:rock, 120),
-      (:crack, 2),
-      (:rock, 40),
-      (:gap, 3),
-      (:rock, 65),
-      (:rubble, 20),
-      (:rock, 60),
-      (:gap, 10),
-    ]))
-    write_file("hole/b.scan", scan_of([
-      (:gap, 4),
-      (:rock, 50),
-      (:marker, 5),
-      (:rock, 100),
-      (:crack, 1),
-      (:rock, 101),
-      (:marker, 5),
-    ]))
+  a = scan_of([
+    (:rock, 120),
+    (:crack, 2),
+    (:rock, 40),
+    (:gap, 3),
+    (:rock, 65),
+    (:rubble, 20),
+    (:rock, 60),
+    (:gap, 10),
+  ])
+  b = scan_of([
+    (:gap, 4),
+    (:rock, 50),
+    (:marker, 5),
+    (:rock, 100),
+    (:crack, 1),
+    (:rock, 101),
+    (:marker, 5),
+  ])
+  with_hole(log, [("a.scan", a), ("b.scan", b)], () => {
     expect run_command("hole --pieces") == listing(rows)
     write_file("hole/log.txt", log.replace("tray b", "natural 310\ntray b"))
     expect run_command("hole") == CommandResult { stdout: corrected }
@@ -532,10 +530,10 @@ test "strays and disagreements follow the report, but stay out of the list" with
     1,c.scan,0,40,rock,5.190,5.210,4,40,no,natural,0,
 
     """
-  with_hole(log, () => {
-    write_file("hole/a.scan", scan_of([(:rock, 60), (:crack, 1), (:rock, 60), (:gap, 8)]))
-    write_file("hole/b.scan", scan_of([(:gap, 12), (:rock, 70)]))
-    write_file("hole/c.scan", scan_of([(:rock, 40), (:gap, 2), (:marker, 5)]))
+  a = scan_of([(:rock, 60), (:crack, 1), (:rock, 60), (:gap, 8)])
+  b = scan_of([(:gap, 12), (:rock, 70)])
+  c = scan_of([(:rock, 40), (:gap, 2), (:marker, 5)])
+  with_hole(log, [("a.scan", a), ("b.scan", b), ("c.scan", c)], () => {
     expect run_command("hole") == CommandResult { exit_code: 1, stdout: summary + flags }
     expect run_command("hole --pieces") == listing(rows, 1, flags)
   })
@@ -561,21 +559,21 @@ test "the list quotes names, shows flags, and leaves unknown depths empty" with 
     5,box 2.scan,14,16,rubble,1.117,,,,,,,DEPTH UNKNOWN
 
     """
-  with_hole(log, () => {
-    write_file("hole/box 1, \"top\".scan", scan_of([
-      (:rock, 10),
-      (:marker, 3),
-      (:rock, 30),
-      (:crack, 1),
-      (:rock, 15),
-      (:crack, 2),
-      (:rock, 5),
-      (:marker, 3),
-      (:gap, 6),
-      (:marker, 3),
-      (:rubble, 8),
-    ]))
-    write_file("hole/box 2.scan", scan_of([(:rubble, 4), (:marker, 3), (:rock, 7), (:rubble, 2)]))
+  upper = scan_of([
+    (:rock, 10),
+    (:marker, 3),
+    (:rock, 30),
+    (:crack, 1),
+    (:rock, 15),
+    (:crack, 2),
+    (:rock, 5),
+    (:marker, 3),
+    (:gap, 6),
+    (:marker, 3),
+    (:rubble, 8),
+  ])
+  lower = scan_of([(:rubble, 4), (:marker, 3), (:rock, 7), (:rubble, 2)])
+  with_hole(log, [("box 1, \"top\".scan", upper), ("box 2.scan", lower)], () => {
     expect run_command("hole --pieces --sound-above 15") == listing(rows, 1)
   })
 }
@@ -604,22 +602,21 @@ test "a listed piece goes on past empty trays and noted rubble" with scenarios {
     1,f.scan,0,12,rock,0.138,0.988,2,12,no,fracture,3,
 
     """
-  with_hole(log, () => {
-    write_file("hole/a.scan", scan_of([(:gap, 5), (:marker, 4), (:rock, 40), (:gap, 10)]))
-    write_file("hole/b.scan", scan_of([(:gap, 200)]))
-    write_file("hole/c.scan", scan_of([]))
-    write_file("hole/d.scan", scan_of([(:rock, 30)]))
-    write_file("hole/e.scan", scan_of([
-      (:rock, 20),
-      (:rubble, 25),
-      (:gap, 1),
-      (:rubble, 5),
-      (:rock, 15),
-      (:rubble, 3),
-    ]))
-    write_file("hole/f.scan", scan_of([(:rock, 12), (:marker, 4)]))
-    expect run_command("hole --pieces") == listing(rows)
-  })
+  a = scan_of([(:gap, 5), (:marker, 4), (:rock, 40), (:gap, 10)])
+  b = scan_of([(:gap, 200)])
+  c = scan_of([])
+  d = scan_of([(:rock, 30)])
+  e = scan_of([(:rock, 20), (:rubble, 25), (:gap, 1), (:rubble, 5), (:rock, 15), (:rubble, 3)])
+  f = scan_of([(:rock, 12), (:marker, 4)])
+  scans: List<(Str, [u8])> = [
+    ("a.scan", a),
+    ("b.scan", b),
+    ("c.scan", c),
+    ("d.scan", d),
+    ("e.scan", e),
+    ("f.scan", f),
+  ]
+  with_hole(log, scans, () => { expect run_command("hole --pieces") == listing(rows) })
 }
 
 test "a natural note covers its whole break, even from an empty tray" with scenarios {
@@ -647,11 +644,11 @@ test "a natural note covers its whole break, even from an empty tray" with scena
     1,d.scan,0,99,rock,0.124,0.124,4,99,no,natural,0,
 
     """
-  with_hole(log, () => {
-    write_file("hole/a.scan", scan_of([(:rock, 60)]))
-    write_file("hole/b.scan", scan_of([(:gap, 50)]))
-    write_file("hole/c.scan", scan_of([(:rock, 60), (:crack, 1), (:rock, 4)]))
-    write_file("hole/d.scan", scan_of([(:rock, 99), (:marker, 4)]))
+  a = scan_of([(:rock, 60)])
+  b = scan_of([(:gap, 50)])
+  c = scan_of([(:rock, 60), (:crack, 1), (:rock, 4)])
+  d = scan_of([(:rock, 99), (:marker, 4)])
+  with_hole(log, [("a.scan", a), ("b.scan", b), ("c.scan", c), ("d.scan", d)], () => {
     expect run_command("hole --pieces") == listing(rows)
 
     // 63 is midway between the crack and the tray's end.
@@ -662,21 +659,21 @@ test "a natural note covers its whole break, even from an empty tray" with scena
 
 test "a bad tray below a good one gives no list" with scenarios {
   log = "start 0.000\ntray a.scan\nmarker 0.120\ntray b.scan\nmarker 0.200\nnatural 0\n"
-  with_hole(log, () => {
-    write_file("hole/a.scan", scan_of([(:rock, 120), (:marker, 4)]))
-    write_file("hole/b.scan", scan_of([(:rock, 50)]))
+  a = scan_of([(:rock, 120), (:marker, 4)])
+  b = scan_of([(:rock, 50)])
+  with_hole(log, [("a.scan", a), ("b.scan", b)], () => {
     expect run_command("hole --pieces")
       == refusal("b.scan: the log has 1 marker, but the scan shows 0")
   })
 }
 
 test "a hole with no trays gets only the list's heading" with scenarios {
-  with_hole("", () => { expect run_command("hole --pieces") == listing("") })
+  with_hole("", [], () => { expect run_command("hole --pieces") == listing("") })
 }
 
 test "core is listed below the greatest depth" with scenarios {
-  with_hole("start 9223372036854775.807\ntray a", () => {
-    write_file("hole/a", scan_of([(:rock, 200), (:rubble, 1)]))
+  a = scan_of([(:rock, 200), (:rubble, 1)])
+  with_hole("start 9223372036854775.807\ntray a", [("a", a)], () => {
     expect line_of(run_command("hole --pieces"), 2)
       == "1,a,200,201,rubble,9223372036854776.007,,,,,,,DEPTH UNKNOWN"
   })
@@ -707,18 +704,18 @@ test "--max-speck reads short cracks as rock, and 0 reads none" with scenarios {
     Scanned 293 mm = 280 rock + 0 rubble + 10 gaps + 3 markers
 
     """
-  with_hole("start 10.000\ntray a.scan\nmarker 10.300\n", () => {
-    write_file("hole/a.scan", scan_of([
-      (:rock, 60),
-      (:crack, 1),
-      (:rock, 60),
-      (:crack, 2),
-      (:rock, 70),
-      (:crack, 3),
-      (:rock, 90),
-      (:gap, 4),
-      (:marker, 3),
-    ]))
+  a = scan_of([
+    (:rock, 60),
+    (:crack, 1),
+    (:rock, 60),
+    (:crack, 2),
+    (:rock, 70),
+    (:crack, 3),
+    (:rock, 90),
+    (:gap, 4),
+    (:marker, 3),
+  ])
+  with_hole("start 10.000\ntray a.scan\nmarker 10.300\n", [("a.scan", a)], () => {
     expect run_command("hole --max-speck 2") == CommandResult { stdout: speckled }
     expect run_command("hole --max-speck 2 --pieces") == listing(rows)
     expect run_command("hole --max-speck 0") == CommandResult { stdout: cracked }
@@ -728,7 +725,7 @@ test "--max-speck reads short cracks as rock, and 0 reads none" with scenarios {
 
 test "a bad --max-speck is refused as a bad --sound-above is" with scenarios {
   value = each("1.5", "-1", "two", "99999999999999999999")
-  with_hole(two_trays, () => {
+  with_two_scans(two_trays, () => {
     message = run_command("hole --sound-above {value}").stderr.replace("sound-above", "max-speck")
     expect message.contains("--max-speck")
     expect run_command("hole --max-speck {value}")
@@ -737,7 +734,7 @@ test "a bad --max-speck is refused as a bad --sound-above is" with scenarios {
 }
 
 test "the report gives --max-speck, even if there are no specks" with scenarios {
-  with_hole(two_trays, () => {
+  with_two_scans(two_trays, () => {
     line = "Dark specks of up to 1 mm are read as rock.\n"
     expect run_command("hole --max-speck 1")
       == CommandResult { stdout: run_command("hole").stdout.replace("Scanned", "{line}Scanned") }
@@ -757,27 +754,28 @@ test "a crack that touches anything but rock is no speck" with scenarios {
     2,b.scan,1,16,rock,0.131,0.135,2,25,no,tray-end,2,
 
     """
-  with_hole("start 0.000\ntray a.scan\nmarker 0.100\ntray b.scan\nmarker 0.150\n", () => {
-    write_file("hole/a.scan", scan_of([
-      (:rock, 20),
-      (:gap, 1),
-      (:rock, 20),
-      (:crack, 1),
-      (:gap, 1),
-      (:rock, 20),
-      (:crack, 1),
-      (:rubble, 5),
-      (:crack, 1),
-      (:rock, 20),
-      (:crack, 1),
-      (:marker, 3),
-      (:crack, 1),
-      (:rock, 20),
-      (:rubble, 1),
-      (:rock, 10),
-      (:crack, 1),
-    ]))
-    write_file("hole/b.scan", scan_of([(:crack, 1), (:rock, 15), (:marker, 3)]))
+  log = "start 0.000\ntray a.scan\nmarker 0.100\ntray b.scan\nmarker 0.150\n"
+  a = scan_of([
+    (:rock, 20),
+    (:gap, 1),
+    (:rock, 20),
+    (:crack, 1),
+    (:gap, 1),
+    (:rock, 20),
+    (:crack, 1),
+    (:rubble, 5),
+    (:crack, 1),
+    (:rock, 20),
+    (:crack, 1),
+    (:marker, 3),
+    (:crack, 1),
+    (:rock, 20),
+    (:rubble, 1),
+    (:rock, 10),
+    (:crack, 1),
+  ])
+  b = scan_of([(:crack, 1), (:rock, 15), (:marker, 3)])
+  with_hole(log, [("a.scan", a), ("b.scan", b)], () => {
     expect run_command("hole --pieces --max-speck 2") == listing(rows)
   })
 }
@@ -793,20 +791,20 @@ test "specks count in a piece's length, even with one millimeter between them" w
     Scanned 209 mm = 201 rock + 0 rubble + 5 gaps + 3 markers
 
     """
-  with_hole("start 0.000\ntray a.scan\nmarker 0.210\n", () => {
-    write_file("hole/a.scan", scan_of([
-      (:rock, 63),
-      (:crack, 2),
-      (:rock, 1),
-      (:crack, 1),
-      (:rock, 33),
-      (:gap, 3),
-      (:rock, 50),
-      (:crack, 1),
-      (:rock, 50),
-      (:gap, 2),
-      (:marker, 3),
-    ]))
+  a = scan_of([
+    (:rock, 63),
+    (:crack, 2),
+    (:rock, 1),
+    (:crack, 1),
+    (:rock, 33),
+    (:gap, 3),
+    (:rock, 50),
+    (:crack, 1),
+    (:rock, 50),
+    (:gap, 2),
+    (:marker, 3),
+  ])
+  with_hole("start 0.000\ntray a.scan\nmarker 0.210\n", [("a.scan", a)], () => {
     expect run_command("hole --max-speck 2") == CommandResult { stdout: expected }
   })
 }
@@ -820,28 +818,28 @@ test "notes on longer cracks work as before in speckled rock" with scenarios {
 
     """
   log = "start 5.000\ntray a.scan\nhandling 62\ntray b.scan\nmarker 5.250\nnatural 23\n"
-  with_hole(log, () => {
-    write_file("hole/a.scan", scan_of([
-      (:rock, 30),
-      (:crack, 1),
-      (:rock, 30),
-      (:crack, 3),
-      (:rock, 20),
-      (:crack, 1),
-      (:rock, 20),
-      (:gap, 2),
-    ]))
-    write_file("hole/b.scan", scan_of([
-      (:gap, 1),
-      (:rock, 10),
-      (:crack, 1),
-      (:rock, 10),
-      (:crack, 3),
-      (:rock, 55),
-      (:crack, 1),
-      (:rock, 55),
-      (:marker, 3),
-    ]))
+  a = scan_of([
+    (:rock, 30),
+    (:crack, 1),
+    (:rock, 30),
+    (:crack, 3),
+    (:rock, 20),
+    (:crack, 1),
+    (:rock, 20),
+    (:gap, 2),
+  ])
+  b = scan_of([
+    (:gap, 1),
+    (:rock, 10),
+    (:crack, 1),
+    (:rock, 10),
+    (:crack, 3),
+    (:rock, 55),
+    (:crack, 1),
+    (:rock, 55),
+    (:marker, 3),
+  ])
+  with_hole(log, [("a.scan", a), ("b.scan", b)], () => {
     expect run_command("hole --pieces --max-speck 1") == listing(rows)
   })
 }
@@ -857,15 +855,8 @@ test "specks can make an interval over-recovered" with scenarios {
     Scanned 105 mm = 102 rock + 0 rubble + 0 gaps + 3 markers
 
     """
-  with_hole("start 0.000\ntray a.scan\nmarker 0.100\n", () => {
-    write_file("hole/a.scan", scan_of([
-      (:rock, 40),
-      (:crack, 1),
-      (:rock, 40),
-      (:crack, 1),
-      (:rock, 20),
-      (:marker, 3),
-    ]))
+  a = scan_of([(:rock, 40), (:crack, 1), (:rock, 40), (:crack, 1), (:rock, 20), (:marker, 3)])
+  with_hole("start 0.000\ntray a.scan\nmarker 0.100\n", [("a.scan", a)], () => {
     expect run_command("hole --max-speck 1") == CommandResult { exit_code: 1, stdout: expected }
   })
 }
@@ -879,19 +870,19 @@ test "a noted speck is a break in the list, and ends the row above it" with scen
     1,a.scan,165,195,rock,0.165,0.170,3,30,no,natural,0,
 
     """
-  with_hole(log, () => {
-    write_file("hole/a.scan", scan_of([
-      (:rock, 50),
-      (:crack, 2),
-      (:rock, 49),
-      (:crack, 1),
-      (:rock, 30),
-      (:crack, 1),
-      (:rock, 30),
-      (:crack, 2),
-      (:rock, 30),
-      (:marker, 3),
-    ]))
+  a = scan_of([
+    (:rock, 50),
+    (:crack, 2),
+    (:rock, 49),
+    (:crack, 1),
+    (:rock, 30),
+    (:crack, 1),
+    (:rock, 30),
+    (:crack, 2),
+    (:rock, 30),
+    (:marker, 3),
+  ])
+  with_hole(log, [("a.scan", a)], () => {
     expect run_command("hole --pieces --max-speck 2")
       == listing(rows, 1, "NOTES DISAGREE: the break above 165 mm in a.scan\n")
   })
@@ -907,9 +898,10 @@ test "a natural note at a row's from_mm needs no tolerance" with scenarios {
     Scanned 187 mm = 180 rock + 0 rubble + 4 gaps + 3 markers
 
     """
-  with_hole("start 0.000\ntray a\ntray b\nmarker 0.200\nnatural 4\n", () => {
-    write_file("hole/a", scan_of([(:rock, 90)]))
-    write_file("hole/b", scan_of([(:gap, 4), (:rock, 90), (:marker, 3)]))
+  log = "start 0.000\ntray a\ntray b\nmarker 0.200\nnatural 4\n"
+  a = scan_of([(:rock, 90)])
+  b = scan_of([(:gap, 4), (:rock, 90), (:marker, 3)])
+  with_hole(log, [("a", a), ("b", b)], () => {
     expect run_command("hole --note-tolerance 0") == CommandResult { stdout: expected }
   })
 }
@@ -937,10 +929,9 @@ test "a note may miss by as much below a break as above it" with scenarios {
 
     """
   log = "start 0.000\ntray a\nmarker 0.200\n"
-  with_hole(log + "handling 99\ntray b\nmarker 0.400\nhandling 85\n", () => {
-    scan = scan_of([(:rock, 90), (:gap, 4), (:rock, 90), (:marker, 3)])
-    write_file("hole/a", scan)
-    write_file("hole/b", scan)
+  near_enough = log + "handling 99\ntray b\nmarker 0.400\nhandling 85\n"
+  scan = scan_of([(:rock, 90), (:gap, 4), (:rock, 90), (:marker, 3)])
+  with_hole(near_enough, [("a", scan), ("b", scan)], () => {
     expect run_command("hole") == CommandResult { stdout: rejoined }
     write_file("hole/log.txt", log + "handling 84\nhandling 100\n")
     expect run_command("hole") == CommandResult { exit_code: 1, stdout: missed }
@@ -958,10 +949,8 @@ test "a note midway between two gaps goes to the shallower" with scenarios {
     2,b,109,159,rock,0.301,0.350,2,56,no,handling,4,
 
     """
-  with_hole(log, () => {
-    scan = scan_of([(:rock, 95), (:gap, 4), (:rock, 6), (:gap, 4), (:rock, 50), (:marker, 3)])
-    write_file("hole/a", scan)
-    write_file("hole/b", scan)
+  scan = scan_of([(:rock, 95), (:gap, 4), (:rock, 6), (:gap, 4), (:rock, 50), (:marker, 3)])
+  with_hole(log, [("a", scan), ("b", scan)], () => {
     expect run_command("hole --pieces") == listing(rows)
   })
 }
@@ -975,17 +964,17 @@ test "with no tolerance, a note may be on a break's lower face, but not past it"
     1,a,134,194,rock,0.131,0.140,3,60,no,fracture,2,
 
     """
-  with_hole("start 0.000\ntray a\nmarker 0.200\nhandling 70\nhandling 135\n", () => {
-    write_file("hole/a", scan_of([
-      (:rock, 60),
-      (:rubble, 10),
-      (:rock, 1),
-      (:crack, 1),
-      (:rock, 60),
-      (:gap, 2),
-      (:rock, 60),
-      (:marker, 3),
-    ]))
+  a = scan_of([
+    (:rock, 60),
+    (:rubble, 10),
+    (:rock, 1),
+    (:crack, 1),
+    (:rock, 60),
+    (:gap, 2),
+    (:rock, 60),
+    (:marker, 3),
+  ])
+  with_hole("start 0.000\ntray a\nmarker 0.200\nhandling 70\nhandling 135\n", [("a", a)], () => {
     expect run_command("hole --pieces --note-tolerance 0")
       == listing(rows, 1, "STRAY NOTE: a has no break within 0 mm of 135 mm\n")
   })
@@ -998,8 +987,8 @@ test "a note on a speck's lower face parts it, and the speck can make a piece so
     1,a,101,200,rock,0.101,0.101,2,99,no,natural,0,
 
     """
-  with_hole("start 0.000\ntray a\nmarker 0.200\nnatural 101\n", () => {
-    write_file("hole/a", scan_of([(:rock, 99), (:crack, 2), (:rock, 99), (:marker, 3)]))
+  a = scan_of([(:rock, 99), (:crack, 2), (:rock, 99), (:marker, 3)])
+  with_hole("start 0.000\ntray a\nmarker 0.200\nnatural 101\n", [("a", a)], () => {
     expect run_command("hole --pieces --note-tolerance 0 --max-speck 2") == listing(rows)
   })
 }
@@ -1011,24 +1000,17 @@ test "with a wide tolerance, a distant tie still goes to the shallower" with sce
     1,a,172,242,rock,0.170,0.180,2,70,no,fracture,1,
 
     """
-  with_hole("start 0.000\ntray a\nmarker 0.250\nhandling 126\nhandling 5000\n", () => {
-    write_file("hole/a", scan_of([
-      (:rock, 80),
-      (:crack, 1),
-      (:rock, 90),
-      (:crack, 1),
-      (:rock, 70),
-      (:marker, 3),
-    ]))
+  log = "start 0.000\ntray a\nmarker 0.250\nhandling 126\nhandling 5000\n"
+  a = scan_of([(:rock, 80), (:crack, 1), (:rock, 90), (:crack, 1), (:rock, 70), (:marker, 3)])
+  with_hole(log, [("a", a)], () => {
     expect run_command("hole --pieces --note-tolerance 999999999") == listing(rows)
   })
 }
 
 test "a scan that's cut short is a shorter tray, and can raise soundness" with scenarios {
-  with_hole("start 0\ntray a\ntray b\nmarker 0.200\n", () => {
-    whole = scan_of([(:rock, 90), (:rubble, 10)])
-    write_file("hole/a", whole)
-    write_file("hole/b", scan_of([(:rock, 90), (:marker, 3)]))
+  whole = scan_of([(:rock, 90), (:rubble, 10)])
+  b = scan_of([(:rock, 90), (:marker, 3)])
+  with_hole("start 0\ntray a\ntray b\nmarker 0.200\n", [("a", whole), ("b", b)], () => {
     expect line_of(run_command("hole"), 1) == "1 0.000 0.200 200 190 95.0 10 2 0 0.0"
 
     write_file("hole/a", whole[..180])
