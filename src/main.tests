@@ -26,13 +26,25 @@ fn line_of(result: CommandResult, index: Size) -> Text {
   result.stdout.lines()[index].words().list().join(" ")
 }
 
+// `lines` are all that follows the heading. `top_width` is the width of the column top_m.
+fn reported(lines: Str, exit_code: u8 = 0, top_width: Size = 5) -> CommandResult {
+  heading = "interval  {"top_m".pad_start(top_width)}  bottom_m  drilled_mm  recovered_mm"
+    + "  recovery_%  rubble_mm  pieces  sound_mm  soundness_%  flag\n"
+  CommandResult { exit_code, stdout: heading + lines }
+}
+
+fn listing(rows: Str, exit_code: u8 = 0, stderr: Str = "") -> CommandResult {
+  heading = "interval,tray,from_mm,to_mm,kind,min_depth_m,max_depth_m,"
+    + "piece,piece_mm,sound,break_above,break_mm,flag\n"
+  CommandResult { exit_code, stdout: heading + rows, stderr }
+}
+
 fn refusal(message: Str) -> CommandResult {
   CommandResult { exit_code: 2, stderr: "drillcore: {message}\n" }
 }
 
 test "a whole report" with scenarios {
   expected = """
-    interval   top_m  bottom_m  drilled_mm  recovered_mm  recovery_%  rubble_mm  pieces  sound_mm  soundness_%  flag
            1  10.000    10.300         300           200        66.7          0       2       150         50.0
            2  10.300    10.600         300           170        56.7         40       1       130         43.3
        total  10.000    10.600         600           370        61.7         40       3       280         46.7
@@ -42,7 +54,7 @@ test "a whole report" with scenarios {
 
     """
   with_two_scans(two_trays, () => {
-    expect run_command("hole") == CommandResult { stdout: expected }
+    expect run_command("hole") == reported(expected, top_width: 6)
   })
 }
 
@@ -173,22 +185,33 @@ test "a fault late in a long log is reported before a bad tray's" with scenarios
   })
 }
 
-test "a long log that's rewritten during a run isn't mixed with its old self" with scenarios {
-  log = two_trays.replace("tray b", long_comment() + "tray b")
-  deeper = log.replace("10", "20")
+// Rewrites a long log just before each of the command's file operations in turn.
+fn expect_old_or_new_report(new_log: Str) {
   operation = each(1..=20)
-  with_two_scans(log, () => {
+  with_two_scans(long_log(), () => {
     old_report = run_command("hole")
     (result, rewrite) = sim.pause_at_file_operation(
       operation,
       1m,
       () => run_command("hole"),
-      _ => write_file("hole/log.txt", deeper),
+      _ => write_file("hole/log.txt", new_log),
     )
 
     if operation == 20 { expect rewrite is none }  // So no operation was left out.
+    expect result.exit_code == 0
     expect result == old_report or result == run_command("hole")
   })
+}
+
+fn long_log() -> Text { two_trays.replace("tray b", long_comment() + "tray b") }
+
+test "a long log that's rewritten during a run isn't mixed with its old self" with scenarios {
+  expect_old_or_new_report(long_log().replace("10", "20"))
+}
+
+// Half of each log would give tray a two markers.
+test "a tray isn't refused for a mix of a long log's old and new lines" with scenarios {
+  expect_old_or_new_report(two_trays.replace("marker 10.3", long_comment() + "marker 10.4"))
 }
 
 test "a piece is rejoined across batches, whichever core finishes first" with scenarios {
@@ -199,25 +222,6 @@ test "a piece is rejoined across batches, whichever core finishes first" with sc
     simulate(only: [], () => {
       expect line_of(run_command("hole"), 1) == "1 0.000 1.000 1000 720 72.0 0 2 670 67.0"
     })
-  })
-}
-
-// Half of each log would give tray a two markers.
-test "a tray isn't refused for a mix of a long log's old and new lines" with scenarios {
-  log = two_trays.replace("tray b", long_comment() + "tray b")
-  moved = two_trays.replace("marker 10.3", long_comment() + "marker 10.4")
-  operation = each(1..=20)
-  with_two_scans(log, () => {
-    old_report = run_command("hole")
-    (result, _) = sim.pause_at_file_operation(
-      operation,
-      1m,
-      () => run_command("hole"),
-      _ => write_file("hole/log.txt", moved),
-    )
-
-    expect result.exit_code == 0
-    expect result == old_report or result == run_command("hole")
   })
 }
 
@@ -304,6 +308,30 @@ fn make_alias(alias: Alias, number: Int) -> Text {
   "alias"
 }
 
+// A hole of `count` scans of 1 mm, from t0 on, whose log also has an alias of the `original`.
+data AliasedHole {
+  count: Int,
+  alias: Alias,
+  original: Int,
+  second: Int,  // how many trays the log has above the alias
+  damaged: Int? = none,
+  log_ending: Text = "",
+}
+
+// Returns the alias's name.
+fn AliasedHole.write(self) -> Text {
+  io.make_folders("hole")
+  var names = List.filled_by(@count, number => "t{number}")
+  for number, name in names {
+    scan: List<u8> = if @damaged == number { [1] } else { scan_of([(:rock, 1)]) }
+    io.save("hole/{name}", scan, durable: false)
+  }
+
+  names.insert(@second, make_alias(@alias, @original))
+  io.save("hole/log.txt", names.map(name => "tray {name}").join("\n") + @log_ending)
+  names[@second]
+}
+
 fn length_or_fault() -> Text {
   "{read_hole("hole", defaults).scanned} mm" catch e { e.message }
 }
@@ -314,21 +342,15 @@ test "no file is counted twice, and the shallowest fault is reported" (seed: u32
   Fs.ignores_case = alias is :other_case
   var rng = random.new(seed)
   count = 2 + rng.below(if rng.below(4) == 0 { 600 } else { 6 })
-  var names = List.filled_by(count, number => "t{number}")
   (second, damaged) = (1 + rng.below(count - 1), rng.below(2 * count))
-  for number, name in names {
-    Fs.files["hole/{name}"] = if number == damaged { [1] } else { scan_of([(:rock, 1)]) }
-  }
-
-  names.insert(second, make_alias(alias, rng.below(second)))
-  Fs.files["hole/log.txt"] = names.map(name => "tray {name}").join("\n").into_bytes()
+  second_name = AliasedHole { count, alias, original: rng.below(second), second, damaged }.write()
   found = length_or_fault()
   if alias is not :copied_file and second <= damaged {
-    expect found == "{names[second]}: this tray is already listed, under another name"
+    expect found == "{second_name}: this tray is already listed, under another name"
   } else if damaged < count {
     expect found == "t{damaged}: an odd number of bytes, so it's incomplete"
   } else {
-    expect found == "{names.size} mm"
+    expect found == "{count + 1} mm"
   }
 }
 
@@ -379,19 +401,14 @@ test "a tray is a repeat just if its file is listed twice, whichever scans are r
   Fs.ignores_case = alias is :other_case
   var rng = random.new(seed)
   count = 3 + rng.below(if rng.below(16) == 0 { 400 } else { 4 })
-  var names = List.filled_by(count, number => "t{number}")
-  for name in names { Fs.files["hole/{name}"] = scan_of([(:rock, 1)]) }
-
   original = rng.below(count)
-  var others = names.filter(name => name != "t{original}")
+  var others = List.filled_by(count, number => "t{number}").filter(name => name != "t{original}")
   rng.shuffle(edit others)
-  second_name = make_alias(alias, original)
-  names.insert(original + 1 + rng.below(count - original), second_name)
-  log = names.map(name => "tray {name}\n").join("") + if is_long { long_comment() } else { "" }
-  Fs.files["hole/log.txt"] = log.into_bytes()
-
+  second = original + 1 + rng.below(count - original)
+  log_ending = "\n" + if is_long { long_comment() } else { "" }
+  second_name = AliasedHole { count, alias, original, second, log_ending }.write()
   expected = if alias is :copied_file {
-    "{names.size} mm"
+    "{count + 1} mm"
   } else {
     "{second_name}: this tray is already listed, under another name"
   }
@@ -434,12 +451,6 @@ test "a natural note opens a tray's end, and a handling note there is flagged" w
   })
 }
 
-fn listing(rows: Str, exit_code: u8 = 0, stderr: Str = "") -> CommandResult {
-  heading = "interval,tray,from_mm,to_mm,kind,min_depth_m,max_depth_m,"
-    + "piece,piece_mm,sound,break_above,break_mm,flag\n"
-  CommandResult { exit_code, stdout: heading + rows, stderr }
-}
-
 test "the list shows a break rejoined at a tray's end, and a natural note opens it" with scenarios {
   log = "start 12.000\ntray a.scan\nhandling 161\ntray b.scan\nmarker 12.400\nmarker 12.601\n"
   rows = """
@@ -454,7 +465,6 @@ test "the list shows a break rejoined at a tray's end, and a natural note opens 
 
     """
   corrected = """
-    interval   top_m  bottom_m  drilled_mm  recovered_mm  recovery_%  rubble_mm  pieces  sound_mm  soundness_%  flag
            1  12.000    12.400         400           355        88.8         20       4       225         56.3
            2  12.400    12.601         201           201       100.0          0       2       101         50.2
        total  12.000    12.601         601           556        92.5         20       6       326         54.2
@@ -485,7 +495,7 @@ test "the list shows a break rejoined at a tray's end, and a natural note opens 
   with_hole(log, [("a.scan", a), ("b.scan", b)], () => {
     expect run_command("hole --pieces") == listing(rows)
     write_file("hole/log.txt", log.replace("tray b", "natural 310\ntray b"))
-    expect run_command("hole") == CommandResult { stdout: corrected }
+    expect run_command("hole") == reported(corrected, top_width: 6)
   })
 }
 
@@ -508,7 +518,6 @@ test "strays and disagreements follow the report, but stay out of the list" with
     natural 41
     """
   summary = """
-    interval  top_m  bottom_m  drilled_mm  recovered_mm  recovery_%  rubble_mm  pieces  sound_mm  soundness_%  flag
            1  5.000     5.250         250           230        92.0          0       4         0          0.0
        total  5.000     5.250         250           230        92.0          0       4         0          0.0
 
@@ -534,7 +543,7 @@ test "strays and disagreements follow the report, but stay out of the list" with
   b = scan_of([(:gap, 12), (:rock, 70)])
   c = scan_of([(:rock, 40), (:gap, 2), (:marker, 5)])
   with_hole(log, [("a.scan", a), ("b.scan", b), ("c.scan", c)], () => {
-    expect run_command("hole") == CommandResult { exit_code: 1, stdout: summary + flags }
+    expect run_command("hole") == reported(summary + flags, exit_code: 1)
     expect run_command("hole --pieces") == listing(rows, 1, flags)
   })
 }
@@ -681,7 +690,6 @@ test "core is listed below the greatest depth" with scenarios {
 
 test "--max-speck reads short cracks as rock, and 0 reads none" with scenarios {
   speckled = """
-    interval   top_m  bottom_m  drilled_mm  recovered_mm  recovery_%  rubble_mm  pieces  sound_mm  soundness_%  flag
            1  10.000    10.300         300           283        94.3          0       2       193         64.3
        total  10.000    10.300         300           283        94.3          0       2       193         64.3
 
@@ -696,7 +704,6 @@ test "--max-speck reads short cracks as rock, and 0 reads none" with scenarios {
 
     """
   cracked = """
-    interval   top_m  bottom_m  drilled_mm  recovered_mm  recovery_%  rubble_mm  pieces  sound_mm  soundness_%  flag
            1  10.000    10.300         300           280        93.3          0       4         0          0.0
        total  10.000    10.300         300           280        93.3          0       4         0          0.0
 
@@ -716,10 +723,10 @@ test "--max-speck reads short cracks as rock, and 0 reads none" with scenarios {
     (:marker, 3),
   ])
   with_hole("start 10.000\ntray a.scan\nmarker 10.300\n", [("a.scan", a)], () => {
-    expect run_command("hole --max-speck 2") == CommandResult { stdout: speckled }
+    expect run_command("hole --max-speck 2") == reported(speckled, top_width: 6)
     expect run_command("hole --max-speck 2 --pieces") == listing(rows)
-    expect run_command("hole --max-speck 0") == CommandResult { stdout: cracked }
-    expect run_command("hole") == CommandResult { stdout: cracked }
+    expect run_command("hole --max-speck 0") == reported(cracked, top_width: 6)
+    expect run_command("hole") == reported(cracked, top_width: 6)
   })
 }
 
@@ -782,7 +789,6 @@ test "a crack that touches anything but rock is no speck" with scenarios {
 
 test "specks count in a piece's length, even with one millimeter between them" with scenarios {
   expected = """
-    interval  top_m  bottom_m  drilled_mm  recovered_mm  recovery_%  rubble_mm  pieces  sound_mm  soundness_%  flag
            1  0.000     0.210         210           201        95.7          0       2       101         48.1
        total  0.000     0.210         210           201        95.7          0       2       101         48.1
 
@@ -805,11 +811,12 @@ test "specks count in a piece's length, even with one millimeter between them" w
     (:marker, 3),
   ])
   with_hole("start 0.000\ntray a.scan\nmarker 0.210\n", [("a.scan", a)], () => {
-    expect run_command("hole --max-speck 2") == CommandResult { stdout: expected }
+    expect run_command("hole --max-speck 2") == reported(expected)
   })
 }
 
-test "notes on longer cracks work as before in speckled rock" with scenarios {
+test "in speckled rock, a note rejoins or opens a crack that's too long to be a speck"
+    with scenarios {
   rows = """
     1,a.scan,0,61,rock,5.000,5.016,1,123,yes,,,
     1,a.scan,64,105,rock,5.061,5.077,1,123,yes,handling,3,
@@ -846,7 +853,6 @@ test "notes on longer cracks work as before in speckled rock" with scenarios {
 
 test "specks can make an interval over-recovered" with scenarios {
   expected = """
-    interval  top_m  bottom_m  drilled_mm  recovered_mm  recovery_%  rubble_mm  pieces  sound_mm  soundness_%  flag
            1  0.000     0.100         100           102       102.0          0       1       102        102.0  OVER-RECOVERED by 2 mm
        total  0.000     0.100         100           102       102.0          0       1       102        102.0  OVER-RECOVERED by 2 mm
 
@@ -857,7 +863,7 @@ test "specks can make an interval over-recovered" with scenarios {
     """
   a = scan_of([(:rock, 40), (:crack, 1), (:rock, 40), (:crack, 1), (:rock, 20), (:marker, 3)])
   with_hole("start 0.000\ntray a.scan\nmarker 0.100\n", [("a.scan", a)], () => {
-    expect run_command("hole --max-speck 1") == CommandResult { exit_code: 1, stdout: expected }
+    expect run_command("hole --max-speck 1") == reported(expected, exit_code: 1)
   })
 }
 
@@ -890,7 +896,6 @@ test "a noted speck is a break in the list, and ends the row above it" with scen
 
 test "a natural note at a row's from_mm needs no tolerance" with scenarios {
   expected = """
-    interval  top_m  bottom_m  drilled_mm  recovered_mm  recovery_%  rubble_mm  pieces  sound_mm  soundness_%  flag
            1  0.000     0.200         200           180        90.0          0       2         0          0.0
        total  0.000     0.200         200           180        90.0          0       2         0          0.0
 
@@ -902,13 +907,12 @@ test "a natural note at a row's from_mm needs no tolerance" with scenarios {
   a = scan_of([(:rock, 90)])
   b = scan_of([(:gap, 4), (:rock, 90), (:marker, 3)])
   with_hole(log, [("a", a), ("b", b)], () => {
-    expect run_command("hole --note-tolerance 0") == CommandResult { stdout: expected }
+    expect run_command("hole --note-tolerance 0") == reported(expected)
   })
 }
 
 test "a note may miss by as much below a break as above it" with scenarios {
   rejoined = """
-    interval  top_m  bottom_m  drilled_mm  recovered_mm  recovery_%  rubble_mm  pieces  sound_mm  soundness_%  flag
            1  0.000     0.200         200           180        90.0          0       1       180         90.0
            2  0.200     0.400         200           180        90.0          0       1       180         90.0
        total  0.000     0.400         400           360        90.0          0       2       360         90.0
@@ -918,7 +922,6 @@ test "a note may miss by as much below a break as above it" with scenarios {
 
     """
   missed = """
-    interval  top_m  bottom_m  drilled_mm  recovered_mm  recovery_%  rubble_mm  pieces  sound_mm  soundness_%  flag
            1  0.000     0.200         200           180        90.0          0       2         0          0.0
        total  0.000     0.200         200           180        90.0          0       2         0          0.0
 
@@ -932,9 +935,9 @@ test "a note may miss by as much below a break as above it" with scenarios {
   near_enough = log + "handling 99\ntray b\nmarker 0.400\nhandling 85\n"
   scan = scan_of([(:rock, 90), (:gap, 4), (:rock, 90), (:marker, 3)])
   with_hole(near_enough, [("a", scan), ("b", scan)], () => {
-    expect run_command("hole") == CommandResult { stdout: rejoined }
+    expect run_command("hole") == reported(rejoined)
     write_file("hole/log.txt", log + "handling 84\nhandling 100\n")
-    expect run_command("hole") == CommandResult { exit_code: 1, stdout: missed }
+    expect run_command("hole") == reported(missed, exit_code: 1)
   })
 }
 
