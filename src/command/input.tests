@@ -1,7 +1,7 @@
 // Logs and scans that are faulty or unusual.
 import system
 import server/scenarios { run_command, write_file }
-import ../main { line_of, refusal, scan_a, two_trays, with_hole, with_two_scans }
+import ../main { line_of, listing, refusal, reported, scan_a, two_trays, with_hole, with_two_scans }
 import ../samples { scan_of }
 
 test "bad input gets a message and no report" with scenarios {
@@ -17,6 +17,41 @@ test "bad input gets a message and no report" with scenarios {
     expect run_command("hole") == refusal("../a: expected a plain path inside the hole's folder")
     write_file("hole/log.txt", "tray a\ntray a")
     expect run_command("hole") == refusal("log.txt, line 2: this tray is already listed")
+  })
+}
+
+test "a fault in the log is reported before a bad scan above it" with scenarios {
+  log = "start 0.000\ntray a\ntray b\nmarker 0.500\nmarker 0.500\n"
+  a = scan_of([(:rock, 11)])
+  b = scan_of([(:rock, 10), (:marker, 3), (:rock, 10), (:marker, 3)])
+  with_hole(log, [("a", a[..21]), ("b", b)], () => {
+    expect run_command("hole")
+      == refusal("log.txt, line 5: each depth must be greater than the one before")
+  })
+}
+
+test "of two bad trays, the shallower is reported" with scenarios {
+  log = "start 0.000\ntray a\ntray b\ntray c\nmarker 0.500\n"
+  rock = scan_of([(:rock, 11)])
+  with_hole(log, [("a", rock[..20]), ("b", rock[..21]), ("c", rock[..20])], () => {
+    expect run_command("hole") == refusal("b: an odd number of bytes, so it's incomplete")
+  })
+}
+
+test "an untidy log is understood, and a scan that it doesn't list is ignored" with scenarios {
+  log = "\u{feff}# Hole 7\r\nstart 7\r\n\r\ntray box #1 \r\n\t# Nothing was noted.\r\n"
+    + "tray\tempty\r\ntray box #2\r\n\thandling\t53\r\n  marker 7.2"
+  rows = """
+    1,box #1,0,60,rock,7.000,7.044,1,150,yes,,,
+    1,box #2,0,50,rock,7.060,7.104,1,150,yes,tray-end,5,
+    1,box #2,50,56,rubble,7.110,7.154,,,,,,
+    1,box #2,56,96,rock,7.116,7.160,1,150,yes,handling,6,
+
+    """
+  upper = scan_of([(:rock, 60), (:gap, 5)])
+  lower = scan_of([(:rock, 50), (:rubble, 6), (:rock, 40), (:marker, 3)])
+  with_hole(log, [("box #1", upper), ("empty", ""), ("box #2", lower), ("unlisted", "odd")], () => {
+    expect run_command("hole --pieces") == listing(rows)
   })
 }
 

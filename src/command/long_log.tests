@@ -28,6 +28,30 @@ test "a piece is rejoined across batches, whichever core finishes first" with sc
   })
 }
 
+test "notes disagree about the break between two batches of a long log" with scenarios {
+  expected = """
+           1  0.000     1.000        1000           520        52.0          0       2       512         51.2
+       total  0.000     1.000        1000           520        52.0          0       2       512         51.2
+
+    Sound rock is in pieces above 100 mm.
+    Scanned 523 mm = 520 rock + 0 rubble + 0 gaps + 3 markers
+    NOTES DISAGREE: the break above 0 mm in t513
+
+    """
+  var log = "start 0.000\n"
+  for number in 1..=520 {
+    log.add("tray t{number}\n")
+    if number == 299 { log.add("# {"-".repeat(30_000)}\n") }
+    if number == 512 { log.add("handling 1\n") }
+    if number == 513 { log.add("natural 0\n") }
+  }
+
+  with_hole("{log}tray end\nmarker 1.000\n", [("end", scan_of([(:marker, 3)]))], () => {
+    for number in 1..=520 { write_file("hole/t{number}", scan_of([(:rock, 1)])) }
+    expect run_command("hole") == reported(expected, exit_code: 1)
+  })
+}
+
 test "a fault late in a long log is reported before a bad tray's" with scenarios {
   var log = ""
   for number in 0..300 { log.add("tray {number}\n") }

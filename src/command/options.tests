@@ -1,6 +1,6 @@
 // What each option sets, and which values are refused.
 import server/scenarios { CommandResult, run_command, write_file }
-import ../main { line_of, refusal, two_trays, with_hole, with_two_scans }
+import ../main { line_of, refusal, reported, two_trays, with_hole, with_two_scans }
 import ../samples { scan_of }
 
 fn total_with(option: Str) -> Text { line_of(run_command("hole {option}"), 3) }
@@ -30,6 +30,24 @@ test "printable bytes are read as the usual ones are, given thresholds to suit" 
 
     write_file("hole/a", "  !!!!########RRRRRRRRRRRRRRRRzz")
     expect run_command("hole{output} --rubble-height 33 --marker-brightness 120") == usual
+  })
+}
+
+test "a reading that equals a threshold meets it, with all five of them set" with scenarios {
+  expected = """
+           1  0.000     0.200         200           182        91.0          0       2       122         61.0
+       total  0.000     0.200         200           182        91.0          0       2       122         61.0
+
+    Sound rock is in pieces above 100 mm.
+    Scanned 189 mm = 182 rock + 0 rubble + 4 gaps + 3 markers
+
+    """
+  rock = "RR".repeat(60)
+  a = "{rock}####{rock}!!!!!!!!{"RR".repeat(50)}{"xx".repeat(10)}zzzzzz"
+  heights = "--rubble-height 33 --rock-height 33 --marker-height 122"
+  brightnesses = "--rock-brightness 35 --marker-brightness 120"
+  with_hole("start 0.000\ntray a\nmarker 0.200\n", [("a", a)], () => {
+    expect run_command("hole {heights} {brightnesses}") == reported(expected)
   })
 }
 

@@ -46,6 +46,44 @@ test "core with no depth is flagged, and left out of the total" with scenarios {
   })
 }
 
+test "the total is of the known intervals, with unknown ones above and below" with scenarios {
+  expected = """
+           1      ?     1.000           ?            25           ?          5       1         0            ?  DEPTH UNKNOWN
+           2  1.000     1.400         400           201        50.3          0       2       101         25.3
+           3  1.400         ?           ?             7           ?          0       1         0            ?  DEPTH UNKNOWN
+       total  1.000     1.400         400           201        50.3          0       2       101         25.3
+
+    Sound rock is in pieces above 100 mm.
+    Scanned 241 mm = 228 rock + 5 rubble + 2 gaps + 6 markers
+
+    """
+  a = scan_of([
+    (:rock, 20),
+    (:rubble, 5),
+    (:marker, 3),
+    (:rock, 100),
+    (:gap, 2),
+    (:rock, 101),
+    (:marker, 3),
+  ])
+  b = scan_of([(:rock, 7)])
+  with_hole("tray a\nmarker 1.000\nmarker 1.400\ntray b\n", [("a", a), ("b", b)], () => {
+    expect run_command("hole") == reported(expected, exit_code: 1)
+  })
+}
+
+test "a log with no trays gets an empty report, though its folder has a scan" with scenarios {
+  expected = """
+
+    Sound rock is in pieces above 100 mm.
+    Scanned 0 mm = 0 rock + 0 rubble + 0 gaps + 0 markers
+
+    """
+  with_hole("start 3.000\n", [("a", scan_of([(:rock, 2)]))], () => {
+    expect run_command("hole") == reported(expected)
+  })
+}
+
 test "a reader that goes away ends the tool with 141" with scenarios {
   with_two_scans(two_trays, () => {
     process = start_command("hole")

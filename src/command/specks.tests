@@ -211,3 +211,31 @@ test "a note on a speck's lower face parts it, and the speck can make a piece so
     expect run_command("hole --pieces --note-tolerance 0 --max-speck 2") == listing(rows)
   })
 }
+
+test "noted specks count in the report, which gives each of their flags" with scenarios {
+  log = "start 0.000\ntray a\nmarker 0.160\nhandling 51\nhandling 133\nnatural 132\nnatural 20\n"
+  expected = """
+           1  0.000     0.160         160           164       102.5          0       2       134         83.8  OVER-RECOVERED by 4 mm
+       total  0.000     0.160         160           164       102.5          0       2       134         83.8  OVER-RECOVERED by 4 mm
+
+    Sound rock is in pieces above 100 mm.
+    Dark specks of up to 2 mm are read as rock.
+    Scanned 167 mm = 164 rock + 0 rubble + 0 gaps + 3 markers
+    STRAY NOTE: a has no break within 5 mm of 20 mm
+    NOTES DISAGREE: the break above 134 mm in a
+
+    """
+  a = scan_of([
+    (:rock, 50),
+    (:crack, 2),
+    (:rock, 49),
+    (:crack, 1),
+    (:rock, 30),
+    (:crack, 2),
+    (:rock, 30),
+    (:marker, 3),
+  ])
+  with_hole(log, [("a", a)], () => {
+    expect run_command("hole --max-speck 2") == reported(expected, exit_code: 1)
+  })
+}
