@@ -9,6 +9,7 @@ import signal
 import subprocess
 import time
 
+PROGRAM = os.environ["PROGRAM"]
 GAP, RUBBLE, CRACK, ROCK, MARKER = b"\0\x14", b"\x14\x6e", b"\x2d\x0a", b"\x30\x78", b"\x46\xf0"
 
 
@@ -19,32 +20,25 @@ def write_hole(folder, log, scans):
             file.write(content)
 
 
-def run_program(folder, log, scans):
-    write_hole(folder, log, scans)
-    start = time.monotonic()
-    result = subprocess.run([os.environ["PROGRAM"], folder], capture_output=True, text=True)
-    print(f"{folder}: {time.monotonic() - start:.3f} s")
-    return result
-
-
-def run(folder, log, scans):
-    result = run_program(folder, log, scans)
-    assert result.returncode == 0, result.stderr
-    return result.stdout.splitlines()
-
-
 def expect(found, expected):
     assert found == expected, f"expected {expected}, but got {found}"
 
 
-def run_again(*args, cores="4"):
-    command, env = [os.environ["PROGRAM"], *args], {**os.environ, "STET_CORES": cores}
-    return subprocess.run(command, env=env, capture_output=True, text=True)
+def run(*args, threads=4, timeout=None):
+    env = {**os.environ, "STET_CORES": str(threads)}
+    return subprocess.run([PROGRAM, *args], env=env, capture_output=True, text=True, timeout=timeout)
+
+
+def clean_report(folder):
+    """The lines of a report that has no flag."""
+    result = run(folder)
+    expect((result.returncode, result.stderr), (0, ""))
+    return result.stdout.splitlines()
 
 
 def expect_list_agrees(folder, *options):
     """In every interval, the list's rows add up to the report's numbers, and have its flag."""
-    report, listing = run_again(folder, *options), run_again(folder, "--pieces", *options)
+    report, listing = run(folder, *options), run(folder, "--pieces", *options)
     expect(listing.returncode, report.returncode)
     intervals = {}
     for row in csv.DictReader(listing.stdout.splitlines()):
@@ -76,7 +70,8 @@ def deep_hole():
         log += [f"tray {i}a", "handling 603", f"tray {i}b", f"marker {1.5 * (i + 1)}"]
         scans |= {f"{i}a": first, f"{i}b": second}
 
-    lines = run("deep", log, scans)
+    write_hole("deep", log, scans)
+    lines = clean_report("deep")
     expect(len(lines), 8005)
     expect({" ".join(line.split()[3:]) for line in lines[1:8001]}, {"1500 1350 90.0 50 4 1210 80.7"})
     expect([line.split()[0] for line in lines[1:8002]], [*map(str, range(1, 8001)), "total"])
@@ -86,8 +81,8 @@ def deep_hole():
 
 
 def lost_output(*args):
-    """A long report is printed from more than one core, and its loss still sets the exit code."""
-    command = [os.environ["PROGRAM"], *args]
+    """A long report is printed from more than one thread, and its loss still sets the exit code."""
+    command = [PROGRAM, *args]
     with subprocess.Popen(command, stdout=subprocess.PIPE) as process:
         process.stdout.read(200_000)
         process.stdout.close()
@@ -113,7 +108,7 @@ def lost_long_output():
     write_hole("both", [tray, *notes], {name: (ROCK + GAP) * count})
 
     def run_into(sink, *args):
-        command = ["sh", "-c", sink, os.environ["PROGRAM"], *args]
+        command = ["sh", "-c", sink, PROGRAM, *args]
         result = subprocess.run(command, capture_output=True, text=True)
         return result.returncode, result.stderr
 
@@ -136,7 +131,7 @@ def lost_long_output():
         lost_output(*args)
 
 
-def pieces_across_cores():
+def pieces_across_threads():
     """Every tray ends inside an interval, so each batch does too, whatever its size.
 
     Most trays end inside a piece, and one piece is several batches long. One interval is
@@ -174,9 +169,8 @@ def pieces_across_cores():
 
     rows.append([sum(column) for column in zip(*rows)])
     write_hole("across", log, {str(index): scan for index, scan in enumerate(scans)})
-    for cores in ["1", "2", "4"]:
-        command, env = [os.environ["PROGRAM"], "across"], {**os.environ, "STET_CORES": cores}
-        result = subprocess.run(command, env=env, capture_output=True, text=True)
+    for threads in [1, 2, 4]:
+        result = run("across", threads=threads)
         expect((result.returncode, result.stderr), (1, ""))
         table = [line.split() for line in result.stdout.splitlines()[1:-3]]
         expect(len(table), len(rows))
@@ -186,18 +180,18 @@ def pieces_across_cores():
     expect_list_agrees("across")
 
 
-def disagreements_across_cores():
+def disagreements_across_threads():
     """Each break has a note of one kind in the tray above, and of the other in the tray below."""
     log, scans = ["start 0"], {str(i): GAP * (i % 7) + ROCK * 60 for i in range(3000)}
     for name, scan in scans.items():
         log += [f"tray {name}", "natural 0", f"handling {len(scan) // 2}"]
     write_hole("disagree", log + ["tray end", "marker 180"], scans | {"end": MARKER})
     lines = [f"NOTES DISAGREE: the break above {i % 7} mm in {i}" for i in range(1, 3000)]
-    for cores in ["1", "2", "4"]:
-        report = run_again("disagree", cores=cores)
+    for threads in [1, 2, 4]:
+        report = run("disagree", threads=threads)
         expect((report.returncode, report.stdout.splitlines()[6:]), (1, lines))
         expect(report.stdout.splitlines()[1].split()[7:9], ["3000", "0"])
-        expect(run_again("disagree", "--pieces", cores=cores).stderr.splitlines(), lines)
+        expect(run("disagree", "--pieces", threads=threads).stderr.splitlines(), lines)
     expect_list_agrees("disagree")
 
 
@@ -223,23 +217,24 @@ def speckled_hole():
     write_hole("speckled", log, speckled)
     write_hole("noted", noted_log, speckled)
     line = "Dark specks of up to 2 mm are read as rock.\n"
-    report = run_again("clean").stdout.replace("Scanned", line + "Scanned")
+    report = run("clean").stdout.replace("Scanned", line + "Scanned")
     for folder in ["speckled", "noted"]:
-        for cores in ["1", "4"]:
-            result = run_again(folder, "--max-speck", "2", cores=cores)
+        for threads in [1, 4]:
+            result = run(folder, "--max-speck", "2", threads=threads)
             expect((result.returncode, result.stdout), (0, report))
-    listing = run_again("speckled", "--pieces", "--max-speck", "2")
-    expect(listing.stdout, run_again("clean", "--pieces").stdout)
+    listing = run("speckled", "--pieces", "--max-speck", "2")
+    expect(listing.stdout, run("clean", "--pieces").stdout)
     expect_list_agrees("noted", "--max-speck", "2")
 
 
 def bad_trays():
-    """Several cores meet a bad tray at about the same time, and the shallowest is reported."""
+    """Several threads meet a bad tray at about the same time, and the shallowest is reported."""
     scans = {str(i): ROCK if i < 1000 else b"odd" for i in range(3000)}
-    result = run_program("bad", [f"tray {name}" for name in scans], scans)
+    write_hole("bad", [f"tray {name}" for name in scans], scans)
+    result = run("bad")
     expect((result.returncode, result.stdout), (2, ""))
     expect(result.stderr, "drillcore: 1000: an odd number of bytes, so it's incomplete\n")
-    listing = run_again("bad", "--pieces")
+    listing = run("bad", "--pieces")
     expect((listing.returncode, listing.stdout, listing.stderr), (2, "", result.stderr))
 
 
@@ -250,7 +245,7 @@ def replaced_scans():
     write_hole("synced", log, dict.fromkeys(names, ROCK * 90) | {"first": ROCK, "end": MARKER})
 
     def run_while_syncing():
-        command, pipe = [os.environ["PROGRAM"], "synced"], subprocess.PIPE
+        command, pipe = [PROGRAM, "synced"], subprocess.PIPE
         with subprocess.Popen(command, stdout=pipe, stderr=pipe, text=True) as process:
             while process.poll() is None:
                 path = f"synced/{rng.choice(names)}"
@@ -258,7 +253,7 @@ def replaced_scans():
                 os.rename("synced/copy", path)
             return (process.returncode, *process.communicate())
 
-    report = run_again("synced").stdout
+    report = run("synced").stdout
     for _ in range(20):
         expect(run_while_syncing(), (0, report, ""))
 
@@ -291,7 +286,8 @@ def noisy_tray():
 
     log += ["tray end", f"marker {len(log)}"]
     lengths["markers"] += 1
-    lines = run("noisy", log, {"noise": scan, "end": MARKER})
+    write_hole("noisy", log, {"noise": scan, "end": MARKER})
+    lines = clean_report("noisy")
     expect(lines[-1], "Scanned 1000004 mm = " + " + ".join(f"{n} {k}" for k, n in lengths.items()))
     expect(lines[-4].split()[7], str(pieces))
     expect_list_agrees("noisy")
@@ -301,21 +297,21 @@ def noisy_tray():
 def long_tray():
     """50 km in one file."""
     scan = (ROCK * 199 + CRACK) * 250_000 + MARKER
-    lines = run("long", ["start 0", "tray all", "marker 50000"], {"all": scan})
+    write_hole("long", ["start 0", "tray all", "marker 50000"], {"all": scan})
+    lines = clean_report("long")
     expect(" ".join(lines[1].split()[3:]), "50000000 49750000 99.5 0 250000 49750000 99.5")
 
     # The last crack touches the marker block, so it's no speck.
-    row = run_again("long", "--max-speck", "1").stdout.splitlines()[1]
+    row = run("long", "--max-speck", "1").stdout.splitlines()[1]
     expect(" ".join(row.split()[3:]), "50000000 49999999 100.0 0 1 49999999 100.0")
 
 
 def run_with_wide_tolerance(folder):
     """It may take a little longer than with the default, and the machine may be busy."""
     start = time.monotonic()
-    run_again(folder)
+    run(folder)
     limit = 2 + 10 * (time.monotonic() - start)
-    command = [os.environ["PROGRAM"], folder, "--note-tolerance", "999999999"]
-    return subprocess.run(command, capture_output=True, text=True, timeout=limit)
+    return run(folder, "--note-tolerance", "999999999", timeout=limit)
 
 
 def notes_on_cracks():
@@ -323,7 +319,7 @@ def notes_on_cracks():
     scan = (ROCK * 199 + CRACK) * 50_000 + MARKER
     write_hole("cracked", ["start 0", "tray all", "marker 10000", *notes], {"all": scan})
     result = run_with_wide_tolerance("cracked")
-    expect((result.returncode, result.stdout), (0, run_again("cracked").stdout))
+    expect((result.returncode, result.stdout), (0, run("cracked").stdout))
 
 
 def notes_anywhere():
@@ -351,8 +347,8 @@ def notes_anywhere():
 
 deep_hole()
 lost_long_output()
-pieces_across_cores()
-disagreements_across_cores()
+pieces_across_threads()
+disagreements_across_threads()
 speckled_hole()
 bad_trays()
 replaced_scans()
