@@ -1,8 +1,29 @@
 // Sets of files, which know each one whatever name it's reached by.
 import io
+import ./bad_input { BadInput }
+import ./core_log { Tray }
+import ./scan_folder { path_of }
 
 // How often two names are compared, if one keeps being replaced, before that's called a fault.
 const max_comparisons = 100
+
+// The parser refuses a repeated name, but a file may have several, as through a link.
+pub type Seen = files(FileSet) | inodes(InodeSet)
+
+// A tray has an inode that was seen before. Only a FileSet can tell whether it's a repeat.
+pub type PossibleRepeat {}
+
+pub fn Seen.add(edit self, folder: Path, tray: Tray, file: io.Stat) {
+  match edit self {
+    :inodes(inodes) => if not inodes.add(file) { fail PossibleRepeat {} }
+    :files(files) => {
+      path = path_of(folder, tray)
+      is_new = files.add(path, file) catch e { fail BadInput { message: e.unquoted() } }
+      if is_new { return }
+      fail BadInput { message: "{tray.file}: this tray is already listed, under another name" }
+    }
+  }
+}
 
 // Keeps each file's path, since a file that's replaced or removed leaves its inode to another.
 pub type FileSet { paths: Map<(Int, Int), List<Path>> = Map() }
