@@ -4,12 +4,56 @@ import cores
 import io
 import ./bad_input { BadInput }
 import ./batch_reader { Reading, read_batch }
+import ./core_log { BadLine }
 import ./hole { Hole }
 import ./log_stream { LogStream }
-import ./repeats { FileSet, InodeSet, Seen }
+import ./repeats { PossibleRepeat, RepeatCheck }
 import ./stretch { Settings }
 
 const log_name = "log.txt"
+
+// A long log is first streamed, which saves memory. Reading it whole settles whatever that can't.
+pub fn read_hole(folder: Path, settings: Settings) -> Hole {
+  claim if succeeds { result.settings == settings }
+
+  log_path: Path = "{folder}/{log_name}"
+  if version_of(log_path) is some(version) and version.size > log_stream.chunk_size {
+    match stream_hole(folder, log_path, version, settings) {
+      :finished(hole) => return hole
+      :log_changed | :log_has_fault | :possible_repeat => {}
+    }
+  }
+
+  follow_log(folder, read_whole_log(log_path), repeats.exact_check(), settings) catch e {
+    BadInput(bad_tray) = e else panic("with a whole log and the exact check, only a tray can fail")
+    fail bad_tray
+  }
+}
+
+// The hole, or the reason to start again.
+type Streamed = finished(Hole) | log_changed | log_has_fault | possible_repeat
+
+// Reads this version of the log as its trays are needed.
+fn stream_hole(folder: Path, log_path: Path, version: io.Stat, settings: Settings) -> Streamed {
+  hole = follow_log(folder, LogStream.open(log_path), repeats.quick_check(), settings) catch e {
+    match e {
+      PossibleRepeat(_) => return :possible_repeat
+      BadLine(_) | io.Error(_) => return :log_has_fault
+      BadInput(bad_tray) => {
+        if version_of(log_path) != version { return :log_changed }
+        _ = read_whole_log(log_path)  // A fault further down the log may explain the tray's.
+        fail bad_tray
+      }
+    }
+  }
+
+  if version_of(log_path) != version { :log_changed } else { :finished(hole) }
+}
+
+// If the log can't be looked at, reading it whole will say why.
+fn version_of(log_path: Path) -> io.Stat? {
+  io.stat(log_path) catch _ { none }
+}
 
 fn read_whole_log(path: Path) -> LogStream {
   text = io.read_text(path) catch e { fail BadInput { message: e.unquoted() } }
@@ -18,7 +62,7 @@ fn read_whole_log(path: Path) -> LogStream {
   }
 }
 
-type Progress { hole: Hole, seen: Seen }
+type Progress { hole: Hole, repeat_check: RepeatCheck }
 
 fn Progress.add(edit self, folder: Path, take reading: Reading) {
   // All of the batch's trays reach the hole, or else the hole is refused.
@@ -28,7 +72,7 @@ fn Progress.add(edit self, folder: Path, take reading: Reading) {
 
   claim @hole.start == old @hole.start and @hole.settings == old @hole.settings
 
-  for index, file in reading.files { @seen.add(folder, reading.batch.tray(index), file) }
+  for index, file in reading.files { @repeat_check.add(folder, reading.batch.tray(index), file) }
 
   match take reading.outcome {
     :tallied(stretch) => @hole.add(stretch)
@@ -37,7 +81,12 @@ fn Progress.add(edit self, folder: Path, take reading: Reading) {
 }
 
 // Each core holds one scan at a time. Of several bad trays, the shallowest is reported.
-fn follow_log(folder: Path, take log: LogStream, take seen: Seen, settings: Settings) -> Hole {
+fn follow_log(
+  folder: Path,
+  take log: LogStream,
+  take repeat_check: RepeatCheck,
+  settings: Settings,
+) -> Hole {
   claim if succeeds {
     result.settings == settings and result.start == (old log).start()
   }
@@ -49,43 +98,10 @@ fn follow_log(folder: Path, take log: LogStream, take seen: Seen, settings: Sett
     log,
     LogStream.next,
     :in_order,
-    Progress { hole: Hole(start, settings), seen },
+    Progress { hole: Hole(start, settings), repeat_check },
     (take batch) => read_batch(folder, batch, settings),
     (edit progress, take reading) => progress.add(folder, reading),
   )
 
   done.hole
-}
-
-// Reads a long log as its trays are needed. Returns none if the log is short, has any fault,
-// changes meanwhile or may list a file twice, and it should then be read whole.
-fn stream_hole(folder: Path, log_path: Path, settings: Settings) -> Hole? {
-  before = try (io.stat(log_path) catch _ { none })
-  if before.size <= log_stream.chunk_size { return none }
-
-  hole = follow_log(folder, LogStream.open(log_path), :inodes(InodeSet()), settings) catch e {
-    BadInput(bad_tray) = e else return none
-    if has_changed(log_path, before) { return none }
-    _ = read_whole_log(log_path)  // A fault further down the log may explain the tray's.
-    fail bad_tray
-  }
-
-  if has_changed(log_path, before) { none } else { hole }
-}
-
-fn has_changed(path: Path, before: io.Stat) -> Bool {
-  now = io.stat(path) catch _ { return true }
-  now != before
-}
-
-pub fn read_hole(folder: Path, settings: Settings) -> Hole {
-  claim if succeeds { result.settings == settings }
-
-  log_path: Path = "{folder}/{log_name}"
-  if stream_hole(folder, log_path, settings) is some(hole) { return hole }
-
-  follow_log(folder, read_whole_log(log_path), :files(FileSet()), settings) catch e {
-    BadInput(bad_tray) = e else panic("with a whole log and a FileSet, only a tray can fail")
-    fail bad_tray
-  }
 }

@@ -1,4 +1,9 @@
-// Sets of files, which know each one whatever name it's reached by.
+// Refuses a tray whose file the log has already listed under another name, as through a link. The
+// same name given twice never gets this far, since the log's parser refuses it.
+//
+// A tray is a repeat only if its name and an earlier one lead to one file at one moment. An inode
+// that's new rules that out. One that was seen before proves nothing, since a file that's replaced
+// or removed leaves its inode to another.
 import io
 import ./bad_input { BadInput }
 import ./core_log { Tray }
@@ -7,16 +12,20 @@ import ./scan_folder { path_of }
 // How often two names are compared, if one keeps being replaced, before that's called a fault.
 const max_comparisons = 100
 
-// The parser refuses a repeated name, but a file may have several, as through a link.
-pub type Seen = files(FileSet) | inodes(InodeSet)
+pub type RepeatCheck = quick(InodeSet) | exact(FileSet)
 
-// A tray has an inode that was seen before. Only a FileSet can tell whether it's a repeat.
+// Takes little memory, and fails with PossibleRepeat where only the exact check could tell.
+pub fn quick_check() -> RepeatCheck { :quick(InodeSet {}) }
+
+// Keeps every tray's path, and never fails with PossibleRepeat.
+pub fn exact_check() -> RepeatCheck { :exact(FileSet {}) }
+
 pub type PossibleRepeat {}
 
-pub fn Seen.add(edit self, folder: Path, tray: Tray, file: io.Stat) {
+pub fn RepeatCheck.add(edit self, folder: Path, tray: Tray, file: io.Stat) {
   match edit self {
-    :inodes(inodes) => if not inodes.add(file) { fail PossibleRepeat {} }
-    :files(files) => {
+    :quick(inodes) => if not inodes.add(file) { fail PossibleRepeat {} }
+    :exact(files) => {
       path = path_of(folder, tray)
       is_new = files.add(path, file) catch e { fail BadInput { message: e.unquoted() } }
       if is_new { return }
@@ -25,13 +34,11 @@ pub fn Seen.add(edit self, folder: Path, tray: Tray, file: io.Stat) {
   }
 }
 
-// Keeps each file's path, since a file that's replaced or removed leaves its inode to another.
-pub type FileSet { paths: Map<(Int, Int), List<Path>> = Map() }
-
-pub fn FileSet.new() -> FileSet { FileSet {} }
+// The paths that have led to each device and inode.
+type FileSet { paths: Map<(Int, Int), List<Path>> = Map() }
 
 // Returns false if the file was there already.
-pub fn FileSet.add(edit self, path: Path, file: io.Stat) -> Bool {
+fn FileSet.add(edit self, path: Path, file: io.Stat) -> Bool {
   // An inode that was seen before is never enough.
   claim if succeeds { result == not (is_one_file returned true) }
 
@@ -63,14 +70,11 @@ fn leads_to(path: Path, file: io.File) -> Bool {
   io.stat(path) is some(found) and found.is_same_file(file.stat())
 }
 
-// Far smaller than a FileSet, but it can only show that a file is new. Files that were made
-// together tend to have inodes close together, so 64 share an entry.
-pub type InodeSet { groups: Map<(Int, Int), u64> = Map() }
-
-pub fn InodeSet.new() -> InodeSet { InodeSet {} }
+// Files that were made together tend to have inodes close together, so 64 share an entry.
+type InodeSet { groups: Map<(Int, Int), u64> = Map() }
 
 // Returns false if the file's inode was there already.
-pub fn InodeSet.add(edit self, file: io.Stat) -> Bool {
+fn InodeSet.add(edit self, file: io.Stat) -> Bool {
   if file.inode == 0 { return true }  // This disk doesn't number its files.
 
   edit group = @groups.get_or_insert((file.device, file.inode >> 6), 0)
