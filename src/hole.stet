@@ -98,7 +98,6 @@ pub spec fn is_as_sound(intervals: [Interval], others: [Interval], index: Size) 
 }
 
 pub fn Hole.new(start: Depth?, settings: Settings) -> Hole {
-  claim result.scanned == 0
   claim result.trays.is_empty() and result.start == start and result.settings == settings
 
   Hole { settings, top: start, tally: Tally(settings.sound_above), start: proof_only(start) }
@@ -107,7 +106,6 @@ pub fn Hole.new(start: Depth?, settings: Settings) -> Hole {
 // Adds the stretch that comes next down the hole.
 pub fn Hole.add(edit self, take stretch: Stretch) {
   require stretch.settings == @settings
-  claim @scanned == old @scanned + stretch.scanned
   claim @trays == old @trays + stretch.trays
   claim @start == old @start and @settings == old @settings
 

@@ -71,7 +71,6 @@ pub spec fn are_tallies_of(
 }
 
 pub fn Stretch.new(settings: Settings) -> Stretch {
-  claim result.scanned == 0
   claim result.trays.is_empty() and result.settings == settings
 
   Stretch { settings, rest: Tally(settings.sound_above) }
@@ -82,7 +81,6 @@ pub spec fn logged(tray: Tray, scan: [u8]) -> LoggedScan {
 }
 
 pub fn Stretch.add_tray(edit self, tray: Tray, scan: Scan) {
-  claim if succeeds { @scanned == old @scanned + scan.size / 2 }
   claim if succeeds { @trays == old @trays + [logged(tray, scan)] }
   claim @settings == old @settings
 

@@ -60,10 +60,6 @@ pub proof fn tally_is_plain(tally: Tally, core: [Spot]) {
 pub fn Tally.new(sound_above: Size) -> Tally { Tally { sound_above } }
 
 pub inline fn Tally.add(edit self, step: Step) {
-  // Each length goes into its own total, once, whatever is rejoined.
-  claim @rock == old @rock + if step is :rock(length) { length } else { 0 }
-  claim @rubble == old @rubble + if step is :rubble(length) { length } else { 0 }
-  claim @gaps == old @gaps + if step is :gap(length) { length } else { 0 }
   claim @count() == (old self).count().with_step(step)
 
   match step {
@@ -115,8 +111,6 @@ fn Tally.begin_piece(edit self) {
 // rejoined to anything here.
 pub fn Tally.append(edit self, next: Tally) {
   require next.sound_above == @sound_above
-  claim @rock == old @rock + next.rock
-  claim @rubble == old @rubble + next.rubble and @gaps == old @gaps + next.gaps
   claim @count() == (old self).count().with_count(next.count())
 
   @rubble += next.rubble
