@@ -155,15 +155,22 @@ fn is_one_piece(cells: [Cell], first: Int, second: Int) -> Bool {
   cells[first].tray != cells[second].tray and between.all(cell => cell.kind != :rubble)
 }
 
-fn model_totals(cells: [Cell], sound_above: Int) -> Totals {
-  var pieces = List<Int>(), previous: Int? = none
+// The number of each cell's piece, or 0 if it isn't rock.
+fn model_piece_numbers(cells: [Cell]) -> List<Int> {
+  var numbers = List.filled(cells.size, 0), count = 0, previous: Int? = none
   for at, cell in cells {
     if cell.kind is not :rock { continue }
-    if not (previous is some(before) and is_one_piece(cells, before, at)) { pieces.push(0) }
-    pieces[pieces.size - 1] += 1
+    if not (previous is some(before) and is_one_piece(cells, before, at)) { count += 1 }
+    numbers[at] = count
     previous = at
   }
 
+  numbers
+}
+
+fn model_totals(cells: [Cell], sound_above: Int) -> Totals {
+  numbers = model_piece_numbers(cells)
+  pieces = List.filled_by(numbers.max() else 0, index => numbers.count(each => each == index + 1))
   Totals {
     rock: cells.count(cell => cell.kind is :rock),
     rubble: cells.count(cell => cell.kind is :rubble),
@@ -278,19 +285,6 @@ test "a note at either broken face rejoins or parts two pieces, whatever lies be
   hole = run_program(trays, Settings { note_tolerance }, u8(rng.below(256)))
   expect hole.stray_notes.is_empty()
   expect intervals_of(hole)[0].sound == if cause is :handling { 120 } else { 0 }
-}
-
-// The number of each cell's piece, or 0 if it isn't rock.
-fn model_piece_numbers(cells: [Cell]) -> List<Int> {
-  var numbers = List.filled(cells.size, 0), count = 0, previous: Int? = none
-  for at, cell in cells {
-    if cell.kind is not :rock { continue }
-    if not (previous is some(before) and is_one_piece(cells, before, at)) { count += 1 }
-    numbers[at] = count
-    previous = at
-  }
-
-  numbers
 }
 
 // The five fields from `piece` to `break_mm`, for the run that begins at this cell.
