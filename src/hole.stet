@@ -177,6 +177,9 @@ pub fn Hole.page(self, index: Size) -> List<Interval> {
   intervals
 }
 
+// The first interval's number, which is 0 if it gets no row.
+pub fn Hole.first_number(self) -> Int { Int(@page(0)[0].has_row()) }
+
 pub fn Hole.lengths(self) -> Lengths {
   claim result.rock + result.rubble + result.gaps + result.markers == @scanned
 

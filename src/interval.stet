@@ -20,6 +20,9 @@ pub fn Interval.drilled(self) -> Int? { (try @bottom - try @top).units }
 
 pub fn Interval.recovered(self) -> Size { @rock + @rubble }
 
+// The space before the first marker block and after the last is often empty.
+pub fn Interval.has_row(self) -> Bool { @drilled() is not none or @recovered() > 0 }
+
 pub fn Interval.flag(self) -> Flag? {
   // Even one millimeter too many is flagged, with all of the excess, and nothing else is.
   claim if @top is some(top) and @bottom is some(bottom) {

@@ -5,6 +5,7 @@
 import cli
 import io
 import system
+import ./flags
 import ./hole_reader { read_hole }
 import ./piece_list
 import ./report
@@ -66,7 +67,7 @@ fn main() -> u8 {
   // A flag always shows in the exit code, and a clean hole is never said to have one. The codes
   // are written out, so that a slip in a constant can't change these claims too.
   claim every read_hole returned hole {
-    result == 3 or result == if report.has_any_flag(hole) { 1 } else { 0 }
+    result == 3 or result == if flags.has_any_flag(hole) { 1 } else { 0 }
   }
 
   claim (result == 3) == (io.with_stdout failed _)

@@ -1,4 +1,5 @@
 // Writes the rows of the list as CSV. All lengths and depths are in millimeters until then.
+import ./flags { add_interval_flag }
 import ./interval { Flag }
 import ./long_output { LongOutput }
 
@@ -33,7 +34,7 @@ pub data Row {
   flag: Flag?,
 }
 
-pub type Printer {
+pub type CsvWriter {
   files: Str,  // the names of the trays that haven't been reached, each ending in LF
   trays_reached: Size = 0,
   tray_field: Text = "",
@@ -42,14 +43,14 @@ pub type Printer {
   pub readonly rows: ProofOnly<List<Row>> = proof_only([]),  // all that were added
 }
 
-pub fn Printer.new(files: Str) -> Printer {
+pub fn CsvWriter.new(files: Str) -> CsvWriter {
   claim result.rows.is_empty()
 
-  Printer { files, lines: "{headings.join(",")}\n" }
+  CsvWriter { files, lines: "{headings.join(",")}\n" }
 }
 
 // Rows have to come from the top down.
-pub fn Printer.add(edit self, row: Row) {
+pub fn CsvWriter.add(edit self, row: Row) {
   claim @rows == old @rows + [row]
 
   @rows = proof_only(@rows + [row])
@@ -64,7 +65,7 @@ pub fn Printer.add(edit self, row: Row) {
   if @lines.size >= buffer_size { @flush() }
 }
 
-pub fn Printer.flush(edit self) {
+pub fn CsvWriter.flush(edit self) {
   @output.write(@lines)
   @lines.clear()
 }
@@ -94,11 +95,8 @@ fn add_line(edit out: Text, row: Row, tray_field: Str) {
     some(above) => out.add("{above.kind.word},{above.length},")
   }
 
-  match row.flag {
-    none => out.push('\n')
-    some(:over_recovered(excess)) => out.add("OVER-RECOVERED by {excess} mm\n")
-    some(:depth_unknown) => out.add("DEPTH UNKNOWN\n")
-  }
+  if row.flag is some(flag) { add_interval_flag(edit out, flag) }
+  out.push('\n')
 }
 
 fn add_depth(edit out: Text, depth: u64?) {

@@ -27,9 +27,9 @@ test "each row has its own tray's name, though some trays have no row"
     break_above: BreakAbove { kind: :tray_end, length: 0 },
   }
 
-  var printer = Printer("a\nb\nc\nd\n")
-  printer.add(rubble)
-  printer.add(Row {
+  var writer = CsvWriter("a\nb\nc\nd\n")
+  writer.add(rubble)
+  writer.add(Row {
     ..rubble,
     tray: 3,
     min_depth: 5,
@@ -38,7 +38,7 @@ test "each row has its own tray's name, though some trays have no row"
     flag: :over_recovered(4),
   })
 
-  printer.flush()
+  writer.flush()
   expect Stdout.out.utf8_lossy().lines()[1..] == [
     "1,b,2,9,rubble,,,,,,,,DEPTH UNKNOWN",
     "1,d,2,9,rock,0.005,12.040,3,120,yes,tray-end,0,OVER-RECOVERED by 4 mm",

@@ -4,15 +4,15 @@ part proofs/piece_list
 
 import system { Stdout }
 import unix { Stderr }
+import ./flags
 import ./hole as holes { Hole }
 import ./interval { Interval }
 import ./interval_list { page_size }
 import ./long_output { LongOutput }
-import ./piece_csv { BreakAbove, BreakKind, Printer, Rock, Row }
+import ./piece_csv { BreakAbove, BreakKind, CsvWriter, Rock, Row }
 import ./plain_core
 import ./plain_list { rock_in }
 import ./plain_table { is_flagged }
-import ./report
 import ./run_list { Run, RunList }
 import ./stretch { counts_of }
 import ./tally as tallies { Count, Tally }
@@ -20,7 +20,7 @@ import ./tally as tallies { Count, Tally }
 // Prints the list, and returns whether the hole has any flags.
 pub fn print(hole: Hole) -> Bool {
   require hole.settings.keeps_runs
-  claim if succeeds { result == report.has_any_flag(hole) }
+  claim if succeeds { result == flags.has_any_flag(hole) }
 
   // It fails only if output was lost, and nothing is written unchecked.
   claim fails == (LongOutput.write failed _)
@@ -30,10 +30,10 @@ pub fn print(hole: Hole) -> Bool {
   claim add_rows.calls.size == 1
   claim before add_rows(listed, _) { identical(listed, hole) }
 
-  var printer = Printer(hole.files)
+  var writer = CsvWriter(hole.files)
   has_flags = {
-    listed = add_rows(hole, edit printer)
-    printer.flush()
+    listed = add_rows(hole, edit writer)
+    writer.flush()
     listed.has_flags
   } catch lost {
     print_note_flags(hole)
@@ -41,12 +41,12 @@ pub fn print(hole: Hole) -> Bool {
   }
 
   print_note_flags(hole)
-  has_flags or report.has_note_flags(hole)
+  has_flags or flags.has_note_flags(hole)
 }
 
 // If this fails there's nowhere to say so, and the exit code shows the flags anyway.
 fn print_note_flags(hole: Hole) {
-  report.write_note_flags(hole, lines => { _ = Stderr.write(lines) })
+  flags.write_note_flags(hole, lines => { _ = Stderr.write(lines) })
 }
 
 // How far the list has come: how many of each it has passed, and how far along the tray it is.
@@ -64,7 +64,7 @@ fn Cursor.pass(edit self, run: Run) {
 // `rows` has those of each interval in turn.
 data Listed { has_flags: Bool, rows: ProofOnly<List<List<Row>>> }
 
-fn add_rows(hole: Hole, edit printer: Printer) -> Listed {
+fn add_rows(hole: Hole, edit writer: CsvWriter) -> Listed {
   spec all = hole.intervals()
   spec sound_above = hole.settings.sound_above
   proved require hole.settings.keeps_runs
@@ -72,7 +72,7 @@ fn add_rows(hole: Hole, edit printer: Printer) -> Listed {
 
   // The list and the report agree about every interval, and the list has no other rows.
   claim if succeeds {
-    printer.rows == old printer.rows + result.rows.flat_map(rows => rows)
+    writer.rows == old writer.rows + result.rows.flat_map(rows => rows)
   }
 
   claim if succeeds {
@@ -86,22 +86,22 @@ fn add_rows(hole: Hole, edit printer: Printer) -> Listed {
     }
   }
 
-  first_number = report.number_of_first(hole)
+  first_number = hole.first_number()
   var cursor = Cursor {}, has_flags = false
   spec var listed = List<List<Row>>()
   for page in 0..hole.page_count() {
     invariant listed.size == min(page * page_size, all.size)
     invariant has_flags == all[..listed.size].any(each => is_flagged(each))
-    invariant printer.rows == old printer.rows + listed.flat_map(rows => rows)
+    invariant writer.rows == old writer.rows + listed.flat_map(rows => rows)
     invariant has_listed(hole, listed, first_number, cursor)
 
     for index, interval in hole.page(page) {
       invariant listed.size == page * page_size + index
       invariant has_flags == all[..listed.size].any(each => is_flagged(each))
-      invariant printer.rows == old printer.rows + listed.flat_map(rows => rows)
+      invariant writer.rows == old writer.rows + listed.flat_map(rows => rows)
       invariant has_listed(hole, listed, first_number, cursor)
 
-      rows = add_interval(hole, first_number + cursor.interval, interval, edit cursor, edit printer)
+      rows = add_interval(hole, first_number + cursor.interval, interval, edit cursor, edit writer)
       spec listed = listed + [rows]
       has_flags |= interval.flag() is not none
     }
@@ -116,7 +116,7 @@ fn add_interval(
   number: Int,
   interval: Interval,
   edit cursor: Cursor,
-  edit printer: Printer,
+  edit writer: CsvWriter,
 ) -> ProofOnly<List<Row>> {
   proved require hole.settings.keeps_runs, hole.intervals().get(cursor.interval) == interval
   proved require begins_interval(hole, cursor.run, cursor.interval)
@@ -125,7 +125,7 @@ fn add_interval(
       and begins_interval(hole, cursor.run, cursor.interval)
   }
 
-  claim if succeeds { printer.rows == old printer.rows + result }
+  claim if succeeds { writer.rows == old writer.rows + result }
   claim if succeeds {
     plain_list.are_rows_of(result, number, interval, hole.settings.sound_above)
   }
@@ -136,7 +136,7 @@ fn add_interval(
     // This ties the list's tally to the report's.
     invariant has_counted(hole.runs.all, cursor.run, cursor.interval, tally.count())
     invariant piece_length == final_length(tally.count(), hole.runs.all, cursor.run)
-    invariant printer.rows == old printer.rows + rows
+    invariant writer.rows == old writer.rows + rows
       and plain_list.are_placed(rows, number, interval)
     invariant add_up_to(rows, tally.count(), piece_length)
     invariant show_pieces_of(rows, tally.count(), piece_length)
@@ -174,7 +174,7 @@ fn add_interval(
       flag: interval.flag(),
     }
 
-    printer.add(row)
+    writer.add(row)
     proof one_more_row(rows, row, run, above.count(), earlier_length, piece_length)
     spec rows = rows + [row]
   }

@@ -3,9 +3,9 @@ part proofs/report
 
 import cores
 import io
-import printf
 import system { Stdout }
 import ./core_log { Depth }
+import ./flags { add_interval_flag, has_any_flag, has_note_flags, write_note_flags }
 import ./hole { Hole }
 import ./interval { Interval }
 import ./interval_list { page_size }
@@ -21,6 +21,7 @@ const headings: [Str; 10] = [
 // How many digits each column has after its point.
 const places: [Size; 10] = [0, 3, 3, 0, 0, 1, 0, 0, 0, 1]
 
+const top_column = 1
 const column_gap = 2
 
 // A row's numbers, each in units of its last digit. None is printed as a question mark.
@@ -35,12 +36,6 @@ type Summary {
   total: Interval? = none,
   has_flags: Bool = false,
   first_number: Int,  // the first interval's, which is 0 if it gets no row
-}
-
-pub spec fn has_any_flag(hole: Hole) -> Bool {
-  hole.intervals().any(each => is_flagged(each))
-    or hole.stray_notes.size > 0
-    or hole.disagreements.size > 0
 }
 
 // Prints the report, and returns whether it has any flags.
@@ -73,15 +68,24 @@ pub fn print(hole: Hole) -> Bool {
   summary.has_flags or has_note_flags(hole)
 }
 
-fn print_headings(layout: Layout) { Stdout.write(layout.headings()) }
+fn print_headings(layout: Layout) {
+  var line = List<u8>()
+  for column, heading in headings {
+    line.grow_to(layout.ends[column] - heading.size, ' ')
+    line.extend(heading)
+  }
+
+  line.extend("  flag\n")
+  Stdout.write(line)
+}
 
 // A proof can't follow what several cores print, so `pages` keeps a record for it, at no cost.
-type Printer {
+type PageWriter {
   output: LongOutput = LongOutput(),
   pages: ProofOnly<List<List<u8>>> = proof_only([]),
 }
 
-fn Printer.write(edit self, rows: [u8]) {
+fn PageWriter.write(edit self, rows: [u8]) {
   claim io.printed() == rows
   claim if succeeds { @pages == old @pages + [rows] }
 
@@ -89,7 +93,7 @@ fn Printer.write(edit self, rows: [u8]) {
   @pages = proof_only(@pages + [rows])
 }
 
-fn print_rows(hole: Hole, layout: Layout, first_number: Int) -> Printer {
+fn print_rows(hole: Hole, layout: Layout, first_number: Int) -> PageWriter {
   // No row is lost, repeated or out of order.
   claim if succeeds {
     result.pages.flat_map(page => page)
@@ -101,9 +105,9 @@ fn print_rows(hole: Hole, layout: Layout, first_number: Int) -> Printer {
   done = cores.fold(
     List.filled_by(hole.page_count(), page => page),
     :in_order,
-    Printer {},
+    PageWriter {},
     page => layout.rows(hole.page(page), first_number + page * page_size),
-    (edit printer, take rows) => printer.write(rows),
+    (edit writer, take rows) => writer.write(rows),
   )
 
   prove done.pages.size == hole.page_count()
@@ -122,7 +126,7 @@ fn summarize(hole: Hole) -> Summary {
   claim result.covers(all)
   claim result.first_number == Int(plain_table.gets_row(all[0]))
 
-  var summary = Summary { first_number: number_of_first(hole) }
+  var summary = Summary { first_number: hole.first_number() }
   var rows = 0, deepest_top: Depth? = none
   for page in 0..hole.page_count() {
     invariant summary.covers(all[..min(page * page_size, all.size)])
@@ -133,7 +137,7 @@ fn summarize(hole: Hole) -> Summary {
       spec done = all[..page * page_size + index]
       prove all[..page * page_size + index + 1] == done + [interval]
       proof one_more_interval(summary, done, interval)
-      if not has_row(interval) { continue }
+      if not interval.has_row() { continue }
       rows += 1
       deepest_top = interval.top
       if interval.drilled() is not none { add_to_total(edit summary.total, interval) }
@@ -146,19 +150,11 @@ fn summarize(hole: Hole) -> Summary {
 
   if summary.total is some(total) {
     var widest = cells_of(rows, total)
-    widest[1] = deepest_top?.units
+    widest[top_column] = deepest_top?.units
     widen(edit summary.widths, widest)
   }
 
   summary
-}
-
-// The first interval's number is 0 if it gets no row.
-pub fn number_of_first(hole: Hole) -> Int { Int(has_row(hole.page(0)[0])) }
-
-// The space before the first marker block and after the last is often empty.
-fn has_row(interval: Interval) -> Bool {
-  interval.drilled() is not none or interval.recovered() > 0
 }
 
 fn print_total(total: Interval?, layout: Layout) {
@@ -184,33 +180,6 @@ fn print_lengths(hole: Hole) {
 
   Stdout.write("Scanned {hole.scanned} mm = {lengths.rock} rock + {lengths.rubble} rubble")
   Stdout.write(" + {lengths.gaps} gaps + {lengths.markers} markers\n")
-}
-
-pub fn has_note_flags(hole: Hole) -> Bool {
-  hole.stray_notes.size > 0 or hole.disagreements.size > 0
-}
-
-// Passes the STRAY NOTE and NOTES DISAGREE lines to `write`, a page at a time.
-pub fn write_note_flags<E>(hole: Hole, write: fn(Str) fails E) {
-  for notes in hole.stray_notes.chunks(page_size) {
-    var lines = ""
-    for note in notes {
-      lines.add("STRAY NOTE: {printf.replace_control_chars(note.file)} has no break")
-      lines.add(" within {hole.settings.note_tolerance} mm of {note.position} mm\n")
-    }
-
-    write(lines)
-  }
-
-  for rocks in hole.disagreements.chunks(page_size) {
-    var lines = ""
-    for rock in rocks {
-      lines.add("NOTES DISAGREE: the break above {rock.position} mm")
-      lines.add(" in {printf.replace_control_chars(rock.file)}\n")
-    }
-
-    write(lines)
-  }
 }
 
 // The total is of the intervals whose depths are known, which follow one another without a break.
@@ -275,24 +244,13 @@ fn Layout.new(widths: [Size; 10]) -> Layout {
   Layout { ends }
 }
 
-fn Layout.headings(self) -> List<u8> {
-  var line = List<u8>()
-  for column, heading in headings {
-    line.grow_to(@ends[column] - heading.size, ' ')
-    line.extend(heading)
-  }
-
-  line.extend("  flag\n")
-  line
-}
-
 fn Layout.rows(self, intervals: [Interval], first_number: Int) -> List<u8> {
   claim result == plain_table.rows(intervals, first_number, @ends)
 
   var lines = List<u8>()
   lines.reserve_exact(intervals.size * (@ends[9] + 1))
   for index, interval in intervals {
-    if has_row(interval) { @add_row(edit lines, first_number + index, interval) }
+    if interval.has_row() { @add_row(edit lines, first_number + index, interval) }
   }
 
   lines
@@ -334,11 +292,14 @@ fn Layout.add_row(self, edit out: List<u8>, number: Int, interval: Interval) {
   prove out
     == old out + right_aligned(digits(number), @ends[0]) + plain_table.cells(interval, @ends, 9)
 
-  match interval.flag() {
-    none => out.push('\n')
-    some(:over_recovered(excess)) => out.extend("  OVER-RECOVERED by {excess} mm\n")
-    some(:depth_unknown) => out.extend("  DEPTH UNKNOWN\n")
+  if interval.flag() is some(flag) {
+    var words = ""
+    add_interval_flag(edit words, flag)
+    out.extend("  ")
+    out.extend(words)
   }
+
+  out.push('\n')
 }
 
 // Writes a cell backward, from its column's end. If the column were too narrow, this would panic

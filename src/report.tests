@@ -1,4 +1,5 @@
 // Compares the report with a plain one, which makes a text for every cell and then measures them.
+import printf
 import random
 import system { FakeStdout }
 import unicode
