@@ -7,7 +7,7 @@ import ./interval { Interval }
 import ./interval_list { IntervalList, page_size }
 import ./notes { Cause }
 import ./plain_core { LoggedScan, PlainHole, Spot, cores, depths, laid_out }
-import ./run_list { RunList }
+import ./segment_list { SegmentList }
 import ./stretch as stretches { Settings, Place, Stretch, last_core }
 import ./tally as tallies { Tally, is_more_noted }
 
@@ -28,8 +28,8 @@ pub type Hole {
   pub readonly stray_notes: List<Place> = [],
   // the rock below each break with both kinds of note
   pub readonly disagreements: List<Place> = [],
-  pub readonly runs: RunList = RunList(),  // if the settings keep them
-  pub readonly files: Text = "",           // the names of those runs' trays, each ending in LF
+  pub readonly segments: SegmentList = SegmentList(),  // if the settings keep them
+  pub readonly files: Text = "",  // the names of those segments' trays, each ending in LF
   finished: IntervalList = IntervalList(),
   passed: Lengths = Lengths {},  // the finished intervals, and their marker blocks
   top: Depth?,                   // where the interval that's being tallied began
@@ -38,7 +38,7 @@ pub type Hole {
   pub readonly trays: ProofOnly<List<LoggedScan>> = proof_only([]),
 }
   claim has_followed(@finished.all, @top, @tally, @plain())
-  claim if @settings.keeps_runs { stretches.are_runs_of(@runs.all, @plain().spots) }
+  claim if @settings.keeps_segments { stretches.are_segments_of(@segments.all, @plain().spots) }
   claim @scanned == @trays.sum(tray => tray.scan.size / 2)
   claim @stray_notes.map(note => note.position)
     == @trays.flat_map(tray => tray.stray_notes(@settings))
@@ -141,8 +141,8 @@ pub fn Hole.add(edit self, take stretch: Stretch) {
   prove laid_out(@trays, @settings) == above + below
   @passed.markers += stretch.markers
   @scanned += stretch.scanned
-  proof stretches.joined_runs(@runs.all, above, stretch.runs.all, below)
-  @runs.append(stretch.runs)
+  proof stretches.joined_segments(@segments.all, above, stretch.segments.all, below)
+  @segments.append(stretch.segments)
   @files.add(stretch.files)
   @stray_notes.append(stretch.into_stray_notes())
 }

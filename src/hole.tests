@@ -1,6 +1,6 @@
 import ./core_log { Tray }
 import ./notes { Note, Noted }
-import ./run_list { Run }
+import ./segment { Segment }
 import ./samples { intervals_of, scan_of }
 import ./scan { Kind, Scan }
 import ./stretch { MarkerMismatch }
@@ -80,21 +80,21 @@ test "notes disagree about a break that crosses several stretches, but not a mar
   expect hole.disagreements == [Place { file: "d", position: 3 }]
 }
 
-test "a hole keeps its runs and their notes, but only if it's asked to" {
-  keeps_runs = each(false, true)
-  var hole = Hole(0.0, Settings { keeps_runs })
+test "a hole keeps its segments and their notes, but only if it's asked to" {
+  keeps_segments = each(false, true)
+  var hole = Hole(0.0, Settings { keeps_segments })
   notes = [Note(:natural, 63), Note(:handling, 58)]
   hole.add_tray(Tray { file: "a", notes }, scan_of([(:rock, 60), (:crack, 2), (:rock, 1)]))
-  runs: List<Run> = [
-    Run { what: :tray_end },
-    Run { what: :rock, length: 60 },
-    Run { what: :gap, length: 2, noted: Noted.of(:handling) },
-    Run { what: :rock, length: 1 },
-    Run { what: :tray_end, noted: Noted.of(:natural) },
+  segments: List<Segment> = [
+    Segment { kind: :tray_end },
+    Segment { kind: :rock, length: 60 },
+    Segment { kind: :gap, length: 2, noted: Noted.of(:handling) },
+    Segment { kind: :rock, length: 1 },
+    Segment { kind: :tray_end, noted: Noted.of(:natural) },
   ]
-  kept = List.filled_by(hole.runs.count(), index => hole.runs.get(index))
-  expect kept == if keeps_runs { runs } else { [] }
-  expect hole.files == if keeps_runs { "a\n" } else { "" }
+  kept = List.filled_by(hole.segments.count(), index => hole.segments.get(index))
+  expect kept == if keeps_segments { segments } else { [] }
+  expect hole.files == if keeps_segments { "a\n" } else { "" }
 }
 
 // The first interval of a tray in which a speck is at most 2 mm long.

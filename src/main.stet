@@ -53,7 +53,7 @@ fn Options.settings(self) -> Settings {
     note_tolerance: @note_tolerance,
     max_speck: @max_speck,
     thresholds,
-    keeps_runs: @pieces,
+    keeps_segments: @pieces,
   }
 }
 

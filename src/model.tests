@@ -375,7 +375,7 @@ test "the list matches the model" (
     sound_above,
     note_tolerance,
     max_speck: any_max_speck(seed),
-    keeps_runs: true,
+    keeps_segments: true,
   }
 
   drilling = Drilling { has_start, step: 1 + Int(seed) % 30 }
@@ -388,7 +388,7 @@ test "a natural note at a row's from_mm opens the break above it, and no other" 
   seed: u32,
   note_tolerance: Small,
 ) {
-  settings = Settings { note_tolerance, max_speck: any_max_speck(seed), keeps_runs: true }
+  settings = Settings { note_tolerance, max_speck: any_max_speck(seed), keeps_segments: true }
   var trays = random_trays(seed)
   before = list_of(run_program(trays, settings))
   var breaks = before.map(row => field(row, 10))

@@ -13,13 +13,14 @@ import ./piece_csv { BreakAbove, BreakKind, CsvWriter, Rock, Row }
 import ./plain_core
 import ./plain_list { rock_in }
 import ./plain_table { is_flagged }
-import ./run_list { Run, RunList }
+import ./segment { Segment }
+import ./segment_list { SegmentList }
 import ./stretch { counts_of }
 import ./tally as tallies { Count, Tally }
 
 // Prints the list, and returns whether the hole has any flags.
 pub fn print(hole: Hole) -> Bool {
-  require hole.settings.keeps_runs
+  require hole.settings.keeps_segments
   claim if succeeds { result == flags.has_any_flag(hole) }
 
   // It fails only if output was lost, and nothing is written unchecked.
@@ -50,14 +51,14 @@ fn print_note_flags(hole: Hole) {
 }
 
 // How far the list has come: how many of each it has passed, and how far along the tray it is.
-data Cursor { interval: Size = 0, run: Size = 0, tray_ends: Size = 0, position: Size = 0 }
+data Cursor { interval: Size = 0, segment: Size = 0, tray_ends: Size = 0, position: Size = 0 }
 
-fn Cursor.pass(edit self, run: Run) {
-  @run += 1
-  if run.what is :tray_end {
+fn Cursor.pass(edit self, segment: Segment) {
+  @segment += 1
+  if segment.kind is :tray_end {
     (@tray_ends, @position) = (@tray_ends + 1, 0)
   } else {
-    @position += run.length
+    @position += segment.length
   }
 }
 
@@ -67,7 +68,7 @@ data Listed { has_flags: Bool, rows: ProofOnly<List<List<Row>>> }
 fn add_rows(hole: Hole, edit writer: CsvWriter) -> Listed {
   spec all = hole.intervals()
   spec sound_above = hole.settings.sound_above
-  proved require hole.settings.keeps_runs
+  proved require hole.settings.keeps_segments
   claim if succeeds { result.has_flags == all.any(each => is_flagged(each)) }
 
   // The list and the report agree about every interval, and the list has no other rows.
@@ -118,11 +119,11 @@ fn add_interval(
   edit cursor: Cursor,
   edit writer: CsvWriter,
 ) -> ProofOnly<List<Row>> {
-  proved require hole.settings.keeps_runs, hole.intervals().get(cursor.interval) == interval
-  proved require begins_interval(hole, cursor.run, cursor.interval)
+  proved require hole.settings.keeps_segments, hole.intervals().get(cursor.interval) == interval
+  proved require begins_interval(hole, cursor.segment, cursor.interval)
   claim if succeeds {
     cursor.interval == old cursor.interval + 1
-      and begins_interval(hole, cursor.run, cursor.interval)
+      and begins_interval(hole, cursor.segment, cursor.interval)
   }
 
   claim if succeeds { writer.rows == old writer.rows + result }
@@ -132,25 +133,28 @@ fn add_interval(
 
   var tally = Tally(hole.settings.sound_above), piece_length: Size = 0, break_length: Size = 0
   spec var rows = List<Row>()
-  while cursor.run < hole.runs.count() {
+  while cursor.segment < hole.segments.count() {
     // This ties the list's tally to the report's.
-    invariant has_counted(hole.runs.all, cursor.run, cursor.interval, tally.count())
-    invariant piece_length == final_length(tally.count(), hole.runs.all, cursor.run)
+    invariant has_counted(hole.segments.all, cursor.segment, cursor.interval, tally.count())
+    invariant piece_length == final_length(tally.count(), hole.segments.all, cursor.segment)
     invariant writer.rows == old writer.rows + rows
       and plain_list.are_placed(rows, number, interval)
     invariant add_up_to(rows, tally.count(), piece_length)
     invariant show_pieces_of(rows, tally.count(), piece_length)
 
-    (start, run) = (cursor.position, hole.runs.get(cursor.run))
-    if run.what is :marker { break }
+    (start, segment) = (cursor.position, hole.segments.get(cursor.segment))
+    if segment.kind is :marker { break }
 
     spec earlier_length = piece_length
     above = tally
-    tally.add_run(run)
-    cursor.pass(run)
+    tally.add_segment(segment)
+    cursor.pass(segment)
     var rock: Rock? = none
-    if run.what is :rock {
-      if tally.pieces > above.pieces { piece_length = whole_piece(tally, hole.runs, cursor.run) }
+    if segment.kind is :rock {
+      if tally.pieces > above.pieces {
+        piece_length = whole_piece(tally, hole.segments, cursor.segment)
+      }
+
       rock = Rock {
         piece: tally.pieces,
         piece_length,
@@ -159,8 +163,8 @@ fn add_interval(
       }
     }
 
-    break_length = if run.what is :rock { 0 } else { break_length + run.length }
-    if run.what is not :rock | :rubble { continue }
+    break_length = if segment.kind is :rock { 0 } else { break_length + segment.length }
+    if segment.kind is not :rock | :rubble { continue }
 
     (min_depth, max_depth) = depth_range(interval, above.rock + above.rubble)
     row = Row {
@@ -175,30 +179,31 @@ fn add_interval(
     }
 
     writer.add(row)
-    proof one_more_row(rows, row, run, above.count(), earlier_length, piece_length)
+    proof one_more_row(rows, row, segment, above.count(), earlier_length, piece_length)
     spec rows = rows + [row]
   }
 
-  proof tally_is_the_reports(hole, cursor.run, cursor.interval, tally)
-  if cursor.run < hole.runs.count() { cursor.pass(hole.runs.get(cursor.run)) }
+  proof tally_is_the_reports(hole, cursor.segment, cursor.interval, tally)
+  if cursor.segment < hole.segments.count() { cursor.pass(hole.segments.get(cursor.segment)) }
 
   cursor.interval += 1
   proof_only(rows)
 }
 
-// The length that a tally's last piece will have, once the runs from `start` on have been added.
-fn whole_piece(tally: Tally, runs: RunList, start: Size) -> Size {
+// The length that a tally's last piece will have, once the segments from `start` on have been
+// added.
+fn whole_piece(tally: Tally, segments: SegmentList, start: Size) -> Size {
   require tally.pieces > 0
-  claim result == final_length(tally.count(), runs.all, start)
+  claim result == final_length(tally.count(), segments.all, start)
 
   var ahead = tally
-  for index in start..runs.count() {
-    invariant final_length(ahead.count(), runs.all, index)
-      == final_length(tally.count(), runs.all, start)
+  for index in start..segments.count() {
+    invariant final_length(ahead.count(), segments.all, index)
+      == final_length(tally.count(), segments.all, start)
 
-    run = runs.get(index)
-    if run.what is :marker or (run.what is :rock and not ahead.rejoins_next()) { break }
-    ahead.add_run(run)
+    segment = segments.get(index)
+    if segment.kind is :marker or (segment.kind is :rock and not ahead.rejoins_next()) { break }
+    ahead.add_segment(segment)
   }
 
   ahead.last_piece

@@ -6,13 +6,13 @@ import ./core_log { Depth }
 import ./interval { Interval }
 import ./notes { Cause, Note, Noted }
 import ./plain_scan
-import ./run_list { What }
+import ./segment { SegmentKind }
 import ./stretch { Settings }
 
 // One millimeter of core, or either end of a tray, `at` so far from the tray's start. Only a marker
 // block's first millimeter has a depth. Rock has notes only at the end of a noted speck, and
 // they're about a break of no length just below it.
-pub spec data Spot { what: What, at: Int, noted: Noted = Noted {}, depth: Depth? = none }
+pub spec data Spot { kind: SegmentKind, at: Int, noted: Noted = Noted {}, depth: Depth? = none }
 
 // A tray's scan, and the log's `marker`, `handling` and `natural` lines for it.
 pub spec data LoggedScan { scan: List<u8>, marker_depths: List<Depth>, notes: List<Note> }
@@ -67,19 +67,19 @@ pub spec fn LoggedScan.speck_notes(self, settings: Settings, end: Int) -> Noted 
 
 pub spec fn LoggedScan.spot(self, settings: Settings, at: Int) -> Spot {
   if @is_rock(settings, at) {
-    return Spot { what: :rock, at, noted: @speck_notes(settings, at + 1) }
+    return Spot { kind: :rock, at, noted: @speck_notes(settings, at + 1) }
   }
 
   thresholds = settings.thresholds
-  what: What = match plain_scan.kind(@scan, thresholds, at) {
+  kind: SegmentKind = match plain_scan.kind(@scan, thresholds, at) {
     :rubble => :rubble
     :marker => :marker
     else => :gap
   }
 
   noted = @noted(settings, at)
-  if not plain_scan.begins_block(@scan, thresholds, at) { return Spot { what, at, noted } }
-  Spot { what, at, noted, depth: @marker_depths.get(plain_scan.block_count(@scan, thresholds, at)) }
+  if not plain_scan.begins_block(@scan, thresholds, at) { return Spot { kind, at, noted } }
+  Spot { kind, at, noted, depth: @marker_depths.get(plain_scan.block_count(@scan, thresholds, at)) }
 }
 
 pub spec fn LoggedScan.millimeters(self, settings: Settings) -> [Spot] {
@@ -92,7 +92,7 @@ pub spec fn LoggedScan.millimeters(self, settings: Settings) -> [Spot] {
 }
 
 pub spec fn LoggedScan.end(self, settings: Settings, at: Int) -> Spot {
-  Spot { what: :tray_end, at, noted: @noted(settings, at) }
+  Spot { kind: :tray_end, at, noted: @noted(settings, at) }
 }
 
 // A tray's millimeters, between its two ends.
@@ -129,12 +129,14 @@ pub spec fn cores(spots: [Spot]) -> [List<Spot>] {
   earlier[..earlier.size - 1] + [earlier[earlier.size - 1] + [last]]
 }
 
-pub spec fn length_of(core: [Spot], what: What) -> Int { core.count(spot => spot.what == what) }
+pub spec fn length_of(core: [Spot], kind: SegmentKind) -> Int {
+  core.count(spot => spot.kind == kind)
+}
 
 // All that follows the last rock, and any notes on a speck at its end.
 pub spec fn last_break(core: [Spot]) -> [Spot] {
   last = core.last() else return []
-  if last.what is not :rock { return last_break(core[..core.size - 1]) + [last] }
+  if last.kind is not :rock { return last_break(core[..core.size - 1]) + [last] }
   if last.noted == Noted {} { [] } else { [last] }
 }
 
@@ -165,7 +167,7 @@ pub spec fn notes_disagree(core: [Spot]) -> Bool {
 pub spec fn disagreements(spots: [Spot]) -> [Int] {
   last = spots.last() else return []
   above = spots[..spots.size - 1]
-  is_below_one = last.what is :rock and notes_disagree(cores(above)[depths(above).size])
+  is_below_one = last.kind is :rock and notes_disagree(cores(above)[depths(above).size])
   if is_below_one { disagreements(above) + [last.at] } else { disagreements(above) }
 }
 
@@ -178,7 +180,7 @@ pub spec fn pieces(core: [Spot]) -> [Int] {
   last = core.last() else return []
   above = core[..core.size - 1]
   earlier = pieces(above)
-  if last.what is not :rock { return earlier }
+  if last.kind is not :rock { return earlier }
 
   if earlier.last() is some(piece) and is_one_piece(last_break(above)) {
     earlier[..earlier.size - 1] + [piece + 1]
@@ -217,10 +219,10 @@ pub proof fn only_specks_become_rock(tray: LoggedScan, settings: Settings, at: S
   spec (scan, thresholds) = (tray.scan, settings.thresholds)
   spec (spot, plain) =
     (tray.spot(settings, at), tray.spot(Settings { ..settings, max_speck: 0 }, at))
-  claim (plain.what is :rock) == (plain_scan.kind(scan, thresholds, at) is :rock)
-  claim if plain.what is :rock { plain.noted == Noted {} }
+  claim (plain.kind is :rock) == (plain_scan.kind(scan, thresholds, at) is :rock)
+  claim if plain.kind is :rock { plain.noted == Noted {} }
   claim if plain_scan.is_in_speck(scan, thresholds, settings.max_speck, at) {
-    spot.what is :rock and plain_scan.kind(scan, thresholds, at) is :crack
+    spot.kind is :rock and plain_scan.kind(scan, thresholds, at) is :crack
   } else {
     spot == plain
   }

@@ -89,8 +89,8 @@ inline fn Block.changes(self, previous: Block) -> u64 {
 // No kind is like this, so a span begins at a tray's first millimeter.
 const before_tray = Block { marker: u64.max_value() }
 
-// A span is a run of millimeters of one kind. None is empty, and as they're found, neighbors are of
-// different kinds. One Spans is used for tray after tray, so that its list is made only once.
+// A span is a part of a tray that's all of one kind. None is empty, and as they're found, neighbors
+// are of different kinds. One Spans is used for tray after tray, so its list is made only once.
 pub type Spans {
   pub readonly count: Size = 0,
   pub readonly marker_blocks: Size = 0,
@@ -133,7 +133,7 @@ pub spec fn Spans.are_of(self, scan: [u8], thresholds: Thresholds) -> Bool {
 }
 
 // From `start` to `end` is one whole span.
-pub spec fn is_run(scan: [u8], thresholds: Thresholds, start: Int, end: Int) -> Bool {
+pub spec fn is_span(scan: [u8], thresholds: Thresholds, start: Int, end: Int) -> Bool {
   0 <= start < end <= scan.size / 2
     and plain_scan.begins_span(scan, thresholds, start)
     and every at in start..end {
@@ -141,13 +141,13 @@ pub spec fn is_run(scan: [u8], thresholds: Thresholds, start: Int, end: Int) -> 
     }
 }
 
-pub proof fn spans_are_runs(spans: Spans, scan: [u8], thresholds: Thresholds) {
+pub proof fn bounds_are_spans(spans: Spans, scan: [u8], thresholds: Thresholds) {
   require spans.are_of(scan, thresholds)
   claim every index in 0..spans.count {
-    is_run(scan, thresholds, spans.start(index), spans.start(index + 1))
+    is_span(scan, thresholds, spans.start(index), spans.start(index + 1))
   }
 
-  starts_are_runs(scan, thresholds, scan.size / 2)
+  starts_are_spans(scan, thresholds, scan.size / 2)
 }
 
 pub fn Spans.find(edit self, scan: Scan, thresholds: Thresholds) {

@@ -1,13 +1,14 @@
-// Tallies a run of trays without knowing what lies above them, so that each core of the processor
-// can work on its own part of a hole.
-part proofs/disagreements, proofs/runs, proofs/specks, proofs/stretch
+// Tallies a stretch of trays without knowing what lies above them, so that each core of the
+// processor can work on its own part of a hole.
+part proofs/disagreements, proofs/segments, proofs/specks, proofs/stretch
 
 import ./core_log { Depth, Tray }
 import ./notes { Cause, Note, Noted }
 import ./plain_core { LoggedScan, Spot, cores, depths, laid_out, notes_on }
 import ./plain_scan
-import ./run_list { Run, RunList, What }
-import ./scan { Kind, Scan, Spans, Thresholds, is_run, kind_at, spans_are_runs }
+import ./segment { Segment, SegmentKind }
+import ./segment_list { SegmentList }
+import ./scan { Kind, Scan, Spans, Thresholds, is_span, kind_at, bounds_are_spans }
 import ./tally as tallies { Tally, ends_in_rock }
 
 pub data Settings {
@@ -15,7 +16,7 @@ pub data Settings {
   note_tolerance: Size = 5,
   max_speck: Size = 0,
   thresholds: Thresholds = Thresholds {},
-  keeps_runs: Bool = false,  // Only the list needs them.
+  keeps_segments: Bool = false,  // Only the list needs them.
 }
 
 // A millimeter of a tray.
@@ -37,15 +38,15 @@ pub type Stretch {
   pub readonly markers: Size = 0,
   pub readonly sections: List<Section> = [],
   pub readonly rest: Tally,  // what follows the last marker block
-  pub readonly runs: RunList = RunList(),  // if the settings keep them
-  pub readonly files: Text = "",  // the names of those runs' trays, each ending in LF
+  pub readonly segments: SegmentList = SegmentList(),  // if the settings keep them
+  pub readonly files: Text = "",  // the names of those segments' trays, each ending in LF
   spans: Spans = Spans(),  // of the latest tray
   noted: List<Note> = [],  // its notes, each moved into the span that it's about, in order
   pub readonly trays: ProofOnly<List<LoggedScan>> = proof_only([]),  // all that were added
 }
   claim are_tallies_of(@sections, @rest, laid_out(@trays, @settings), @settings.sound_above)
   claim are_places_of(@disagreements, @first_rock, laid_out(@trays, @settings))
-  claim if @settings.keeps_runs { are_runs_of(@runs.all, laid_out(@trays, @settings)) }
+  claim if @settings.keeps_segments { are_segments_of(@segments.all, laid_out(@trays, @settings)) }
   claim @scanned == @trays.sum(tray => tray.scan.size / 2)
   claim @stray_notes.map(note => note.position)
     == @trays.flat_map(tray => tray.stray_notes(@settings))
@@ -177,9 +178,9 @@ pub fn Stretch.add_tray(edit self, tray: Tray, scan: Scan) {
     before_end,
     tally,
   )
-  if @settings.keeps_runs {
-    add_runs(
-      edit @runs,
+  if @settings.keeps_segments {
+    add_segments(
+      edit @segments,
       proof_only(logged(tray, scan)),
       scan,
       @settings,
@@ -207,10 +208,10 @@ fn absorb_specks(
 ) {
   proved require tray.scan == scan, spans.are_of(scan, settings.thresholds)
   proved require are_noted(noted, tray, settings)
-  claim are_read(spans, tray, settings)
+  claim are_merged(spans, tray, settings)
 
   spec found = spans.bounds()
-  proof spans_are_runs(spans, scan, settings.thresholds)
+  proof bounds_are_spans(spans, scan, settings.thresholds)
   prove found.size == spans.count + 1 and found[0] == 0 and found[spans.count] == scan.size / 2
   prove every index in 1..found.size {
     is_found(scan, settings.thresholds, found[index - 1], found[index])
@@ -222,8 +223,9 @@ fn absorb_specks(
     invariant kept <= index and (kept == 0) == (index == 0) and spans.bounds()[0] == 0
     invariant every at in index..found.size { spans.bounds()[at] == found[at] }
     invariant are_passed(noted, notes_passed, found[index])
-    invariant are_read_runs(spans.bounds()[..kept], tray, settings)
-    invariant kept == 0 or begins_run(tray, settings, spans.bounds()[kept - 1], found[index])
+    invariant are_merged_spans(spans.bounds()[..kept], tray, settings)
+    invariant kept == 0
+      or begins_merged_span(tray, settings, spans.bounds()[kept - 1], found[index])
     invariant goes_on == goes_on_at(tray, settings, found[index])
 
     (start, end) = (spans.start(index), spans.start(index + 1))
@@ -235,13 +237,13 @@ fn absorb_specks(
       proof passed_notes(noted, first_note, notes_passed, start, end)
       proof notes_in_speck(tray, settings, noted, :handling, start, end)
       proof notes_in_speck(tray, settings, noted, :natural, start, end)
-      proof speck_joins_run(tray, settings, spans.bounds()[kept - 1], start, end)
+      proof speck_joins_span(tray, settings, spans.bounds()[kept - 1], start, end)
       goes_on = not has_note
     } else if goes_on {
-      proof rock_joins_run(tray, settings, spans.bounds()[kept - 1], start, end)
+      proof rock_joins_span(tray, settings, spans.bounds()[kept - 1], start, end)
       goes_on = false
     } else {
-      proof span_begins_run(tray, settings, start, end)
+      proof span_stays_apart(tray, settings, start, end)
       spans.set_start(kept, start)
       kept += 1
     }
@@ -252,7 +254,7 @@ fn absorb_specks(
 
 // Whether the span from `start` to `end` is a speck.
 inline fn is_speck(scan: Scan, settings: Settings, start: Size, end: Size) -> Bool {
-  proved require is_run(scan, settings.thresholds, start, end)
+  proved require is_span(scan, settings.thresholds, start, end)
   claim result == plain_scan.is_speck(scan, settings.thresholds, settings.max_speck, start, end)
 
   end - start <= settings.max_speck
@@ -263,9 +265,9 @@ inline fn is_speck(scan: Scan, settings: Settings, start: Size, end: Size) -> Bo
     and kind_at(scan, end, settings.thresholds) is :rock
 }
 
-// `above` is the core that `runs` has so far.
-fn add_runs(
-  edit runs: RunList,
+// `above` is the core that `segments` has so far.
+fn add_segments(
+  edit segments: SegmentList,
   tray: ProofOnly<LoggedScan>,
   scan: Scan,
   settings: Settings,
@@ -275,36 +277,41 @@ fn add_runs(
   above: ProofOnly<List<Spot>>,
 ) {
   proved require tray.scan == scan, has_each_depth(tray, settings)
-  proved require are_read(spans, tray, settings)
-  proved require are_noted(noted, tray, settings), are_runs_of(runs.all, above)
+  proved require are_merged(spans, tray, settings)
+  proved require are_noted(noted, tray, settings), are_segments_of(segments.all, above)
   proved require ends.upper == tray.noted(settings, 0),
     ends.lower == tray.noted(settings, scan.size / 2)
-  claim are_runs_of(runs.all, above + tray.spots(settings))
+  claim are_segments_of(segments.all, above + tray.spots(settings))
 
   spec (begun, spots) = (above + [tray.end(settings, 0)], tray.millimeters(settings))
   (upper, lower) =
-    (Run { what: :tray_end, noted: ends.upper }, Run { what: :tray_end, noted: ends.lower })
-  proof one_more_run(runs.all, above, upper, [tray.end(settings, 0)])
-  runs.push(upper)
+    (Segment { kind: :tray_end, noted: ends.upper }, Segment { kind: :tray_end, noted: ends.lower })
+  proof one_more_segment(segments.all, above, upper, [tray.end(settings, 0)])
+  segments.push(upper)
   var notes_passed = 0
   for index in 0..spans.count {
     invariant are_passed(noted, notes_passed, spans.start(index))
-    invariant are_runs_of(runs.all, begun + spots[..spans.start(index)])
+    invariant are_segments_of(segments.all, begun + spots[..spans.start(index)])
 
     (start, end) = (spans.start(index), spans.start(index + 1))
     spec first_note = notes_passed
     spec span = PlainSpan { above: begun, tray, settings, start, end }
-    what = what_is(kind_at(scan, start, settings.thresholds))
-    run = Run { what, length: end - start, noted: pass_notes(noted, end, edit notes_passed) }
-    proof span_is_run(span, runs.all, run, noted, first_note, notes_passed)
-    runs.push(run)
+    kind = segment_kind(kind_at(scan, start, settings.thresholds))
+    segment = Segment {
+      kind,
+      length: end - start,
+      noted: pass_notes(noted, end, edit notes_passed),
+    }
+
+    proof span_is_segment(span, segments.all, segment, noted, first_note, notes_passed)
+    segments.push(segment)
   }
 
-  proof one_more_run(runs.all, begun + spots, lower, [tray.end(settings, scan.size / 2)])
-  runs.push(lower)
+  proof one_more_segment(segments.all, begun + spots, lower, [tray.end(settings, scan.size / 2)])
+  segments.push(lower)
 }
 
-table what_is(kind: Kind) -> What {
+table segment_kind(kind: Kind) -> SegmentKind {
   :rock          => :rock
   :rubble        => :rubble
   :gap or :crack => :gap

@@ -4,7 +4,7 @@ part proofs/tally
 
 import ./notes { Noted }
 import ./plain_core { Spot, length_of, notes_on }
-import ./run_list { Run, What }
+import ./segment { Segment, SegmentKind }
 
 // What's met on the way along the core. A crack is a gap here.
 pub type Step = rock(Size) | rubble(Size) | gap(Size) | tray_end | notes(Noted)
@@ -79,18 +79,18 @@ pub inline fn Tally.add(edit self, step: Step) {
   }
 }
 
-pub fn Tally.add_run(edit self, run: Run) {
-  claim @count() == (old self).count().with_run(run)
+pub fn Tally.add_segment(edit self, segment: Segment) {
+  claim @count() == (old self).count().with_segment(segment)
 
-  match run.what {
-    :rock => @add(:rock(run.length))
-    :rubble => @add(:rubble(run.length))
-    :gap => @add(:gap(run.length))
+  match segment.kind {
+    :rock => @add(:rock(segment.length))
+    :rubble => @add(:rubble(segment.length))
+    :gap => @add(:gap(segment.length))
     :tray_end => @add(:tray_end)
     :marker => panic("a marker block ends a tally")
   }
 
-  @add(:notes(run.noted))
+  @add(:notes(segment.noted))
 }
 
 // Whether the next rock would be part of the last piece.

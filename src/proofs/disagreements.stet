@@ -5,7 +5,7 @@ part of stretch
 pub spec fn first_rock_in(spots: [Spot]) -> Int? {
   last = spots.last() else return none
   earlier = first_rock_in(spots[..spots.size - 1])
-  if earlier is none and last.what is :rock { last.at } else { earlier }
+  if earlier is none and last.kind is :rock { last.at } else { earlier }
 }
 
 pub spec fn are_places_of(found: [Place], first_rock: Place?, spots: [Spot]) -> Bool {
@@ -19,23 +19,23 @@ pub spec fn are_places_of(found: [Place], first_rock: Place?, spots: [Spot]) -> 
     }
 }
 
-proof fn no_rock_no_places(spots: [Spot], run: [Spot]) {
-  require every spot in run { spot.what is not :rock }
-  claim plain_core.disagreements(spots + run) == plain_core.disagreements(spots)
-  claim first_rock_in(spots + run) == first_rock_in(spots)
+proof fn no_rock_no_places(spots: [Spot], added: [Spot]) {
+  require every spot in added { spot.kind is not :rock }
+  claim plain_core.disagreements(spots + added) == plain_core.disagreements(spots)
+  claim first_rock_in(spots + added) == first_rock_in(spots)
 
-  if run.size > 0 { no_rock_no_places(spots, run[..run.size - 1]) }
+  if added.size > 0 { no_rock_no_places(spots, added[..added.size - 1]) }
 }
 
-// Only the first millimeter of a run of rock has a break above it.
-proof fn rock_places(spots: [Spot], run: [Spot], noted: Noted) {
-  require tallies.is_unbroken_rock(run, noted)
-  claim plain_core.disagreements(spots + run)
+// Only the first millimeter of unbroken rock has a break above it.
+proof fn rock_places(spots: [Spot], added: [Spot], noted: Noted) {
+  require tallies.is_unbroken_rock(added, noted)
+  claim plain_core.disagreements(spots + added)
     == plain_core.disagreements(spots)
-      + if plain_core.notes_disagree(last_core(spots)) { [run[0].at] } else { [] }
-  claim first_rock_in(spots + run) == (first_rock_in(spots) else run[0].at)
+      + if plain_core.notes_disagree(last_core(spots)) { [added[0].at] } else { [] }
+  claim first_rock_in(spots + added) == (first_rock_in(spots) else added[0].at)
 
-  if run.size > 1 { rock_places(spots, run[..run.size - 1], Noted {}) }
+  if added.size > 1 { rock_places(spots, added[..added.size - 1], Noted {}) }
 }
 
 proof fn span_places(span: PlainSpan, sections: [Section], tally: Tally) {
@@ -90,7 +90,7 @@ proof fn one_more_below(above: [Spot], below: [Spot], sound_above: Int) {
   spec last = below[below.size - 1]
   spec alone = plain_core.notes_disagree(last_core(earlier))
   spec joined = plain_core.notes_disagree(last_core(above + earlier))
-  claim if last.what is :rock and joined != alone {
+  claim if last.kind is :rock and joined != alone {
     joined
       and at_join(above, earlier, sound_above).is_empty()
       and plain_core.disagreements(earlier).is_empty()
@@ -117,7 +117,7 @@ proof fn first_rock_is_counted(spots: [Spot], sound_above: Int) {
 
 // No rock has a depth written on it.
 spec fn are_marked_well(spots: [Spot]) -> Bool {
-  every spot in spots { spot.what is not :rock or spot.depth is none }
+  every spot in spots { spot.kind is not :rock or spot.depth is none }
 }
 
 proof fn trays_are_marked_well(trays: [LoggedScan], settings: Settings) {

@@ -141,15 +141,15 @@ proof fn block_matches_plain(
   bits_count_blocks(scan, thresholds, (changes & block.marker) >> seen, at, 0, 64 - seen)
 }
 
-proof fn starts_are_runs(scan: [u8], thresholds: Thresholds, end: Int) {
+proof fn starts_are_spans(scan: [u8], thresholds: Thresholds, end: Int) {
   spec starts = plain_scan.span_starts(scan, thresholds, end)
 
   require 0 <= end <= scan.size / 2
 
   claim starts.is_empty() == (end == 0)
   claim every index in 0..starts.size {
-    is_run(scan, thresholds, starts[index], starts.get(index + 1) else end)
+    is_span(scan, thresholds, starts[index], starts.get(index + 1) else end)
   }
 
-  if end > 0 { starts_are_runs(scan, thresholds, end - 1) }
+  if end > 0 { starts_are_spans(scan, thresholds, end - 1) }
 }

@@ -1,4 +1,4 @@
-// Why spans that have absorbed their specks are the plain core's runs.
+// Why spans that have absorbed their specks are the plain core's segments.
 part of stretch
 
 // The millimeter above is rock, and there's no break below it.
@@ -6,12 +6,12 @@ spec fn touches_rock(tray: LoggedScan, settings: Settings, at: Int) -> Bool {
   at > 0 and tray.is_rock(settings, at - 1) and tray.speck_notes(settings, at) == Noted {}
 }
 
-// From `start` to `end` is the beginning of a run: unbroken rock with its specks, or another span.
-spec fn begins_run(tray: LoggedScan, settings: Settings, start: Int, end: Int) -> Bool {
+// From `start` to `end` is the beginning of a merged span: rock with its specks, or any other span.
+spec fn begins_merged_span(tray: LoggedScan, settings: Settings, start: Int, end: Int) -> Bool {
   opaque
 
   if plain_scan.kind(tray.scan, settings.thresholds, start) is not :rock {
-    return is_run(tray.scan, settings.thresholds, start, end)
+    return is_span(tray.scan, settings.thresholds, start, end)
       and every at in start..end { not tray.is_rock(settings, at) }
   }
 
@@ -21,37 +21,37 @@ spec fn begins_run(tray: LoggedScan, settings: Settings, start: Int, end: Int) -
     and every at in start + 1..end { tray.speck_notes(settings, at) == Noted {} }
 }
 
-spec fn is_read_run(tray: LoggedScan, settings: Settings, start: Int, end: Int) -> Bool {
+spec fn is_merged_span(tray: LoggedScan, settings: Settings, start: Int, end: Int) -> Bool {
   0 <= start < end <= tray.scan.size / 2
-    and begins_run(tray, settings, start, end)
+    and begins_merged_span(tray, settings, start, end)
     and (plain_scan.kind(tray.scan, settings.thresholds, start) is not :rock
       or not plain_scan.is_in_speck(tray.scan, settings.thresholds, settings.max_speck, end))
 }
 
-spec fn are_read_runs(bounds: [Size], tray: LoggedScan, settings: Settings) -> Bool {
+spec fn are_merged_spans(bounds: [Size], tray: LoggedScan, settings: Settings) -> Bool {
   every index in 1..bounds.size {
-    is_read_run(tray, settings, bounds[index - 1], bounds[index])
+    is_merged_span(tray, settings, bounds[index - 1], bounds[index])
   }
 }
 
-// The spans are the tray's runs, from end to end.
-spec fn are_read(spans: Spans, tray: LoggedScan, settings: Settings) -> Bool {
+// The spans cover the tray, and each has absorbed its specks.
+spec fn are_merged(spans: Spans, tray: LoggedScan, settings: Settings) -> Bool {
   spans.bounds().size == spans.count + 1
     and spans.bounds()[0] == 0
     and spans.bounds()[spans.count] == tray.scan.size / 2
-    and are_read_runs(spans.bounds(), tray, settings)
+    and are_merged_spans(spans.bounds(), tray, settings)
 }
 
 proof fn spans_without_specks(spans: Spans, tray: LoggedScan, settings: Settings) {
   require spans.are_of(tray.scan, settings.thresholds)
-  claim if settings.max_speck == 0 { are_read(spans, tray, settings) }
+  claim if settings.max_speck == 0 { are_merged(spans, tray, settings) }
 
-  spans_are_runs(spans, tray.scan, settings.thresholds)
+  bounds_are_spans(spans, tray.scan, settings.thresholds)
 }
 
 // A span as it was found, which the next of another kind ends.
 spec fn is_found(scan: [u8], thresholds: Thresholds, start: Int, end: Int) -> Bool {
-  is_run(scan, thresholds, start, end)
+  is_span(scan, thresholds, start, end)
     and (end == scan.size / 2 or plain_scan.begins_span(scan, thresholds, end))
 }
 
@@ -62,25 +62,25 @@ spec fn goes_on_at(tray: LoggedScan, settings: Settings, at: Int) -> Bool {
     and touches_rock(tray, settings, at)
 }
 
-proof fn speck_joins_run(tray: LoggedScan, settings: Settings, first: Int, start: Int, end: Int) {
-  require begins_run(tray, settings, first, start)
+proof fn speck_joins_span(tray: LoggedScan, settings: Settings, first: Int, start: Int, end: Int) {
+  require begins_merged_span(tray, settings, first, start)
   require plain_scan.is_speck(tray.scan, settings.thresholds, settings.max_speck, start, end)
-  claim begins_run(tray, settings, first, end)
+  claim begins_merged_span(tray, settings, first, end)
   claim goes_on_at(tray, settings, end) == (tray.speck_notes(settings, end) == Noted {})
 }
 
-proof fn rock_joins_run(tray: LoggedScan, settings: Settings, first: Int, start: Int, end: Int) {
-  require begins_run(tray, settings, first, start), goes_on_at(tray, settings, start)
+proof fn rock_joins_span(tray: LoggedScan, settings: Settings, first: Int, start: Int, end: Int) {
+  require begins_merged_span(tray, settings, first, start), goes_on_at(tray, settings, start)
   require is_found(tray.scan, settings.thresholds, start, end)
-  claim begins_run(tray, settings, first, end) and not goes_on_at(tray, settings, end)
+  claim begins_merged_span(tray, settings, first, end) and not goes_on_at(tray, settings, end)
 }
 
-proof fn span_begins_run(tray: LoggedScan, settings: Settings, start: Int, end: Int) {
+proof fn span_stays_apart(tray: LoggedScan, settings: Settings, start: Int, end: Int) {
   require is_found(tray.scan, settings.thresholds, start, end),
     not goes_on_at(tray, settings, start)
   require not plain_scan.is_speck(tray.scan, settings.thresholds, settings.max_speck, start, end)
   claim not plain_scan.is_in_speck(tray.scan, settings.thresholds, settings.max_speck, start)
-  claim begins_run(tray, settings, start, end) and not goes_on_at(tray, settings, end)
+  claim begins_merged_span(tray, settings, start, end) and not goes_on_at(tray, settings, end)
 }
 
 // Whether any millimeter from `start` to `end` has a note of this cause.
@@ -113,7 +113,7 @@ proof fn notes_in_speck(
   }
 }
 
-// All of the notes in a run of rock are on a speck at its end.
+// All of the notes in a span of rock are on a speck at its end.
 proof fn notes_in_rock(span: PlainSpan, noted: [Note], cause: Cause) {
   require span.is_whole(), span.kind() is :rock, are_noted(noted, span.tray, span.settings)
   claim has_note_in(noted, cause, span.start, span.end)
@@ -136,7 +136,7 @@ proof fn rock_without_specks(span: PlainSpan, noted: [Note], first: Int) {
   claim if span.settings.max_speck == 0 { are_passed(noted, first, span.end) }
 }
 
-// What the plain core has for a run of rock.
+// What the plain core has for a span of rock.
 proof fn rock_spots(span: PlainSpan) {
   require span.is_whole(), span.kind() is :rock, not ends_in_rock(span.above)
   claim tallies.is_unbroken_rock(span.spots(), span.tray.speck_notes(span.settings, span.end))

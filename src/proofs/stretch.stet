@@ -10,7 +10,7 @@ spec data PlainSpan {
   end: Int,
 }
 
-spec fn PlainSpan.is_whole(self) -> Bool { is_read_run(@tray, @settings, @start, @end) }
+spec fn PlainSpan.is_whole(self) -> Bool { is_merged_span(@tray, @settings, @start, @end) }
 
 spec fn PlainSpan.kind(self) -> Kind { plain_scan.kind(@tray.scan, @settings.thresholds, @start) }
 
@@ -75,7 +75,7 @@ proof fn notes_in_span(span: PlainSpan, noted: [Note], first: Int, last: Int) {
   claim causes(noted, first, last) == notes_on(span.spots())
 }
 
-proof fn blocks_in_run(scan: [u8], thresholds: Thresholds, start: Int, end: Int) {
+proof fn blocks_between(scan: [u8], thresholds: Thresholds, start: Int, end: Int) {
   require 0 <= start < end
   require every at in start + 1..end { not plain_scan.begins_block(scan, thresholds, at) }
   decreases end - start
@@ -83,7 +83,7 @@ proof fn blocks_in_run(scan: [u8], thresholds: Thresholds, start: Int, end: Int)
     == plain_scan.block_count(scan, thresholds, start)
       + Int(plain_scan.begins_block(scan, thresholds, start))
 
-  if end > start + 1 { blocks_in_run(scan, thresholds, start, end - 1) }
+  if end > start + 1 { blocks_between(scan, thresholds, start, end - 1) }
 }
 
 proof fn blocks_in_span(span: PlainSpan) {
@@ -92,7 +92,7 @@ proof fn blocks_in_span(span: PlainSpan) {
     == plain_scan.block_count(span.tray.scan, span.settings.thresholds, span.start)
       + Int(span.kind() is :marker)
 
-  blocks_in_run(span.tray.scan, span.settings.thresholds, span.start, span.end)
+  blocks_between(span.tray.scan, span.settings.thresholds, span.start, span.end)
 }
 
 pub proof fn trays_end_in_no_rock(trays: [LoggedScan], settings: Settings) {
@@ -111,39 +111,39 @@ pub proof fn joined_cores(above: [Spot], below: [Spot]) {
 }
 
 // Core with no block in it only lengthens the last interval.
-proof fn unmarked_run(spots: [Spot], run: [Spot]) {
-  require every spot in run { spot.depth is none }
-  claim depths(spots + run) == depths(spots)
-  claim cores(spots + run) == cores(spots)[..depths(spots).size] + [last_core(spots) + run]
+proof fn unmarked_spots(spots: [Spot], added: [Spot]) {
+  require every spot in added { spot.depth is none }
+  claim depths(spots + added) == depths(spots)
+  claim cores(spots + added) == cores(spots)[..depths(spots).size] + [last_core(spots) + added]
 
-  if run.size > 0 { unmarked_run(spots, run[..run.size - 1]) }
+  if added.size > 0 { unmarked_spots(spots, added[..added.size - 1]) }
 }
 
-proof fn break_run(
+proof fn break_is_tallied(
   spots: [Spot],
-  run: [Spot],
-  what: What,
+  added: [Spot],
+  kind: SegmentKind,
   sections: [Section],
   before: Tally,
   after: Tally,
 ) {
   require are_tallies_of(sections, before, spots, before.sound_above)
-  require what is not :rock, every spot in run { spot.what == what and spot.depth is none }
+  require kind is not :rock, every spot in added { spot.kind == kind and spot.depth is none }
   require after.count() == before.count().with_break(
-    if what is :rubble { run.size } else { 0 },
-    if what is :gap { run.size } else { 0 },
-    what is :tray_end and run.size > 0,
-    notes_on(run),
+    if kind is :rubble { added.size } else { 0 },
+    if kind is :gap { added.size } else { 0 },
+    kind is :tray_end and added.size > 0,
+    notes_on(added),
   )
-  claim are_tallies_of(sections, after, spots + run, before.sound_above)
+  claim are_tallies_of(sections, after, spots + added, before.sound_above)
 
-  unmarked_run(spots, run)
-  tallies.adding_break(last_core(spots), run, what, before.sound_above)
+  unmarked_spots(spots, added)
+  tallies.adding_break(last_core(spots), added, kind, before.sound_above)
 }
 
 proof fn tray_ends(spots: [Spot], end: Spot, sections: [Section], before: Tally, after: Tally) {
   require are_tallies_of(sections, before, spots, before.sound_above)
-  require end.what is :tray_end, end.depth is none
+  require end.kind is :tray_end, end.depth is none
   require after.count() == before.count().with_break(0, 0, true, end.noted)
   claim are_tallies_of(sections, after, spots + [end], before.sound_above)
   claim plain_core.disagreements(spots + [end]) == plain_core.disagreements(spots)
@@ -159,7 +159,7 @@ proof fn rock_span(span: PlainSpan, sections: [Section], before: Tally, after: T
   claim are_tallies_of(sections, after, span.up_to(span.end), span.settings.sound_above)
 
   rock_spots(span)
-  unmarked_run(span.up_to(span.start), span.spots())
+  unmarked_spots(span.up_to(span.start), span.spots())
   tallies.adding_rock(
     last_core(span.up_to(span.start)),
     span.spots(),
@@ -179,8 +179,8 @@ proof fn break_span(span: PlainSpan, sections: [Section], before: Tally, after: 
   )
   claim are_tallies_of(sections, after, span.up_to(span.end), span.settings.sound_above)
 
-  what = if span.kind() is :rubble { What.rubble } else { What.gap }
-  break_run(span.up_to(span.start), span.spots(), what, sections, before, after)
+  kind = if span.kind() is :rubble { SegmentKind.rubble } else { SegmentKind.gap }
+  break_is_tallied(span.up_to(span.start), span.spots(), kind, sections, before, after)
 }
 
 proof fn marker_span(span: PlainSpan, sections: [Section], ended: Section, after: Tally) {
@@ -193,7 +193,7 @@ proof fn marker_span(span: PlainSpan, sections: [Section], ended: Section, after
 
   claim are_tallies_of(sections + [ended], after, span.up_to(span.end), span.settings.sound_above)
 
-  break_run(
+  break_is_tallied(
     span.up_to(span.start + 1),
     span.spots()[1..],
     :marker,

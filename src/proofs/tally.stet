@@ -83,25 +83,25 @@ pub spec fn Count.with_step(self, step: Step) -> Count {
   }
 }
 
-pub spec fn Count.with_run(self, run: Run) -> Count {
-  if run.what is :rock {
-    return @with_rock(run.length, false).with_break(0, 0, false, run.noted)
+pub spec fn Count.with_segment(self, segment: Segment) -> Count {
+  if segment.kind is :rock {
+    return @with_rock(segment.length, false).with_break(0, 0, false, segment.noted)
   }
 
   @with_break(
-    if run.what is :rubble { run.length } else { 0 },
-    if run.what is :gap { run.length } else { 0 },
-    run.what is :tray_end,
-    run.noted,
+    if segment.kind is :rubble { segment.length } else { 0 },
+    if segment.kind is :gap { segment.length } else { 0 },
+    segment.kind is :tray_end,
+    segment.noted,
   )
 }
 
 spec fn Count.with_spot(self, spot: Spot, is_touching: Bool) -> Count {
-  if spot.what is :rock {
+  if spot.kind is :rock {
     return @with_rock(1, is_touching).with_break(0, 0, false, spot.noted)
   }
 
-  @with_break(Int(spot.what is :rubble), Int(spot.what is :gap), spot.what is :tray_end, spot.noted)
+  @with_break(Int(spot.kind is :rubble), Int(spot.kind is :gap), spot.kind is :tray_end, spot.noted)
 }
 
 pub spec fn Count.with_count(self, next: Count) -> Count {
@@ -128,15 +128,15 @@ pub spec fn Count.with_count(self, next: Count) -> Count {
 
 // With no break below it, as there is below a noted speck.
 pub spec fn ends_in_rock(core: [Spot]) -> Bool {
-  core.last() is some(last) and last.what is :rock and last.noted == Noted {}
+  core.last() is some(last) and last.kind is :rock and last.noted == Noted {}
 }
 
 // Rock with no break inside it, and these notes at its end.
-pub spec fn is_unbroken_rock(run: [Spot], noted: Noted) -> Bool {
-  run.size > 0 and every at, spot in run {
-    spot.what is :rock
+pub spec fn is_unbroken_rock(added: [Spot], noted: Noted) -> Bool {
+  added.size > 0 and every at, spot in added {
+    spot.kind is :rock
       and spot.depth is none
-      and spot.noted == if at == run.size - 1 { noted } else { Noted {} }
+      and spot.noted == if at == added.size - 1 { noted } else { Noted {} }
   }
 }
 
@@ -191,26 +191,28 @@ pub proof fn disagreement_is_counted(core: [Spot], sound_above: Int) {
   last_break_is_counted(core, sound_above)
 }
 
-pub proof fn adding_rock(core: [Spot], run: [Spot], noted: Noted, sound_above: Int) {
-  require not ends_in_rock(core), is_unbroken_rock(run, noted)
-  claim count_of(core + run, sound_above)
-    == count_of(core, sound_above).with_rock(run.size, false).with_break(0, 0, false, noted)
+pub proof fn adding_rock(core: [Spot], added: [Spot], noted: Noted, sound_above: Int) {
+  require not ends_in_rock(core), is_unbroken_rock(added, noted)
+  claim count_of(core + added, sound_above)
+    == count_of(core, sound_above).with_rock(added.size, false).with_break(0, 0, false, noted)
 
-  if run.size > 1 {
-    adding_rock(core, run[..run.size - 1], Noted {}, sound_above)
+  if added.size > 1 {
+    adding_rock(core, added[..added.size - 1], Noted {}, sound_above)
   }
 }
 
-pub proof fn adding_break(core: [Spot], run: [Spot], what: What, sound_above: Int) {
-  require what is not :rock, every spot in run { spot.what == what }
-  claim count_of(core + run, sound_above) == count_of(core, sound_above).with_break(
-    if what is :rubble { run.size } else { 0 },
-    if what is :gap { run.size } else { 0 },
-    what is :tray_end and run.size > 0,
-    notes_on(run),
+pub proof fn adding_break(core: [Spot], added: [Spot], kind: SegmentKind, sound_above: Int) {
+  require kind is not :rock, every spot in added { spot.kind == kind }
+  claim count_of(core + added, sound_above) == count_of(core, sound_above).with_break(
+    if kind is :rubble { added.size } else { 0 },
+    if kind is :gap { added.size } else { 0 },
+    kind is :tray_end and added.size > 0,
+    notes_on(added),
   )
 
-  if run.size > 0 { adding_break(core, run[..run.size - 1], what, sound_above) }
+  if added.size > 0 {
+    adding_break(core, added[..added.size - 1], kind, sound_above)
+  }
 }
 
 // So it makes no difference where the core is divided into stretches.
@@ -228,7 +230,7 @@ pub proof fn adding_core(above: [Spot], below: [Spot], sound_above: Int) {
 // The same core, perhaps with more handling notes, and perhaps with fewer natural ones.
 pub spec fn is_more_noted(noted: [Spot], plain: [Spot]) -> Bool {
   noted.size == plain.size and every at, spot in plain {
-    noted[at].what == spot.what
+    noted[at].kind == spot.kind
       and noted[at].depth == spot.depth
       and rejoins_as_much(noted[at].noted, spot.noted)
   }

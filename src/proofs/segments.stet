@@ -1,0 +1,179 @@
+// Why the segments that are kept for the list give the same tallies as the plain core.
+part of stretch
+
+spec fn spot_count(segment: Segment) -> Int {
+  if segment.kind is :tray_end { 1 } else { segment.length }
+}
+
+spec fn is_segment_of(segment: Segment, spots: [Spot], follows_rock: Bool) -> Bool {
+  opaque
+
+  is_alike = every at, spot in spots {
+    spot.kind == segment.kind and (spot.depth is not none) == (segment.kind is :marker and at == 0)
+  }
+
+  spots.size > 0 and spots.size == spot_count(segment) and is_alike and match segment.kind {
+    :rock => not follows_rock and tallies.is_unbroken_rock(spots, segment.noted)
+    :marker => notes_on(spots[1..]) == Noted {}
+    else => segment.noted == notes_on(spots)
+  }
+}
+
+// Whether these segments, laid end to end, are that core.
+pub spec fn are_segments_of(segments: [Segment], spots: [Spot]) -> Bool {
+  last = segments.last() else return spots.is_empty()
+  split = spots.size - spot_count(last)
+  split >= 0
+    and is_segment_of(last, spots[split..], ends_in_rock(spots[..split]))
+    and are_segments_of(segments[..segments.size - 1], spots[..split])
+}
+
+proof fn one_more_segment(segments: [Segment], above: [Spot], segment: Segment, spots: [Spot]) {
+  require are_segments_of(segments, above), is_segment_of(segment, spots, ends_in_rock(above))
+  claim are_segments_of(segments + [segment], above + spots)
+}
+
+spec fn has_each_depth(tray: LoggedScan, settings: Settings) -> Bool {
+  plain_scan.block_count(tray.scan, settings.thresholds, tray.scan.size / 2)
+    == tray.marker_depths.size
+}
+
+proof fn blocks_only_grow(scan: [u8], thresholds: Thresholds, start: Int, end: Int) {
+  require 0 <= start <= end
+  decreases end - start
+  claim plain_scan.block_count(scan, thresholds, start)
+    <= plain_scan.block_count(scan, thresholds, end)
+
+  if end > start { blocks_only_grow(scan, thresholds, start, end - 1) }
+}
+
+proof fn span_is_segment(
+  span: PlainSpan,
+  segments: [Segment],
+  segment: Segment,
+  noted: [Note],
+  first: Int,
+  last: Int,
+) {
+  require span.is_whole(),
+    not ends_in_rock(span.above),
+    are_segments_of(segments, span.up_to(span.start))
+  require are_noted(noted, span.tray, span.settings)
+  require are_passed(noted, first, span.start), are_passed(noted, last, span.end)
+  require segment.kind == segment_kind(span.kind()), segment.length == span.end - span.start
+  require has_each_depth(span.tray, span.settings)
+  require segment.noted == causes(noted, first, last)
+  claim are_segments_of(segments + [segment], span.up_to(span.end))
+
+  if span.kind() is :rubble | :gap | :crack { notes_in_span(span, noted, first, last) }
+  if span.kind() is :rock {
+    notes_in_rock_span(span, noted, first, last)
+    rock_spots(span)
+  }
+
+  blocks_only_grow(
+    span.tray.scan,
+    span.settings.thresholds,
+    span.start + 1,
+    span.tray.scan.size / 2,
+  )
+  blocks_only_grow(span.tray.scan, span.settings.thresholds, 0, span.start)
+  prove span.up_to(span.end) == span.up_to(span.start) + span.spots()
+  one_more_segment(segments, span.up_to(span.start), segment, span.spots())
+}
+
+pub proof fn joined_segments(upper: [Segment], above: [Spot], lower: [Segment], below: [Spot]) {
+  require not ends_in_rock(above)
+  claim if are_segments_of(upper, above) and are_segments_of(lower, below) {
+    are_segments_of(upper + lower, above + below)
+  }
+
+  if are_segments_of(upper, above)
+      and are_segments_of(lower, below)
+      and lower.last() is some(last) {
+    (earlier, split) = (lower[..lower.size - 1], below.size - spot_count(last))
+    joined_segments(upper, above, earlier, below[..split])
+  }
+}
+
+// The count of each interval's segments.
+pub spec fn counts_of(segments: [Segment], sound_above: Int) -> [tallies.Count] {
+  claim result.size > 0
+
+  last = segments.last() else return [tallies.count_of([], sound_above)]
+  earlier = counts_of(segments[..segments.size - 1], sound_above)
+  if last.kind is :marker { return earlier + [tallies.count_of([], sound_above)] }
+  earlier[..earlier.size - 1] + [earlier[earlier.size - 1].with_segment(last)]
+}
+
+pub proof fn segments_are_counted(segments: [Segment], spots: [Spot], sound_above: Int) {
+  require are_segments_of(segments, spots)
+  claim are_counts_of(counts_of(segments, sound_above), spots, sound_above)
+
+  if segments.last() is some(last) {
+    (earlier, split) = (segments[..segments.size - 1], spots.size - spot_count(last))
+    segments_are_counted(earlier, spots[..split], sound_above)
+    if last.kind is :marker {
+      counted_marker(
+        counts_of(earlier, sound_above),
+        spots[..split],
+        last,
+        spots[split..],
+        sound_above,
+      )
+    } else {
+      counted_segment(
+        counts_of(earlier, sound_above),
+        spots[..split],
+        last,
+        spots[split..],
+        sound_above,
+      )
+    }
+  }
+}
+
+pub spec fn are_counts_of(counts: [tallies.Count], spots: [Spot], sound_above: Int) -> Bool {
+  opaque
+
+  counts.size == cores(spots).size
+    and every index, count in counts { count == tallies.count_of(cores(spots)[index], sound_above) }
+}
+
+proof fn counted_segment(
+  counts: [tallies.Count],
+  above: [Spot],
+  segment: Segment,
+  spots: [Spot],
+  sound_above: Int,
+) {
+  require counts.size > 0, are_counts_of(counts, above, sound_above)
+  require is_segment_of(segment, spots, ends_in_rock(above)), segment.kind is not :marker
+  claim are_counts_of(
+    counts[..counts.size - 1] + [counts[counts.size - 1].with_segment(segment)],
+    above + spots,
+    sound_above,
+  )
+
+  unmarked_spots(above, spots)
+  if segment.kind is :rock {
+    tallies.adding_rock(last_core(above), spots, segment.noted, sound_above)
+  } else {
+    tallies.adding_break(last_core(above), spots, segment.kind, sound_above)
+  }
+}
+
+proof fn counted_marker(
+  counts: [tallies.Count],
+  above: [Spot],
+  segment: Segment,
+  spots: [Spot],
+  sound_above: Int,
+) {
+  require are_counts_of(counts, above, sound_above)
+  require is_segment_of(segment, spots, ends_in_rock(above)), segment.kind is :marker
+  claim are_counts_of(counts + [tallies.count_of([], sound_above)], above + spots, sound_above)
+
+  unmarked_spots(above + [spots[0]], spots[1..])
+  tallies.adding_break([], spots[1..], :marker, sound_above)
+}
