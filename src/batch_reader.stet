@@ -7,7 +7,7 @@ import ./stretch { MarkerMismatch, Settings, Stretch, logged }
 
 pub type Outcome = tallied(Stretch) | refused(BadInput)
 
-// What a core made of a batch, with the file of each tray that it opened. A fault is held back,
+// What a thread made of a batch, with the file of each tray that it opened. A fault is held back,
 // since a tray above it may yet turn out to be a repeat.
 pub data Reading { batch: Batch, files: List<io.Stat>, outcome: Outcome }
 

@@ -6,9 +6,9 @@ import ./core_log { Depth }
 import ./interval { Interval }
 import ./interval_list { IntervalList, page_size }
 import ./notes { Cause }
-import ./plain_core { LoggedScan, PlainHole, Spot, cores, depths, laid_out }
+import ./plain_core { LoggedScan, PlainHole, Spot, by_interval, depths, laid_out }
 import ./segment_list { SegmentList }
-import ./stretch as stretches { Settings, Place, Stretch, last_core }
+import ./stretch as stretches { Settings, Place, Stretch, last_interval }
 import ./tally as tallies { Tally, is_more_noted }
 
 // How much of each kind the trays hold, in millimeters.
@@ -57,10 +57,10 @@ pub spec fn Hole.plain(self) -> PlainHole {
 
 // A hole has just the plain intervals of its trays, however they were divided into stretches.
 pub proof fn intervals_are_plain(hole: Hole) {
-  claim hole.intervals().size == cores(hole.plain().spots).size
+  claim hole.intervals().size == by_interval(hole.plain().spots).size
   claim every index, interval in hole.intervals() { hole.plain().has_interval(index, interval) }
 
-  tallies.tally_is_plain(hole.tally, last_core(hole.plain().spots))
+  tallies.tally_is_plain(hole.tally, last_interval(hole.plain().spots))
 }
 
 // Adding `handling` lines anywhere in the log lowers no interval's sound length, and changes
@@ -126,7 +126,7 @@ pub fn Hole.add(edit self, take stretch: Stretch) {
     spec before = @tally
     @tally.append(section.tally)
     proof appended_tally(above, below, index, before, section.tally, @tally)
-    proof tallies.tally_is_plain(@tally, cores(plain.spots)[@finished.all.size])
+    proof tallies.tally_is_plain(@tally, by_interval(plain.spots)[@finished.all.size])
     prove plain.has_interval(@finished.all.size, interval_of(@tally, @top, section.bottom))
     @finished.push(interval_of(@tally, @top, section.bottom))
     @passed = @passed.plus(@tally)

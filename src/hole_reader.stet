@@ -80,7 +80,7 @@ fn Progress.add(edit self, folder: Path, take reading: Reading) {
   }
 }
 
-// Each core holds one scan at a time. Of several bad trays, the shallowest is reported.
+// Each thread holds one scan at a time. Of several bad trays, the shallowest is reported.
 fn follow_log(
   folder: Path,
   take log: LogStream,

@@ -2,7 +2,7 @@
 import io
 import ./core_log { Batch, Depth, Parser }
 
-// How many trays a core takes at a time.
+// How many trays a thread takes at a time.
 const batch_size = 256
 
 // How many bytes are read at a time.

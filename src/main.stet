@@ -92,7 +92,7 @@ fn main() -> u8 {
     return io.report(exit_bad_input, "drillcore: {system.unquoted_line(e.message)}")
   }
 
-  // Each prints by itself, the report from several cores. This catches any output that was lost.
+  // Each prints by itself, the report from several threads. This catches any output that was lost.
   var has_flags = false
   io.with_stdout(_ => {
     has_flags = if options.pieces { piece_list.print(hole) } else { report.print(hole) }

@@ -120,11 +120,11 @@ pub spec fn depths(spots: [Spot]) -> [Depth] {
 }
 
 // Each interval's core. A marker block ends one and begins the next.
-pub spec fn cores(spots: [Spot]) -> [List<Spot>] {
+pub spec fn by_interval(spots: [Spot]) -> [List<Spot>] {
   claim result.size == depths(spots).size + 1
 
   last = spots.last() else return [[]]
-  earlier = cores(spots[..spots.size - 1])
+  earlier = by_interval(spots[..spots.size - 1])
   if last.depth is not none { return earlier + [[]] }
   earlier[..earlier.size - 1] + [earlier[earlier.size - 1] + [last]]
 }
@@ -167,7 +167,7 @@ pub spec fn notes_disagree(core: [Spot]) -> Bool {
 pub spec fn disagreements(spots: [Spot]) -> [Int] {
   last = spots.last() else return []
   above = spots[..spots.size - 1]
-  is_below_one = last.kind is :rock and notes_disagree(cores(above)[depths(above).size])
+  is_below_one = last.kind is :rock and notes_disagree(by_interval(above)[depths(above).size])
   if is_below_one { disagreements(above) + [last.at] } else { disagreements(above) }
 }
 
@@ -204,7 +204,7 @@ pub spec fn PlainHole.top(self, index: Int) -> Depth? {
 
 // Whether that's the right interval for this place, counting from the top.
 pub spec fn PlainHole.has_interval(self, index: Int, interval: Interval) -> Bool {
-  core = cores(@spots).get(index) else return false
+  core = by_interval(@spots).get(index) else return false
   interval.top == @top(index)
     and interval.bottom == depths(@spots).get(index)
     and interval.rock == length_of(core, :rock)

@@ -79,7 +79,7 @@ fn print_headings(layout: Layout) {
   Stdout.write(line)
 }
 
-// A proof can't follow what several cores print, so `pages` keeps a record for it, at no cost.
+// A proof can't follow what several threads print, so `pages` keeps a record for it, at no cost.
 type PageWriter {
   output: LongOutput = LongOutput(),
   pages: ProofOnly<List<List<u8>>> = proof_only([]),
@@ -100,7 +100,7 @@ fn print_rows(hole: Hole, layout: Layout, first_number: Int) -> PageWriter {
       == plain_table.rows(hole.intervals(), first_number, layout.ends)
   }
 
-  // One core prints a page while another lays out the next. More gain little, and use megabytes.
+  // One thread prints a page while another lays out the next. More gain little, and use megabytes.
   cores.at_most(2)
   done = cores.fold(
     List.filled_by(hole.page_count(), page => page),

@@ -1,10 +1,10 @@
-// Tallies a stretch of trays without knowing what lies above them, so that each core of the
-// processor can work on its own part of a hole.
+// Tallies a stretch of trays without knowing what lies above them, so that each thread can work on
+// its own part of a hole.
 part proofs/disagreements, proofs/segments, proofs/specks, proofs/stretch
 
 import ./core_log { Depth, Tray }
 import ./notes { Cause, Note, Noted }
-import ./plain_core { LoggedScan, Spot, cores, depths, laid_out, notes_on }
+import ./plain_core { LoggedScan, Spot, by_interval, depths, laid_out, notes_on }
 import ./plain_scan
 import ./segment { Segment, SegmentKind }
 import ./segment_list { SegmentList }
@@ -63,11 +63,11 @@ pub spec fn are_tallies_of(
 
   sections.size == depths(spots).size
     and rest.sound_above == sound_above
-    and rest.is_of(cores(spots)[sections.size])
+    and rest.is_of(by_interval(spots)[sections.size])
     and every index, section in sections {
       section.bottom == depths(spots)[index]
         and section.tally.sound_above == sound_above
-        and section.tally.is_of(cores(spots)[index])
+        and section.tally.is_of(by_interval(spots)[index])
     }
 }
 
@@ -326,7 +326,7 @@ pub fn Stretch.disagreements_below(
 ) -> List<Place> {
   spec below = laid_out(@trays, @settings)
   proved require above.sound_above == @settings.sound_above
-  proved require above.is_of(last_core(spots)), not ends_in_rock(spots)
+  proved require above.is_of(last_interval(spots)), not ends_in_rock(spots)
   claim plain_core.disagreements(spots) + result.map(place => Int(place.position))
     == plain_core.disagreements(spots + below)
 

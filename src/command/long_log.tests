@@ -17,7 +17,7 @@ test "a long log gives the same report as a short one" with scenarios {
   })
 }
 
-test "a piece is rejoined across batches, whichever core finishes first" with scenarios {
+test "a piece is rejoined across batches, whichever thread finishes first" with scenarios {
   var log = "start 0\n"
   for number in 0..520 { log.add("tray {number}\n") }
   with_hole("{log}tray a\nmarker 1", [("a", scan_a)], () => {

@@ -32,7 +32,7 @@ proof fn rock_places(spots: [Spot], added: [Spot], noted: Noted) {
   require tallies.is_unbroken_rock(added, noted)
   claim plain_core.disagreements(spots + added)
     == plain_core.disagreements(spots)
-      + if plain_core.notes_disagree(last_core(spots)) { [added[0].at] } else { [] }
+      + if plain_core.notes_disagree(last_interval(spots)) { [added[0].at] } else { [] }
   claim first_rock_in(spots + added) == (first_rock_in(spots) else added[0].at)
 
   if added.size > 1 { rock_places(spots, added[..added.size - 1], Noted {}) }
@@ -54,7 +54,7 @@ proof fn span_places(span: PlainSpan, sections: [Section], tally: Tally) {
   prove after == before + span.spots()
   if is_rock {
     rock_places(before, span.spots(), span.tray.speck_notes(span.settings, span.end))
-    tallies.disagreement_is_counted(last_core(before), span.settings.sound_above)
+    tallies.disagreement_is_counted(last_interval(before), span.settings.sound_above)
   } else {
     no_rock_no_places(before, span.spots())
   }
@@ -64,8 +64,8 @@ proof fn span_places(span: PlainSpan, sections: [Section], tally: Tally) {
 spec fn at_join(above: [Spot], below: [Spot], sound_above: Int) -> [Int] {
   opaque
 
-  upper = tallies.count_of(last_core(above), sound_above)
-  lower = tallies.count_of(cores(below)[0], sound_above)
+  upper = tallies.count_of(last_interval(above), sound_above)
+  lower = tallies.count_of(by_interval(below)[0], sound_above)
   if upper.notes_disagree_above(lower) { [first_rock_in(below) else 0] } else { [] }
 }
 
@@ -88,8 +88,8 @@ proof fn one_more_below(above: [Spot], below: [Spot], sound_above: Int) {
 
   spec earlier = below[..below.size - 1]
   spec last = below[below.size - 1]
-  spec alone = plain_core.notes_disagree(last_core(earlier))
-  spec joined = plain_core.notes_disagree(last_core(above + earlier))
+  spec alone = plain_core.notes_disagree(last_interval(earlier))
+  spec joined = plain_core.notes_disagree(last_interval(above + earlier))
   claim if last.kind is :rock and joined != alone {
     joined
       and at_join(above, earlier, sound_above).is_empty()
@@ -101,12 +101,16 @@ proof fn one_more_below(above: [Spot], below: [Spot], sound_above: Int) {
 
   joined_last_break(above, earlier, sound_above)
   first_rock_is_counted(earlier, sound_above)
-  prove cores(below)[0]
-    == if depths(below).is_empty() { cores(earlier)[0] + [last] } else { cores(earlier)[0] }
+  prove by_interval(below)[0]
+    == if depths(below).is_empty() {
+      by_interval(earlier)[0] + [last]
+    } else {
+      by_interval(earlier)[0]
+    }
 }
 
 proof fn first_rock_is_counted(spots: [Spot], sound_above: Int) {
-  spec pieces = tallies.count_of(cores(spots)[0], sound_above).pieces
+  spec pieces = tallies.count_of(by_interval(spots)[0], sound_above).pieces
   claim if pieces > 0 { first_rock_in(spots) is not none }
   claim if depths(spots).is_empty() and pieces == 0 {
     first_rock_in(spots) is none and plain_core.disagreements(spots).is_empty()
@@ -127,22 +131,22 @@ proof fn trays_are_marked_well(trays: [LoggedScan], settings: Settings) {
 }
 
 proof fn joined_last_break(above: [Spot], below: [Spot], sound_above: Int) {
-  spec upper = tallies.count_of(last_core(above), sound_above)
-  spec lower = tallies.count_of(cores(below)[0], sound_above)
+  spec upper = tallies.count_of(last_interval(above), sound_above)
+  spec lower = tallies.count_of(by_interval(below)[0], sound_above)
 
   require not ends_in_rock(above)
 
   claim if depths(below).is_empty() and lower.pieces == 0 {
-    not plain_core.notes_disagree(last_core(below))
-      and plain_core.notes_disagree(last_core(above + below))
+    not plain_core.notes_disagree(last_interval(below))
+      and plain_core.notes_disagree(last_interval(above + below))
         == upper.notes_disagree_above(lower.with_rock(1, false))
   } else {
-    plain_core.notes_disagree(last_core(above + below))
-      == plain_core.notes_disagree(last_core(below))
+    plain_core.notes_disagree(last_interval(above + below))
+      == plain_core.notes_disagree(last_interval(below))
   }
 
-  joined_cores(above, below)
-  tallies.adding_core(last_core(above), cores(below)[0], sound_above)
-  tallies.disagreement_is_counted(last_core(below), sound_above)
-  tallies.disagreement_is_counted(last_core(above + below), sound_above)
+  joined_intervals(above, below)
+  tallies.adding_core(last_interval(above), by_interval(below)[0], sound_above)
+  tallies.disagreement_is_counted(last_interval(below), sound_above)
+  tallies.disagreement_is_counted(last_interval(above + below), sound_above)
 }

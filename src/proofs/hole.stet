@@ -12,7 +12,7 @@ spec fn has_followed(finished: [Interval], top: Depth?, tally: Tally, plain: Pla
   are_first(finished, top, plain)
     and finished.size == depths(plain.spots).size
     and tally.sound_above == plain.sound_above
-    and tally.is_of(last_core(plain.spots))
+    and tally.is_of(last_interval(plain.spots))
 }
 
 proof fn finished_intervals_stay(
@@ -27,7 +27,7 @@ proof fn finished_intervals_stay(
 
 // What's been tallied of an interval before the stretch's part of it is appended.
 spec fn carried(above: [Spot], index: Int) -> [Spot] {
-  if index == 0 { last_core(above) } else { [] }
+  if index == 0 { last_interval(above) } else { [] }
 }
 
 proof fn appended_tally(
@@ -38,14 +38,14 @@ proof fn appended_tally(
   next: Tally,
   after: Tally,
 ) {
-  require 0 <= index < cores(below).size, not tallies.ends_in_rock(above)
-  require before.is_of(carried(above, index)), next.is_of(cores(below)[index])
+  require 0 <= index < by_interval(below).size, not tallies.ends_in_rock(above)
+  require before.is_of(carried(above, index)), next.is_of(by_interval(below)[index])
   require next.sound_above == before.sound_above,
     after.count() == before.count().with_count(next.count())
   claim depths(above + below).size == depths(above).size + depths(below).size
   claim depths(above + below).get(depths(above).size + index) == depths(below).get(index)
-  claim after.is_of(cores(above + below)[depths(above).size + index])
+  claim after.is_of(by_interval(above + below)[depths(above).size + index])
 
-  stretches.joined_cores(above, below)
-  tallies.adding_core(carried(above, index), cores(below)[index], before.sound_above)
+  stretches.joined_intervals(above, below)
+  tallies.adding_core(carried(above, index), by_interval(below)[index], before.sound_above)
 }

@@ -23,15 +23,15 @@ proof fn trays_are_more_noted(noted: [LoggedScan], plain: [LoggedScan], settings
   }
 }
 
-proof fn cores_are_more_noted(noted: [Spot], plain: [Spot]) {
+proof fn intervals_are_more_noted(noted: [Spot], plain: [Spot]) {
   require is_more_noted(noted, plain)
   claim depths(noted) == depths(plain)
-  claim every index in 0..cores(plain).size {
-    cores(noted).get(index) is some(core) and is_more_noted(core, cores(plain)[index])
+  claim every index in 0..by_interval(plain).size {
+    by_interval(noted).get(index) is some(core) and is_more_noted(core, by_interval(plain)[index])
   }
 
   if noted.size > 0 {
-    cores_are_more_noted(noted[..noted.size - 1], plain[..plain.size - 1])
+    intervals_are_more_noted(noted[..noted.size - 1], plain[..plain.size - 1])
   }
 }
 
@@ -44,11 +44,11 @@ proof fn hole_is_more_noted(before: Hole, after: Hole, index: Size) {
   intervals_are_plain(before)
   intervals_are_plain(after)
   trays_are_more_noted(after.trays, before.trays, before.settings)
-  cores_are_more_noted(after.plain().spots, before.plain().spots)
+  intervals_are_more_noted(after.plain().spots, before.plain().spots)
   if index < before.intervals().size {
     tallies.more_noted_core(
-      cores(after.plain().spots)[index],
-      cores(before.plain().spots)[index],
+      by_interval(after.plain().spots)[index],
+      by_interval(before.plain().spots)[index],
       before.settings.sound_above,
     )
   }

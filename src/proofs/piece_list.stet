@@ -62,7 +62,7 @@ proof fn tally_is_the_reports(hole: Hole, end: Int, index: Int, tally: Tally) {
 
   stretch.segments_are_counted(hole.segments.all, hole.plain().spots, tally.sound_above)
   holes.intervals_are_plain(hole)
-  tallies.tally_is_plain(tally, plain_core.cores(hole.plain().spots)[index])
+  tallies.tally_is_plain(tally, plain_core.by_interval(hole.plain().spots)[index])
 }
 
 // The length that the last piece will have, once the segments from `start` on have been counted.

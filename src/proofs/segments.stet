@@ -136,8 +136,9 @@ pub proof fn segments_are_counted(segments: [Segment], spots: [Spot], sound_abov
 pub spec fn are_counts_of(counts: [tallies.Count], spots: [Spot], sound_above: Int) -> Bool {
   opaque
 
-  counts.size == cores(spots).size
-    and every index, count in counts { count == tallies.count_of(cores(spots)[index], sound_above) }
+  counts.size == by_interval(spots).size and every index, count in counts {
+    count == tallies.count_of(by_interval(spots)[index], sound_above)
+  }
 }
 
 proof fn counted_segment(
@@ -157,9 +158,9 @@ proof fn counted_segment(
 
   unmarked_spots(above, spots)
   if segment.kind is :rock {
-    tallies.adding_rock(last_core(above), spots, segment.noted, sound_above)
+    tallies.adding_rock(last_interval(above), spots, segment.noted, sound_above)
   } else {
-    tallies.adding_break(last_core(above), spots, segment.kind, sound_above)
+    tallies.adding_break(last_interval(above), spots, segment.kind, sound_above)
   }
 }
 

@@ -99,22 +99,26 @@ pub proof fn trays_end_in_no_rock(trays: [LoggedScan], settings: Settings) {
   claim not ends_in_rock(laid_out(trays, settings))
 }
 
-pub spec fn last_core(spots: [Spot]) -> [Spot] { cores(spots)[depths(spots).size] }
+pub spec fn last_interval(spots: [Spot]) -> [Spot] { by_interval(spots)[depths(spots).size] }
 
 // Only the last interval above and the first below are joined.
-pub proof fn joined_cores(above: [Spot], below: [Spot]) {
-  spec (count, all) = (depths(above).size, cores(above + below))
+pub proof fn joined_intervals(above: [Spot], below: [Spot]) {
+  spec (count, all) = (depths(above).size, by_interval(above + below))
   claim depths(above + below) == depths(above) + depths(below)
-  claim all == cores(above)[..count] + [last_core(above) + cores(below)[0]] + cores(below)[1..]
+  claim all
+    == by_interval(above)[..count]
+      + [last_interval(above) + by_interval(below)[0]]
+      + by_interval(below)[1..]
 
-  if below.size > 0 { joined_cores(above, below[..below.size - 1]) }
+  if below.size > 0 { joined_intervals(above, below[..below.size - 1]) }
 }
 
 // Core with no block in it only lengthens the last interval.
 proof fn unmarked_spots(spots: [Spot], added: [Spot]) {
   require every spot in added { spot.depth is none }
   claim depths(spots + added) == depths(spots)
-  claim cores(spots + added) == cores(spots)[..depths(spots).size] + [last_core(spots) + added]
+  claim by_interval(spots + added)
+    == by_interval(spots)[..depths(spots).size] + [last_interval(spots) + added]
 
   if added.size > 0 { unmarked_spots(spots, added[..added.size - 1]) }
 }
@@ -138,7 +142,7 @@ proof fn break_is_tallied(
   claim are_tallies_of(sections, after, spots + added, before.sound_above)
 
   unmarked_spots(spots, added)
-  tallies.adding_break(last_core(spots), added, kind, before.sound_above)
+  tallies.adding_break(last_interval(spots), added, kind, before.sound_above)
 }
 
 proof fn tray_ends(spots: [Spot], end: Spot, sections: [Section], before: Tally, after: Tally) {
@@ -161,7 +165,7 @@ proof fn rock_span(span: PlainSpan, sections: [Section], before: Tally, after: T
   rock_spots(span)
   unmarked_spots(span.up_to(span.start), span.spots())
   tallies.adding_rock(
-    last_core(span.up_to(span.start)),
+    last_interval(span.up_to(span.start)),
     span.spots(),
     span.tray.speck_notes(span.settings, span.end),
     span.settings.sound_above,
