@@ -147,7 +147,7 @@ fn add_interval(
 
     spec earlier_length = piece_length
     above = tally
-    tally.add_segment(segment)
+    tally.add(segment)
     cursor.pass(segment)
     var rock: Rock? = none
     if segment.kind is :rock {
@@ -203,7 +203,7 @@ fn whole_piece(tally: Tally, segments: SegmentList, start: Size) -> Size {
 
     segment = segments.get(index)
     if segment.kind is :marker or (segment.kind is :rock and not ahead.rejoins_next()) { break }
-    ahead.add_segment(segment)
+    ahead.add(segment)
   }
 
   ahead.last_piece

@@ -141,13 +141,9 @@ pub fn Stretch.add_tray(edit self, tray: Tray, scan: Scan) {
         @disagreements.push(Place { file: tray.file, position: start })
       }
 
-      tally.add(:rock(length))
-
       // Rock has notes only if it ends in a speck.
-      if reads_specks {
-        tally.add(:notes(pass_notes(@noted, end, edit notes_passed)))
-      }
-
+      noted = if reads_specks { pass_notes(@noted, end, edit notes_passed) } else { Noted {} }
+      tally.add(Segment { kind: :rock, length, noted })
       proof rock_without_specks(span, @noted, first_note)
       proof notes_in_rock_span(span, @noted, first_note, notes_passed)
       proof rock_span(span, @sections, earlier_tally, tally)
@@ -158,12 +154,8 @@ pub fn Stretch.add_tray(edit self, tray: Tray, scan: Scan) {
       tally = Tally(@settings.sound_above)
       proof marker_span(span, earlier_sections, @sections[@sections.size - 1], tally)
     } else {
-      tally.add(:notes(pass_notes(@noted, end, edit notes_passed)))
-
-      // One of these adds nothing, which is quicker than a branch that can't be predicted.
-      rubble = length * Int(kind is :rubble)
-      tally.add(:rubble(rubble))
-      tally.add(:gap(length - rubble))
+      noted = pass_notes(@noted, end, edit notes_passed)
+      tally.add(Segment { kind: segment_kind(kind), length, noted })
       proof notes_in_span(span, @noted, first_note, notes_passed)
       proof break_span(span, @sections, earlier_tally, tally)
     }
@@ -342,8 +334,7 @@ pub fn Stretch.into_stray_notes(take self) -> List<Place> { @stray_notes }
 inline fn add_tray_end(edit tally: Tally, noted: Noted) {
   claim tally.count() == (old tally).count().with_break(0, 0, true, noted)
 
-  tally.add(:tray_end)
-  tally.add(:notes(noted))
+  tally.add(Segment { kind: :tray_end, noted })
 }
 
 // Moves past the notes that come before `end`, and returns which kinds they were.

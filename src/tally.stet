@@ -6,9 +6,6 @@ import ./notes { Noted }
 import ./plain_core { Spot, length_of, notes_on }
 import ./segment { Segment, SegmentKind }
 
-// What's met on the way along the core. A crack is a gap here.
-pub type Step = rock(Size) | rubble(Size) | gap(Size) | tray_end | notes(Noted)
-
 // What has been met since the last rock.
 data Break { has_rubble: Bool = false, has_tray_end: Bool = false, noted: Noted = Noted {} }
 
@@ -59,38 +56,31 @@ pub proof fn tally_is_plain(tally: Tally, core: [Spot]) {
 
 pub fn Tally.new(sound_above: Size) -> Tally { Tally { sound_above } }
 
-pub inline fn Tally.add(edit self, step: Step) {
-  claim @count() == (old self).count().with_step(step)
-
-  match step {
-    :rock(length) => {
-      if not @rejoins_next() { @begin_piece() }
-      @last_piece += length
-      @rock += length
-      @last_break = Break {}
-    }
-    :rubble(length) => {
-      @rubble += length
-      @last_break.has_rubble |= length > 0
-    }
-    :gap(length) => @gaps += length
-    :tray_end => @last_break.has_tray_end = true
-    :notes(noted) => @last_break.noted = @last_break.noted.plus(noted)
-  }
-}
-
-pub fn Tally.add_segment(edit self, segment: Segment) {
+pub inline fn Tally.add(edit self, segment: Segment) {
+  require segment.kind is not :marker  // A block ends a tally.
   claim @count() == (old self).count().with_segment(segment)
 
-  match segment.kind {
-    :rock => @add(:rock(segment.length))
-    :rubble => @add(:rubble(segment.length))
-    :gap => @add(:gap(segment.length))
-    :tray_end => @add(:tray_end)
-    :marker => panic("a marker block ends a tally")
+  if segment.kind is :rock {
+    @add_rock(segment.length)
+  } else {
+    // Adding nothing is quicker than a branch that can't be predicted.
+    rubble = segment.length * Int(segment.kind is :rubble)
+    @rubble += rubble
+    @gaps += segment.length * Int(segment.kind is :gap)
+    @last_break.has_rubble |= rubble > 0
+    @last_break.has_tray_end |= segment.kind is :tray_end
   }
 
-  @add(:notes(segment.noted))
+  @last_break.noted = @last_break.noted.plus(segment.noted)
+}
+
+inline fn Tally.add_rock(edit self, length: Size) {
+  claim @count() == (old self).count().with_rock(length, false)
+
+  if not @rejoins_next() { @begin_piece() }
+  @last_piece += length
+  @rock += length
+  @last_break = Break {}
 }
 
 // Whether the next rock would be part of the last piece.
@@ -107,7 +97,7 @@ fn Tally.begin_piece(edit self) {
   @pieces += 1
 }
 
-// Has the effect of adding each of the steps that `next` was given. Only its first piece can be
+// Has the effect of adding each of the segments that `next` was given. Only its first piece can be
 // rejoined to anything here.
 pub fn Tally.append(edit self, next: Tally) {
   require next.sound_above == @sound_above
@@ -122,7 +112,7 @@ pub fn Tally.append(edit self, next: Tally) {
 
   first = if next.pieces == 1 { next.last_piece } else { next.first_piece }
   @last_break = @last_break.followed_by(next.first_break)
-  @add(:rock(first))
+  @add_rock(first)
   if next.pieces > 1 {
     @begin_piece()
     @pieces += next.pieces - 2

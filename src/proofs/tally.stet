@@ -73,16 +73,6 @@ pub spec fn Count.with_break(
   }
 }
 
-pub spec fn Count.with_step(self, step: Step) -> Count {
-  match step {
-    :rock(length) => @with_rock(length, false)
-    :rubble(length) => @with_break(length, 0, false, Noted {})
-    :gap(length) => @with_break(0, length, false, Noted {})
-    :tray_end => @with_break(0, 0, true, Noted {})
-    :notes(noted) => @with_break(0, 0, false, noted)
-  }
-}
-
 pub spec fn Count.with_segment(self, segment: Segment) -> Count {
   if segment.kind is :rock {
     return @with_rock(segment.length, false).with_break(0, 0, false, segment.noted)
