@@ -2,8 +2,10 @@
 import io
 import ./bad_input { BadInput }
 import ./core_log { Batch }
+import ./plain_core { logged }
 import ./scan_folder { ScanFolder, read_scan }
-import ./stretch { MarkerMismatch, Settings, Stretch, logged }
+import ./settings { Settings }
+import ./stretch { MarkerMismatch, Stretch }
 
 pub type Outcome = tallied(Stretch) | refused(BadInput)
 

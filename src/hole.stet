@@ -5,10 +5,11 @@ part proofs/hole, proofs/notes_rule
 import ./core_log { Depth }
 import ./interval { Interval }
 import ./interval_list { IntervalList, page_size }
-import ./notes { Cause }
+import ./notes { Cause, Place }
 import ./plain_core { LoggedScan, PlainHole, Spot, by_interval, depths, laid_out }
 import ./segment_list { SegmentList }
-import ./stretch as stretches { Settings, Place, Stretch, last_interval }
+import ./settings { Settings }
+import ./stretch as stretches { Stretch, last_interval }
 import ./tally as tallies { Tally, is_more_noted }
 
 // How much of each kind the trays hold, in millimeters.

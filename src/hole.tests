@@ -1,8 +1,8 @@
 import ./core_log { Tray }
 import ./notes { Note, Noted }
-import ./segment { Segment }
 import ./samples { intervals_of, scan_of }
 import ./scan { Kind, Scan }
+import ./segment { Segment }
 import ./stretch { MarkerMismatch }
 
 // Adds a tray as a stretch of its own.

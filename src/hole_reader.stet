@@ -8,7 +8,7 @@ import ./core_log { BadLine }
 import ./hole { Hole }
 import ./log_stream { LogStream }
 import ./repeats { PossibleRepeat, RepeatCheck }
-import ./stretch { Settings }
+import ./settings { Settings }
 
 const log_name = "log.txt"
 

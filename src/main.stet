@@ -10,7 +10,7 @@ import ./hole_reader { read_hole }
 import ./piece_list
 import ./report
 import ./scan { Thresholds }
-import ./stretch { Settings }
+import ./settings { Settings }
 
 const exit_flagged: u8 = 1
 const exit_bad_input: u8 = 2

@@ -4,11 +4,12 @@ import random
 import system { FakeStdout }
 import ./core_log { Meters, Parser }
 import ./hole { Hole }
-import ./notes { Cause }
+import ./notes { Cause, Place }
 import ./piece_list
 import ./samples { intervals_of, scan_of }
 import ./scan { Kind }
-import ./stretch { Place, Settings, Stretch }
+import ./settings { Settings }
+import ./stretch { Stretch }
 
 // One millimeter of a tray. With no kind, it's an end of one, or the break below a noted speck.
 data Cell { kind: Kind?, tray: Int, at: Int, is_handling: Bool, is_natural: Bool }
@@ -95,13 +96,13 @@ fn model_break(kinds: [Kind], note: Int, tolerance: Int) -> Int? {
   if miss <= tolerance { nearest } else { none }
 }
 
-fn model_cell(kind: Kind?, tray: Int, at: Int, noted: [(Cause, Int?)]) -> Cell {
+fn model_cell(kind: Kind?, tray: Int, at: Int, placed: [(Cause, Int?)]) -> Cell {
   Cell {
     kind,
     tray,
     at,
-    is_handling: noted.has((:handling, at)),
-    is_natural: noted.has((:natural, at)),
+    is_handling: placed.has((:handling, at)),
+    is_natural: placed.has((:natural, at)),
   }
 }
 
@@ -118,15 +119,15 @@ fn model_speck_end(kinds: [Kind], at: Int, max_speck: Int) -> Int? {
 fn model_intervals(trays: [Layout], settings: Settings) -> List<List<Cell>> {
   var intervals: List<List<Cell>> = [[]]
   for index, tray in trays {
-    noted = tray.notes.map(((cause, at)) => {
+    placed = tray.notes.map(((cause, at)) => {
       (cause, model_break(tray.kinds, at, settings.note_tolerance))
     })
 
-    below_specks = noted.map(((cause, at)) => {
+    below_specks = placed.map(((cause, at)) => {
       (cause, model_speck_end(tray.kinds, at else 0, settings.max_speck))
     })
 
-    intervals[intervals.size - 1].push(model_cell(none, index, 0, noted))
+    intervals[intervals.size - 1].push(model_cell(none, index, 0, placed))
     for at, kind in tray.kinds {
       if below_specks.any(note => note.1 == at) {
         intervals[intervals.size - 1].push(model_cell(none, index, at, below_specks))
@@ -135,13 +136,13 @@ fn model_intervals(trays: [Layout], settings: Settings) -> List<List<Cell>> {
       if model_speck_end(tray.kinds, at, settings.max_speck) is not none {
         intervals[intervals.size - 1].push(model_cell(:rock, index, at, []))
       } else if kind is not :marker {
-        intervals[intervals.size - 1].push(model_cell(kind, index, at, noted))
+        intervals[intervals.size - 1].push(model_cell(kind, index, at, placed))
       } else if tray.kinds.get(at - 1) != :marker {
         intervals.push([])
       }
     }
 
-    intervals[intervals.size - 1].push(model_cell(none, index, tray.kinds.size, noted))
+    intervals[intervals.size - 1].push(model_cell(none, index, tray.kinds.size, placed))
   }
 
   intervals

@@ -1,7 +1,12 @@
 // The geologist's notes, and the break that each is about. Notes are measured by hand, and a crack
 // may be only a millimeter wide, so a note is allowed to miss by a little.
+part proofs/notes
+
+import ./core_log { Tray }
+import ./plain_core { LoggedScan, logged }
 import ./plain_scan
 import ./scan { Scan, Thresholds, kind_at }
+import ./settings { Settings }
 
 pub type Cause = handling | natural
 
@@ -37,10 +42,81 @@ pub fn Noted.plus(self, other: Noted) -> Noted {
 
 pub fn Noted.has_both(self) -> Bool { @natural and @handling }
 
+// A millimeter of a tray.
+pub data Place { file: Text, position: Size }
+
+// A tray's notes, each moved to the break that it's about. One is used for tray after tray, so that
+// its list is made only once.
+pub type PlacedNotes {
+  pub readonly upper_end: Noted = Noted {},
+  pub readonly lower_end: Noted = Noted {},
+  pub readonly inside: List<Note> = [],  // on cracks, gaps and rubble, from the top down
+}
+
+pub fn PlacedNotes.new() -> PlacedNotes { PlacedNotes {} }
+
+pub spec fn PlacedNotes.are_of(self, tray: LoggedScan, settings: Settings) -> Bool {
+  are_on_breaks(@inside, tray, settings)
+    and @upper_end == tray.noted(settings, 0)
+    and @lower_end == tray.noted(settings, tray.scan.size / 2)
+}
+
+// Places this tray's notes, and adds those that have no break to `stray_notes`.
+pub fn PlacedNotes.place(
+  edit self,
+  tray: Tray,
+  scan: Scan,
+  settings: Settings,
+  edit stray_notes: List<Place>,
+) {
+  spec plain = logged(tray, scan)
+  claim @are_of(plain, settings)
+  claim stray_notes.map(note => note.position)
+    == (old stray_notes).map(note => note.position) + plain.stray_notes(settings)
+
+  breaks = nearest_breaks(scan, settings.thresholds, tray.notes, settings.note_tolerance)
+  (@upper_end, @lower_end) = (Noted {}, Noted {})
+  @inside.clear()
+  for index, note in tray.notes {
+    spec done = LoggedScan { ..plain, notes: tray.notes[..index] }
+
+    invariant every each in @inside { is_in_break(plain, settings, each.position()) }
+    invariant are_all_placed(@inside, done, settings, :handling)
+    invariant are_all_placed(@inside, done, settings, :natural)
+
+    cause = note.cause()
+    match breaks[index] {
+      some(at) => {
+        if at == 0 { @upper_end = @upper_end.plus(Noted.of(cause)) }
+        if at == scan.size / 2 { @lower_end = @lower_end.plus(Noted.of(cause)) }
+        if is_broken(scan, at, settings.thresholds) { @inside.push(Note(cause, at)) }
+      }
+      none => stray_notes.push(Place { file: tray.file, position: note.position() })
+    }
+  }
+
+  @inside.sort()
+}
+
+// Moves past the notes that come before `end`, and returns which kinds they were.
+pub inline fn PlacedNotes.pass(self, end: Size, edit passed: Int) -> Noted {
+  proved require are_in_order(@inside), 0 <= passed <= @inside.size
+  proved require every index in 0..passed { @inside[index].position() < end }
+  claim are_passed(@inside, passed, end) and result == causes(@inside, old passed, passed)
+
+  var noted = Noted {}
+  while @inside.get(passed) is some(note) and note.position() < end {
+    noted = noted.plus(Noted.of(note.cause()))
+    passed += 1
+  }
+
+  noted
+}
+
 // Returns each note's break: the millimeter of crack, gap or rubble, or the end of the tray, that's
 // nearest to it and within the tolerance. A tie goes to the shallower one. Other notes don't change
 // the answer, so adding a note can't take a break away from another.
-pub fn nearest_breaks(
+fn nearest_breaks(
   scan: Scan,
   thresholds: Thresholds,
   notes: [Note],
@@ -71,7 +147,7 @@ pub fn nearest_breaks(
 }
 
 // It's the one break that the note is about, and is none only if the note is stray.
-pub spec fn is_break_for(
+spec fn is_break_for(
   found: Size?,
   scan: [u8],
   thresholds: Thresholds,
@@ -129,6 +205,6 @@ fn nearest_break(
 }
 
 // Whether the scan itself shows a break here.
-pub fn is_broken(scan: Scan, position: Size, thresholds: Thresholds) -> Bool {
+fn is_broken(scan: Scan, position: Size, thresholds: Thresholds) -> Bool {
   position < scan.size / 2 and kind_at(scan, position, thresholds) is :crack | :gap | :rubble
 }

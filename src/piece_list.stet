@@ -15,7 +15,7 @@ import ./plain_list { rock_in }
 import ./plain_table { is_flagged }
 import ./segment { Segment }
 import ./segment_list { SegmentList }
-import ./stretch { counts_of }
+import ./stretch { counts_of, segments_are_counted }
 import ./tally as tallies { Count, Tally }
 
 // Prints the list, and returns whether the hole has any flags.

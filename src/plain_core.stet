@@ -2,12 +2,12 @@
 // which is never run.
 part proofs/plain_core
 
-import ./core_log { Depth }
+import ./core_log { Depth, Tray }
 import ./interval { Interval }
 import ./notes { Cause, Note, Noted }
 import ./plain_scan
 import ./segment { SegmentKind }
-import ./stretch { Settings }
+import ./settings { Settings }
 
 // One millimeter of core, or either end of a tray, `at` so far from the tray's start. Only a marker
 // block's first millimeter has a depth. Rock has notes only at the end of a noted speck, and
@@ -16,6 +16,10 @@ pub spec data Spot { kind: SegmentKind, at: Int, noted: Noted = Noted {}, depth:
 
 // A tray's scan, and the log's `marker`, `handling` and `natural` lines for it.
 pub spec data LoggedScan { scan: List<u8>, marker_depths: List<Depth>, notes: List<Note> }
+
+pub spec fn logged(tray: Tray, scan: [u8]) -> LoggedScan {
+  LoggedScan { scan, marker_depths: tray.marker_depths, notes: tray.notes }
+}
 
 // The same tray, with all of the other's notes in any order, and perhaps more of this cause.
 pub spec fn LoggedScan.adds_notes_to(self, other: LoggedScan, cause: Cause) -> Bool {

@@ -7,7 +7,8 @@ import ./core_log { Meters, Tray }
 import ./notes { Note }
 import ./samples { intervals_of, scan_of }
 import ./scan { Kind }
-import ./stretch { Settings, Stretch }
+import ./settings { Settings }
+import ./stretch { Stretch }
 
 with Stdout = FakeStdout.new()
 

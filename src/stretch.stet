@@ -3,24 +3,16 @@
 part proofs/disagreements, proofs/segments, proofs/specks, proofs/stretch
 
 import ./core_log { Depth, Tray }
-import ./notes { Cause, Note, Noted }
-import ./plain_core { LoggedScan, Spot, by_interval, depths, laid_out, notes_on }
+import ./notes {
+  Cause, Note, Noted, Place, PlacedNotes, are_all_placed, are_on_breaks, are_passed, causes,
+}
+import ./plain_core { LoggedScan, Spot, by_interval, depths, laid_out, logged, notes_on }
 import ./plain_scan
+import ./scan { Kind, Scan, Spans, Thresholds, bounds_are_spans, is_span, kind_at }
 import ./segment { Segment, SegmentKind }
 import ./segment_list { SegmentList }
-import ./scan { Kind, Scan, Spans, Thresholds, is_span, kind_at, bounds_are_spans }
+import ./settings { Settings }
 import ./tally as tallies { Tally, ends_in_rock }
-
-pub data Settings {
-  sound_above: Size = 100,
-  note_tolerance: Size = 5,
-  max_speck: Size = 0,
-  thresholds: Thresholds = Thresholds {},
-  keeps_segments: Bool = false,  // Only the list needs them.
-}
-
-// A millimeter of a tray.
-pub data Place { file: Text, position: Size }
 
 // A tray's scan and its log disagree. `found` has the millimeter at which each block begins.
 pub data MarkerMismatch { logged: Size, found: List<Size> }
@@ -41,7 +33,7 @@ pub type Stretch {
   pub readonly segments: SegmentList = SegmentList(),  // if the settings keep them
   pub readonly files: Text = "",  // the names of those segments' trays, each ending in LF
   spans: Spans = Spans(),  // of the latest tray
-  noted: List<Note> = [],  // its notes, each moved into the span that it's about, in order
+  placed: PlacedNotes = PlacedNotes(),  // its notes
   pub readonly trays: ProofOnly<List<LoggedScan>> = proof_only([]),  // all that were added
 }
   claim are_tallies_of(@sections, @rest, laid_out(@trays, @settings), @settings.sound_above)
@@ -77,10 +69,6 @@ pub fn Stretch.new(settings: Settings) -> Stretch {
   Stretch { settings, rest: Tally(settings.sound_above) }
 }
 
-pub spec fn logged(tray: Tray, scan: [u8]) -> LoggedScan {
-  LoggedScan { scan, marker_depths: tray.marker_depths, notes: tray.notes }
-}
-
 pub fn Stretch.add_tray(edit self, tray: Tray, scan: Scan) {
   claim if succeeds { @trays == old @trays + [logged(tray, scan)] }
   claim @settings == old @settings
@@ -96,17 +84,17 @@ pub fn Stretch.add_tray(edit self, tray: Tray, scan: Scan) {
     fail MarkerMismatch { logged: tray.marker_depths.size, found: @marker_positions(scan) }
   }
 
-  noted_ends = place_notes(tray, scan, @settings, edit @noted, edit @stray_notes)
+  @placed.place(tray, scan, @settings, edit @stray_notes)
   reads_specks = @settings.max_speck > 0
   proof spans_without_specks(@spans, logged(tray, scan), @settings)
   if reads_specks {
-    absorb_specks(edit @spans, proof_only(logged(tray, scan)), scan, @settings, @noted)
+    absorb_specks(edit @spans, proof_only(logged(tray, scan)), scan, @settings, @placed)
   }
 
   spec above = laid_out(@trays, @settings) + [logged(tray, scan).end(@settings, 0)]
   spec spots = logged(tray, scan).millimeters(@settings)
   var tally = @rest, markers_passed = 0, notes_passed = 0
-  add_tray_end(edit tally, noted_ends.upper)
+  add_tray_end(edit tally, @placed.upper_end)
   proof tray_ends(
     laid_out(@trays, @settings),
     logged(tray, scan).end(@settings, 0),
@@ -125,7 +113,7 @@ pub fn Stretch.add_tray(edit self, tray: Tray, scan: Scan) {
     )
     invariant are_places_of(@disagreements, @first_rock, above + spots[..@spans.start(index)])
     invariant markers_passed == plain_scan.block_count(scan, thresholds, @spans.start(index))
-    invariant are_passed(@noted, notes_passed, @spans.start(index))
+    invariant are_passed(@placed.inside, notes_passed, @spans.start(index))
 
     (start, end) = (@spans.start(index), @spans.start(index + 1))
     length = end - start
@@ -142,10 +130,10 @@ pub fn Stretch.add_tray(edit self, tray: Tray, scan: Scan) {
       }
 
       // Rock has notes only if it ends in a speck.
-      noted = if reads_specks { pass_notes(@noted, end, edit notes_passed) } else { Noted {} }
+      noted = if reads_specks { @placed.pass(end, edit notes_passed) } else { Noted {} }
       tally.add(Segment { kind: :rock, length, noted })
-      proof rock_without_specks(span, @noted, first_note)
-      proof notes_in_rock_span(span, @noted, first_note, notes_passed)
+      proof rock_without_specks(span, @placed.inside, first_note)
+      proof notes_in_rock_span(span, @placed.inside, first_note, notes_passed)
       proof rock_span(span, @sections, earlier_tally, tally)
     } else if kind is :marker {
       @sections.push(Section { tally, bottom: tray.marker_depths[markers_passed] })
@@ -154,15 +142,15 @@ pub fn Stretch.add_tray(edit self, tray: Tray, scan: Scan) {
       tally = Tally(@settings.sound_above)
       proof marker_span(span, earlier_sections, @sections[@sections.size - 1], tally)
     } else {
-      noted = pass_notes(@noted, end, edit notes_passed)
+      noted = @placed.pass(end, edit notes_passed)
       tally.add(Segment { kind: segment_kind(kind), length, noted })
-      proof notes_in_span(span, @noted, first_note, notes_passed)
+      proof notes_in_span(span, @placed.inside, first_note, notes_passed)
       proof break_span(span, @sections, earlier_tally, tally)
     }
   }
 
   spec before_end = tally
-  add_tray_end(edit tally, noted_ends.lower)
+  add_tray_end(edit tally, @placed.lower_end)
   proof tray_ends(
     above + spots,
     logged(tray, scan).end(@settings, scan.size / 2),
@@ -177,8 +165,7 @@ pub fn Stretch.add_tray(edit self, tray: Tray, scan: Scan) {
       scan,
       @settings,
       @spans,
-      @noted,
-      noted_ends,
+      @placed,
       proof_only(laid_out(@trays, @settings)),
     )
     @files.add("{tray.file}\n")
@@ -196,10 +183,10 @@ fn absorb_specks(
   tray: ProofOnly<LoggedScan>,
   scan: Scan,
   settings: Settings,
-  noted: [Note],
+  placed: PlacedNotes,
 ) {
   proved require tray.scan == scan, spans.are_of(scan, settings.thresholds)
-  proved require are_noted(noted, tray, settings)
+  proved require placed.are_of(tray, settings)
   claim are_merged(spans, tray, settings)
 
   spec found = spans.bounds()
@@ -214,7 +201,7 @@ fn absorb_specks(
     invariant spans.count == found.size - 1 and spans.bounds().size == found.size
     invariant kept <= index and (kept == 0) == (index == 0) and spans.bounds()[0] == 0
     invariant every at in index..found.size { spans.bounds()[at] == found[at] }
-    invariant are_passed(noted, notes_passed, found[index])
+    invariant are_passed(placed.inside, notes_passed, found[index])
     invariant are_merged_spans(spans.bounds()[..kept], tray, settings)
     invariant kept == 0
       or begins_merged_span(tray, settings, spans.bounds()[kept - 1], found[index])
@@ -224,11 +211,11 @@ fn absorb_specks(
     prove start == found[index] and end == found[index + 1]
     prove is_found(scan, settings.thresholds, start, end)
     spec first_note = notes_passed
-    has_note = pass_notes(noted, end, edit notes_passed) != Noted {}
+    has_note = placed.pass(end, edit notes_passed) != Noted {}
     if is_speck(scan, settings, start, end) {
-      proof passed_notes(noted, first_note, notes_passed, start, end)
-      proof notes_in_speck(tray, settings, noted, :handling, start, end)
-      proof notes_in_speck(tray, settings, noted, :natural, start, end)
+      proof passed_notes(placed.inside, first_note, notes_passed, start, end)
+      proof notes_in_speck(tray, settings, placed.inside, :handling, start, end)
+      proof notes_in_speck(tray, settings, placed.inside, :natural, start, end)
       proof speck_joins_span(tray, settings, spans.bounds()[kept - 1], start, end)
       goes_on = not has_note
     } else if goes_on {
@@ -264,38 +251,33 @@ fn add_segments(
   scan: Scan,
   settings: Settings,
   spans: Spans,
-  noted: [Note],
-  ends: NotedEnds,
+  placed: PlacedNotes,
   above: ProofOnly<List<Spot>>,
 ) {
   proved require tray.scan == scan, has_each_depth(tray, settings)
   proved require are_merged(spans, tray, settings)
-  proved require are_noted(noted, tray, settings), are_segments_of(segments.all, above)
-  proved require ends.upper == tray.noted(settings, 0),
-    ends.lower == tray.noted(settings, scan.size / 2)
+  proved require placed.are_of(tray, settings), are_segments_of(segments.all, above)
   claim are_segments_of(segments.all, above + tray.spots(settings))
 
   spec (begun, spots) = (above + [tray.end(settings, 0)], tray.millimeters(settings))
-  (upper, lower) =
-    (Segment { kind: :tray_end, noted: ends.upper }, Segment { kind: :tray_end, noted: ends.lower })
+  (upper, lower) = (
+    Segment { kind: :tray_end, noted: placed.upper_end },
+    Segment { kind: :tray_end, noted: placed.lower_end },
+  )
   proof one_more_segment(segments.all, above, upper, [tray.end(settings, 0)])
   segments.push(upper)
   var notes_passed = 0
   for index in 0..spans.count {
-    invariant are_passed(noted, notes_passed, spans.start(index))
+    invariant are_passed(placed.inside, notes_passed, spans.start(index))
     invariant are_segments_of(segments.all, begun + spots[..spans.start(index)])
 
     (start, end) = (spans.start(index), spans.start(index + 1))
     spec first_note = notes_passed
     spec span = PlainSpan { above: begun, tray, settings, start, end }
     kind = segment_kind(kind_at(scan, start, settings.thresholds))
-    segment = Segment {
-      kind,
-      length: end - start,
-      noted: pass_notes(noted, end, edit notes_passed),
-    }
+    segment = Segment { kind, length: end - start, noted: placed.pass(end, edit notes_passed) }
 
-    proof span_is_segment(span, segments.all, segment, noted, first_note, notes_passed)
+    proof span_is_segment(span, segments.all, segment, placed.inside, first_note, notes_passed)
     segments.push(segment)
   }
 
@@ -335,70 +317,6 @@ inline fn add_tray_end(edit tally: Tally, noted: Noted) {
   claim tally.count() == (old tally).count().with_break(0, 0, true, noted)
 
   tally.add(Segment { kind: :tray_end, noted })
-}
-
-// Moves past the notes that come before `end`, and returns which kinds they were.
-inline fn pass_notes(placed: [Note], end: Size, edit passed: Int) -> Noted {
-  proved require are_in_order(placed), 0 <= passed <= placed.size
-  proved require every index in 0..passed { placed[index].position() < end }
-  claim are_passed(placed, passed, end) and result == causes(placed, old passed, passed)
-
-  var noted = Noted {}
-  while placed.get(passed) is some(note) and note.position() < end {
-    noted = noted.plus(Noted.of(note.cause()))
-    passed += 1
-  }
-
-  noted
-}
-
-data NotedEnds { upper: Noted = Noted {}, lower: Noted = Noted {} }
-
-// Finds the tray's noted breaks, and records any stray notes.
-fn place_notes(
-  tray: Tray,
-  scan: Scan,
-  settings: Settings,
-  edit noted: List<Note>,
-  edit stray_notes: List<Place>,
-) -> NotedEnds {
-  claim are_noted(noted, logged(tray, scan), settings)
-  claim result.upper == logged(tray, scan).noted(settings, 0)
-  claim result.lower == logged(tray, scan).noted(settings, scan.size / 2)
-  claim stray_notes.map(note => note.position)
-    == (old stray_notes).map(note => note.position) + logged(tray, scan).stray_notes(settings)
-
-  breaks = notes.nearest_breaks(scan, settings.thresholds, tray.notes, settings.note_tolerance)
-  var ends = NotedEnds {}
-  noted.clear()
-  for index, note in tray.notes {
-    invariant every each in noted { is_in_break(logged(tray, scan), settings, each.position()) }
-    invariant are_all_placed(
-      noted,
-      LoggedScan { ..logged(tray, scan), notes: tray.notes[..index] },
-      settings,
-      :handling,
-    )
-    invariant are_all_placed(
-      noted,
-      LoggedScan { ..logged(tray, scan), notes: tray.notes[..index] },
-      settings,
-      :natural,
-    )
-
-    cause = note.cause()
-    match breaks[index] {
-      some(at) => {
-        if at == 0 { ends.upper = ends.upper.plus(Noted.of(cause)) }
-        if at == scan.size / 2 { ends.lower = ends.lower.plus(Noted.of(cause)) }
-        if notes.is_broken(scan, at, settings.thresholds) { noted.push(Note(cause, at)) }
-      }
-      none => stray_notes.push(Place { file: tray.file, position: note.position() })
-    }
-  }
-
-  noted.sort()
-  ends
 }
 
 fn Stretch.marker_positions(self, scan: Scan) -> List<Size> {

@@ -8,7 +8,7 @@ import server/scenarios { run_command }
 import ../hole_reader { read_hole }
 import ../main { long_comment, refusal, scan_a, with_hole }
 import ../samples { scan_of }
-import ../stretch { Settings }
+import ../settings { Settings }
 
 test "a scan isn't counted again under another name" with scenarios {
   with_hole("start 10\ntray a\nmarker 10.3\ntray A\nmarker 10.6\n", [("a", scan_a)], () => {

@@ -2,36 +2,36 @@
 // more pieces.
 part of hole
 
-spec fn rejoins_as_much(noted: LoggedScan, plain: LoggedScan) -> Bool {
-  noted.adds_notes_to(plain, :handling) or plain.adds_notes_to(noted, :natural)
+spec fn rejoins_as_much(mended: LoggedScan, plain: LoggedScan) -> Bool {
+  mended.adds_notes_to(plain, :handling) or plain.adds_notes_to(mended, :natural)
 }
 
-proof fn tray_is_more_noted(noted: LoggedScan, plain: LoggedScan, settings: Settings) {
-  require rejoins_as_much(noted, plain)
-  claim is_more_noted(noted.spots(settings), plain.spots(settings))
+proof fn tray_is_more_noted(mended: LoggedScan, plain: LoggedScan, settings: Settings) {
+  require rejoins_as_much(mended, plain)
+  claim is_more_noted(mended.spots(settings), plain.spots(settings))
 }
 
-proof fn trays_are_more_noted(noted: [LoggedScan], plain: [LoggedScan], settings: Settings) {
-  require noted.size == plain.size,
-    every index, tray in noted { rejoins_as_much(tray, plain[index]) }
-  claim is_more_noted(laid_out(noted, settings), laid_out(plain, settings))
+proof fn trays_are_more_noted(mended: [LoggedScan], plain: [LoggedScan], settings: Settings) {
+  require mended.size == plain.size,
+    every index, tray in mended { rejoins_as_much(tray, plain[index]) }
+  claim is_more_noted(laid_out(mended, settings), laid_out(plain, settings))
 
-  if noted.size > 0 {
-    last = noted.size - 1
-    trays_are_more_noted(noted[..last], plain[..last], settings)
-    tray_is_more_noted(noted[last], plain[last], settings)
+  if mended.size > 0 {
+    last = mended.size - 1
+    trays_are_more_noted(mended[..last], plain[..last], settings)
+    tray_is_more_noted(mended[last], plain[last], settings)
   }
 }
 
-proof fn intervals_are_more_noted(noted: [Spot], plain: [Spot]) {
-  require is_more_noted(noted, plain)
-  claim depths(noted) == depths(plain)
+proof fn intervals_are_more_noted(mended: [Spot], plain: [Spot]) {
+  require is_more_noted(mended, plain)
+  claim depths(mended) == depths(plain)
   claim every index in 0..by_interval(plain).size {
-    by_interval(noted).get(index) is some(core) and is_more_noted(core, by_interval(plain)[index])
+    by_interval(mended).get(index) is some(core) and is_more_noted(core, by_interval(plain)[index])
   }
 
-  if noted.size > 0 {
-    intervals_are_more_noted(noted[..noted.size - 1], plain[..plain.size - 1])
+  if mended.size > 0 {
+    intervals_are_more_noted(mended[..mended.size - 1], plain[..plain.size - 1])
   }
 }
 

@@ -60,7 +60,7 @@ proof fn tally_is_the_reports(hole: Hole, end: Int, index: Int, tally: Tally) {
     finished_counts_stay(hole.segments.all, end, index, tally.count())
   }
 
-  stretch.segments_are_counted(hole.segments.all, hole.plain().spots, tally.sound_above)
+  segments_are_counted(hole.segments.all, hole.plain().spots, tally.sound_above)
   holes.intervals_are_plain(hole)
   tallies.tally_is_plain(tally, plain_core.by_interval(hole.plain().spots)[index])
 }

@@ -51,23 +51,23 @@ proof fn span_is_segment(
   span: PlainSpan,
   segments: [Segment],
   segment: Segment,
-  noted: [Note],
+  placed: [Note],
   first: Int,
   last: Int,
 ) {
   require span.is_whole(),
     not ends_in_rock(span.above),
     are_segments_of(segments, span.up_to(span.start))
-  require are_noted(noted, span.tray, span.settings)
-  require are_passed(noted, first, span.start), are_passed(noted, last, span.end)
+  require are_on_breaks(placed, span.tray, span.settings)
+  require are_passed(placed, first, span.start), are_passed(placed, last, span.end)
   require segment.kind == segment_kind(span.kind()), segment.length == span.end - span.start
   require has_each_depth(span.tray, span.settings)
-  require segment.noted == causes(noted, first, last)
+  require segment.noted == causes(placed, first, last)
   claim are_segments_of(segments + [segment], span.up_to(span.end))
 
-  if span.kind() is :rubble | :gap | :crack { notes_in_span(span, noted, first, last) }
+  if span.kind() is :rubble | :gap | :crack { notes_in_span(span, placed, first, last) }
   if span.kind() is :rock {
-    notes_in_rock_span(span, noted, first, last)
+    notes_in_rock_span(span, placed, first, last)
     rock_spots(span)
   }
 

@@ -84,29 +84,29 @@ proof fn span_stays_apart(tray: LoggedScan, settings: Settings, start: Int, end:
 }
 
 // Whether any millimeter from `start` to `end` has a note of this cause.
-spec fn has_note_in(noted: [Note], cause: Cause, start: Int, end: Int) -> Bool {
-  any note in noted { note.cause() == cause and start <= note.position() < end }
+spec fn has_note_in(placed: [Note], cause: Cause, start: Int, end: Int) -> Bool {
+  any note in placed { note.cause() == cause and start <= note.position() < end }
 }
 
-proof fn passed_notes(noted: [Note], first: Int, last: Int, start: Int, end: Int) {
-  require are_passed(noted, first, start), are_passed(noted, last, end)
-  claim causes(noted, first, last).handling == has_note_in(noted, :handling, start, end)
-  claim causes(noted, first, last).natural == has_note_in(noted, :natural, start, end)
+proof fn passed_notes(placed: [Note], first: Int, last: Int, start: Int, end: Int) {
+  require are_passed(placed, first, start), are_passed(placed, last, end)
+  claim causes(placed, first, last).handling == has_note_in(placed, :handling, start, end)
+  claim causes(placed, first, last).natural == has_note_in(placed, :natural, start, end)
 }
 
 proof fn notes_in_speck(
   tray: LoggedScan,
   settings: Settings,
-  noted: [Note],
+  placed: [Note],
   cause: Cause,
   start: Int,
   end: Int,
 ) {
-  require are_all_placed(noted, tray, settings, cause)
+  require are_all_placed(placed, tray, settings, cause)
   require plain_scan.is_speck(tray.scan, settings.thresholds, settings.max_speck, start, end)
-  claim has_note_in(noted, cause, start, end) == tray.ends_noted_speck(settings, cause, end)
+  claim has_note_in(placed, cause, start, end) == tray.ends_noted_speck(settings, cause, end)
 
-  prove every note in noted {
+  prove every note in placed {
     if note.cause() == cause and start <= note.position() < end {
       tray.is_noted(settings, cause, note.position())
     }
@@ -114,26 +114,26 @@ proof fn notes_in_speck(
 }
 
 // All of the notes in a span of rock are on a speck at its end.
-proof fn notes_in_rock(span: PlainSpan, noted: [Note], cause: Cause) {
-  require span.is_whole(), span.kind() is :rock, are_noted(noted, span.tray, span.settings)
-  claim has_note_in(noted, cause, span.start, span.end)
+proof fn notes_in_rock(span: PlainSpan, placed: [Note], cause: Cause) {
+  require span.is_whole(), span.kind() is :rock, are_on_breaks(placed, span.tray, span.settings)
+  claim has_note_in(placed, cause, span.start, span.end)
     == span.tray.ends_noted_speck(span.settings, cause, span.end)
 }
 
-proof fn notes_in_rock_span(span: PlainSpan, noted: [Note], first: Int, last: Int) {
-  require span.is_whole(), span.kind() is :rock, are_noted(noted, span.tray, span.settings)
-  require are_passed(noted, first, span.start), are_passed(noted, last, span.end)
-  claim causes(noted, first, last) == span.tray.speck_notes(span.settings, span.end)
+proof fn notes_in_rock_span(span: PlainSpan, placed: [Note], first: Int, last: Int) {
+  require span.is_whole(), span.kind() is :rock, are_on_breaks(placed, span.tray, span.settings)
+  require are_passed(placed, first, span.start), are_passed(placed, last, span.end)
+  claim causes(placed, first, last) == span.tray.speck_notes(span.settings, span.end)
 
   // Both causes are placed alike.
-  notes_in_rock(span, noted, :handling)
-  notes_in_rock(span, noted, :natural)
+  notes_in_rock(span, placed, :handling)
+  notes_in_rock(span, placed, :natural)
 }
 
-proof fn rock_without_specks(span: PlainSpan, noted: [Note], first: Int) {
-  require span.is_whole(), span.kind() is :rock, are_noted(noted, span.tray, span.settings)
-  require are_passed(noted, first, span.start)
-  claim if span.settings.max_speck == 0 { are_passed(noted, first, span.end) }
+proof fn rock_without_specks(span: PlainSpan, placed: [Note], first: Int) {
+  require span.is_whole(), span.kind() is :rock, are_on_breaks(placed, span.tray, span.settings)
+  require are_passed(placed, first, span.start)
+  claim if span.settings.max_speck == 0 { are_passed(placed, first, span.end) }
 }
 
 // What the plain core has for a span of rock.

@@ -27,52 +27,11 @@ spec fn PlainSpan.up_to(self, at: Int) -> [Spot] {
   @above + @tray.millimeters(@settings)[..at]
 }
 
-spec fn is_in_break(tray: LoggedScan, settings: Settings, at: Int) -> Bool {
-  at < tray.scan.size / 2
-    and plain_scan.kind(tray.scan, settings.thresholds, at) is :crack | :gap | :rubble
-}
-
-// These are the broken millimeters that the tray's notes are about, in order.
-spec fn are_noted(noted: [Note], tray: LoggedScan, settings: Settings) -> Bool {
-  are_in_order(noted)
-    and (every note in noted { is_in_break(tray, settings, note.position()) })
-    and are_all_placed(noted, tray, settings, :handling)
-    and are_all_placed(noted, tray, settings, :natural)
-}
-
-spec fn are_all_placed(noted: [Note], tray: LoggedScan, settings: Settings, cause: Cause) -> Bool {
-  every at in 0..tray.scan.size / 2 {
-    noted.any(each => each.cause() == cause and each.position() == at)
-      == (is_in_break(tray, settings, at) and tray.is_noted(settings, cause, at))
-  }
-}
-
-spec fn are_in_order(noted: [Note]) -> Bool {
-  every j in 0..noted.size {
-    every i in 0..j { noted[i].position() <= noted[j].position() }
-  }
-}
-
-// Just the first `count` of the notes come before `position`.
-spec fn are_passed(noted: [Note], count: Int, position: Int) -> Bool {
-  0 <= count <= noted.size
-    and every index, note in noted { (note.position() < position) == (index < count) }
-}
-
-spec fn causes(noted: [Note], first: Int, last: Int) -> Noted {
-  require 0 <= first, last <= noted.size
-
-  Noted {
-    handling: any index in first..last { noted[index].cause() is :handling },
-    natural: any index in first..last { noted[index].cause() is :natural },
-  }
-}
-
-proof fn notes_in_span(span: PlainSpan, noted: [Note], first: Int, last: Int) {
+proof fn notes_in_span(span: PlainSpan, placed: [Note], first: Int, last: Int) {
   require span.is_whole(), span.kind() is :rubble | :gap | :crack
-  require are_noted(noted, span.tray, span.settings)
-  require are_passed(noted, first, span.start), are_passed(noted, last, span.end)
-  claim causes(noted, first, last) == notes_on(span.spots())
+  require are_on_breaks(placed, span.tray, span.settings)
+  require are_passed(placed, first, span.start), are_passed(placed, last, span.end)
+  claim causes(placed, first, last) == notes_on(span.spots())
 }
 
 proof fn blocks_between(scan: [u8], thresholds: Thresholds, start: Int, end: Int) {

@@ -218,48 +218,48 @@ pub proof fn adding_core(above: [Spot], below: [Spot], sound_above: Int) {
 }
 
 // The same core, perhaps with more handling notes, and perhaps with fewer natural ones.
-pub spec fn is_more_noted(noted: [Spot], plain: [Spot]) -> Bool {
-  noted.size == plain.size and every at, spot in plain {
-    noted[at].kind == spot.kind
-      and noted[at].depth == spot.depth
-      and rejoins_as_much(noted[at].noted, spot.noted)
+pub spec fn is_more_noted(mended: [Spot], plain: [Spot]) -> Bool {
+  mended.size == plain.size and every at, spot in plain {
+    mended[at].kind == spot.kind
+      and mended[at].depth == spot.depth
+      and rejoins_as_much(mended[at].noted, spot.noted)
   }
 }
 
-spec fn rejoins_as_much(noted: Noted, plain: Noted) -> Bool {
-  (noted.handling or not plain.handling) and (plain.natural or not noted.natural)
+spec fn rejoins_as_much(mended: Noted, plain: Noted) -> Bool {
+  (mended.handling or not plain.handling) and (plain.natural or not mended.natural)
 }
 
-// The noted count's last piece reaches at least as far back as the plain one's. Any sound pieces
+// The mended count's last piece reaches at least as far back as the plain one's. Any sound pieces
 // that only the plain count has finished lie in that extra length, which is then sound by itself.
-spec fn is_no_worse(noted: Count, plain: Count) -> Bool {
-  extra = noted.last_piece - plain.last_piece
+spec fn is_no_worse(mended: Count, plain: Count) -> Bool {
+  extra = mended.last_piece - plain.last_piece
   extra >= 0
-    and plain.sound_before_last <= noted.sound_before_last + plain.sound_in(extra)
-    and (noted.pieces == 0) == (plain.pieces == 0)
-    and noted.rock == plain.rock
-    and noted.rubble == plain.rubble
-    and rejoins_as_much(noted.last_break.noted, plain.last_break.noted)
-    and noted.last_break.has_rubble == plain.last_break.has_rubble
-    and noted.last_break.has_tray_end == plain.last_break.has_tray_end
+    and plain.sound_before_last <= mended.sound_before_last + plain.sound_in(extra)
+    and (mended.pieces == 0) == (plain.pieces == 0)
+    and mended.rock == plain.rock
+    and mended.rubble == plain.rubble
+    and rejoins_as_much(mended.last_break.noted, plain.last_break.noted)
+    and mended.last_break.has_rubble == plain.last_break.has_rubble
+    and mended.last_break.has_tray_end == plain.last_break.has_tray_end
 }
 
-proof fn notes_leave_it_no_worse(noted: [Spot], plain: [Spot], sound_above: Int) {
-  require is_more_noted(noted, plain), sound_above >= 0
-  claim is_no_worse(count_of(noted, sound_above), count_of(plain, sound_above))
+proof fn notes_leave_it_no_worse(mended: [Spot], plain: [Spot], sound_above: Int) {
+  require is_more_noted(mended, plain), sound_above >= 0
+  claim is_no_worse(count_of(mended, sound_above), count_of(plain, sound_above))
 
-  if noted.size > 0 {
-    notes_leave_it_no_worse(noted[..noted.size - 1], plain[..plain.size - 1], sound_above)
+  if mended.size > 0 {
+    notes_leave_it_no_worse(mended[..mended.size - 1], plain[..plain.size - 1], sound_above)
   }
 }
 
-pub proof fn more_noted_core(noted: [Spot], plain: [Spot], sound_above: Int) {
-  require is_more_noted(noted, plain), sound_above >= 0
-  claim plain_core.sound_length(noted, sound_above) >= plain_core.sound_length(plain, sound_above)
-  claim length_of(noted, :rock) == length_of(plain, :rock)
-  claim length_of(noted, :rubble) == length_of(plain, :rubble)
+pub proof fn more_noted_core(mended: [Spot], plain: [Spot], sound_above: Int) {
+  require is_more_noted(mended, plain), sound_above >= 0
+  claim plain_core.sound_length(mended, sound_above) >= plain_core.sound_length(plain, sound_above)
+  claim length_of(mended, :rock) == length_of(plain, :rock)
+  claim length_of(mended, :rubble) == length_of(plain, :rubble)
 
-  notes_leave_it_no_worse(noted, plain, sound_above)
-  count_is_plain(noted, sound_above)
+  notes_leave_it_no_worse(mended, plain, sound_above)
+  count_is_plain(mended, sound_above)
   count_is_plain(plain, sound_above)
 }
