@@ -6,10 +6,13 @@ import ./core_log { Depth }
 import ./interval { Interval }
 import ./interval_list { IntervalList, page_size }
 import ./notes { Cause, Place }
-import ./plain_core { LoggedScan, PlainHole, Spot, by_interval, depths, laid_out }
+import ./plain_core {
+  LoggedScan, PlainHole, Spot, by_interval, depths, joined_intervals, laid_out, last_interval,
+}
+import ./segment { are_segments_of, joined_segments }
 import ./segment_list { SegmentList }
 import ./settings { Settings }
-import ./stretch as stretches { Stretch, last_interval }
+import ./stretch as stretches { Stretch }
 import ./tally as tallies { Tally, is_more_noted }
 
 // How much of each kind the trays hold, in millimeters.
@@ -39,7 +42,7 @@ pub type Hole {
   pub readonly trays: ProofOnly<List<LoggedScan>> = proof_only([]),
 }
   claim has_followed(@finished.all, @top, @tally, @plain())
-  claim if @settings.keeps_segments { stretches.are_segments_of(@segments.all, @plain().spots) }
+  claim if @settings.keeps_segments { are_segments_of(@segments.all, @plain().spots) }
   claim @scanned == @trays.sum(tray => tray.scan.size / 2)
   claim @stray_notes.map(note => note.position)
     == @trays.flat_map(tray => tray.stray_notes(@settings))
@@ -115,9 +118,9 @@ pub fn Hole.add(edit self, take stretch: Stretch) {
   proof stretches.trays_end_in_no_rock(@trays, @settings)
   proof finished_intervals_stay(@finished.all, @top, @plain(), below)
   @disagreements.append(stretch.disagreements_below(@tally, proof_only(above)))
-  for index, section in stretch.sections {
+  for index, section in stretch.ledger.sections {
     invariant @passed.sum() + @tally.length()
-      == @scanned + stretch.sections[..index].sum(each => each.tally.length())
+      == @scanned + stretch.ledger.sections[..index].sum(each => each.tally.length())
     invariant if @finished.all.last() is some(last) { last.bottom == @top }
     invariant @passed.are_of(@finished.all)
     invariant @finished.all.size == depths(above).size + index
@@ -136,14 +139,16 @@ pub fn Hole.add(edit self, take stretch: Stretch) {
   }
 
   spec before_rest = @tally
-  @tally.append(stretch.rest)
-  proof appended_tally(above, below, stretch.sections.size, before_rest, stretch.rest, @tally)
+  @tally.append(stretch.ledger.rest)
+  proof appended_tally(
+    above, below, stretch.ledger.sections.size, before_rest, stretch.ledger.rest, @tally,
+  )
   @trays = proof_only(@trays + stretch.trays)
   prove laid_out(@trays, @settings) == above + below
-  @passed.markers += stretch.markers
+  @passed.markers += stretch.ledger.markers
   @scanned += stretch.scanned
-  proof stretches.joined_segments(@segments.all, above, stretch.segments.all, below)
-  @segments.append(stretch.segments)
+  proof joined_segments(@segments.all, above, stretch.ledger.segments.all, below)
+  @segments.append(stretch.ledger.segments)
   @files.add(stretch.files)
   @stray_notes.append(stretch.into_stray_notes())
 }

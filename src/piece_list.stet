@@ -13,9 +13,8 @@ import ./piece_csv { BreakAbove, BreakKind, CsvWriter, Rock, Row }
 import ./plain_core
 import ./plain_list { rock_in }
 import ./plain_table { is_flagged }
-import ./segment { Segment }
+import ./segment { Segment, counts_of, segments_are_counted }
 import ./segment_list { SegmentList }
-import ./stretch { counts_of, segments_are_counted }
 import ./tally as tallies { Count, Tally }
 
 // Prints the list, and returns whether the hole has any flags.

@@ -30,9 +30,6 @@ const window_size = 1024
 // How far ahead a scan is fetched into the cache.
 const prefetch_bytes = 2048
 
-// A kind's position in Kind.all.
-inline fn code_of(kind: Kind) -> u8 { u8(Int(kind)) }
-
 // Each `if` only chooses between values, so that there's no branch to predict.
 pub inline fn kind_at(scan: Scan, position: Size, thresholds: Thresholds) -> Kind {
   require position < scan.size / 2
@@ -40,10 +37,10 @@ pub inline fn kind_at(scan: Scan, position: Size, thresholds: Thresholds) -> Kin
 
   (height, brightness) = (scan[2 * position], scan[2 * position + 1])
   is_marker = (height >= thresholds.marker_height) & (brightness >= thresholds.marker_brightness)
-  tall = code_of(:crack) + u8(brightness >= thresholds.rock_brightness)
-  low = code_of(:gap) + u8(height >= thresholds.rubble_height)
+  tall: Kind = if brightness >= thresholds.rock_brightness { :rock } else { :crack }
+  low: Kind = if height >= thresholds.rubble_height { :rubble } else { :gap }
   core = if height >= thresholds.rock_height { tall } else { low }
-  Kind.all[if is_marker { code_of(:marker) } else { core }]
+  if is_marker { :marker } else { core }
 }
 
 // The kinds of 64 millimeters, with a bit for each in each mask. A marker has all three bits set.
@@ -105,6 +102,9 @@ pub inline fn Spans.start(self, index: Size) -> Size {
 
   @starts[index]
 }
+
+// Where each span ends.
+pub fn Spans.ends(self) -> [Size] { @starts[1..@count + 1] }
 
 // Where each span begins, and then the tray's end.
 pub spec fn Spans.bounds(self) -> [Size] { @starts.first_items(@count + 1) }

@@ -1,5 +1,9 @@
 // What's met on the way along a tray.
+part proofs/segment
+
 import ./notes { Noted }
+import ./plain_core { Spot, by_interval, last_interval, notes_on, unmarked_spots }
+import ./tally as tallies { ends_in_rock }
 
 // A crack is a gap here, unless it's a speck, which is part of the rock.
 pub type SegmentKind = rock | rubble | gap | marker | tray_end

@@ -62,13 +62,14 @@ pub inline fn Tally.add(edit self, segment: Segment) {
 
   if segment.kind is :rock {
     @add_rock(segment.length)
+  } else if segment.kind is :tray_end {
+    @last_break.has_tray_end = true
   } else {
-    // Adding nothing is quicker than a branch that can't be predicted.
+    // One of these adds nothing, which is quicker than a branch that can't be predicted.
     rubble = segment.length * Int(segment.kind is :rubble)
     @rubble += rubble
-    @gaps += segment.length * Int(segment.kind is :gap)
+    @gaps += segment.length - rubble
     @last_break.has_rubble |= rubble > 0
-    @last_break.has_tray_end |= segment.kind is :tray_end
   }
 
   @last_break.noted = @last_break.noted.plus(segment.noted)

@@ -1,64 +1,5 @@
-// Why a stretch's tallies are enough to find each break whose notes disagree.
+// Why two stretches' tallies show whether notes disagree about the break where they meet.
 part of stretch
-
-// Where in its tray the first rock is.
-pub spec fn first_rock_in(spots: [Spot]) -> Int? {
-  last = spots.last() else return none
-  earlier = first_rock_in(spots[..spots.size - 1])
-  if earlier is none and last.kind is :rock { last.at } else { earlier }
-}
-
-pub spec fn are_places_of(found: [Place], first_rock: Place?, spots: [Spot]) -> Bool {
-  opaque
-
-  found.map(place => Int(place.position)) == plain_core.disagreements(spots)
-    and if first_rock is some(place) {
-      first_rock_in(spots) == place.position
-    } else {
-      first_rock_in(spots) is none
-    }
-}
-
-proof fn no_rock_no_places(spots: [Spot], added: [Spot]) {
-  require every spot in added { spot.kind is not :rock }
-  claim plain_core.disagreements(spots + added) == plain_core.disagreements(spots)
-  claim first_rock_in(spots + added) == first_rock_in(spots)
-
-  if added.size > 0 { no_rock_no_places(spots, added[..added.size - 1]) }
-}
-
-// Only the first millimeter of unbroken rock has a break above it.
-proof fn rock_places(spots: [Spot], added: [Spot], noted: Noted) {
-  require tallies.is_unbroken_rock(added, noted)
-  claim plain_core.disagreements(spots + added)
-    == plain_core.disagreements(spots)
-      + if plain_core.notes_disagree(last_interval(spots)) { [added[0].at] } else { [] }
-  claim first_rock_in(spots + added) == (first_rock_in(spots) else added[0].at)
-
-  if added.size > 1 { rock_places(spots, added[..added.size - 1], Noted {}) }
-}
-
-proof fn span_places(span: PlainSpan, sections: [Section], tally: Tally) {
-  spec (before, after) = (span.up_to(span.start), span.up_to(span.end))
-  spec is_rock = span.kind() is :rock
-
-  require span.is_whole(), not ends_in_rock(span.above)
-  require are_tallies_of(sections, tally, span.up_to(span.start), span.settings.sound_above)
-
-  claim plain_core.disagreements(after)
-    == plain_core.disagreements(before)
-      + if is_rock and tally.notes_disagree() { [span.start] } else { [] }
-  claim first_rock_in(after)
-    == if is_rock and first_rock_in(before) is none { span.start } else { first_rock_in(before) }
-
-  prove after == before + span.spots()
-  if is_rock {
-    rock_places(before, span.spots(), span.tray.speck_notes(span.settings, span.end))
-    tallies.disagreement_is_counted(last_interval(before), span.settings.sound_above)
-  } else {
-    no_rock_no_places(before, span.spots())
-  }
-}
 
 // The disagreement, if any, about the break where two stretches meet.
 spec fn at_join(above: [Spot], below: [Spot], sound_above: Int) -> [Int] {

@@ -46,6 +46,6 @@ proof fn appended_tally(
   claim depths(above + below).get(depths(above).size + index) == depths(below).get(index)
   claim after.is_of(by_interval(above + below)[depths(above).size + index])
 
-  stretches.joined_intervals(above, below)
+  joined_intervals(above, below)
   tallies.adding_core(carried(above, index), by_interval(below)[index], before.sound_above)
 }

@@ -130,12 +130,6 @@ proof fn notes_in_rock_span(span: PlainSpan, placed: [Note], first: Int, last: I
   notes_in_rock(span, placed, :natural)
 }
 
-proof fn rock_without_specks(span: PlainSpan, placed: [Note], first: Int) {
-  require span.is_whole(), span.kind() is :rock, are_on_breaks(placed, span.tray, span.settings)
-  require are_passed(placed, first, span.start)
-  claim if span.settings.max_speck == 0 { are_passed(placed, first, span.end) }
-}
-
 // What the plain core has for a span of rock.
 proof fn rock_spots(span: PlainSpan) {
   require span.is_whole(), span.kind() is :rock, not ends_in_rock(span.above)

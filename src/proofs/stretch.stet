@@ -58,110 +58,54 @@ pub proof fn trays_end_in_no_rock(trays: [LoggedScan], settings: Settings) {
   claim not ends_in_rock(laid_out(trays, settings))
 }
 
-pub spec fn last_interval(spots: [Spot]) -> [Spot] { by_interval(spots)[depths(spots).size] }
-
-// Only the last interval above and the first below are joined.
-pub proof fn joined_intervals(above: [Spot], below: [Spot]) {
-  spec (count, all) = (depths(above).size, by_interval(above + below))
-  claim depths(above + below) == depths(above) + depths(below)
-  claim all
-    == by_interval(above)[..count]
-      + [last_interval(above) + by_interval(below)[0]]
-      + by_interval(below)[1..]
-
-  if below.size > 0 { joined_intervals(above, below[..below.size - 1]) }
+spec fn has_each_depth(tray: LoggedScan, settings: Settings) -> Bool {
+  plain_scan.block_count(tray.scan, settings.thresholds, tray.scan.size / 2)
+    == tray.marker_depths.size
 }
 
-// Core with no block in it only lengthens the last interval.
-proof fn unmarked_spots(spots: [Spot], added: [Spot]) {
-  require every spot in added { spot.depth is none }
-  claim depths(spots + added) == depths(spots)
-  claim by_interval(spots + added)
-    == by_interval(spots)[..depths(spots).size] + [last_interval(spots) + added]
+proof fn blocks_only_grow(scan: [u8], thresholds: Thresholds, start: Int, end: Int) {
+  require 0 <= start <= end
+  decreases end - start
+  claim plain_scan.block_count(scan, thresholds, start)
+    <= plain_scan.block_count(scan, thresholds, end)
 
-  if added.size > 0 { unmarked_spots(spots, added[..added.size - 1]) }
+  if end > start { blocks_only_grow(scan, thresholds, start, end - 1) }
 }
 
-proof fn break_is_tallied(
-  spots: [Spot],
-  added: [Spot],
-  kind: SegmentKind,
-  sections: [Section],
-  before: Tally,
-  after: Tally,
-) {
-  require are_tallies_of(sections, before, spots, before.sound_above)
-  require kind is not :rock, every spot in added { spot.kind == kind and spot.depth is none }
-  require after.count() == before.count().with_break(
-    if kind is :rubble { added.size } else { 0 },
-    if kind is :gap { added.size } else { 0 },
-    kind is :tray_end and added.size > 0,
-    notes_on(added),
+spec fn segment_kind(kind: Kind) -> SegmentKind {
+  match kind {
+    :rock => :rock
+    :rubble => :rubble
+    :gap | :crack => :gap
+    :marker => :marker
+  }
+}
+
+proof fn span_is_segment(span: PlainSpan, segment: Segment, placed: [Note], first: Int, last: Int) {
+  require span.is_whole(), not ends_in_rock(span.above), has_each_depth(span.tray, span.settings)
+  require are_on_breaks(placed, span.tray, span.settings)
+  require are_passed(placed, first, span.start), are_passed(placed, last, span.end)
+  require segment.kind == segment_kind(span.kind()), segment.length == span.end - span.start
+  require segment.noted == causes(placed, first, last)
+  claim is_segment_of(segment, span.spots(), ends_in_rock(span.up_to(span.start)))
+  claim span.spots().first()?.at == span.start
+  claim if segment.kind is :marker {
+    span.spots().first()?.depth == span.tray.marker_depths.get(
+      plain_scan.block_count(span.tray.scan, span.settings.thresholds, span.start)
+    )
+  }
+
+  if span.kind() is :rubble | :gap | :crack { notes_in_span(span, placed, first, last) }
+  if span.kind() is :rock {
+    notes_in_rock_span(span, placed, first, last)
+    rock_spots(span)
+  }
+
+  blocks_only_grow(
+    span.tray.scan,
+    span.settings.thresholds,
+    span.start + 1,
+    span.tray.scan.size / 2,
   )
-  claim are_tallies_of(sections, after, spots + added, before.sound_above)
-
-  unmarked_spots(spots, added)
-  tallies.adding_break(last_interval(spots), added, kind, before.sound_above)
-}
-
-proof fn tray_ends(spots: [Spot], end: Spot, sections: [Section], before: Tally, after: Tally) {
-  require are_tallies_of(sections, before, spots, before.sound_above)
-  require end.kind is :tray_end, end.depth is none
-  require after.count() == before.count().with_break(0, 0, true, end.noted)
-  claim are_tallies_of(sections, after, spots + [end], before.sound_above)
-  claim plain_core.disagreements(spots + [end]) == plain_core.disagreements(spots)
-  claim first_rock_in(spots + [end]) == first_rock_in(spots)
-}
-
-proof fn rock_span(span: PlainSpan, sections: [Section], before: Tally, after: Tally) {
-  require span.is_whole(), span.kind() is :rock, not ends_in_rock(span.above)
-  require are_tallies_of(sections, before, span.up_to(span.start), span.settings.sound_above)
-  require after.count() == before.count()
-    .with_rock(span.end - span.start, false)
-    .with_break(0, 0, false, span.tray.speck_notes(span.settings, span.end))
-  claim are_tallies_of(sections, after, span.up_to(span.end), span.settings.sound_above)
-
-  rock_spots(span)
-  unmarked_spots(span.up_to(span.start), span.spots())
-  tallies.adding_rock(
-    last_interval(span.up_to(span.start)),
-    span.spots(),
-    span.tray.speck_notes(span.settings, span.end),
-    span.settings.sound_above,
-  )
-}
-
-proof fn break_span(span: PlainSpan, sections: [Section], before: Tally, after: Tally) {
-  require span.is_whole(), span.kind() is :rubble | :gap | :crack
-  require are_tallies_of(sections, before, span.up_to(span.start), span.settings.sound_above)
-  require after.count() == before.count().with_break(
-    if span.kind() is :rubble { span.end - span.start } else { 0 },
-    if span.kind() is :rubble { 0 } else { span.end - span.start },
-    false,
-    notes_on(span.spots()),
-  )
-  claim are_tallies_of(sections, after, span.up_to(span.end), span.settings.sound_above)
-
-  kind = if span.kind() is :rubble { SegmentKind.rubble } else { SegmentKind.gap }
-  break_is_tallied(span.up_to(span.start), span.spots(), kind, sections, before, after)
-}
-
-proof fn marker_span(span: PlainSpan, sections: [Section], ended: Section, after: Tally) {
-  spec blocks_above = plain_scan.block_count(span.tray.scan, span.settings.thresholds, span.start)
-
-  require span.is_whole(), span.kind() is :marker
-  require are_tallies_of(sections, ended.tally, span.up_to(span.start), span.settings.sound_above)
-  require span.tray.marker_depths.get(blocks_above) == ended.bottom
-  require after == Tally(span.settings.sound_above)
-
-  claim are_tallies_of(sections + [ended], after, span.up_to(span.end), span.settings.sound_above)
-
-  break_is_tallied(
-    span.up_to(span.start + 1),
-    span.spots()[1..],
-    :marker,
-    sections + [ended],
-    after,
-    after,
-  )
+  blocks_only_grow(span.tray.scan, span.settings.thresholds, 0, span.start)
 }

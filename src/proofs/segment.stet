@@ -1,11 +1,11 @@
 // Why the segments that are kept for the list give the same tallies as the plain core.
-part of stretch
+part of segment
 
 spec fn spot_count(segment: Segment) -> Int {
   if segment.kind is :tray_end { 1 } else { segment.length }
 }
 
-spec fn is_segment_of(segment: Segment, spots: [Spot], follows_rock: Bool) -> Bool {
+pub spec fn is_segment_of(segment: Segment, spots: [Spot], follows_rock: Bool) -> Bool {
   opaque
 
   is_alike = every at, spot in spots {
@@ -26,60 +26,6 @@ pub spec fn are_segments_of(segments: [Segment], spots: [Spot]) -> Bool {
   split >= 0
     and is_segment_of(last, spots[split..], ends_in_rock(spots[..split]))
     and are_segments_of(segments[..segments.size - 1], spots[..split])
-}
-
-proof fn one_more_segment(segments: [Segment], above: [Spot], segment: Segment, spots: [Spot]) {
-  require are_segments_of(segments, above), is_segment_of(segment, spots, ends_in_rock(above))
-  claim are_segments_of(segments + [segment], above + spots)
-}
-
-spec fn has_each_depth(tray: LoggedScan, settings: Settings) -> Bool {
-  plain_scan.block_count(tray.scan, settings.thresholds, tray.scan.size / 2)
-    == tray.marker_depths.size
-}
-
-proof fn blocks_only_grow(scan: [u8], thresholds: Thresholds, start: Int, end: Int) {
-  require 0 <= start <= end
-  decreases end - start
-  claim plain_scan.block_count(scan, thresholds, start)
-    <= plain_scan.block_count(scan, thresholds, end)
-
-  if end > start { blocks_only_grow(scan, thresholds, start, end - 1) }
-}
-
-proof fn span_is_segment(
-  span: PlainSpan,
-  segments: [Segment],
-  segment: Segment,
-  placed: [Note],
-  first: Int,
-  last: Int,
-) {
-  require span.is_whole(),
-    not ends_in_rock(span.above),
-    are_segments_of(segments, span.up_to(span.start))
-  require are_on_breaks(placed, span.tray, span.settings)
-  require are_passed(placed, first, span.start), are_passed(placed, last, span.end)
-  require segment.kind == segment_kind(span.kind()), segment.length == span.end - span.start
-  require has_each_depth(span.tray, span.settings)
-  require segment.noted == causes(placed, first, last)
-  claim are_segments_of(segments + [segment], span.up_to(span.end))
-
-  if span.kind() is :rubble | :gap | :crack { notes_in_span(span, placed, first, last) }
-  if span.kind() is :rock {
-    notes_in_rock_span(span, placed, first, last)
-    rock_spots(span)
-  }
-
-  blocks_only_grow(
-    span.tray.scan,
-    span.settings.thresholds,
-    span.start + 1,
-    span.tray.scan.size / 2,
-  )
-  blocks_only_grow(span.tray.scan, span.settings.thresholds, 0, span.start)
-  prove span.up_to(span.end) == span.up_to(span.start) + span.spots()
-  one_more_segment(segments, span.up_to(span.start), segment, span.spots())
 }
 
 pub proof fn joined_segments(upper: [Segment], above: [Spot], lower: [Segment], below: [Spot]) {
