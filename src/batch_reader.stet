@@ -5,7 +5,8 @@ import ./core_log { Batch }
 import ./plain_core { logged }
 import ./scan_folder { ScanFolder, read_scan }
 import ./settings { Settings }
-import ./stretch { MarkerMismatch, Stretch }
+import ./stretch { Stretch }
+import ./tray_layout { MarkerMismatch }
 
 pub type Outcome = tallied(Stretch) | refused(BadInput)
 

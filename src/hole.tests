@@ -3,7 +3,7 @@ import ./notes { Note, Noted }
 import ./samples { intervals_of, scan_of }
 import ./scan { Kind, Scan }
 import ./segment { Segment }
-import ./stretch { MarkerMismatch }
+import ./tray_layout { MarkerMismatch }
 
 // Adds a tray as a stretch of its own.
 fn Hole.add_tray(edit self, tray: Tray, scan: Scan) {

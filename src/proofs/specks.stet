@@ -1,5 +1,5 @@
 // Why spans that have absorbed their specks are the plain core's segments.
-part of stretch
+part of tray_layout
 
 // The millimeter above is rock, and there's no break below it.
 spec fn touches_rock(tray: LoggedScan, settings: Settings, at: Int) -> Bool {

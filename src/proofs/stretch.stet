@@ -1,111 +1,97 @@
-// Why tallying a tray a span at a time gives the plain intervals.
+// Why two stretches' tallies show whether notes disagree about the break where they meet.
 part of stretch
-
-// A span of a tray, and all that lies above that tray.
-spec data PlainSpan {
-  above: List<Spot>,
-  tray: LoggedScan,
-  settings: Settings,
-  start: Int,
-  end: Int,
-}
-
-spec fn PlainSpan.is_whole(self) -> Bool { is_merged_span(@tray, @settings, @start, @end) }
-
-spec fn PlainSpan.kind(self) -> Kind { plain_scan.kind(@tray.scan, @settings.thresholds, @start) }
-
-spec fn PlainSpan.spots(self) -> [Spot] {
-  require @is_whole()
-
-  @tray.millimeters(@settings)[@start..@end]
-}
-
-// The core as far as this millimeter of the tray.
-spec fn PlainSpan.up_to(self, at: Int) -> [Spot] {
-  require 0 <= at <= @tray.scan.size / 2
-
-  @above + @tray.millimeters(@settings)[..at]
-}
-
-proof fn notes_in_span(span: PlainSpan, placed: [Note], first: Int, last: Int) {
-  require span.is_whole(), span.kind() is :rubble | :gap | :crack
-  require are_on_breaks(placed, span.tray, span.settings)
-  require are_passed(placed, first, span.start), are_passed(placed, last, span.end)
-  claim causes(placed, first, last) == notes_on(span.spots())
-}
-
-proof fn blocks_between(scan: [u8], thresholds: Thresholds, start: Int, end: Int) {
-  require 0 <= start < end
-  require every at in start + 1..end { not plain_scan.begins_block(scan, thresholds, at) }
-  decreases end - start
-  claim plain_scan.block_count(scan, thresholds, end)
-    == plain_scan.block_count(scan, thresholds, start)
-      + Int(plain_scan.begins_block(scan, thresholds, start))
-
-  if end > start + 1 { blocks_between(scan, thresholds, start, end - 1) }
-}
-
-proof fn blocks_in_span(span: PlainSpan) {
-  require span.is_whole()
-  claim plain_scan.block_count(span.tray.scan, span.settings.thresholds, span.end)
-    == plain_scan.block_count(span.tray.scan, span.settings.thresholds, span.start)
-      + Int(span.kind() is :marker)
-
-  blocks_between(span.tray.scan, span.settings.thresholds, span.start, span.end)
-}
 
 pub proof fn trays_end_in_no_rock(trays: [LoggedScan], settings: Settings) {
   claim not ends_in_rock(laid_out(trays, settings))
 }
 
-spec fn has_each_depth(tray: LoggedScan, settings: Settings) -> Bool {
-  plain_scan.block_count(tray.scan, settings.thresholds, tray.scan.size / 2)
-    == tray.marker_depths.size
+// The disagreement, if any, about the break where two stretches meet.
+spec fn at_join(above: [Spot], below: [Spot], sound_above: Int) -> [Int] {
+  opaque
+
+  upper = tallies.count_of(last_interval(above), sound_above)
+  lower = tallies.count_of(by_interval(below)[0], sound_above)
+  if upper.notes_disagree_above(lower) { [first_rock_in(below) else 0] } else { [] }
 }
 
-proof fn blocks_only_grow(scan: [u8], thresholds: Thresholds, start: Int, end: Int) {
-  require 0 <= start <= end
-  decreases end - start
-  claim plain_scan.block_count(scan, thresholds, start)
-    <= plain_scan.block_count(scan, thresholds, end)
+proof fn joined_disagreements(above: [Spot], below: [Spot], sound_above: Int) {
+  require not ends_in_rock(above), are_marked_well(below)
+  claim plain_core.disagreements(above + below)
+    == plain_core.disagreements(above)
+      + at_join(above, below, sound_above)
+      + plain_core.disagreements(below)
 
-  if end > start { blocks_only_grow(scan, thresholds, start, end - 1) }
-}
-
-spec fn segment_kind(kind: Kind) -> SegmentKind {
-  match kind {
-    :rock => :rock
-    :rubble => :rubble
-    :gap | :crack => :gap
-    :marker => :marker
+  if below.size > 0 {
+    earlier = below[..below.size - 1]
+    joined_disagreements(above, earlier, sound_above)
+    one_more_below(above, below, sound_above)
   }
 }
 
-proof fn span_is_segment(span: PlainSpan, segment: Segment, placed: [Note], first: Int, last: Int) {
-  require span.is_whole(), not ends_in_rock(span.above), has_each_depth(span.tray, span.settings)
-  require are_on_breaks(placed, span.tray, span.settings)
-  require are_passed(placed, first, span.start), are_passed(placed, last, span.end)
-  require segment.kind == segment_kind(span.kind()), segment.length == span.end - span.start
-  require segment.noted == causes(placed, first, last)
-  claim is_segment_of(segment, span.spots(), ends_in_rock(span.up_to(span.start)))
-  claim span.spots().first()?.at == span.start
-  claim if segment.kind is :marker {
-    span.spots().first()?.depth == span.tray.marker_depths.get(
-      plain_scan.block_count(span.tray.scan, span.settings.thresholds, span.start)
-    )
+proof fn one_more_below(above: [Spot], below: [Spot], sound_above: Int) {
+  require below.size > 0, not ends_in_rock(above), are_marked_well(below)
+
+  spec earlier = below[..below.size - 1]
+  spec last = below[below.size - 1]
+  spec alone = plain_core.notes_disagree(last_interval(earlier))
+  spec joined = plain_core.notes_disagree(last_interval(above + earlier))
+  claim if last.kind is :rock and joined != alone {
+    joined
+      and at_join(above, earlier, sound_above).is_empty()
+      and plain_core.disagreements(earlier).is_empty()
+      and at_join(above, below, sound_above) == [last.at]
+  } else {
+    at_join(above, below, sound_above) == at_join(above, earlier, sound_above)
   }
 
-  if span.kind() is :rubble | :gap | :crack { notes_in_span(span, placed, first, last) }
-  if span.kind() is :rock {
-    notes_in_rock_span(span, placed, first, last)
-    rock_spots(span)
+  joined_last_break(above, earlier, sound_above)
+  first_rock_is_counted(earlier, sound_above)
+  prove by_interval(below)[0]
+    == if depths(below).is_empty() {
+      by_interval(earlier)[0] + [last]
+    } else {
+      by_interval(earlier)[0]
+    }
+}
+
+proof fn first_rock_is_counted(spots: [Spot], sound_above: Int) {
+  spec pieces = tallies.count_of(by_interval(spots)[0], sound_above).pieces
+  claim if pieces > 0 { first_rock_in(spots) is not none }
+  claim if depths(spots).is_empty() and pieces == 0 {
+    first_rock_in(spots) is none and plain_core.disagreements(spots).is_empty()
   }
 
-  blocks_only_grow(
-    span.tray.scan,
-    span.settings.thresholds,
-    span.start + 1,
-    span.tray.scan.size / 2,
-  )
-  blocks_only_grow(span.tray.scan, span.settings.thresholds, 0, span.start)
+  if spots.size > 0 { first_rock_is_counted(spots[..spots.size - 1], sound_above) }
+}
+
+// No rock has a depth written on it.
+spec fn are_marked_well(spots: [Spot]) -> Bool {
+  every spot in spots { spot.kind is not :rock or spot.depth is none }
+}
+
+proof fn trays_are_marked_well(trays: [LoggedScan], settings: Settings) {
+  claim are_marked_well(laid_out(trays, settings))
+
+  if trays.size > 0 { trays_are_marked_well(trays[..trays.size - 1], settings) }
+}
+
+proof fn joined_last_break(above: [Spot], below: [Spot], sound_above: Int) {
+  spec upper = tallies.count_of(last_interval(above), sound_above)
+  spec lower = tallies.count_of(by_interval(below)[0], sound_above)
+
+  require not ends_in_rock(above)
+
+  claim if depths(below).is_empty() and lower.pieces == 0 {
+    not plain_core.notes_disagree(last_interval(below))
+      and plain_core.notes_disagree(last_interval(above + below))
+        == upper.notes_disagree_above(lower.with_rock(1, false))
+  } else {
+    plain_core.notes_disagree(last_interval(above + below))
+      == plain_core.notes_disagree(last_interval(below))
+  }
+
+  joined_intervals(above, below)
+  tallies.adding_core(last_interval(above), by_interval(below)[0], sound_above)
+  tallies.disagreement_is_counted(last_interval(below), sound_above)
+  tallies.disagreement_is_counted(last_interval(above + below), sound_above)
 }
