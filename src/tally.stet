@@ -66,13 +66,14 @@ pub inline fn Tally.add(edit self, segment: Segment) {
     @last_break.has_tray_end = true
   } else {
     // One of these adds nothing, which is quicker than a branch that can't be predicted.
-    rubble = segment.length * Int(segment.kind is :rubble)
+    rubble = if segment.kind is :rubble { segment.length } else { 0 }
     @rubble += rubble
     @gaps += segment.length - rubble
     @last_break.has_rubble |= rubble > 0
   }
 
-  @last_break.noted = @last_break.noted.plus(segment.noted)
+  // Few segments have notes, so it's quicker to ask first.
+  if segment.noted != Noted {} { @last_break.noted = @last_break.noted.plus(segment.noted) }
 }
 
 inline fn Tally.add_rock(edit self, length: Size) {

@@ -90,8 +90,8 @@ pub fn TrayLayout.add_to(self, edit ledger: Ledger, tray: Tray, scan: Scan, sett
     spec first_note = notes_passed
     spec span = PlainSpan { above, tray: plain, settings, start, end }
     spec spots = span.spots()
-    (length, noted) = (end - start, @placed.pass(end, edit notes_passed))
     kind = kind_at(scan, start, settings.thresholds)
+    (length, noted) = (end - start, @placed.pass(end, edit notes_passed))
     spec segment = Segment { kind: segment_kind(kind), length, noted }
     proof span_is_segment(span, segment, @placed.inside, first_note, notes_passed)
     proof blocks_in_span(span)
