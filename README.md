@@ -1,7 +1,10 @@
 # drillcore
 
-Finds the intact pieces in scans of drilled rock, and reports recovery and soundness by depth,
-allowing for breaks made during handling.
+Geologists lay cylinders of drilled rock, called core, in trays, and judge the ground by how much of
+it comes up in long pieces. drillcore finds those pieces in scans of the trays, rejoins the ones that
+were broken in handling, and reports recovery and soundness by depth.
+
+To build it, and report on the small hole in the folder example/, run these two commands:
 
     stet build -o tmp/drillcore
     tmp/drillcore example
@@ -17,7 +20,8 @@ allowing for breaks made during handling.
 
 An interval runs from one depth marker block to the next. *Recovery* is its rock and rubble, and
 *soundness* is its rock in pieces above 100 mm, each as a share of the drilled length. Neither is
-capped at 100%. To choose another length, run `tmp/drillcore example --sound-above 200`.
+capped at 100%. To choose another length, run `tmp/drillcore example --sound-above 200`. A piece of
+exactly that length isn't sound, so to count pieces of 100 mm or more, choose 99.
 
 The exit code is 0 for a clean report, 1 for a report with a flag, 2 for bad input, which gives no
 report, and 3 if the report couldn't be written, however long it is. A closed pipe gives 141, and
@@ -28,7 +32,7 @@ running out of memory gives 102.
 | `OVER-RECOVERED` | More core came up than was drilled. |
 | `DEPTH UNKNOWN` | There's core after the last block, or before the first with no `start`. It's left out of the total row. |
 | `STRAY NOTE` | A note has no break near it, and changed nothing. |
-| `NOTES DISAGREE` | A break between two runs of rock has both kinds of note. It stays open. |
+| `NOTES DISAGREE` | A break has both kinds of note, and rock above and below it in one interval. It stays open. |
 
 ## Input
 A hole is a folder, with a scan for each tray and a log.txt:
@@ -149,104 +153,69 @@ give a wrong score, and **none of them is flagged**:
 The formats are this program's own, and the default thresholds haven't been tried on a real scanner.
 
 ## What's proved
-These rules are proved for the trays, lines and settings that the program has read, in runs that
-don't crash or lose their output. **Reading them is only tested:** that the log and the options are
-understood rightly, and that every tray in the log is counted once, in order.
+`stet prove` shows that these rules hold for any trays, notes and settings that the program has read,
+so long as it doesn't crash or lose its output.
 
-- **The scan.** For any readings, and any thresholds that the command accepts, the vector scan finds
-  just the runs and the marker blocks that a plain scan does, by the table above.
-- **Depths.** Each block gets the depth of its own `marker` line. A tray with more or fewer blocks
-  than `marker` lines is refused.
-- **Notes.** A note goes to the nearest break or speck in its tray, within the tolerance, or to the
-  shallower of two, measured to the nearer face from above and from below alike. It's stray exactly
-  when there's none.
-- **Specks.** Each speck is read as rock, even one with a note, and all else is read as it is without
-  `--max-speck`. With 0 there are none. A speck ends a piece exactly when it has a natural note. The
-  report has its `Dark specks` line exactly when `--max-speck` is above 0. The other rules hold for
-  any `--max-speck`.
-- **Pieces.** Breaks are rejoined just as described above. An interval's sound length is the rock in
-  its pieces above the chosen length, and so is never more than its rock. Its numbers don't
-  depend on how the trays are shared among the processor's cores.
-- **A note moves soundness only its own way.** Adding handling notes to any of a hole's trays lowers
-  no interval's sound length, and adding natural notes raises none. Neither changes an interval's
-  depths or its recovery.
-- **Disagreements.** Notes disagree exactly when a break has both kinds, and has rock above and below
-  it in one interval. Each such break is found once, from the top down, with the millimeter at which
-  the rock below begins.
-- **The rows.** Every interval gets one row, in order, unless it has no core and an unknown depth.
-  The row has each of its numbers in full, with percentages rounded to the nearest tenth and never
-  capped. It says `OVER-RECOVERED`, with the whole excess, exactly when rock and rubble exceed the
-  drilled length, and `DEPTH UNKNOWN` exactly when a depth is unknown.
-- **The sums.** The total row adds up the intervals whose depths are known. The `Scanned` line has
-  the rock, rubble and gaps of all of the intervals, and with its markers they add up to the length
-  of the scans.
-- **The list agrees with the report.** Each interval's rows have its number, add up to its recovered,
-  rubble and sound millimeters, and show as many pieces, numbered from 1. There are no other rows.
-  `piece_mm` is the sum of that piece's rows, and the piece is sound exactly when that's above the
-  chosen length. A row's two depths are right for the rows listed above it. That each row is the
-  right run of core, in the right order and piece, is only tested.
-- **The exit code.** It's 1 if an interval is flagged, a note is stray or notes disagree, and
-  otherwise 0, unless the program finds that output was lost. A hole that's refused gets 2, and no
-  report or list. That all lost output is found, and gives 3, is only tested. So are the codes for a
-  bad command line and a closed pipe.
+- **The scan.** The fast scan finds just what a plain one does, a millimeter at a time.
+- **Depths.** Each block gets the depth of its own `marker` line, or else its tray is refused.
+- **Notes.** Each note goes to the nearest break or speck, as described above. It's stray exactly when
+  none is within the tolerance. Each break whose notes disagree is found once.
+- **Specks.** `--max-speck` turns every speck into rock, and changes how nothing else is read. A speck
+  ends a piece exactly when it has a natural note.
+- **Pieces.** Breaks are rejoined as described above, however the trays are shared among threads. The
+  sound length is just the rock in pieces above the chosen length.
+- **Corrections.** A handling note never lowers soundness, and a natural note never raises it. Neither
+  changes recovery or a depth.
+- **The report.** Each row has its interval's numbers and flag, and recovery is never trimmed. The
+  total adds up the intervals of known depth. Rock, rubble, gaps and markers add up to what was scanned.
+- **The list.** Each interval's rows add up to its numbers in the report. A row's `piece_mm`, `sound`
+  and depths agree with the other rows.
+- **The exit code.** It's 1 if there's any flag, and otherwise 0. A hole that's refused gets 2, and no
+  report or list.
 
-To check the rules themselves, read src/plain_scan.stet, src/plain_core.stet, src/plain_table.stet
-and src/plain_list.stet. They say what the answers should be, a millimeter or a row at a time, and the
-fast code is proved to match them. The steps in src/proofs/ needn't be read.
-
-The proofs begin with a batch of up to 256 trays from the log, and the bytes that were read for each.
-Of reading the log, it's proved only that a `handling` or `natural` line adds a note of that kind and
-number, and changes nothing else. The proofs end with the report's bytes as they're handed to
-standard output, and with the list's rows before they're written as CSV. They trust Stet to keep the
-cores' results in order, and the compiler to make the right vector instructions.
+To check the rules themselves, read the four files in src/ whose names begin with `plain_`. They say
+what the answers should be, and the fast code is proved to match them. The steps in src/proofs/
+needn't be read. The proofs trust Stet to keep the threads' results in order, and to make the right
+vector instructions.
 
 ## What's only tested
-- Reading the log, and finding repeated trays, match a plain parser on generated logs. That includes
-  which tray a line belongs to, and that depths increase.
-- Each of the log's batches is added to the hole once, and in order, below its `start`. In the built
-  program, pieces are rejoined across batches on one, two and four cores.
-- Each tray's file is the one that the log names, and no file is counted twice under two names. A
-  scan that's replaced with a copy during the run, as by a sync tool, isn't taken for a repeat.
-- A comment hides no line of the log, and each option sets the right number.
-- The headings, the columns' widths, the `STRAY NOTE` and `NOTES DISAGREE` lines and the trays that
-  they name, and that nothing else is printed. The whole report matches a plain layout on generated
-  holes.
-- That each row of the list is one run, in its place and with the right piece. Also its `tray`,
-  `from_mm`, `break_above`, `break_mm` and `flag`, and writing it all as CSV. The whole list matches a
-  slow model on generated holes, with specks and without.
-- That a report or a list that can't be written gives exit code 3, and 141 for a closed pipe. The
-  built program is tried with about 80 MB of each kind of line.
-- That raising `--max-speck` lowers no interval's soundness.
-- That good input isn't refused, which other input is and with what message, and starting again if a
-  long log changes.
+The proofs leave out these jobs, which `stet test --scripts` tries:
 
-Tests also compare the scan and the intervals with slow models of their own, which share nothing with
-the proofs. The built program's vector code is tried on random bytes.
+- **Reading the input.** The log and the options are understood rightly, and each listed tray is read
+  from its own file and counted once, in order. A log that changes is read again.
+- **Refusing it.** Good input is accepted, and bad input gets the right message. A file that's listed
+  twice is refused, but a scan that a sync tool replaces isn't.
+- **The rest of the report.** The headings and the columns' widths are right, the `STRAY NOTE` and
+  `NOTES DISAGREE` lines say what was found and in which tray, and nothing else is printed.
+- **The rest of the list.** Each row is the right run of core, in its place and in the right piece, with
+  the right break and flag. It's all written correctly as CSV.
+- **The other exit codes.** A bad command line gives 2, lost output 3, and a closed pipe 141.
+- **Not crashing.** The program checks as it goes that each number fits its column, that depths
+  increase and that its threads used the same settings. It would crash rather than print a wrong row.
 
-## What's checked as it runs
-The program would crash, and not print a wrong row, if a column were too narrow for a number, if an
-interval's depths didn't increase, or if two batches were tallied with different settings. That it
-never crashes is only tested.
+The tests also compare the log's parser, the scan, the intervals, the report and the list with slow
+models, which share nothing with the proofs. The command's own tests are in src/command/, with a file
+for each topic. The scripts in test/ try the built program on large holes and on random bytes.
 
 ## Speed
-Trays are read on all of the processor's cores, or on as many as `STET_CORES` says. These times are
-from a machine with four, and with the scans in its file cache.
+Trays are read by one thread for each CPU, or by as many as `STET_CORES` says. These times are from a
+machine with four, and with the scans in its file cache.
 
 | Hole | Time | Memory |
 |-|-|-|
 | The example | 1 ms | 2 MB |
 | 3,000 one-meter trays | 10 ms | 3 MB |
 | 600,000 of them, or 1.2 GB | 0.9 s | 7 MB |
-| The same, on one core | 2.6 s | 5 MB |
+| The same, on one thread | 2.6 s | 5 MB |
 | The same on four, with file names that aren't numbered | 1.1 s | 60 MB |
 | One scan of 1 GB | 0.2 s | 1 GB |
 | The list of the 600,000 trays, which is 316 MB | 1.2 s | 35 MB |
 
-About nine tenths of a deep hole's time goes to finding, reading and closing its files. Each core
+About nine tenths of a deep hole's time goes to finding, reading and closing its files. Each thread
 holds one whole scan at a time, and pure noise needs up to five times its size. The list waits until
 the whole hole has been read, and so holds each tray's name and about two bytes for each run.
 
-A long log is held whole only if the input has a fault, if the log changes during the run, or if two
+A long log is held whole only if the input has a fault, if the log changes meanwhile, or if two
 trays seem to share a file. To see whether they really do, the hole is read again with each file's
 name kept. That takes about as long again, and 90 MB on the deep hole.
 
