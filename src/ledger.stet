@@ -55,6 +55,7 @@ pub spec fn Ledger.goes_by(self, settings: Settings) -> Bool {
   @rest.sound_above == settings.sound_above and @keeps_segments == settings.keeps_segments
 }
 
+// It has one more segment than before. Here and below, `spots` is that segment's plain core.
 pub spec fn Ledger.has_added(self, before: Ledger, segment: Segment, spots: [Spot]) -> Bool {
   @spots == before.spots + spots
     and @length() == before.length() + if segment.kind is :tray_end { 0 } else { segment.length }

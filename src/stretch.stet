@@ -4,13 +4,12 @@ part proofs/stretch
 
 import ./core_log { Tray }
 import ./ledger { Ledger, first_rock_in }
-import ./notes { Noted, Place }
+import ./notes { Place }
 import ./plain_core {
   LoggedScan, Spot, by_interval, depths, joined_intervals, laid_out, last_interval, logged,
 }
 import ./plain_scan
 import ./scan { Scan }
-import ./segment { Segment }
 import ./settings { Settings }
 import ./tally as tallies { Tally, ends_in_rock }
 import ./tray_layout { TrayLayout }
@@ -72,9 +71,3 @@ pub fn Stretch.disagreements_below(
 }
 
 pub fn Stretch.into_stray_notes(take self) -> List<Place> { @stray_notes }
-
-inline fn add_tray_end(edit tally: Tally, noted: Noted) {
-  claim tally.count() == (old tally).count().with_break(0, 0, true, noted)
-
-  tally.add(Segment { kind: :tray_end, noted })
-}

@@ -85,6 +85,8 @@ pub fn TrayLayout.add_to(self, edit ledger: Ledger, tray: Tray, scan: Scan, sett
     invariant ledger.spots == above + millimeters[..start] and ledger.goes_by(settings)
     invariant ledger.length() == (old ledger).length() + start
     invariant blocks_passed == plain_scan.block_count(scan, settings.thresholds, start)
+
+    // So the next notes to be passed are just this span's.
     invariant are_passed(@placed.inside, notes_passed, start)
 
     spec first_note = notes_passed

@@ -35,9 +35,6 @@ proof fn block_is_tallied(
   require spots.first()?.depth == ended.bottom, after == Tally(after.sound_above)
   claim are_tallies_of(sections + [ended], after, above + spots, after.sound_above)
 
-  prove above + spots == above + [spots[0]] + spots[1..]
-  prove are_tallies_of(sections + [ended], after, above + [spots[0]], after.sound_above)
-
   unmarked_spots(above + [spots[0]], spots[1..])
   tallies.adding_break([], spots[1..], :marker, after.sound_above)
 }
