@@ -139,7 +139,8 @@ If a wrongly rejoined row says `handling`, change that break's `handling` lines 
 A scan gives only heights and brightnesses, and the program believes the log. So each of these can
 give a wrong score, and **none of them is flagged**:
 
-- A speck can take a note that was meant for a nearby break, since a note goes to whichever is nearer.
+- A speck can take a note that was meant for a nearby break, since a note goes to whichever is
+  nearer.
 - A dull part of a marker block is read as rock, and lengthens any piece that touches it.
 - A bright grain can be read as a block, and so hide a missed one. The grain then gets that block's
   depth.
@@ -158,20 +159,22 @@ so long as it doesn't crash or lose its output.
 
 - **The scan.** The fast scan finds just what a plain one does, a millimeter at a time.
 - **Depths.** Each block gets the depth of its own `marker` line, or else its tray is refused.
-- **Notes.** Each note goes to the nearest break or speck, as described above. It's stray exactly when
-  none is within the tolerance. Each break whose notes disagree is found once.
-- **Specks.** `--max-speck` turns every speck into rock, and changes how nothing else is read. A speck
-  ends a piece exactly when it has a natural note.
-- **Pieces.** Breaks are rejoined as described above, however the trays are shared among threads. The
-  sound length is just the rock in pieces above the chosen length.
-- **Corrections.** A handling note never lowers soundness, and a natural note never raises it. Neither
-  changes recovery or a depth.
+- **Notes.** Each note goes to the nearest break or speck, as described above. It's stray exactly
+  when none is within the tolerance. Each break whose notes disagree is found once, from the top
+  down, with the millimeter at which the rock below it begins.
+- **Specks.** `--max-speck` turns every speck into rock, and changes how nothing else is read. A
+  speck ends a piece exactly when it has a natural note.
+- **Pieces.** Breaks are rejoined as described above, however the trays are shared among threads.
+  The sound length is just the rock in pieces above the chosen length.
+- **Corrections.** A handling note never lowers soundness, and a natural note never raises it.
+  Neither changes recovery or a depth.
 - **The report.** Each row has its interval's numbers and flag, and recovery is never trimmed. The
-  total adds up the intervals of known depth. Rock, rubble, gaps and markers add up to what was scanned.
-- **The list.** Each interval's rows add up to its numbers in the report. A row's `piece_mm`, `sound`
-  and depths agree with the other rows.
-- **The exit code.** It's 1 if there's any flag, and otherwise 0. A hole that's refused gets 2, and no
-  report or list.
+  total adds up the intervals of known depth. Rock, rubble, gaps and markers add up to what was
+  scanned.
+- **The list.** Each interval's rows add up to its numbers in the report. A row's `piece_mm`,
+  `sound` and depths agree with the other rows.
+- **The exit code.** It's 1 if there's any flag, and otherwise 0. A hole that's refused gets 2, and
+  no report or list.
 
 To check the rules themselves, read the four files in src/ whose names begin with `plain_`. They say
 what the answers should be, and the fast code is proved to match them. The steps in src/proofs/
@@ -179,19 +182,21 @@ needn't be read. The proofs trust Stet to keep the threads' results in order, an
 vector instructions.
 
 ## What's only tested
-The proofs leave out these jobs, which `stet test --scripts` tries:
+The proofs leave out these rules, which `stet test --scripts` tries on chosen and generated holes.
 
-- **Reading the input.** The log and the options are understood rightly, and each listed tray is read
-  from its own file and counted once, in order. A log that changes is read again.
-- **Refusing it.** Good input is accepted, and bad input gets the right message. A file that's listed
-  twice is refused, but a scan that a sync tool replaces isn't.
+- **Reading the input.** The log and the options are understood rightly, and each listed tray is
+  read from its own file and counted once, in order. A log that changes is read again.
+- **Refusing it.** Good input is accepted, and bad input gets the right message. A file that's
+  listed twice is refused, but a scan that a sync tool replaces isn't.
+- **Longer specks.** Raising `--max-speck` lowers no interval's soundness.
 - **The rest of the report.** The headings and the columns' widths are right, the `STRAY NOTE` and
   `NOTES DISAGREE` lines say what was found and in which tray, and nothing else is printed.
-- **The rest of the list.** Each row is the right run of core, in its place and in the right piece, with
-  the right break and flag. It's all written correctly as CSV.
+- **The rest of the list.** Each row is the right run of core, in its place and in the right piece,
+  with the right break and flag. It's all written correctly as CSV.
 - **The other exit codes.** A bad command line gives 2, lost output 3, and a closed pipe 141.
 - **Not crashing.** The program checks as it goes that each number fits its column, that depths
-  increase and that its threads used the same settings. It would crash rather than print a wrong row.
+  increase and that its threads used the same settings. It would crash rather than print a wrong
+  row.
 
 The tests also compare the log's parser, the scan, the intervals, the report and the list with slow
 models, which share nothing with the proofs. The command's own tests are in src/command/, with a file
