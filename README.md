@@ -154,16 +154,16 @@ give a wrong score, and **none of them is flagged**:
 The formats are this program's own, and the default thresholds haven't been tried on a real scanner.
 
 ## What's proved
-`stet prove` shows that these rules hold for any trays, notes and settings that the program has read,
-so long as it doesn't crash or lose its output.
+`stet prove` shows that these rules hold for any trays, notes and settings that the program has
+read, so long as it doesn't crash or lose its output.
 
 - **The scan.** The fast scan finds just what a plain one does, a millimeter at a time.
 - **Depths.** Each block gets the depth of its own `marker` line, or else its tray is refused.
 - **Notes.** Each note goes to the nearest break or speck, as described above. It's stray exactly
   when none is within the tolerance. Each break whose notes disagree is found once, from the top
   down, with the millimeter at which the rock below it begins.
-- **Specks.** `--max-speck` turns every speck into rock, and changes how nothing else is read. A
-  speck ends a piece exactly when it has a natural note.
+- **Specks.** `--max-speck` turns every speck into rock, and reads everything else as usual. A speck
+  ends a piece exactly when it has a natural note.
 - **Pieces.** Breaks are rejoined as described above, however the trays are shared among threads.
   The sound length is just the rock in pieces above the chosen length.
 - **Corrections.** A handling note never lowers soundness, and a natural note never raises it.
@@ -199,8 +199,8 @@ The proofs leave out these rules, which `stet test --scripts` tries on chosen an
   row.
 
 The tests also compare the log's parser, the scan, the intervals, the report and the list with slow
-models, which share nothing with the proofs. The command's own tests are in src/command/, with a file
-for each topic. The scripts in test/ try the built program on large holes and on random bytes.
+models, which share nothing with the proofs. The command's own tests are in src/command/, with a
+file for each topic. The scripts in test/ try the built program on large holes and on random bytes.
 
 ## Speed
 Trays are read by one thread for each CPU, or by as many as `STET_CORES` says. These times are from a
